@@ -6,6 +6,7 @@
 //
 // Most instructions work on register a and the value b + n. Register 0 is always zero, so that one
 // form covers a constant, a register, and a register with an offset.
+import ./opcode
 
 pub const instruction_size = 4
 pub const memory_size = 0x10000
@@ -24,50 +25,41 @@ pub type Form =
   | memory          // load a, [b + n]
   | branch          // beq a, b, n
 
-// No instruction has the opcode 0, so that zeroed bytes fault.
-pub table Op | code: u8 | form: Form {
-  halt       | 0x01     | :bare
-  trap       | 0xcc     | :bare
-  mov        | 0x10     | :register_value
-  add        | 0x11     | :register_value
-  sub        | 0x12     | :register_value
-  mul        | 0x13     | :register_value
-  div        | 0x14     | :register_value
-  mod        | 0x15     | :register_value
-  bit_and    | 0x16     | :register_value
-  bit_or     | 0x17     | :register_value
-  bit_xor    | 0x18     | :register_value
-  shl        | 0x19     | :register_value
-  shr        | 0x1a     | :register_value
-  load       | 0x20     | :memory
-  loadb      | 0x21     | :memory
-  store      | 0x22     | :memory
-  storeb     | 0x23     | :memory
-  push       | 0x24     | :value
-  pop        | 0x25     | :register
-  jmp        | 0x30     | :value
-  call       | 0x31     | :value
-  ret        | 0x32     | :bare
-  beq        | 0x40     | :branch
-  bne        | 0x41     | :branch
-  blt        | 0x42     | :branch
-  bge        | 0x43     | :branch
-  blts       | 0x44     | :branch
-  bges       | 0x45     | :branch
-  putc       | 0x50     | :value
-  putn       | 0x51     | :value
+pub table Op | code: u8       | form: Form {
+  halt       | opcode.halt    | :bare
+  trap       | opcode.trap    | :bare
+  mov        | opcode.mov     | :register_value
+  add        | opcode.add     | :register_value
+  sub        | opcode.sub     | :register_value
+  mul        | opcode.mul     | :register_value
+  div        | opcode.div     | :register_value
+  mod        | opcode.mod     | :register_value
+  bit_and    | opcode.bit_and | :register_value
+  bit_or     | opcode.bit_or  | :register_value
+  bit_xor    | opcode.bit_xor | :register_value
+  shl        | opcode.shl     | :register_value
+  shr        | opcode.shr     | :register_value
+  load       | opcode.load    | :memory
+  loadb      | opcode.loadb   | :memory
+  store      | opcode.store   | :memory
+  storeb     | opcode.storeb  | :memory
+  push       | opcode.push    | :value
+  pop        | opcode.pop     | :register
+  jmp        | opcode.jmp     | :value
+  call       | opcode.call    | :value
+  ret        | opcode.ret     | :bare
+  beq        | opcode.beq     | :branch
+  bne        | opcode.bne     | :branch
+  blt        | opcode.blt     | :branch
+  bge        | opcode.bge     | :branch
+  blts       | opcode.blts    | :branch
+  bges       | opcode.bges    | :branch
+  putc       | opcode.putc    | :value
+  putn       | opcode.putn    | :value
 }
 
 // `and` and `or` can't be the names of cases.
 pub fn Op.mnemonic(self) -> Str { @name.trim_prefix("bit_") }
-
-const ops_by_code: [Op?; 256] = index_ops()
-
-fn index_ops() -> [Op?; 256] {
-  var ops: [Op?; 256] = [none; 256]
-  for op in Op.all { ops[op.code] = op }
-  ops
-}
 
 pub data Instruction { op: Op, a: Register = 0, b: Register = 0, n: u16 = 0 }
 
@@ -76,11 +68,18 @@ pub fn Instruction.encode(self) -> [u8; 4] {
 }
 
 // Returns none if the opcode isn't one of the machine's.
-pub inline fn decode(bytes: [u8]) -> Instruction? {
+pub fn decode(bytes: [u8]) -> Instruction? {
   require bytes.size == instruction_size
 
-  op = try ops_by_code[bytes[0]]
-  Instruction { op, a: Int(bytes[1] >> 4), b: Int(bytes[1] & 15), n: bytes.load_le16(2) }
+  op = try Op.all.first_where(op => op.code == bytes[0])
+  (a, b, n) = operands(bytes)
+  Instruction { op, a, b, n }
+}
+
+pub inline fn operands(bytes: [u8]) -> (Register, Register, u16) {
+  require bytes.size == instruction_size
+
+  (bytes[1] >> 4, bytes[1] & 15, bytes.load_le16(2))
 }
 
 pub fn register_name(register: Register) -> Text {

@@ -1,0 +1,171 @@
+// The Pip-16 itself. It knows nothing about breakpoints, and only stops when it fetches a trap.
+//
+// Code is execute-only. The machine borrows it for each run and can't write to it, and a load or a
+// store at one of its addresses faults. So a program can't see or overwrite a planted trap.
+import hint
+import ./image { CodeSize, Image }
+import ./isa { instruction_size, memory_size, shift_left, shift_right, signed, stack_pointer }
+import ./opcode
+
+pub const max_call_depth = 0xffff
+
+// The address of an instruction, or of the end of the code.
+pub type CodeAddress = Int where 0 <= it < memory_size
+
+pub type Fault =
+  | bad_opcode(u8)
+  | bad_access(u16)
+  | bad_jump(u16)
+  | division_by_zero
+  | calls_too_deep
+  | return_without_call
+  | end_of_code
+
+pub fn Fault.message(self) -> Text {
+  match self {
+    :bad_opcode(code) => "0x{code.hex(2)} isn't an opcode"
+    :bad_access(address) => "access outside the data, at 0x{address.hex(4)}"
+    :bad_jump(address) => "jump to 0x{address.hex(4)}, where no instruction starts"
+    :division_by_zero => "division by zero"
+    :calls_too_deep => "more than {max_call_depth} nested calls"
+    :return_without_call => "return without a call"
+    :end_of_code => "ran off the end of the code"
+  }
+}
+
+// Why a run ended. In each case pc is at an instruction that hasn't had any effect yet.
+pub type Exit = paused | trapped | halted | faulted(Fault)
+
+pub type Machine {
+  pub readonly code_size: CodeSize,
+  pub readonly pc: CodeAddress = 0,
+  pub readonly registers: [u16; 16] = [0; 16],
+  // The bytes below code_size are never used.
+  pub readonly memory: Box<[u8; memory_size]>,
+  // The return addresses, outermost first. They aren't in memory, so a program can't damage them.
+  pub readonly returns: List<CodeAddress> = [],
+  pub readonly executed: Int = 0,
+  output: List<u8> = [],
+}
+
+pub fn Machine.new(image: Image) -> Machine {
+  var memory = Box.of([u8(0); memory_size])
+  memory[image.code_size..image.bytes.size].copy_from(image.bytes[image.code_size..])
+  Machine { code_size: image.code_size, memory }
+}
+
+// Returns how many calls haven't returned yet.
+pub fn Machine.depth(self) -> Size { @returns.size }
+
+// Returns what the program has printed since the last call.
+pub fn Machine.take_output(edit self) -> List<u8> { replace(edit @output, []) }
+
+// Carries on past the trap at pc, which is what a program's own trap does.
+pub fn Machine.pass_trap(edit self) {
+  require @pc + instruction_size <= @code_size
+
+  @pc += instruction_size
+  @executed += 1
+}
+
+// Runs until an instruction stops the machine, or it has executed `budget` of them.
+pub fn Machine.run(edit self, code: [u8], budget: Size) -> Exit {
+  require code.size == @code_size
+
+  hint.no_inline()
+
+  // These are locals so that they stay in the host's registers.
+  var pc: CodeAddress = @pc, left: Size = budget
+  exit = @execute(code, edit pc, edit left) catch fault { Exit.faulted(fault) }
+  @pc = pc
+  @executed += budget - left
+  exit
+}
+
+// Each instruction makes its checks before it changes anything.
+inline fn Machine.execute(edit self, code: [u8], edit pc: CodeAddress, edit left: Size) -> Exit {
+  require code.size == @code_size
+
+  while left > 0 {
+    if pc + instruction_size > code.size { fail Fault.end_of_code }
+    bytes = code[pc..pc + instruction_size]
+    (a, b, n) = isa.operands(bytes)
+    x = @registers[a]
+    y = @registers[b]
+    value = y +% n
+    var next = pc + instruction_size
+
+    match bytes[0] {
+      opcode.halt => return :halted
+      opcode.trap => return :trapped
+      opcode.mov => @set(a, value)
+      opcode.add => @set(a, x +% value)
+      opcode.sub => @set(a, x -% value)
+      opcode.mul => @set(a, x *% value)
+      opcode.div => @set(a, x / divisor(value))
+      opcode.mod => @set(a, x % divisor(value))
+      opcode.bit_and => @set(a, x & value)
+      opcode.bit_or => @set(a, x | value)
+      opcode.bit_xor => @set(a, x ^ value)
+      opcode.shl => @set(a, shift_left(x, value))
+      opcode.shr => @set(a, shift_right(x, value))
+      opcode.load => @set(a, @memory.load_le16(data_address(code, value, 2)))
+      opcode.loadb => @set(a, @memory[data_address(code, value, 1)])
+      opcode.store => @memory.store_le16(data_address(code, value, 2), x)
+      opcode.storeb => @memory[data_address(code, value, 1)] = u8.wrap(x)
+      opcode.push => {
+        top = data_address(code, @registers[stack_pointer] -% 2, 2)
+        @memory.store_le16(top, value)
+        @registers[stack_pointer] = top
+      }
+      opcode.pop => {
+        top = data_address(code, @registers[stack_pointer], 2)
+        @registers[stack_pointer] = top +% 2
+        @set(a, @memory.load_le16(top))
+      }
+      opcode.jmp => next = jump_target(code, value)
+      opcode.call => {
+        target = jump_target(code, value)
+        if @returns.size >= max_call_depth { fail Fault.calls_too_deep }
+        @returns.push(next)
+        next = target
+      }
+      opcode.ret => next = @returns.pop() else fail Fault.return_without_call
+      opcode.beq => if x == y { next = jump_target(code, n) }
+      opcode.bne => if x != y { next = jump_target(code, n) }
+      opcode.blt => if x < y { next = jump_target(code, n) }
+      opcode.bge => if x >= y { next = jump_target(code, n) }
+      opcode.blts => if signed(x) < signed(y) { next = jump_target(code, n) }
+      opcode.bges => if signed(x) >= signed(y) { next = jump_target(code, n) }
+      opcode.putc => @output.push(u8.wrap(value))
+      opcode.putn => @output.extend("{value}")
+      else => fail Fault.bad_opcode(bytes[0])
+    }
+
+    pc = next
+    left -= 1
+  }
+
+  :paused
+}
+
+// Zeroing register 0 again is quicker than testing for it.
+inline fn Machine.set(edit self, register: isa.Register, value: u16) {
+  @registers[register] = value
+  @registers[isa.zero_register] = 0
+}
+
+inline fn divisor(value: u16) -> u16 {
+  if value == 0 { fail Fault.division_by_zero }
+  value
+}
+
+inline fn data_address(code: [u8], address: u16, size: Size) -> u16 {
+  if address < code.size or address > memory_size - size { fail Fault.bad_access(address) }
+  address
+}
+
+inline fn jump_target(code: [u8], address: u16) -> CodeAddress {
+  if address >= code.size or address % instruction_size != 0 { fail Fault.bad_jump(address) }
+  address
+}

@@ -1,0 +1,76 @@
+import random
+import ./isa { Instruction }
+import ./model { Model }
+import ./samples { image_of, random_image }
+
+fn run_all(instructions: [Instruction]) -> (Exit, Machine) {
+  image = image_of(instructions)
+  var machine = Machine.new(image)
+  exit = machine.run(image.code(), 100_000)
+  (exit, machine)
+}
+
+test "a loop adds up 1 to 10" {
+  (exit, machine) = run_all([
+    Instruction { op: :mov, a: 1, n: 10 },
+    Instruction { op: :add, a: 2, b: 1 },
+    Instruction { op: :sub, a: 1, n: 1 },
+    Instruction { op: :bne, a: 1, n: 4 },
+    Instruction { op: :putn, b: 2 },
+    Instruction { op: :halt },
+  ])
+  expect exit == :halted and machine.output == "55".bytes
+  expect machine.pc == 20 and machine.executed == 32
+}
+
+test "a program can't read or write its code" {
+  op: isa.Op = each(:load, :loadb, :store, :storeb)
+  expect run_all([Instruction { op, a: 1, n: 3 }]).0 == :faulted(:bad_access(3))
+  expect run_all([Instruction { op, a: 1, n: 4 }]).0 == :faulted(:end_of_code)
+}
+
+test "runaway calls and pushes fault" {
+  (exit, machine) = run_all([Instruction { op: :call }])
+  expect exit == :faulted(:calls_too_deep) and machine.depth() == 65535
+  expect run_all([Instruction { op: :push }, Instruction { op: :jmp }]).0
+    == :faulted(:bad_access(6))
+}
+
+// Runs both in slices of several sizes.
+fn expect_agreement(image: Image) {
+  var machine = Machine.new(image), model = Model.new(image)
+  for budget in [1, 0, 2, 7, 50, 50, 50] {
+    exit = machine.run(image.code(), budget)
+    var expected = Exit.paused
+    for _ in 0..budget {
+      is_trap = model.pc < model.code_size and model.memory[model.pc] == 0xcc
+      expected = if is_trap {
+        :trapped
+      } else {
+        match model.step() {
+          :moved => :paused
+          :halted => :halted
+          :faulted(fault) => :faulted(fault)
+        }
+      }
+    }
+
+    expect exit == expected
+    expect model.matches(machine) and machine.output == model.output
+    if exit is :trapped {
+      machine.pass_trap()
+      expect model.step() == :moved
+    }
+  }
+}
+
+test "the machine agrees with the plain one on random programs" (seed: u32) {
+  var rng = random.new(seed)
+  for _ in 0..10 { expect_agreement(random_image(edit rng)) }
+}
+
+test "the machine agrees with the plain one on every opcode" (operands: [u8; 3]) {
+  for code in 0..256 {
+    expect_agreement(Image { bytes: concat([[u8(code)], operands]), code_size: 4 })
+  }
+}
