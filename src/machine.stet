@@ -9,6 +9,9 @@ import ./opcode
 
 pub const max_call_depth = 0xffff
 
+// How many instructions to run before passing on the output. That takes about 2 ms.
+pub const time_slice = 1 << 20
+
 // The address of an instruction, or of the end of the code.
 pub type CodeAddress = Int where 0 <= it < memory_size
 
