@@ -1,0 +1,109 @@
+// Breakpoints, and the ways to resume a program. This module uses no ports.
+import ./image { Image }
+import ./machine { Fault }
+import ./opcode
+import ./target { Target }
+
+pub type Count = Int where it >= 1
+
+// A hit is an arrival at the breakpoint's address. The program stops at hit number `from_hit`, and
+// at each later one.
+pub data Breakpoint { from_hit: Count = 1, hits: Int = 0 }
+
+pub type Motion = step | proceed
+
+pub type Stop =
+  | done  // The motion has ended where it should.
+  | breakpoint
+  | own_trap
+  | interrupted
+  | halted
+  | faulted(Fault)
+
+pub type Debugger {
+  pub readonly target: Target,
+  pub readonly breakpoints: Map<Int, Breakpoint> = Map(),
+}
+  // While the program is stopped, the traps are exactly the breakpoints.
+  claim every at: Int { @target.code.is_planted(at) == @breakpoints.has(at) }
+  claim every method { @target.code.loaded == old @target.code.loaded }
+
+pub fn Debugger.new(image: Image) -> Debugger {
+  claim result.target.code.loaded == image.code()
+
+  Debugger { target: Target.new(image) }
+}
+
+// Replaces any breakpoint that's already at the address.
+pub fn Debugger.set_breakpoint(edit self, address: Int, take breakpoint: Breakpoint) {
+  require @target.code.starts_instruction(address)
+
+  @target.code.plant(address)
+  @breakpoints[address] = breakpoint
+}
+
+pub fn Debugger.remove_breakpoint(edit self, address: Int) {
+  require @breakpoints.has(address)
+  claim every at: Int {
+    @breakpoints.has(at) == (at != address and (old @breakpoints).has(at))
+  }
+
+  @target.code.lift(address)
+  @breakpoints.swap_remove(address)
+}
+
+pub fn Debugger.remove_all_breakpoints(edit self) {
+  claim @breakpoints.is_empty()
+
+  for address in @breakpoints.keys() { @remove_breakpoint(address) }
+}
+
+// However the breakpoints were removed, the bytes that the machine runs are the ones it was given.
+pub proof fn code_is_restored(debugger: Debugger) {
+  require debugger.breakpoints.is_empty()
+  claim debugger.target.code.bytes == debugger.target.code.loaded
+}
+
+pub fn Debugger.take_output(edit self) -> List<u8> { @target.machine.take_output() }
+
+// Runs the program until it stops. After every `time_slice` instructions it passes what the program
+// has printed to `on_pause`, which returns false to interrupt it.
+pub fn Debugger.resume(
+  edit self,
+  motion: Motion,
+  time_slice: Count,
+  on_pause: fn([u8]) -> Bool,
+) -> Stop {
+  var pause_at = @target.machine.executed + time_slice
+  loop {
+    // The arrival at pc has been dealt with, so this must get past any trap there.
+    var exit = @target.step()
+    if exit is :paused and motion is not :step {
+      exit = @target.run(pause_at - @target.machine.executed)
+    }
+
+    match exit {
+      :halted => return :halted
+      :faulted(fault) => return :faulted(fault)
+      // A time slice can end on a trap that hasn't been fetched yet, so a pause is an arrival too.
+      :trapped | :paused => if arrive(@target, edit @breakpoints) is some(stop) { return stop }
+    }
+
+    if motion is :step { return :done }
+    if @target.machine.executed >= pause_at {
+      if not on_pause(@target.machine.take_output()) { return :interrupted }
+      pause_at = @target.machine.executed + time_slice
+    }
+  }
+}
+
+// Counts the program's arrival at pc, and returns any reason to stop there.
+fn arrive(target: Target, edit breakpoints: Map<Int, Breakpoint>) -> Stop? {
+  if target.machine.pc == target.machine.code_size { return :faulted(:end_of_code) }
+  if edit breakpoints.get(target.machine.pc) is some(breakpoint) {
+    breakpoint.hits += 1
+    if breakpoint.hits >= breakpoint.from_hit { return :breakpoint }
+  }
+
+  if target.is_at(opcode.trap) { :own_trap } else { none }
+}

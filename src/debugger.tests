@@ -1,0 +1,128 @@
+import random
+import ./assembler
+import ./model { Model }
+import ./samples { pick, random_image }
+
+fn debug(source: Str) -> Debugger { Debugger.new(assembler.assemble(source).image) }
+
+fn Debugger.go(edit self, motion: Motion) -> Stop { @resume(motion, 1000, _ => true) }
+
+const countdown = "mov r1, 3\nagain: sub r1, 1\nbne r1, r0, again\nhalt"
+
+test "resuming runs the displaced instruction and plants the trap again" {
+  var debugger = debug(countdown)
+  debugger.set_breakpoint(4, Breakpoint {})
+  for left in [3, 2, 1] {
+    expect debugger.go(:proceed) == :breakpoint
+    expect debugger.target.machine.pc == 4 and debugger.target.machine.registers[1] == left
+    expect debugger.target.code.bytes[4] == 0xcc
+  }
+
+  expect debugger.go(:proceed) == :halted
+  expect debugger.go(:step) == :halted
+}
+
+test "a hit count lets the earlier hits pass" {
+  var debugger = debug(countdown)
+  debugger.set_breakpoint(4, Breakpoint { from_hit: 2 })
+  expect debugger.go(:proceed) == :breakpoint and debugger.target.machine.registers[1] == 2
+  expect debugger.go(:proceed) == :breakpoint and debugger.breakpoints[4].hits == 3
+}
+
+test "an instruction that jumps to itself hits its breakpoint each time" {
+  var debugger = debug("spin: jmp spin")
+  debugger.set_breakpoint(0, Breakpoint { from_hit: 5 })
+  expect debugger.go(:proceed) == :breakpoint and debugger.target.machine.executed == 5
+}
+
+test "a program's own trap stops it, and is passed on resuming" {
+  var debugger = debug("putc 'a'\ntrap\nputc 'b'\nhalt")
+  expect debugger.go(:proceed) == :own_trap and debugger.target.machine.pc == 4
+  expect debugger.go(:proceed) == :halted and debugger.take_output() == "ab".bytes
+}
+
+test "a displaced instruction that faults leaves its trap planted" {
+  var debugger = debug("div r1, 0")
+  debugger.set_breakpoint(0, Breakpoint {})
+  expect debugger.go(:proceed) == :faulted(:division_by_zero)
+  expect debugger.target.code.bytes[0] == 0xcc and debugger.target.byte_at(0) == 0x14
+}
+
+// A debugger with no traps, which looks at its breakpoints after every instruction.
+data PlainDebugger { model: Model, breakpoints: Map<Int, PlainBreakpoint> = Map() }
+data PlainBreakpoint { from_hit: Int, hits: Int = 0 }
+
+// Is interrupted after `limit` instructions.
+fn PlainDebugger.resume(edit self, motion: Motion, limit: Int) -> Stop {
+  for _ in 0..limit {
+    match @model.step() {
+      :halted => return :halted
+      :faulted(fault) => return :faulted(fault)
+      :moved => {}
+    }
+
+    if @model.pc == @model.code_size { return :faulted(:end_of_code) }
+    if edit @breakpoints.get(@model.pc) is some(breakpoint) {
+      breakpoint.hits += 1
+      if breakpoint.hits >= breakpoint.from_hit { return :breakpoint }
+    }
+
+    if @model.memory[@model.pc] == 0xcc { return :own_trap }
+    if motion is :step { return :done }
+  }
+
+  :interrupted
+}
+
+fn resume_both(edit debugger: Debugger, edit plain: PlainDebugger, edit rng: random.Rng) {
+  motion = pick(edit rng, Motion.all)
+  time_slice = pick(edit rng, [1, 2, 3, 50])
+  slices = pick(edit rng, [1, 4, 20])
+  var output = List<u8>(), pauses = 0
+  stop = debugger.resume(motion, time_slice, printed => {
+    output.extend(printed)
+    pauses += 1
+    pauses < slices
+  })
+
+  expect stop == plain.resume(motion, slices * time_slice)
+  expect output + debugger.take_output() == replace(edit plain.model.output, [])
+}
+
+// Gives both debuggers the same random commands, and compares them after each.
+fn expect_agreement(image: Image, edit rng: random.Rng) {
+  var debugger = Debugger.new(image), plain = PlainDebugger { model: Model.new(image) }
+  for _ in 0..40 {
+    address = 4 * rng.below(image.code_size / 4)
+    match rng.below(8) {
+      0 | 1 => {
+        from_hit = pick(edit rng, [1, 1, 2, 5, 1000])
+        debugger.set_breakpoint(address, Breakpoint { from_hit })
+        plain.breakpoints[address] = PlainBreakpoint { from_hit }
+      }
+      2 => if plain.breakpoints.swap_remove(address) is not none {
+        debugger.remove_breakpoint(address)
+      }
+      else => resume_both(edit debugger, edit plain, edit rng)
+    }
+
+    expect plain.model.matches(debugger.target.machine)
+    expect debugger.breakpoints.size == plain.breakpoints.size
+    for at, breakpoint in plain.breakpoints {
+      expect debugger.breakpoints[at].hits == breakpoint.hits
+    }
+
+    for at, byte in image.code() {
+      expect debugger.target.byte_at(at) == byte
+      expect debugger.target.code.bytes[at] == if plain.breakpoints.has(at) { 0xcc } else { byte }
+    }
+  }
+
+  debugger.remove_all_breakpoints()
+  expect debugger.target.code.bytes == image.code()
+}
+
+test "traps stop a random program just where checking every instruction would" (seed: u32) {
+  var rng = random.new(seed)
+  for _ in 0..3 { expect_agreement(random_image(edit rng), edit rng) }
+}

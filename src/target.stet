@@ -1,0 +1,61 @@
+// The program that's being debugged: a machine, and the patched code that it runs.
+import ./image { Image }
+import ./isa { memory_size }
+import ./machine { Exit, Machine }
+import ./opcode
+import ./patched_code { PatchedCode }
+
+pub data Target { machine: Machine, code: PatchedCode }
+
+pub fn Target.new(image: Image) -> Target {
+  Target { machine: Machine.new(image), code: PatchedCode.new(image.code()) }
+}
+
+// Returns a byte of memory with the traps hidden. Whatever the user sees is read through here.
+pub fn Target.byte_at(self, address: Int) -> u8 {
+  require 0 <= address < memory_size
+  claim result
+    == if address < @code.loaded.size { @code.loaded[address] } else { @machine.memory[address] }
+
+  if address < @code.bytes.size { @code.own_byte(address) } else { @machine.memory[address] }
+}
+
+pub fn Target.bytes_at(self, address: Int, size: Size) -> List<u8> {
+  require 0 <= address <= memory_size - size
+  claim result.size == size
+  claim every i in 0..size { result[i] == @byte_at(address + i) }
+
+  List.filled_by(size, i => @byte_at(address + i))
+}
+
+// Returns whether the next instruction has this opcode in the program's own code.
+pub fn Target.is_at(self, code: u8) -> Bool {
+  @code.starts_instruction(@machine.pc) and @code.own_byte(@machine.pc) == code
+}
+
+// Runs at full speed, until the machine meets a trap or has executed `budget` instructions.
+pub fn Target.run(edit self, budget: Size) -> Exit {
+  claim identical(@code, old @code)
+
+  @machine.run(@code.bytes, budget)
+}
+
+// Executes the program's own instruction at pc. If a trap has displaced it, the trap is lifted for
+// that one instruction and then planted again.
+pub fn Target.step(edit self) -> Exit {
+  claim @code.loaded == old @code.loaded
+  claim every at: Int { @code.is_planted(at) == (old @code).is_planted(at) }
+
+  if @is_at(opcode.trap) {
+    @machine.pass_trap()
+    return :paused
+  }
+
+  address = @machine.pc
+  if not @code.is_planted(address) { return @run(1) }
+
+  @code.lift(address)
+  exit = @run(1)
+  @code.plant(address)
+  exit
+}
