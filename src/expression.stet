@@ -1,0 +1,168 @@
+// Expressions over a stopped program's state, for conditions and addresses. Every value is a 16-bit
+// word, and arithmetic wraps as the machine's does. Any word but 0 is true.
+import scan { Scanner }
+import ./isa { Register, memory_size, shift_left, shift_right, signed }
+import ./labels { Labels }
+import ./syntax
+import ./target { Target }
+
+const comparison = 3
+
+// A symbol comes before any shorter one that it starts with.
+pub table Operator | symbol: Str | precedence: Int {
+  either           | "||"        | 1
+  both             | "&&"        | 2
+  shift_left       | "<<"        | 7
+  shift_right      | ">>"        | 7
+  equal            | "=="        | comparison
+  unequal          | "!="        | comparison
+  at_most          | "<="        | comparison
+  at_least         | ">="        | comparison
+  less             | "<"         | comparison
+  greater          | ">"         | comparison
+  signed_at_most   | "s<="       | comparison
+  signed_at_least  | "s>="       | comparison
+  signed_less      | "s<"        | comparison
+  signed_greater   | "s>"        | comparison
+  bit_or           | "|"         | 4
+  bit_xor          | "^"         | 5
+  bit_and          | "&"         | 6
+  add              | "+"         | 8
+  subtract         | "-"         | 8
+  multiply         | "*"         | 9
+  divide           | "/"         | 9
+  remainder        | "%"         | 9
+}
+
+pub type Expression =
+  | constant(u16)
+  | register(Register)
+  | pc
+  | depth
+  | byte_at(Expression)
+  | word_at(Expression)
+  | negative(Expression)
+  | is_zero(Expression)
+  // It's worked out from left to right. A list keeps a long sum from making a deep tree.
+  | chain(Expression, List<(Operator, Expression)>)
+
+pub table Problem  | message: Str {
+  division_by_zero | "division by zero"
+  past_the_end     | "the word at 0xffff runs past the end of memory"
+}
+
+// Reads an expression, and leaves whatever follows it.
+pub fn read(edit input: Scanner, labels: Labels) -> Expression {
+  read_chain(edit input, labels, 0) catch TooDeep {} {
+    fail input.error("the expression is nested too deeply")
+  }
+}
+
+// Reads operands for as long as they're joined by operators above the given precedence.
+fn read_chain(edit input: Scanner, labels: Labels, above: Int) -> Expression {
+  first = read_operand(edit input, labels)
+  var rest = List<(Operator, Expression)>()
+  while next_operator(edit input) is some(operator) and operator.precedence > above {
+    if operator.precedence == comparison and rest.last()?.0.precedence == comparison {
+      fail input.error("comparisons don't chain, so join them with &&")
+    }
+
+    input.expect_token(operator.symbol)
+    rest.push((operator, read_chain(edit input, labels, operator.precedence)))
+  }
+
+  if rest.is_empty() { first } else { :chain(first, rest) }
+}
+
+fn next_operator(edit input: Scanner) -> Operator? {
+  _ = input.skip_to_token()
+  Operator.all.first_where(operator => input.rest.starts_with(operator.symbol))
+}
+
+fn read_operand(edit input: Scanner, labels: Labels) -> Expression {
+  max_depth 200
+
+  if input.eat_token("-") { return :negative(read_operand(edit input, labels)) }
+  if input.eat_token("!") { return :is_zero(read_operand(edit input, labels)) }
+  if input.eat_token("(") { return read_until(")", edit input, labels) }
+  if input.eat_token("[") { return :word_at(read_until("]", edit input, labels)) }
+  if input.eat_token("byte[") { return :byte_at(read_until("]", edit input, labels)) }
+
+  name = syntax.eat_name(edit input) else return :constant(syntax.read_number(edit input))
+  if name == "pc" { return :pc }
+  if name == "depth" { return :depth }
+  if isa.find_register(name) is some(register) { return :register(register) }
+  address = labels.address_of(name) else fail input.error("{name} isn't a register or a label")
+  :constant(u16.of(address) else fail input.error("{name} is past the end of memory"))
+}
+
+fn read_until(closer: Str, edit input: Scanner, labels: Labels) -> Expression {
+  inner = read_chain(edit input, labels, 0)
+  input.expect_token(closer)
+  inner
+}
+
+pub fn Expression.evaluate(self, target: Target) -> u16 fails Problem {
+  match self {
+    :constant(value) => value
+    :register(register) => target.machine.registers[register]
+    :pc => u16(target.machine.pc)
+    :depth => u16(target.machine.depth())
+    :byte_at(address) => target.byte_at(address.evaluate(target))
+    :word_at(address) => word_at(target, address.evaluate(target))
+    :negative(inner) => u16(0) -% inner.evaluate(target)
+    :is_zero(inner) => truth(inner.evaluate(target) == 0)
+    :chain(first, rest) => {
+      var value = first.evaluate(target)
+      for (operator, operand) in rest {
+        value = operator.short_circuit(value) else operator.apply(value, operand.evaluate(target))
+      }
+
+      value
+    }
+  }
+}
+
+fn word_at(target: Target, address: Int) -> u16 fails Problem {
+  if address > memory_size - 2 { fail :past_the_end }
+  u16(target.byte_at(address)) + 256 * u16(target.byte_at(address + 1))
+}
+
+fn truth(holds: Bool) -> u16 {
+  if holds { 1 } else { 0 }
+}
+
+// Returns the answer if the left side settles it.
+table Operator.short_circuit(self, left: u16) -> u16? {
+  :both   | 0          => 0
+  :either | 1..=0xffff => 1
+  else                 => none
+}
+
+fn Operator.apply(self, left: u16, right: u16) -> u16 fails Problem {
+  match self {
+    :either => truth(left != 0 or right != 0)
+    :both => truth(left != 0 and right != 0)
+    :shift_left => shift_left(left, right)
+    :shift_right => shift_right(left, right)
+    :equal => truth(left == right)
+    :unequal => truth(left != right)
+    :at_most => truth(left <= right)
+    :at_least => truth(left >= right)
+    :less => truth(left < right)
+    :greater => truth(left > right)
+    :signed_at_most => truth(signed(left) <= signed(right))
+    :signed_at_least => truth(signed(left) >= signed(right))
+    :signed_less => truth(signed(left) < signed(right))
+    :signed_greater => truth(signed(left) > signed(right))
+    :bit_or => left | right
+    :bit_xor => left ^ right
+    :bit_and => left & right
+    :add => left +% right
+    :subtract => left -% right
+    :multiply => left *% right
+    :divide | :remainder if right == 0 => fail :division_by_zero
+    :divide => left / right
+    :remainder => left % right
+  }
+}
