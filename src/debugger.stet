@@ -1,4 +1,5 @@
 // Breakpoints, and the ways to resume a program. This module uses no ports.
+import ./expression { Expression }
 import ./image { Image }
 import ./machine { Fault }
 import ./opcode
@@ -6,15 +7,19 @@ import ./target { Target }
 
 pub type Count = Int where it >= 1
 
-// A hit is an arrival at the breakpoint's address. The program stops at hit number `from_hit`, and
-// at each later one.
-pub data Breakpoint { from_hit: Count = 1, hits: Int = 0 }
+// The source is the text that the user typed.
+pub data Condition { source: Text, expression: Expression }
+
+// A hit is an arrival at the breakpoint's address while its condition holds. The program stops at
+// hit number `from_hit`, and at each later one.
+pub data Breakpoint { condition: Condition? = none, from_hit: Count = 1, hits: Int = 0 }
 
 pub type Motion = step | proceed
 
 pub type Stop =
   | done  // The motion has ended where it should.
   | breakpoint
+  | bad_condition(expression.Problem)
   | own_trap
   | interrupted
   | halted
@@ -101,9 +106,19 @@ pub fn Debugger.resume(
 fn arrive(target: Target, edit breakpoints: Map<Int, Breakpoint>) -> Stop? {
   if target.machine.pc == target.machine.code_size { return :faulted(:end_of_code) }
   if edit breakpoints.get(target.machine.pc) is some(breakpoint) {
-    breakpoint.hits += 1
-    if breakpoint.hits >= breakpoint.from_hit { return :breakpoint }
+    if breakpoint.visit(target) is some(stop) { return stop }
   }
 
   if target.is_at(opcode.trap) { :own_trap } else { none }
+}
+
+// A condition that can't be worked out stops the program, since skipping it could hide a hit.
+fn Breakpoint.visit(edit self, target: Target) -> Stop? {
+  if @condition is some(condition) {
+    value = condition.expression.evaluate(target) catch problem { return :bad_condition(problem) }
+    if value == 0 { return none }
+  }
+
+  @hits += 1
+  if @hits >= @from_hit { :breakpoint } else { none }
 }

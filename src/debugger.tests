@@ -1,11 +1,18 @@
 import random
+import scan
 import ./assembler
+import ./labels { Labels }
 import ./model { Model }
 import ./samples { pick, random_image }
 
 fn debug(source: Str) -> Debugger { Debugger.new(assembler.assemble(source).image) }
 
 fn Debugger.go(edit self, motion: Motion) -> Stop { @resume(motion, 1000, _ => true) }
+
+fn condition(source: Str) -> Condition {
+  var input = scan.new(source)
+  Condition { source, expression: expression.read(edit input, Labels.new()) }
+}
 
 const countdown = "mov r1, 3\nagain: sub r1, 1\nbne r1, r0, again\nhalt"
 
@@ -29,6 +36,21 @@ test "a hit count lets the earlier hits pass" {
   expect debugger.go(:proceed) == :breakpoint and debugger.breakpoints[4].hits == 3
 }
 
+test "only the arrivals that meet the condition are hits" {
+  var debugger = debug(countdown)
+  debugger.set_breakpoint(4, Breakpoint { condition: condition("r1 & 1"), from_hit: 2 })
+  expect debugger.go(:proceed) == :breakpoint and debugger.target.machine.registers[1] == 1
+  expect debugger.breakpoints[4].hits == 2
+}
+
+test "a condition that can't be worked out stops the program, and isn't a hit" {
+  var debugger = debug(countdown)
+  debugger.set_breakpoint(8, Breakpoint { condition: condition("6 / r1 == 1") })
+  expect debugger.go(:proceed) == :bad_condition(:division_by_zero)
+  expect debugger.target.machine.registers[1] == 0 and debugger.breakpoints[8].hits == 0
+  expect debugger.go(:proceed) == :halted
+}
+
 test "an instruction that jumps to itself hits its breakpoint each time" {
   var debugger = debug("spin: jmp spin")
   debugger.set_breakpoint(0, Breakpoint { from_hit: 5 })
@@ -50,7 +72,26 @@ test "a displaced instruction that faults leaves its trap planted" {
 
 // A debugger with no traps, which looks at its breakpoints after every instruction.
 data PlainDebugger { model: Model, breakpoints: Map<Int, PlainBreakpoint> = Map() }
-data PlainBreakpoint { from_hit: Int, hits: Int = 0 }
+data PlainBreakpoint { condition: PlainCondition, from_hit: Int, hits: Int = 0 }
+
+table PlainCondition | source: Str {
+  absent             | ""
+  odd                | "r1 & 1"
+  nested             | "depth > 1"
+  sees_trap          | "byte[pc] == 0xcc"
+  may_fail           | "5 / r2"
+}
+
+// Returns none if it can't be worked out.
+fn PlainCondition.holds(self, model: Model) -> Bool? {
+  match self {
+    :absent => true
+    :odd => model.registers[1] % 2 == 1
+    :nested => model.returns.size > 1
+    :sees_trap => model.memory[model.pc] == 0xcc
+    :may_fail => if model.registers[2] == 0 { none } else { model.registers[2] <= 5 }
+  }
+}
 
 // Is interrupted after `limit` instructions.
 fn PlainDebugger.resume(edit self, motion: Motion, limit: Int) -> Stop {
@@ -63,8 +104,9 @@ fn PlainDebugger.resume(edit self, motion: Motion, limit: Int) -> Stop {
 
     if @model.pc == @model.code_size { return :faulted(:end_of_code) }
     if edit @breakpoints.get(@model.pc) is some(breakpoint) {
-      breakpoint.hits += 1
-      if breakpoint.hits >= breakpoint.from_hit { return :breakpoint }
+      is_hit = breakpoint.condition.holds(@model) else return :bad_condition(:division_by_zero)
+      if is_hit { breakpoint.hits += 1 }
+      if is_hit and breakpoint.hits >= breakpoint.from_hit { return :breakpoint }
     }
 
     if @model.memory[@model.pc] == 0xcc { return :own_trap }
@@ -97,8 +139,10 @@ fn expect_agreement(image: Image, edit rng: random.Rng) {
     match rng.below(8) {
       0 | 1 => {
         from_hit = pick(edit rng, [1, 1, 2, 5, 1000])
-        debugger.set_breakpoint(address, Breakpoint { from_hit })
-        plain.breakpoints[address] = PlainBreakpoint { from_hit }
+        kind = pick(edit rng, PlainCondition.all)
+        parsed: Condition? = if kind is :absent { none } else { condition(kind.source) }
+        debugger.set_breakpoint(address, Breakpoint { condition: parsed, from_hit })
+        plain.breakpoints[address] = PlainBreakpoint { condition: kind, from_hit }
       }
       2 => if plain.breakpoints.swap_remove(address) is not none {
         debugger.remove_breakpoint(address)
