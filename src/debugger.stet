@@ -1,7 +1,8 @@
 // Breakpoints, and the ways to resume a program. This module uses no ports.
 import ./expression { Expression }
 import ./image { Image }
-import ./machine { Fault }
+import ./isa { instruction_size }
+import ./machine { Fault, Machine }
 import ./opcode
 import ./target { Target }
 
@@ -14,7 +15,7 @@ pub data Condition { source: Text, expression: Expression }
 // hit number `from_hit`, and at each later one.
 pub data Breakpoint { condition: Condition? = none, from_hit: Count = 1, hits: Int = 0 }
 
-pub type Motion = step | proceed
+pub type Motion = step | step_over | step_out | proceed
 
 pub type Stop =
   | done  // The motion has ended where it should.
@@ -79,25 +80,83 @@ pub fn Debugger.resume(
   time_slice: Count,
   on_pause: fn([u8]) -> Bool,
 ) -> Stop {
-  var pause_at = @target.machine.executed + time_slice
+  require motion is not :step_out or @target.machine.depth() > 0
+
+  // Stepping over a call ends just after it, with as many calls open as there were before.
+  claim if result is :done and motion is :step_over and (old @target).is_at(opcode.call) {
+    @target.machine.pc == old @target.machine.pc + 4
+      and @target.machine.returns.size == old @target.machine.returns.size
+  }
+
+  // Stepping out ends where the innermost call returns to, with one call fewer open.
+  claim if result is :done and motion is :step_out {
+    (old @target.machine.returns).last() == @target.machine.pc
+      and @target.machine.returns.size == old @target.machine.returns.size - 1
+  }
+
+  goal = goal_of(motion, @target)
+  temporary = @temporary_trap(goal)
+  if temporary is some(address) { @target.code.plant(address) }
+  stop = run_to(goal, edit @target, edit @breakpoints, time_slice, on_pause)
+  if temporary is some(address) { @target.code.lift(address) }
+  stop
+}
+
+// Where a motion ends, unless something stops the program first.
+type Goal = next_instruction | frame(address: Int, depth: Int) | nowhere
+
+fn goal_of(motion: Motion, target: Target) -> Goal {
+  depth = target.machine.depth()
+  match motion {
+    :step_over if target.is_at(opcode.call) => :frame(target.machine.pc + instruction_size, depth)
+    :step | :step_over => :next_instruction
+    :step_out => :frame(target.machine.returns[depth - 1], depth - 1)
+    :proceed => :nowhere
+  }
+}
+
+// Deeper calls of a recursive function return to the same address, so the depth has to match too.
+fn Goal.is_reached(self, machine: Machine) -> Bool {
+  match self {
+    :next_instruction => true
+    :frame(address, depth) => machine.pc == address and machine.depth() == depth
+    :nowhere => false
+  }
+}
+
+// Returns where the goal needs a trap of its own. It needs none if a breakpoint's is there, or at
+// the end of the code, where the machine stops anyway.
+fn Debugger.temporary_trap(self, goal: Goal) -> Int? {
+  :frame(address, _) = goal else return none
+  if @breakpoints.has(address) or address == @target.machine.code_size { none } else { address }
+}
+
+fn run_to(
+  goal: Goal,
+  edit target: Target,
+  edit breakpoints: Map<Int, Breakpoint>,
+  time_slice: Count,
+  on_pause: fn([u8]) -> Bool,
+) -> Stop {
+  var pause_at = target.machine.executed + time_slice
   loop {
     // The arrival at pc has been dealt with, so this must get past any trap there.
-    var exit = @target.step()
-    if exit is :paused and motion is not :step {
-      exit = @target.run(pause_at - @target.machine.executed)
+    var exit = target.step()
+    if exit is :paused and goal is not :next_instruction {
+      exit = target.run(pause_at - target.machine.executed)
     }
 
     match exit {
       :halted => return :halted
       :faulted(fault) => return :faulted(fault)
       // A time slice can end on a trap that hasn't been fetched yet, so a pause is an arrival too.
-      :trapped | :paused => if arrive(@target, edit @breakpoints) is some(stop) { return stop }
+      :trapped | :paused => if arrive(target, edit breakpoints) is some(stop) { return stop }
     }
 
-    if motion is :step { return :done }
-    if @target.machine.executed >= pause_at {
-      if not on_pause(@target.machine.take_output()) { return :interrupted }
-      pause_at = @target.machine.executed + time_slice
+    if goal.is_reached(target.machine) { return :done }
+    if target.machine.executed >= pause_at {
+      if not on_pause(target.machine.take_output()) { return :interrupted }
+      pause_at = target.machine.executed + time_slice
     }
   }
 }

@@ -70,6 +70,62 @@ test "a displaced instruction that faults leaves its trap planted" {
   expect debugger.target.code.bytes[0] == 0xcc and debugger.target.byte_at(0) == 0x14
 }
 
+// Every level returns to `back`, at 24, from the call at 20.
+const recursive = """
+  mov r1, 4
+  call down
+  halt
+  down: beq r1, r0, back
+  sub r1, 1
+  call down
+  back: ret
+  """
+
+// Returns a debugger that's at the recursive call, two calls deep, with no breakpoints.
+fn at_recursive_call() -> Debugger {
+  var debugger = debug(recursive)
+  debugger.set_breakpoint(20, Breakpoint { from_hit: 2 })
+  expect debugger.go(:proceed) == :breakpoint and debugger.place() == (20, 2)
+  debugger.remove_breakpoint(20)
+  debugger
+}
+
+fn Debugger.place(self) -> (Int, Int) { (@target.machine.pc, @target.machine.depth()) }
+
+test "stepping over a recursive call stops in the frame where it began" {
+  var debugger = at_recursive_call()
+  expect debugger.go(:step_over) == :done and debugger.place() == (24, 2)
+  expect debugger.target.code.bytes == assembler.assemble(recursive).image.code()
+}
+
+test "stepping out of a recursive call stops in its own caller" {
+  var debugger = at_recursive_call()
+  expect debugger.go(:step_out) == :done and debugger.place() == (24, 1)
+  expect debugger.go(:step_out) == :done and debugger.place() == (8, 0)
+}
+
+test "a breakpoint that comes first ends a step, which isn't taken up again" {
+  var debugger = at_recursive_call()
+  debugger.set_breakpoint(12, Breakpoint {})
+  expect debugger.go(each(:step_over, :step_out)) == :breakpoint and debugger.place() == (12, 3)
+  debugger.remove_breakpoint(12)
+  expect debugger.go(:proceed) == :halted
+}
+
+test "a step shares the trap of a breakpoint at its return address, and leaves it planted" {
+  var debugger = at_recursive_call()
+  debugger.set_breakpoint(24, Breakpoint { from_hit: 5 })
+  expect debugger.go(:step_over) == :done and debugger.place() == (24, 2)
+  expect debugger.breakpoints[24].hits == 4
+  expect debugger.go(:proceed) == :breakpoint and debugger.place() == (24, 1)
+}
+
+test "a call may be the last instruction" {
+  var debugger = debug("jmp last\nleaf: ret\nlast: call leaf")
+  expect debugger.go(:step_over) == :done and debugger.place() == (8, 0)
+  expect debugger.go(:step_over) == :faulted(:end_of_code)
+}
+
 // A debugger with no traps, which looks at its breakpoints after every instruction.
 data PlainDebugger { model: Model, breakpoints: Map<Int, PlainBreakpoint> = Map() }
 data PlainBreakpoint { condition: PlainCondition, from_hit: Int, hits: Int = 0 }
@@ -95,6 +151,7 @@ fn PlainCondition.holds(self, model: Model) -> Bool? {
 
 // Is interrupted after `limit` instructions.
 fn PlainDebugger.resume(edit self, motion: Motion, limit: Int) -> Stop {
+  depth = @model.returns.size
   for _ in 0..limit {
     match @model.step() {
       :halted => return :halted
@@ -110,7 +167,14 @@ fn PlainDebugger.resume(edit self, motion: Motion, limit: Int) -> Stop {
     }
 
     if @model.memory[@model.pc] == 0xcc { return :own_trap }
-    if motion is :step { return :done }
+    is_done = match motion {
+      :step => true
+      :step_over => @model.returns.size <= depth
+      :step_out => @model.returns.size < depth
+      :proceed => false
+    }
+
+    if is_done { return :done }
   }
 
   :interrupted
@@ -118,6 +182,7 @@ fn PlainDebugger.resume(edit self, motion: Motion, limit: Int) -> Stop {
 
 fn resume_both(edit debugger: Debugger, edit plain: PlainDebugger, edit rng: random.Rng) {
   motion = pick(edit rng, Motion.all)
+  if motion is :step_out and plain.model.returns.is_empty() { return }
   time_slice = pick(edit rng, [1, 2, 3, 50])
   slices = pick(edit rng, [1, 4, 20])
   var output = List<u8>(), pauses = 0
@@ -169,4 +234,14 @@ fn expect_agreement(image: Image, edit rng: random.Rng) {
 test "traps stop a random program just where checking every instruction would" (seed: u32) {
   var rng = random.new(seed)
   for _ in 0..3 { expect_agreement(random_image(edit rng), edit rng) }
+}
+
+const fib_source: [u8] = embed "../examples/fib.s"
+
+// Random programs seldom return from a recursion.
+test "traps stop a recursive program just where checking every instruction would" (seed: u32) {
+  var rng = random.new(seed)
+  for source in [recursive, fib_source.utf8_lossy()] {
+    expect_agreement(assembler.assemble(source).image, edit rng)
+  }
 }

@@ -60,6 +60,8 @@ pub fn read(edit input: Scanner, labels: Labels) -> Expression {
 
 // Reads operands for as long as they're joined by operators above the given precedence.
 fn read_chain(edit input: Scanner, labels: Labels, above: Int) -> Expression {
+  max_depth 200
+
   first = read_operand(edit input, labels)
   var rest = List<(Operator, Expression)>()
   while next_operator(edit input) is some(operator) and operator.precedence > above {
