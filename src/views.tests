@@ -1,0 +1,73 @@
+import ./assembler
+
+const source = """
+  main: mov r1, -1
+  call leaf
+  leaf: load r2, [sp-2]
+  beq r1, r0, main
+  .data
+  text: .text "Hello, world\\n"
+  """
+
+// Returns the program stopped at `leaf`, with a trap on every instruction.
+fn stopped() -> (Debugger, Labels) {
+  program = assembler.assemble(source)
+  var debugger = Debugger.new(program.image)
+  for address in [12, 0, 4] { debugger.set_breakpoint(address, Breakpoint { from_hit: 9 }) }
+  debugger.set_breakpoint(8, Breakpoint {})
+  expect debugger.resume(:proceed, 100, _ => true) == :breakpoint
+  (debugger, program.labels)
+}
+
+test "instructions are decoded from the program's own bytes" {
+  (debugger, labels) = stopped()
+  expect instructions(debugger, labels, 0, 100).lines() == [
+    "  * 0x0000 <main>    10 10 ff ff  mov r1, 0xffff",
+    "  * 0x0004 <main+4>  31 00 08 00  call leaf",
+    "=>* 0x0008 <leaf>    20 2f fe ff  load r2, [sp-2]",
+    "  * 0x000c <leaf+4>  40 10 00 00  beq r1, r0, main",
+  ]
+}
+
+test "memory is listed with its traps hidden, and no further than its end" {
+  (debugger, _) = stopped()
+  expect memory(debugger.target, 4, 25).lines() == [
+    "0x0004  31 00 08 00 20 2f fe ff 40 10 00 00 48 65 6c 6c  1... /..@...Hell",
+    "0x0014  6f 2c 20 77 6f 72 6c 64 0a                       o, world.",
+  ]
+  expect memory(debugger.target, 0xffff, 64) == "0xffff  {"00".pad_end(48)} .\n"
+}
+
+test "registers, calls and breakpoints" {
+  (debugger, labels) = stopped()
+  machine = debugger.target.machine
+  expect registers(machine, labels).lines() == [
+    "r0  0x0000 0       r1  0xffff 65535   r2  0x0000 0       r3  0x0000 0",
+    "r4  0x0000 0       r5  0x0000 0       r6  0x0000 0       r7  0x0000 0",
+    "r8  0x0000 0       r9  0x0000 0       r10 0x0000 0       r11 0x0000 0",
+    "r12 0x0000 0       r13 0x0000 0       r14 0x0000 0       sp  0x0000 0",
+    "pc  0x0008 <leaf>, depth 1, 2 executed",
+  ]
+  expect calls(machine, labels, 1) == "at 0x0008 <leaf>\ncalled from 0x0004 <main+4>\n"
+  expect calls(machine, labels, 0) == "at 0x0008 <leaf>\nand 1 more\n"
+  expect breakpoints(debugger, labels).lines() == [
+    "0x0000 <main> from hit 9: 0 hits",
+    "0x0004 <main+4> from hit 9: 1 hit",
+    "0x0008 <leaf>: 1 hit",
+    "0x000c <leaf+4> from hit 9: 0 hits",
+  ]
+}
+
+test "a decoded instruction assembles to the same bytes" (a: Register, b: Register, n: u16) {
+  for op in isa.Op.all {
+    instruction = match op.form {
+      :bare => Instruction { op }
+      :register => Instruction { op, a }
+      :value => Instruction { op, b, n }
+      :register_value | :memory | :branch => Instruction { op, a, b, n }
+    }
+
+    expect assembler.assemble(assembly(instruction, Labels.new())).image.bytes
+      == instruction.encode()
+  }
+}
