@@ -10,6 +10,11 @@ pub fn eat_name(edit input: Scanner) -> Text? {
   input.eat_word(name_chars)
 }
 
+// Accepts decimal, or hex after 0x.
+pub fn parse_number(text: Str) -> Int? {
+  if text.strip_prefix("0x") is some(hex) { hex.parse_digits(16) } else { text.parse_digits(10) }
+}
+
 // Reads a word that's written as 10, 0x0a or '\n'.
 pub fn read_number(edit input: Scanner) -> u16 {
   if input.eat_token("'") {
@@ -20,13 +25,7 @@ pub fn read_number(edit input: Scanner) -> u16 {
 
   word = input.eat_word(name_chars)
   if word.is_empty() { fail input.error("expected a value") }
-  number = if word.strip_prefix("0x") is some(hex) {
-    hex.parse_digits(16)
-  } else {
-    word.parse_digits(10)
-  }
-
-  if number is some(n) and u16.of(n) is some(value) { return value }
+  if parse_number(word) is some(n) and u16.of(n) is some(value) { return value }
   fail input.error("{word} isn't a number from 0 to 65535")
 }
 
