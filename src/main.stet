@@ -6,9 +6,11 @@ import ./assembler { Program }
 import ./image
 import ./labels { Labels }
 import ./machine { Machine, time_slice }
+import ./session { Session }
 
 // A debugger for the Pip-16. Each FILE is an image or assembly source.
 type Command =
+  | debug(file: cli.File)             // debug a program, with commands from standard input
   | run(file: cli.File)               // run a program with no debugger
   | assemble(file: cli.File, Output)  // save a program as an image
 
@@ -33,6 +35,33 @@ fn load(file: cli.File) -> Program fails Failure {
     else fail Failure { exit_code: 2, message: "{file.setting()}: not an image, nor UTF-8 source" }
   assembler.assemble(source) catch e {
     fail Failure { exit_code: 2, message: "{file.setting()}:{e.line}: {e.message}" }
+  }
+}
+
+// At a terminal a refused command is only a typo, but in a script it's a failure.
+fn debug(take program: Program) fails Failure {
+  is_interactive = Terminal.is_terminal(:input)
+  var session = Session.new(program), input = io.stdin(), refusals = 0
+  if is_interactive {
+    Stdout.write("Type help for the commands.\n{session.position()}")
+  }
+
+  while not session.has_quit {
+    if is_interactive { Stdout.write("(pipdb) ") }
+    line = input.read_line() catch e { fail Failure { exit_code: 2, message: e.unquoted() } }
+    if line is not some(typed) {
+      if is_interactive { Stdout.write("\n") }
+      break
+    }
+
+    session.obey(typed) catch refusal {
+      io.print_error("error: {refusal.message}")
+      refusals += 1
+    }
+  }
+
+  if refusals > 0 and not is_interactive {
+    fail Failure { exit_code: 1, message: "refused {refusals.with_noun("command", "commands")}" }
   }
 }
 
@@ -70,6 +99,7 @@ fn main() -> u8 {
   command = cli.read<Command>("pipdb") catch e { return cli.report(e) }
   {
     match command {
+      :debug(file) => debug(load(file))
       :run(file) => run(load(file))
       :assemble(file, output) => save_image(file, output.out)
     }

@@ -50,3 +50,138 @@ test "an image never replaces its source" with scenarios {
 test "whatever fails, an image is saved whole or not at all" with scenarios {
   with_tool(() => check_all_or_nothing("assemble fib.s -o fib.pip"))
 }
+
+fn debug_with(file: Str, commands: [Str]) -> CommandResult {
+  run_command("debug {file}", input: commands.join("\n"))
+}
+
+// Checks a session, in which the lines that start with "> " are typed and the others are printed.
+fn expect_session(file: Str, transcript: Str) {
+  lines = transcript.lines()
+  typed = lines.filter_map(line => line.strip_prefix("> "))
+  printed = lines.filter(line => not line.starts_with("> "))
+  expect debug_with(file, typed) == CommandResult { stdout: printed.join("\n") + "\n" }
+}
+
+test "a session stops on a condition, looks around and steps over a recursive call" with scenarios {
+  with_tool(
+    () => expect_session(
+      "fib.s",
+      """
+        > break first if r1 == 7
+        Set the breakpoint at 0x002c <first> if r1 == 7.
+        > continue
+        Breakpoint, hit 1.
+        =>* 0x002c <first>  31 00 1c 00  call fib
+        > calls
+        at 0x002c <first>
+        called from 0x002c <first>
+        called from 0x002c <first>
+        called from 0x0004 <main+4>
+        > calls 1
+        at 0x002c <first>
+        called from 0x002c <first>
+        and 2 more
+        > mem first 4
+        0x002c  31 00 1c 00                                      1...
+        > next
+        =>  0x0030 <first+4>  25 20 00 00  pop r2
+        > print r1
+        13 (0x000d)
+        > finish
+        =>  0x0030 <first+4>  25 20 00 00  pop r2
+        > print r1
+        21 (0x0015)
+        > clear
+        Removed 1 breakpoint.
+        > continue
+        fib(10) = 55
+        Halted after 1,382 instructions.
+        =>  0x0018 <main+24>  01 00 00 00  halt
+        """,
+    )
+  )
+}
+
+test "breakpoints are counted, replaced, kept by a restart and removed" with scenarios {
+  with_tool(
+    () => expect_session(
+      "fib.s",
+      """
+        > b fib
+        Set the breakpoint at 0x001c <fib>.
+        > b fib hit 177
+        Replaced the breakpoint at 0x001c <fib> from hit 177.
+        > n 5
+        Breakpoint, hit 177.
+        =>* 0x001c <fib>  10 20 02 00  mov r2, 2
+        > restart
+        =>  0x0000 <main>  10 10 0a 00  mov r1, 10
+        > s 2
+        =>* 0x001c <fib>  10 20 02 00  mov r2, 2
+        > breaks
+        0x001c <fib> from hit 177: 1 hit
+        > d pc
+        Removed the breakpoint at 0x001c <fib>.
+        > breaks
+        No breakpoints.
+        > quit
+        > continue
+        """,
+    )
+  )
+}
+
+test "each other kind of stop is explained" with scenarios {
+  with_tool(() => {
+    write_file("odd.s", "putc 'a'\ntrap\nmov r1, -2")
+    expect_session(
+      "odd.s",
+      """
+        > b 8 if 1 / r1
+        Set the breakpoint at 0x0008 if 1 / r1.
+        > c
+        a
+        Stopped at the program's own trap.
+        =>  0x0004  cc 00 00 00  trap
+        > c
+        Breakpoint, whose condition failed: division by zero.
+        =>* 0x0008  10 10 fe ff  mov r1, 0xfffe
+        > c
+        Fault: ran off the end of the code.
+        =>  0x000c
+        > list
+            0x0000  50 00 61 00  putc 97
+            0x0004  cc 00 00 00  trap
+          * 0x0008  10 10 fe ff  mov r1, 0xfffe
+        > p r1
+        65534 (0xfffe, signed -2)
+        """,
+    )
+  })
+}
+
+test "a script carries on past a refused command, and then fails" with scenarios {
+  with_tool(() => {
+    result =
+      debug_with("fib.s", ["b fib+1", "b banner", "d fib", "finish", "p 1/0", "fly", "breaks"])
+    expect result.exit_code == 1 and result.stdout == "No breakpoints.\n"
+    expect result.stderr.lines() == [
+      "error: no instruction starts at 0x001d",
+      "error: no instruction starts at 0x0064",
+      "error: there's no breakpoint at 0x001c <fib>",
+      "error: there's no call to step out of",
+      "error: division by zero",
+      "error: fly isn't a command; try help",
+      "pipdb: refused 6 commands",
+    ]
+  })
+}
+
+test "the largest counts show all that there is" with scenarios {
+  with_tool(() => {
+    most = Int.max_value()
+    result = debug_with("fib.s", ["x 0xffe0 {most}", "l end {most}", "bt {most}", "s {most}"])
+    expect result.exit_code == 0 and result.stdout.lines().size == 2 + 1 + 1 + 3
+  })
+}

@@ -1,5 +1,5 @@
 // The text that shows a stopped program.
-import ./debugger { Breakpoint, Debugger }
+import ./debugger { Breakpoint, Count, Debugger }
 import ./isa { Instruction, Register, instruction_size, memory_size, register_name, zero_register }
 import ./labels { Labels }
 import ./machine { Machine }
@@ -8,7 +8,7 @@ import ./target { Target }
 const bytes_per_row = 16
 
 // Lists instructions, up to the end of the code. `=>` marks pc, and `*` a breakpoint.
-pub fn instructions(debugger: Debugger, labels: Labels, start: Size, count: Size) -> Text {
+pub fn instructions(debugger: Debugger, labels: Labels, start: Size, count: Count) -> Text {
   require debugger.target.code.starts_instruction(start)
 
   available = (debugger.target.machine.code_size - start) / instruction_size
@@ -56,8 +56,8 @@ fn number(n: u16) -> Text {
 fn hex(bytes: [u8]) -> Text { bytes.map(byte => byte.hex(2)).join(" ") }
 
 // Lists bytes in hex and as text, up to the end of memory.
-pub fn memory(target: Target, start: u16, count: Size) -> Text {
-  end = min(start + count, memory_size)
+pub fn memory(target: Target, start: u16, count: Count) -> Text {
+  end = start + min(count, memory_size - Int(start))
   var out = ""
   for address in Int(start)..end by bytes_per_row {
     bytes = target.bytes_at(address, min(bytes_per_row, end - address))
@@ -88,7 +88,7 @@ pub fn value(word: u16) -> Text {
 }
 
 // Lists pc, and then up to `count` of the calls that led there, innermost first.
-pub fn calls(machine: Machine, labels: Labels, count: Size) -> Text {
+pub fn calls(machine: Machine, labels: Labels, count: Count) -> Text {
   var out = "at {labels.describe(machine.pc)}\n"
   for _, address in reverse machine.returns.last_items(count) {
     out.add("called from {labels.describe(address - instruction_size)}\n")

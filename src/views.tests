@@ -49,7 +49,6 @@ test "registers, calls and breakpoints" {
     "pc  0x0008 <leaf>, depth 1, 2 executed",
   ]
   expect calls(machine, labels, 1) == "at 0x0008 <leaf>\ncalled from 0x0004 <main+4>\n"
-  expect calls(machine, labels, 0) == "at 0x0008 <leaf>\nand 1 more\n"
   expect breakpoints(debugger, labels).lines() == [
     "0x0000 <main> from hit 9: 0 hits",
     "0x0004 <main+4> from hit 9: 1 hit",

@@ -1,0 +1,147 @@
+// Carries out the user's commands, and prints what happens.
+import ./assembler { Program }
+import ./commands { Command }
+import ./debugger { Breakpoint, Count, Debugger, Motion, Stop }
+import ./expression { Expression }
+import ./isa { instruction_size }
+import ./machine { time_slice }
+import ./views
+
+// How many instructions before pc a plain `list` shows.
+const context_rows = 3
+
+pub type Session { program: Program, debugger: Debugger, pub readonly has_quit: Bool = false }
+
+// A command that's refused has changed nothing.
+pub data Refusal { message: Text }
+
+pub fn Session.new(take program: Program) -> Session {
+  Session { debugger: Debugger.new(program.image), program }
+}
+
+pub fn Session.obey(edit self, line: [u8]) fails Refusal {
+  text = line.utf8() else fail Refusal { message: "the line isn't UTF-8" }
+  parsed = commands.parse(text, @program.labels) catch e { fail Refusal { message: e.message } }
+  if parsed is some(command) { Stdout.write(@perform(command)) }
+}
+
+// Returns the text to show.
+fn Session.perform(edit self, command: Command) -> Text fails Refusal {
+  match command {
+    :set_breakpoint(place, breakpoint) => {
+      address = @instruction_address(place)
+      verb = if @debugger.breakpoints.has(address) { "Replaced" } else { "Set" }
+      @debugger.set_breakpoint(address, breakpoint)
+      "{verb} the breakpoint at {views.breakpoint(address, breakpoint, @program.labels)}.\n"
+    }
+    :remove_breakpoint(place) => {
+      address = @evaluate(place)
+      name = @program.labels.describe(address)
+      if not @debugger.breakpoints.has(address) {
+        fail Refusal { message: "there's no breakpoint at {name}" }
+      }
+
+      @debugger.remove_breakpoint(address)
+      "Removed the breakpoint at {name}.\n"
+    }
+    :remove_all_breakpoints => {
+      count = @debugger.breakpoints.size
+      @debugger.remove_all_breakpoints()
+      "Removed {count.with_noun("breakpoint", "breakpoints")}.\n"
+    }
+    :show_breakpoints => views.breakpoints(@debugger, @program.labels)
+    :resume(motion, times) => {
+      stop = @resume(motion, times)
+      @explain(stop) + @position()
+    }
+    :restart => {
+      @restart()
+      @position()
+    }
+    :show_registers => views.registers(@debugger.target.machine, @program.labels)
+    :show_memory(place, count) => views.memory(@debugger.target, @evaluate(place), count)
+    :show_instructions(place, count) => {
+      start = if place is some(given) {
+        @instruction_address(given)
+      } else {
+        max(@debugger.target.machine.pc - context_rows * instruction_size, 0)
+      }
+
+      views.instructions(@debugger, @program.labels, start, count)
+    }
+    :show_calls(count) => views.calls(@debugger.target.machine, @program.labels, count)
+    :print(expression) => views.value(@evaluate(expression))
+    :help => commands.help()
+    :quit => {
+      @has_quit = true
+      ""
+    }
+  }
+}
+
+fn Session.evaluate(self, expression: Expression) -> u16 fails Refusal {
+  expression.evaluate(@debugger.target) catch problem { fail Refusal { message: problem.message } }
+}
+
+fn Session.instruction_address(self, place: Expression) -> Int fails Refusal {
+  address = @evaluate(place)
+  if @debugger.target.code.starts_instruction(address) { return address }
+  fail Refusal { message: "no instruction starts at 0x{address.hex(4)}" }
+}
+
+fn Session.restart(edit self) {
+  var fresh = Debugger.new(@program.image)
+  for address, breakpoint in @debugger.breakpoints {
+    fresh.set_breakpoint(address, Breakpoint { ..breakpoint, hits: 0 })
+  }
+
+  @debugger = fresh
+}
+
+// Repeats the motion, unless something else stops the program first.
+fn Session.resume(edit self, motion: Motion, times: Count) -> Stop fails Refusal {
+  if motion is :step_out and @debugger.target.machine.depth() == 0 {
+    fail Refusal { message: "there's no call to step out of" }
+  }
+
+  var stop = Stop.done, is_mid_line = false
+  for _ in 0..times {
+    stop = @debugger.resume(motion, time_slice, output => {
+      show_output(output, edit is_mid_line)
+      true
+    })
+
+    show_output(@debugger.take_output(), edit is_mid_line)
+    if stop is not :done { break }
+  }
+
+  if is_mid_line { Stdout.write("\n") }
+  stop
+}
+
+fn show_output(output: [u8], edit is_mid_line: Bool) {
+  last = output.last() else return
+  is_mid_line = last != '\n'
+  Stdout.write(output)
+  _ = Stdout.flush()  // The runtime reports lost output when the program exits.
+}
+
+fn Session.explain(self, stop: Stop) -> Text {
+  machine = @debugger.target.machine
+  match stop {
+    :done => ""
+    :breakpoint => "Breakpoint, hit {@debugger.breakpoints[machine.pc].hits}.\n"
+    :bad_condition(problem) => "Breakpoint, whose condition failed: {problem.message}.\n"
+    :own_trap => "Stopped at the program's own trap.\n"
+    :interrupted => "Interrupted.\n"
+    :halted => "Halted after {machine.executed.with_noun("instruction", "instructions")}.\n"
+    :faulted(fault) => "Fault: {fault.message()}.\n"
+  }
+}
+
+// Shows the next instruction.
+pub fn Session.position(self) -> Text {
+  pc = @debugger.target.machine.pc
+  if pc == @program.image.code_size { return "=>  {@program.labels.describe(pc)}\n" }
+  views.instructions(@debugger, @program.labels, pc, 1)
+}
