@@ -1,6 +1,7 @@
 // The command line: it loads a program, and passes it to the subcommand.
 import cli
 import io
+import sockets
 import system
 import ./assembler { Program }
 import ./image
@@ -38,31 +39,46 @@ fn load(file: cli.File) -> Program fails Failure {
   }
 }
 
-// At a terminal a refused command is only a typo, but in a script it's a failure.
 fn debug(take program: Program) fails Failure {
-  is_interactive = Terminal.is_terminal(:input)
-  var session = Session.new(program), input = io.stdin(), refusals = 0
-  if is_interactive {
-    Stdout.write("Type help for the commands.\n{session.position()}")
-  }
+  var session = Session.new(program)
+  if Terminal.is_terminal(:input) { converse(edit session) } else { follow_script(edit session) }
+}
 
-  while not session.has_quit {
-    if is_interactive { Stdout.write("(pipdb) ") }
-    line = input.read_line() catch e { fail Failure { exit_code: 2, message: e.unquoted() } }
-    if line is not some(typed) {
-      if is_interactive { Stdout.write("\n") }
-      break
-    }
+// Ctrl-C stops the program that's being debugged, and never the debugger.
+fn converse(edit session: Session) fails Failure {
+  var input = io.stdin()
+  Stdout.write("Type help for the commands.\n{session.position()}")
+  sockets.receive_signals(
+    [:int],
+    signals => while not session.has_quit {
+      Stdout.write("(pipdb) ")
+      line = read_line(edit input) else return Stdout.write("\n")
 
-    session.obey(typed) catch refusal {
+      // A Ctrl-C at the prompt mustn't interrupt the next command.
+      while signals.next(wait: 0s) is not none {}
+      session.obey(line, () => signals.next(wait: 0s) is not none) catch refusal {
+        io.print_error("error: {refusal.message}")
+      }
+    },
+  )
+}
+
+fn follow_script(edit session: Session) fails Failure {
+  var input = io.stdin(), refusals = 0
+  while not session.has_quit and read_line(edit input) is some(line) {
+    session.obey(line, () => false) catch refusal {
       io.print_error("error: {refusal.message}")
       refusals += 1
     }
   }
 
-  if refusals > 0 and not is_interactive {
+  if refusals > 0 {
     fail Failure { exit_code: 1, message: "refused {refusals.with_noun("command", "commands")}" }
   }
+}
+
+fn read_line(edit input: io.Reader) -> List<u8>? fails Failure {
+  input.read_line() catch e { fail Failure { exit_code: 2, message: e.unquoted() } }
 }
 
 fn run(program: Program) fails Failure {

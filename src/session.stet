@@ -19,14 +19,16 @@ pub fn Session.new(take program: Program) -> Session {
   Session { debugger: Debugger.new(program.image), program }
 }
 
-pub fn Session.obey(edit self, line: [u8]) fails Refusal {
+// While the program runs, `is_interrupted` is asked now and then whether to stop it.
+pub fn Session.obey(edit self, line: [u8], is_interrupted: fn() -> Bool) fails Refusal {
   text = line.utf8() else fail Refusal { message: "the line isn't UTF-8" }
   parsed = commands.parse(text, @program.labels) catch e { fail Refusal { message: e.message } }
-  if parsed is some(command) { Stdout.write(@perform(command)) }
+  if parsed is some(command) { Stdout.write(@perform(command, is_interrupted)) }
 }
 
 // Returns the text to show.
-fn Session.perform(edit self, command: Command) -> Text fails Refusal {
+fn Session.perform(edit self, command: Command, is_interrupted: fn() -> Bool) -> Text
+    fails Refusal {
   match command {
     :set_breakpoint(place, breakpoint) => {
       address = @instruction_address(place)
@@ -51,7 +53,7 @@ fn Session.perform(edit self, command: Command) -> Text fails Refusal {
     }
     :show_breakpoints => views.breakpoints(@debugger, @program.labels)
     :resume(motion, times) => {
-      stop = @resume(motion, times)
+      stop = @resume(motion, times, is_interrupted)
       @explain(stop) + @position()
     }
     :restart => {
@@ -99,16 +101,22 @@ fn Session.restart(edit self) {
 }
 
 // Repeats the motion, unless something else stops the program first.
-fn Session.resume(edit self, motion: Motion, times: Count) -> Stop fails Refusal {
+fn Session.resume(edit self, motion: Motion, times: Count, is_interrupted: fn() -> Bool) -> Stop
+    fails Refusal {
   if motion is :step_out and @debugger.target.machine.depth() == 0 {
     fail Refusal { message: "there's no call to step out of" }
   }
 
   var stop = Stop.done, is_mid_line = false
-  for _ in 0..times {
+  for round in 0..times {
+    if round > 0 and is_interrupted() {
+      stop = :interrupted
+      break
+    }
+
     stop = @debugger.resume(motion, time_slice, output => {
       show_output(output, edit is_mid_line)
-      true
+      not is_interrupted()
     })
 
     show_output(@debugger.take_output(), edit is_mid_line)
