@@ -2,7 +2,6 @@
 //
 // Code is execute-only. The machine borrows it for each run and can't write to it, and a load or a
 // store at one of its addresses faults. So a program can't see or overwrite a planted trap.
-import hint
 import ./image { CodeSize, Image }
 import ./isa { instruction_size, memory_size, shift_left, shift_right, signed, stack_pointer }
 import ./opcode
@@ -74,8 +73,6 @@ pub fn Machine.pass_trap(edit self) {
 // Runs until an instruction stops the machine, or it has executed `budget` of them.
 pub fn Machine.run(edit self, code: [u8], budget: Size) -> Exit {
   require code.size == @code_size
-
-  hint.no_inline()
 
   // These are locals so that they stay in the host's registers.
   var pc: CodeAddress = @pc, left: Size = budget
