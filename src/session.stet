@@ -107,6 +107,9 @@ fn Session.resume(edit self, motion: Motion, times: Count, is_interrupted: fn() 
     fail Refusal { message: "there's no call to step out of" }
   }
 
+  // The earlier replies should be seen even if this run never ends.
+  _ = Stdout.flush()
+
   var stop = Stop.done, is_mid_line = false
   for round in 0..times {
     if round > 0 and is_interrupted() {

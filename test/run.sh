@@ -29,3 +29,9 @@ expect_text err 'no such file or folder'
 
 expect_exit 0 "$PROGRAM" --help
 expect_text out usage
+
+# A script's replies are written before a run that has to be killed.
+echo 'spin: jmp spin' > spin.s
+printf 'print 7\ncontinue\n' > commands
+expect_exit 124 timeout 2 "$PROGRAM" debug spin.s < commands
+expect_text out '7 (0x0007)'
