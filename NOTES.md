@@ -18,3 +18,25 @@
 5. Stepping over a call stops in the frame where I began, even if the call is recursive, and
    stepping out stops in its caller, unless a breakpoint comes first.
 6. Between stops my program runs as fast as it does with no debugger.
+
+## Other rules
+- Resuming never counts a hit for the instruction that the program is stopped at. That includes the
+  first one, so a breakpoint at address 0 is only hit when the program comes back there.
+- An arrival by `step`, `next` or `finish` is a hit like any other, and can cut a repeated step short.
+- An address has one breakpoint. Setting another there replaces it, and its hits start from 0.
+- A breakpoint or a `list` is refused where no instruction starts.
+- A condition that can't be worked out, as when it divides by zero, stops the program and isn't a hit.
+- A `next` or a `finish` that something else stops is forgotten.
+- `finish` is refused outside any call.
+- A program's own `trap` stops it on arrival, and resuming passes over it.
+- After a halt or a fault, the state can still be looked at, and resuming reports the same stop. An
+  instruction that faults changes nothing.
+- These are faults: an unknown opcode, a load or a store outside the data, a jump to where no
+  instruction starts, division by zero, too many calls, a return without one, and running off the
+  end of the code.
+- A shift by 16 or more gives 0.
+- `mem` stops at the end of memory, and `list` at the end of the code.
+- A piped script carries on after a refused command. Ctrl-C ends the debugger then, but never at a
+  terminal.
+- A label can't be `pc`, `depth` or a register's name.
+- `assemble` refuses to write over its own input.
