@@ -102,14 +102,45 @@ pub fn Debugger.resume(
   stop
 }
 
+// Repeats the motion, unless something else stops the program first. It pauses as `resume` does,
+// and between two motions if a time slice has gone by.
+pub fn Debugger.repeat(
+  edit self,
+  motion: Motion,
+  times: Count,
+  time_slice: Count,
+  on_pause: fn([u8]) -> Bool,
+) -> Stop {
+  require motion is not :step_out or @target.machine.depth() >= times
+
+  // Single steps need no traps of their own, so any number of them make one run at full speed.
+  if motion is :step {
+    goal = Goal.steps(@target.machine.executed, times)
+    return run_to(goal, edit @target, edit @breakpoints, time_slice, on_pause)
+  }
+
+  var paused_at = @target.machine.executed
+  for _ in 0..times {
+    if @target.machine.executed - paused_at >= time_slice {
+      if not on_pause(@take_output()) { return :interrupted }
+      paused_at = @target.machine.executed
+    }
+
+    stop = @resume(motion, time_slice, on_pause)
+    if stop is not :done { return stop }
+  }
+
+  :done
+}
+
 // Where a motion ends, unless something stops the program first.
-type Goal = next_instruction | frame(address: Int, depth: Int) | nowhere
+type Goal = steps(since: Int, count: Count) | frame(address: Int, depth: Int) | nowhere
 
 fn goal_of(motion: Motion, target: Target) -> Goal {
   depth = target.machine.depth()
   match motion {
     :step_over if target.is_at(opcode.call) => :frame(target.machine.pc + instruction_size, depth)
-    :step | :step_over => :next_instruction
+    :step | :step_over => :steps(target.machine.executed, 1)
     :step_out => :frame(target.machine.returns[depth - 1], depth - 1)
     :proceed => :nowhere
   }
@@ -118,10 +149,15 @@ fn goal_of(motion: Motion, target: Target) -> Goal {
 // Deeper calls of a recursive function return to the same address, so the depth has to match too.
 fn Goal.is_reached(self, machine: Machine) -> Bool {
   match self {
-    :next_instruction => true
+    :steps(since, count) => machine.executed - since == count
     :frame(address, depth) => machine.pc == address and machine.depth() == depth
     :nowhere => false
   }
+}
+
+// Returns how many of the next `limit` instructions can be run without passing the goal unnoticed.
+fn Goal.budget(self, machine: Machine, limit: Int) -> Int {
+  if self is :steps(since, count) { min(count - (machine.executed - since), limit) } else { limit }
 }
 
 // Returns where the goal needs a trap of its own. It needs none if a breakpoint's is there, or at
@@ -142,9 +178,8 @@ fn run_to(
   loop {
     // The arrival at pc has been dealt with, so this must get past any trap there.
     var exit = target.step()
-    if exit is :paused and goal is not :next_instruction {
-      exit = target.run(pause_at - target.machine.executed)
-    }
+    budget = goal.budget(target.machine, pause_at - target.machine.executed)
+    if exit is :paused and budget > 0 { exit = target.run(budget) }
 
     match exit {
       :halted => return :halted

@@ -126,6 +126,12 @@ test "a call may be the last instruction" {
   expect debugger.go(:step_over) == :faulted(:end_of_code)
 }
 
+test "a repeated motion can be interrupted, even if each one is short" {
+  var debugger = debug("spin: call leaf\njmp spin\nleaf: ret")
+  expect debugger.repeat(each(:step, :step_over), Int.max_value(), 30, _ => false) == :interrupted
+  expect debugger.target.machine.executed == 30
+}
+
 // A debugger with no traps, which looks at its breakpoints after every instruction.
 data PlainDebugger { model: Model, breakpoints: Map<Int, PlainBreakpoint> = Map() }
 data PlainBreakpoint { condition: PlainCondition, from_hit: Int, hits: Int = 0 }
@@ -196,12 +202,30 @@ fn resume_both(edit debugger: Debugger, edit plain: PlainDebugger, edit rng: ran
   expect output + debugger.take_output() == replace(edit plain.model.output, [])
 }
 
+// A repeated step does what that many single ones do.
+fn repeat_both(edit debugger: Debugger, edit plain: PlainDebugger, edit rng: random.Rng) {
+  times = pick(edit rng, [1, 2, 7, 300])
+  var output = List<u8>()
+  stop = debugger.repeat(:step, times, pick(edit rng, [1, 3, 100, 1000]), printed => {
+    output.extend(printed)
+    true
+  })
+
+  var expected = Stop.done
+  for _ in 0..times {
+    if expected is :done { expected = plain.resume(:step, 1) }
+  }
+
+  expect stop == expected
+  expect output + debugger.take_output() == replace(edit plain.model.output, [])
+}
+
 // Gives both debuggers the same random commands, and compares them after each.
 fn expect_agreement(image: Image, edit rng: random.Rng) {
   var debugger = Debugger.new(image), plain = PlainDebugger { model: Model.new(image) }
   for _ in 0..40 {
     address = 4 * rng.below(image.code_size / 4)
-    match rng.below(8) {
+    match rng.below(9) {
       0 | 1 => {
         from_hit = pick(edit rng, [1, 1, 2, 5, 1000])
         kind = pick(edit rng, PlainCondition.all)
@@ -212,6 +236,7 @@ fn expect_agreement(image: Image, edit rng: random.Rng) {
       2 => if plain.breakpoints.swap_remove(address) is not none {
         debugger.remove_breakpoint(address)
       }
+      3 => repeat_both(edit debugger, edit plain, edit rng)
       else => resume_both(edit debugger, edit plain, edit rng)
     }
 

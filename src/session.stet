@@ -100,7 +100,6 @@ fn Session.restart(edit self) {
   @debugger = fresh
 }
 
-// Repeats the motion, unless something else stops the program first.
 fn Session.resume(edit self, motion: Motion, times: Count, is_interrupted: fn() -> Bool) -> Stop
     fails Refusal {
   if motion is :step_out and @debugger.target.machine.depth() == 0 {
@@ -110,22 +109,13 @@ fn Session.resume(edit self, motion: Motion, times: Count, is_interrupted: fn() 
   // The earlier replies should be seen even if this run never ends.
   _ = Stdout.flush()
 
-  var stop = Stop.done, is_mid_line = false
-  for round in 0..times {
-    if round > 0 and is_interrupted() {
-      stop = :interrupted
-      break
-    }
+  var is_mid_line = false
+  stop = @debugger.repeat(motion, times, time_slice, output => {
+    show_output(output, edit is_mid_line)
+    not is_interrupted()
+  })
 
-    stop = @debugger.resume(motion, time_slice, output => {
-      show_output(output, edit is_mid_line)
-      not is_interrupted()
-    })
-
-    show_output(@debugger.take_output(), edit is_mid_line)
-    if stop is not :done { break }
-  }
-
+  show_output(@debugger.take_output(), edit is_mid_line)
   if is_mid_line { Stdout.write("\n") }
   stop
 }
