@@ -59,19 +59,26 @@ fn converse(edit session: Session) fails Failure {
       session.obey(line, () => signals.next(wait: 0s) is not none) catch refusal {
         io.print_error("error: {refusal.message}")
       }
+
+      session.flush()
     },
   )
 }
 
 fn follow_script(edit session: Session) fails Failure {
   var input = io.stdin(), refusals = 0
-  while not session.has_quit and read_line(edit input) is some(line) {
+  while not session.has_quit {
+    // Whoever writes the script may wait for a reply before sending the next command.
+    if not input.buffered().has('\n') { session.flush() }
+    line = read_line(edit input) else break
     session.obey(line, () => false) catch refusal {
+      session.flush()
       io.print_error("error: {refusal.message}")
       refusals += 1
     }
   }
 
+  session.flush()
   if refusals > 0 {
     fail Failure { exit_code: 1, message: "refused {refusals.with_noun("command", "commands")}" }
   }

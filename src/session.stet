@@ -5,12 +5,18 @@ import ./debugger { Breakpoint, Count, Debugger, Motion, Stop }
 import ./expression { Expression }
 import ./isa { instruction_size }
 import ./machine { time_slice }
+import ./replies { Replies }
 import ./views
 
 // How many instructions before pc a plain `list` shows.
 const context_rows = 3
 
-pub type Session { program: Program, debugger: Debugger, pub readonly has_quit: Bool = false }
+pub type Session {
+  program: Program,
+  debugger: Debugger,
+  replies: Replies = Replies.new(),
+  pub readonly has_quit: Bool = false,
+}
 
 // A command that's refused has changed nothing.
 pub data Refusal { message: Text }
@@ -19,12 +25,16 @@ pub fn Session.new(take program: Program) -> Session {
   Session { debugger: Debugger.new(program.image), program }
 }
 
-// While the program runs, `is_interrupted` is asked now and then whether to stop it.
+// While the program runs, `is_interrupted` is asked now and then whether to stop it. The reply may
+// be held back until `flush`.
 pub fn Session.obey(edit self, line: [u8], is_interrupted: fn() -> Bool) fails Refusal {
   text = line.utf8() else fail Refusal { message: "the line isn't UTF-8" }
   parsed = commands.parse(text, @program.labels) catch e { fail Refusal { message: e.message } }
-  if parsed is some(command) { Stdout.write(@perform(command, is_interrupted)) }
+  if parsed is some(command) { @replies.add(@perform(command, is_interrupted)) }
 }
+
+// Call this before waiting for input, printing anything else, or exiting.
+pub fn Session.flush(edit self) { @replies.flush() }
 
 // Returns the text to show.
 fn Session.perform(edit self, command: Command, is_interrupted: fn() -> Bool) -> Text
@@ -106,25 +116,18 @@ fn Session.resume(edit self, motion: Motion, times: Count, is_interrupted: fn() 
     fail Refusal { message: "there's no call to step out of" }
   }
 
-  // The earlier replies should be seen even if this run never ends.
-  _ = Stdout.flush()
-
-  var is_mid_line = false
+  before = @debugger.target.machine.executed
   stop = @debugger.repeat(motion, times, time_slice, output => {
-    show_output(output, edit is_mid_line)
+    // This and the earlier replies should be seen even if the run never ends.
+    @replies.add(output)
+    @replies.flush()
     not is_interrupted()
   })
 
-  show_output(@debugger.take_output(), edit is_mid_line)
-  if is_mid_line { Stdout.write("\n") }
+  @replies.add(@debugger.take_output())
+  @replies.end_line()
+  @replies.count_run(@debugger.target.machine.executed - before)
   stop
-}
-
-fn show_output(output: [u8], edit is_mid_line: Bool) {
-  last = output.last() else return
-  is_mid_line = last != '\n'
-  Stdout.write(output)
-  _ = Stdout.flush()  // The runtime reports lost output when the program exits.
 }
 
 fn Session.explain(self, stop: Stop) -> Text {
