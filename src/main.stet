@@ -47,7 +47,9 @@ fn debug(take program: Program) fails Failure {
 // Ctrl-C stops the program that's being debugged, and never the debugger.
 fn converse(edit session: Session) fails Failure {
   var input = io.stdin()
-  Stdout.write("Type help for the commands.\n{session.position()}")
+  Stdout.write("Type help for the commands.\n")
+  session.show_position()
+  session.flush()
   sockets.receive_signals(
     [:int],
     signals => while not session.has_quit {

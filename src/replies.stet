@@ -15,8 +15,11 @@ pub type Replies {
 
 pub fn Replies.new() -> Replies { Replies {} }
 
-pub fn Replies.add(edit self, bytes: [u8]) {
-  @waiting.extend(bytes)
+pub fn Replies.add(edit self, bytes: [u8]) { @add_with((edit out) => out.extend(bytes)) }
+
+// `write` appends to the list that it's given.
+pub inline fn Replies.add_with(edit self, write: fn(edit List<u8>)) {
+  write(edit @waiting)
   if @waiting.size >= write_size { @flush() }
 }
 

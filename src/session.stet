@@ -3,16 +3,18 @@ import ./assembler { Program }
 import ./commands { Command }
 import ./debugger { Breakpoint, Count, Debugger, Motion, Stop }
 import ./expression { Expression }
+import ./image { Image }
 import ./isa { instruction_size }
 import ./machine { time_slice }
 import ./replies { Replies }
-import ./views
+import ./views { Rows }
 
 // How many instructions before pc a plain `list` shows.
 const context_rows = 3
 
 pub type Session {
-  program: Program,
+  image: Image,
+  rows: Rows,
   debugger: Debugger,
   replies: Replies = Replies.new(),
   pub readonly has_quit: Bool = false,
@@ -22,56 +24,62 @@ pub type Session {
 pub data Refusal { message: Text }
 
 pub fn Session.new(take program: Program) -> Session {
-  Session { debugger: Debugger.new(program.image), program }
+  Program { image, labels } = take program
+  Session { debugger: Debugger.new(image), rows: Rows.new(labels, image.code_size), image }
 }
 
 // While the program runs, `is_interrupted` is asked now and then whether to stop it. The reply may
 // be held back until `flush`.
 pub fn Session.obey(edit self, line: [u8], is_interrupted: fn() -> Bool) fails Refusal {
   text = line.utf8() else fail Refusal { message: "the line isn't UTF-8" }
-  parsed = commands.parse(text, @program.labels) catch e { fail Refusal { message: e.message } }
-  if parsed is some(command) { @replies.add(@perform(command, is_interrupted)) }
+  parsed = commands.parse(text, @rows.labels) catch e { fail Refusal { message: e.message } }
+  if parsed is some(command) { @perform(command, is_interrupted) }
 }
 
 // Call this before waiting for input, printing anything else, or exiting.
 pub fn Session.flush(edit self) { @replies.flush() }
 
-// Returns the text to show.
-fn Session.perform(edit self, command: Command, is_interrupted: fn() -> Bool) -> Text
-    fails Refusal {
+fn Session.perform(edit self, command: Command, is_interrupted: fn() -> Bool) fails Refusal {
   match command {
     :set_breakpoint(place, breakpoint) => {
       address = @instruction_address(place)
       verb = if @debugger.breakpoints.has(address) { "Replaced" } else { "Set" }
       @debugger.set_breakpoint(address, breakpoint)
-      "{verb} the breakpoint at {views.breakpoint(address, breakpoint, @program.labels)}.\n"
+      @replies.add(
+        "{verb} the breakpoint at {views.breakpoint(address, breakpoint, @rows.labels)}.\n"
+      )
     }
     :remove_breakpoint(place) => {
       address = @evaluate(place)
-      name = @program.labels.describe(address)
+      name = @rows.labels.describe(address)
       if not @debugger.breakpoints.has(address) {
         fail Refusal { message: "there's no breakpoint at {name}" }
       }
 
       @debugger.remove_breakpoint(address)
-      "Removed the breakpoint at {name}.\n"
+      @replies.add("Removed the breakpoint at {name}.\n")
     }
     :remove_all_breakpoints => {
       count = @debugger.breakpoints.size
       @debugger.remove_all_breakpoints()
-      "Removed {count.with_noun("breakpoint", "breakpoints")}.\n"
+      @replies.add("Removed {count.with_noun("breakpoint", "breakpoints")}.\n")
     }
-    :show_breakpoints => views.breakpoints(@debugger, @program.labels)
+    :show_breakpoints => @replies.add(views.breakpoints(@debugger, @rows.labels))
     :resume(motion, times) => {
       stop = @resume(motion, times, is_interrupted)
-      @explain(stop) + @position()
+      @explain(stop)
+      @show_position()
     }
     :restart => {
       @restart()
-      @position()
+      @show_position()
     }
-    :show_registers => views.registers(@debugger.target.machine, @program.labels)
-    :show_memory(place, count) => views.memory(@debugger.target, @evaluate(place), count)
+    :show_registers =>
+      @replies.add_with((edit out) => views.registers(edit out, @debugger.target, edit @rows))
+    :show_memory(place, count) => {
+      start = @evaluate(place)
+      @replies.add_with((edit out) => views.memory(edit out, @debugger.target, start, count))
+    }
     :show_instructions(place, count) => {
       start = if place is some(given) {
         @instruction_address(given)
@@ -79,15 +87,13 @@ fn Session.perform(edit self, command: Command, is_interrupted: fn() -> Bool) ->
         max(@debugger.target.machine.pc - context_rows * instruction_size, 0)
       }
 
-      views.instructions(@debugger, @program.labels, start, count)
+      @show_instructions(start, count)
     }
-    :show_calls(count) => views.calls(@debugger.target.machine, @program.labels, count)
-    :print(expression) => views.value(@evaluate(expression))
-    :help => commands.help()
-    :quit => {
-      @has_quit = true
-      ""
-    }
+    :show_calls(count) =>
+      @replies.add_with((edit out) => views.calls(edit out, @debugger.target, edit @rows, count))
+    :print(expression) => @replies.add(views.value(@evaluate(expression)))
+    :help => @replies.add(commands.help())
+    :quit => @has_quit = true
   }
 }
 
@@ -102,7 +108,7 @@ fn Session.instruction_address(self, place: Expression) -> Int fails Refusal {
 }
 
 fn Session.restart(edit self) {
-  var fresh = Debugger.new(@program.image)
+  var fresh = Debugger.new(@image)
   for address, breakpoint in @debugger.breakpoints {
     fresh.set_breakpoint(address, Breakpoint { ..breakpoint, hits: 0 })
   }
@@ -130,22 +136,33 @@ fn Session.resume(edit self, motion: Motion, times: Count, is_interrupted: fn() 
   stop
 }
 
-fn Session.explain(self, stop: Stop) -> Text {
+fn Session.explain(edit self, stop: Stop) {
   machine = @debugger.target.machine
   match stop {
-    :done => ""
-    :breakpoint => "Breakpoint, hit {@debugger.breakpoints[machine.pc].hits}.\n"
-    :bad_condition(problem) => "Breakpoint, whose condition failed: {problem.message}.\n"
-    :own_trap => "Stopped at the program's own trap.\n"
-    :interrupted => "Interrupted.\n"
-    :halted => "Halted after {machine.executed.with_noun("instruction", "instructions")}.\n"
-    :faulted(fault) => "Fault: {fault.message()}.\n"
+    :done => {}
+    :breakpoint => @replies.add("Breakpoint, hit {@debugger.breakpoints[machine.pc].hits}.\n")
+    :bad_condition(problem) =>
+      @replies.add("Breakpoint, whose condition failed: {problem.message}.\n")
+    :own_trap => @replies.add("Stopped at the program's own trap.\n")
+    :interrupted => @replies.add("Interrupted.\n")
+    :halted =>
+      @replies.add("Halted after {machine.executed.with_noun("instruction", "instructions")}.\n")
+    :faulted(fault) => @replies.add("Fault: {fault.message()}.\n")
   }
 }
 
 // Shows the next instruction.
-pub fn Session.position(self) -> Text {
+pub fn Session.show_position(edit self) {
   pc = @debugger.target.machine.pc
-  if pc == @program.image.code_size { return "=>  {@program.labels.describe(pc)}\n" }
-  views.instructions(@debugger, @program.labels, pc, 1)
+  if pc == @image.code_size {
+    @replies.add("=>  {@rows.labels.describe(pc)}\n")
+  } else {
+    @show_instructions(pc, 1)
+  }
+}
+
+fn Session.show_instructions(edit self, start: Size, count: Count) {
+  @replies.add_with(
+    (edit out) => views.instructions(edit out, @debugger.target, edit @rows, start, count)
+  )
 }

@@ -28,6 +28,18 @@ pub fn Target.bytes_at(self, address: Int, size: Size) -> List<u8> {
   List.filled_by(size, i => @byte_at(address + i))
 }
 
+// Fills `bytes` as `bytes_at` would.
+pub inline fn Target.read_into(self, address: Int, edit bytes: [u8]) {
+  require 0 <= address <= memory_size - bytes.size
+  tested claim every i in 0..bytes.size { bytes[i] == @byte_at(address + i) }
+
+  if address >= @code.bytes.size {
+    bytes.copy_from(@machine.memory[address..address + bytes.size])
+  } else {
+    bytes.copy_from(@bytes_at(address, bytes.size))
+  }
+}
+
 // Returns whether the next instruction has this opcode in the program's own code.
 pub fn Target.is_at(self, code: u8) -> Bool {
   @code.starts_instruction(@machine.pc) and @code.own_byte(@machine.pc) == code

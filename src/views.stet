@@ -1,33 +1,86 @@
-// The text that shows a stopped program.
+// The text that shows a stopped program. The views that a script may ask for at every stop add
+// their bytes to `out`, and allocate nothing.
+import arrays
 import ./debugger { Breakpoint, Count, Debugger }
 import ./isa { Instruction, Register, instruction_size, memory_size, register_name, zero_register }
 import ./labels { Labels }
-import ./machine { Machine }
 import ./target { Target }
 
 const bytes_per_row = 16
+const register_width = 19
+
+// The two hex digits of each byte, in the order that `store_le16` writes them.
+const hex_digits: [u16; 256] = arrays.filled_by(byte => byte.hex(2).bytes.load_le16(0))
+
+// How each byte is shown as text.
+const glyphs: [u8; 256] = arrays.filled_by(byte => if byte is 32..=126 { u8(byte) } else { '.' })
+
+// The text that never changes about each instruction, which is made when it's first shown.
+pub type Rows { pub readonly labels: Labels, rows: List<Box<Row>?> }
+
+data Row {
+  place: Text,    // 0x002c <first>
+  meaning: Text,  // The rest of its line in a listing.
+  as_call: Text,  // Its whole line in a list of calls.
+}
+
+pub fn Rows.new(take labels: Labels, code_size: Size) -> Rows {
+  Rows { labels, rows: List.filled(code_size / instruction_size, none) }
+}
+
+inline fn Rows.at(edit self, target: Target, address: Int) -> edit Row {
+  edit row = @rows[address / instruction_size]
+  if row is none { row = Box.of(Row.new(target, @labels, address)) }
+  (row else panic("the row has just been made")).value
+}
+
+fn Row.new(target: Target, labels: Labels, address: Int) -> Row {
+  bytes = target.bytes_at(address, instruction_size)
+  hex = bytes.map(byte => byte.hex(2)).join(" ")
+  text = if isa.decode(bytes) is some(decoded) { assembly(decoded, labels) } else { "???" }
+  place = labels.describe(address)
+  Row { meaning: "  {hex}  {text}\n", as_call: "called from {place}\n", place }
+}
+
+// Writes pc as an address, which may be the end of the code.
+pub fn pc(edit out: List<u8>, target: Target, edit rows: Rows) {
+  if target.machine.pc == target.machine.code_size {
+    out.extend(rows.labels.describe(target.machine.pc))
+  } else {
+    out.extend(rows.at(target, target.machine.pc).place)
+  }
+}
 
 // Lists instructions, up to the end of the code. `=>` marks pc, and `*` a breakpoint.
-pub fn instructions(debugger: Debugger, labels: Labels, start: Size, count: Count) -> Text {
-  require debugger.target.code.starts_instruction(start)
+pub fn instructions(
+  edit out: List<u8>,
+  target: Target,
+  edit rows: Rows,
+  start: Size,
+  count: Count,
+) {
+  require target.code.starts_instruction(start)
 
-  available = (debugger.target.machine.code_size - start) / instruction_size
-  addresses = List.filled_by(min(count, available), i => start + i * instruction_size)
-  width = addresses.map(address => labels.describe(address).size).max() else 0
-  var out = ""
-  for address in addresses {
-    bytes = debugger.target.bytes_at(address, instruction_size)
-    arrow = if address == debugger.target.machine.pc { "=>" } else { "  " }
-    star = if debugger.breakpoints.has(address) { "*" } else { " " }
-    text = if isa.decode(bytes) is some(decoded) { assembly(decoded, labels) } else { "???" }
-    out.add("{arrow}{star} {labels.describe(address).pad_end(width)}  {hex(bytes)}  {text}\n")
+  end = start + instruction_size * min(count, (target.machine.code_size - start) / instruction_size)
+  var width = 0
+  for address in start..end by instruction_size {
+    width = max(width, rows.at(target, address).place.size)
   }
 
-  out
+  for address in start..end by instruction_size {
+    var marks: [u8; 4] = [' '; 4]
+    if address == target.machine.pc { (marks[0], marks[1]) = ('=', '>') }
+    if target.code.is_planted(address) { marks[2] = '*' }
+    row = rows.at(target, address)
+    out.extend(marks)
+    out.extend(row.place)
+    out.grow_by(width - row.place.size, ' ')
+    out.extend(row.meaning)
+  }
 }
 
 // Writes an instruction as the assembler would read it.
-fn assembly(instruction: Instruction, labels: Labels) -> Text {
+pub fn assembly(instruction: Instruction, labels: Labels) -> Text {
   Instruction { op, a, b, n } = instruction
   name = op.mnemonic()
   address = labels.name_at(n) else "0x{n.hex(4)}"
@@ -53,33 +106,79 @@ fn number(n: u16) -> Text {
   if n < 256 { "{n}" } else { "0x{n.hex(4)}" }
 }
 
-fn hex(bytes: [u8]) -> Text { bytes.map(byte => byte.hex(2)).join(" ") }
-
-// Lists bytes in hex and as text, up to the end of memory.
-pub fn memory(target: Target, start: u16, count: Count) -> Text {
-  end = start + min(count, memory_size - Int(start))
-  var out = ""
-  for address in Int(start)..end by bytes_per_row {
-    bytes = target.bytes_at(address, min(bytes_per_row, end - address))
-    out.add("0x{address.hex(4)}  {hex(bytes).pad_end(3 * bytes_per_row)} ")
-    for byte in bytes {
-      out.push(if byte is ' '..='~' { byte } else { '.' })
-    }
-
-    out.add("\n")
-  }
-
-  out
+// Writes four hex digits.
+inline fn store_hex(edit line: [u8], at: Size, word: u16) {
+  line.store_le16(at, hex_digits[word >> 8])
+  line.store_le16(at + 2, hex_digits[word & 0xff])
 }
 
-pub fn registers(machine: Machine, labels: Labels) -> Text {
-  var out = ""
+// Lists bytes in hex and as text, up to the end of memory.
+pub fn memory(edit out: List<u8>, target: Target, start: u16, count: Count) {
+  hex_column = 8
+  text_column = hex_column + 3 * bytes_per_row + 1
+
+  end = start + min(count, memory_size - Int(start))
+  for address in Int(start)..end by bytes_per_row {
+    size = min(bytes_per_row, end - address)
+    var bytes = [u8(0); bytes_per_row]
+    target.read_into(address, edit bytes[..size])
+
+    at = out.size
+    out.grow_by(text_column + size + 1, ' ')
+    edit line = out[at..]
+    (line[0], line[1]) = ('0', 'x')
+    store_hex(edit line, 2, u16(address))
+    for i, byte in bytes[..size] {
+      line.store_le16(hex_column + 3 * i, hex_digits[byte])
+      line[text_column + i] = glyphs[byte]
+    }
+
+    line[text_column + size] = '\n'
+  }
+}
+
+// Each register's name and 0x, as in "r1  0x", in the room that it has in its row.
+const register_cells: [[u8; register_width]; 16] = arrays.filled_by(register => {
+  cell = "{register_name(register).pad_end(3)} 0x".pad_end(register_width)
+  arrays.filled_by(i => cell[i])
+})
+
+pub fn registers(edit out: List<u8>, target: Target, edit rows: Rows) {
+  hex_column = 6
+  decimal_column = 11
+
+  machine = target.machine
   for register, word in machine.registers {
-    cell = "{register_name(register).pad_end(3)} 0x{word.hex(4)} {word}"
-    out.add(if register % 4 == 3 { "{cell}\n" } else { cell.pad_end(19) })
+    at = out.size
+    out.extend(register_cells[register])
+    edit cell = out[at..at + register_width]
+    store_hex(edit cell, hex_column, word)
+    end = decimal_column + store_decimal(edit cell[decimal_column..], word)
+    if register % 4 == 3 {
+      cell[end] = '\n'
+      out.truncate(at + end + 1)
+    }
   }
 
-  out + "pc  {labels.describe(machine.pc)}, depth {machine.depth()}, {machine.executed} executed\n"
+  out.extend("pc  ")
+  pc(edit out, target, edit rows)
+  out.extend(", depth ")
+  out.extend_number(machine.depth(), 10)
+  out.extend(", ")
+  out.extend_number(machine.executed, 10)
+  out.extend(" executed\n")
+}
+
+// Returns how many digits it wrote.
+inline fn store_decimal(edit line: [u8], word: u16) -> Size {
+  size = 1 + Int(word >= 10) + Int(word >= 100) + Int(word >= 1000) + Int(word >= 10_000)
+  var rest = word
+  for at in reverse 0..size {
+    line[at] = '0' + u8(rest % 10)
+    rest /= 10
+  }
+
+  size
 }
 
 pub fn value(word: u16) -> Text {
@@ -88,14 +187,15 @@ pub fn value(word: u16) -> Text {
 }
 
 // Lists pc, and then up to `count` of the calls that led there, innermost first.
-pub fn calls(machine: Machine, labels: Labels, count: Count) -> Text {
-  var out = "at {labels.describe(machine.pc)}\n"
-  for _, address in reverse machine.returns.last_items(count) {
-    out.add("called from {labels.describe(address - instruction_size)}\n")
+pub fn calls(edit out: List<u8>, target: Target, edit rows: Rows, count: Count) {
+  out.extend("at ")
+  pc(edit out, target, edit rows)
+  out.push('\n')
+  for _, address in reverse target.machine.returns.last_items(count) {
+    out.extend(rows.at(target, address - instruction_size).as_call)
   }
 
-  if machine.depth() > count { out.add("and {machine.depth() - count} more\n") }
-  out
+  if target.machine.depth() > count { out.extend("and {target.machine.depth() - count} more\n") }
 }
 
 pub fn breakpoint(address: Int, breakpoint: Breakpoint, labels: Labels) -> Text {
