@@ -44,7 +44,7 @@ pub fn Debugger.new(image: Image) -> Debugger {
 pub fn Debugger.set_breakpoint(edit self, address: Int, take breakpoint: Breakpoint) {
   require @target.code.starts_instruction(address)
 
-  @target.code.plant(address)
+  @target.plant(address)
   @breakpoints[address] = breakpoint
 }
 
@@ -54,7 +54,7 @@ pub fn Debugger.remove_breakpoint(edit self, address: Int) {
     @breakpoints.has(at) == (at != address and (old @breakpoints).has(at))
   }
 
-  @target.code.lift(address)
+  @target.lift(address)
   @breakpoints.swap_remove(address)
 }
 
@@ -96,9 +96,9 @@ pub fn Debugger.resume(
 
   goal = goal_of(motion, @target)
   temporary = @temporary_trap(goal)
-  if temporary is some(address) { @target.code.plant(address) }
+  if temporary is some(address) { @target.plant(address) }
   stop = run_to(goal, edit @target, edit @breakpoints, time_slice, on_pause)
-  if temporary is some(address) { @target.code.lift(address) }
+  if temporary is some(address) { @target.lift(address) }
   stop
 }
 

@@ -5,7 +5,7 @@ fn value_of(text: Str) -> Text {
   program =
     assembler.assemble("mov r1, -2\npush 7\ncall inner\ninner: halt\n.data\nlist: .word 0x1234")
   var target = Target.new(program.image)
-  target.code.plant(12)
+  target.plant(12)
   expect target.run(10) == :trapped
 
   var input = scan.new(text)

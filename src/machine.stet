@@ -2,6 +2,11 @@
 //
 // Code is execute-only. The machine borrows it for each run and can't write to it, and a load or a
 // store at one of its addresses faults. So a program can't see or overwrite a planted trap.
+part fast_loop
+
+import type_parts
+import ./decoded_code { DecodedCode, Slot }
+import ./groups { Action }
 import ./image { CodeSize, Image }
 import ./isa { instruction_size, memory_size, shift_left, shift_right, signed, stack_pointer }
 import ./opcode
@@ -45,7 +50,7 @@ pub type Machine {
   // The bytes below code_size are never used.
   pub readonly memory: Box<[u8; memory_size]>,
   // The return addresses, outermost first. They aren't in memory, so a program can't damage them.
-  pub readonly returns: List<CodeAddress> = [],
+  pub readonly returns: List<u16> = [],
   pub readonly executed: Int = 0,
   output: List<u8> = [],
 }
@@ -70,6 +75,8 @@ pub fn Machine.pass_trap(edit self) {
   @executed += 1
 }
 
+// The plain loop, which reads the code's bytes.
+//
 // Runs until an instruction stops the machine, or it has executed `budget` of them.
 pub fn Machine.run(edit self, code: [u8], budget: Size) -> Exit {
   require code.size == @code_size
@@ -127,7 +134,7 @@ inline fn Machine.execute(edit self, code: [u8], edit pc: CodeAddress, edit left
       opcode.call => {
         target = jump_target(code, value)
         if @returns.size >= max_call_depth { fail Fault.calls_too_deep }
-        @returns.push(next)
+        @returns.push(u16(next))
         next = target
       }
       opcode.ret => next = @returns.pop() else fail Fault.return_without_call

@@ -2,12 +2,13 @@ import random
 import ./isa { Instruction }
 import ./model { Model }
 import ./samples { image_of, random_image }
+import ./target { Target }
 
 fn run_all(instructions: [Instruction]) -> (Exit, Machine) {
   image = image_of(instructions)
-  var machine = Machine.new(image)
-  exit = machine.run(image.code(), 100_000)
-  (exit, machine)
+  var target = Target.new(image)
+  exit = target.run(100_000)
+  (exit, target.machine)
 }
 
 test "a loop adds up 1 to 10" {
@@ -36,11 +37,16 @@ test "runaway calls and pushes fault" {
     == :faulted(:bad_access(6))
 }
 
-// Runs both in slices of several sizes.
 fn expect_agreement(image: Image) {
-  var machine = Machine.new(image), model = Model.new(image)
-  for budget in [1, 0, 2, 7, 50, 50, 50] {
-    exit = machine.run(image.code(), budget)
+  expect_agreement_of(image, (edit target, budget) => target.machine.run(image.code(), budget))
+  expect_agreement_of(image, (edit target, budget) => target.run(budget))
+}
+
+// Runs both in slices of several sizes. Only the larger ones reach the fast loop.
+fn expect_agreement_of(image: Image, run: fn(edit Target, Size) -> Exit) {
+  var target = Target.new(image), model = Model.new(image)
+  for budget in [30, 1, 0, 2, 7, 50, 50, 50] {
+    exit = run(edit target, budget)
     var expected = Exit.paused
     for _ in 0..budget {
       is_trap = model.pc < model.code_size and model.memory[model.pc] == 0xcc
@@ -56,9 +62,9 @@ fn expect_agreement(image: Image) {
     }
 
     expect exit == expected
-    expect model.matches(machine) and machine.output == model.output
+    expect model.matches(target.machine) and target.machine.output == model.output
     if exit is :trapped {
-      machine.pass_trap()
+      target.machine.pass_trap()
       expect model.step() == :moved
     }
   }

@@ -6,8 +6,9 @@ import system
 import ./assembler { Program }
 import ./image
 import ./labels { Labels }
-import ./machine { Machine, time_slice }
+import ./machine { time_slice }
 import ./session { Session }
+import ./target { Target }
 
 // A debugger for the Pip-16. Each FILE is an image or assembly source.
 type Command =
@@ -91,16 +92,16 @@ fn read_line(edit input: io.Reader) -> List<u8>? fails Failure {
 }
 
 fn run(program: Program) fails Failure {
-  var machine = Machine.new(program.image)
+  var target = Target.new(program.image)
   loop {
-    exit = machine.run(program.image.code(), time_slice)
-    Stdout.write(machine.take_output())
+    exit = target.run(time_slice)
+    Stdout.write(target.machine.take_output())
     match exit {
       :paused => _ = Stdout.flush()
-      :trapped => machine.pass_trap()
+      :trapped => target.machine.pass_trap()
       :halted => return
       :faulted(fault) => {
-        place = program.labels.describe(machine.pc)
+        place = program.labels.describe(target.machine.pc)
         fail Failure { exit_code: 1, message: "fault at {place}: {fault.message()}" }
       }
     }

@@ -1,14 +1,33 @@
 // The program that's being debugged: a machine, and the patched code that it runs.
+import ./decoded_code { DecodedCode }
 import ./image { Image }
 import ./isa { memory_size }
 import ./machine { Exit, Machine }
 import ./opcode
 import ./patched_code { PatchedCode }
 
-pub data Target { machine: Machine, code: PatchedCode }
+pub data Target { machine: Machine, code: PatchedCode, decoded: DecodedCode }
 
 pub fn Target.new(image: Image) -> Target {
-  Target { machine: Machine.new(image), code: PatchedCode.new(image.code()) }
+  Target {
+    machine: Machine.new(image),
+    code: PatchedCode.new(image.code()),
+    decoded: DecodedCode.new(image.code()),
+  }
+}
+
+pub fn Target.plant(edit self, address: Int) {
+  require @code.starts_instruction(address)
+
+  @code.plant(address)
+  @decoded.set_trap(address, true)
+}
+
+pub fn Target.lift(edit self, address: Int) {
+  require @code.starts_instruction(address)
+
+  @code.lift(address)
+  @decoded.set_trap(address, false)
 }
 
 // Returns a byte of memory with the traps hidden. Whatever the user sees is read through here.
@@ -47,9 +66,21 @@ pub fn Target.is_at(self, code: u8) -> Bool {
 
 // Runs at full speed, until the machine meets a trap or has executed `budget` instructions.
 pub fn Target.run(edit self, budget: Size) -> Exit {
-  claim identical(@code, old @code)
+  tested claim identical(@code, old @code)
 
-  @machine.run(@code.bytes, budget)
+  start = @machine.executed
+  loop {
+    stall = @machine.run_fast(@decoded, budget - (@machine.executed - start))
+    match stall {
+      :at_trap => return :trapped
+      :low_on_budget => return @machine.run(@code.bytes, budget - (@machine.executed - start))
+      :needs_plain_step => {
+        if @machine.executed - start == budget { return :paused }
+        exit = @machine.run(@code.bytes, 1)
+        if exit is not :paused { return exit }
+      }
+    }
+  }
 }
 
 // Executes the program's own instruction at pc. If a trap has displaced it, the trap is lifted for
@@ -64,10 +95,11 @@ pub fn Target.step(edit self) -> Exit {
   }
 
   address = @machine.pc
-  if not @code.is_planted(address) { return @run(1) }
+  if not @code.is_planted(address) { return @machine.run(@code.bytes, 1) }
 
+  // The decoded code can keep its trap meanwhile, since the plain loop doesn't read it.
   @code.lift(address)
-  exit = @run(1)
+  exit = @machine.run(@code.bytes, 1)
   @code.plant(address)
   exit
 }

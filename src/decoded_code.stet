@@ -1,0 +1,115 @@
+// The code as the machine's fast loop reads it, with a slot for each instruction. Like a
+// processor's cache of decoded instructions, it has to be told when a byte of the code changes.
+import ./groups { Action }
+import ./isa { Instruction, instruction_size, zero_register }
+
+// A register's number. The host loads 32 bits more quickly than it does 8.
+pub type Field = u32 where it < 16
+
+// A jump that tests whether x - y + n, as a u32, is below `span` can make any comparison.
+pub data Slot {
+  action: Action,
+  a: Field = 0,
+  b: Field = 0,
+  n: u32 = 0,
+  span: u32 = 0,
+  target: u32 = 0,   // The slot that a jump goes to,
+  skipped: i32 = 0,  // and how many that passes over, which is negative if it goes back.
+}
+
+pub type DecodedCode {
+  // The last slot is for the end of the code.
+  pub readonly slots: List<Slot>,
+  // What each slot does if it has no trap.
+  own_actions: List<Action>,
+}
+
+pub fn DecodedCode.new(code: [u8]) -> DecodedCode {
+  count = code.size / instruction_size
+  var slots = List.filled_by(count, at => {
+    bytes = code[at * instruction_size..][..instruction_size]
+    if isa.decode(bytes) is some(instruction) { slot_for(instruction, at, count) } else { slow }
+  })
+
+  slots.push(slow)
+  DecodedCode { own_actions: slots.map(slot => slot.action), slots }
+}
+
+// Records that a trap has been planted at the address, or lifted.
+pub fn DecodedCode.set_trap(edit self, address: Int, is_planted: Bool) {
+  at = address / instruction_size
+  @slots[at].action = if is_planted { :trap } else { @own_actions[at] }
+}
+
+const slow = Slot { action: :slow }
+
+// A branch that's never taken.
+const no_effect = Slot { action: :branch }
+
+// `at` is the instruction's position among all `count` of them.
+fn slot_for(instruction: Instruction, at: Int, count: Int) -> Slot {
+  Instruction { op, a, b, n } = instruction
+  is_constant = b == zero_register
+  plain = Slot { action: action_for(op), a: u32(a), b: u32(b), n }
+
+  // The fast loop never writes to r0. An instruction that tries to can still fault, or move sp.
+  if a == zero_register {
+    if op is :div | :mod | :load | :loadb | :pop { return slow }
+    if op.form is :register_value { return no_effect }
+  }
+
+  match op {
+    :add if is_constant => Slot { ..plain, action: :mov, b: plain.a }
+    :sub if is_constant => Slot { ..plain, action: :mov, b: plain.a, n: u16(0) -% n }
+    :shl if is_constant => Slot { ..plain, action: :mul, n: isa.shift_left(1, n) }
+    // The fast loop finds a word's last byte, so that one test covers both ends of the data.
+    :load | :store => Slot { ..plain, n: n +% 1 }
+    :jmp if not is_constant => Slot { ..plain, action: :jmpreg }
+    :call if not is_constant => Slot { ..plain, action: :callreg }
+    :jmp | :call | :beq | :bne | :blt | :bge | :blts | :bges => {
+      target = Int(n) / instruction_size
+      if n % instruction_size != 0 or target >= count { return slow }
+      (bias, span) = comparison(op)
+      Slot { ..plain, n: bias, span, target: u32(target), skipped: i32(target - at - 1) }
+    }
+    else => plain
+  }
+}
+
+// Returns n and `span`. The difference of two words is from -65535 to 65535.
+table comparison(op: isa.Op) -> (u32, u32) {
+  :beq          => (0, 1)
+  :bne          => (0xffff_ffff, 0xffff_ffff)
+  :blt or :blts => (0xffff, 0xffff)
+  :bge or :bges => (0, 0x10000)
+  else          => (0, 0)
+}
+
+table action_for(op: isa.Op) -> Action {
+  :halt                        => :slow
+  :trap                        => :trap
+  :mov                         => :mov
+  :add                         => :add
+  :sub                         => :sub
+  :mul                         => :mul
+  :div                         => :div
+  :mod                         => :mod
+  :bit_and                     => :mask
+  :bit_or                      => :merge
+  :bit_xor                     => :xor
+  :shl                         => :shl
+  :shr                         => :shr
+  :load                        => :load
+  :loadb                       => :loadb
+  :store                       => :store
+  :storeb                      => :storeb
+  :push                        => :push
+  :pop                         => :pop
+  :jmp                         => :jmp
+  :call                        => :call
+  :ret                         => :ret
+  :beq or :bne or :blt or :bge => :branch
+  :blts or :bges               => :signed
+  :putc                        => :putc
+  :putn                        => :putn
+}
