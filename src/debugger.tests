@@ -1,9 +1,10 @@
 import random
 import scan
 import ./assembler
+import ./groups { Group }
 import ./labels { Labels }
 import ./model { Model }
-import ./samples { pick, random_image }
+import ./samples { image_with_group, pick, random_image }
 
 fn debug(source: Str) -> Debugger { Debugger.new(assembler.assemble(source).image) }
 
@@ -189,7 +190,7 @@ fn PlainDebugger.resume(edit self, motion: Motion, limit: Int) -> Stop {
 fn resume_both(edit debugger: Debugger, edit plain: PlainDebugger, edit rng: random.Rng) {
   motion = pick(edit rng, Motion.all)
   if motion is :step_out and plain.model.returns.is_empty() { return }
-  time_slice = pick(edit rng, [1, 2, 3, 50])
+  time_slice = pick(edit rng, [1, 2, 3, 50, 50])
   slices = pick(edit rng, [1, 4, 20])
   var output = List<u8>(), pauses = 0
   stop = debugger.resume(motion, time_slice, printed => {
@@ -254,11 +255,19 @@ fn expect_agreement(image: Image, edit rng: random.Rng) {
 
   debugger.remove_all_breakpoints()
   expect debugger.target.code.bytes == image.code()
+  expect debugger.target.decoded.slots == Target.new(image).decoded.slots
 }
 
 test "traps stop a random program just where checking every instruction would" (seed: u32) {
   var rng = random.new(seed)
   for _ in 0..3 { expect_agreement(random_image(edit rng), edit rng) }
+}
+
+test "traps stop a program inside a group of instructions" (seed: u32) {
+  var rng = random.new(seed)
+  for _ in 0..3 {
+    expect_agreement(image_with_group(edit rng, pick(edit rng, Group.all)), edit rng)
+  }
 }
 
 const fib_source: [u8] = embed "../examples/fib.s"

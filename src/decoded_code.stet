@@ -1,6 +1,6 @@
 // The code as the machine's fast loop reads it, with a slot for each instruction. Like a
 // processor's cache of decoded instructions, it has to be told when a byte of the code changes.
-import ./groups { Action }
+import ./groups { Action, Group, Recipe, max_steps, recipes }
 import ./isa { Instruction, instruction_size, zero_register }
 
 // A register's number. The host loads 32 bits more quickly than it does 8.
@@ -8,37 +8,84 @@ pub type Field = u32 where it < 16
 
 // A jump that tests whether x - y + n, as a u32, is below `span` can make any comparison.
 pub data Slot {
+  group: Group = :slow,  // What the fast loop runs from here,
+  best: Group = :slow,   // and what it would if there were no traps.
   action: Action,
+  is_planted: Bool = false,
   a: Field = 0,
   b: Field = 0,
   n: u32 = 0,
   span: u32 = 0,
   target: u32 = 0,   // The slot that a jump goes to,
-  skipped: i32 = 0,  // and how many that passes over, which is negative if it goes back.
+  skipped: Int = 0,  // and how many that passes over, which is negative if it goes back.
 }
 
 pub type DecodedCode {
-  // The last slot is for the end of the code.
+  // After the instructions come `max_steps` slots for the end of the code.
   pub readonly slots: List<Slot>,
-  // What each slot does if it has no trap.
-  own_actions: List<Action>,
 }
 
 pub fn DecodedCode.new(code: [u8]) -> DecodedCode {
   count = code.size / instruction_size
-  var slots = List.filled_by(count, at => {
+  var slots = List.filled(count + max_steps, slow)
+  for at in 0..count {
     bytes = code[at * instruction_size..][..instruction_size]
-    if isa.decode(bytes) is some(instruction) { slot_for(instruction, at, count) } else { slow }
-  })
+    if isa.decode(bytes) is some(instruction) { slots[at] = slot_for(instruction, at, count) }
+  }
 
-  slots.push(slow)
-  DecodedCode { own_actions: slots.map(slot => slot.action), slots }
+  choose_groups(edit slots, count)
+  DecodedCode { slots }
 }
 
-// Records that a trap has been planted at the address, or lifted.
+// Records that a trap has been planted at the address, or lifted. No group runs over a trap, so
+// this also cuts short or restores the ones before it.
 pub fn DecodedCode.set_trap(edit self, address: Int, is_planted: Bool) {
   at = address / instruction_size
-  @slots[at].action = if is_planted { :trap } else { @own_actions[at] }
+  @slots[at].is_planted = is_planted
+  for start in max(at - max_steps + 1, 0)..=at {
+    edit group = @slots[start..start + max_steps]
+    group[0].group = match group.find_where(slot => slot.is_planted) {
+      none => group[0].best
+      some(room) => groups.shortened[Int(group[0].best)][room]
+    }
+  }
+}
+
+// Gives each slot the group that leaves the least to do after it. Any slot may be jumped to.
+fn choose_groups(edit slots: [Slot], count: Int) {
+  var costs = List.filled(slots.size, 0)
+  for at in reverse 0..count {
+    costs[at] = Int.max_value()
+    for group in groups.starting_with[Int(slots[at].action)] {
+      recipe = recipes[Int(group)]
+      if not fits(recipe, slots[at..]) { continue }
+
+      // A link saves about as much as a pass costs. The loop goes on from the slot after the group,
+      // unless that ends with a jump, or with a branch backward, which is usually taken.
+      last = slots[at + recipe.size - 1]
+      leaves = last.action is :jmp | :call | :ret or last.skipped < 0
+      links = recipe.steps.count(step => step.link is not :unlinked)
+      cost = 4 - 3 * links + if leaves { 0 } else { costs[at + recipe.size] }
+      if cost <= costs[at] {
+        (costs[at], slots[at].best, slots[at].group) = (cost, group, group)
+      }
+    }
+  }
+}
+
+fn fits(recipe: Recipe, slots: [Slot]) -> Bool {
+  for i in 1..recipe.size {
+    (before, slot, step) = (slots[i - 1], slots[i], recipe.steps[i])
+    is_linked = match step.link {
+      :unlinked => true
+      :a => before.action.sets_a() and slot.a == before.a
+      :b => before.action.sets_a() and slot.b == before.a
+    }
+
+    if slot.action != step.action or not is_linked { return false }
+  }
+
+  true
 }
 
 const slow = Slot { action: :slow }
@@ -70,7 +117,7 @@ fn slot_for(instruction: Instruction, at: Int, count: Int) -> Slot {
       target = Int(n) / instruction_size
       if n % instruction_size != 0 or target >= count { return slow }
       (bias, span) = comparison(op)
-      Slot { ..plain, n: bias, span, target: u32(target), skipped: i32(target - at - 1) }
+      Slot { ..plain, n: bias, span, target: u32(target), skipped: target - at - 1 }
     }
     else => plain
   }

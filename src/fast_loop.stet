@@ -13,101 +13,112 @@ pub type Stall = at_trap | needs_plain_step | low_on_budget
 // It counts instructions only when it jumps. `spare` is how much of the budget would be left if the
 // program ran straight on to the end of the code, so no other instruction changes it, and the
 // budget can't be overrun while it isn't negative.
-data Core { at: Size, depth: Size, spare: Int, code_size: CodeSize }
+data Core { at: Size, depth: Size, spare: Int, code_size: CodeSize, last: u16 = 0 }
 
 // Does what `run` would with the bytes that `code` was decoded from, but may end sooner.
 pub fn Machine.run_fast(edit self, code: DecodedCode, budget: Size) -> Stall {
   count = @code_size / instruction_size
   at = @pc / instruction_size
-  var core = Core { at, depth: @returns.size, spare: budget - (count - at), code_size: @code_size }
-  if core.spare < 0 { return :low_on_budget }
+  start = Core { at, depth: @returns.size, spare: budget - (count - at), code_size: @code_size }
+  if start.spare < 0 { return :low_on_budget }
 
-  @returns.grow_to(min(core.depth + call_room, max_call_depth), 0)
-  stall = run_slots(
-    edit core,
+  @returns.grow_to(min(start.depth + call_room, max_call_depth), 0)
+  (stall, end) = run_slots<Group>(
+    start,
     code.slots,
     edit @registers,
     edit @memory.value,
     edit @returns,
     edit @output,
   )
-  @returns.truncate(core.depth)
-  @pc = core.at * instruction_size
-  @executed += budget - (core.spare + count - core.at)
+  @returns.truncate(end.depth)
+  @pc = end.at * instruction_size
+  @executed += budget - (end.spare + count - end.at)
   stall
 }
 
-// There are no vectors here, but `simd` keeps the loop in a function of its own, with all of the
-// host's registers to itself, and lets it use the newer shift instructions.
-simd fn run_slots(
-  edit saved: Core,
+// G is always Group. It's a parameter because only those can be gone through case by case.
+fn run_slots<G: variant of type_parts.Nothing>(
+  start: Core,
   slots: [Slot],
   edit registers: [u16; 16],
   edit memory: [u8; memory_size],
   edit returns: [u16],
   edit output: List<u8>,
-) -> Stall {
-  var core = saved, local = copy registers
+) -> (Stall, Core) {
+  var core = Core {
+    at: start.at,
+    depth: start.depth,
+    spare: start.spare,
+    code_size: start.code_size,
+  }
+
   loop {
-    slot = slots[core.at]
-    core.dispatch(
-      slot.action,
-      slot,
-      edit local,
-      edit memory,
-      edit returns,
-      edit output,
-    ) catch stall {
-      saved = core
-      registers.copy_from(local)
-      return stall
+    group = slots[core.at..core.at + max_steps]
+
+    // This has an arm for each group, in which its recipe is a constant. So each arm is compiled to
+    // just the instructions that its group needs.
+    match Int(group[0].group) {
+      for case in G =>
+        core.follow(case.index, group, edit registers, edit memory, edit returns, edit output)
+      else => panic("G is Group")
+    } catch stall {
+      return (
+        stall,
+        Core { at: core.at, depth: core.depth, spare: core.spare, code_size: core.code_size },
+      )
     }
   }
 }
 
-// Has an arm for each action, in which that action is a constant.
-inline fn Core.dispatch<A: variant of type_parts.Nothing>(
+inline fn Core.follow(
   edit self,
-  action: A,
-  slot: Slot,
+  group: Int,
+  slots: [Slot],
   edit registers: [u16; 16],
   edit memory: [u8; memory_size],
   edit returns: [u16],
   edit output: List<u8>,
 ) fails Stall {
-  match action {
-    for case(_) => _ =
-      @perform(Action.all[case.index], slot, edit registers, edit memory, edit returns, edit output)
-  }
+  _ = @perform(group, 0, slots, edit registers, edit memory, edit returns, edit output)
+    and @perform(group, 1, slots, edit registers, edit memory, edit returns, edit output)
+    and @perform(group, 2, slots, edit registers, edit memory, edit returns, edit output)
+    and @perform(group, 3, slots, edit registers, edit memory, edit returns, edit output)
+    and @perform(group, 4, slots, edit registers, edit memory, edit returns, edit output)
 }
 
-// Returns false if it jumped. Each action makes its checks before it changes anything.
+// Returns false if the group has ended. Each action makes its checks before it changes anything.
 inline fn Core.perform(
   edit self,
-  action: Action,
-  slot: Slot,
+  group: Int,
+  position: Int,
+  slots: [Slot],
   edit registers: [u16; 16],
   edit memory: [u8; memory_size],
   edit returns: [u16],
   edit output: List<u8>,
 ) -> Bool fails Stall {
-  x = registers[slot.a]
-  y = registers[slot.b]
+  if position >= recipes[group].size { return false }
+  Step { action, link } = recipes[group].steps[position]
+  slot = slots[position]
+  x = if link is :a { @last } else { registers[slot.a] }
+  y = if link is :b { @last } else { registers[slot.b] }
   value = y +% u16.wrap(slot.n)
+  var last: u16 = 0
   match action {
-    :mov => registers[slot.a] = value
-    :add => registers[slot.a] = x +% value
-    :sub => registers[slot.a] = x -% value
-    :mul => registers[slot.a] = x *% value
-    :div => registers[slot.a] = x / nonzero(value)
-    :mod => registers[slot.a] = x % nonzero(value)
-    :mask => registers[slot.a] = x & value
-    :merge => registers[slot.a] = x | value
-    :xor => registers[slot.a] = x ^ value
-    :shl => registers[slot.a] = shift_left(x, value)
-    :shr => registers[slot.a] = shift_right(x, value)
-    :load => registers[slot.a] = memory.load_le16(@word_ending_at(value))
-    :loadb => registers[slot.a] = memory[@byte_at(value)]
+    :mov => last = value
+    :add => last = x +% value
+    :sub => last = x -% value
+    :mul => last = x *% value
+    :div => last = x / nonzero(value)
+    :mod => last = x % nonzero(value)
+    :mask => last = x & value
+    :merge => last = x | value
+    :xor => last = x ^ value
+    :shl => last = shift_left(x, value)
+    :shr => last = shift_right(x, value)
+    :load => last = memory.load_le16(@word_ending_at(value))
+    :loadb => last = memory[@byte_at(value)]
     :store => memory.store_le16(@word_ending_at(value), x)
     :storeb => memory[@byte_at(value)] = u8.wrap(x)
     :push => {
@@ -118,7 +129,7 @@ inline fn Core.perform(
     :pop => {
       top = @word_ending_at(registers[stack_pointer] +% 1)
       registers[stack_pointer] = top +% 2
-      registers[slot.a] = memory.load_le16(top)
+      last = memory.load_le16(top)
     }
     :branch => if compares(slot, x, y) { return @jump(slot.target, slot.skipped) }
     :signed => if compares(slot, x ^ 0x8000, y ^ 0x8000) { return @jump(slot.target, slot.skipped) }
@@ -144,6 +155,7 @@ inline fn Core.perform(
     :slow => fail :needs_plain_step
   }
 
+  if action.sets_a() { (registers[slot.a], @last) = (last, last) }
   @at += 1
   true
 }

@@ -6,7 +6,7 @@ part fast_loop
 
 import type_parts
 import ./decoded_code { DecodedCode, Slot }
-import ./groups { Action }
+import ./groups { Group, Step, max_steps, recipes }
 import ./image { CodeSize, Image }
 import ./isa { instruction_size, memory_size, shift_left, shift_right, signed, stack_pointer }
 import ./opcode

@@ -1,7 +1,7 @@
 import random
 import ./isa { Instruction }
 import ./model { Model }
-import ./samples { image_of, random_image }
+import ./samples { group_start, image_of, image_with_group, random_image }
 import ./target { Target }
 
 fn run_all(instructions: [Instruction]) -> (Exit, Machine) {
@@ -79,4 +79,25 @@ test "the machine agrees with the plain one on every opcode" (operands: [u8; 3])
   for code in 0..256 {
     expect_agreement(Image { bytes: concat([[u8(code)], operands]), code_size: 4 })
   }
+}
+
+test "the machine agrees with the plain one on every group" {
+  group = each(Group.all)
+  var rng = random.new(Int(group)), is_tried = false
+  for _ in 0..12 {
+    image = image_with_group(edit rng, group)
+    is_tried = is_tried or DecodedCode.new(image.code()).slots[group_start].group == group
+    expect_agreement_of(image, (edit target, budget) => target.run(budget))
+  }
+
+  expect is_tried
+}
+
+test "every comparison is right at the edges of both ranges" {
+  edges: [u16; 6] = [0, 1, 0x7fff, 0x8000, 0xfffe, 0xffff]
+  expect_agreement(image_of([
+    Instruction { op: :mov, a: 1, n: each(edges) },
+    Instruction { op: :mov, a: 2, n: each(edges) },
+    Instruction { op: each(:beq, :bne, :blt, :bge, :blts, :bges), a: 1, b: 2 },
+  ]))
 }
