@@ -2,8 +2,9 @@
 import ./expression { Expression }
 import ./image { Image }
 import ./isa { instruction_size }
-import ./machine { Fault, Machine }
+import ./machine { Fault, Machine, State }
 import ./opcode
+import ./patched_code { PatchedCode }
 import ./target { Target }
 
 pub type Count = Int where it >= 1
@@ -26,9 +27,14 @@ pub type Stop =
   | halted
   | faulted(Fault)
 
+// No breakpoint has this position, since the code has fewer instructions.
+const no_position: u16 = 0xffff
+
 pub type Debugger {
   pub readonly target: Target,
   pub readonly breakpoints: Map<Int, Breakpoint> = Map(),
+  // For each instruction, its breakpoint's position in that map, which is quicker than its key.
+  positions: List<u16>,
 }
   // While the program is stopped, the traps are exactly the breakpoints.
   claim every at: Int { @target.code.is_planted(at) == @breakpoints.has(at) }
@@ -37,7 +43,8 @@ pub type Debugger {
 pub fn Debugger.new(image: Image) -> Debugger {
   claim result.target.code.loaded == image.code()
 
-  Debugger { target: Target.new(image) }
+  positions = List.filled(image.code_size / instruction_size, no_position)
+  Debugger { target: Target.new(image), positions }
 }
 
 // Replaces any breakpoint that's already at the address.
@@ -46,6 +53,8 @@ pub fn Debugger.set_breakpoint(edit self, address: Int, take breakpoint: Breakpo
 
   @target.plant(address)
   @breakpoints[address] = breakpoint
+  @positions[address / instruction_size] =
+    u16(@breakpoints.position(address) else panic("it was just added"))
 }
 
 pub fn Debugger.remove_breakpoint(edit self, address: Int) {
@@ -55,6 +64,11 @@ pub fn Debugger.remove_breakpoint(edit self, address: Int) {
   }
 
   @target.lift(address)
+
+  // The last breakpoint moves into the gap.
+  last = @breakpoints.key_at(@breakpoints.size - 1)
+  @positions[last / instruction_size] = @positions[address / instruction_size]
+  @positions[address / instruction_size] = no_position
   @breakpoints.swap_remove(address)
 }
 
@@ -97,7 +111,7 @@ pub fn Debugger.resume(
   goal = goal_of(motion, @target)
   temporary = @temporary_trap(goal)
   if temporary is some(address) { @target.plant(address) }
-  stop = run_to(goal, edit @target, edit @breakpoints, time_slice, on_pause)
+  stop = run_to(goal, edit @target, edit @breakpoints, @positions, time_slice, on_pause)
   if temporary is some(address) { @target.lift(address) }
   stop
 }
@@ -116,7 +130,7 @@ pub fn Debugger.repeat(
   // Single steps need no traps of their own, so any number of them make one run at full speed.
   if motion is :step {
     goal = Goal.steps(@target.machine.executed, times)
-    return run_to(goal, edit @target, edit @breakpoints, time_slice, on_pause)
+    return run_to(goal, edit @target, edit @breakpoints, @positions, time_slice, on_pause)
   }
 
   var paused_at = @target.machine.executed
@@ -171,15 +185,30 @@ fn run_to(
   goal: Goal,
   edit target: Target,
   edit breakpoints: Map<Int, Breakpoint>,
+  positions: [u16],
   time_slice: Count,
   on_pause: fn([u8]) -> Bool,
 ) -> Stop {
+  (goal_address, goal_depth) = if goal is :frame(address, depth) {
+    (address, depth)
+  } else {
+    (-1, 0)
+  }
+
   var pause_at = target.machine.executed + time_slice
   loop {
     // The arrival at pc has been dealt with, so this must get past any trap there.
     var exit = target.step()
     budget = goal.budget(target.machine, pause_at - target.machine.executed)
-    if exit is :paused and budget > 0 { exit = target.run(budget) }
+    if exit is :paused and budget > 0 {
+      // A trap that won't stop the program is dealt with here, without ending the run. Any other is
+      // left untouched for `arrive`.
+      exit = target.run(budget, (state, code) => {
+        if state.pc == goal_address and state.depth == goal_depth { return false }
+        position = positions[state.pc / instruction_size]
+        position >= breakpoints.size or breakpoints.value_at(position).try_to_pass(state, code)
+      })
+    }
 
     match exit {
       :halted => return :halted
@@ -209,10 +238,26 @@ fn arrive(target: Target, edit breakpoints: Map<Int, Breakpoint>) -> Stop? {
 // A condition that can't be worked out stops the program, since skipping it could hide a hit.
 fn Breakpoint.visit(edit self, target: Target) -> Stop? {
   if @condition is some(condition) {
-    value = condition.expression.evaluate(target) catch problem { return :bad_condition(problem) }
+    value = condition.expression.evaluate(target.machine.state(), target.code) catch problem {
+      return :bad_condition(problem)
+    }
+
     if value == 0 { return none }
   }
 
   @hits += 1
   if @hits >= @from_hit { :breakpoint } else { none }
+}
+
+// Does what `visit` would if that wouldn't stop the program. Otherwise it changes nothing, and
+// returns false.
+inline fn Breakpoint.try_to_pass(edit self, state: State, code: PatchedCode) -> Bool {
+  if @condition is some(condition) {
+    value = condition.expression.evaluate(state, code) catch _ { return false }
+    if value == 0 { return true }
+  }
+
+  if @hits >= @from_hit - 1 { return false }
+  @hits += 1
+  true
 }

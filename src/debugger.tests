@@ -58,6 +58,14 @@ test "an instruction that jumps to itself hits its breakpoint each time" {
   expect debugger.go(:proceed) == :breakpoint and debugger.target.machine.executed == 5
 }
 
+test "a breakpoint that's passed counts one hit, whatever its instruction then does" {
+  last = each("halt", "trap", "div r1, 0", "load r0, [sp-2]\nhalt", "ret")
+  var debugger = debug("mov r1, 1\nmov r2, 2\n{last}")
+  debugger.set_breakpoint(8, Breakpoint { from_hit: 5 })
+  expect debugger.go(:proceed) is :halted | :own_trap | :faulted(_)
+  expect debugger.breakpoints[8].hits == 1
+}
+
 test "a program's own trap stops it, and is passed on resuming" {
   var debugger = debug("putc 'a'\ntrap\nputc 'b'\nhalt")
   expect debugger.go(:proceed) == :own_trap and debugger.target.machine.pc == 4

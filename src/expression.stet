@@ -3,8 +3,10 @@
 import scan { Scanner }
 import ./isa { Register, memory_size, shift_left, shift_right, signed }
 import ./labels { Labels }
+import ./machine { State }
+import ./patched_code { PatchedCode }
 import ./syntax
-import ./target { Target }
+import ./target { visible_byte }
 
 const comparison = 3
 
@@ -104,20 +106,20 @@ fn read_until(closer: Str, edit input: Scanner, labels: Labels) -> Expression {
   inner
 }
 
-pub fn Expression.evaluate(self, target: Target) -> u16 fails Problem {
+pub fn Expression.evaluate(self, state: State, code: PatchedCode) -> u16 fails Problem {
   match self {
     :constant(value) => value
-    :register(register) => target.machine.registers[register]
-    :pc => u16(target.machine.pc)
-    :depth => u16(target.machine.depth())
-    :byte_at(address) => target.byte_at(address.evaluate(target))
-    :word_at(address) => word_at(target, address.evaluate(target))
-    :negative(inner) => u16(0) -% inner.evaluate(target)
-    :is_zero(inner) => truth(inner.evaluate(target) == 0)
+    :register(register) => state.registers[register]
+    :pc => u16(state.pc)
+    :depth => u16(state.depth)
+    :byte_at(address) => visible_byte(code, state.memory, address.operand(state, code))
+    :word_at(address) => word_at(state, code, address.operand(state, code))
+    :negative(inner) => u16(0) -% inner.operand(state, code)
+    :is_zero(inner) => truth(inner.operand(state, code) == 0)
     :chain(first, rest) => {
-      var value = first.evaluate(target)
-      for (operator, operand) in rest {
-        value = operator.short_circuit(value) else operator.apply(value, operand.evaluate(target))
+      var value = first.operand(state, code)
+      for (operator, right) in rest {
+        value = operator.short_circuit(value) else operator.apply(value, right.operand(state, code))
       }
 
       value
@@ -125,9 +127,17 @@ pub fn Expression.evaluate(self, target: Target) -> u16 fails Problem {
   }
 }
 
-fn word_at(target: Target, address: Int) -> u16 fails Problem {
+// Does what `evaluate` does, but saves a call for the commonest operands.
+inline fn Expression.operand(self, state: State, code: PatchedCode) -> u16 fails Problem {
+  if self is :constant(value) { return value }
+  if self is :register(register) { return state.registers[register] }
+  @evaluate(state, code)
+}
+
+fn word_at(state: State, code: PatchedCode, address: Int) -> u16 fails Problem {
   if address > memory_size - 2 { fail :past_the_end }
-  u16(target.byte_at(address)) + 256 * u16(target.byte_at(address + 1))
+  u16(visible_byte(code, state.memory, address))
+    + 256 * u16(visible_byte(code, state.memory, address + 1))
 }
 
 fn truth(holds: Bool) -> u16 {
@@ -141,7 +151,7 @@ table Operator.short_circuit(self, left: u16) -> u16? {
   else                 => none
 }
 
-fn Operator.apply(self, left: u16, right: u16) -> u16 fails Problem {
+inline fn Operator.apply(self, left: u16, right: u16) -> u16 fails Problem {
   match self {
     :either => truth(left != 0 or right != 0)
     :both => truth(left != 0 and right != 0)

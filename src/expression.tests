@@ -1,4 +1,5 @@
 import ./assembler
+import ./target { Target }
 
 // Returns the value, or what's wrong. The program has stopped in `inner`, at a planted trap.
 fn value_of(text: Str) -> Text {
@@ -6,12 +7,15 @@ fn value_of(text: Str) -> Text {
     assembler.assemble("mov r1, -2\npush 7\ncall inner\ninner: halt\n.data\nlist: .word 0x1234")
   var target = Target.new(program.image)
   target.plant(12)
-  expect target.run(10) == :trapped
+  expect target.run(10, (_, _) => false) == :trapped
 
   var input = scan.new(text)
   expression = read(edit input, program.labels) catch e { return e.message }
   syntax.expect_end(edit input) catch e { return e.message }
-  value = expression.evaluate(target) catch problem { return problem.message }
+  value = expression.evaluate(target.machine.state(), target.code) catch problem {
+    return problem.message
+  }
+
   "{value}"
 }
 

@@ -16,7 +16,15 @@ pub type Stall = at_trap | needs_plain_step | low_on_budget
 data Core { at: Size, depth: Size, spare: Int, code_size: CodeSize, last: u16 = 0 }
 
 // Does what `run` would with the bytes that `code` was decoded from, but may end sooner.
-pub fn Machine.run_fast(edit self, code: DecodedCode, budget: Size) -> Stall {
+//
+// At a planted trap it calls `passes`. If that returns true, it runs the instruction that the trap
+// displaced, and carries on. Or if that instruction is a rare one, it ends with `needs_plain_step`.
+pub fn Machine.run_fast(
+  edit self,
+  code: DecodedCode,
+  budget: Size,
+  passes: fn(State) -> Bool,
+) -> Stall {
   count = @code_size / instruction_size
   at = @pc / instruction_size
   start = Core { at, depth: @returns.size, spare: budget - (count - at), code_size: @code_size }
@@ -30,6 +38,7 @@ pub fn Machine.run_fast(edit self, code: DecodedCode, budget: Size) -> Stall {
     edit @memory.value,
     edit @returns,
     edit @output,
+    passes,
   )
   @returns.truncate(end.depth)
   @pc = end.at * instruction_size
@@ -41,10 +50,11 @@ pub fn Machine.run_fast(edit self, code: DecodedCode, budget: Size) -> Stall {
 fn run_slots<G: variant of type_parts.Nothing>(
   start: Core,
   slots: [Slot],
-  edit registers: [u16; 16],
-  edit memory: [u8; memory_size],
+  edit registers: Registers,
+  edit memory: Memory,
   edit returns: [u16],
   edit output: List<u8>,
+  passes: fn(State) -> Bool,
 ) -> (Stall, Core) {
   var core = Core {
     at: start.at,
@@ -53,21 +63,28 @@ fn run_slots<G: variant of type_parts.Nothing>(
     code_size: start.code_size,
   }
 
-  loop {
-    group = slots[core.at..core.at + max_steps]
+  var window = slots[core.at..core.at + max_steps], group = window[0].group
+  {
+    loop {
+      // This has an arm for each group, in which its recipe is a constant. So each arm is compiled
+      // to just the instructions that its group needs.
+      match Int(group) {
+        for case in G => if case.index == Int(Group.planted) {
+          state = State { pc: core.at * instruction_size, depth: core.depth, registers, memory }
+          if not passes(state) { fail Stall.at_trap }
+          group = window[0].displaced
+          continue
+        } else {
+          core.follow(case.index, window, edit registers, edit memory, edit returns, edit output)
+        }
+        else => panic("G is Group")
+      }
 
-    // This has an arm for each group, in which its recipe is a constant. So each arm is compiled to
-    // just the instructions that its group needs.
-    match Int(group[0].group) {
-      for case in G =>
-        core.follow(case.index, group, edit registers, edit memory, edit returns, edit output)
-      else => panic("G is Group")
-    } catch stall {
-      return (
-        stall,
-        Core { at: core.at, depth: core.depth, spare: core.spare, code_size: core.code_size },
-      )
+      window = slots[core.at..core.at + max_steps]
+      group = window[0].group
     }
+  } catch stall {
+    (stall, Core { at: core.at, depth: core.depth, spare: core.spare, code_size: core.code_size })
   }
 }
 
@@ -75,8 +92,8 @@ inline fn Core.follow(
   edit self,
   group: Int,
   slots: [Slot],
-  edit registers: [u16; 16],
-  edit memory: [u8; memory_size],
+  edit registers: Registers,
+  edit memory: Memory,
   edit returns: [u16],
   edit output: List<u8>,
 ) fails Stall {
@@ -93,8 +110,8 @@ inline fn Core.perform(
   group: Int,
   position: Int,
   slots: [Slot],
-  edit registers: [u16; 16],
-  edit memory: [u8; memory_size],
+  edit registers: Registers,
+  edit memory: Memory,
   edit returns: [u16],
   edit output: List<u8>,
 ) -> Bool fails Stall {
@@ -151,7 +168,7 @@ inline fn Core.perform(
     }
     :putc => output.push(u8.wrap(value))
     :putn => output.extend_number(value, 10)
-    :trap => fail :at_trap
+    :trap | :planted => fail :at_trap
     :slow => fail :needs_plain_step
   }
 

@@ -29,8 +29,9 @@ pub type Action =
   | callreg
   | putc
   | putn
-  | trap
-  | slow  // Anything rare, which is left to the plain loop.
+  | trap     // The program's own.
+  | planted  // A trap that has displaced the slot's instruction.
+  | slow     // Anything rare, which is left to the plain loop.
 
 pub inline fn Action.sets_a(self) -> Bool {
   self is :mov | :add | :sub | :mul | :div | :mod | :mask | :merge | :xor | :shl | :shr | :load
@@ -69,13 +70,12 @@ fn Recipe.of(name: Str) -> Recipe {
 pub const starting_with: List<List<Group>> =
   Action.all.map(action => Group.all.filter(group => recipes[Int(group)].steps[0].action == action))
 
-// For each group and each n, the longest group that does no more than its first n steps. With no
-// steps left, that's a trap.
+// For each group and each n, the longest group that does no more than its first n + 1 steps.
 pub const shortened: List<[Group; max_steps]> = recipes.map(recipe => arrays.filled_by(room => {
   starting_with[Int(recipe.steps[0].action)]
-      .filter(group => recipes[Int(group)].size <= room and recipes[Int(group)].starts(recipe))
+      .filter(group => recipes[Int(group)].size <= room + 1 and recipes[Int(group)].starts(recipe))
       .max_by(group => recipes[Int(group)].size)
-    else :trap
+    else panic("each action is a group")
 }))
 
 fn Recipe.starts(self, other: Recipe) -> Bool {
@@ -92,6 +92,7 @@ pub type Group =
   // Each action by itself.
   | slow
   | trap
+  | planted
   | mov
   | add
   | sub

@@ -19,6 +19,9 @@ pub const time_slice = 1 << 20
 // The address of an instruction, or of the end of the code.
 pub type CodeAddress = Int where 0 <= it < memory_size
 
+pub type Registers = [u16; 16]
+pub type Memory = [u8; memory_size]
+
 pub type Fault =
   | bad_opcode(u8)
   | bad_access(u16)
@@ -46,14 +49,17 @@ pub type Exit = paused | trapped | halted | faulted(Fault)
 pub type Machine {
   pub readonly code_size: CodeSize,
   pub readonly pc: CodeAddress = 0,
-  pub readonly registers: [u16; 16] = [0; 16],
+  pub readonly registers: Registers = [0; 16],
   // The bytes below code_size are never used.
-  pub readonly memory: Box<[u8; memory_size]>,
+  pub readonly memory: Box<Memory>,
   // The return addresses, outermost first. They aren't in memory, so a program can't damage them.
   pub readonly returns: List<u16> = [],
   pub readonly executed: Int = 0,
   output: List<u8> = [],
 }
+
+// What can be seen of a machine between two instructions, even in the middle of a run.
+pub data State { pc: Size, depth: Size, registers: read Registers, memory: read Memory }
 
 pub fn Machine.new(image: Image) -> Machine {
   var memory = Box.of([u8(0); memory_size])
@@ -63,6 +69,10 @@ pub fn Machine.new(image: Image) -> Machine {
 
 // Returns how many calls haven't returned yet.
 pub fn Machine.depth(self) -> Size { @returns.size }
+
+pub fn Machine.state(self) -> State {
+  State { pc: @pc, depth: @depth(), registers: @registers, memory: @memory.value }
+}
 
 // Returns what the program has printed since the last call.
 pub fn Machine.take_output(edit self) -> List<u8> { replace(edit @output, []) }

@@ -7,7 +7,7 @@ import ./target { Target }
 fn run_all(instructions: [Instruction]) -> (Exit, Machine) {
   image = image_of(instructions)
   var target = Target.new(image)
-  exit = target.run(100_000)
+  exit = target.run(100_000, (_, _) => false)
   (exit, target.machine)
 }
 
@@ -39,7 +39,7 @@ test "runaway calls and pushes fault" {
 
 fn expect_agreement(image: Image) {
   expect_agreement_of(image, (edit target, budget) => target.machine.run(image.code(), budget))
-  expect_agreement_of(image, (edit target, budget) => target.run(budget))
+  expect_agreement_of(image, (edit target, budget) => target.run(budget, (_, _) => false))
 }
 
 // Runs both in slices of several sizes. Only the larger ones reach the fast loop.
@@ -82,12 +82,12 @@ test "the machine agrees with the plain one on every opcode" (operands: [u8; 3])
 }
 
 test "the machine agrees with the plain one on every group" {
-  group = each(Group.all)
+  group = each(Group.all.filter(group => group is not :planted))
   var rng = random.new(Int(group)), is_tried = false
   for _ in 0..12 {
     image = image_with_group(edit rng, group)
     is_tried = is_tried or DecodedCode.new(image.code()).slots[group_start].group == group
-    expect_agreement_of(image, (edit target, budget) => target.run(budget))
+    expect_agreement_of(image, (edit target, budget) => target.run(budget, (_, _) => false))
   }
 
   expect is_tried

@@ -94,7 +94,7 @@ fn read_line(edit input: io.Reader) -> List<u8>? fails Failure {
 fn run(program: Program) fails Failure {
   var target = Target.new(program.image)
   loop {
-    exit = target.run(time_slice)
+    exit = target.run(time_slice, (_, _) => false)
     Stdout.write(target.machine.take_output())
     match exit {
       :paused => _ = Stdout.flush()

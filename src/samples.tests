@@ -72,6 +72,7 @@ pub fn image_with_group(edit rng: random.Rng, group: Group) -> Image {
 fn ops_for(action: Action) -> List<Op> {
   match action {
     :slow => [:halt]
+    :planted => [:trap]
     :mask => [:bit_and]
     :merge => [:bit_or]
     :xor => [:bit_xor]

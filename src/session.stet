@@ -98,7 +98,10 @@ fn Session.perform(edit self, command: Command, is_interrupted: fn() -> Bool) fa
 }
 
 fn Session.evaluate(self, expression: Expression) -> u16 fails Refusal {
-  expression.evaluate(@debugger.target) catch problem { fail Refusal { message: problem.message } }
+  target = @debugger.target
+  expression.evaluate(target.machine.state(), target.code) catch problem {
+    fail Refusal { message: problem.message }
+  }
 }
 
 fn Session.instruction_address(self, place: Expression) -> Int fails Refusal {

@@ -2,7 +2,7 @@
 import ./decoded_code { DecodedCode }
 import ./image { Image }
 import ./isa { memory_size }
-import ./machine { Exit, Machine }
+import ./machine { Exit, Machine, Memory, State }
 import ./opcode
 import ./patched_code { PatchedCode }
 
@@ -31,12 +31,19 @@ pub fn Target.lift(edit self, address: Int) {
 }
 
 // Returns a byte of memory with the traps hidden. Whatever the user sees is read through here.
+pub inline fn visible_byte(code: PatchedCode, memory: Memory, address: Int) -> u8 {
+  require 0 <= address < memory_size
+  claim result == if address < code.loaded.size { code.loaded[address] } else { memory[address] }
+
+  if address < code.bytes.size { code.own_byte(address) } else { memory[address] }
+}
+
 pub fn Target.byte_at(self, address: Int) -> u8 {
   require 0 <= address < memory_size
   claim result
     == if address < @code.loaded.size { @code.loaded[address] } else { @machine.memory[address] }
 
-  if address < @code.bytes.size { @code.own_byte(address) } else { @machine.memory[address] }
+  visible_byte(@code, @machine.memory.value, address)
 }
 
 pub fn Target.bytes_at(self, address: Int, size: Size) -> List<u8> {
@@ -65,19 +72,26 @@ pub fn Target.is_at(self, code: u8) -> Bool {
 }
 
 // Runs at full speed, until the machine meets a trap or has executed `budget` instructions.
-pub fn Target.run(edit self, budget: Size) -> Exit {
-  tested claim identical(@code, old @code)
+//
+// Some of the planted traps that it meets are offered to `passes` first. If that returns true, the
+// displaced instruction is run, and the trap doesn't end the run.
+pub fn Target.run(edit self, budget: Size, passes: fn(State, PatchedCode) -> Bool) -> Exit {
+  tested claim @code.loaded == old @code.loaded
+  tested claim every at: Int { @code.is_planted(at) == (old @code).is_planted(at) }
 
-  start = @machine.executed
+  var left = budget
   loop {
-    stall = @machine.run_fast(@decoded, budget - (@machine.executed - start))
+    before = @machine.executed
+    stall = @machine.run_fast(@decoded, left, state => passes(state, @code))
+    left -= @machine.executed - before
+    if left == 0 { return :paused }
     match stall {
       :at_trap => return :trapped
-      :low_on_budget => return @machine.run(@code.bytes, budget - (@machine.executed - start))
+      :low_on_budget => return @machine.run(@code.bytes, left)
       :needs_plain_step => {
-        if @machine.executed - start == budget { return :paused }
-        exit = @machine.run(@code.bytes, 1)
+        exit = @step()
         if exit is not :paused { return exit }
+        left -= 1
       }
     }
   }
