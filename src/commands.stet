@@ -1,6 +1,7 @@
 // The commands that the user types, and how they're read.
 import scan { Scanner }
-import ./debugger { Breakpoint, Condition, Count, Motion }
+import ./condition { Condition }
+import ./debugger { Breakpoint, Count, Motion }
 import ./expression { Expression }
 import ./labels { Labels }
 import ./syntax { name_chars }
@@ -93,7 +94,7 @@ fn read_breakpoint(edit input: Scanner, labels: Labels) -> Breakpoint {
   if input.eat_keyword("if", name_chars) {
     start = input.offset()
     parsed = expression.read(edit input, labels)
-    breakpoint.condition = Condition { source: input.text_since(start).trim(), expression: parsed }
+    breakpoint.condition = Condition.new(input.text_since(start).trim(), parsed)
   }
 
   breakpoint

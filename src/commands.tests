@@ -17,7 +17,7 @@ test "commands have short names and usual counts" {
 
 test "a breakpoint takes a hit count and a condition" {
   expect parsed("b 8") == :set_breakpoint(:constant(8), Breakpoint {})
-  condition = Condition { source: "!r1", expression: :is_zero(:register(1)) }
+  condition = Condition.new("!r1", :is_zero(:register(1)))
   expect parsed("break 8 hit 3 if !r1 ")
     == :set_breakpoint(:constant(8), Breakpoint { condition, from_hit: 3 })
 }

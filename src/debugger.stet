@@ -1,5 +1,6 @@
 // Breakpoints, and the ways to resume a program. This module uses no ports.
-import ./expression { Expression }
+import ./condition { Condition }
+import ./expression
 import ./image { Image }
 import ./isa { instruction_size }
 import ./machine { Fault, Machine, State }
@@ -8,9 +9,6 @@ import ./patched_code { PatchedCode }
 import ./target { Target }
 
 pub type Count = Int where it >= 1
-
-// The source is the text that the user typed.
-pub data Condition { source: Text, expression: Expression }
 
 // A hit is an arrival at the breakpoint's address while its condition holds. The program stops at
 // hit number `from_hit`, and at each later one.
@@ -238,11 +236,11 @@ fn arrive(target: Target, edit breakpoints: Map<Int, Breakpoint>) -> Stop? {
 // A condition that can't be worked out stops the program, since skipping it could hide a hit.
 fn Breakpoint.visit(edit self, target: Target) -> Stop? {
   if @condition is some(condition) {
-    value = condition.expression.evaluate(target.machine.state(), target.code) catch problem {
+    holds = condition.holds(target.machine.state(), target.code) catch problem {
       return :bad_condition(problem)
     }
 
-    if value == 0 { return none }
+    if not holds { return none }
   }
 
   @hits += 1
@@ -253,8 +251,8 @@ fn Breakpoint.visit(edit self, target: Target) -> Stop? {
 // returns false.
 inline fn Breakpoint.try_to_pass(edit self, state: State, code: PatchedCode) -> Bool {
   if @condition is some(condition) {
-    value = condition.expression.evaluate(state, code) catch _ { return false }
-    if value == 0 { return true }
+    holds = condition.holds(state, code) catch _ { return false }
+    if not holds { return true }
   }
 
   if @hits >= @from_hit - 1 { return false }

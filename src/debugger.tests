@@ -12,7 +12,7 @@ fn Debugger.go(edit self, motion: Motion) -> Stop { @resume(motion, 1000, _ => t
 
 fn condition(source: Str) -> Condition {
   var input = scan.new(source)
-  Condition { source, expression: expression.read(edit input, Labels.new()) }
+  Condition.new(source, expression.read(edit input, Labels.new()))
 }
 
 const countdown = "mov r1, 3\nagain: sub r1, 1\nbne r1, r0, again\nhalt"

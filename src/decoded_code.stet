@@ -8,9 +8,8 @@ pub type Field = u32 where it < 16
 
 // A jump that tests whether x - y + n, as a u32, is below `span` can make any comparison.
 pub data Slot {
-  group: Group = :slow,      // What the fast loop runs from here,
-  displaced: Group = :slow,  // what it would if no trap were planted here,
-  best: Group = :slow,       // and what it would if none were planted anywhere.
+  group: Group = :slow,  // What the fast loop runs from here,
+  best: Group = :slow,   // and what it would if there were no traps.
   action: Action,
   is_planted: Bool = false,
   a: Field = 0,
@@ -18,7 +17,7 @@ pub data Slot {
   n: u32 = 0,
   span: u32 = 0,
   target: u32 = 0,   // The slot that a jump goes to,
-  skipped: i32 = 0,  // and how many that passes over, which is negative if it goes back.
+  skipped: Int = 0,  // and how many that passes over, which is negative if it goes back.
 }
 
 pub type DecodedCode {
@@ -44,16 +43,16 @@ pub fn DecodedCode.set_trap(edit self, address: Int, is_planted: Bool) {
   at = address / instruction_size
   @slots[at].is_planted = is_planted
   for start in max(at - max_steps + 1, 0)..=at {
-    room =
-      @slots[start + 1..start + max_steps].find_where(slot => slot.is_planted) else max_steps - 1
+    room = @slots[start..start + max_steps].find_where(slot => slot.is_planted) else max_steps
     edit slot = @slots[start]
-    slot.displaced = groups.shortened[Int(slot.best)][room]
 
     // The program's own trap ends the run whether or not there's another on top of it.
-    slot.group = if slot.is_planted and slot.action is not :trap {
-      :planted
+    slot.group = if room > 0 {
+      groups.shortened[Int(slot.best)][room - 1]
+    } else if slot.action is :trap {
+      :trap
     } else {
-      slot.displaced
+      :planted
     }
   }
 }
@@ -75,7 +74,7 @@ fn choose_groups(edit slots: [Slot], count: Int) {
       cost = 4 - 3 * links + if leaves { 0 } else { costs[at + recipe.size] }
       if cost <= costs[at] {
         costs[at] = cost
-        slots[at] = Slot { ..slots[at], group, displaced: group, best: group }
+        slots[at] = Slot { ..slots[at], group, best: group }
       }
     }
   }
@@ -125,7 +124,7 @@ fn slot_for(instruction: Instruction, at: Int, count: Int) -> Slot {
       target = Int(n) / instruction_size
       if n % instruction_size != 0 or target >= count { return slow }
       (bias, span) = comparison(op)
-      Slot { ..plain, n: bias, span, target: u32(target), skipped: i32(target - at - 1) }
+      Slot { ..plain, n: bias, span, target: u32(target), skipped: target - at - 1 }
     }
     else => plain
   }

@@ -36,6 +36,8 @@ pub table Operator | symbol: Str | precedence: Int {
   remainder        | "%"         | 9
 }
 
+pub fn Operator.is_comparison(self) -> Bool { @precedence == comparison }
+
 pub type Expression =
   | constant(u16)
   | register(Register)

@@ -31,7 +31,7 @@ pub fn Machine.run_fast(
   if start.spare < 0 { return :low_on_budget }
 
   @returns.grow_to(min(start.depth + call_room, max_call_depth), 0)
-  (stall, end) = run_slots<Group>(
+  (stall, end) = run_slots<Group, Action>(
     start,
     code.slots,
     edit @registers,
@@ -46,8 +46,8 @@ pub fn Machine.run_fast(
   stall
 }
 
-// G is always Group. It's a parameter because only those can be gone through case by case.
-fn run_slots<G: variant of type_parts.Nothing>(
+// G is always Group, and A is Action. Only a type parameter can be gone through case by case.
+fn run_slots<G: variant of type_parts.Nothing, A: variant of type_parts.Nothing>(
   start: Core,
   slots: [Slot],
   edit registers: Registers,
@@ -63,25 +63,46 @@ fn run_slots<G: variant of type_parts.Nothing>(
     code_size: start.code_size,
   }
 
-  var window = slots[core.at..core.at + max_steps], group = window[0].group
   {
     loop {
+      window = slots[core.at..core.at + max_steps]
+
       // This has an arm for each group, in which its recipe is a constant. So each arm is compiled
       // to just the instructions that its group needs.
-      match Int(group) {
+      match Int(window[0].group) {
         for case in G => if case.index == Int(Group.planted) {
-          state = State { pc: core.at * instruction_size, depth: core.depth, registers, memory }
+          state = State {
+            code_size: core.code_size,
+            pc: core.at * instruction_size,
+            depth: core.depth,
+            registers,
+            memory,
+          }
+
           if not passes(state) { fail Stall.at_trap }
-          group = window[0].displaced
-          continue
+          match Int(window[0].action) {
+            for action in A => _ = core.perform(
+              Step { action: Action.all[action.index] },
+              window[0],
+              edit registers,
+              edit memory,
+              edit returns,
+              edit output,
+            )
+            else => panic("A is Action")
+          }
         } else {
-          core.follow(case.index, window, edit registers, edit memory, edit returns, edit output)
+          core.follow(
+            recipes[case.index],
+            window,
+            edit registers,
+            edit memory,
+            edit returns,
+            edit output,
+          )
         }
         else => panic("G is Group")
       }
-
-      window = slots[core.at..core.at + max_steps]
-      group = window[0].group
     }
   } catch stall {
     (stall, Core { at: core.at, depth: core.depth, spare: core.spare, code_size: core.code_size })
@@ -90,34 +111,33 @@ fn run_slots<G: variant of type_parts.Nothing>(
 
 inline fn Core.follow(
   edit self,
-  group: Int,
+  recipe: Recipe,
   slots: [Slot],
   edit registers: Registers,
   edit memory: Memory,
   edit returns: [u16],
   edit output: List<u8>,
 ) fails Stall {
-  _ = @perform(group, 0, slots, edit registers, edit memory, edit returns, edit output)
-    and @perform(group, 1, slots, edit registers, edit memory, edit returns, edit output)
-    and @perform(group, 2, slots, edit registers, edit memory, edit returns, edit output)
-    and @perform(group, 3, slots, edit registers, edit memory, edit returns, edit output)
-    and @perform(group, 4, slots, edit registers, edit memory, edit returns, edit output)
+  // This is written out, since a loop would keep its guards.
+  _ = @perform(recipe.step(0), slots[0], edit registers, edit memory, edit returns, edit output)
+    and @perform(recipe.step(1), slots[1], edit registers, edit memory, edit returns, edit output)
+    and @perform(recipe.step(2), slots[2], edit registers, edit memory, edit returns, edit output)
+    and @perform(recipe.step(3), slots[3], edit registers, edit memory, edit returns, edit output)
+    and @perform(recipe.step(4), slots[4], edit registers, edit memory, edit returns, edit output)
 }
 
-// Returns false if the group has ended. Each action makes its checks before it changes anything.
+// Returns false if it jumped, or there was no step. Each action makes its checks before it changes
+// anything.
 inline fn Core.perform(
   edit self,
-  group: Int,
-  position: Int,
-  slots: [Slot],
+  step: Step?,
+  slot: Slot,
   edit registers: Registers,
   edit memory: Memory,
   edit returns: [u16],
   edit output: List<u8>,
 ) -> Bool fails Stall {
-  if position >= recipes[group].size { return false }
-  Step { action, link } = recipes[group].steps[position]
-  slot = slots[position]
+  Step { action, link } = step else return false
   x = if link is :a { @last } else { registers[slot.a] }
   y = if link is :b { @last } else { registers[slot.b] }
   value = y +% u16.wrap(slot.n)

@@ -48,6 +48,10 @@ pub data Step { action: Action = :slow, link: Link = :unlinked }
 
 pub data Recipe { steps: [Step; max_steps] = [Step {}; max_steps], size: Size = 0 }
 
+pub inline fn Recipe.step(self, position: Int) -> Step? {
+  if position < @size { @steps[position] } else { none }
+}
+
 // What each group does, in the order of `Group.all`.
 pub const recipes: List<Recipe> = Group.all.map(group => Recipe.of(group.name))
 
@@ -90,9 +94,6 @@ fn Recipe.starts(self, other: Recipe) -> Bool {
 // handwritten programs.
 pub type Group =
   // Each action by itself.
-  | slow
-  | trap
-  | planted
   | mov
   | add
   | sub
@@ -119,6 +120,9 @@ pub type Group =
   | callreg
   | putc
   | putn
+  | trap
+  | planted
+  | slow
   // Arithmetic on a copy, and then more on the result.
   | mov_b_mov
   | mov_a_add

@@ -6,7 +6,7 @@ part fast_loop
 
 import type_parts
 import ./decoded_code { DecodedCode, Slot }
-import ./groups { Group, Step, max_steps, recipes }
+import ./groups { Action, Group, Recipe, Step, max_steps, recipes }
 import ./image { CodeSize, Image }
 import ./isa { instruction_size, memory_size, shift_left, shift_right, signed, stack_pointer }
 import ./opcode
@@ -59,7 +59,13 @@ pub type Machine {
 }
 
 // What can be seen of a machine between two instructions, even in the middle of a run.
-pub data State { pc: Size, depth: Size, registers: read Registers, memory: read Memory }
+pub data State {
+  code_size: CodeSize,
+  pc: Size,
+  depth: Size,
+  registers: read Registers,
+  memory: read Memory,
+}
 
 pub fn Machine.new(image: Image) -> Machine {
   var memory = Box.of([u8(0); memory_size])
@@ -71,7 +77,13 @@ pub fn Machine.new(image: Image) -> Machine {
 pub fn Machine.depth(self) -> Size { @returns.size }
 
 pub fn Machine.state(self) -> State {
-  State { pc: @pc, depth: @depth(), registers: @registers, memory: @memory.value }
+  State {
+    code_size: @code_size,
+    pc: @pc,
+    depth: @depth(),
+    registers: @registers,
+    memory: @memory.value,
+  }
 }
 
 // Returns what the program has printed since the last call.
