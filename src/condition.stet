@@ -1,8 +1,7 @@
 // A breakpoint's condition. It may be asked millions of times a second, so it's turned into a few
 // simple tests when it's set.
-import ./decoded_code { Field }
 import ./expression { Expression, Operator, Problem }
-import ./isa { zero_register }
+import ./isa { Field, zero_register }
 import ./machine { State }
 import ./patched_code { PatchedCode }
 

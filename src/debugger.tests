@@ -4,7 +4,7 @@ import ./assembler
 import ./groups { Group }
 import ./labels { Labels }
 import ./model { Model }
-import ./samples { image_with_group, pick, random_image }
+import ./samples { image_with_group, image_with_loop, pick, random_image }
 
 fn debug(source: Str) -> Debugger { Debugger.new(assembler.assemble(source).image) }
 
@@ -276,6 +276,11 @@ test "traps stop a program inside a group of instructions" (seed: u32) {
   for _ in 0..3 {
     expect_agreement(image_with_group(edit rng, pick(edit rng, Group.all)), edit rng)
   }
+}
+
+test "traps stop a program inside a walk" (seed: u32) {
+  var rng = random.new(seed)
+  for _ in 0..3 { expect_agreement(image_with_loop(edit rng), edit rng) }
 }
 
 const fib_source: [u8] = embed "../examples/fib.s"

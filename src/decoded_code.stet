@@ -1,60 +1,93 @@
 // The code as the machine's fast loop reads it, with a slot for each instruction. Like a
 // processor's cache of decoded instructions, it has to be told when a byte of the code changes.
 import ./groups { Action, Group, Recipe, max_steps, recipes }
-import ./isa { Instruction, instruction_size, zero_register }
-
-// A register's number. The host loads 32 bits more quickly than it does 8.
-pub type Field = u32 where it < 16
+import ./isa { Field, Instruction, instruction_size, zero_register }
+import ./walk { Walk }
+import ./walk_finder { find_walk, max_lap }
 
 // A jump that tests whether x - y + n, as a u32, is below `span` can make any comparison.
 pub data Slot {
   group: Group = :slow,  // What the fast loop runs from here,
-  best: Group = :slow,   // and what it would if there were no traps.
+  best: Group = :slow,   // and its group if there are no traps or walks.
   action: Action,
   is_planted: Bool = false,
   a: Field = 0,
   b: Field = 0,
   n: u32 = 0,
   span: u32 = 0,
-  target: u32 = 0,   // The slot that a jump goes to,
-  skipped: Int = 0,  // and how many that passes over, which is negative if it goes back.
+  target: u32 = 0,    // The slot that a jump goes to,
+  skipped: i32 = 0,   // and how many that passes over, which is negative if it goes back.
+  lap_size: u16 = 0,  // If a walk starts here, how many slots it covers,
+  walk: u16 = 0,      // and its position among the walks.
 }
 
 pub type DecodedCode {
   // After the instructions come `max_steps` slots for the end of the code.
   pub readonly slots: List<Slot>,
+  pub readonly walks: List<Walk>,
 }
 
 pub fn DecodedCode.new(code: [u8]) -> DecodedCode {
   count = code.size / instruction_size
   var slots = List.filled(count + max_steps, slow)
   for at in 0..count {
-    bytes = code[at * instruction_size..][..instruction_size]
-    if isa.decode(bytes) is some(instruction) { slots[at] = slot_for(instruction, at, count) }
+    if instruction_at(code, at) is some(instruction) {
+      slots[at] = slot_for(instruction, at, count)
+    }
   }
 
   choose_groups(edit slots, count)
-  DecodedCode { slots }
+  walks = find_walks(code, edit slots)
+  for edit slot in slots { slot.group = slot.group_within(max_reach) }
+  DecodedCode { slots, walks }
 }
 
-// Records that a trap has been planted at the address, or lifted. No group runs over a trap, so
-// this also cuts short or restores the ones before it.
+fn instruction_at(code: [u8], at: Int) -> Instruction? {
+  isa.decode(code[at * instruction_size..][..instruction_size])
+}
+
+// The most slots that one pass of the fast loop can cover.
+const max_reach = max(max_steps, max_lap)
+
+// Records that a trap has been planted at the address, or lifted. No group or walk runs over a
+// trap, so this also cuts short or restores the ones before it.
 pub fn DecodedCode.set_trap(edit self, address: Int, is_planted: Bool) {
   at = address / instruction_size
   @slots[at].is_planted = is_planted
-  for start in max(at - max_steps + 1, 0)..=at {
-    room = @slots[start..start + max_steps].find_where(slot => slot.is_planted) else max_steps
+  var room =
+    @slots[at + 1..].first_items(max_reach).find_where(slot => slot.is_planted) else max_reach
+  for start in reverse max(at - max_reach + 1, 0)..at + 1 {
     edit slot = @slots[start]
-
-    // The program's own trap ends the run whether or not there's another on top of it.
-    slot.group = if room > 0 {
-      groups.shortened[Int(slot.best)][room - 1]
-    } else if slot.action is :trap {
-      :trap
-    } else {
-      :planted
-    }
+    room = if slot.is_planted { 0 } else { room + 1 }
+    slot.group = slot.group_within(room)
   }
+}
+
+// Returns what to run from here, if the next trap is `room` slots on.
+inline fn Slot.group_within(self, room: Size) -> Group {
+  if room == 0 {
+    // The program's own trap ends the run whether or not there's another on top of it.
+    if @action is :trap { :trap } else { :planted }
+  } else if 0 < @lap_size <= room {
+    :walk
+  } else {
+    groups.shortened[Int(@best)][min(room, max_steps) - 1]
+  }
+}
+
+// Tries each short jump backward, and marks the slots where the walks start.
+fn find_walks(code: [u8], edit slots: [Slot]) -> List<Walk> {
+  var walks = List<Walk>()
+  for at in 0..slots.size {
+    (size, top) = (-Int(slots[at].skipped), Int(slots[at].target))
+    if not (0 < size <= max_lap) or slots[top].lap_size > 0 { continue }
+    body = List.filled_by(size, i => instruction_at(code, top + i) else Instruction { op: :halt })
+    walk = find_walk(body, top * instruction_size) else continue
+    (slots[top].lap_size, slots[top].walk) = (u16(size), u16(walks.size))
+    walks.push(walk)
+  }
+
+  walks
 }
 
 // Gives each slot the group that leaves the least to do after it. Any slot may be jumped to.
@@ -72,10 +105,7 @@ fn choose_groups(edit slots: [Slot], count: Int) {
       leaves = last.action is :jmp | :call | :ret or last.skipped < 0
       links = recipe.steps.count(step => step.link is not :unlinked)
       cost = 4 - 3 * links + if leaves { 0 } else { costs[at + recipe.size] }
-      if cost <= costs[at] {
-        costs[at] = cost
-        slots[at] = Slot { ..slots[at], group, best: group }
-      }
+      if cost <= costs[at] { (costs[at], slots[at].best) = (cost, group) }
     }
   }
 }
@@ -124,7 +154,7 @@ fn slot_for(instruction: Instruction, at: Int, count: Int) -> Slot {
       target = Int(n) / instruction_size
       if n % instruction_size != 0 or target >= count { return slow }
       (bias, span) = comparison(op)
-      Slot { ..plain, n: bias, span, target: u32(target), skipped: target - at - 1 }
+      Slot { ..plain, n: bias, span, target: u32(target), skipped: i32(target - at - 1) }
     }
     else => plain
   }

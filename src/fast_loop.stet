@@ -33,7 +33,7 @@ pub fn Machine.run_fast(
   @returns.grow_to(min(start.depth + call_room, max_call_depth), 0)
   (stall, end) = run_slots<Group, Action>(
     start,
-    code.slots,
+    code,
     edit @registers,
     edit @memory.value,
     edit @returns,
@@ -49,7 +49,7 @@ pub fn Machine.run_fast(
 // G is always Group, and A is Action. Only a type parameter can be gone through case by case.
 fn run_slots<G: variant of type_parts.Nothing, A: variant of type_parts.Nothing>(
   start: Core,
-  slots: [Slot],
+  code: DecodedCode,
   edit registers: Registers,
   edit memory: Memory,
   edit returns: [u16],
@@ -65,21 +65,24 @@ fn run_slots<G: variant of type_parts.Nothing, A: variant of type_parts.Nothing>
 
   {
     loop {
-      window = slots[core.at..core.at + max_steps]
+      window = code.slots[core.at..core.at + max_steps]
 
       // This has an arm for each group, in which its recipe is a constant. So each arm is compiled
       // to just the instructions that its group needs.
       match Int(window[0].group) {
-        for case in G => if case.index == Int(Group.planted) {
-          state = State {
-            code_size: core.code_size,
-            pc: core.at * instruction_size,
-            depth: core.depth,
-            registers,
-            memory,
+        for case in G => if case.index == Int(Group.planted) or case.index == Int(Group.walk) {
+          if case.index == Int(Group.walk) {
+            core.spare -= code.walks[window[0].walk].run(
+              edit registers,
+              edit memory,
+              u16(core.code_size),
+              core.spare,
+            )
+          } else if not passes(core.state(registers, memory)) {
+            fail Stall.at_trap
           }
 
-          if not passes(state) { fail Stall.at_trap }
+          // Either way, the slot's own instruction is next.
           match Int(window[0].action) {
             for action in A => _ = core.perform(
               Step { action: Action.all[action.index] },
@@ -107,6 +110,10 @@ fn run_slots<G: variant of type_parts.Nothing, A: variant of type_parts.Nothing>
   } catch stall {
     (stall, Core { at: core.at, depth: core.depth, spare: core.spare, code_size: core.code_size })
   }
+}
+
+inline fn Core.state(self, registers: read Registers, memory: read Memory) -> State {
+  State { code_size: @code_size, pc: @at * instruction_size, depth: @depth, registers, memory }
 }
 
 inline fn Core.follow(
@@ -188,7 +195,8 @@ inline fn Core.perform(
     }
     :putc => output.push(u8.wrap(value))
     :putn => output.extend_number(value, 10)
-    :trap | :planted => fail :at_trap
+    :trap => fail :at_trap
+    :planted | :walk => panic("no instruction decodes to this")
     :slow => fail :needs_plain_step
   }
 

@@ -31,6 +31,7 @@ pub type Action =
   | putn
   | trap     // The program's own.
   | planted  // A trap that has displaced the slot's instruction.
+  | walk     // The top of a loop that walk.stet can run.
   | slow     // Anything rare, which is left to the plain loop.
 
 pub inline fn Action.sets_a(self) -> Bool {
@@ -122,6 +123,7 @@ pub type Group =
   | putn
   | trap
   | planted
+  | walk
   | slow
   // Arithmetic on a copy, and then more on the result.
   | mov_b_mov

@@ -13,6 +13,9 @@ pub const memory_size = 0x10000
 
 pub type Register = Int where 0 <= it < 16
 
+// A register's number as it's kept for a hot loop, since the host loads 32 bits quickest.
+pub type Field = u32 where it < 16
+
 pub const zero_register: Register = 0
 pub const stack_pointer: Register = 15
 

@@ -1,7 +1,7 @@
 import random
 import ./isa { Instruction }
 import ./model { Model }
-import ./samples { group_start, image_of, image_with_group, random_image }
+import ./samples { group_start, image_of, image_with_group, image_with_loop, random_image }
 import ./target { Target }
 
 fn run_all(instructions: [Instruction]) -> (Exit, Machine) {
@@ -82,7 +82,7 @@ test "the machine agrees with the plain one on every opcode" (operands: [u8; 3])
 }
 
 test "the machine agrees with the plain one on every group" {
-  group = each(Group.all.filter(group => group is not :planted))
+  group = each(Group.all.filter(group => group is not :planted | :walk))
   var rng = random.new(Int(group)), is_tried = false
   for _ in 0..12 {
     image = image_with_group(edit rng, group)
@@ -100,4 +100,14 @@ test "every comparison is right at the edges of both ranges" {
     Instruction { op: :mov, a: 2, n: each(edges) },
     Instruction { op: each(:beq, :bne, :blt, :bge, :blts, :bges), a: 1, b: 2 },
   ]))
+}
+
+test "the machine agrees with the plain one on small loops" (seed: u32) {
+  var rng = random.new(seed)
+  for _ in 0..10 {
+    expect_agreement_of(
+      image_with_loop(edit rng),
+      (edit target, budget) => target.run(budget, (_, _) => false),
+    )
+  }
 }

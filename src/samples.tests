@@ -69,10 +69,74 @@ pub fn image_with_group(edit rng: random.Rng, group: Group) -> Image {
   image_of(instructions, [0xcc, 1, 2, 0xff])
 }
 
+// Returns a program that repeats a small loop over its data. The loop is often a walk, or nearly.
+pub fn image_with_loop(edit rng: random.Rng) -> Image {
+  top = 16
+  data = 64
+  var instructions = List<Instruction>()
+  for a in 1..=4 {
+    near = pick(edit rng, [data, data, data + 40, data + 40, 0, 0x8000, 0x10000])
+    instructions.push(Instruction { op: :mov, a, n: u16.wrap(near + rng.below(24) - 8) })
+  }
+
+  comparisons: [Op; 6] = [:beq, :bne, :blt, :bge, :blts, :bges]
+  var body = List<Instruction>()
+  stride = u16.wrap(pick(edit rng, [1, 1, 2, 3, -1, -2, 0, 0x7fff, 0x8000, 0xc001]))
+  body.push(Instruction {
+    op: pick(edit rng, [:add, :sub]),
+    a: 1,
+    b: pick(edit rng, [0, 0, 0, 4]),
+    n: stride,
+  })
+
+  (load, store): (Op, Op) = pick(edit rng, [(:load, :store), (:loadb, :storeb), (:load, :storeb)])
+  if rng.below(3) > 0 {
+    body.push(Instruction { op: load, a: pick(edit rng, [5, 5, 5, 0, 1]), b: 1 })
+  }
+
+  if rng.below(3) > 0 {
+    n = u16.wrap(rng.below(5) - 2)
+    body.push(Instruction {
+      op: store,
+      a: pick(edit rng, [5, 5, 1, 3]),
+      b: pick(edit rng, [1, 1, 2]),
+      n,
+    })
+  }
+
+  for _ in 0..rng.below(4) {
+    (a, b) = (rng.below(6), rng.below(6))
+    extra = if rng.below(2) == 0 {
+      Instruction { op: pick(edit rng, comparisons), a, b }
+    } else {
+      op: Op = pick(edit rng, [:mov, :mov, :add, :sub, :mul, :shl, :bit_xor])
+      Instruction { op, a, b: pick(edit rng, [0, b]), n: u16(rng.below(3)) }
+    }
+
+    body.insert(rng.below(body.size + 1), extra)
+  }
+
+  body.rotate_left(pick(edit rng, [0, 1, rng.below(body.size)]))
+  instructions.append(body)
+  instructions.push(
+    if rng.below(4) == 0 {
+      Instruction { op: :jmp, n: u16(top) }
+    } else {
+      (a, b): (Int, Int) =
+        pick(edit rng, [(1, 2), (2, 1), (5, 3), (3, 5), (rng.below(6), rng.below(6))])
+      Instruction { op: pick(edit rng, comparisons), a, b, n: u16(top) }
+    }
+  )
+
+  // The code's last slots start it again, so that the data starts at a known address.
+  while instructions.size < data / 4 { instructions.push(Instruction { op: :jmp }) }
+  image_of(instructions, List.filled_by(80, _ => pick(edit rng, [u8(0), 0, 0, 1, 70, 0x80, 0xff])))
+}
+
 fn ops_for(action: Action) -> List<Op> {
   match action {
     :slow => [:halt]
-    :planted => [:trap]
+    :planted | :walk => []
     :mask => [:bit_and]
     :merge => [:bit_or]
     :xor => [:bit_xor]

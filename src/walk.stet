@@ -1,0 +1,172 @@
+// A walk is a small loop that fills, searches or copies memory at a steady stride, as in clearing a
+// table or making room for an item. Each of its laps is like the last, so the machine can work out
+// how many there are before the last one, and run them with none of the usual bookkeeping.
+import ./isa { Field, memory_size }
+import ./machine { Memory, Registers }
+
+// A word that depends on the registers at the top of the loop. All of this arithmetic wraps.
+pub data Sum { constant: u16 = 0, terms: [Term; 2] = [Term {}; 2] }
+pub data Term { register: Field = 0, factor: u16 = 0 }
+
+// A word that changes by the same amount in each lap.
+pub data Series { start: Sum, stride: Sum }
+
+pub type Relation = equal | unequal | less | at_least | greater | at_most
+
+// What has to be true of a word for the loop to go on. The limit is the same in every lap.
+pub data Bound { relation: Relation, is_signed: Bool, limit: Sum }
+
+pub type Work =
+  | fill(to: Series, value: Series)
+  | search(from: Series)
+  | transfer(from: Series, to: Series)
+
+pub data Walk {
+  // How many instructions are in a lap.
+  size: Size,
+  work: Work,
+  is_bytes: Bool,
+  counters: List<(Series, Bound)>,
+  loaded_bound: Bound?,
+  // What each lap leaves in the registers that it changes.
+  updates: List<(Field, Series)>,
+  loaded_register: Field?,
+}
+
+// Runs whole laps, and returns how many instructions that was. It stops short of any lap that would
+// leave the loop, fault or go over the budget.
+pub fn Walk.run(
+  self,
+  edit registers: Registers,
+  edit memory: Memory,
+  code_size: u16,
+  budget: Size,
+) -> Size {
+  // No series can stay in a range for longer than this, unless it stands still.
+  var laps = memory_size
+  for (series, bound) in @counters {
+    laps = min(laps, series.at(registers).laps_in(bound.at(registers)))
+  }
+
+  if laps * @size > budget { laps = budget / @size }
+  if laps == 0 { return 0 }
+
+  (done, loaded) = if @is_bytes {
+    @work_on(1, laps, registers, edit memory, code_size)
+  } else {
+    @work_on(2, laps, registers, edit memory, code_size)
+  }
+
+  if done == 0 { return 0 }
+  before = copy registers
+  for (register, series) in @updates { registers[register] = series.at(before).in_lap(done - 1) }
+  if @loaded_register is some(register) { registers[register] = loaded }
+  done * @size
+}
+
+// Returns how many laps it ran, and what the last of them loaded. Each item has `size` bytes.
+inline fn Walk.work_on(
+  self,
+  size: Size,
+  most: Size,
+  registers: Registers,
+  edit memory: Memory,
+  code_size: u16,
+) -> (Size, u16) {
+  data = Range { low: code_size, count: memory_size - size + 1 - code_size }
+  wanted = if @loaded_bound is some(bound) { bound.at(registers) } else { every_word }
+  var last: u16 = 0
+  match @work {
+    :fill(to, value) => {
+      var target = to.at(registers), word = value.at(registers)
+      laps = min(most, target.laps_in(data))
+      for _ in 0..laps { store(edit memory, target.next(), size, word.next()) }
+      (laps, 0)
+    }
+    :search(from) => {
+      var source = from.at(registers)
+      laps = min(most, source.laps_in(data))
+      for lap in 0..laps {
+        word = load(memory, source.next(), size)
+        if not wanted.has(word) { return (lap, last) }
+        last = word
+      }
+
+      (laps, last)
+    }
+    :transfer(from, to) => {
+      var source = from.at(registers), target = to.at(registers)
+      laps = min(most, min(source.laps_in(data), target.laps_in(data)))
+      for lap in 0..laps {
+        word = load(memory, source.next(), size)
+        if not wanted.has(word) { return (lap, last) }
+        store(edit memory, target.next(), size, word)
+        last = word
+      }
+
+      (laps, last)
+    }
+  }
+}
+
+inline fn load(memory: Memory, address: u16, size: Size) -> u16 {
+  if size == 1 { memory[address] } else { memory.load_le16(address) }
+}
+
+inline fn store(edit memory: Memory, address: u16, size: Size, word: u16) {
+  if size == 1 { memory[address] = u8.wrap(word) } else { memory.store_le16(address, word) }
+}
+
+inline fn Sum.at(self, registers: Registers) -> u16 {
+  [first, second] = @terms
+  @constant
+    +% first.factor *% registers[first.register]
+    +% second.factor *% registers[second.register]
+}
+
+// A series whose numbers are known.
+data Cursor { word: u16, stride: u16 }
+
+inline fn Series.at(self, registers: Registers) -> Cursor {
+  Cursor { word: @start.at(registers), stride: @stride.at(registers) }
+}
+
+inline fn Cursor.next(edit self) -> u16 { replace(edit @word, @word +% @stride) }
+
+inline fn Cursor.in_lap(self, lap: Int) -> u16 { @word +% @stride *% u16.wrap(lap) }
+
+// Returns how many laps go by before it passes an end of the range. A long stride may take it round
+// and into the range again, and the machine then finds that out in the usual way.
+inline fn Cursor.laps_in(self, range: Range) -> Size {
+  if not range.has(@word) { return 0 }
+  if @stride == 0 { return memory_size }
+  behind = @word -% range.low
+  (room, step) = if @stride < 0x8000 {
+    (u16(range.count - 1 - behind), @stride)
+  } else {
+    (behind, u16(0) -% @stride)
+  }
+
+  Int(room / step) + 1
+}
+
+// `count` words from `low` on, which may wrap around.
+data Range { low: u16, count: Size }
+
+const every_word = Range { low: 0, count: memory_size }
+
+inline fn Range.has(self, word: u16) -> Bool { word -% @low < @count }
+
+inline fn Bound.at(self, registers: Registers) -> Range {
+  limit = @limit.at(registers)
+  least: u16 = if @is_signed { 0x8000 } else { 0 }
+  below = Int(limit -% least)
+  match @relation {
+    :equal => Range { low: limit, count: 1 }
+    :unequal => Range { low: limit +% 1, count: memory_size - 1 }
+    :less => Range { low: least, count: below }
+    :at_least => Range { low: limit, count: memory_size - below }
+    :greater => Range { low: limit +% 1, count: memory_size - below - 1 }
+    :at_most => Range { low: least, count: below + 1 }
+  }
+}

@@ -1,0 +1,203 @@
+// Decides whether a loop is a walk, by following one lap with formulas in place of numbers.
+import arrays
+import ./isa { Instruction, Register, instruction_size, zero_register }
+import ./walk { Bound, Relation, Series, Sum, Term, Walk, Work }
+
+// The most instructions that a lap can have. A longer loop is seldom a walk.
+pub const max_lap = 10
+
+// A constant, plus a multiple of each register's value at the top of the lap.
+data Formula { constant: u16 = 0, factors: [u16; 16] = [0; 16] }
+
+type Value = formula(Formula) | loaded
+
+data Access { address: Formula, is_byte: Bool }
+
+// The lap goes on if `left relation right`.
+data Check { left: Value, relation: Relation, is_signed: Bool, right: Value }
+
+data Lap {
+  registers: [Value; 16],
+  load: Access? = none,
+  store: (Access, Value)? = none,
+  checks: List<Check> = [],
+}
+
+// `body` starts at the address `top`, and its last instruction jumps back there.
+pub fn find_walk(body: [Instruction], top: Int) -> Walk? {
+  var lap = Lap { registers: arrays.filled_by(register => Value.formula(Formula.of(register))) }
+  for i, instruction in body {
+    is_last = i == body.size - 1
+
+    // Laps that take different paths would keep starting the walk again, for nothing.
+    is_inside = top <= instruction.n < top + body.size * instruction_size
+    if instruction.op.form is :branch and is_inside and not is_last { return none }
+    if not (lap.follow(instruction, is_last) else false) { return none }
+  }
+
+  lap.as_walk(body.size)
+}
+
+fn Formula.of(register: Register) -> Formula {
+  var formula = Formula {}
+  if register != zero_register { formula.factors[register] = 1 }
+  formula
+}
+
+// Returns this plus `factor` times the other.
+fn Formula.plus(self, other: Formula, factor: u16) -> Formula {
+  Formula {
+    constant: @constant +% other.constant *% factor,
+    factors: arrays.filled_by(register => @factors[register] +% other.factors[register] *% factor),
+  }
+}
+
+fn Formula.as_sum(self) -> Sum? {
+  var sum = Sum { constant: @constant }, count = 0
+  for register, factor in @factors {
+    if factor == 0 { continue }
+    edit term = try sum.terms.get(count)
+    term = Term { register: u32(register), factor }
+    count += 1
+  }
+
+  sum
+}
+
+fn Value.as_formula(self) -> Formula? {
+  if self is :formula(formula) { formula } else { none }
+}
+
+// Returns false or none if a walk can't have this instruction here.
+fn Lap.follow(edit self, instruction: Instruction, is_last: Bool) -> Bool? {
+  Instruction { op, a, b, n } = instruction
+  x = @registers[a]
+  if op.form is :branch {
+    relation = relation_for(op, is_last)
+    @checks.push(Check { left: x, relation, is_signed: op is :blts | :bges, right: @registers[b] })
+    return true
+  }
+
+  value = Formula { constant: n }.plus(try @registers[b].as_formula(), 1)
+  is_constant = b == zero_register
+  result: Value = match op {
+    :mov => :formula(value)
+    :add => :formula((try x.as_formula()).plus(value, 1))
+    :sub => :formula((try x.as_formula()).plus(value, 0xffff))
+    :mul if is_constant => :formula(Formula {}.plus(try x.as_formula(), n))
+    :shl if is_constant => :formula(Formula {}.plus(try x.as_formula(), isa.shift_left(1, n)))
+    :load | :loadb if @load is none and @store is none => {
+      @load = Access { address: value, is_byte: op is :loadb }
+      :loaded
+    }
+    :store | :storeb if @store is none => {
+      @store = (Access { address: value, is_byte: op is :storeb }, x)
+      return true
+    }
+    else => return op is :jmp and is_constant and is_last
+  }
+
+  if a != zero_register { @registers[a] = result }
+  true
+}
+
+// The lap goes on if its last branch is taken, and if no other is.
+table relation_for(op: isa.Op, is_taken: Bool) -> Relation {
+  :beq          | true  => :equal
+  :beq          | false => :unequal
+  :bne          | true  => :unequal
+  :bne          | false => :equal
+  :blt or :blts | true  => :less
+  :blt or :blts | false => :at_least
+  _             | true  => :at_least
+  _             | false => :less
+}
+
+// The same relation, with its sides swapped.
+table mirrored(relation: Relation) -> Relation {
+  :equal    => :equal
+  :unequal  => :unequal
+  :less     => :greater
+  :at_least => :at_most
+  :greater  => :less
+  :at_most  => :at_least
+}
+
+// Returns whether the formula only uses registers that a lap leaves as they were.
+fn Lap.is_fixed(self, formula: Formula) -> Bool {
+  for register, factor in formula.factors {
+    if factor != 0 and @registers[register] != :formula(Formula.of(register)) { return false }
+  }
+
+  true
+}
+
+// Returns none unless each register in the formula gains a fixed amount in every lap.
+fn Lap.series(self, formula: Formula) -> Series? {
+  var stride = Formula {}
+  for register, factor in formula.factors {
+    if factor == 0 { continue }
+    gain = (try @registers[register].as_formula()).plus(Formula.of(register), 0xffff)
+    if not @is_fixed(gain) { return none }
+    stride = stride.plus(gain, factor)
+  }
+
+  Series { start: try formula.as_sum(), stride: try stride.as_sum() }
+}
+
+// Returns the side of a check that may change, and its bound.
+fn Lap.bound(self, check: Check) -> (Value, Bound)? {
+  Check { left, relation, is_signed, right } = check
+  if right is :formula(limit) and @is_fixed(limit) {
+    (left, Bound { relation, is_signed, limit: try limit.as_sum() })
+  } else if left is :formula(limit) and @is_fixed(limit) {
+    (right, Bound { relation: mirrored(relation), is_signed, limit: try limit.as_sum() })
+  } else {
+    none
+  }
+}
+
+// Returns the work, and whether it's on bytes.
+fn Lap.work(self) -> (Work, Bool)? {
+  match (@load, @store) {
+    (none, some((to, :formula(value)))) =>
+      (:fill(try @series(to.address), try @series(value)), to.is_byte)
+    (some(from), none) => (:search(try @series(from.address)), from.is_byte)
+    (some(from), some((to, :loaded))) if from.is_byte == to.is_byte =>
+      (:transfer(try @series(from.address), try @series(to.address)), from.is_byte)
+    else => none
+  }
+}
+
+fn Lap.as_walk(self, size: Size) -> Walk? {
+  (work, is_bytes) = try @work()
+  var walk = Walk {
+    size,
+    work,
+    is_bytes,
+    counters: [],
+    loaded_bound: none,
+    updates: [],
+    loaded_register: none,
+  }
+
+  for check in @checks {
+    (value, bound) = try @bound(check)
+    match value {
+      :formula(formula) => walk.counters.push((try @series(formula), bound))
+      :loaded if walk.loaded_bound is none => walk.loaded_bound = bound
+      :loaded => return none
+    }
+  }
+
+  for register, value in @registers {
+    match value {
+      :loaded => walk.loaded_register = u32(register)
+      :formula(formula) => if formula != Formula.of(register) {
+        walk.updates.push((u32(register), try @series(formula)))
+      }
+    }
+  }
+
+  walk
+}
