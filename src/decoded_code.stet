@@ -15,7 +15,8 @@ pub data Slot {
   b: Field = 0,
   n: u32 = 0,
   span: u32 = 0,
-  target: u32 = 0,    // The slot that a jump goes to,
+  next: u16 = 0,      // The address after this instruction.
+  target: u16 = 0,    // The slot that a jump goes to,
   skipped: i32 = 0,   // and how many that passes over, which is negative if it goes back.
   lap_size: u16 = 0,  // If a walk starts here, how many slots it covers,
   walk: u16 = 0,      // and its position among the walks.
@@ -134,7 +135,13 @@ const no_effect = Slot { action: :branch }
 fn slot_for(instruction: Instruction, at: Int, count: Int) -> Slot {
   Instruction { op, a, b, n } = instruction
   is_constant = b == zero_register
-  plain = Slot { action: action_for(op), a: u32(a), b: u32(b), n }
+  plain = Slot {
+    action: action_for(op),
+    a: u32(a),
+    b: u32(b),
+    n,
+    next: u16((at + 1) * instruction_size),
+  }
 
   // The fast loop never writes to r0. An instruction that tries to can still fault, or move sp.
   if a == zero_register {
@@ -154,7 +161,7 @@ fn slot_for(instruction: Instruction, at: Int, count: Int) -> Slot {
       target = Int(n) / instruction_size
       if n % instruction_size != 0 or target >= count { return slow }
       (bias, span) = comparison(op)
-      Slot { ..plain, n: bias, span, target: u32(target), skipped: i32(target - at - 1) }
+      Slot { ..plain, n: bias, span, target: u16(target), skipped: i32(target - at - 1) }
     }
     else => plain
   }

@@ -33,7 +33,8 @@ pub fn Machine.run_fast(
   @returns.grow_to(min(start.depth + call_room, max_call_depth), 0)
   (stall, end) = run_slots<Group, Action>(
     start,
-    code,
+    code.slots,
+    code.walks,
     edit @registers,
     edit @memory.value,
     edit @returns,
@@ -49,7 +50,8 @@ pub fn Machine.run_fast(
 // G is always Group, and A is Action. Only a type parameter can be gone through case by case.
 fn run_slots<G: variant of type_parts.Nothing, A: variant of type_parts.Nothing>(
   start: Core,
-  code: DecodedCode,
+  slots: [Slot],
+  walks: [Walk],
   edit registers: Registers,
   edit memory: Memory,
   edit returns: [u16],
@@ -65,14 +67,14 @@ fn run_slots<G: variant of type_parts.Nothing, A: variant of type_parts.Nothing>
 
   {
     loop {
-      window = code.slots[core.at..core.at + max_steps]
+      window = slots[core.at..core.at + max_steps]
 
       // This has an arm for each group, in which its recipe is a constant. So each arm is compiled
       // to just the instructions that its group needs.
       match Int(window[0].group) {
         for case in G => if case.index == Int(Group.planted) or case.index == Int(Group.walk) {
           if case.index == Int(Group.walk) {
-            core.spare -= code.walks[window[0].walk].run(
+            core.spare -= walks[window[0].walk].run(
               edit registers,
               edit memory,
               u16(core.code_size),
@@ -178,20 +180,20 @@ inline fn Core.perform(
     :branch => if compares(slot, x, y) { return @jump(slot.target, slot.skipped) }
     :signed => if compares(slot, x ^ 0x8000, y ^ 0x8000) { return @jump(slot.target, slot.skipped) }
     :jmp => return @jump(slot.target, slot.skipped)
-    :call => {
-      @push_return(edit returns)
-      return @jump(slot.target, slot.skipped)
-    }
+    :call => return @call(edit returns, slot.next, slot.target, slot.skipped)
     :ret => {
-      if @depth == 0 { fail :needs_plain_step }
+      target = Int(returns.get(@depth - 1) else fail :needs_plain_step) / instruction_size
+      _ = @jump(target, target - @at - 1)
       @depth -= 1
-      return @jump_to(returns[@depth])
+      return false
     }
-    :jmpreg => return @jump_to(@instruction_at(value))
+    :jmpreg => {
+      target = @slot_at(value)
+      return @jump(target, target - @at - 1)
+    }
     :callreg => {
-      address = @instruction_at(value)
-      @push_return(edit returns)
-      return @jump_to(address)
+      target = @slot_at(value)
+      return @call(edit returns, slot.next, target, target - @at - 1)
     }
     :putc => output.push(u8.wrap(value))
     :putn => output.extend_number(value, 10)
@@ -207,27 +209,26 @@ inline fn Core.perform(
 
 inline fn compares(slot: Slot, x: u16, y: u16) -> Bool { u32(x) -% u32(y) +% slot.n < slot.span }
 
+// These return false, as `perform` does after a jump.
 inline fn Core.jump(edit self, target: Size, skipped: Int) -> Bool fails Stall {
-  @at = target
-  @spare += skipped
-  if @spare < 0 { fail :low_on_budget }
+  spare = @spare + skipped
+  if spare < 0 { fail :needs_plain_step }
+  (@at, @spare) = (target, spare)
   false
 }
 
-inline fn Core.jump_to(edit self, address: u16) -> Bool fails Stall {
-  target = Int(address) / instruction_size
-  @jump(target, target - @at - 1)
-}
-
-inline fn Core.push_return(edit self, edit returns: [u16]) fails Stall {
-  if @depth >= returns.size { fail :needs_plain_step }
-  returns[@depth] = u16((@at + 1) * instruction_size)
+inline fn Core.call(edit self, edit returns: [u16], next: u16, target: Size, skipped: Int) -> Bool
+    fails Stall {
+  edit entry = returns.get(@depth) else fail :needs_plain_step
+  _ = @jump(target, skipped)
+  entry = next
   @depth += 1
+  false
 }
 
-inline fn Core.instruction_at(self, address: u16) -> u16 fails Stall {
+inline fn Core.slot_at(self, address: u16) -> Size fails Stall {
   if address >= @code_size or address % instruction_size != 0 { fail :needs_plain_step }
-  address
+  Int(address) / instruction_size
 }
 
 inline fn Core.byte_at(self, address: u16) -> u16 fails Stall {

@@ -350,6 +350,11 @@ pub type Group =
   | pop_b_add_ret
   | pop_a_add_ret
   | pop_pop_ret
+  | load_mov_ret
+  | mov_b_store_store
+  | pop_push_mov
+  | pop_mov_mov_call
+  | mov_b_branch_push
   | mov_b_branch_ret
   | mov_b_branch_push_mov_call
   | branch_push_mov_call

@@ -10,6 +10,7 @@ import ./groups { Action, Group, Recipe, Step, max_steps, recipes }
 import ./image { CodeSize, Image }
 import ./isa { instruction_size, memory_size, shift_left, shift_right, signed, stack_pointer }
 import ./opcode
+import ./walk { Walk }
 
 pub const max_call_depth = 0xffff
 
