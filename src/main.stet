@@ -71,13 +71,15 @@ fn converse(edit session: Session) fails Failure {
 fn follow_script(edit session: Session) fails Failure {
   var input = io.stdin(), refusals = 0
   while not session.has_quit {
-    // Whoever writes the script may wait for a reply before sending the next command.
-    if not input.buffered().has('\n') { session.flush() }
-    line = read_line(edit input) else break
-    session.obey(line, () => false) catch refusal {
+    if input.buffered().find('\n') is some(end) {
+      // This is what `read_line` would return, without its copy.
+      line = input.buffered()[..end]
+      refusals += obey_script(edit session, line.strip_suffix("\r") else line)
+      input.skip(end + 1)
+    } else {
+      // Whoever writes the script may wait for a reply before sending the next command.
       session.flush()
-      io.print_error("error: {refusal.message}")
-      refusals += 1
+      refusals += obey_script(edit session, read_line(edit input) else break)
     }
   }
 
@@ -85,6 +87,17 @@ fn follow_script(edit session: Session) fails Failure {
   if refusals > 0 {
     fail Failure { exit_code: 1, message: "refused {refusals.with_noun("command", "commands")}" }
   }
+}
+
+// Returns 1 if the command was refused, and otherwise 0.
+fn obey_script(edit session: Session, line: [u8]) -> Int {
+  session.obey(line, () => false) catch refusal {
+    session.flush()
+    io.print_error("error: {refusal.message}")
+    return 1
+  }
+
+  0
 }
 
 fn read_line(edit input: io.Reader) -> List<u8>? fails Failure {

@@ -178,6 +178,14 @@ test "a script carries on past a refused command, and then fails" with scenarios
   })
 }
 
+test "a script may have a byte-order mark, CR LF and no last line ending" with scenarios {
+  with_tool(() => {
+    result = run_command("debug fib.s", input: "\u{feff}p 1\r\np 2\r\np '\r\np 3")
+    expect result.stdout.lines() == ["1 (0x0001)", "2 (0x0002)", "3 (0x0003)"]
+    expect result.stderr.lines()[0] == "error: the quote isn't closed"
+  })
+}
+
 test "the largest counts show all that there is" with scenarios {
   with_tool(() => {
     most = Int.max_value()

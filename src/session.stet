@@ -143,7 +143,11 @@ fn Session.explain(edit self, stop: Stop) {
   machine = @debugger.target.machine
   match stop {
     :done => {}
-    :breakpoint => @replies.add("Breakpoint, hit {@debugger.breakpoints[machine.pc].hits}.\n")
+    :breakpoint => @replies.add_with((edit out) => {
+      out.extend("Breakpoint, hit ")
+      out.extend_number(@debugger.breakpoints[machine.pc].hits, 10)
+      out.extend(".\n")
+    })
     :bad_condition(problem) =>
       @replies.add("Breakpoint, whose condition failed: {problem.message}.\n")
     :own_trap => @replies.add("Stopped at the program's own trap.\n")

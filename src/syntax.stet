@@ -4,7 +4,7 @@ import scan { Scanner }
 pub const name_chars = ascii_set_where(c => c is 'a'..='z' | 'A'..='Z' | '0'..='9' | '_')
 
 // Returns the name that comes next, if one does.
-pub fn eat_name(edit input: Scanner) -> Text? {
+pub inline fn eat_name(edit input: Scanner) -> Str? {
   first = try input.skip_to_token()
   if not name_chars.has(first) or first.is_digit() { return none }
   input.eat_word(name_chars)
