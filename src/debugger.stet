@@ -82,6 +82,15 @@ pub proof fn code_is_restored(debugger: Debugger) {
   claim debugger.target.code.bytes == debugger.target.code.loaded
 }
 
+// Starts the program again from the image that it was loaded from, with no hits. Nothing that it
+// has done can have changed its code, so the traps stay where they are.
+pub fn Debugger.restart(edit self, image: Image) {
+  require image.code_size == @target.machine.code_size
+
+  @target.machine = Machine.new(image)
+  for position in 0..@breakpoints.size { @breakpoints.value_at(position).hits = 0 }
+}
+
 pub fn Debugger.take_output(edit self) -> List<u8> { @target.machine.take_output() }
 
 // Runs the program until it stops. After every `time_slice` instructions it passes what the program

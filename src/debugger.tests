@@ -234,7 +234,7 @@ fn expect_agreement(image: Image, edit rng: random.Rng) {
   var debugger = Debugger.new(image), plain = PlainDebugger { model: Model.new(image) }
   for _ in 0..40 {
     address = 4 * rng.below(image.code_size / 4)
-    match rng.below(9) {
+    match rng.below(10) {
       0 | 1 => {
         from_hit = pick(edit rng, [1, 1, 2, 5, 1000])
         kind = pick(edit rng, PlainCondition.all)
@@ -246,6 +246,11 @@ fn expect_agreement(image: Image, edit rng: random.Rng) {
         debugger.remove_breakpoint(address)
       }
       3 => repeat_both(edit debugger, edit plain, edit rng)
+      4 if rng.below(4) == 0 => {
+        debugger.restart(image)
+        plain.model = Model.new(image)
+        for _, edit breakpoint in plain.breakpoints { breakpoint.hits = 0 }
+      }
       else => resume_both(edit debugger, edit plain, edit rng)
     }
 

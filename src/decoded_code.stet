@@ -59,6 +59,7 @@ pub fn DecodedCode.set_trap(edit self, address: Int, is_planted: Bool) {
     @slots[at + 1..].first_items(max_reach).find_where(slot => slot.is_planted) else max_reach
   for start in reverse max(at - max_reach + 1, 0)..at + 1 {
     edit slot = @slots[start]
+    if start < at and slot.action is :jmp | :call | :ret { break }  // Nothing runs on past these.
     room = if slot.is_planted { 0 } else { room + 1 }
     slot.group = slot.group_within(room)
   }

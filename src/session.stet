@@ -71,7 +71,7 @@ fn Session.perform(edit self, command: Command, is_interrupted: fn() -> Bool) fa
       @show_position()
     }
     :restart => {
-      @restart()
+      @debugger.restart(@image)
       @show_position()
     }
     :show_registers =>
@@ -108,15 +108,6 @@ fn Session.instruction_address(self, place: Expression) -> Int fails Refusal {
   address = @evaluate(place)
   if @debugger.target.code.starts_instruction(address) { return address }
   fail Refusal { message: "no instruction starts at 0x{address.hex(4)}" }
-}
-
-fn Session.restart(edit self) {
-  var fresh = Debugger.new(@image)
-  for address, breakpoint in @debugger.breakpoints {
-    fresh.set_breakpoint(address, Breakpoint { ..breakpoint, hits: 0 })
-  }
-
-  @debugger = fresh
 }
 
 fn Session.resume(edit self, motion: Motion, times: Count, is_interrupted: fn() -> Bool) -> Stop
