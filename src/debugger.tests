@@ -1,7 +1,6 @@
 import random
 import scan
 import ./assembler
-import ./groups { Group }
 import ./labels { Labels }
 import ./model { Model }
 import ./samples { image_with_group, image_with_loop, pick, random_image }
@@ -279,7 +278,10 @@ test "traps stop a random program just where checking every instruction would" (
 test "traps stop a program inside a group of instructions" (seed: u32) {
   var rng = random.new(seed)
   for _ in 0..3 {
-    expect_agreement(image_with_group(edit rng, pick(edit rng, Group.all)), edit rng)
+    expect_agreement(
+      image_with_group(edit rng, pick(edit rng, samples.instruction_groups)),
+      edit rng,
+    )
   }
 }
 

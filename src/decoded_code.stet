@@ -25,7 +25,7 @@ pub data Slot {
 pub type DecodedCode {
   // After the instructions come `max_steps` slots for the end of the code.
   pub readonly slots: List<Slot>,
-  pub readonly walks: List<Walk>,
+  pub walks: List<Walk>,
 }
 
 pub fn DecodedCode.new(code: [u8]) -> DecodedCode {
@@ -146,7 +146,8 @@ fn slot_for(instruction: Instruction, at: Int, count: Int) -> Slot {
 
   // The fast loop never writes to r0. An instruction that tries to can still fault, or move sp.
   if a == zero_register {
-    if op is :div | :mod | :load | :loadb | :pop { return slow }
+    if op is :pop { return Slot { action: :drop } }
+    if op is :div | :mod | :load | :loadb { return slow }
     if op.form is :register_value { return no_effect }
   }
 

@@ -21,7 +21,7 @@ data Core { at: Size, depth: Size, spare: Int, code_size: CodeSize, last: u16 = 
 // displaced, and carries on. Or if that instruction is a rare one, it ends with `needs_plain_step`.
 pub fn Machine.run_fast(
   edit self,
-  code: DecodedCode,
+  edit code: DecodedCode,
   budget: Size,
   passes: fn(State) -> Bool,
 ) -> Stall {
@@ -34,7 +34,7 @@ pub fn Machine.run_fast(
   (stall, end) = run_slots<Group, Action>(
     start,
     code.slots,
-    code.walks,
+    edit code.walks,
     edit @registers,
     edit @memory.value,
     edit @returns,
@@ -51,7 +51,7 @@ pub fn Machine.run_fast(
 fn run_slots<G: variant of type_parts.Nothing, A: variant of type_parts.Nothing>(
   start: Core,
   slots: [Slot],
-  walks: [Walk],
+  edit walks: [Walk],
   edit registers: Registers,
   edit memory: Memory,
   edit returns: [u16],
@@ -74,7 +74,7 @@ fn run_slots<G: variant of type_parts.Nothing, A: variant of type_parts.Nothing>
       match Int(window[0].group) {
         for case in G => if case.index == Int(Group.planted) or case.index == Int(Group.walk) {
           if case.index == Int(Group.walk) {
-            core.spare -= walks[window[0].walk].run(
+            core.spare -= walks[window[0].walk].run_unless_resting(
               edit registers,
               edit memory,
               u16(core.code_size),
@@ -177,6 +177,7 @@ inline fn Core.perform(
       registers[stack_pointer] = top +% 2
       last = memory.load_le16(top)
     }
+    :drop => registers[stack_pointer] = @word_ending_at(registers[stack_pointer] +% 1) +% 2
     :branch => if compares(slot, x, y) { return @jump(slot.target, slot.skipped) }
     :signed => if compares(slot, x ^ 0x8000, y ^ 0x8000) { return @jump(slot.target, slot.skipped) }
     :jmp => return @jump(slot.target, slot.skipped)

@@ -20,6 +20,7 @@ pub type Action =
   | storeb
   | push
   | pop
+  | drop    // A pop into r0.
   | branch  // Any unsigned comparison.
   | signed  // Any signed one.
   | jmp
@@ -112,6 +113,7 @@ pub type Group =
   | storeb
   | push
   | pop
+  | drop
   | branch
   | signed
   | jmp
@@ -353,7 +355,6 @@ pub type Group =
   | load_mov_ret
   | mov_b_store_store
   | pop_push_mov
-  | pop_mov_mov_call
   | mov_b_branch_push
   | mov_b_branch_ret
   | mov_b_branch_push_mov_call

@@ -82,7 +82,7 @@ test "the machine agrees with the plain one on every opcode" (operands: [u8; 3])
 }
 
 test "the machine agrees with the plain one on every group" {
-  group = each(Group.all.filter(group => group is not :planted | :walk))
+  group = each(samples.instruction_groups)
   var rng = random.new(Int(group)), is_tried = false
   for _ in 0..12 {
     image = image_with_group(edit rng, group)

@@ -35,6 +35,9 @@ fn random_instruction(edit rng: random.Rng, count: Int) -> Instruction {
   }
 }
 
+// The other two only mark a slot, and no instructions make them.
+pub const instruction_groups: List<Group> = Group.all.filter(group => group is not :planted | :walk)
+
 // Where `image_with_group` puts the group's instructions.
 pub const group_start = 6
 
@@ -58,6 +61,7 @@ pub fn image_with_group(edit rng: random.Rng, group: Group) -> Image {
     b = if step.link is :b { last } else { pick(edit rng, [0, 1, 2, 3, 15]) }
     target = u16(4 * rng.below(count))
     instructions.push(match step.action {
+      :drop => Instruction { op }
       :jmp | :call => Instruction { op, n: target }
       :branch | :signed => Instruction { op, a, b, n: target }
       else => Instruction { op, a, b, n: u16(pick(edit rng, words)) }
@@ -137,6 +141,7 @@ fn ops_for(action: Action) -> List<Op> {
   match action {
     :slow => [:halt]
     :planted | :walk => []
+    :drop => [:pop]
     :mask => [:bit_and]
     :merge => [:bit_or]
     :xor => [:bit_xor]

@@ -82,7 +82,7 @@ pub fn Target.run(edit self, budget: Size, passes: fn(State, PatchedCode) -> Boo
   var left = budget
   loop {
     before = @machine.executed
-    stall = @machine.run_fast(@decoded, left, state => passes(state, @code))
+    stall = @machine.run_fast(edit @decoded, left, state => passes(state, @code))
     left -= @machine.executed - before
     if left == 0 { return :paused }
     match stall {

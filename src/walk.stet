@@ -31,11 +31,43 @@ pub data Walk {
   // What each lap leaves in the registers that it changes.
   updates: List<(Field, Series)>,
   loaded_register: Field?,
+  // How many more laps to leave to the fast loop, and how many were left the last time.
+  resting: Size = 0,
+  last_rest: Size = 0,
+}
+
+// With fewer laps than this, a walk takes longer to set up than it saves.
+const worthwhile_laps = 6
+const longest_rest = 256
+
+// Does what `run` does, or else nothing. A walk that keeps turning out short is tried less and
+// less.
+pub inline fn Walk.run_unless_resting(
+  edit self,
+  edit registers: Registers,
+  edit memory: Memory,
+  code_size: u16,
+  budget: Size,
+) -> Size {
+  if @resting > 0 {
+    @resting -= 1
+    return 0
+  }
+
+  count = @run(edit registers, edit memory, code_size, budget)
+  @last_rest = if count >= worthwhile_laps * @size {
+    0
+  } else {
+    min(2 * @last_rest + 1, longest_rest)
+  }
+
+  @resting = @last_rest
+  count
 }
 
 // Runs whole laps, and returns how many instructions that was. It stops short of any lap that would
 // leave the loop, fault or go over the budget.
-pub fn Walk.run(
+fn Walk.run(
   self,
   edit registers: Registers,
   edit memory: Memory,
