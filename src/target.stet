@@ -18,6 +18,8 @@ pub fn Target.new(image: Image) -> Target {
 
 pub fn Target.plant(edit self, address: Int) {
   require @code.starts_instruction(address)
+  claim @code.loaded == old @code.loaded and identical(@machine, old @machine)
+  claim every at: Int { @code.is_planted(at) == (at == address or (old @code).is_planted(at)) }
 
   @code.plant(address)
   @decoded.set_trap(address, true)
@@ -25,6 +27,8 @@ pub fn Target.plant(edit self, address: Int) {
 
 pub fn Target.lift(edit self, address: Int) {
   require @code.starts_instruction(address)
+  claim @code.loaded == old @code.loaded and identical(@machine, old @machine)
+  claim every at: Int { @code.is_planted(at) == (at != address and (old @code).is_planted(at)) }
 
   @code.lift(address)
   @decoded.set_trap(address, false)
@@ -57,7 +61,7 @@ pub fn Target.bytes_at(self, address: Int, size: Size) -> List<u8> {
 // Fills `bytes` as `bytes_at` would.
 pub inline fn Target.read_into(self, address: Int, edit bytes: [u8]) {
   require 0 <= address <= memory_size - bytes.size
-  tested claim every i in 0..bytes.size { bytes[i] == @byte_at(address + i) }
+  claim every i in 0..bytes.size { bytes[i] == @byte_at(address + i) }
 
   if address >= @code.bytes.size {
     bytes.copy_from(@machine.memory[address..address + bytes.size])
@@ -76,8 +80,8 @@ pub fn Target.is_at(self, code: u8) -> Bool {
 // Some of the planted traps that it meets are offered to `passes` first. If that returns true, the
 // displaced instruction is run, and the trap doesn't end the run.
 pub fn Target.run(edit self, budget: Size, passes: fn(State, PatchedCode) -> Bool) -> Exit {
-  tested claim @code.loaded == old @code.loaded
-  tested claim every at: Int { @code.is_planted(at) == (old @code).is_planted(at) }
+  claim @code.loaded == old @code.loaded
+  claim every at: Int { @code.is_planted(at) == (old @code).is_planted(at) }
 
   var left = budget
   loop {
