@@ -8,6 +8,9 @@
 - **Is noticing Ctrl-C a "check between stops"?** We take that phrase to mean that no instruction is
   tested against the breakpoints. The machine pauses about once in a million instructions to pass on
   its output, with or without the debugger, and Ctrl-C is noticed then.
+- **Must a trap be lifted to pass it?** SPEC.md says that to resume, the debugger runs the displaced
+  instruction and replants the trap. We do that when resuming from a stop. A trap whose condition or
+  hit count doesn't stop the program isn't a stop, so it may stay planted while its instruction runs.
 
 ## What must always hold
 1. Debugging never changes what my program does.
@@ -38,5 +41,8 @@
 - `mem` stops at the end of memory, and `list` at the end of the code.
 - A piped script carries on after a refused command. Ctrl-C ends the debugger then, but never at a
   terminal.
+- A piped script's replies may be gathered, but they're written before the debugger waits for input
+  or prints an error, and whenever the program has run for a million or two instructions. So a
+  debugger that's killed may lose the last few milliseconds of them.
 - A label can't be `pc`, `depth` or a register's name.
 - `assemble` refuses to write over its own input.

@@ -87,23 +87,35 @@ A line of source has any `label:`, an instruction, and a `; comment`. After `.da
 `.byte 1, 2`, `.word label`, `.text "hi\n"` and `.zero 16`. An image is the bytes `7f 50 49 50`,
 the size of the code as a word, and then the code and the data.
 
-On one Xeon core it runs about 650 million instructions a second, with no debugger or with 16,000
-breakpoints that aren't reached. Passing a breakpoint whose condition is false takes about 20 ns.
+## Speed
+On one Xeon core it runs about a billion instructions a second, with no debugger, with 16,000
+breakpoints that aren't reached, or in a long `step`. Passing a breakpoint takes about 5 ns if its
+condition compares registers, memory or the depth with constants, and about 10 ns for other short
+ones. A stop with `regs`, `list`, `mem` and `calls` takes about 1 µs. It needs about 2.5 MB, most of
+which is the executable. `bench/sessions.py OLD NEW` times two builds, and compares what they print.
+
+The machine runs from a decoded copy of the code, which is updated whenever a trap is planted or
+lifted. It takes up to five instructions in one pass (src/groups.stet), and runs a small loop over
+memory many laps at a time (src/walk.stet), but never over a trap. A trap that won't stop the program
+stays planted while its displaced instruction runs.
 
 ## What's proved, and what's tested
 Proved:
 - Whenever the program is stopped, a trap is planted at each breakpoint, and every other byte of the
-  code is as it was loaded. So with no breakpoints left, the code is restored exactly.
+  code is as it was loaded. So with no breakpoints left, the code is restored exactly. That the
+  decoded copy follows those bytes is only tested.
 - The bytes that listings and expressions read from the code are the ones that were loaded. Turning
-  them into text is only tested.
+  them into text, and keeping each instruction's text for the next listing, are only tested.
 - If a step over a call or out of one finishes, it's at that call's return address and at the
   caller's depth. That it finishes there the first time, and doesn't run on, is only tested.
 - No file can crash the reader of images.
 
 Only tested:
-- The machine agrees with a slow, plain one on random programs.
+- The machine agrees with a slow, plain one on random programs, on every group of instructions and on
+  random small loops.
 - Debugging doesn't change what a program does, and breakpoints, conditions, hit counts and steps
   stop it just where they should. Random commands on random and recursive programs are compared with
   a debugger that has no traps, and checks after every instruction.
 - Breakpoints that aren't reached don't slow a program, which a script times.
-- The assembler, expressions, commands and Ctrl-C.
+- A condition's quick tests agree with its expression, and the views agree with plain ones.
+- The assembler, expressions, commands, Ctrl-C, and that replies aren't held back.

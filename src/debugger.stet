@@ -197,7 +197,10 @@ fn run_to(
   on_pause: fn([u8]) -> Bool,
 ) -> Stop {
   claim target.code.loaded == old target.code.loaded
-  claim every at: Int { target.code.is_planted(at) == (old target.code).is_planted(at) }
+  claim every at: Int {
+    target.code.is_planted(at) == (old target.code).is_planted(at)
+  }
+
   claim every at: Int { breakpoints.has(at) == (old breakpoints).has(at) }
   claim if result is :done and goal is :frame(address, depth) {
     target.machine.pc == address and target.machine.returns.size == depth

@@ -5,7 +5,8 @@ import ./isa { Field, Instruction, instruction_size, zero_register }
 import ./walk { Walk }
 import ./walk_finder { find_walk, max_lap }
 
-// A jump that tests whether x - y + n, as a u32, is below `span` can make any comparison.
+// A branch is taken if x - y + n, as a u32, is below `span`, which can make any comparison. A slot
+// takes 32 bytes, so that it's found by a shift.
 pub data Slot {
   group: Group = :slow,  // What the fast loop runs from here,
   best: Group = :slow,   // and its group if there are no traps or walks.

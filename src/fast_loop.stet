@@ -1,5 +1,8 @@
 // The machine's fast loop, which runs decoded code. It leaves whatever is rare to the plain loop:
 // faults, halts, and the last few instructions of a budget.
+//
+// Its speed depends on what the compiler keeps in the host's registers, so time any change to it
+// with bench/sessions.py.
 part of machine
 
 // How many more calls the fast loop has room for when it starts.
@@ -12,7 +15,7 @@ pub type Stall = at_trap | needs_plain_step | low_on_budget
 //
 // It counts instructions only when it jumps. `spare` is how much of the budget would be left if the
 // program ran straight on to the end of the code, so no other instruction changes it, and the
-// budget can't be overrun while it isn't negative.
+// budget can't be overrun while it isn't negative. `last` is the latest result, for a linked step.
 data Core { at: Size, depth: Size, spare: Int, code_size: CodeSize, last: u16 = 0 }
 
 // Does what `run` would with the bytes that `code` was decoded from, but may end sooner.
@@ -58,6 +61,7 @@ fn run_slots<G: variant of type_parts.Nothing, A: variant of type_parts.Nothing>
   edit output: List<u8>,
   passes: fn(State) -> Bool,
 ) -> (Stall, Core) {
+  // A Core that came or went whole would be kept in memory, so it's copied a field at a time.
   var core = Core {
     at: start.at,
     depth: start.depth,

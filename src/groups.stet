@@ -93,7 +93,7 @@ fn Recipe.starts(self, other: Recipe) -> Bool {
 // `load_b_add` is a load, and then an add whose register b is the one that was loaded.
 //
 // Any list that has each action by itself gives the same answers. The rest are common in
-// handwritten programs.
+// handwritten programs. With more than 256 in all, a slot would outgrow its 32 bytes.
 pub type Group =
   // Each action by itself.
   | mov

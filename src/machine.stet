@@ -14,7 +14,7 @@ import ./walk { Walk }
 
 pub const max_call_depth = 0xffff
 
-// How many instructions to run before passing on the output. That takes about 2 ms.
+// How many instructions to run before passing on the output. That takes about 1 ms.
 pub const time_slice = 1 << 20
 
 // The address of an instruction, or of the end of the code.

@@ -19,7 +19,9 @@ pub fn Target.new(image: Image) -> Target {
 pub fn Target.plant(edit self, address: Int) {
   require @code.starts_instruction(address)
   claim @code.loaded == old @code.loaded and identical(@machine, old @machine)
-  claim every at: Int { @code.is_planted(at) == (at == address or (old @code).is_planted(at)) }
+  claim every at: Int {
+    @code.is_planted(at) == (at == address or (old @code).is_planted(at))
+  }
 
   @code.plant(address)
   @decoded.set_trap(address, true)
@@ -28,7 +30,9 @@ pub fn Target.plant(edit self, address: Int) {
 pub fn Target.lift(edit self, address: Int) {
   require @code.starts_instruction(address)
   claim @code.loaded == old @code.loaded and identical(@machine, old @machine)
-  claim every at: Int { @code.is_planted(at) == (at != address and (old @code).is_planted(at)) }
+  claim every at: Int {
+    @code.is_planted(at) == (at != address and (old @code).is_planted(at))
+  }
 
   @code.lift(address)
   @decoded.set_trap(address, false)
