@@ -23,7 +23,22 @@ const walks = [
 ]
 
 test "the usual loops are walks, and end as they would on the plain machine" {
-  image = assembler.assemble(each(walks)).image
+  expect_same_end(each(walks))
+}
+
+test "a walk ends in the right lap, whichever way its counter is compared" {
+  branch = "{each("beq", "bne", "blt", "bge", "blts", "bges")} {each("r1, r2", "r2, r1")}"
+  ending = each("{branch}, top", "{branch}, end\njmp top")
+  limit = each(0, 0x8000)
+  (offset, stride) = each((-9, 1), (9, -1), (0, 1), (0, -1))
+
+  // The stores reach the end of the data, if nothing else ends the loop.
+  start = "mov r1, {limit + offset}\nmov r2, {limit}\nmov r3, -30"
+  expect_same_end("{start}\ntop: storeb r1, [r3]\nadd r3, 1\nadd r1, {stride}\n{ending}\nend: halt")
+}
+
+fn expect_same_end(source: Str) {
+  image = assembler.assemble(source).image
   expect has_walk(image)
 
   var target = Target.new(image), model = Model.new(image), outcome = model.step()
