@@ -1,5 +1,4 @@
 // What the machine's fast loop can do in one pass.
-import arrays
 
 // An instruction in the form that's quickest to run. V is register b plus n, as in README.md.
 pub type Action =
@@ -77,7 +76,7 @@ pub const starting_with: List<List<Group>> =
   Action.all.map(action => Group.all.filter(group => recipes[Int(group)].steps[0].action == action))
 
 // For each group and each n, the longest group that does no more than its first n + 1 steps.
-pub const shortened: List<[Group; max_steps]> = recipes.map(recipe => arrays.filled_by(room => {
+pub const shortened: List<List<Group>> = recipes.map(recipe => List.filled_by(max_steps, room => {
   starting_with[Int(recipe.steps[0].action)]
       .filter(group => recipes[Int(group)].size <= room + 1 and recipes[Int(group)].starts(recipe))
       .max_by(group => recipes[Int(group)].size)

@@ -1,6 +1,5 @@
 // The text that shows a stopped program. The views that a script may ask for at every stop add
 // their bytes to `out`, and allocate nothing.
-import arrays
 import ./debugger { Breakpoint, Count, Debugger }
 import ./isa { Instruction, Register, instruction_size, memory_size, register_name, zero_register }
 import ./labels { Labels }
@@ -10,10 +9,10 @@ const bytes_per_row = 16
 const register_width = 19
 
 // The two hex digits of each byte, in the order that `store_le16` writes them.
-const hex_digits: [u16; 256] = arrays.filled_by(byte => byte.hex(2).bytes.load_le16(0))
+const hex_digits: List<u16> = List.filled_by(256, byte => byte.hex(2).bytes.load_le16(0))
 
 // How each byte is shown as text.
-const glyphs: [u8; 256] = arrays.filled_by(byte => if byte is 32..=126 { u8(byte) } else { '.' })
+const glyphs: List<u8> = List.filled_by(256, byte => if byte is 32..=126 { u8(byte) } else { '.' })
 
 // The text that never changes about each instruction, which is made when it's first shown.
 pub type Rows { pub readonly labels: Labels, rows: List<Box<Row>?> }
@@ -138,9 +137,11 @@ pub fn memory(edit out: List<u8>, target: Target, start: u16, count: Count) {
 }
 
 // Each register's name and 0x, as in "r1  0x", in the room that it has in its row.
-const register_cells: [[u8; register_width]; 16] = arrays.filled_by(register => {
-  cell = "{register_name(register).pad_end(3)} 0x".pad_end(register_width)
-  arrays.filled_by(i => cell[i])
+const register_cells: List<[u8; register_width]> = List.filled_by(16, register => {
+  var cell = [u8(' '); register_width]
+  start = "{register_name(register).pad_end(3)} 0x"
+  cell[..start.size].copy_from(start)
+  cell
 })
 
 pub fn registers(edit out: List<u8>, target: Target, edit rows: Rows) {

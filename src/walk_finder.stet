@@ -1,5 +1,4 @@
 // Decides whether a loop is a walk, by following one lap with formulas in place of numbers.
-import arrays
 import ./isa { Instruction, Register, instruction_size, zero_register }
 import ./walk { Bound, Relation, Series, Sum, Term, Walk, Work }
 
@@ -25,7 +24,8 @@ data Lap {
 
 // `body` starts at the address `top`, and its last instruction jumps back there.
 pub fn find_walk(body: [Instruction], top: Int) -> Walk? {
-  var lap = Lap { registers: arrays.filled_by(register => Value.formula(Formula.of(register))) }
+  var lap = Lap { registers: [Value.loaded; 16] }
+  for register in 0..16 { lap.registers[register] = :formula(Formula.of(register)) }
   for i, instruction in body {
     is_last = i == body.size - 1
 
@@ -46,10 +46,12 @@ fn Formula.of(register: Register) -> Formula {
 
 // Returns this plus `factor` times the other.
 fn Formula.plus(self, other: Formula, factor: u16) -> Formula {
-  Formula {
-    constant: @constant +% other.constant *% factor,
-    factors: arrays.filled_by(register => @factors[register] +% other.factors[register] *% factor),
+  var sum = Formula { constant: @constant +% other.constant *% factor }
+  for register in 0..16 {
+    sum.factors[register] = @factors[register] +% other.factors[register] *% factor
   }
+
+  sum
 }
 
 fn Formula.as_sum(self) -> Sum? {
