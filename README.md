@@ -88,9 +88,9 @@ A line of source has any `label:`, an instruction, and a `; comment`. After `.da
 the size of the code as a word, and then the code and the data.
 
 ## Speed
-On one Xeon core it runs about a billion instructions a second, with no debugger, with 16,000
-breakpoints that aren't reached, or in a long `step`. Passing a breakpoint takes about 5 ns if its
-condition compares registers, memory or the depth with constants, and about 10 ns for other short
+On one Xeon core it runs bench/rounds.s at about a billion instructions a second, with no debugger,
+with breakpoints that aren't reached, or in a long `step`. Passing a breakpoint takes 5 to 10 ns if
+its condition compares registers, memory or the depth with constants, and about 15 ns for other short
 ones. A stop with `regs`, `list`, `mem` and `calls` takes about 1 µs. It needs about 2.5 MB, most of
 which is the executable. `bench/sessions.py OLD NEW` times two builds, and compares what they print.
 

@@ -162,8 +162,15 @@ fn slot_for(instruction: Instruction, at: Int, count: Int) -> Slot {
     :call if not is_constant => Slot { ..plain, action: :callreg }
     :jmp | :call | :beq | :bne | :blt | :bge | :blts | :bges => {
       target = Int(n) / instruction_size
-      if n % instruction_size != 0 or target >= count { return slow }
       (bias, span) = comparison(op)
+      if n % instruction_size != 0 or target >= count {
+        return if plain.action is :branch {
+          Slot { ..plain, action: :stray, n: bias, span }
+        } else {
+          slow
+        }
+      }
+
       Slot { ..plain, n: bias, span, target: u16(target), skipped: i32(target - at - 1) }
     }
     else => plain

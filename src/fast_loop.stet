@@ -184,6 +184,7 @@ inline fn Core.perform(
     :drop => registers[stack_pointer] = @word_ending_at(registers[stack_pointer] +% 1) +% 2
     :branch => if compares(slot, x, y) { return @jump(slot.target, slot.skipped) }
     :signed => if compares(slot, x ^ 0x8000, y ^ 0x8000) { return @jump(slot.target, slot.skipped) }
+    :stray => if compares(slot, x, y) { fail :needs_plain_step }
     :jmp => return @jump(slot.target, slot.skipped)
     :call => return @call(edit returns, slot.next, slot.target, slot.skipped)
     :ret => {

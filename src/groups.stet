@@ -22,6 +22,7 @@ pub type Action =
   | drop    // A pop into r0.
   | branch  // Any unsigned comparison.
   | signed  // Any signed one.
+  | stray   // An unsigned branch to where no instruction starts.
   | jmp
   | call
   | ret
@@ -115,6 +116,7 @@ pub type Group =
   | drop
   | branch
   | signed
+  | stray
   | jmp
   | call
   | ret
@@ -353,7 +355,6 @@ pub type Group =
   | pop_pop_ret
   | load_mov_ret
   | mov_b_store_store
-  | pop_push_mov
   | mov_b_branch_push
   | mov_b_branch_ret
   | mov_b_branch_push_mov_call

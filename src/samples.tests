@@ -42,7 +42,7 @@ pub const instruction_groups: List<Group> = Group.all.filter(group => group is n
 pub const group_start = 6
 
 // Returns a program that sets some registers, runs the group's instructions, and starts again with
-// what they've left. Every jump stays inside the program, and most addresses are in its data.
+// what they've left. Most jumps stay inside the program, and most addresses are in its data.
 pub fn image_with_group(edit rng: random.Rng, group: Group) -> Image {
   recipe = recipes[Int(group)]
   count = group_start + recipe.size + 2
@@ -62,6 +62,7 @@ pub fn image_with_group(edit rng: random.Rng, group: Group) -> Image {
     target = u16(4 * rng.below(count))
     instructions.push(match step.action {
       :drop => Instruction { op }
+      :stray => Instruction { op, a, b, n: target + 1 }
       :jmp | :call => Instruction { op, n: target }
       :branch | :signed => Instruction { op, a, b, n: target }
       else => Instruction { op, a, b, n: u16(pick(edit rng, words)) }
@@ -145,7 +146,7 @@ fn ops_for(action: Action) -> List<Op> {
     :mask => [:bit_and]
     :merge => [:bit_or]
     :xor => [:bit_xor]
-    :branch => [:beq, :bne, :blt, :bge]
+    :branch | :stray => [:beq, :bne, :blt, :bge]
     :signed => [:blts, :bges]
     :jmpreg => [:jmp]
     :callreg => [:call]
