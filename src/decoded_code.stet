@@ -5,8 +5,8 @@ import ./isa { Field, Instruction, instruction_size, zero_register }
 import ./walk { Walk }
 import ./walk_finder { find_walk, max_lap }
 
-// A branch is taken if x - y + n, as a u32, is below `span`, which can make any comparison. A slot
-// takes 32 bytes, so that it's found by a shift.
+// A branch is taken if x - y + n, as a u32, is below `span`, which can make any comparison. A probe
+// faults if y + n is below it. A slot takes 32 bytes, so that it's found by a shift.
 pub data Slot {
   group: Group = :slow,  // What the fast loop runs from here,
   best: Group = :slow,   // and its group if there are no traps or walks.
@@ -147,9 +147,14 @@ fn slot_for(instruction: Instruction, at: Int, count: Int) -> Slot {
 
   // The fast loop never writes to r0. An instruction that tries to can still fault, or move sp.
   if a == zero_register {
-    if op is :pop { return Slot { action: :drop } }
-    if op is :div | :mod | :load | :loadb { return slow }
-    if op.form is :register_value { return no_effect }
+    code_size = u32(count * instruction_size)
+    match op {
+      :pop => return Slot { action: :drop }
+      :div | :mod => return Slot { ..plain, action: :probe, span: 1 }
+      :loadb => return Slot { ..plain, action: :probe, span: code_size }
+      :load => return Slot { ..plain, action: :probe, n: n +% 1, span: code_size + 1 }
+      else => if op.form is :register_value { return no_effect }
+    }
   }
 
   match op {

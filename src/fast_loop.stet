@@ -182,6 +182,7 @@ inline fn Core.perform(
       last = memory.load_le16(top)
     }
     :drop => registers[stack_pointer] = @word_ending_at(registers[stack_pointer] +% 1) +% 2
+    :probe => if value < slot.span { fail :needs_plain_step }
     :branch => if compares(slot, x, y) { return @jump(slot.target, slot.skipped) }
     :signed => if compares(slot, x ^ 0x8000, y ^ 0x8000) { return @jump(slot.target, slot.skipped) }
     :stray => if compares(slot, x, y) { fail :needs_plain_step }

@@ -20,6 +20,7 @@ pub type Action =
   | push
   | pop
   | drop    // A pop into r0.
+  | probe   // A load or a division into r0, which can only fault.
   | branch  // Any unsigned comparison.
   | signed  // Any signed one.
   | stray   // An unsigned branch to where no instruction starts.
@@ -114,6 +115,7 @@ pub type Group =
   | push
   | pop
   | drop
+  | probe
   | branch
   | signed
   | stray
@@ -149,7 +151,6 @@ pub type Group =
   | xor_a_mask
   | mask_a_add
   | mask_a_xor
-  | mask_a_mask
   | add_a_mul
   | xor_a_mul
   | add_a_mod

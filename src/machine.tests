@@ -37,6 +37,12 @@ test "runaway calls and pushes fault" {
     == :faulted(:bad_access(6))
 }
 
+test "a load or a division into r0 faults just where any other would" {
+  op: isa.Op = each(:div, :mod, :load, :loadb)
+  n: u16 = each(0, 1, 7, 8, 0xfffe, 0xffff)
+  expect_agreement(image_of([Instruction { op, n }, Instruction { op: :halt }], [1, 2]))
+}
+
 fn expect_agreement(image: Image) {
   expect_agreement_of(image, (edit target, budget) => target.machine.run(image.code(), budget))
   expect_agreement_of(image, (edit target, budget) => target.run(budget, (_, _) => false))

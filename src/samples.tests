@@ -62,6 +62,7 @@ pub fn image_with_group(edit rng: random.Rng, group: Group) -> Image {
     target = u16(4 * rng.below(count))
     instructions.push(match step.action {
       :drop => Instruction { op }
+      :probe => Instruction { op, b, n: u16(pick(edit rng, words)) }
       :stray => Instruction { op, a, b, n: target + 1 }
       :jmp | :call => Instruction { op, n: target }
       :branch | :signed => Instruction { op, a, b, n: target }
@@ -143,6 +144,7 @@ fn ops_for(action: Action) -> List<Op> {
     :slow => [:halt]
     :planted | :walk => []
     :drop => [:pop]
+    :probe => [:div, :mod, :load, :loadb]
     :mask => [:bit_and]
     :merge => [:bit_or]
     :xor => [:bit_xor]
