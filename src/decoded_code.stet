@@ -169,10 +169,10 @@ fn slot_for(instruction: Instruction, at: Int, count: Int) -> Slot {
       target = Int(n) / instruction_size
       (bias, span) = comparison(op)
       if n % instruction_size != 0 or target >= count {
-        return if plain.action is :branch {
-          Slot { ..plain, action: :stray, n: bias, span }
-        } else {
-          slow
+        return match plain.action {
+          :branch => Slot { ..plain, action: :stray, n: bias, span }
+          :signed => Slot { ..plain, action: :strays, n: bias, span }
+          else => slow
         }
       }
 

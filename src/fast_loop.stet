@@ -186,6 +186,7 @@ inline fn Core.perform(
     :branch => if compares(slot, x, y) { return @jump(slot.target, slot.skipped) }
     :signed => if compares(slot, x ^ 0x8000, y ^ 0x8000) { return @jump(slot.target, slot.skipped) }
     :stray => if compares(slot, x, y) { fail :needs_plain_step }
+    :strays => if compares(slot, x ^ 0x8000, y ^ 0x8000) { fail :needs_plain_step }
     :jmp => return @jump(slot.target, slot.skipped)
     :call => return @call(edit returns, slot.next, slot.target, slot.skipped)
     :ret => {

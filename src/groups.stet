@@ -24,6 +24,7 @@ pub type Action =
   | branch  // Any unsigned comparison.
   | signed  // Any signed one.
   | stray   // An unsigned branch to where no instruction starts.
+  | strays  // A signed one.
   | jmp
   | call
   | ret
@@ -119,6 +120,7 @@ pub type Group =
   | branch
   | signed
   | stray
+  | strays
   | jmp
   | call
   | ret
@@ -165,7 +167,6 @@ pub type Group =
   | mul_b_mov
   | xor_b_mov
   | mask_b_mov
-  | merge_b_mov
   | shr_b_mov
   | mul_b_add
   | mul_b_xor

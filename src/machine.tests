@@ -101,10 +101,11 @@ test "the machine agrees with the plain one on every group" {
 
 test "every comparison is right at the edges of both ranges" {
   edges: [u16; 6] = [0, 1, 0x7fff, 0x8000, 0xfffe, 0xffff]
+  target: u16 = each(0, 1)  // No instruction starts at 1.
   expect_agreement(image_of([
     Instruction { op: :mov, a: 1, n: each(edges) },
     Instruction { op: :mov, a: 2, n: each(edges) },
-    Instruction { op: each(:beq, :bne, :blt, :bge, :blts, :bges), a: 1, b: 2 },
+    Instruction { op: each(:beq, :bne, :blt, :bge, :blts, :bges), a: 1, b: 2, n: target },
   ]))
 }
 

@@ -63,7 +63,7 @@ pub fn image_with_group(edit rng: random.Rng, group: Group) -> Image {
     instructions.push(match step.action {
       :drop => Instruction { op }
       :probe => Instruction { op, b, n: u16(pick(edit rng, words)) }
-      :stray => Instruction { op, a, b, n: target + 1 }
+      :stray | :strays => Instruction { op, a, b, n: target + 1 }
       :jmp | :call => Instruction { op, n: target }
       :branch | :signed => Instruction { op, a, b, n: target }
       else => Instruction { op, a, b, n: u16(pick(edit rng, words)) }
@@ -149,7 +149,7 @@ fn ops_for(action: Action) -> List<Op> {
     :merge => [:bit_or]
     :xor => [:bit_xor]
     :branch | :stray => [:beq, :bne, :blt, :bge]
-    :signed => [:blts, :bges]
+    :signed | :strays => [:blts, :bges]
     :jmpreg => [:jmp]
     :callreg => [:call]
     else => [Op.from_name(action.name) else panic("the other actions are named for their ops")]
