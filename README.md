@@ -88,11 +88,11 @@ A line of source has any `label:`, an instruction, and a `; comment`. After `.da
 the size of the code as a word, and then the code and the data.
 
 ## Speed
-On one Xeon core it runs bench/rounds.s at about a billion instructions a second, with no debugger,
-with breakpoints that aren't reached, or in a long `step`. Passing a breakpoint takes 5 to 10 ns if
-its condition compares registers, memory or the depth with constants, and about 15 ns for other short
-ones. A stop with `regs`, `list`, `mem` and `calls` takes about 1 µs. It needs about 2.5 MB, most of
-which is the executable. `bench/sessions.py OLD NEW` times two builds, and compares what they print.
+On one Xeon core it runs the billion instructions of bench/rounds.s in 1 to 1.5 s, with no debugger,
+with breakpoints that aren't reached, or in a long `step`. Passing a breakpoint takes about 10 ns if
+its condition compares registers, memory or the depth with constants, and somewhat more for other
+short ones. A stop with `regs`, `list`, `mem` and `calls` takes 1 to 2 µs. It needs about 2.5 MB, most
+of which is the executable. `bench/sessions.py OLD NEW` times two builds, and compares what they print.
 
 The machine runs from a decoded copy of the code, which is updated whenever a trap is planted or
 lifted. It takes up to five instructions in one pass (src/groups.stet), and runs a small loop over
@@ -107,7 +107,8 @@ Proved:
 - The bytes that listings and expressions read from the code are the ones that were loaded. Turning
   them into text, and keeping each instruction's text for the next listing, are only tested.
 - If a step over a call or out of one finishes, it's at that call's return address and at the
-  caller's depth. That it finishes there the first time, and doesn't run on, is only tested.
+  caller's depth. That it finishes there the first time, and doesn't run on, is only tested. So is
+  the loop that runs one such step for `next` or `finish`, and several for `next N`.
 - No file can crash the reader of images.
 
 Only tested:
