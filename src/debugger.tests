@@ -2,7 +2,9 @@ import random
 import scan
 import ./assembler
 import ./labels { Labels }
+import ./long_samples { long_source }
 import ./model { Model }
+import ./plain_debugger { PlainBreakpoint, PlainCondition, PlainDebugger }
 import ./samples { image_with_group, image_with_loop, pick, random_image }
 
 fn debug(source: Str) -> Debugger { Debugger.new(assembler.assemble(source).image) }
@@ -140,60 +142,6 @@ test "a repeated motion can be interrupted, even if each one is short" {
   expect debugger.target.machine.executed == 30
 }
 
-// A debugger with no traps, which looks at its breakpoints after every instruction.
-data PlainDebugger { model: Model, breakpoints: Map<Int, PlainBreakpoint> = Map() }
-data PlainBreakpoint { condition: PlainCondition, from_hit: Int, hits: Int = 0 }
-
-table PlainCondition | source: Str {
-  absent             | ""
-  odd                | "r1 & 1"
-  nested             | "depth > 1"
-  sees_trap          | "byte[pc] == 0xcc"
-  may_fail           | "5 / r2"
-}
-
-// Returns none if it can't be worked out.
-fn PlainCondition.holds(self, model: Model) -> Bool? {
-  match self {
-    :absent => true
-    :odd => model.registers[1] % 2 == 1
-    :nested => model.returns.size > 1
-    :sees_trap => model.memory[model.pc] == 0xcc
-    :may_fail => if model.registers[2] == 0 { none } else { model.registers[2] <= 5 }
-  }
-}
-
-// Is interrupted after `limit` instructions.
-fn PlainDebugger.resume(edit self, motion: Motion, limit: Int) -> Stop {
-  depth = @model.returns.size
-  for _ in 0..limit {
-    match @model.step() {
-      :halted => return :halted
-      :faulted(fault) => return :faulted(fault)
-      :moved => {}
-    }
-
-    if @model.pc == @model.code_size { return :faulted(:end_of_code) }
-    if edit @breakpoints.get(@model.pc) is some(breakpoint) {
-      is_hit = breakpoint.condition.holds(@model) else return :bad_condition(:division_by_zero)
-      if is_hit { breakpoint.hits += 1 }
-      if is_hit and breakpoint.hits >= breakpoint.from_hit { return :breakpoint }
-    }
-
-    if @model.memory[@model.pc] == 0xcc { return :own_trap }
-    is_done = match motion {
-      :step => true
-      :step_over => @model.returns.size <= depth
-      :step_out => @model.returns.size < depth
-      :proceed => false
-    }
-
-    if is_done { return :done }
-  }
-
-  :interrupted
-}
-
 fn resume_both(edit debugger: Debugger, edit plain: PlainDebugger, edit rng: random.Rng) {
   motion = pick(edit rng, Motion.all)
   if motion is :step_out and plain.model.returns.is_empty() { return }
@@ -210,30 +158,32 @@ fn resume_both(edit debugger: Debugger, edit plain: PlainDebugger, edit rng: ran
   expect output + debugger.take_output() == replace(edit plain.model.output, [])
 }
 
-// A repeated step does what that many single ones do.
+// A repeated motion does what that many single ones do.
 fn repeat_both(edit debugger: Debugger, edit plain: PlainDebugger, edit rng: random.Rng) {
+  motion: Motion = pick(edit rng, [:step, :step, :step_over, :step_over, :step_out])
   times = pick(edit rng, [1, 2, 7, 300])
-  var output = List<u8>()
-  stop = debugger.repeat(:step, times, pick(edit rng, [1, 3, 100, 1000]), printed => {
+  if motion is :step_out and plain.model.returns.size < times { return }
+  time_slice = pick(edit rng, [1, 3, 100, 1000])
+  var output = List<u8>(), pauses = 0
+  stop = debugger.repeat(motion, times, time_slice, printed => {
     output.extend(printed)
-    true
+    pauses += 1
+    pauses * time_slice < 1000
   })
 
-  var expected = Stop.done
-  for _ in 0..times {
-    if expected is :done { expected = plain.resume(:step, 1) }
-  }
-
-  expect stop == expected
+  // A call that never returns is interrupted, and the plain debugger then stops at the same count.
+  ran = debugger.target.machine.executed - plain.model.executed
+  expect (stop is :interrupted) == (pauses * time_slice >= 1000)
+  expect stop == plain.repeat(motion, times, if stop is :interrupted { ran } else { ran + 1 })
   expect output + debugger.take_output() == replace(edit plain.model.output, [])
 }
 
 // Gives both debuggers the same random commands, and compares them after each.
 fn expect_agreement(image: Image, edit rng: random.Rng) {
   var debugger = Debugger.new(image), plain = PlainDebugger { model: Model.new(image) }
-  for _ in 0..40 {
+  for _ in 0..48 {
     address = 4 * rng.below(image.code_size / 4)
-    match rng.below(10) {
+    match rng.below(12) {
       0 | 1 => {
         from_hit = pick(edit rng, [1, 1, 2, 5, 1000])
         kind = pick(edit rng, PlainCondition.all)
@@ -244,11 +194,10 @@ fn expect_agreement(image: Image, edit rng: random.Rng) {
       2 => if plain.breakpoints.swap_remove(address) is not none {
         debugger.remove_breakpoint(address)
       }
-      3 => repeat_both(edit debugger, edit plain, edit rng)
-      4 if rng.below(4) == 0 => {
+      3..=5 => repeat_both(edit debugger, edit plain, edit rng)
+      6 if rng.below(4) == 0 => {
         debugger.restart(image)
-        plain.model = Model.new(image)
-        for _, edit breakpoint in plain.breakpoints { breakpoint.hits = 0 }
+        plain.restart(image)
       }
       else => resume_both(edit debugger, edit plain, edit rng)
     }
@@ -298,4 +247,9 @@ test "traps stop a recursive program just where checking every instruction would
   for source in [recursive, fib_source.utf8_lossy()] {
     expect_agreement(assembler.assemble(source).image, edit rng)
   }
+}
+
+test "traps stop a long program just where checking every instruction would" (seed: u32) {
+  var rng = random.new(seed)
+  expect_agreement(assembler.assemble(long_source(edit rng)).image, edit rng)
 }
