@@ -1,5 +1,9 @@
 // These tests run the real main on a simulated machine.
+import random
 import server/scenarios { CommandResult, check_all_or_nothing, run_command, write_file }
+import ./long_samples { long_source }
+import ./plain_session { random_transcript }
+import ./samples { random_image }
 
 const fib_source: [u8] = embed "../examples/fib.s"
 
@@ -192,4 +196,41 @@ test "the largest counts show all that there is" with scenarios {
     result = debug_with("fib.s", ["x 0xffe0 {most}", "l end {most}", "bt {most}", "s {most}"])
     expect result.exit_code == 0 and result.stdout.lines().size == 2 + 1 + 1 + 3
   })
+}
+
+// Checks all that's printed for a random script. The file holds the program.
+fn expect_plain_replies(edit rng: random.Rng, file: [u8], program: Program) {
+  transcript = random_transcript(edit rng, program)
+  count = transcript.refusals.size
+  var stderr = transcript.refusals.map(message => "error: {message}\n").join("")
+  if count > 0 {
+    stderr.add("pipdb: refused {count.with_noun("command", "commands")}\n")
+  }
+
+  with_tool(() => {
+    write_file("program", file)
+    expect run_command("debug program", input: transcript.typed)
+      == CommandResult { exit_code: min(count, 1), stdout: transcript.printed, stderr }
+  })
+}
+
+test "a random script gets the plain debugger's replies, on a long program" (seed: u32)
+    with scenarios {
+  var rng = random.new(seed)
+  source = long_source(edit rng)
+  expect_plain_replies(edit rng, source, assembler.assemble(source))
+}
+
+test "a random script gets the plain debugger's replies, on random instructions" (seed: u32)
+    with scenarios {
+  var rng = random.new(seed)
+  program = Program { image: random_image(edit rng), labels: Labels.new() }
+  expect_plain_replies(edit rng, program.image.encode(), program)
+}
+
+test "a random script gets the plain debugger's replies, at high addresses" with scenarios {
+  padding = each(8000, 15_000)  // The first puts the code on both sides of 0x8000.
+  var rng = random.new(padding + each(0..3))
+  source = long_source(edit rng, padding)
+  expect_plain_replies(edit rng, source, assembler.assemble(source))
 }

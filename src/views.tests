@@ -1,5 +1,7 @@
 import random
 import ./assembler
+import ./model { Model }
+import ./plain_debugger { PlainBreakpoint, PlainDebugger }
 import ./plain_views
 import ./samples { pick, random_image }
 
@@ -92,9 +94,12 @@ test "the views of a random program are the plain ones" (seed: u32) {
   }
 
   var debugger = Debugger.new(image), rows = Rows.new(labels, image.code_size)
+  var plain = PlainDebugger { model: Model.new(image) }
   for _ in 0..10 {
-    debugger.set_breakpoint(4 * rng.below(image.code_size / 4), Breakpoint {})
-    _ = debugger.repeat(:step, 3, 100, _ => true)
+    place = 4 * rng.below(image.code_size / 4)
+    debugger.set_breakpoint(place, Breakpoint {})
+    plain.breakpoints[place] = PlainBreakpoint { condition: :absent, from_hit: 1 }
+    expect debugger.repeat(:step, 3, 100, _ => true) == plain.repeat(:step, 3, 3)
     target = debugger.target
     start = 4 * rng.below(image.code_size / 4)
     address = u16(pick(edit rng, [rng.below(120), 0xffff - rng.below(40)]))
@@ -105,10 +110,10 @@ test "the views of a random program are the plain ones" (seed: u32) {
       registers(edit out, target, edit rows)
       calls(edit out, target, edit rows, count)
     })
-      == plain_views.instructions(debugger, labels, start, count)
-        + plain_views.memory(target, address, count)
-        + plain_views.registers(target.machine, labels)
-        + plain_views.calls(target.machine, labels, count)
+      == plain_views.instructions(plain, labels, start, count)
+        + plain_views.memory(plain.model, address, count)
+        + plain_views.registers(plain.model, labels)
+        + plain_views.calls(plain.model, labels, count)
   }
 }
 
