@@ -1,0 +1,57 @@
+#!/usr/bin/env python3
+# Checks that each way to resume runs a program as fast as the built $PROGRAM does with no debugger.
+import os
+import resource
+import subprocess
+
+# Each is the body of a function, and takes about a tenth of a second in all its rounds.
+WORK = {
+    "arithmetic": (600, ["mov r1, 0", "top: add r1, 1", "xor r3, r1", "bne r1, r0, top"]),
+    "a walk": (3000, ["mov r1, 4096", "top: storeb r2, [r1]", "add r1, 1", "bne r1, r0, top"]),
+    "calls": (200, ["mov r1, 0", "top: call leaf", "add r1, 1", "bne r1, r0, top"]),
+}
+
+# These are never reached, though they're right beside the code that runs.
+UNREACHED = ["break before", "break after if r1 == 1"]
+MANY = 10 ** 12
+
+# The commands, and the label where they should leave the program.
+MOTIONS = {
+    "continue": (["continue"], "end"),
+    "next": (["next"], "back"),
+    "next 2": (["next 2"], "end"),
+    "finish": (["step", "finish"], "back"),
+    "step N": ([f"step {MANY}"], "end"),
+    # A trap cuts the groups and walks around it, and lifting it has to put them back.
+    "delete": (["break top+4", "break top+8", "continue", "delete top+4", "delete top+8", "continue"], "end"),
+}
+
+
+def pipdb(mode, commands=()):
+    """Returns the lines printed, and the processor time that it took."""
+    before = resource.getrusage(resource.RUSAGE_CHILDREN).ru_utime
+    result = subprocess.run([os.environ["PROGRAM"], mode, "work.s"], input="\n".join(commands),
+                            text=True, capture_output=True, check=True)
+    return result.stdout.splitlines(), resource.getrusage(resource.RUSAGE_CHILDREN).ru_utime - before
+
+
+def slowdown(commands, label):
+    alone = pipdb("run")[1]
+    lines, debugged = pipdb("debug", UNREACHED + commands)
+    assert lines[-1].startswith("=>") and f"<{label}>" in lines[-1], lines
+    return debugged / alone
+
+
+for work, (rounds, body) in WORK.items():
+    with open("work.s", "w") as source:
+        source.write("\n".join(["call work", "back: mov r1, 1", "end: halt", "before: halt",
+                                f"work: mov r2, {rounds}", "round:", *body, "sub r2, 1",
+                                "bne r2, r0, round", "leaf: ret", "after: halt"]))
+
+    for motion, (commands, label) in MOTIONS.items():
+        # A busy machine can slow either run of a pair, so this asks for two good pairs in twelve.
+        ratios = []
+        while sum(ratio < 1.5 for ratio in ratios) < 2:
+            assert len(ratios) < 12, f"{motion} slows {work} by factors of {ratios}"
+            ratios.append(slowdown(commands, label))
+        print(f"{motion}, on {work}: {ratios[-1]:.2f} of the time alone")
