@@ -7,6 +7,7 @@
 // Most instructions work on register a and the value b + n. Register 0 is always zero, so that one
 // form covers a constant, a register, and a register with an offset.
 import ./opcode
+import ./semantics
 
 pub const instruction_size = 4
 pub const memory_size = 0x10000
@@ -73,6 +74,7 @@ pub fn Instruction.encode(self) -> [u8; 4] {
 // Returns none if the opcode isn't one of the machine's.
 pub fn decode(bytes: [u8]) -> Instruction? {
   require bytes.size == instruction_size
+  claim result == semantics.instruction_at(bytes, 0)
 
   op = try Op.all.first_where(op => op.code == bytes[0])
   (a, b, n) = operands(bytes)

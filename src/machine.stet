@@ -10,6 +10,7 @@ import ./groups { Action, Group, Recipe, Step, max_steps, recipes }
 import ./image { CodeSize, Image }
 import ./isa { instruction_size, memory_size, shift_left, shift_right, signed, stack_pointer }
 import ./opcode
+import ./semantics { Run, Snapshot, instruction_at }
 import ./walk { Walk }
 
 pub const max_call_depth = 0xffff
@@ -57,6 +58,27 @@ pub type Machine {
   pub readonly returns: List<u16> = [],
   pub readonly executed: Int = 0,
   output: List<u8> = [],
+  // What the program should do, and the output that has been taken. Only proofs have these.
+  pub readonly course: ProofOnly<Run>,
+  taken: ProofOnly<List<u8>> = proof_only([]),
+}
+
+pub spec fn Machine.snapshot(self) -> Snapshot { @snapshot_at(@pc, @executed) }
+
+spec fn Machine.snapshot_at(self, pc: Int, executed: Int) -> Snapshot {
+  Snapshot {
+    pc,
+    registers: @registers,
+    memory: @memory.value,
+    returns: @returns,
+    executed,
+    printed: @taken + @output,
+  }
+}
+
+// Whether it's just as the program would be after as many instructions with no debugger.
+pub spec fn Machine.is_on_course(self) -> Bool {
+  @course.code.size == @code_size and @course.reaches(@snapshot())
 }
 
 // What can be seen of a machine between two instructions, even in the middle of a run.
@@ -69,9 +91,12 @@ pub data State {
 }
 
 pub fn Machine.new(image: Image) -> Machine {
+  claim result.course.is_of(image) and result.is_on_course() and result.executed == 0
+
   var memory = Box.of([u8(0); memory_size])
   memory[image.code_size..image.bytes.size].copy_from(image.bytes[image.code_size..])
-  Machine { code_size: image.code_size, memory }
+  course: ProofOnly<Run> = proof_only(Run { code: image.code(), memory: memory.value })
+  Machine { code_size: image.code_size, memory, course }
 }
 
 // Returns how many calls haven't returned yet.
@@ -88,14 +113,33 @@ pub fn Machine.state(self) -> State {
 }
 
 // Returns what the program has printed since the last call.
-pub fn Machine.take_output(edit self) -> List<u8> { replace(edit @output, []) }
+pub fn Machine.take_output(edit self) -> List<u8> {
+  claim @snapshot() == (old self).snapshot() and @course == old @course
+  claim @taken == old @taken + result and @output.is_empty()
+
+  @taken = proof_only(@taken + @output)
+  replace(edit @output, [])
+}
 
 // Carries on past the trap at pc, which is what a program's own trap does.
 pub fn Machine.pass_trap(edit self) {
   require @pc + instruction_size <= @code_size
+  proved require @is_on_course() and @course.code[@pc] == opcode.trap
+  claim @is_on_course() and @course == old @course and @executed == old @executed + 1
+
+  proof if instruction_at(@course.code, @pc) is some(trap) {
+    semantics.goes_on(@course, @snapshot(), trap)
+  }
 
   @pc += instruction_size
   @executed += 1
+}
+
+// Whether `code` is the program's, but for traps in place of some opcodes.
+spec fn is_patched(code: [u8], run: Run) -> Bool {
+  code.size == run.code.size and every at in 0..code.size {
+    code[at] == run.code[at] or (at % 4 == 0 and code[at] == opcode.trap)
+  }
 }
 
 // The plain loop, which reads the code's bytes.
@@ -103,79 +147,121 @@ pub fn Machine.pass_trap(edit self) {
 // Runs until an instruction stops the machine, or it has executed `budget` of them.
 pub fn Machine.run(edit self, code: [u8], budget: Size) -> Exit {
   require code.size == @code_size
+  proved require @is_on_course() and is_patched(code, @course)
+  claim @is_on_course() and @course == old @course
+  claim old @executed <= @executed <= old @executed + budget
+  claim (result is :paused) == (@executed == old @executed + budget)
+  claim if result is :halted | :faulted(_) { @snapshot().end(@course.code) == result }
+
+  // It stops at the first trap.
+  claim every time in old @executed..@executed { code.get(@course.at(time).pc) != opcode.trap }
+  claim result is :paused or (result is :trapped) == (code.get(@pc) == opcode.trap)
 
   // These are locals so that they stay in the host's registers.
-  var pc: CodeAddress = @pc, left: Size = budget
-  exit = @execute(code, edit pc, edit left) catch fault { Exit.faulted(fault) }
+  var pc: CodeAddress = @pc, left: Size = budget, exit = Exit.paused
+  while left > 0 {
+    spec now = @executed + budget - left
+
+    invariant left <= budget and exit is :paused
+    invariant @course == old @course and @executed == old @executed and @code_size == code.size
+    invariant @course.reaches(@snapshot_at(pc, now))
+    invariant every time in @executed..now { code.get(@course.at(time).pc) != opcode.trap }
+
+    spec before = @snapshot_at(pc, @executed + budget - left)
+    exit = @execute(code, edit pc, proof_only(before)) catch fault { Exit.faulted(fault) }
+    if exit is not :paused { break }
+    proof if instruction_at(@course.code, before.pc) is some(instruction) {
+      semantics.goes_on(@course, before, instruction)
+    }
+
+    left -= 1
+  }
+
   @pc = pc
   @executed += budget - left
   exit
 }
 
-// Each instruction makes its checks before it changes anything.
-inline fn Machine.execute(edit self, code: [u8], edit pc: CodeAddress, edit left: Size) -> Exit {
+// Executes one instruction, which makes its checks before it changes anything.
+inline fn Machine.execute(
+  edit self,
+  code: [u8],
+  edit pc: CodeAddress,
+  before: ProofOnly<Snapshot>,
+) -> Exit fails Fault {
   require code.size == @code_size
-
-  while left > 0 {
-    if pc + instruction_size > code.size { fail Fault.end_of_code }
-    bytes = code[pc..pc + instruction_size]
-    (a, b, n) = isa.operands(bytes)
-    x = @registers[a]
-    y = @registers[b]
-    value = y +% n
-    var next = pc + instruction_size
-
-    match bytes[0] {
-      opcode.halt => return :halted
-      opcode.trap => return :trapped
-      opcode.mov => @set(a, value)
-      opcode.add => @set(a, x +% value)
-      opcode.sub => @set(a, x -% value)
-      opcode.mul => @set(a, x *% value)
-      opcode.div => @set(a, x / divisor(value))
-      opcode.mod => @set(a, x % divisor(value))
-      opcode.bit_and => @set(a, x & value)
-      opcode.bit_or => @set(a, x | value)
-      opcode.bit_xor => @set(a, x ^ value)
-      opcode.shl => @set(a, shift_left(x, value))
-      opcode.shr => @set(a, shift_right(x, value))
-      opcode.load => @set(a, @memory.load_le16(data_address(code, value, 2)))
-      opcode.loadb => @set(a, @memory[data_address(code, value, 1)])
-      opcode.store => @memory.store_le16(data_address(code, value, 2), x)
-      opcode.storeb => @memory[data_address(code, value, 1)] = u8.wrap(x)
-      opcode.push => {
-        top = data_address(code, @registers[stack_pointer] -% 2, 2)
-        @memory.store_le16(top, value)
-        @registers[stack_pointer] = top
-      }
-      opcode.pop => {
-        top = data_address(code, @registers[stack_pointer], 2)
-        @registers[stack_pointer] = top +% 2
-        @set(a, @memory.load_le16(top))
-      }
-      opcode.jmp => next = jump_target(code, value)
-      opcode.call => {
-        target = jump_target(code, value)
-        if @returns.size >= max_call_depth { fail Fault.calls_too_deep }
-        @returns.push(u16(next))
-        next = target
-      }
-      opcode.ret => next = @returns.pop() else fail Fault.return_without_call
-      opcode.beq => if x == y { next = jump_target(code, n) }
-      opcode.bne => if x != y { next = jump_target(code, n) }
-      opcode.blt => if x < y { next = jump_target(code, n) }
-      opcode.bge => if x >= y { next = jump_target(code, n) }
-      opcode.blts => if signed(x) < signed(y) { next = jump_target(code, n) }
-      opcode.bges => if signed(x) >= signed(y) { next = jump_target(code, n) }
-      opcode.putc => @output.push(u8.wrap(value))
-      opcode.putn => @output.extend("{value}")
-      else => fail Fault.bad_opcode(bytes[0])
-    }
-
-    pc = next
-    left -= 1
+  proved require is_patched(code, @course)
+  proved require before == @snapshot_at(pc, before.executed) and @course.reaches(before)
+  claim @course == old @course and @executed == old @executed and @code_size == code.size
+  claim (succeeds and result is :trapped) == (code.get(before.pc) == opcode.trap)
+  claim if succeeds and result is :paused {
+    before.end(@course.code) is none
+      and instruction_at(@course.code, before.pc) is some(instruction)
+      and @snapshot_at(pc, before.executed + 1) == before.after(instruction)
+  } else {
+    @snapshot_at(pc, before.executed) == before
   }
 
+  claim if succeeds and result is :halted { before.end(@course.code) == Exit.halted }
+  claim if fails fault { before.end(@course.code) == Exit.faulted(fault) }
+
+  proof semantics.stays_sound(@course, before.executed)
+  if pc + instruction_size > code.size { fail Fault.end_of_code }
+  bytes = code[pc..pc + instruction_size]
+  (a, b, n) = isa.operands(bytes)
+  x = @registers[a]
+  y = @registers[b]
+  value = y +% n
+  var next = pc + instruction_size
+
+  match bytes[0] {
+    opcode.halt => return :halted
+    opcode.trap => return :trapped
+    opcode.mov => @set(a, value)
+    opcode.add => @set(a, x +% value)
+    opcode.sub => @set(a, x -% value)
+    opcode.mul => @set(a, x *% value)
+    opcode.div => @set(a, x / divisor(value))
+    opcode.mod => @set(a, x % divisor(value))
+    opcode.bit_and => @set(a, x & value)
+    opcode.bit_or => @set(a, x | value)
+    opcode.bit_xor => @set(a, x ^ value)
+    opcode.shl => @set(a, shift_left(x, value))
+    opcode.shr => @set(a, shift_right(x, value))
+    opcode.load => @set(a, @memory.load_le16(data_address(code, value, 2)))
+    opcode.loadb => @set(a, @memory[data_address(code, value, 1)])
+    opcode.store => @memory.store_le16(data_address(code, value, 2), x)
+    opcode.storeb => @memory[data_address(code, value, 1)] = u8.wrap(x)
+    opcode.push => {
+      top = data_address(code, @registers[stack_pointer] -% 2, 2)
+      @memory.store_le16(top, value)
+      @registers[stack_pointer] = top
+    }
+    opcode.pop => {
+      top = data_address(code, @registers[stack_pointer], 2)
+      @registers[stack_pointer] = top +% 2
+      @set(a, @memory.load_le16(top))
+    }
+    opcode.jmp => next = jump_target(code, value)
+    opcode.call => {
+      target = jump_target(code, value)
+      if @returns.size >= max_call_depth { fail Fault.calls_too_deep }
+      @returns.push(u16(next))
+      next = target
+    }
+    opcode.ret => next = @returns.pop() else fail Fault.return_without_call
+    opcode.beq => if x == y { next = jump_target(code, n) }
+    opcode.bne => if x != y { next = jump_target(code, n) }
+    opcode.blt => if x < y { next = jump_target(code, n) }
+    opcode.bge => if x >= y { next = jump_target(code, n) }
+    opcode.blts => if signed(x) < signed(y) { next = jump_target(code, n) }
+    opcode.bges => if signed(x) >= signed(y) { next = jump_target(code, n) }
+    opcode.putc => @output.push(u8.wrap(value))
+    opcode.putn => @output.extend("{value}")
+    else => fail Fault.bad_opcode(bytes[0])
+  }
+
+  pc = next
   :paused
 }
 
