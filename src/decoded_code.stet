@@ -1,7 +1,10 @@
 // The code as the machine's fast loop reads it, with a slot for each instruction. Like a
 // processor's cache of decoded instructions, it has to be told when a byte of the code changes.
+part proofs/slots
+
 import ./groups { Action, Group, Recipe, max_steps, recipes }
 import ./isa { Field, Instruction, instruction_size, zero_register }
+import ./semantics
 import ./walk { Walk }
 import ./walk_finder { find_walk, max_lap }
 
@@ -27,12 +30,69 @@ pub type DecodedCode {
   // After the instructions come `max_steps` slots for the end of the code.
   pub readonly slots: List<Slot>,
   pub walks: List<Walk>,
+  // The code, and its slots before there were any traps. Only proofs have these.
+  pub readonly code: ProofOnly<List<u8>>,
+  pub readonly fresh: ProofOnly<List<Slot>>,
+}
+  claim @slots.size == @fresh.size and is_decoding(@fresh, @code)
+
+  // A trap changes nothing but its own slot's mark, and which groups are run.
+  claim every at in 0..@slots.size { @slots[at].without_traps() == @fresh[at] }
+  claim every at in 0..@slots.size { heeds_traps(@slots, at) }
+
+// A slot with a trap runs the trap. Any other runs nothing that would take it over one, and is
+// only cut short if it has to be.
+pub spec fn heeds_traps(slots: [Slot], at: Int) -> Bool {
+  require 0 <= at < slots.size
+
+  slot = slots[at]
+  if slot.is_planted {
+    return slot.group == if slot.action is :trap { Group.trap } else { :planted }
+  }
+
+  slot.can_run(slot.group)
+    and is_clear(slots, at, at + slot.reach(slot.group))
+    and (slot.group == slot.fastest() or not is_clear(slots, at, at + slot.reach(slot.fastest())))
+}
+
+pub spec fn is_clear(slots: [Slot], from: Int, to: Int) -> Bool {
+  every at in max(from, 0)..min(to, slots.size) { not slots[at].is_planted }
+}
+
+pub spec fn Slot.fastest(self) -> Group {
+  if @lap_size > 0 { :walk } else { @best }
+}
+
+pub spec fn Slot.without_traps(self) -> Slot {
+  Slot { ..self, is_planted: false, group: @fastest() }
+}
+
+pub spec fn Slot.can_run(self, group: Group) -> Bool {
+  (group is :walk and @lap_size > 0) or group.recipe().is_start_of(@best.recipe())
+}
+
+// How many slots the group covers from here.
+pub spec fn Slot.reach(self, group: Group) -> Int {
+  if group is :walk and @lap_size > 0 { @lap_size } else { group.recipe().size }
+}
+
+// However the traps came and went, every group and walk is back once they're all lifted.
+pub proof fn slots_are_restored(decoded: DecodedCode) {
+  require every slot in decoded.slots { not slot.is_planted }
+  claim decoded.slots == decoded.fresh
 }
 
 pub fn DecodedCode.new(code: [u8]) -> DecodedCode {
+  claim result.code == code and result.slots == result.fresh
+
   count = code.size / instruction_size
   var slots = List.filled(count + max_steps, slow)
   for at in 0..count {
+    invariant slots.size == count + max_steps
+    invariant every i in 0..slots.size {
+      slots[i].is_bare() and if i < at { slots[i].is_for(code, i) } else { slots[i] == slow }
+    }
+
     if instruction_at(code, at) is some(instruction) {
       slots[at] = slot_for(instruction, at, count)
     }
@@ -40,11 +100,22 @@ pub fn DecodedCode.new(code: [u8]) -> DecodedCode {
 
   choose_groups(edit slots, count)
   walks = find_walks(code, edit slots)
-  for edit slot in slots { slot.group = slot.group_within(max_reach) }
-  DecodedCode { slots, walks }
+  spec chosen = slots
+  for at in 0..slots.size {
+    invariant slots.size == chosen.size
+    invariant every i in 0..slots.size {
+      slots[i] == if i < at { chosen[i].without_traps() } else { chosen[i] }
+    }
+
+    slots[at].group = slots[at].group_within(max_reach)
+  }
+
+  DecodedCode { code: proof_only(copy code), fresh: proof_only(slots), slots, walks }
 }
 
 fn instruction_at(code: [u8], at: Int) -> Instruction? {
+  claim result == semantics.instruction_at(code, 4 * at)
+
   isa.decode(code[at * instruction_size..][..instruction_size])
 }
 
@@ -54,13 +125,43 @@ const max_reach = max(max_steps, max_lap)
 // Records that a trap has been planted at the address, or lifted. No group or walk runs over a
 // trap, so this also cuts short or restores the ones before it.
 pub fn DecodedCode.set_trap(edit self, address: Int, is_planted: Bool) {
+  claim @code == old @code and @fresh == old @fresh and identical(@walks, old @walks)
+  claim every i in 0..@slots.size {
+    @slots[i].is_planted == if i == address / 4 { is_planted } else { (old @slots)[i].is_planted }
+  }
+
   at = address / instruction_size
+  spec before = @slots
+  prove every i in 0..before.size { stops_at_jumps(before, i) } by { passes_stop_at_jumps(self, i) }
   @slots[at].is_planted = is_planted
+  regroup(edit @slots, at)
+}
+
+// Sets the group of each slot that can reach the one at `at`.
+inline fn regroup(edit slots: [Slot], at: Size) {
+  require at < slots.size
+  proved require every i in 0..slots.size { stops_at_jumps(slots, i) }
+  proved require every i in 0..slots.size {
+    heeds_traps(slots, i) or i <= at < i + slots[i].longest_reach()
+  }
+
+  claim every i in 0..slots.size { slots[i] == Slot { ..(old slots)[i], group: slots[i].group } }
+  claim every i in 0..slots.size { heeds_traps(slots, i) }
+
+  spec before = slots
   var room =
-    @slots[at + 1..].first_items(max_reach).find_where(slot => slot.is_planted) else max_reach
+    slots[at + 1..].first_items(max_reach).find_where(slot => slot.is_planted) else max_reach
   for start in reverse max(at - max_reach + 1, 0)..at + 1 {
-    edit slot = @slots[start]
-    if start < at and slot.action is :jmp | :call | :ret { break }  // Nothing runs on past these.
+    invariant every i in 0..slots.size { slots[i] == Slot { ..before[i], group: slots[i].group } }
+    invariant every i in 0..slots.size {
+      heeds_traps(slots, i) or (i < start and at < i + before[i].longest_reach())
+    }
+
+    invariant room >= 0 and is_clear(before, start, start + room)
+    invariant room >= max_reach or (start + room < before.size and before[start + room].is_planted)
+
+    edit slot = slots[start]
+    if start < at and slot.action.always_jumps() { break }
     room = if slot.is_planted { 0 } else { room + 1 }
     slot.group = slot.group_within(room)
   }
@@ -68,20 +169,43 @@ pub fn DecodedCode.set_trap(edit self, address: Int, is_planted: Bool) {
 
 // Returns what to run from here, if the next trap is `room` slots on.
 inline fn Slot.group_within(self, room: Size) -> Group {
+  claim if room == 0 {
+    result == if @action is :trap { Group.trap } else { :planted }
+  }
+
+  claim if room > 0 and @best.recipe().steps[0].action is not :walk {
+    @can_run(result)
+      and @reach(result) <= room
+      and (result == @fastest() or room < @reach(@fastest()))
+  }
+
   if room == 0 {
     // The program's own trap ends the run whether or not there's another on top of it.
     if @action is :trap { :trap } else { :planted }
   } else if 0 < @lap_size <= room {
     :walk
   } else {
-    groups.shortened[Int(@best)][min(room, max_steps) - 1]
+    @best.within(room)
   }
 }
 
 // Tries each short jump backward, and marks the slots where the walks start.
 fn find_walks(code: [u8], edit slots: [Slot]) -> List<Walk> {
+  proved require every i in 0..slots.size { slots[i].is_for(code, i) and slots[i].lap_size == 0 }
+  claim every i in 0..slots.size {
+    slots[i] == Slot { ..(old slots)[i], lap_size: slots[i].lap_size, walk: slots[i].walk }
+  }
+
+  claim every i in 0..slots.size { is_straight(code, i, slots[i].lap_size) }
+
   var walks = List<Walk>()
   for at in 0..slots.size {
+    invariant every i in 0..slots.size {
+      slots[i] == Slot { ..(old slots)[i], lap_size: slots[i].lap_size, walk: slots[i].walk }
+    }
+
+    invariant every i in 0..slots.size { is_straight(code, i, slots[i].lap_size) }
+
     (size, top) = (-Int(slots[at].skipped), Int(slots[at].target))
     if not (0 < size <= max_lap) or slots[top].lap_size > 0 { continue }
     body = List.filled_by(size, i => instruction_at(code, top + i) else Instruction { op: :halt })
@@ -95,27 +219,58 @@ fn find_walks(code: [u8], edit slots: [Slot]) -> List<Walk> {
 
 // Gives each slot the group that leaves the least to do after it. Any slot may be jumped to.
 fn choose_groups(edit slots: [Slot], count: Int) {
+  proved require every i in max(count, 0)..slots.size { slots[i] == slow }
+  claim every i in 0..slots.size { slots[i] == Slot { ..(old slots)[i], best: slots[i].best } }
+  claim every i in 0..slots.size { is_recipe_for(slots[i].best.recipe(), old slots, i) }
+
   var costs = List.filled(slots.size, 0)
   for at in reverse 0..count {
-    costs[at] = Int.max_value()
-    for group in groups.starting_with[Int(slots[at].action)] {
-      recipe = recipes[Int(group)]
-      if not fits(recipe, slots[at..]) { continue }
-
-      // A link saves about as much as a pass costs. The loop goes on from the slot after the group,
-      // unless that ends with a jump, or with a branch backward, which is usually taken.
-      last = slots[at + recipe.size - 1]
-      leaves = last.action is :jmp | :call | :ret or last.skipped < 0
-      links = recipe.steps.count(step => step.link is not :unlinked)
-      cost = 4 - 3 * links + if leaves { 0 } else { costs[at + recipe.size] }
-      if cost <= costs[at] { (costs[at], slots[at].best) = (cost, group) }
+    invariant every i in 0..slots.size {
+      slots[i] == Slot { ..(old slots)[i], best: slots[i].best }
     }
+
+    invariant every i in max(at, 0)..slots.size {
+      is_recipe_for(slots[i].best.recipe(), old slots, i)
+    }
+
+    (costs[at], slots[at].best) = cheapest_group(slots, at, costs)
   }
 }
 
-fn fits(recipe: Recipe, slots: [Slot]) -> Bool {
+// Returns its cost too. `costs` has those of the later slots.
+fn cheapest_group(slots: [Slot], at: Size, costs: [Int]) -> (Int, Group) {
+  claim is_recipe_for(result.1.recipe(), slots, at)
+
+  choices = slots[at].action.groups()
+  var cheapest = (Int.max_value(), choices[0])
+  for group in choices {
+    invariant is_recipe_for(cheapest.1.recipe(), slots, at)
+
+    recipe = recipes[Int(group)]
+    if not fits(recipe, slots, at) { continue }
+
+    // A link saves about as much as a pass costs. The loop goes on from the slot after the group,
+    // unless that ends with a jump, or with a branch backward, which is usually taken.
+    last = slots[at + recipe.size - 1]
+    leaves = last.action.always_jumps() or last.skipped < 0
+    links = recipe.steps.count(step => step.link is not :unlinked)
+    cost = 4 - 3 * links + if leaves { 0 } else { costs[at + recipe.size] }
+    if cost <= cheapest.0 { cheapest = (cost, group) }
+  }
+
+  cheapest
+}
+
+// Returns whether the steps after the first are right for the slots after `at`.
+fn fits(recipe: Recipe, slots: [Slot], at: Size) -> Bool {
+  claim if result {
+    every i in 1..min(recipe.size, max_steps) { is_step_for(recipe.steps[i], slots, at + i) }
+  }
+
   for i in 1..recipe.size {
-    (before, slot, step) = (slots[i - 1], slots[i], recipe.steps[i])
+    invariant every j in 1..min(i, max_steps) { is_step_for(recipe.steps[j], slots, at + j) }
+
+    (before, slot, step) = (slots[at + i - 1], slots[at + i], recipe.steps[i])
     is_linked = match step.link {
       :unlinked => true
       :a => before.action.sets_a() and slot.a == before.a
@@ -135,6 +290,8 @@ const no_effect = Slot { action: :branch }
 
 // `at` is the instruction's position among all `count` of them.
 fn slot_for(instruction: Instruction, at: Int, count: Int) -> Slot {
+  claim result.stands_for(instruction, at, count) and result.is_bare()
+
   Instruction { op, a, b, n } = instruction
   is_constant = b == zero_register
   plain = Slot {

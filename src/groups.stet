@@ -42,6 +42,9 @@ pub inline fn Action.sets_a(self) -> Bool {
     | :loadb | :pop
 }
 
+// Nothing runs on past one of these in the same pass.
+pub inline fn Action.always_jumps(self) -> Bool { self is :jmp | :call | :ret }
+
 pub const max_steps = 5
 
 // The operand of an action that's the result of the one before it. That's passed on in one of the
@@ -75,11 +78,11 @@ fn Recipe.of(name: Str) -> Recipe {
 }
 
 // The groups that start with each action.
-pub const starting_with: List<List<Group>> =
+const starting_with: List<List<Group>> =
   Action.all.map(action => Group.all.filter(group => recipes[Int(group)].steps[0].action == action))
 
 // For each group and each n, the longest group that does no more than its first n + 1 steps.
-pub const shortened: List<List<Group>> = recipes.map(recipe => List.filled_by(max_steps, room => {
+const shortened: List<List<Group>> = recipes.map(recipe => List.filled_by(max_steps, room => {
   starting_with[Int(recipe.steps[0].action)]
       .filter(group => recipes[Int(group)].size <= room + 1 and recipes[Int(group)].starts(recipe))
       .max_by(group => recipes[Int(group)].size)
@@ -88,6 +91,79 @@ pub const shortened: List<List<Group>> = recipes.map(recipe => List.filled_by(ma
 
 fn Recipe.starts(self, other: Recipe) -> Bool {
   other.steps[..other.size].starts_with(@steps[..@size])
+}
+
+pub spec fn Group.recipe(self) -> Recipe {
+  opaque
+
+  claim result.is_sound() by { tables_are_sound(self, 0, :slow) }
+
+  recipes[Int(self)]
+}
+
+pub spec fn Recipe.is_sound(self) -> Bool {
+  1 <= @size <= max_steps
+    and @steps[0].link is :unlinked
+    and every i in 0..@size - 1 { not @steps[i].action.always_jumps() }
+}
+
+pub spec fn Recipe.is_start_of(self, other: Recipe) -> Bool {
+  @size <= other.size and every i in 0..min(@size, max_steps) { @steps[i] == other.steps[i] }
+}
+
+// The first is the action by itself.
+pub inline fn Action.groups(self) -> [Group] {
+  claim result.size > 0 and result[0].recipe().size == 1
+  claim every group in result { group.recipe().steps[0].action == self }
+
+  proof tables_are_sound(:slow, 0, self)
+  starting_with[Int(self)]
+}
+
+// Returns as much of the group as fits in `room` slots.
+pub inline fn Group.within(self, room: Size) -> Group {
+  require room > 0
+  claim result.recipe().size <= room and result.recipe().is_start_of(@recipe())
+  claim if room >= @recipe().size { result == self }
+
+  proof tables_are_sound(self, min(room, max_steps) - 1, :slow)
+  shortened[Int(self)][min(room, max_steps) - 1]
+}
+
+// A proof can't work the tables out, so the build tests each entry, and the proof uses its answer.
+const are_tables_sound: Bool = test_tables()
+
+fn test_tables() -> Bool {
+  every group in 0..Group.all.size {
+    every room in 0..max_steps { has_sound_entries(group, room) }
+  } and every action in 0..Action.all.size { has_sound_groups(action) }
+}
+
+fn has_sound_entries(group: Int, room: Int) -> Bool {
+  whole = recipes.get(group) else return false
+  short = (shortened.get(group) else return false).get(room) else return false
+  part = recipes.get(Int(short)) else return false
+  1 <= whole.size <= max_steps
+    and whole.steps[0].link is :unlinked
+    and (every i in 0..whole.size - 1 { not whole.steps[i].action.always_jumps() })
+    and part.size <= min(room + 1, whole.size)
+    and (every i in 0..part.size { part.steps[i] == whole.steps[i] })
+    and (room + 1 < whole.size or Int(short) == group)
+}
+
+fn has_sound_groups(action: Int) -> Bool {
+  found = starting_with.get(action) else return false
+  first = found.first() else return false
+  recipes.get(Int(first))?.size == 1 and every i in 0..found.size {
+    recipes.get(Int(found[i])) is some(recipe) and Int(recipe.steps[0].action) == action
+  }
+}
+
+proof fn tables_are_sound(group: Group, room: Int, action: Action) {
+  require 0 <= room < max_steps
+  claim has_sound_entries(Int(group), room) and has_sound_groups(Int(action))
+
+  prove are_tables_sound
 }
 
 // Neighboring instructions that run in one pass, which ends early if one of them jumps. A group's

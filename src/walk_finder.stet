@@ -24,6 +24,10 @@ data Lap {
 
 // `body` starts at the address `top`, and its last instruction jumps back there.
 pub fn find_walk(body: [Instruction], top: Int) -> Walk? {
+  claim if result is not none {
+    every i in 0..body.size - 1 { body[i].op is not :jmp | :call | :ret | :halt }
+  }
+
   var lap = Lap { registers: [Value.loaded; 16] }
   for register in 0..16 { lap.registers[register] = :formula(Formula.of(register)) }
   for i, instruction in body {
