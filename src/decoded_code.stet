@@ -5,7 +5,7 @@ part proofs/slots
 import ./groups { Action, Group, Recipe, max_steps, recipes }
 import ./isa { Field, Instruction, instruction_size, zero_register }
 import ./semantics
-import ./walk { Walk }
+import ./walk { PacedWalk }
 import ./walk_finder { find_walk, max_lap }
 
 // A branch is taken if x - y + n, as a u32, is below `span`, which can make any comparison. A probe
@@ -29,7 +29,7 @@ pub data Slot {
 pub type DecodedCode {
   // After the instructions come `max_steps` slots for the end of the code.
   pub readonly slots: List<Slot>,
-  pub walks: List<Walk>,
+  pub walks: List<PacedWalk>,
   // The code, and its slots before there were any traps. Only proofs have these.
   pub readonly code: ProofOnly<List<u8>>,
   pub readonly fresh: ProofOnly<List<Slot>>,
@@ -190,7 +190,7 @@ inline fn Slot.group_within(self, room: Size) -> Group {
 }
 
 // Tries each short jump backward, and marks the slots where the walks start.
-fn find_walks(code: [u8], edit slots: [Slot]) -> List<Walk> {
+fn find_walks(code: [u8], edit slots: [Slot]) -> List<PacedWalk> {
   proved require every i in 0..slots.size { slots[i].is_for(code, i) and slots[i].lap_size == 0 }
   claim every i in 0..slots.size {
     slots[i] == Slot { ..(old slots)[i], lap_size: slots[i].lap_size, walk: slots[i].walk }
@@ -198,7 +198,7 @@ fn find_walks(code: [u8], edit slots: [Slot]) -> List<Walk> {
 
   claim every i in 0..slots.size { is_straight(code, i, slots[i].lap_size) }
 
-  var walks = List<Walk>()
+  var walks = List<PacedWalk>()
   for at in 0..slots.size {
     invariant every i in 0..slots.size {
       slots[i] == Slot { ..(old slots)[i], lap_size: slots[i].lap_size, walk: slots[i].walk }
@@ -211,7 +211,7 @@ fn find_walks(code: [u8], edit slots: [Slot]) -> List<Walk> {
     body = List.filled_by(size, i => instruction_at(code, top + i) else Instruction { op: :halt })
     walk = find_walk(body, top * instruction_size) else continue
     (slots[top].lap_size, slots[top].walk) = (u16(size), u16(walks.size))
-    walks.push(walk)
+    walks.push(PacedWalk.new(walk))
   }
 
   walks

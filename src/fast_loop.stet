@@ -18,6 +18,27 @@ pub type Stall = at_trap | needs_plain_step | low_on_budget
 // budget can't be overrun while it isn't negative. `last` is the latest result, for a linked step.
 data Core { at: Size, depth: Size, spare: Int, code_size: CodeSize, last: u16 = 0 }
 
+// What the proofs know about one run of the fast loop. Its budget is used up at `deadline`.
+spec data Context { course: Run, taken: List<u8>, deadline: Int }
+
+spec fn Core.snapshot(
+  self,
+  context: Context,
+  registers: Registers,
+  memory: Memory,
+  calls: [u16],
+  output: [u8],
+) -> Snapshot {
+  Snapshot {
+    pc: 4 * @at,
+    registers,
+    memory,
+    returns: calls[..min(@depth, calls.size)],
+    executed: context.deadline - (@spare + @code_size / 4 - @at),
+    printed: context.taken + output,
+  }
+}
+
 // Does what `run` would with the bytes that `code` was decoded from, but may end sooner.
 //
 // At a planted trap it calls `passes`. If that returns true, it runs the instruction that the trap
@@ -43,6 +64,7 @@ pub fn Machine.run_fast(
     edit @returns,
     edit @output,
     passes,
+    proof_only(Context { course: @course, taken: @taken, deadline: @executed + budget }),
   )
   @returns.truncate(end.depth)
   @pc = end.at * instruction_size
@@ -54,12 +76,13 @@ pub fn Machine.run_fast(
 fn run_slots<G: variant of type_parts.Nothing, A: variant of type_parts.Nothing>(
   start: Core,
   slots: [Slot],
-  edit walks: [Walk],
+  edit walks: [PacedWalk],
   edit registers: Registers,
   edit memory: Memory,
-  edit returns: [u16],
+  edit calls: [u16],
   edit output: List<u8>,
   passes: fn(State) -> Bool,
+  context: ProofOnly<Context>,
 ) -> (Stall, Core) {
   // A Core that came or went whole would be kept in memory, so it's copied a field at a time.
   var core = Core {
@@ -83,6 +106,8 @@ fn run_slots<G: variant of type_parts.Nothing, A: variant of type_parts.Nothing>
               edit memory,
               u16(core.code_size),
               core.spare,
+              proof_only(context.course),
+              proof_only(core.snapshot(context, registers, memory, calls, output)),
             )
           } else if not passes(core.state(registers, memory)) {
             fail Stall.at_trap
@@ -95,7 +120,7 @@ fn run_slots<G: variant of type_parts.Nothing, A: variant of type_parts.Nothing>
               window[0],
               edit registers,
               edit memory,
-              edit returns,
+              edit calls,
               edit output,
             )
             else => panic("A is Action")
@@ -106,7 +131,7 @@ fn run_slots<G: variant of type_parts.Nothing, A: variant of type_parts.Nothing>
             window,
             edit registers,
             edit memory,
-            edit returns,
+            edit calls,
             edit output,
           )
         }
@@ -128,15 +153,15 @@ inline fn Core.follow(
   slots: [Slot],
   edit registers: Registers,
   edit memory: Memory,
-  edit returns: [u16],
+  edit calls: [u16],
   edit output: List<u8>,
 ) fails Stall {
   // This is written out, since a loop would keep its guards.
-  _ = @perform(recipe.step(0), slots[0], edit registers, edit memory, edit returns, edit output)
-    and @perform(recipe.step(1), slots[1], edit registers, edit memory, edit returns, edit output)
-    and @perform(recipe.step(2), slots[2], edit registers, edit memory, edit returns, edit output)
-    and @perform(recipe.step(3), slots[3], edit registers, edit memory, edit returns, edit output)
-    and @perform(recipe.step(4), slots[4], edit registers, edit memory, edit returns, edit output)
+  _ = @perform(recipe.step(0), slots[0], edit registers, edit memory, edit calls, edit output)
+    and @perform(recipe.step(1), slots[1], edit registers, edit memory, edit calls, edit output)
+    and @perform(recipe.step(2), slots[2], edit registers, edit memory, edit calls, edit output)
+    and @perform(recipe.step(3), slots[3], edit registers, edit memory, edit calls, edit output)
+    and @perform(recipe.step(4), slots[4], edit registers, edit memory, edit calls, edit output)
 }
 
 // Returns false if it jumped, or there was no step. Each action makes its checks before it changes
@@ -147,7 +172,7 @@ inline fn Core.perform(
   slot: Slot,
   edit registers: Registers,
   edit memory: Memory,
-  edit returns: [u16],
+  edit calls: [u16],
   edit output: List<u8>,
 ) -> Bool fails Stall {
   Step { action, link } = step else return false
@@ -188,9 +213,9 @@ inline fn Core.perform(
     :stray => if compares(slot, x, y) { fail :needs_plain_step }
     :strays => if compares(slot, x ^ 0x8000, y ^ 0x8000) { fail :needs_plain_step }
     :jmp => return @jump(slot.target, slot.skipped)
-    :call => return @call(edit returns, slot.next, slot.target, slot.skipped)
+    :call => return @call(edit calls, slot.next, slot.target, slot.skipped)
     :ret => {
-      target = Int(returns.get(@depth - 1) else fail :needs_plain_step) / instruction_size
+      target = Int(calls.get(@depth - 1) else fail :needs_plain_step) / instruction_size
       _ = @jump(target, target - @at - 1)
       @depth -= 1
       return false
@@ -201,7 +226,7 @@ inline fn Core.perform(
     }
     :callreg => {
       target = @slot_at(value)
-      return @call(edit returns, slot.next, target, target - @at - 1)
+      return @call(edit calls, slot.next, target, target - @at - 1)
     }
     :putc => output.push(u8.wrap(value))
     :putn => output.extend_number(value, 10)
@@ -225,9 +250,9 @@ inline fn Core.jump(edit self, target: Size, skipped: Int) -> Bool fails Stall {
   false
 }
 
-inline fn Core.call(edit self, edit returns: [u16], next: u16, target: Size, skipped: Int) -> Bool
+inline fn Core.call(edit self, edit calls: [u16], next: u16, target: Size, skipped: Int) -> Bool
     fails Stall {
-  edit entry = returns.get(@depth) else fail :needs_plain_step
+  edit entry = calls.get(@depth) else fail :needs_plain_step
   _ = @jump(target, skipped)
   entry = next
   @depth += 1

@@ -11,7 +11,7 @@ import ./image { CodeSize, Image }
 import ./isa { instruction_size, memory_size, shift_left, shift_right, signed, stack_pointer }
 import ./opcode
 import ./semantics { Run, Snapshot, instruction_at }
-import ./walk { Walk }
+import ./walk { PacedWalk }
 
 pub const max_call_depth = 0xffff
 

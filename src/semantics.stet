@@ -140,6 +140,10 @@ spec fn jump_fault(address: u16, code_size: Int) -> Fault? {
 
 // The state after an instruction that doesn't halt or fault.
 pub spec fn Snapshot.after(self, instruction: Instruction) -> Snapshot {
+  opaque
+
+  claim result.executed == @executed + 1
+
   Instruction { op, a, b, n } = instruction
   x = @registers[a]
   value = @registers[b] +% n

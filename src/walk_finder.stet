@@ -39,7 +39,7 @@ pub fn find_walk(body: [Instruction], top: Int) -> Walk? {
     if not (lap.follow(instruction, is_last) else false) { return none }
   }
 
-  lap.as_walk(body.size)
+  lap.as_walk(body)
 }
 
 fn Formula.of(register: Register) -> Formula {
@@ -175,10 +175,11 @@ fn Lap.work(self) -> (Work, Bool)? {
   }
 }
 
-fn Lap.as_walk(self, size: Size) -> Walk? {
+fn Lap.as_walk(self, body: [Instruction]) -> Walk? {
   (work, is_bytes) = try @work()
   var walk = Walk {
-    size,
+    size: body.size,
+    body: proof_only(copy body),
     work,
     is_bytes,
     counters: [],
