@@ -5,7 +5,7 @@ part proofs/slots
 import ./groups { Action, Group, Recipe, max_steps, recipes }
 import ./isa { Field, Instruction, instruction_size, zero_register }
 import ./semantics
-import ./walk { PacedWalk }
+import ./walk { PacedWalk, Walk }
 import ./walk_finder { find_walk, max_lap }
 
 // A branch is taken if x - y + n, as a u32, is below `span`, which can make any comparison. A probe
@@ -83,7 +83,9 @@ pub proof fn slots_are_restored(decoded: DecodedCode) {
 }
 
 pub fn DecodedCode.new(code: [u8]) -> DecodedCode {
+  proved require code.size < isa.memory_size
   claim result.code == code and result.slots == result.fresh
+  claim has_walks(result.fresh, result.walks, code)
 
   count = code.size / instruction_size
   var slots = List.filled(count + max_steps, slow)
@@ -191,12 +193,14 @@ inline fn Slot.group_within(self, room: Size) -> Group {
 
 // Tries each short jump backward, and marks the slots where the walks start.
 fn find_walks(code: [u8], edit slots: [Slot]) -> List<PacedWalk> {
+  proved require code.size < isa.memory_size
   proved require every i in 0..slots.size { slots[i].is_for(code, i) and slots[i].lap_size == 0 }
   claim every i in 0..slots.size {
     slots[i] == Slot { ..(old slots)[i], lap_size: slots[i].lap_size, walk: slots[i].walk }
   }
 
   claim every i in 0..slots.size { is_straight(code, i, slots[i].lap_size) }
+  claim has_walks(slots, result, code)
 
   var walks = List<PacedWalk>()
   for at in 0..slots.size {
@@ -205,16 +209,40 @@ fn find_walks(code: [u8], edit slots: [Slot]) -> List<PacedWalk> {
     }
 
     invariant every i in 0..slots.size { is_straight(code, i, slots[i].lap_size) }
+    invariant has_walks(slots, walks, code)
 
     (size, top) = (-Int(slots[at].skipped), Int(slots[at].target))
     if not (0 < size <= max_lap) or slots[top].lap_size > 0 { continue }
-    body = List.filled_by(size, i => instruction_at(code, top + i) else Instruction { op: :halt })
-    walk = find_walk(body, top * instruction_size) else continue
+    proof jumps_back(slots[at], code, at)
+    walk = walk_at(code, top, size) else continue
     (slots[top].lap_size, slots[top].walk) = (u16(size), u16(walks.size))
     walks.push(PacedWalk.new(walk))
   }
 
   walks
+}
+
+fn walk_at(code: [u8], top: Size, size: Size) -> Walk? {
+  proved require code.size < isa.memory_size and 0 < size <= max_lap and is_loop(code, top, size)
+  claim if result is some(walk) {
+    walk.size == size and walk.is_loop_at(code, 4 * top) and is_straight(code, top, size)
+  }
+
+  var body = List<Instruction>()
+  for i in 0..size {
+    invariant body.size == i
+      and every j in 0..i { semantics.instruction_at(code, 4 * top + 4 * j) == body[j] }
+
+    body.push(try instruction_at(code, top + i))
+  }
+
+  walk = try find_walk(body, top * instruction_size)
+  prove every i in top..top + size { semantics.instruction_at(code, 4 * i) == body[i - top] }
+  prove every start: semantics.Snapshot {
+    if start.pc == 4 * top { walk.predicts(start, body, u16(code.size)) }
+  }
+
+  walk
 }
 
 // Gives each slot the group that leaves the least to do after it. Any slot may be jumped to.

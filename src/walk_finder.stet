@@ -1,6 +1,10 @@
 // Decides whether a loop is a walk, by following one lap with formulas in place of numbers.
+part proofs/formulas
+
 import ./isa { Instruction, Register, instruction_size, zero_register }
-import ./walk { Bound, Relation, Series, Sum, Term, Walk, Work }
+import ./machine { Registers }
+import ./semantics { Snapshot, access_fault }
+import ./walk { Bound, Relation, Series, Sum, Term, Walk, Work, partway, runs_through }
 
 // The most instructions that a lap can have. A longer loop is seldom a walk.
 pub const max_lap = 10
@@ -24,43 +28,117 @@ data Lap {
 
 // `body` starts at the address `top`, and its last instruction jumps back there.
 pub fn find_walk(body: [Instruction], top: Int) -> Walk? {
+  proved require body.size > 0
+  claim if result is some(walk) { walk.body == body and walk.size == body.size }
+  claim if result is some(walk) {
+    every start: Snapshot {
+      every code_size: u16 {
+        if start.pc == top and jumps_to(body[body.size - 1], top, code_size) {
+          walk.predicts(start, body, code_size)
+        }
+      }
+    }
+  }
+
   claim if result is not none {
     every i in 0..body.size - 1 { body[i].op is not :jmp | :call | :ret | :halt }
   }
 
   var lap = Lap { registers: [Value.loaded; 16] }
-  for register in 0..16 { lap.registers[register] = :formula(Formula.of(register)) }
+  for register in 0..16 {
+    invariant lap == Lap { registers: lap.registers }
+    invariant every r in 0..register {
+      lap.registers[r] is :formula(formula) and formula.is_register(r)
+    }
+
+    lap.registers[register] = :formula(Formula.of(register))
+  }
+
   for i, instruction in body {
+    invariant lap.is_sound()
+    invariant every j in 0..min(i, body.size - 1) { body[j].op is not :jmp | :call | :ret | :halt }
+    invariant every trial: Trial { lap.is_right_so_far(trial, body, i) }
+
+    spec before = lap
     is_last = i == body.size - 1
 
     // Laps that take different paths would keep starting the walk again, for nothing.
     is_inside = top <= instruction.n < top + body.size * instruction_size
     if instruction.op.form is :branch and is_inside and not is_last { return none }
     if not (lap.follow(instruction, is_last) else false) { return none }
+    prove every trial: Trial { lap.is_right_so_far(trial, body, i + 1) } by {
+      stays_right(before, lap, trial, body, i)
+    }
   }
 
-  lap.as_walk(body)
+  walk = try lap.as_walk(body)
+  prove every start: Snapshot {
+    every code_size: u16 {
+      if start.pc == top and jumps_to(body[body.size - 1], top, code_size) {
+        walk.predicts(start, body, code_size)
+      }
+    }
+  } by {
+    walk_predicts(lap, walk, start, body, code_size)
+  }
+
+  walk
 }
 
 fn Formula.of(register: Register) -> Formula {
+  claim result.is_register(register)
+
   var formula = Formula {}
   if register != zero_register { formula.factors[register] = 1 }
+  prove every registers: Registers {
+    if registers[0] == 0 { formula.value(registers) == registers[register] }
+  } by {
+    has_one_term(formula, register, registers, 16)
+  }
+
   formula
+}
+
+fn Formula.of_constant(constant: u16) -> Formula {
+  claim every registers: Registers { result.value(registers) == constant } by {
+    has_one_term(result, 0, registers, 16)
+  }
+
+  Formula { constant }
 }
 
 // Returns this plus `factor` times the other.
 fn Formula.plus(self, other: Formula, factor: u16) -> Formula {
+  claim every registers: Registers {
+    result.value(registers) == @value(registers) +% other.value(registers) *% factor
+  }
+
   var sum = Formula { constant: @constant +% other.constant *% factor }
   for register in 0..16 {
+    invariant sum.is_sum(self, other, factor, register)
+
     sum.factors[register] = @factors[register] +% other.factors[register] *% factor
+  }
+
+  prove every registers: Registers {
+    sum.value(registers) == @value(registers) +% other.value(registers) *% factor
+  } by {
+    values_add(sum, self, other, factor, registers, 16)
   }
 
   sum
 }
 
 fn Formula.as_sum(self) -> Sum? {
+  claim if result is some(found) { @is_same_as(found) }
+
   var sum = Sum { constant: @constant }, count = 0
   for register, factor in @factors {
+    invariant 0 <= count <= 2 and every i in count..2 { sum.terms[i].factor == 0 }
+    invariant every registers: Registers {
+      sum.value(registers) == @partial_value(registers, register)
+    }
+
     if factor == 0 { continue }
     edit term = try sum.terms.get(count)
     term = Term { register: u32(register), factor }
@@ -76,6 +154,9 @@ fn Value.as_formula(self) -> Formula? {
 
 // Returns false or none if a walk can't have this instruction here.
 fn Lap.follow(edit self, instruction: Instruction, is_last: Bool) -> Bool? {
+  proved require @is_sound()
+  claim if result == true { @is_sound() and @is_after(old self, instruction, is_last) }
+
   Instruction { op, a, b, n } = instruction
   x = @registers[a]
   if op.form is :branch {
@@ -84,14 +165,15 @@ fn Lap.follow(edit self, instruction: Instruction, is_last: Bool) -> Bool? {
     return true
   }
 
-  value = Formula { constant: n }.plus(try @registers[b].as_formula(), 1)
+  value = Formula.of_constant(n).plus(try @registers[b].as_formula(), 1)
   is_constant = b == zero_register
   result: Value = match op {
     :mov => :formula(value)
     :add => :formula((try x.as_formula()).plus(value, 1))
     :sub => :formula((try x.as_formula()).plus(value, 0xffff))
-    :mul if is_constant => :formula(Formula {}.plus(try x.as_formula(), n))
-    :shl if is_constant => :formula(Formula {}.plus(try x.as_formula(), isa.shift_left(1, n)))
+    :mul if is_constant => :formula(Formula.of_constant(0).plus(try x.as_formula(), n))
+    :shl if is_constant =>
+      :formula(Formula.of_constant(0).plus(try x.as_formula(), isa.shift_left(1, n)))
     :load | :loadb if @load is none and @store is none => {
       @load = Access { address: value, is_byte: op is :loadb }
       :loaded
@@ -131,7 +213,19 @@ table mirrored(relation: Relation) -> Relation {
 
 // Returns whether the formula only uses registers that a lap leaves as they were.
 fn Lap.is_fixed(self, formula: Formula) -> Bool {
+  claim if result {
+    every turn: Turn {
+      if @makes(turn) { formula.value(turn.after) == formula.value(turn.before) }
+    }
+  }
+
   for register, factor in formula.factors {
+    invariant every turn: Turn {
+      if @makes(turn) {
+        formula.partial_value(turn.after, register) == formula.partial_value(turn.before, register)
+      }
+    }
+
     if factor != 0 and @registers[register] != :formula(Formula.of(register)) { return false }
   }
 
@@ -140,19 +234,41 @@ fn Lap.is_fixed(self, formula: Formula) -> Bool {
 
 // Returns none unless each register in the formula gains a fixed amount in every lap.
 fn Lap.series(self, formula: Formula) -> Series? {
-  var stride = Formula {}
+  claim if result is some(series) { formula.is_same_as(series.start) and @is_steady(series) }
+
+  var stride = Formula.of_constant(0)
   for register, factor in formula.factors {
+    invariant every turn: Turn {
+      if @makes(turn) { formula.gains(stride, turn, register) }
+    }
+
     if factor == 0 { continue }
     gain = (try @registers[register].as_formula()).plus(Formula.of(register), 0xffff)
     if not @is_fixed(gain) { return none }
+    spec earlier = stride
     stride = stride.plus(gain, factor)
+    prove every turn: Turn {
+      if @makes(turn) { formula.gains(stride, turn, register + 1) }
+    } by {
+      prove turn.after[register] == turn.before[register] +% gain.value(turn.before)
+      gains_add(formula, earlier, gain, stride, turn, register)
+    }
   }
 
-  Series { start: try formula.as_sum(), stride: try stride.as_sum() }
+  series = Series { start: try formula.as_sum(), stride: try stride.as_sum() }
+  prove every turn: Turn {
+    if @makes(turn) { series.advances(turn.before, turn.after, 1) }
+  } by {
+    series.advances_once(turn.before, turn.after)
+  }
+
+  series
 }
 
 // Returns the side of a check that may change, and its bound.
 fn Lap.bound(self, check: Check) -> (Value, Bound)? {
+  claim if result is some((value, bound)) { check.is_same_as(value, bound) and @keeps(bound.limit) }
+
   Check { left, relation, is_signed, right } = check
   if right is :formula(limit) and @is_fixed(limit) {
     (left, Bound { relation, is_signed, limit: try limit.as_sum() })
@@ -165,6 +281,8 @@ fn Lap.bound(self, check: Check) -> (Value, Bound)? {
 
 // Returns the work, and whether it's on bytes.
 fn Lap.work(self) -> (Work, Bool)? {
+  claim if result is some((work, is_bytes)) { @does(work, is_bytes) }
+
   match (@load, @store) {
     (none, some((to, :formula(value)))) =>
       (:fill(try @series(to.address), try @series(value)), to.is_byte)
@@ -176,6 +294,11 @@ fn Lap.work(self) -> (Work, Bool)? {
 }
 
 fn Lap.as_walk(self, body: [Instruction]) -> Walk? {
+  proved require @is_sound()
+  claim if result is some(found) {
+    found.body == body and found.size == body.size and @is_walk(found)
+  }
+
   (work, is_bytes) = try @work()
   var walk = Walk {
     size: body.size,
@@ -188,7 +311,11 @@ fn Lap.as_walk(self, body: [Instruction]) -> Walk? {
     loaded_register: none,
   }
 
-  for check in @checks {
+  spec blank = walk
+  for i, check in @checks {
+    invariant walk == Walk { ..blank, counters: walk.counters, loaded_bound: walk.loaded_bound }
+    invariant @has_bounds(walk.counters, walk.loaded_bound, i)
+
     (value, bound) = try @bound(check)
     match value {
       :formula(formula) => walk.counters.push((try @series(formula), bound))
@@ -197,7 +324,12 @@ fn Lap.as_walk(self, body: [Instruction]) -> Walk? {
     }
   }
 
+  spec bounded = walk
   for register, value in @registers {
+    invariant walk
+      == Walk { ..bounded, updates: walk.updates, loaded_register: walk.loaded_register }
+    invariant @has_updates(walk, register)
+
     match value {
       :loaded => walk.loaded_register = u32(register)
       :formula(formula) => if formula != Formula.of(register) {

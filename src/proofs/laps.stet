@@ -67,7 +67,7 @@ pub spec fn Walk.item_size(self) -> Int {
 }
 
 // In these, `registers` are as they were before lap 0, and `memory` as it is before this lap.
-spec fn Series.in_lap(self, registers: Registers, lap: Int) -> u16 {
+pub spec fn Series.in_lap(self, registers: Registers, lap: Int) -> u16 {
   @cursor(registers).later(lap).word
 }
 

@@ -111,3 +111,25 @@ proof fn passes_stop_at_jumps(decoded: DecodedCode, at: Int) {
     prove fresh[i].is_for(decoded.code, i)
   }
 }
+
+// Whether each slot that starts a walk names one that's right for the loop there.
+pub spec fn has_walks(slots: [Slot], walks: [PacedWalk], code: [u8]) -> Bool {
+  every at in 0..slots.size {
+    slot = slots[at]
+    if slot.lap_size > 0 {
+      slot.walk < walks.size
+        and walks[slot.walk].walk.size == slot.lap_size
+        and walks[slot.walk].walk.is_loop_at(code, 4 * at)
+    }
+  }
+}
+
+spec fn is_loop(code: [u8], top: Int, size: Int) -> Bool {
+  semantics.instruction_at(code, 4 * (top + size - 1)) is some(last)
+    and walk_finder.jumps_to(last, 4 * top, code.size)
+}
+
+proof fn jumps_back(slot: Slot, code: [u8], at: Int) {
+  require slot.is_for(code, at), slot.skipped < 0
+  claim is_loop(code, slot.target, -slot.skipped)
+}
