@@ -46,7 +46,7 @@ fn stopped(r1: Str, r2: Str) -> Target {
 
 fn expect_agreement(parsed: Expression, target: Target) {
   state = target.machine.state()
-  if Condition.new("", parsed).quick_answer(state) is some(answer) {
+  if Condition.new("", parsed).quick_answer(state, target.code.loaded) is some(answer) {
     expect answer == (parsed.evaluate(state, target.code) != 0)
   }
 }

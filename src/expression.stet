@@ -3,8 +3,9 @@
 import scan { Scanner }
 import ./isa { Register, memory_size, shift_left, shift_right, signed }
 import ./labels { Labels }
-import ./machine { State }
+import ./machine { Memory, Registers, State }
 import ./patched_code { PatchedCode }
+import ./semantics { with_sign }
 import ./syntax
 import ./target { visible_byte }
 
@@ -108,7 +109,94 @@ fn read_until(closer: Str, edit input: Scanner, labels: Labels) -> Expression {
   inner
 }
 
+// What an expression can see. The code is as it was loaded, with no traps.
+pub spec data View { pc: Int, depth: Int, registers: Registers, memory: Memory, code: List<u8> }
+
+pub spec fn View.of(state: State, code: [u8]) -> View {
+  View { pc: state.pc, depth: state.depth, registers: state.registers, memory: state.memory, code }
+}
+
+spec fn View.byte(self, address: u16) -> u16 {
+  if address < @code.size { @code[address] } else { @memory[address] }
+}
+
+pub spec type Answer = word(u16) | failed(Problem)
+
+// What an expression means, for proofs.
+pub spec fn Expression.value(self, view: View) -> Answer {
+  match self {
+    :constant(word) => :word(word)
+    :register(register) => :word(view.registers[register])
+    :pc => :word(u16(view.pc.floor_mod(0x10000)))
+    :depth => :word(u16(view.depth.floor_mod(0x10000)))
+    :byte_at(inner) | :word_at(inner) | :negative(inner) | :is_zero(inner) =>
+      @applied_to(inner.value(view), view)
+    :chain(first, rest) => chain_value(first.value(view), rest, rest.size, view)
+  }
+}
+
+spec fn Expression.applied_to(self, operand: Answer, view: View) -> Answer {
+  :word(x) = operand else return operand
+  match self {
+    :byte_at(_) => :word(view.byte(x))
+    :word_at(_) if x == 0xffff => :failed(:past_the_end)
+    :word_at(_) => :word(view.byte(x) + 256 * view.byte(x + 1))
+    :negative(_) => :word(u16(0) -% x)
+    else => Answer.of(x == 0)
+  }
+}
+
+spec fn Answer.of(holds: Bool) -> Answer {
+  if holds { :word(1) } else { :word(0) }
+}
+
+// The value after the first `count` operators.
+pub spec fn chain_value(
+  first: Answer,
+  rest: [(Operator, Expression)],
+  count: Int,
+  view: View,
+) -> Answer {
+  if not (0 < count <= rest.size) { return first }
+  rest[count - 1].0.value(chain_value(first, rest, count - 1, view), rest[count - 1].1.value(view))
+}
+
+pub spec fn Operator.value(self, left: Answer, right: Answer) -> Answer {
+  opaque
+
+  :word(x) = left else return left
+  if (self is :both and x == 0) or (self is :either and x != 0) { return Answer.of(x != 0) }
+  :word(y) = right else return right
+  match self {
+    :either | :both => Answer.of(y != 0)
+    :shift_left => :word(if y < 16 { x <<% y } else { 0 })
+    :shift_right => :word(if y < 16 { x >> y } else { 0 })
+    :equal => Answer.of(x == y)
+    :unequal => Answer.of(x != y)
+    :at_most => Answer.of(x <= y)
+    :at_least => Answer.of(x >= y)
+    :less => Answer.of(x < y)
+    :greater => Answer.of(x > y)
+    :signed_at_most => Answer.of(with_sign(x) <= with_sign(y))
+    :signed_at_least => Answer.of(with_sign(x) >= with_sign(y))
+    :signed_less => Answer.of(with_sign(x) < with_sign(y))
+    :signed_greater => Answer.of(with_sign(x) > with_sign(y))
+    :bit_or => :word(x | y)
+    :bit_xor => :word(x ^ y)
+    :bit_and => :word(x & y)
+    :add => :word(x +% y)
+    :subtract => :word(x -% y)
+    :multiply => :word(x *% y)
+    :divide => if y == 0 { :failed(:division_by_zero) } else { :word(x / y) }
+    :remainder => if y == 0 { :failed(:division_by_zero) } else { :word(x % y) }
+  }
+}
+
 pub fn Expression.evaluate(self, state: State, code: PatchedCode) -> u16 fails Problem {
+  spec view = View.of(state, code.loaded)
+  claim if succeeds { @value(view) == :word(result) }
+  claim if fails problem { @value(view) == :failed(problem) }
+
   match self {
     :constant(value) => value
     :register(register) => state.registers[register]
@@ -119,8 +207,14 @@ pub fn Expression.evaluate(self, state: State, code: PatchedCode) -> u16 fails P
     :negative(inner) => u16(0) -% inner.operand(state, code)
     :is_zero(inner) => truth(inner.operand(state, code) == 0)
     :chain(first, rest) => {
+      proof stays_failed(first.value(view), rest, 0, rest.size, view)
       var value = first.operand(state, code)
-      for (operator, right) in rest {
+      for i, (operator, right) in rest {
+        invariant chain_value(first.value(view), rest, i, view) == :word(value)
+
+        prove chain_value(first.value(view), rest, i + 1, view)
+          == operator.value(:word(value), right.value(view))
+        proof stays_failed(first.value(view), rest, i + 1, rest.size, view)
         value = operator.short_circuit(value) else operator.apply(value, right.operand(state, code))
       }
 
@@ -129,8 +223,28 @@ pub fn Expression.evaluate(self, state: State, code: PatchedCode) -> u16 fails P
   }
 }
 
+proof fn stays_failed(
+  first: Answer,
+  rest: [(Operator, Expression)],
+  from: Int,
+  to: Int,
+  view: View,
+) {
+  require 0 <= from <= to <= rest.size
+  decreases to - from
+  claim if chain_value(first, rest, from, view) is :failed(_) {
+    chain_value(first, rest, to, view) == chain_value(first, rest, from, view)
+  }
+
+  if from < to { stays_failed(first, rest, from, to - 1, view) }
+}
+
 // Does what `evaluate` does, but saves a call for the commonest operands.
 inline fn Expression.operand(self, state: State, code: PatchedCode) -> u16 fails Problem {
+  spec view = View.of(state, code.loaded)
+  claim if succeeds { @value(view) == :word(result) }
+  claim if fails problem { @value(view) == :failed(problem) }
+
   if self is :constant(value) { return value }
   if self is :register(register) { return state.registers[register] }
   @evaluate(state, code)
@@ -154,6 +268,9 @@ table Operator.short_circuit(self, left: u16) -> u16? {
 }
 
 inline fn Operator.apply(self, left: u16, right: u16) -> u16 fails Problem {
+  claim if succeeds { @value(:word(left), :word(right)) == :word(result) }
+  claim if fails problem { @value(:word(left), :word(right)) == :failed(problem) }
+
   match self {
     :either => truth(left != 0 or right != 0)
     :both => truth(left != 0 and right != 0)
