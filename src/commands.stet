@@ -1,10 +1,11 @@
 // The commands that the user types, and how they're read.
 import scan { Scanner }
 import ./condition { Condition }
-import ./debugger { Breakpoint, Count, Motion }
+import ./debugger { Count, Motion }
 import ./expression { Expression }
 import ./labels { Labels }
 import ./syntax { name_chars }
+import ./watch { Breakpoint }
 
 pub type Command =
   | set_breakpoint(address: Expression, Breakpoint)

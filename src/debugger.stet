@@ -1,18 +1,13 @@
 // Breakpoints, and the ways to resume a program. This module uses no ports.
-import ./condition { Condition }
 import ./expression
 import ./image { Image }
 import ./isa { instruction_size }
-import ./machine { Fault, Machine, State }
+import ./machine { Fault, Machine }
 import ./opcode
-import ./patched_code { PatchedCode }
 import ./target { Target }
+import ./watch { Breakpoint, Frame, Watch, no_frame }
 
 pub type Count = Int where it >= 1
-
-// A hit is an arrival at the breakpoint's address while its condition holds. The program stops at
-// hit number `from_hit`, and at each later one.
-pub data Breakpoint { condition: Condition? = none, from_hit: Count = 1, hits: Int = 0 }
 
 pub type Motion = step | step_over | step_out | proceed
 
@@ -25,60 +20,48 @@ pub type Stop =
   | halted
   | faulted(Fault)
 
-// No breakpoint has this position, since the code has fewer instructions.
-const no_position: u16 = 0xffff
-
-pub type Debugger {
-  pub readonly target: Target,
-  pub readonly breakpoints: Map<Int, Breakpoint> = Map(),
-  // For each instruction, its breakpoint's position in that map, which is quicker than its key.
-  positions: List<u16>,
-}
+pub type Debugger { pub readonly target: Target, pub readonly watch: Watch }
   // While the program is stopped, the traps are exactly the breakpoints.
-  claim every at: Int { @target.code.is_planted(at) == @breakpoints.has(at) }
+  claim every at: Int { @target.code.is_planted(at) == @watch.breakpoints.has(at) }
   claim every method { @target.code.loaded == old @target.code.loaded }
 
 pub fn Debugger.new(image: Image) -> Debugger {
   claim result.target.code.loaded == image.code()
 
-  positions = List.filled(image.code_size / instruction_size, no_position)
-  Debugger { target: Target.new(image), positions }
+  Debugger { target: Target.new(image), watch: Watch.new(image.code_size) }
 }
 
 // Replaces any breakpoint that's already at the address.
 pub fn Debugger.set_breakpoint(edit self, address: Int, take breakpoint: Breakpoint) {
   require @target.code.starts_instruction(address)
+  claim @watch.breakpoints.has(address) and identical(@watch.breakpoints[address], breakpoint)
+  claim @watch.only_changed(old @watch, address) and identical(@target.machine, old @target.machine)
 
   @target.plant(address)
-  @breakpoints[address] = breakpoint
-  @positions[address / instruction_size] =
-    u16(@breakpoints.position(address) else panic("it was just added"))
+  @watch.set(address, breakpoint)
 }
 
 pub fn Debugger.remove_breakpoint(edit self, address: Int) {
-  require @breakpoints.has(address)
+  require @watch.breakpoints.has(address)
   claim every at: Int {
-    @breakpoints.has(at) == (at != address and (old @breakpoints).has(at))
+    @watch.breakpoints.has(at) == (at != address and (old @watch.breakpoints).has(at))
   }
 
-  @target.lift(address)
+  claim @watch.only_changed(old @watch, address) and identical(@target.machine, old @target.machine)
 
-  // The last breakpoint moves into the gap.
-  last = @breakpoints.key_at(@breakpoints.size - 1)
-  @positions[last / instruction_size] = @positions[address / instruction_size]
-  @positions[address / instruction_size] = no_position
-  @breakpoints.swap_remove(address)
+  @target.lift(address)
+  @watch.remove(address)
 }
 
 pub fn Debugger.remove_all_breakpoints(edit self) {
-  claim @breakpoints.is_empty()
+  claim @watch.breakpoints.is_empty() and identical(@target.machine, old @target.machine)
 
-  for address in @breakpoints.keys() { @remove_breakpoint(address) }
+  while not @watch.breakpoints.is_empty() { @remove_breakpoint(@watch.breakpoints.key_at(0)) }
 }
 
 // However the breakpoints were removed, the bytes that the machine runs are the ones it was given.
 pub proof fn code_is_restored(debugger: Debugger) {
-  require debugger.breakpoints.is_empty()
+  require debugger.watch.breakpoints.is_empty()
   claim debugger.target.code.bytes == debugger.target.code.loaded
 }
 
@@ -86,9 +69,10 @@ pub proof fn code_is_restored(debugger: Debugger) {
 // has done can have changed its code, so the traps stay where they are.
 pub fn Debugger.restart(edit self, image: Image) {
   require image.code_size == @target.machine.code_size
+  claim @watch.is_reset(old @watch)
 
   @target.machine = Machine.new(image)
-  for position in 0..@breakpoints.size { @breakpoints.value_at(position).hits = 0 }
+  @watch.forget_hits()
 }
 
 pub fn Debugger.take_output(edit self) -> List<u8> { @target.machine.take_output() }
@@ -118,7 +102,7 @@ pub fn Debugger.resume(
   goal = goal_of(motion, @target)
   temporary = @temporary_trap(goal)
   if temporary is some(address) { @target.plant(address) }
-  stop = run_to(goal, edit @target, edit @breakpoints, @positions, time_slice, on_pause)
+  stop = run_to(goal, edit @target, edit @watch, time_slice, on_pause)
   if temporary is some(address) { @target.lift(address) }
   stop
 }
@@ -137,7 +121,7 @@ pub fn Debugger.repeat(
   // Single steps need no traps of their own, so any number of them make one run at full speed.
   if motion is :step {
     goal = Goal.steps(@target.machine.executed, times)
-    return run_to(goal, edit @target, edit @breakpoints, @positions, time_slice, on_pause)
+    return run_to(goal, edit @target, edit @watch, time_slice, on_pause)
   }
 
   var paused_at = @target.machine.executed
@@ -185,14 +169,17 @@ fn Goal.budget(self, machine: Machine, limit: Int) -> Int {
 // the end of the code, where the machine stops anyway.
 fn Debugger.temporary_trap(self, goal: Goal) -> Int? {
   :frame(address, _) = goal else return none
-  if @breakpoints.has(address) or address == @target.machine.code_size { none } else { address }
+  if @watch.breakpoints.has(address) or address == @target.machine.code_size {
+    none
+  } else {
+    address
+  }
 }
 
 fn run_to(
   goal: Goal,
   edit target: Target,
-  edit breakpoints: Map<Int, Breakpoint>,
-  positions: [u16],
+  edit watch: Watch,
   time_slice: Count,
   on_pause: fn([u8]) -> Bool,
 ) -> Stop {
@@ -201,17 +188,12 @@ fn run_to(
     target.code.is_planted(at) == (old target.code).is_planted(at)
   }
 
-  claim every at: Int { breakpoints.has(at) == (old breakpoints).has(at) }
+  claim every at: Int { watch.breakpoints.has(at) == (old watch.breakpoints).has(at) }
   claim if result is :done and goal is :frame(address, depth) {
     target.machine.pc == address and target.machine.returns.size == depth
   }
 
-  (goal_address, goal_depth) = if goal is :frame(address, depth) {
-    (address, depth)
-  } else {
-    (-1, 0)
-  }
-
+  watch.frame = if goal is :frame(address, depth) { Frame { address, depth } } else { no_frame }
   var pause_at = target.machine.executed + time_slice
   loop {
     // The arrival at pc has been dealt with, so this must get past any trap there.
@@ -220,18 +202,14 @@ fn run_to(
     if exit is :paused and budget > 0 {
       // A trap that won't stop the program is dealt with here, without ending the run. Any other is
       // left untouched for `arrive`.
-      exit = target.run(budget, (state, code) => {
-        if state.pc == goal_address and state.depth == goal_depth { return false }
-        position = positions[state.pc / instruction_size]
-        position >= breakpoints.size or breakpoints.value_at(position).try_to_pass(state, code)
-      })
+      exit = target.run(budget, edit watch)
     }
 
     match exit {
       :halted => return :halted
       :faulted(fault) => return :faulted(fault)
       // A time slice can end on a trap that hasn't been fetched yet, so a pause is an arrival too.
-      :trapped | :paused => if arrive(target, edit breakpoints) is some(stop) { return stop }
+      :trapped | :paused => if arrive(target, edit watch) is some(stop) { return stop }
     }
 
     if goal.is_reached(target.machine) { return :done }
@@ -243,38 +221,8 @@ fn run_to(
 }
 
 // Counts the program's arrival at pc, and returns any reason to stop there.
-fn arrive(target: Target, edit breakpoints: Map<Int, Breakpoint>) -> Stop? {
+fn arrive(target: Target, edit watch: Watch) -> Stop? {
   if target.machine.pc == target.machine.code_size { return :faulted(:end_of_code) }
-  if edit breakpoints.get(target.machine.pc) is some(breakpoint) {
-    if breakpoint.visit(target) is some(stop) { return stop }
-  }
-
+  if watch.visit(target.machine.state(), target.code) is some(stop) { return stop }
   if target.is_at(opcode.trap) { :own_trap } else { none }
-}
-
-// A condition that can't be worked out stops the program, since skipping it could hide a hit.
-fn Breakpoint.visit(edit self, target: Target) -> Stop? {
-  if @condition is some(condition) {
-    holds = condition.holds(target.machine.state(), target.code) catch problem {
-      return :bad_condition(problem)
-    }
-
-    if not holds { return none }
-  }
-
-  @hits += 1
-  if @hits >= @from_hit { :breakpoint } else { none }
-}
-
-// Does what `visit` would if that wouldn't stop the program. Otherwise it changes nothing, and
-// returns false.
-inline fn Breakpoint.try_to_pass(edit self, state: State, code: PatchedCode) -> Bool {
-  if @condition is some(condition) {
-    holds = condition.holds(state, code) catch _ { return false }
-    if not holds { return true }
-  }
-
-  if @hits >= @from_hit - 1 { return false }
-  @hits += 1
-  true
 }

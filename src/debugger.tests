@@ -1,6 +1,7 @@
 import random
 import scan
 import ./assembler
+import ./condition { Condition }
 import ./labels { Labels }
 import ./long_samples { long_source }
 import ./model { Model }
@@ -35,21 +36,21 @@ test "a hit count lets the earlier hits pass" {
   var debugger = debug(countdown)
   debugger.set_breakpoint(4, Breakpoint { from_hit: 2 })
   expect debugger.go(:proceed) == :breakpoint and debugger.target.machine.registers[1] == 2
-  expect debugger.go(:proceed) == :breakpoint and debugger.breakpoints[4].hits == 3
+  expect debugger.go(:proceed) == :breakpoint and debugger.watch.breakpoints[4].hits == 3
 }
 
 test "only the arrivals that meet the condition are hits" {
   var debugger = debug(countdown)
   debugger.set_breakpoint(4, Breakpoint { condition: condition("r1 & 1"), from_hit: 2 })
   expect debugger.go(:proceed) == :breakpoint and debugger.target.machine.registers[1] == 1
-  expect debugger.breakpoints[4].hits == 2
+  expect debugger.watch.breakpoints[4].hits == 2
 }
 
 test "a condition that can't be worked out stops the program, and isn't a hit" {
   var debugger = debug(countdown)
   debugger.set_breakpoint(8, Breakpoint { condition: condition("6 / r1 == 1") })
   expect debugger.go(:proceed) == :bad_condition(:division_by_zero)
-  expect debugger.target.machine.registers[1] == 0 and debugger.breakpoints[8].hits == 0
+  expect debugger.target.machine.registers[1] == 0 and debugger.watch.breakpoints[8].hits == 0
   expect debugger.go(:proceed) == :halted
 }
 
@@ -64,7 +65,7 @@ test "a breakpoint that's passed counts one hit, whatever its instruction then d
   var debugger = debug("mov r1, 1\nmov r2, 2\n{last}")
   debugger.set_breakpoint(8, Breakpoint { from_hit: 5 })
   expect debugger.go(:proceed) is :halted | :own_trap | :faulted(_)
-  expect debugger.breakpoints[8].hits == 1
+  expect debugger.watch.breakpoints[8].hits == 1
 }
 
 test "a program's own trap stops it, and is passed on resuming" {
@@ -126,7 +127,7 @@ test "a step shares the trap of a breakpoint at its return address, and leaves i
   var debugger = at_recursive_call()
   debugger.set_breakpoint(24, Breakpoint { from_hit: 5 })
   expect debugger.go(:step_over) == :done and debugger.place() == (24, 2)
-  expect debugger.breakpoints[24].hits == 4
+  expect debugger.watch.breakpoints[24].hits == 4
   expect debugger.go(:proceed) == :breakpoint and debugger.place() == (24, 1)
 }
 
@@ -203,9 +204,9 @@ fn expect_agreement(image: Image, edit rng: random.Rng) {
     }
 
     expect plain.model.matches(debugger.target.machine)
-    expect debugger.breakpoints.size == plain.breakpoints.size
+    expect debugger.watch.breakpoints.size == plain.breakpoints.size
     for at, breakpoint in plain.breakpoints {
-      expect debugger.breakpoints[at].hits == breakpoint.hits
+      expect debugger.watch.breakpoints[at].hits == breakpoint.hits
     }
 
     for at, byte in image.code() {

@@ -41,13 +41,14 @@ spec fn Core.snapshot(
 
 // Does what `run` would with the bytes that `code` was decoded from, but may end sooner.
 //
-// At a planted trap it calls `passes`. If that returns true, it runs the instruction that the trap
+// At a planted trap it asks the watch. If that lets it pass, it runs the instruction that the trap
 // displaced, and carries on. Or if that instruction is a rare one, it ends with `needs_plain_step`.
 pub fn Machine.run_fast(
   edit self,
   edit code: DecodedCode,
   budget: Size,
-  passes: fn(State) -> Bool,
+  edit watch: Watch,
+  patched: PatchedCode,
 ) -> Stall {
   count = @code_size / instruction_size
   at = @pc / instruction_size
@@ -63,7 +64,8 @@ pub fn Machine.run_fast(
     edit @memory.value,
     edit @returns,
     edit @output,
-    passes,
+    edit watch,
+    patched,
     proof_only(Context { course: @course, taken: @taken, deadline: @executed + budget }),
   )
   @returns.truncate(end.depth)
@@ -81,7 +83,8 @@ fn run_slots<G: variant of type_parts.Nothing, A: variant of type_parts.Nothing>
   edit memory: Memory,
   edit calls: [u16],
   edit output: List<u8>,
-  passes: fn(State) -> Bool,
+  edit watch: Watch,
+  patched: PatchedCode,
   context: ProofOnly<Context>,
 ) -> (Stall, Core) {
   // A Core that came or went whole would be kept in memory, so it's copied a field at a time.
@@ -109,7 +112,7 @@ fn run_slots<G: variant of type_parts.Nothing, A: variant of type_parts.Nothing>
               proof_only(context.course),
               proof_only(core.snapshot(context, registers, memory, calls, output)),
             )
-          } else if not passes(core.state(registers, memory)) {
+          } else if not watch.try_to_pass(core.state(registers, memory), patched) {
             fail Stall.at_trap
           }
 

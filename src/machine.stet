@@ -10,8 +10,10 @@ import ./groups { Action, Group, Recipe, Step, max_steps, recipes }
 import ./image { CodeSize, Image }
 import ./isa { instruction_size, memory_size, shift_left, shift_right, signed, stack_pointer }
 import ./opcode
+import ./patched_code { PatchedCode }
 import ./semantics { Run, Snapshot, instruction_at }
 import ./walk { PacedWalk }
+import ./watch { Watch }
 
 pub const max_call_depth = 0xffff
 

@@ -7,7 +7,7 @@ import ./target { Target }
 fn run_all(instructions: [Instruction]) -> (Exit, Machine) {
   image = image_of(instructions)
   var target = Target.new(image)
-  exit = target.run(100_000, (_, _) => false)
+  exit = target.run_alone(100_000)
   (exit, target.machine)
 }
 
@@ -45,7 +45,7 @@ test "a load or a division into r0 faults just where any other would" {
 
 fn expect_agreement(image: Image) {
   expect_agreement_of(image, (edit target, budget) => target.machine.run(image.code(), budget))
-  expect_agreement_of(image, (edit target, budget) => target.run(budget, (_, _) => false))
+  expect_agreement_of(image, (edit target, budget) => target.run_alone(budget))
 }
 
 // Runs both in slices of several sizes. Only the larger ones reach the fast loop.
@@ -93,7 +93,7 @@ test "the machine agrees with the plain one on every group" {
   for _ in 0..12 {
     image = image_with_group(edit rng, group)
     is_tried = is_tried or DecodedCode.new(image.code()).slots[group_start].group == group
-    expect_agreement_of(image, (edit target, budget) => target.run(budget, (_, _) => false))
+    expect_agreement_of(image, (edit target, budget) => target.run_alone(budget))
   }
 
   expect is_tried
@@ -114,7 +114,7 @@ test "the machine agrees with the plain one on small loops" (seed: u32) {
   for _ in 0..10 {
     expect_agreement_of(
       image_with_loop(edit rng),
-      (edit target, budget) => target.run(budget, (_, _) => false),
+      (edit target, budget) => target.run_alone(budget),
     )
   }
 }

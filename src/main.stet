@@ -107,7 +107,7 @@ fn read_line(edit input: io.Reader) -> List<u8>? fails Failure {
 fn run(program: Program) fails Failure {
   var target = Target.new(program.image)
   loop {
-    exit = target.run(time_slice, (_, _) => false)
+    exit = target.run_alone(time_slice)
     Stdout.write(target.machine.take_output())
     match exit {
       :paused => _ = Stdout.flush()

@@ -1,7 +1,7 @@
 // Carries out the user's commands, and prints what happens.
 import ./assembler { Program }
 import ./commands { Command }
-import ./debugger { Breakpoint, Count, Debugger, Motion, Stop }
+import ./debugger { Count, Debugger, Motion, Stop }
 import ./expression { Expression }
 import ./image { Image }
 import ./isa { instruction_size }
@@ -43,7 +43,7 @@ fn Session.perform(edit self, command: Command, is_interrupted: fn() -> Bool) fa
   match command {
     :set_breakpoint(place, breakpoint) => {
       address = @instruction_address(place)
-      verb = if @debugger.breakpoints.has(address) { "Replaced" } else { "Set" }
+      verb = if @debugger.watch.breakpoints.has(address) { "Replaced" } else { "Set" }
       @debugger.set_breakpoint(address, breakpoint)
       @replies.add(
         "{verb} the breakpoint at {views.breakpoint(address, breakpoint, @rows.labels)}.\n"
@@ -52,7 +52,7 @@ fn Session.perform(edit self, command: Command, is_interrupted: fn() -> Bool) fa
     :remove_breakpoint(place) => {
       address = @evaluate(place)
       name = @rows.labels.describe(address)
-      if not @debugger.breakpoints.has(address) {
+      if not @debugger.watch.breakpoints.has(address) {
         fail Refusal { message: "there's no breakpoint at {name}" }
       }
 
@@ -60,7 +60,7 @@ fn Session.perform(edit self, command: Command, is_interrupted: fn() -> Bool) fa
       @replies.add("Removed the breakpoint at {name}.\n")
     }
     :remove_all_breakpoints => {
-      count = @debugger.breakpoints.size
+      count = @debugger.watch.breakpoints.size
       @debugger.remove_all_breakpoints()
       @replies.add("Removed {count.with_noun("breakpoint", "breakpoints")}.\n")
     }
@@ -136,7 +136,7 @@ fn Session.explain(edit self, stop: Stop) {
     :done => {}
     :breakpoint => @replies.add_with((edit out) => {
       out.extend("Breakpoint, hit ")
-      out.extend_number(@debugger.breakpoints[machine.pc].hits, 10)
+      out.extend_number(@debugger.watch.breakpoints[machine.pc].hits, 10)
       out.extend(".\n")
     })
     :bad_condition(problem) =>

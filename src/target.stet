@@ -2,9 +2,10 @@
 import ./decoded_code { DecodedCode }
 import ./image { Image }
 import ./isa { memory_size }
-import ./machine { Exit, Machine, Memory, State }
+import ./machine { Exit, Machine, Memory }
 import ./opcode
 import ./patched_code { PatchedCode }
+import ./watch { Watch }
 
 pub data Target { machine: Machine, code: PatchedCode, decoded: DecodedCode }
 
@@ -81,16 +82,16 @@ pub fn Target.is_at(self, code: u8) -> Bool {
 
 // Runs at full speed, until the machine meets a trap or has executed `budget` instructions.
 //
-// Some of the planted traps that it meets are offered to `passes` first. If that returns true, the
+// Some of the planted traps that it meets are offered to the watch first. If that passes one, the
 // displaced instruction is run, and the trap doesn't end the run.
-pub fn Target.run(edit self, budget: Size, passes: fn(State, PatchedCode) -> Bool) -> Exit {
+pub fn Target.run(edit self, budget: Size, edit watch: Watch) -> Exit {
   claim @code.loaded == old @code.loaded
   claim every at: Int { @code.is_planted(at) == (old @code).is_planted(at) }
 
   var left = budget
   loop {
     before = @machine.executed
-    stall = @machine.run_fast(edit @decoded, left, state => passes(state, @code))
+    stall = @machine.run_fast(edit @decoded, left, edit watch, @code)
     left -= @machine.executed - before
     if left == 0 { return :paused }
     match stall {
@@ -103,6 +104,12 @@ pub fn Target.run(edit self, budget: Size, passes: fn(State, PatchedCode) -> Boo
       }
     }
   }
+}
+
+// The same with no debugger, so only the program's own traps end the run.
+pub fn Target.run_alone(edit self, budget: Size) -> Exit {
+  var watch = Watch.new(@machine.code_size)
+  @run(budget, edit watch)
 }
 
 // Executes the program's own instruction at pc. If a trap has displaced it, the trap is lifted for

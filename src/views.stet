@@ -1,9 +1,10 @@
 // The text that shows a stopped program. The views that a script may ask for at every stop add
 // their bytes to `out`, and allocate nothing.
-import ./debugger { Breakpoint, Count, Debugger }
+import ./debugger { Count, Debugger }
 import ./isa { Instruction, Register, instruction_size, memory_size, register_name, zero_register }
 import ./labels { Labels }
 import ./target { Target }
+import ./watch { Breakpoint }
 
 const bytes_per_row = 16
 const register_width = 19
@@ -207,10 +208,10 @@ pub fn breakpoint(address: Int, breakpoint: Breakpoint, labels: Labels) -> Text 
 }
 
 pub fn breakpoints(debugger: Debugger, labels: Labels) -> Text {
-  if debugger.breakpoints.is_empty() { return "No breakpoints.\n" }
+  if debugger.watch.breakpoints.is_empty() { return "No breakpoints.\n" }
   var out = ""
-  for address in debugger.breakpoints.keys().sorted() {
-    found = debugger.breakpoints[address]
+  for address in debugger.watch.breakpoints.keys().sorted() {
+    found = debugger.watch.breakpoints[address]
     out.add("{breakpoint(address, found, labels)}: {found.hits.with_noun("hit", "hits")}\n")
   }
 

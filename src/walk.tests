@@ -43,13 +43,13 @@ fn expect_same_end(source: Str) {
 
   var target = Target.new(image), model = Model.new(image), outcome = model.step()
   while outcome is :moved { outcome = model.step() }
-  expect "{target.run(100_000, (_, _) => false)}" == "{outcome}"
+  expect "{target.run_alone(100_000)}" == "{outcome}"
   expect model.matches(target.machine)
 }
 
 test "a walk that never ends keeps to its budget" {
   var target = Target.new(assembler.assemble("top: store r1, [100]\nadd r1, 1\njmp top").image)
-  expect target.run(3 * 70_000 + 1, (_, _) => false) == :paused
+  expect target.run_alone(3 * 70_000 + 1) == :paused
   expect target.machine.pc == 4 and target.machine.memory.load_le16(100) == 70_000 % 65_536
 }
 

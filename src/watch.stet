@@ -1,0 +1,200 @@
+// What the debugger is watching for: its breakpoints, and the frame where a step ends.
+import ./condition { Condition }
+import ./debugger { Count, Stop }
+import ./expression { View }
+import ./isa { instruction_size }
+import ./machine { State }
+import ./patched_code { PatchedCode }
+
+// A hit is an arrival at the breakpoint's address while its condition holds. The program stops at
+// hit number `from_hit`, and at each later one.
+pub data Breakpoint { condition: Condition? = none, from_hit: Count = 1, hits: Int = 0 }
+
+pub spec fn Breakpoint.is_hit(self, view: View) -> Bool {
+  condition = @condition else return true
+  condition.expression.value(view) is :word(word) and word != 0
+}
+
+// Why an arrival stops the program, if it does, after `earlier` hits.
+pub spec fn Breakpoint.stop(self, view: View, earlier: Int) -> Stop? {
+  if @condition is some(condition) and condition.expression.value(view) is :failed(problem) {
+    return :bad_condition(problem)
+  }
+
+  if @is_hit(view) and earlier + 1 >= @from_hit { :breakpoint } else { none }
+}
+
+pub spec fn Breakpoint.is_with_hits(self, other: Breakpoint, hits: Int) -> Bool {
+  identical(@condition, other.condition) and @from_hit == other.from_hit and @hits == hits
+}
+
+// Whether it's `before` with one arrival counted.
+spec fn Breakpoint.is_after(self, before: Breakpoint, view: View) -> Bool {
+  @is_with_hits(before, before.hits + if before.is_hit(view) { 1 } else { 0 })
+}
+
+// Deeper calls of a recursive function return to the same address, so the depth has to match too.
+pub data Frame { address: Int, depth: Int }
+
+pub const no_frame = Frame { address: -1, depth: 0 }
+
+// No breakpoint has this position, since the code has fewer instructions.
+const no_position: u16 = 0xffff
+
+pub type Watch {
+  pub readonly breakpoints: Map<Int, Breakpoint> = Map(),
+  pub frame: Frame = no_frame,
+  // For each instruction, its breakpoint's position in that map, which is quicker than its key.
+  positions: List<u16>,
+}
+  // The positions and the map agree, in both directions.
+  claim @breakpoints.size <= no_position
+  claim every i in 0..@breakpoints.size {
+    address = @breakpoints.key_at(i)
+    address >= 0
+      and address % 4 == 0
+      and address / 4 < @positions.size
+      and @positions[address / 4] == i
+  }
+  claim every at in 0..@positions.size {
+    position = @positions[at]
+    position == no_position
+      or (position < @breakpoints.size and @breakpoints.key_at(position) == 4 * at)
+  }
+
+pub fn Watch.new(code_size: Size) -> Watch {
+  claim result.breakpoints.is_empty() and result.frame == no_frame
+
+  Watch { positions: List.filled(code_size / instruction_size, no_position) }
+}
+
+// Whether all the other breakpoints have the same conditions, hit numbers and hits as before.
+pub spec fn Watch.only_changed(self, before: Watch, address: Int) -> Bool {
+  @frame == before.frame and every other: Int {
+    other == address or identical(@breakpoints.get(other), before.breakpoints.get(other))
+  }
+}
+
+pub fn Watch.set(edit self, address: Size, take breakpoint: Breakpoint) {
+  require address % instruction_size == 0 and @breakpoints.size < no_position
+  claim @breakpoints.has(address) and identical(@breakpoints[address], breakpoint)
+  claim @only_changed(old self, address)
+
+  @breakpoints[address] = breakpoint
+  @positions[address / instruction_size] =
+    u16(@breakpoints.position(address) else panic("it was just added"))
+}
+
+pub fn Watch.remove(edit self, address: Int) {
+  require @breakpoints.has(address)
+  claim not @breakpoints.has(address) and @only_changed(old self, address)
+
+  // The last breakpoint moves into the gap.
+  last = @breakpoints.key_at(@breakpoints.size - 1)
+  @positions[last / instruction_size] = @positions[address / instruction_size]
+  @positions[address / instruction_size] = no_position
+  @breakpoints.swap_remove(address)
+}
+
+// Whether it has the same breakpoints as before, with no hits.
+pub spec fn Watch.is_reset(self, before: Watch) -> Bool {
+  every at: Int {
+    match before.breakpoints.get(at) {
+      none => not @breakpoints.has(at)
+      some(was) => @breakpoints.get(at) is some(now) and now.is_with_hits(was, 0)
+    }
+  }
+}
+
+pub fn Watch.forget_hits(edit self) {
+  claim @is_reset(old self)
+
+  spec before = @breakpoints.entry_list()
+  for position in 0..@breakpoints.size {
+    spec now = @breakpoints.entry_list()
+
+    invariant now.size == before.size and every i in 0..before.size {
+      now[i].key == before[i].key
+        and now[i].value.is_with_hits(
+          before[i].value,
+          if i < position { 0 } else { before[i].value.hits },
+        )
+    }
+
+    @breakpoints.value_at(position).hits = 0
+  }
+}
+
+// Why its breakpoints stop the program on an arrival, if they do.
+pub spec fn Watch.stop(self, view: View) -> Stop? {
+  breakpoint = try @breakpoints.get(view.pc)
+  breakpoint.stop(view, breakpoint.hits)
+}
+
+// Whether it's `before` with one arrival counted.
+pub spec fn Watch.is_after(self, before: Watch, view: View) -> Bool {
+  @only_changed(before, view.pc) and match before.breakpoints.get(view.pc) {
+    none => not @breakpoints.has(view.pc)
+    some(was) => @breakpoints.get(view.pc) is some(now) and now.is_after(was, view)
+  }
+}
+
+pub spec fn is_readable(state: State, code: PatchedCode) -> Bool {
+  state.code_size == code.loaded.size and state.registers[0] == 0 and state.pc % 4 == 0
+}
+
+// Counts an arrival, and returns any reason that a breakpoint gives to stop there.
+pub fn Watch.visit(edit self, state: State, code: PatchedCode) -> Stop? {
+  proved require is_readable(state, code)
+  spec view = View.of(state, code.loaded)
+  claim result == (old self).stop(view) and @is_after(old self, view)
+
+  edit breakpoint = @breakpoints.get(state.pc) else return none
+  breakpoint.visit(state, code)
+}
+
+// Does what `visit` would if that wouldn't stop the program, and this isn't the frame. Otherwise it
+// changes nothing, and returns false.
+pub inline fn Watch.try_to_pass(edit self, state: State, code: PatchedCode) -> Bool {
+  proved require is_readable(state, code)
+  spec view = View.of(state, code.loaded)
+  claim result
+    == ((old self).stop(view) is none
+      and not (view.pc == @frame.address and view.depth == @frame.depth))
+  claim if result { @is_after(old self, view) } else { identical(self, old self) }
+
+  if state.pc == @frame.address and state.depth == @frame.depth { return false }
+  position = @positions[state.pc / instruction_size]
+  position >= @breakpoints.size or @breakpoints.value_at(position).try_to_pass(state, code)
+}
+
+// A condition that can't be worked out stops the program, since skipping it could hide a hit.
+fn Breakpoint.visit(edit self, state: State, code: PatchedCode) -> Stop? {
+  proved require is_readable(state, code)
+  spec view = View.of(state, code.loaded)
+  claim result == (old self).stop(view, old @hits) and @is_after(old self, view)
+
+  if @condition is some(condition) {
+    holds = condition.holds(state, code) catch problem { return :bad_condition(problem) }
+    if not holds { return none }
+  }
+
+  @hits += 1
+  if @hits >= @from_hit { :breakpoint } else { none }
+}
+
+inline fn Breakpoint.try_to_pass(edit self, state: State, code: PatchedCode) -> Bool {
+  proved require is_readable(state, code)
+  spec view = View.of(state, code.loaded)
+  claim result == ((old self).stop(view, old @hits) is none)
+  claim if result { @is_after(old self, view) } else { identical(self, old self) }
+
+  if @condition is some(condition) {
+    holds = condition.holds(state, code) catch _ { return false }
+    if not holds { return true }
+  }
+
+  if @hits >= @from_hit - 1 { return false }
+  @hits += 1
+  true
+}
