@@ -4,7 +4,6 @@ import ./assembler
 import ./labels { Labels }
 import ./samples { pick }
 import ./target { Target }
-import ./watch { Breakpoint, Watch }
 
 const words = ["0", "1", "2", "7", "16", "0x7fff", "0x8000", "0xfffe", "0xffff"]
 
@@ -40,10 +39,8 @@ fn parse(source: Str) -> Expression {
 fn stopped(r1: Str, r2: Str) -> Target {
   source = "mov r1, {r1}\nmov r2, {r2}\npush r1\ncall inner\ninner: halt\n.data\n.word 7, 0x8000"
   var target = Target.new(assembler.assemble(source).image)
-  var watch = Watch.new(target.machine.code_size)
   target.plant(16)
-  watch.set(16, Breakpoint {})
-  expect target.run(10, edit watch) == :trapped
+  expect target.run_plain(10) == :trapped
   target
 }
 

@@ -5,7 +5,8 @@ import ./isa { instruction_size }
 import ./machine { Fault, Machine }
 import ./opcode
 import ./target { Target }
-import ./watch { Breakpoint, Frame, Watch, no_frame }
+import ./trip { Trip }
+import ./watch { Breakpoint, Frame, Leg, Watch, no_frame }
 
 pub type Count = Int where it >= 1
 
@@ -71,11 +72,11 @@ pub fn Debugger.restart(edit self, image: Image) {
   require image.code_size == @target.machine.code_size
   claim @watch.is_reset(old @watch)
 
-  @target.machine = Machine.new(image)
+  @target.restart(image)
   @watch.forget_hits()
 }
 
-pub fn Debugger.take_output(edit self) -> List<u8> { @target.machine.take_output() }
+pub fn Debugger.take_output(edit self) -> List<u8> { @target.take_output() }
 
 // Runs the program until it stops. After every `time_slice` instructions it passes what the program
 // has printed to `on_pause`, which returns false to interrupt it.
@@ -194,6 +195,13 @@ fn run_to(
   }
 
   watch.frame = if goal is :frame(address, depth) { Frame { address, depth } } else { no_frame }
+  spec trip = Trip {
+    run: target.machine.course,
+    start: target.machine.executed,
+    breakpoints: watch.breakpoints,
+  }
+
+  spec leg = Leg { trip, since: trip.start, frame: watch.frame }
   var pause_at = target.machine.executed + time_slice
   loop {
     // The arrival at pc has been dealt with, so this must get past any trap there.
@@ -202,7 +210,7 @@ fn run_to(
     if exit is :paused and budget > 0 {
       // A trap that won't stop the program is dealt with here, without ending the run. Any other is
       // left untouched for `arrive`.
-      exit = target.run(budget, edit watch)
+      exit = target.run(budget, edit watch, proof_only(leg))
     }
 
     match exit {
@@ -214,7 +222,7 @@ fn run_to(
 
     if goal.is_reached(target.machine) { return :done }
     if target.machine.executed >= pause_at {
-      if not on_pause(target.machine.take_output()) { return :interrupted }
+      if not on_pause(target.take_output()) { return :interrupted }
       pause_at = target.machine.executed + time_slice
     }
   }

@@ -4,6 +4,7 @@ part proofs/slots
 
 import ./groups { Action, Group, Recipe, max_steps, recipes }
 import ./isa { Field, Instruction, instruction_size, zero_register }
+import ./patched_code { PatchedCode }
 import ./semantics
 import ./walk { PacedWalk, Walk }
 import ./walk_finder { find_walk, max_lap }
@@ -74,6 +75,13 @@ pub spec fn Slot.can_run(self, group: Group) -> Bool {
 // How many slots the group covers from here.
 pub spec fn Slot.reach(self, group: Group) -> Int {
   if group is :walk and @lap_size > 0 { @lap_size } else { group.recipe().size }
+}
+
+// Whether it was decoded from that code, and has a trap just where the code has.
+pub spec fn DecodedCode.follows(self, patched: PatchedCode) -> Bool {
+  @code == patched.loaded
+    and has_walks(@fresh, @walks, @code)
+    and every at in 0..@slots.size { @slots[at].is_planted == patched.is_planted(4 * at) }
 }
 
 // However the traps came and went, every group and walk is back once they're all lifted.
@@ -368,7 +376,7 @@ fn slot_for(instruction: Instruction, at: Int, count: Int) -> Slot {
 }
 
 // Returns n and `span`. The difference of two words is from -65535 to 65535.
-table comparison(op: isa.Op) -> (u32, u32) {
+pub table comparison(op: isa.Op) -> (u32, u32) {
   :beq          => (0, 1)
   :bne          => (0xffff_ffff, 0xffff_ffff)
   :blt or :blts => (0xffff, 0xffff)

@@ -1,16 +1,13 @@
 import ./assembler
 import ./target { Target }
-import ./watch { Breakpoint, Watch }
 
 // Returns the value, or what's wrong. The program has stopped in `inner`, at a planted trap.
 fn value_of(text: Str) -> Text {
   program =
     assembler.assemble("mov r1, -2\npush 7\ncall inner\ninner: halt\n.data\nlist: .word 0x1234")
   var target = Target.new(program.image)
-  var watch = Watch.new(target.machine.code_size)
   target.plant(12)
-  watch.set(12, Breakpoint {})
-  expect target.run(10, edit watch) == :trapped
+  expect target.run_plain(10) == :trapped
 
   var input = scan.new(text)
   expression = read(edit input, program.labels) catch e { return e.message }

@@ -18,27 +18,6 @@ pub type Stall = at_trap | needs_plain_step | low_on_budget
 // budget can't be overrun while it isn't negative. `last` is the latest result, for a linked step.
 data Core { at: Size, depth: Size, spare: Int, code_size: CodeSize, last: u16 = 0 }
 
-// What the proofs know about one run of the fast loop. Its budget is used up at `deadline`.
-spec data Context { course: Run, taken: List<u8>, deadline: Int }
-
-spec fn Core.snapshot(
-  self,
-  context: Context,
-  registers: Registers,
-  memory: Memory,
-  calls: [u16],
-  output: [u8],
-) -> Snapshot {
-  Snapshot {
-    pc: 4 * @at,
-    registers,
-    memory,
-    returns: calls[..min(@depth, calls.size)],
-    executed: context.deadline - (@spare + @code_size / 4 - @at),
-    printed: context.taken + output,
-  }
-}
-
 // Does what `run` would with the bytes that `code` was decoded from, but may end sooner.
 //
 // At a planted trap it asks the watch. If that lets it pass, it runs the instruction that the trap
@@ -49,13 +28,27 @@ pub fn Machine.run_fast(
   budget: Size,
   edit watch: Watch,
   patched: PatchedCode,
+  leg: ProofOnly<Leg>,
 ) -> Stall {
+  proved require @is_on_course() and leg.trip.run == @course and code.follows(patched)
+  proved require leg.is_trapped_in(patched) and watch.is_due(leg, @executed)
+  claim @is_on_course() and @course == old @course
+  claim code.follows(patched) and code.fresh == old code.fresh
+  claim old @executed <= @executed <= old @executed + budget
+  claim watch.is_due(leg, @executed + if result is :needs_plain_step { 1 } else { 0 })
+  claim if result is :needs_plain_step { @executed < old @executed + budget or @pc == @code_size }
+
+  proof semantics.stays_sound(@course, @executed)
   count = @code_size / instruction_size
   at = @pc / instruction_size
   start = Core { at, depth: @returns.size, spare: budget - (count - at), code_size: @code_size }
   if start.spare < 0 { return :low_on_budget }
 
   @returns.grow_to(min(start.depth + call_room, max_call_depth), 0)
+  spec context = Context { leg, taken: @taken, deadline: @executed + budget }
+  prove start.snapshot(context, @registers, @memory.value, @returns, @output)
+    == (old self).snapshot()
+  proof slots_are_ready(code, patched, leg)
   (stall, end) = run_slots<Group, Action>(
     start,
     code.slots,
@@ -66,8 +59,9 @@ pub fn Machine.run_fast(
     edit @output,
     edit watch,
     patched,
-    proof_only(Context { course: @course, taken: @taken, deadline: @executed + budget }),
+    proof_only(context),
   )
+  proof semantics.stays_sound(@course, end.time(context))
   @returns.truncate(end.depth)
   @pc = end.at * instruction_size
   @executed += budget - (end.spare + count - end.at)
@@ -87,6 +81,18 @@ fn run_slots<G: variant of type_parts.Nothing, A: variant of type_parts.Nothing>
   patched: PatchedCode,
   context: ProofOnly<Context>,
 ) -> (Stall, Core) {
+  proved require start.is_on_course(context, registers, memory, calls, output)
+    and watch.is_due(context.leg, start.time(context))
+  proved require are_ready(slots, patched, context.leg) and patched.loaded == context.run().code
+  proved require decoded_code.has_walks(slots, walks, context.run().code)
+  claim result.1.is_on_course(context, registers, memory, calls, output)
+  claim result.1.time(context) >= start.time(context)
+  claim watch.is_due(
+    context.leg,
+    result.1.time(context) + if result.0 is :needs_plain_step { 1 } else { 0 },
+  )
+  claim every i in 0..walks.size { walks[i].walk == (old walks)[i].walk }
+
   // A Core that came or went whole would be kept in memory, so it's copied a field at a time.
   var core = Core {
     at: start.at,
@@ -97,24 +103,29 @@ fn run_slots<G: variant of type_parts.Nothing, A: variant of type_parts.Nothing>
 
   {
     loop {
+      invariant core.is_on_course(context, registers, memory, calls, output)
+      invariant core.time(context) >= start.time(context)
+        and watch.is_due(context.leg, core.time(context))
+      invariant every i in 0..walks.size { walks[i].walk == (old walks)[i].walk }
+
       window = slots[core.at..core.at + max_steps]
+      proof window_is_ready(slots, patched, context.leg, core.at)
 
       // This has an arm for each group, in which its recipe is a constant. So each arm is compiled
       // to just the instructions that its group needs.
       match Int(window[0].group) {
         for case in G => if case.index == Int(Group.planted) or case.index == Int(Group.walk) {
+          spec rest = Rest { context, watch, calls, output }
           if case.index == Int(Group.walk) {
-            core.spare -= walks[window[0].walk].run_unless_resting(
-              edit registers,
-              edit memory,
-              u16(core.code_size),
-              core.spare,
-              proof_only(context.course),
-              proof_only(core.snapshot(context, registers, memory, calls, output)),
-            )
-          } else if not watch.try_to_pass(core.state(registers, memory), patched) {
+            core.walk(edit walks[window[0].walk], edit registers, edit memory, proof_only(rest))
+          } else if not core.try_to_pass(edit watch, patched, registers, memory, proof_only(rest)) {
             fail Stall.at_trap
           }
+
+          proof semantics.reaches_next(
+            context.run(),
+            core.snapshot(context, registers, memory, calls, output),
+          )
 
           // Either way, the slot's own instruction is next.
           match Int(window[0].action) {
@@ -125,6 +136,7 @@ fn run_slots<G: variant of type_parts.Nothing, A: variant of type_parts.Nothing>
               edit memory,
               edit calls,
               edit output,
+              context,
             )
             else => panic("A is Action")
           }
@@ -136,6 +148,8 @@ fn run_slots<G: variant of type_parts.Nothing, A: variant of type_parts.Nothing>
             edit memory,
             edit calls,
             edit output,
+            context,
+            proof_only(watch),
           )
         }
         else => panic("G is Group")
@@ -146,8 +160,73 @@ fn run_slots<G: variant of type_parts.Nothing, A: variant of type_parts.Nothing>
   }
 }
 
-inline fn Core.state(self, registers: read Registers, memory: read Memory) -> State {
-  State { code_size: @code_size, pc: @at * instruction_size, depth: @depth, registers, memory }
+inline fn Core.walk(
+  edit self,
+  edit paced: PacedWalk,
+  edit registers: Registers,
+  edit memory: Memory,
+  rest: ProofOnly<Rest>,
+) {
+  spec context = rest.context
+  proved require @is_on_course(context, registers, memory, rest.calls, rest.output)
+  proved require rest.watch.is_due(context.leg, @time(context))
+  proved require paced.walk.size > 0 and paced.walk.is_loop_at(context.run().code, 4 * @at)
+  proved require are_ignored(context.leg, @at, paced.walk.size)
+  claim @is_on_course(context, registers, memory, rest.calls, rest.output)
+  claim rest.watch.is_due(context.leg, @time(context) + 1)
+  claim @at == old @at
+    and @time(context) >= (old self).time(context)
+    and paced.walk == old paced.walk
+
+  spec start = @snapshot(context, registers, memory, rest.calls, rest.output)
+  @spare -= paced.run_unless_resting(
+    edit registers,
+    edit memory,
+    u16(@code_size),
+    @spare,
+    proof_only(context.run()),
+    proof_only(start),
+  )
+  prove every time in start.executed..@time(context) + 1 {
+    context.leg.ignores(context.run().at(time).pc)
+  } by {
+    semantics.stays_sound(context.run(), time)
+    prove context.leg.ignores(4 * (context.run().at(time).pc / 4))
+  }
+
+  proof rest.watch.skips(context.leg, start.executed, @time(context) + 1)
+}
+
+inline fn Core.try_to_pass(
+  self,
+  edit watch: Watch,
+  code: PatchedCode,
+  registers: Registers,
+  memory: Memory,
+  rest: ProofOnly<Rest>,
+) -> Bool {
+  spec context = rest.context
+
+  // The watch is only ever asked at a planted trap, so nothing is checked between them.
+  proved require code.is_planted(4 * @at)
+  proved require code.loaded == context.run().code and code.loaded.get(4 * @at) != opcode.trap
+  proved require @is_on_course(context, registers, memory, rest.calls, rest.output)
+  proved require watch.is_due(context.leg, @time(context))
+  claim watch.is_due(context.leg, @time(context) + if result { 1 } else { 0 })
+
+  proof semantics.stays_sound(context.run(), @time(context))
+  state = State {
+    code_size: @code_size,
+    pc: @at * instruction_size,
+    depth: @depth,
+    registers,
+    memory,
+  }
+
+  prove View.of(state, code.loaded) == context.leg.trip.view(@time(context))
+  is_passed = watch.try_to_pass(state, code)
+  proof if is_passed { watch.passes(old watch, context.leg, @time(context)) }
+  is_passed
 }
 
 inline fn Core.follow(
@@ -158,27 +237,133 @@ inline fn Core.follow(
   edit memory: Memory,
   edit calls: [u16],
   edit output: List<u8>,
+  context: ProofOnly<Context>,
+  watch: ProofOnly<Watch>,
 ) fails Stall {
+  proved require @is_on_course(context, registers, memory, calls, output)
+  proved require watch.is_due(context.leg, @time(context))
+  proved require can_follow(recipe, slots, @at, context.leg)
+  claim @is_on_course(context, registers, memory, calls, output)
+  claim @time(context) >= (old self).time(context)
+  claim watch.is_due(context.leg, @time(context) + if fails :needs_plain_step { 1 } else { 0 })
+
   // This is written out, since a loop would keep its guards.
-  _ = @perform(recipe.step(0), slots[0], edit registers, edit memory, edit calls, edit output)
-    and @perform(recipe.step(1), slots[1], edit registers, edit memory, edit calls, edit output)
-    and @perform(recipe.step(2), slots[2], edit registers, edit memory, edit calls, edit output)
-    and @perform(recipe.step(3), slots[3], edit registers, edit memory, edit calls, edit output)
-    and @perform(recipe.step(4), slots[4], edit registers, edit memory, edit calls, edit output)
+  _ = @step(recipe, 0, slots, edit registers, edit memory, edit calls, edit output, context, watch)
+    and @step(
+      recipe,
+      1,
+      slots,
+      edit registers,
+      edit memory,
+      edit calls,
+      edit output,
+      context,
+      watch,
+    )
+    and @step(
+      recipe,
+      2,
+      slots,
+      edit registers,
+      edit memory,
+      edit calls,
+      edit output,
+      context,
+      watch,
+    )
+    and @step(
+      recipe,
+      3,
+      slots,
+      edit registers,
+      edit memory,
+      edit calls,
+      edit output,
+      context,
+      watch,
+    )
+    and @step(
+      recipe,
+      4,
+      slots,
+      edit registers,
+      edit memory,
+      edit calls,
+      edit output,
+      context,
+      watch,
+    )
 }
 
-// Returns false if it jumped, or there was no step. Each action makes its checks before it changes
-// anything.
+// Returns whether to go on to the recipe's next step.
+inline fn Core.step(
+  edit self,
+  recipe: Recipe,
+  position: Size,
+  slots: [Slot],
+  edit registers: Registers,
+  edit memory: Memory,
+  edit calls: [u16],
+  edit output: List<u8>,
+  context: ProofOnly<Context>,
+  watch: ProofOnly<Watch>,
+) -> Bool fails Stall {
+  proved require @is_on_course(context, registers, memory, calls, output)
+  proved require watch.is_due(context.leg, @time(context))
+  proved require position < max_steps and can_follow(recipe, slots, @at - position, context.leg)
+  proved require position == 0 or @holds_result(slots[position - 1], registers)
+  claim @is_on_course(context, registers, memory, calls, output)
+  claim @time(context) >= (old self).time(context)
+  claim watch.is_due(context.leg, @time(context) + if fails :needs_plain_step { 1 } else { 0 })
+  claim if succeeds and result {
+    @at == old @at + 1 and @holds_result(slots[position], registers)
+  }
+
+  step = recipe.step(position) else return false
+  proof watch.skips_one(context.leg, @time(context))
+  proof semantics.reaches_next(context.run(), @snapshot(context, registers, memory, calls, output))
+  proof decoded_code.traps_match(slots[position], context.run().code, @at)
+  @perform(step, slots[position], edit registers, edit memory, edit calls, edit output, context)
+}
+
+// Returns false if it jumped. Each action makes its checks before it changes anything.
 inline fn Core.perform(
   edit self,
-  step: Step?,
+  step: Step,
   slot: Slot,
   edit registers: Registers,
   edit memory: Memory,
   edit calls: [u16],
   edit output: List<u8>,
+  context: ProofOnly<Context>,
 ) -> Bool fails Stall {
-  Step { action, link } = step else return false
+  spec code = context.run().code
+  spec before = (old self).snapshot(context, old registers, old memory, old calls, old output)
+  proved require @is_in_bounds(context, calls) and before.is_sound(code.size)
+  proved require @can_perform(step, slot, registers, code)
+  claim @is_in_bounds(context, calls)
+  claim if fails {
+    @snapshot(context, registers, memory, calls, output) == before
+  }
+
+  claim if succeeds {
+    before.steps_to(@snapshot(context, registers, memory, calls, output), code)
+  } by {
+    cases step.action
+  }
+
+  claim (fails :at_trap) == (slot.action is :trap)
+  claim never fails :low_on_budget
+  claim if succeeds and result { @at == old @at + 1 and @holds_result(slot, registers) }
+
+  proof if instruction_at(code, before.pc) is some(instruction) {
+    unfold slot.bare().stands_for(instruction, @at, code.size / 4)
+    unfold before.after(instruction)
+    compares_right(slot, instruction.op, registers[slot.a], registers[slot.b])
+    shift_is_product(registers[slot.a], instruction.n)
+  }
+
+  Step { action, link } = step
   x = if link is :a { @last } else { registers[slot.a] }
   y = if link is :b { @last } else { registers[slot.b] }
   value = y +% u16.wrap(slot.n)

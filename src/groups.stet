@@ -166,6 +166,24 @@ proof fn tables_are_sound(group: Group, room: Int, action: Action) {
   prove are_tables_sound
 }
 
+const are_marks_single_steps: Bool = test_marks()
+
+fn test_marks() -> Bool {
+  is_just(:trap, :trap) and is_just(:planted, :planted) and is_just(:walk, :walk)
+}
+
+fn is_just(group: Group, action: Action) -> Bool {
+  recipes.get(Int(group)) is some(recipe) and recipe.size == 1 and recipe.steps[0].action == action
+}
+
+pub proof fn marks_are_single_steps() {
+  claim Group.trap.recipe().size == 1 and Group.trap.recipe().steps[0].action is :trap
+  claim Group.planted.recipe().steps[0].action is :planted
+  claim Group.walk.recipe().steps[0].action is :walk
+
+  prove are_marks_single_steps
+}
+
 // Neighboring instructions that run in one pass, which ends early if one of them jumps. A group's
 // name is its definition: its actions in order, with `a` or `b` before any that has that link. So
 // `load_b_add` is a load, and then an add whose register b is the one that was loaded.

@@ -2,10 +2,11 @@
 //
 // Code is execute-only. The machine borrows it for each run and can't write to it, and a load or a
 // store at one of its addresses faults. So a program can't see or overwrite a planted trap.
-part fast_loop
+part fast_loop, proofs/passes
 
 import type_parts
 import ./decoded_code { DecodedCode, Slot }
+import ./expression { View }
 import ./groups { Action, Group, Recipe, Step, max_steps, recipes }
 import ./image { CodeSize, Image }
 import ./isa { instruction_size, memory_size, shift_left, shift_right, signed, stack_pointer }
@@ -13,7 +14,7 @@ import ./opcode
 import ./patched_code { PatchedCode }
 import ./semantics { Run, Snapshot, instruction_at }
 import ./walk { PacedWalk }
-import ./watch { Watch }
+import ./watch { Leg, Watch }
 
 pub const max_call_depth = 0xffff
 
@@ -138,7 +139,7 @@ pub fn Machine.pass_trap(edit self) {
 }
 
 // Whether `code` is the program's, but for traps in place of some opcodes.
-spec fn is_patched(code: [u8], run: Run) -> Bool {
+pub spec fn is_patched(code: [u8], run: Run) -> Bool {
   code.size == run.code.size and every at in 0..code.size {
     code[at] == run.code[at] or (at % 4 == 0 and code[at] == opcode.trap)
   }

@@ -44,7 +44,7 @@ test "a load or a division into r0 faults just where any other would" {
 }
 
 fn expect_agreement(image: Image) {
-  expect_agreement_of(image, (edit target, budget) => target.machine.run(image.code(), budget))
+  expect_agreement_of(image, (edit target, budget) => target.run_plain(budget))
   expect_agreement_of(image, (edit target, budget) => target.run_alone(budget))
 }
 
@@ -69,10 +69,7 @@ fn expect_agreement_of(image: Image, run: fn(edit Target, Size) -> Exit) {
 
     expect exit == expected
     expect model.matches(target.machine) and target.machine.output == model.output
-    if exit is :trapped {
-      target.machine.pass_trap()
-      expect model.step() == :moved
-    }
+    if exit is :trapped { expect target.step() == :paused and model.step() == :moved }
   }
 }
 

@@ -108,10 +108,10 @@ fn run(program: Program) fails Failure {
   var target = Target.new(program.image)
   loop {
     exit = target.run_alone(time_slice)
-    Stdout.write(target.machine.take_output())
+    Stdout.write(target.take_output())
     match exit {
       :paused => _ = Stdout.flush()
-      :trapped => target.machine.pass_trap()
+      :trapped => _ = target.step()
       :halted => return
       :faulted(fault) => {
         place = program.labels.describe(target.machine.pc)

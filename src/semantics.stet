@@ -246,6 +246,31 @@ proof fn next_is_sound(run: Run, now: Snapshot) {
   unfold now.next(run.code)
 }
 
+pub spec fn Snapshot.steps_to(self, next: Snapshot, code: [u8]) -> Bool {
+  opaque
+
+  claim if result { next.executed == @executed + 1 }
+
+  instruction_at(code, @pc) is some(instruction)
+    and instruction.op is not :halt
+    and @fault(instruction, code.size) is none
+    and next == @after(instruction)
+}
+
+pub proof fn reaches_next(run: Run, now: Snapshot) {
+  require run.reaches(now)
+
+  spec next = run.at(now.executed + 1)
+  claim now.is_sound(run.code.size)
+  claim every other: Snapshot {
+    if now.steps_to(other, run.code) { other == next }
+  }
+
+  stays_sound(run, now.executed)
+  unfold run.at(now.executed + 1)
+  unfold now.next(run.code)
+}
+
 pub proof fn goes_on(run: Run, now: Snapshot, instruction: Instruction) {
   require run.reaches(now), instruction_at(run.code, now.pc) == instruction
   require instruction.op is not :halt, now.fault(instruction, run.code.size) is none

@@ -5,11 +5,34 @@ import ./isa { memory_size }
 import ./machine { Exit, Machine, Memory }
 import ./opcode
 import ./patched_code { PatchedCode }
-import ./watch { Watch }
+import ./semantics
+import ./trip { Trip }
+import ./watch { Leg, Watch }
 
-pub data Target { machine: Machine, code: PatchedCode, decoded: DecodedCode }
+pub type Target {
+  pub readonly machine: Machine,
+  pub readonly code: PatchedCode,
+  pub readonly decoded: DecodedCode,
+}
+  // Debugging never changes what the program does. Its registers, memory, calls and output are
+  // always those that it would have after as many instructions with no debugger.
+  claim @machine.is_on_course() and @machine.course.code == @code.loaded
+
+  // The slots that the machine runs have just the traps that the bytes have.
+  claim @decoded.follows(@code)
+  claim every method {
+    @code.loaded == old @code.loaded and @decoded.fresh == old @decoded.fresh
+  }
+  claim every method except [restart] { @machine.course == old @machine.course }
+  claim every method except [plant, lift] {
+    every at: Int { @code.is_planted(at) == (old @code).is_planted(at) }
+  }
 
 pub fn Target.new(image: Image) -> Target {
+  claim result.machine.course.is_of(image) and result.machine.executed == 0
+  claim result.decoded.slots == result.decoded.fresh
+    and every at: Int { not result.code.is_planted(at) }
+
   Target {
     machine: Machine.new(image),
     code: PatchedCode.new(image.code()),
@@ -17,9 +40,23 @@ pub fn Target.new(image: Image) -> Target {
   }
 }
 
+// Starts the program again. The traps stay where they are.
+pub fn Target.restart(edit self, image: Image) {
+  proved require image.code() == @code.loaded
+  claim @machine.course.is_of(image) and @machine.executed == 0
+
+  @machine = Machine.new(image)
+}
+
+pub fn Target.take_output(edit self) -> List<u8> {
+  claim @machine.snapshot() == (old @machine).snapshot()
+
+  @machine.take_output()
+}
+
 pub fn Target.plant(edit self, address: Int) {
   require @code.starts_instruction(address)
-  claim @code.loaded == old @code.loaded and identical(@machine, old @machine)
+  claim identical(@machine, old @machine)
   claim every at: Int {
     @code.is_planted(at) == (at == address or (old @code).is_planted(at))
   }
@@ -30,7 +67,7 @@ pub fn Target.plant(edit self, address: Int) {
 
 pub fn Target.lift(edit self, address: Int) {
   require @code.starts_instruction(address)
-  claim @code.loaded == old @code.loaded and identical(@machine, old @machine)
+  claim identical(@machine, old @machine)
   claim every at: Int {
     @code.is_planted(at) == (at != address and (old @code).is_planted(at))
   }
@@ -84,19 +121,43 @@ pub fn Target.is_at(self, code: u8) -> Bool {
 //
 // Some of the planted traps that it meets are offered to the watch first. If that passes one, the
 // displaced instruction is run, and the trap doesn't end the run.
-pub fn Target.run(edit self, budget: Size, edit watch: Watch) -> Exit {
-  claim @code.loaded == old @code.loaded
-  claim every at: Int { @code.is_planted(at) == (old @code).is_planted(at) }
+pub fn Target.run(edit self, budget: Size, edit watch: Watch, leg: ProofOnly<Leg>) -> Exit {
+  proved require leg.trip.run == @machine.course and leg.is_trapped_in(@code)
+  proved require watch.is_due(leg, @machine.executed)
+  claim old @machine.executed <= @machine.executed <= old @machine.executed + budget
+  claim if result is :halted | :faulted(_) {
+    @has_ended(result)
+      and watch.is_due(leg, @machine.executed + 1)
+      and @machine.executed < old @machine.executed + budget
+  } else {
+    watch.is_due(leg, @machine.executed)
+  }
 
   var left = budget
   loop {
+    invariant @machine.executed + left == old @machine.executed + budget and 0 <= left <= budget
+    invariant @machine.course == leg.trip.run and @decoded.fresh == old @decoded.fresh
+    invariant every at: Int { @code.is_planted(at) == (old @code).is_planted(at) }
+    invariant watch.is_due(leg, @machine.executed)
+
     before = @machine.executed
-    stall = @machine.run_fast(edit @decoded, left, edit watch, @code)
+    stall = @machine.run_fast(edit @decoded, left, edit watch, @code, leg)
     left -= @machine.executed - before
+    proof watch.skips_one(leg, @machine.executed)
     if left == 0 { return :paused }
     match stall {
       :at_trap => return :trapped
-      :low_on_budget => return @machine.run(@code.bytes, left)
+      :low_on_budget => {
+        spec start = @machine.executed
+        exit = @run_plain(left)
+        prove every time in start..@machine.executed { leg.ignores(leg.trip.run.at(time).pc) } by {
+          semantics.stays_sound(leg.trip.run, time)
+        }
+
+        proof watch.skips(leg, start, @machine.executed)
+        proof watch.skips_one(leg, @machine.executed)
+        return exit
+      }
       :needs_plain_step => {
         exit = @step()
         if exit is not :paused { return exit }
@@ -106,18 +167,50 @@ pub fn Target.run(edit self, budget: Size, edit watch: Watch) -> Exit {
   }
 }
 
-// The same with no debugger, so only the program's own traps end the run.
+// Whether the program halts or faults here, in just this way.
+pub spec fn Target.has_ended(self, exit: Exit) -> Bool {
+  @machine.snapshot().end(@code.loaded) == exit
+}
+
+// The same as `run` with no debugger, so only the program's own traps end it.
 pub fn Target.run_alone(edit self, budget: Size) -> Exit {
   var watch = Watch.new(@machine.code_size)
-  @run(budget, edit watch)
+  spec trip = Trip {
+    run: @machine.course,
+    start: @machine.executed - 1,
+    breakpoints: watch.breakpoints,
+  }
+
+  @run(budget, edit watch, proof_only(Leg { trip, since: trip.start, frame: watch.frame }))
+}
+
+// Runs the bytes in the plain loop, where every trap ends the run.
+pub fn Target.run_plain(edit self, budget: Size) -> Exit {
+  claim identical(@code, old @code)
+    and old @machine.executed <= @machine.executed <= old @machine.executed + budget
+  claim every time in old @machine.executed..@machine.executed {
+    @code.bytes.get(@machine.course.at(time).pc) != opcode.trap
+  }
+
+  claim if result is :halted | :faulted(_) {
+    @has_ended(result)
+      and @code.bytes.get(@machine.pc) != opcode.trap
+      and @machine.executed < old @machine.executed + budget
+  }
+
+  @machine.run(@code.bytes, budget)
 }
 
 // Executes the program's own instruction at pc. If a trap has displaced it, the trap is lifted for
 // that one instruction and then planted again.
 pub fn Target.step(edit self) -> Exit {
-  claim @code.loaded == old @code.loaded
-  claim every at: Int { @code.is_planted(at) == (old @code).is_planted(at) }
+  claim if result is :paused {
+    @machine.executed == old @machine.executed + 1
+  } else {
+    @machine.executed == old @machine.executed and result is not :trapped and @has_ended(result)
+  }
 
+  proof semantics.stays_sound(@machine.course, @machine.executed)
   if @is_at(opcode.trap) {
     @machine.pass_trap()
     return :paused

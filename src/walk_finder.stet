@@ -41,6 +41,10 @@ pub fn find_walk(body: [Instruction], top: Int) -> Walk? {
   }
 
   claim if result is not none {
+    every instruction in body { instruction.op is not :trap }
+  }
+
+  claim if result is not none {
     every i in 0..body.size - 1 { body[i].op is not :jmp | :call | :ret | :halt }
   }
 
@@ -55,7 +59,7 @@ pub fn find_walk(body: [Instruction], top: Int) -> Walk? {
   }
 
   for i, instruction in body {
-    invariant lap.is_sound()
+    invariant lap.is_sound() and every j in 0..i { body[j].op is not :trap }
     invariant every j in 0..min(i, body.size - 1) { body[j].op is not :jmp | :call | :ret | :halt }
     invariant every trial: Trial { lap.is_right_so_far(trial, body, i) }
 

@@ -1,10 +1,13 @@
 // What the debugger is watching for: its breakpoints, and the frame where a step ends.
+part proofs/arrivals
+
 import ./condition { Condition }
 import ./debugger { Count, Stop }
 import ./expression { View }
 import ./isa { instruction_size }
 import ./machine { State }
 import ./patched_code { PatchedCode }
+import ./trip { Trip }
 
 // A hit is an arrival at the breakpoint's address while its condition holds. The program stops at
 // hit number `from_hit`, and at each later one.

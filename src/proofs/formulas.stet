@@ -229,7 +229,8 @@ pub spec fn jumps_to(instruction: Instruction, top: Int, code_size: Int) -> Bool
 }
 
 spec fn Lap.is_after(self, before: Lap, instruction: Instruction, is_last: Bool) -> Bool {
-  (instruction.op is not :jmp | :call | :ret | :halt or (is_last and instruction.op is :jmp))
+  (instruction.op is not :jmp | :call | :ret | :halt | :trap
+      or (is_last and instruction.op is :jmp))
     and every trial: Trial {
       every now: Snapshot { @takes_step(before, instruction, is_last, trial, now) }
     }

@@ -10,7 +10,7 @@ pub spec fn is_decoding(slots: [Slot], code: [u8]) -> Bool {
 
 spec fn Slot.is_bare(self) -> Bool { self == @bare() }
 
-spec fn Slot.bare(self) -> Slot {
+pub spec fn Slot.bare(self) -> Slot {
   Slot { ..self, group: :slow, best: :slow, is_planted: false, lap_size: 0, walk: 0 }
 }
 
@@ -72,11 +72,12 @@ pub spec fn is_recipe_for(recipe: Recipe, slots: [Slot], at: Int) -> Bool {
   every i in 0..min(recipe.size, max_steps) { is_step_for(recipe.steps[i], slots, at + i) }
 }
 
-// Whether so many instructions could be a lap, in which only the last may always jump.
-spec fn is_straight(code: [u8], at: Int, size: Int) -> Bool {
-  size <= max_lap and every i in at..at + size - 1 {
+// Whether so many instructions could be a lap, with no trap, and no jump but the last.
+pub spec fn is_straight(code: [u8], at: Int, size: Int) -> Bool {
+  size <= max_lap and every i in at..at + size {
     semantics.instruction_at(code, 4 * i) is some(instruction)
-      and instruction.op is not :jmp | :call | :ret
+      and instruction.op is not :trap
+      and (i == at + size - 1 or instruction.op is not :jmp | :call | :ret)
   }
 }
 
@@ -132,4 +133,9 @@ spec fn is_loop(code: [u8], top: Int, size: Int) -> Bool {
 proof fn jumps_back(slot: Slot, code: [u8], at: Int) {
   require slot.is_for(code, at), slot.skipped < 0
   claim is_loop(code, slot.target, -slot.skipped)
+}
+
+pub proof fn traps_match(slot: Slot, code: [u8], at: Int) {
+  require slot.is_for(code, at), code.size % 4 == 0
+  claim (slot.action is :trap) == (code.get(4 * at) == 0xcc), slot.action is not :planted | :walk
 }

@@ -1,0 +1,97 @@
+// How a watch keeps up with a trip, though it's only shown the arrivals at its traps.
+part of watch
+
+// One motion of a trip, which begins at the time `since` and may end in a frame.
+pub spec data Leg { trip: Trip, since: Int, frame: Frame }
+
+// The machine stops at the end of the code anyway.
+pub spec fn Leg.needs_trap(self, address: Int) -> Bool {
+  @trip.breakpoints.has(address)
+    or (address == @frame.address and 0 <= address < @trip.run.code.size)
+}
+
+pub spec fn Leg.is_trapped_in(self, code: PatchedCode) -> Bool {
+  @trip.run.code == code.loaded and every address: Int {
+    if @needs_trap(address) { code.is_planted(address) }
+  }
+}
+
+pub spec fn Leg.ignores(self, address: Int) -> Bool {
+  not @needs_trap(address) and @trip.run.code.get(address) != 0xcc
+}
+
+pub spec fn Leg.is_in_frame(self, time: Int) -> Bool {
+  now = @trip.run.at(time)
+  now.pc == @frame.address
+    and now.returns.size == @frame.depth
+    and 0 <= now.pc < @trip.run.code.size
+}
+
+// Whether it has counted each arrival before `time`, and the program shouldn't have stopped at any.
+pub spec fn Watch.is_due(self, leg: Leg, time: Int) -> Bool {
+  opaque
+
+  claim if result { leg.since < time and @frame == leg.frame }
+
+  @frame == leg.frame
+    and leg.trip.start <= leg.since < time
+    and leg.trip.is_counted(@breakpoints, time - 1)
+    and every earlier in leg.since + 1..time {
+      leg.trip.stop(earlier) is none and not leg.is_in_frame(earlier)
+    }
+}
+
+pub proof fn Watch.skips(self, leg: Leg, from: Int, to: Int) {
+  require from <= to,
+    @is_due(leg, from),
+    every time in from..to { leg.ignores(leg.trip.run.at(time).pc) }
+  decreases to - from
+  claim @is_due(leg, to)
+
+  if from < to {
+    @skips(leg, from, to - 1)
+    @skips_one(leg, to - 1)
+  }
+}
+
+pub proof fn Watch.skips_one(self, leg: Leg, time: Int) {
+  require leg.since < time
+  claim if leg.ignores(leg.trip.run.at(time).pc) { @is_due(leg, time + 1) == @is_due(leg, time) }
+
+  unfold @is_due(leg, time)
+  unfold @is_due(leg, time + 1)
+  unfold leg.trip.stop(time)
+  unfold leg.trip.is_counted(@breakpoints, time - 1)
+  unfold leg.trip.is_counted(@breakpoints, time)
+}
+
+pub proof fn Watch.counts(self, before: Watch, trip: Trip, time: Int) {
+  require time > trip.start,
+    trip.is_counted(before.breakpoints, time - 1),
+    @is_after(before, trip.view(time))
+
+  spec is_own_trap = trip.run.code.get(trip.run.at(time).pc) == 0xcc
+  claim trip.is_counted(@breakpoints, time)
+  claim if before.stop(trip.view(time)) is none and is_own_trap {
+    trip.stop(time) == Stop.own_trap
+  } else {
+    trip.stop(time) == before.stop(trip.view(time))
+  }
+
+  unfold trip.stop(time)
+  unfold trip.is_counted(before.breakpoints, time - 1)
+  unfold trip.is_counted(@breakpoints, time)
+}
+
+pub proof fn Watch.passes(self, before: Watch, leg: Leg, time: Int) {
+  spec view = leg.trip.view(time)
+
+  require before.is_due(leg, time), @is_after(before, view), before.stop(view) is none
+  require not leg.is_in_frame(time), view.code.get(view.pc) != 0xcc
+
+  claim @is_due(leg, time + 1)
+
+  unfold before.is_due(leg, time)
+  unfold @is_due(leg, time + 1)
+  @counts(before, leg.trip, time)
+}
