@@ -1,11 +1,15 @@
 // Breakpoints, and the ways to resume a program. This module uses no ports.
+part proofs/goals
+
+import ./decoded_code
 import ./expression
 import ./image { Image }
 import ./isa { instruction_size }
 import ./machine { Fault, Machine }
 import ./opcode
+import ./semantics { Run }
 import ./target { Target }
-import ./trip { Trip }
+import ./trip { Progress, Trip, is_over }
 import ./watch { Breakpoint, Frame, Leg, Watch, no_frame }
 
 pub type Count = Int where it >= 1
@@ -25,9 +29,12 @@ pub type Debugger { pub readonly target: Target, pub readonly watch: Watch }
   // While the program is stopped, the traps are exactly the breakpoints.
   claim every at: Int { @target.code.is_planted(at) == @watch.breakpoints.has(at) }
   claim every method { @target.code.loaded == old @target.code.loaded }
+  claim every method { @target.decoded.fresh == old @target.decoded.fresh }
+  claim every method except [restart] { @target.machine.course == old @target.machine.course }
 
 pub fn Debugger.new(image: Image) -> Debugger {
-  claim result.target.code.loaded == image.code()
+  claim result.target.code.loaded == image.code() and result.target.machine.course.is_of(image)
+  claim result.target.decoded.slots == result.target.decoded.fresh
 
   Debugger { target: Target.new(image), watch: Watch.new(image.code_size) }
 }
@@ -60,33 +67,123 @@ pub fn Debugger.remove_all_breakpoints(edit self) {
   while not @watch.breakpoints.is_empty() { @remove_breakpoint(@watch.breakpoints.key_at(0)) }
 }
 
-// However the breakpoints were removed, the bytes that the machine runs are the ones it was given.
+// However the breakpoints were removed, the bytes and the slots that the machine runs are as they
+// were at first.
 pub proof fn code_is_restored(debugger: Debugger) {
   require debugger.watch.breakpoints.is_empty()
   claim debugger.target.code.bytes == debugger.target.code.loaded
+  claim debugger.target.decoded.slots == debugger.target.decoded.fresh
+
+  decoded_code.slots_are_restored(debugger.target.decoded)
 }
 
 // Starts the program again from the image that it was loaded from, with no hits. Nothing that it
 // has done can have changed its code, so the traps stay where they are.
 pub fn Debugger.restart(edit self, image: Image) {
   require image.code_size == @target.machine.code_size
+  proved require image.code() == @target.code.loaded
   claim @watch.is_reset(old @watch)
+  claim @target.machine.course.is_of(image) and @target.machine.executed == 0
 
   @target.restart(image)
   @watch.forget_hits()
 }
 
-pub fn Debugger.take_output(edit self) -> List<u8> { @target.take_output() }
+pub fn Debugger.take_output(edit self) -> List<u8> {
+  claim @target.machine.snapshot() == (old @target.machine).snapshot()
+    and identical(@watch, old @watch)
 
-// Runs the program until it stops. After every `time_slice` instructions it passes what the program
-// has printed to `on_pause`, which returns false to interrupt it.
-pub fn Debugger.resume(
+  @target.take_output()
+}
+
+// Makes the motion so many times, unless something else stops the program first. After about every
+// `time_slice` instructions it passes what the program has printed to `on_pause`, which returns
+// false to interrupt it.
+pub fn Debugger.repeat(
   edit self,
   motion: Motion,
+  times: Count,
   time_slice: Count,
   on_pause: fn([u8]) -> Bool,
 ) -> Stop {
+  require motion is not :step_out or @target.machine.depth() >= times
+  spec start = old @target.machine.executed
+  spec trip = Trip { run: old @target.machine.course, start, breakpoints: old @watch.breakpoints }
+
+  // Each hit is counted once, and nothing else about the breakpoints changes.
+  claim @target.machine.executed >= start
+    and trip.is_counted(@watch.breakpoints, @target.machine.executed)
+
+  // It never runs past a reason to stop, or past the end of the last motion.
+  claim every time in start..@target.machine.executed {
+    trip.stop(time) is none and trip.progress(motion, time).count < times
+  }
+
+  // It only stops for the reason that it gives.
+  claim trip.explains(
+    result,
+    @target.machine.executed,
+    trip.progress(motion, @target.machine.executed).count == times,
+  )
+
+  prove trip.is_counted(@watch.breakpoints, start) and trip.stop(start) is none
+
+  // Single steps need no traps of their own, so any number of them make one run at full speed.
+  if motion is :step {
+    goal = Goal.steps(@target.machine.executed, times)
+    stop = run_to(goal, edit @target, edit @watch, time_slice, proof_only(trip), on_pause)
+    proof steps_are_counted(trip, @target.machine.executed)
+    return stop
+  }
+
+  var paused_at = @target.machine.executed
+  for made in 0..times {
+    spec now = @target.machine.executed
+
+    invariant can_go_on(trip, @target, @watch)
+      and @target.decoded.fresh == old @target.decoded.fresh
+    invariant trip.progress(motion, now) == Progress { count: made, depth: trip.depth(now) }
+    invariant made == 0 or trip.run.at(now).pc != trip.run.code.size
+    invariant every time in start..now {
+      trip.stop(time) is none and trip.progress(motion, time).count < times
+    }
+
+    if @target.machine.executed - paused_at >= time_slice {
+      if not on_pause(@take_output()) { return :interrupted }
+      paused_at = @target.machine.executed
+    }
+
+    spec since = @target.machine.executed
+    stop = @resume(motion, time_slice, proof_only(trip), on_pause)
+    proof makes_progress(trip, motion, since, @target.machine.executed)
+    if stop is not :done { return stop }
+  }
+
+  :done
+}
+
+// Makes one motion of a trip.
+fn Debugger.resume(
+  edit self,
+  motion: Motion,
+  time_slice: Count,
+  trip: ProofOnly<Trip>,
+  on_pause: fn([u8]) -> Bool,
+) -> Stop {
   require motion is not :step_out or @target.machine.depth() > 0
+  proved require can_go_on(trip, @target, @watch)
+  spec since = old @target.machine.executed
+  claim @target.machine.executed >= since
+    and trip.is_counted(@watch.breakpoints, @target.machine.executed)
+  claim every time in since..@target.machine.executed {
+    trip.stop(time) is none and not ends(trip, motion, since, time)
+  }
+
+  claim trip.explains(
+    result,
+    @target.machine.executed,
+    ends(trip, motion, since, @target.machine.executed),
+  )
 
   // Stepping over a call ends just after it, with as many calls open as there were before.
   claim if result is :done and motion is :step_over and (old @target).is_at(opcode.call) {
@@ -100,49 +197,23 @@ pub fn Debugger.resume(
       and @target.machine.returns.size == old @target.machine.returns.size - 1
   }
 
+  proof trip.keeps_addresses(@watch.breakpoints, since)
   goal = goal_of(motion, @target)
   temporary = @temporary_trap(goal)
   if temporary is some(address) { @target.plant(address) }
-  stop = run_to(goal, edit @target, edit @watch, time_slice, on_pause)
+  stop = run_to(goal, edit @target, edit @watch, time_slice, trip, on_pause)
+  proof goal_ends_motion(trip, motion, goal, since, @target.machine.executed)
   if temporary is some(address) { @target.lift(address) }
   stop
-}
-
-// Repeats the motion, unless something else stops the program first. It pauses as `resume` does,
-// and between two motions if a time slice has gone by.
-pub fn Debugger.repeat(
-  edit self,
-  motion: Motion,
-  times: Count,
-  time_slice: Count,
-  on_pause: fn([u8]) -> Bool,
-) -> Stop {
-  require motion is not :step_out or @target.machine.depth() >= times
-
-  // Single steps need no traps of their own, so any number of them make one run at full speed.
-  if motion is :step {
-    goal = Goal.steps(@target.machine.executed, times)
-    return run_to(goal, edit @target, edit @watch, time_slice, on_pause)
-  }
-
-  var paused_at = @target.machine.executed
-  for _ in 0..times {
-    if @target.machine.executed - paused_at >= time_slice {
-      if not on_pause(@take_output()) { return :interrupted }
-      paused_at = @target.machine.executed
-    }
-
-    stop = @resume(motion, time_slice, on_pause)
-    if stop is not :done { return stop }
-  }
-
-  :done
 }
 
 // Where a motion ends, unless something stops the program first.
 type Goal = steps(since: Int, count: Count) | frame(address: Int, depth: Int) | nowhere
 
 fn goal_of(motion: Motion, target: Target) -> Goal {
+  claim result.is_for(motion, target.machine.course, target.machine.executed)
+
+  proof semantics.stays_sound(target.machine.course, target.machine.executed)
   depth = target.machine.depth()
   match motion {
     :step_over if target.is_at(opcode.call) => :frame(target.machine.pc + instruction_size, depth)
@@ -152,7 +223,10 @@ fn goal_of(motion: Motion, target: Target) -> Goal {
   }
 }
 
-// Deeper calls of a recursive function return to the same address, so the depth has to match too.
+fn Goal.as_frame(self) -> Frame {
+  if self is :frame(address, depth) { Frame { address, depth } } else { no_frame }
+}
+
 fn Goal.is_reached(self, machine: Machine) -> Bool {
   match self {
     :steps(since, count) => machine.executed - since == count
@@ -182,8 +256,26 @@ fn run_to(
   edit target: Target,
   edit watch: Watch,
   time_slice: Count,
+  trip: ProofOnly<Trip>,
   on_pause: fn([u8]) -> Bool,
 ) -> Stop {
+  spec since = old target.machine.executed
+  spec leg = Leg { trip, since, frame: goal.as_frame() }
+  proved require can_go_on(trip, target, watch)
+    and leg.is_trapped_in(target.code)
+    and goal.is_ahead(since)
+  claim target.machine.course == trip.run and target.decoded.fresh == old target.decoded.fresh
+  claim target.machine.executed >= since
+    and trip.is_counted(watch.breakpoints, target.machine.executed)
+  claim every time in since..target.machine.executed {
+    trip.stop(time) is none and not goal.is_met(trip.run, since, time)
+  }
+
+  claim trip.explains(
+    result,
+    target.machine.executed,
+    goal.is_met(trip.run, since, target.machine.executed),
+  )
   claim target.code.loaded == old target.code.loaded
   claim every at: Int {
     target.code.is_planted(at) == (old target.code).is_planted(at)
@@ -194,16 +286,23 @@ fn run_to(
     target.machine.pc == address and target.machine.returns.size == depth
   }
 
-  watch.frame = if goal is :frame(address, depth) { Frame { address, depth } } else { no_frame }
-  spec trip = Trip {
-    run: target.machine.course,
-    start: target.machine.executed,
-    breakpoints: watch.breakpoints,
-  }
-
-  spec leg = Leg { trip, since: trip.start, frame: watch.frame }
+  watch.frame = goal.as_frame()
   var pause_at = target.machine.executed + time_slice
   loop {
+    spec now = target.machine.executed
+
+    invariant can_go_on(trip, target, watch) and watch.frame == leg.frame and now >= since
+    invariant goal.is_ahead(now) and target.decoded.fresh == old target.decoded.fresh
+    invariant every time in since..now + 1 {
+      trip.stop(time) is none and not goal.is_met(trip.run, since, time)
+    }
+
+    invariant every at: Int {
+      target.code.is_planted(at) == (old target.code).is_planted(at)
+    }
+
+    prove watch.is_due(leg, target.machine.executed + 1)
+
     // The arrival at pc has been dealt with, so this must get past any trap there.
     var exit = target.step()
     budget = goal.budget(target.machine, pause_at - target.machine.executed)
@@ -213,11 +312,14 @@ fn run_to(
       exit = target.run(budget, edit watch, proof_only(leg))
     }
 
+    spec due = target.machine.executed + if exit is :trapped | :paused { 0 } else { 1 }
+    prove watch.is_due(leg, due) and goal.is_ahead(due - 1)
+    proof missed_nothing(watch, leg, goal, due, target.machine.executed)
     match exit {
       :halted => return :halted
       :faulted(fault) => return :faulted(fault)
       // A time slice can end on a trap that hasn't been fetched yet, so a pause is an arrival too.
-      :trapped | :paused => if arrive(target, edit watch) is some(stop) { return stop }
+      :trapped | :paused => if arrive(target, edit watch, trip) is some(stop) { return stop }
     }
 
     if goal.is_reached(target.machine) { return :done }
@@ -229,8 +331,23 @@ fn run_to(
 }
 
 // Counts the program's arrival at pc, and returns any reason to stop there.
-fn arrive(target: Target, edit watch: Watch) -> Stop? {
+fn arrive(target: Target, edit watch: Watch, trip: ProofOnly<Trip>) -> Stop? {
+  spec now = target.machine.executed
+  proved require trip.run == target.machine.course and now > trip.start
+  proved require trip.is_counted(watch.breakpoints, now - 1)
+    and not trip.breakpoints.has(trip.run.code.size)
+  claim trip.is_counted(watch.breakpoints, now) and watch.frame == old watch.frame
+  claim if target.machine.pc == trip.run.code.size {
+    result == Stop.faulted(:end_of_code) and trip.stop(now) is none
+  } else {
+    result == trip.stop(now)
+  }
+
+  proof semantics.stays_sound(trip.run, now)
+  proof trip.keeps_addresses(watch.breakpoints, now - 1)
+  stop = watch.visit(target.machine.state(), target.code)
+  proof watch.counts(old watch, trip, now)
+  if stop is not none { return stop }
   if target.machine.pc == target.machine.code_size { return :faulted(:end_of_code) }
-  if watch.visit(target.machine.state(), target.code) is some(stop) { return stop }
   if target.is_at(opcode.trap) { :own_trap } else { none }
 }

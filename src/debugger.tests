@@ -10,7 +10,7 @@ import ./samples { image_with_group, image_with_loop, pick, random_image }
 
 fn debug(source: Str) -> Debugger { Debugger.new(assembler.assemble(source).image) }
 
-fn Debugger.go(edit self, motion: Motion) -> Stop { @resume(motion, 1000, _ => true) }
+fn Debugger.go(edit self, motion: Motion) -> Stop { @repeat(motion, 1, 1000, _ => true) }
 
 fn condition(source: Str) -> Condition {
   var input = scan.new(source)
@@ -149,7 +149,7 @@ fn resume_both(edit debugger: Debugger, edit plain: PlainDebugger, edit rng: ran
   time_slice = pick(edit rng, [1, 2, 3, 50, 50])
   slices = pick(edit rng, [1, 4, 20])
   var output = List<u8>(), pauses = 0
-  stop = debugger.resume(motion, time_slice, printed => {
+  stop = debugger.repeat(motion, 1, time_slice, printed => {
     output.extend(printed)
     pauses += 1
     pauses < slices

@@ -19,6 +19,7 @@ pub type Session {
   replies: Replies = Replies.new(),
   pub readonly has_quit: Bool = false,
 }
+  claim @debugger.target.machine.course.is_of(@image)
 
 // A command that's refused has changed nothing.
 pub data Refusal { message: Text }

@@ -1,7 +1,8 @@
 // Where a debugger with no traps would stop, if it looked after every instruction. Only proofs use
 // this, and `Debugger.repeat` is proved to do the same.
-import ./debugger { Stop }
+import ./debugger { Motion, Stop }
 import ./expression { View }
+import ./machine { Exit }
 import ./semantics { Run }
 import ./watch { Breakpoint }
 
@@ -42,6 +43,13 @@ pub spec fn Trip.is_counted(self, breakpoints: Map<Int, Breakpoint>, time: Int) 
   }
 }
 
+pub proof fn Trip.keeps_addresses(self, breakpoints: Map<Int, Breakpoint>, time: Int) {
+  require @is_counted(breakpoints, time)
+
+  about @is_counted(breakpoints, time)
+  claim every address: Int { breakpoints.has(address) == @breakpoints.has(address) }
+}
+
 // Why the arrival at `time` stops the program, if it does.
 pub spec fn Trip.stop(self, time: Int) -> Stop? {
   opaque
@@ -54,4 +62,42 @@ pub spec fn Trip.stop(self, time: Int) -> Stop? {
   }
 
   if @run.code.get(pc) == 0xcc { :own_trap } else { none }
+}
+
+pub spec fn Trip.depth(self, time: Int) -> Int { @run.at(time).returns.size }
+
+// Whether a motion that began at one depth is over, now that an instruction has left it at another.
+pub spec fn is_over(motion: Motion, first_depth: Int, depth: Int) -> Bool {
+  match motion {
+    :step => true
+    :step_over => depth <= first_depth
+    :step_out => depth < first_depth
+    :proceed => false
+  }
+}
+
+// How many times a repeated motion has been made, and the depth at which the next one began.
+pub spec data Progress { count: Int, depth: Int }
+
+pub spec fn Trip.progress(self, motion: Motion, time: Int) -> Progress {
+  decreases max(time - @start, 0)
+
+  if time <= @start { return Progress { count: 0, depth: @depth(@start) } }
+  before = @progress(motion, time - 1)
+  if not is_over(motion, before.depth, @depth(time)) { return before }
+  Progress { count: before.count + 1, depth: @depth(time) }
+}
+
+// Whether it's right to report this stop at that time. `is_done` says whether the motions are over.
+pub spec fn Trip.explains(self, stop: Stop, time: Int, is_done: Bool) -> Bool {
+  now = @run.at(time)
+  if @stop(time) is some(reason) { return stop == reason }
+  match stop {
+    :done => is_done and now.pc != @run.code.size
+    :interrupted => not is_done
+    :halted => now.end(@run.code) == Exit.halted and not is_done
+    :faulted(fault) =>
+      now.end(@run.code) == Exit.faulted(fault) and (not is_done or now.pc == @run.code.size)
+    else => false
+  }
 }

@@ -20,7 +20,7 @@ fn stopped() -> (Debugger, Labels) {
   var debugger = Debugger.new(program.image)
   for address in [12, 0, 4] { debugger.set_breakpoint(address, Breakpoint { from_hit: 9 }) }
   debugger.set_breakpoint(8, Breakpoint {})
-  expect debugger.resume(:proceed, 100, _ => true) == :breakpoint
+  expect debugger.repeat(:proceed, 1, 100, _ => true) == :breakpoint
   (debugger, program.labels)
 }
 
