@@ -101,6 +101,7 @@ fn run_slots<G: variant of type_parts.Nothing, A: variant of type_parts.Nothing>
     code_size: start.code_size,
   }
 
+  last_window = slots.size - max_steps
   {
     loop {
       invariant core.is_on_course(context, registers, memory, calls, output)
@@ -108,6 +109,8 @@ fn run_slots<G: variant of type_parts.Nothing, A: variant of type_parts.Nothing>
         and watch.is_due(context.leg, core.time(context))
       invariant every i in 0..walks.size { walks[i].walk == (old walks)[i].walk }
 
+      // This is cheaper than the guard that it replaces, whose limit was worked out in each pass.
+      if core.at > last_window { panic("the slots go on past the end of the code") }
       window = slots[core.at..core.at + max_steps]
       proof window_is_ready(slots, patched, context.leg, core.at)
 
