@@ -126,6 +126,28 @@ pub fn Debugger.repeat(
     trip.progress(motion, @target.machine.executed).count == times,
   )
 
+  // However it ends, one `next` never leaves the frame of a call that it steps over, and `finish`
+  // never leaves the caller's.
+  claim if times == 1 and motion is :step_over and (old @target).is_at(opcode.call) {
+    every time in start..@target.machine.executed + 1 { trip.depth(time) >= trip.depth(start) }
+  }
+
+  claim if times == 1 and motion is :step_out {
+    every time in start..@target.machine.executed + 1 { trip.depth(time) >= trip.depth(start) - 1 }
+  }
+
+  // If one of those is done, it's at the call's return address.
+  claim if times == 1
+      and result is :done
+      and motion is :step_over
+      and (old @target).is_at(opcode.call) {
+    @target.machine.pc == old @target.machine.pc + 4
+  }
+
+  claim if times == 1 and result is :done and motion is :step_out {
+    (old @target.machine.returns).last() == @target.machine.pc
+  }
+
   prove trip.is_counted(@watch.breakpoints, start) and trip.stop(start) is none
 
   // Single steps need no traps of their own, so any number of them make one run at full speed.
@@ -143,7 +165,8 @@ pub fn Debugger.repeat(
     invariant can_go_on(trip, @target, @watch)
       and @target.decoded.fresh == old @target.decoded.fresh
     invariant trip.progress(motion, now) == Progress { count: made, depth: trip.depth(now) }
-    invariant made == 0 or trip.run.at(now).pc != trip.run.code.size
+    invariant if made == 0 { now == start } else { trip.run.at(now).pc != trip.run.code.size }
+    invariant made != 1 or keeps_to_frame(trip, motion, start, now, true)
     invariant every time in start..now {
       trip.stop(time) is none and trip.progress(motion, time).count < times
     }
@@ -184,6 +207,8 @@ fn Debugger.resume(
     @target.machine.executed,
     ends(trip, motion, since, @target.machine.executed),
   )
+
+  claim keeps_to_frame(trip, motion, since, @target.machine.executed, result is :done)
 
   // Stepping over a call ends just after it, with as many calls open as there were before.
   claim if result is :done and motion is :step_over and (old @target).is_at(opcode.call) {

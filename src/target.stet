@@ -174,6 +174,8 @@ pub spec fn Target.has_ended(self, exit: Exit) -> Bool {
 
 // The same as `run` with no debugger, so only the program's own traps end it.
 pub fn Target.run_alone(edit self, budget: Size) -> Exit {
+  claim if result is :halted | :faulted(_) { @has_ended(result) }
+
   var watch = Watch.new(@machine.code_size)
   spec trip = Trip {
     run: @machine.course,

@@ -53,7 +53,7 @@ pub type Watch {
   // The positions and the map agree, in both directions.
   claim @breakpoints.size <= no_position
   claim every i in 0..@breakpoints.size {
-    address = @breakpoints.key_at(i)
+    address = @breakpoints.entry_list()[i].key
     address >= 0
       and address % 4 == 0
       and address / 4 < @positions.size
@@ -62,7 +62,7 @@ pub type Watch {
   claim every at in 0..@positions.size {
     position = @positions[at]
     position == no_position
-      or (position < @breakpoints.size and @breakpoints.key_at(position) == 4 * at)
+      or (position < @breakpoints.size and @breakpoints.entry_list()[position].key == 4 * at)
   }
 
 pub fn Watch.new(code_size: Size) -> Watch {

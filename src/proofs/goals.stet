@@ -103,6 +103,22 @@ proof fn stays_in_call(run: Run, address: Int, depth: Int, from: Int, to: Int) {
   }
 }
 
+// Whether a step over a call or out of one has gone no further out than the frame that the call
+// returns to, and is at the return address if it's done.
+spec fn keeps_to_frame(trip: Trip, motion: Motion, since: Int, now: Int, is_done: Bool) -> Bool {
+  first = trip.run.at(since)
+  pc = trip.run.at(now).pc
+  if motion is :step_over and trip.run.code.get(first.pc) == 0x31 {
+    (not is_done or pc == first.pc + 4)
+      and every time in since..now + 1 { trip.depth(time) >= first.returns.size }
+  } else if motion is :step_out and first.returns.last() is some(address) {
+    (not is_done or pc == address)
+      and every time in since..now + 1 { trip.depth(time) >= first.returns.size - 1 }
+  } else {
+    true
+  }
+}
+
 proof fn goal_ends_motion(trip: Trip, motion: Motion, goal: Goal, since: Int, now: Int) {
   spec run = trip.run
 
@@ -113,6 +129,8 @@ proof fn goal_ends_motion(trip: Trip, motion: Motion, goal: Goal, since: Int, no
   claim every time in since..now + 1 {
     ends(trip, motion, since, time) == goal.is_met(run, since, time)
   }
+
+  claim keeps_to_frame(trip, motion, since, now, goal.is_met(run, since, now))
 
   if since == now { return }
   counts_no_faster(run, since + 1, now)
