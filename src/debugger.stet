@@ -356,7 +356,7 @@ fn run_to(
 }
 
 // Counts the program's arrival at pc, and returns any reason to stop there.
-inline fn arrive(target: Target, edit watch: Watch, trip: ProofOnly<Trip>) -> Stop? {
+fn arrive(target: Target, edit watch: Watch, trip: ProofOnly<Trip>) -> Stop? {
   spec now = target.machine.executed
   proved require trip.run == target.machine.course and now > trip.start
   proved require trip.is_counted(watch.breakpoints, now - 1)

@@ -147,13 +147,14 @@ pub spec fn is_readable(state: State, code: PatchedCode) -> Bool {
 }
 
 // Counts an arrival, and returns any reason that a breakpoint gives to stop there.
-pub fn Watch.visit(edit self, state: State, code: PatchedCode) -> Stop? {
+pub inline fn Watch.visit(edit self, state: State, code: PatchedCode) -> Stop? {
   proved require is_readable(state, code)
   spec view = View.of(state, code.loaded)
   claim result == (old self).stop(view) and @is_after(old self, view)
 
-  edit breakpoint = @breakpoints.get(state.pc) else return none
-  breakpoint.visit(state, code)
+  position = try @positions.get(state.pc / instruction_size)  // The end of the code has none.
+  if position >= @breakpoints.size { return none }
+  @breakpoints.value_at(position).visit(state, code)
 }
 
 // Does what `visit` would if that wouldn't stop the program, and this isn't the frame. Otherwise it
