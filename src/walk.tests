@@ -47,6 +47,29 @@ fn expect_same_end(source: Str) {
   expect model.matches(target.machine)
 }
 
+// The proofs only say that a walk runs no lap that it shouldn't, and one that ran none would pass.
+test "a walk runs every lap before the last in bulk, as far as its budget goes" {
+  stride = each(1, 2, 7, -1, -3)
+  ending = each("bne r1, r2", if stride > 0 { "blt r1, r2" } else { "blts r2, r1" })
+  work = each("storeb r2, [r1]", "load r3, [r1]", "load r3, [r1]\nstore r3, [r1+2]")
+  image = assembler.assemble("top: {work}\nadd r1, {stride}\n{ending}, top").image
+  walk = DecodedCode.new(image.code()).walks[0].walk
+  (budget, laps) = each((100_000, 99), (10 * walk.size - 1, 9))
+
+  machine = Target.new(image).machine
+  var registers: Registers = [0; 16], memory = copy machine.memory
+  (registers[1], registers[2]) = (1000, u16(1000 + 100 * stride))
+  count = walk.run(
+    edit registers,
+    edit memory.value,
+    u16(image.code_size),
+    budget,
+    machine.course,
+    proof_only(machine.snapshot()),
+  )
+  expect count == laps * walk.size and registers[1] == 1000 + laps * stride
+}
+
 test "a walk that never ends keeps to its budget" {
   var target = Target.new(assembler.assemble("top: store r1, [100]\nadd r1, 1\njmp top").image)
   expect target.run_alone(3 * 70_000 + 1) == :paused
