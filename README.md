@@ -100,23 +100,44 @@ memory many laps at a time (src/walk.stet), but never over a trap. A trap that w
 stays planted while its displaced instruction runs.
 
 ## What's proved, and what's tested
-Proved:
+The claims are in terms of two plain descriptions, which are never compiled. src/semantics.stet says
+what a program does with no debugger, an instruction at a time. src/trip.stet says where a debugger
+with no traps would stop it. The main claims are on `Target`, `DecodedCode`, `Debugger` and
+`Debugger.repeat`, and the longer lemmas are in src/proofs/.
+
+Proved, for every program:
+- Debugging never changes what a program does. Its registers, memory, calls and output are those
+  that it would have after as many instructions with no debugger, and it halts or faults in the same
+  way. That covers the decoder, the plain loop, every group, and finding and running the walks.
+- `continue`, `step N`, `next N` and `finish` never run past a breakpoint that should stop the
+  program, past its own trap, or past the end of their last step. Each hit is counted once. They stop
+  only for the reason that they give, though that an interruption comes from Ctrl-C is only tested.
+- However it ends, a step over a call or out of one never gets further out than the frame that the
+  call returns to. If it finishes, that's on the first return to that frame, at the return address.
 - Whenever the program is stopped, a trap is planted at each breakpoint, and every other byte of the
-  code is as it was loaded. So with no breakpoints left, the code is restored exactly. That the
-  decoded copy follows those bytes is only tested.
-- The bytes that listings and expressions read from the code are the ones that were loaded. Turning
-  them into text, and keeping each instruction's text for the next listing, are only tested.
-- If a step over a call or out of one finishes, it's at that call's return address and at the
-  caller's depth. That it finishes there the first time, and doesn't run on, is only tested. So is
-  the loop that runs one such step for `next` or `finish`, and several for `next N`.
+  code is as it was loaded. The decoded copy has the same traps. No group or walk runs over one, and
+  none is cut short unless it would. With no breakpoints left, both are restored exactly.
+- Setting or deleting a breakpoint leaves the program alone, and the other breakpoints' conditions,
+  hit numbers and hits. `restart` puts the program back as it was loaded, and only zeroes the hits.
+- An expression has the value that `Expression.value` gives it, and a condition's quick tests agree
+  whenever they answer.
+- The bytes that listings and expressions read from the code are the ones that were loaded.
 - No file can crash the reader of images.
 
+Apart from the last, these are about calls that return, so they don't rule out a crash or a hang.
+Indexes, overflow and `require` lines are checked at run time. The proofs start at `Debugger`'s
+methods and end at their results.
+
 Only tested:
-- The machine agrees with a slow, plain one on random programs, on every group of instructions and on
+- Reading a command, calling the right method for it, and printing the reply and the program's
+  output. That includes turning bytes into listings, and keeping their text. The replies to random
+  scripts are compared with those of a plain debugger, on short random programs and on ones of hundreds
+  of instructions, with deep recursions and at high addresses.
+- That the two descriptions say what this page does. The machine and the debugger are also compared
+  with plain ones that share no code with those descriptions, on random programs, every group and
   random small loops.
-- Debugging doesn't change what a program does, and breakpoints, conditions, hit counts and steps
-  stop it just where they should. Random commands on random and recursive programs are compared with
-  a debugger that has no traps, and checks after every instruction.
-- Breakpoints that aren't reached don't slow a program, which a script times.
-- A condition's quick tests agree with its expression, and the views agree with plain ones.
-- The assembler, expressions, commands, Ctrl-C, and that replies aren't held back.
+- Speed. Scripts time `continue`, `step N`, `next` and `finish` against a run with no debugger, on
+  arithmetic, a walk and calls, beside breakpoints that aren't reached, and `continue` after deleting
+  some. Tests show that the usual loops are walks and run all the laps that they can, and that the
+  usual conditions get quick tests.
+- The assembler, parsing expressions, Ctrl-C, and that replies aren't held back.

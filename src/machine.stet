@@ -1,4 +1,4 @@
-// The Pip-16 itself. It knows nothing about breakpoints, and only stops when it fetches a trap.
+// The Pip-16 itself. It looks for no breakpoints, and only stops when it fetches a trap.
 //
 // Code is execute-only. The machine borrows it for each run and can't write to it, and a load or a
 // store at one of its addresses faults. So a program can't see or overwrite a planted trap.
