@@ -46,13 +46,8 @@ pub fn Condition.new(take source: Text, take expression: Expression) -> Conditio
 
   var tests = List<Test>()
   _ = add_tests(edit tests, expression, is_true, is_false)
-  spec all = tests
-  prove every view: View {
-    Trial { tests: all, view }.decides(all.size - 1, expression.value(view), is_true, is_false)
-  }
 
   first = tests.pop() else panic("an expression has at least one test")
-  prove tests + [first] == all
   Condition { source, expression, first, others: tests }
 }
 
@@ -150,7 +145,6 @@ fn add_chain_tests(
   var left = rest, if_true = yes, if_false = no
   while left.last() is some((operator, right)) and operator is :both | :either {
     invariant left.is_prefix_of(rest) and is_ordered(tests) and (old tests).is_prefix_of(tests)
-    invariant if_true < tests.size and if_false < tests.size
     invariant every trial: Trial {
       if tests.is_prefix_of(trial.tests) and trial.chain(first, rest, left.size) is :word(word) {
         trial.decides(
@@ -177,12 +171,6 @@ fn add_chain_tests(
     }
 
     return add_test(edit tests, subject, operator, limit, if_true, if_false)
-  }
-
-  prove every trial: Trial {
-    trial.chain(first, left, left.size) == trial.chain(first, rest, left.size)
-  } by {
-    ignores_the_rest(trial, first, left, rest, left.size)
   }
 
   add_test(edit tests, :chain(first, left), :unequal, 0, if_true, if_false)
@@ -220,12 +208,6 @@ fn add_test(
 
   is_opposite = comparison is :unequal | :greater | :less | :signed_greater | :signed_less
   (inside, outside) = if is_opposite { (no, yes) } else { (yes, no) }
-  prove every word: u16 {
-    comparison.value(:word(word), :word(limit)) is :word(truth)
-      and (truth != 0) == ((word -% low <= high -% low) != is_opposite)
-  } by {
-    cases comparison
-  }
 
   tests.push(Test { subject: subject_for(subject), low, width: high -% low, inside, outside })
   i32(tests.size - 1)

@@ -73,8 +73,6 @@ pub proof fn code_is_restored(debugger: Debugger) {
   require debugger.watch.breakpoints.is_empty()
   claim debugger.target.code.bytes == debugger.target.code.loaded
   claim debugger.target.decoded.slots == debugger.target.decoded.fresh
-
-  decoded_code.slots_are_restored(debugger.target.decoded)
 }
 
 // Starts the program again from the image that it was loaded from, with no hits. Nothing that it
@@ -369,7 +367,6 @@ fn arrive(target: Target, edit watch: Watch, trip: ProofOnly<Trip>) -> Stop? {
   }
 
   proof semantics.stays_sound(trip.run, now)
-  proof trip.keeps_addresses(watch.breakpoints, now - 1)
   stop = watch.visit(target.machine.state(), target.code)
   proof watch.counts(old watch, trip, now)
   if stop is not none { return stop }

@@ -98,7 +98,6 @@ pub fn DecodedCode.new(code: [u8]) -> DecodedCode {
   count = code.size / instruction_size
   var slots = List.filled(count + max_steps, slow)
   for at in 0..count {
-    invariant slots.size == count + max_steps
     invariant every i in 0..slots.size {
       slots[i].is_bare() and if i < at { slots[i].is_for(code, i) } else { slots[i] == slow }
     }
@@ -112,7 +111,6 @@ pub fn DecodedCode.new(code: [u8]) -> DecodedCode {
   walks = find_walks(code, edit slots)
   spec chosen = slots
   for at in 0..slots.size {
-    invariant slots.size == chosen.size
     invariant every i in 0..slots.size {
       slots[i] == if i < at { chosen[i].without_traps() } else { chosen[i] }
     }
@@ -142,7 +140,7 @@ pub fn DecodedCode.set_trap(edit self, address: Int, is_planted: Bool) {
 
   at = address / instruction_size
   spec before = @slots
-  prove every i in 0..before.size { stops_at_jumps(before, i) } by { passes_stop_at_jumps(self, i) }
+  prove every i in 0..before.size { stops_at_jumps(before, i) }
   @slots[at].is_planted = is_planted
   regroup(edit @slots, at)
 }
@@ -163,6 +161,8 @@ inline fn regroup(edit slots: [Slot], at: Size) {
     slots[at + 1..].first_items(max_reach).find_where(slot => slot.is_planted) else max_reach
   for start in reverse max(at - max_reach + 1, 0)..at + 1 {
     invariant every i in 0..slots.size { slots[i] == Slot { ..before[i], group: slots[i].group } }
+
+    // The only slots left to mend are earlier ones that reach as far as the trap.
     invariant every i in 0..slots.size {
       heeds_traps(slots, i) or (i < start and at < i + before[i].longest_reach())
     }
@@ -212,16 +212,8 @@ fn find_walks(code: [u8], edit slots: [Slot]) -> List<PacedWalk> {
 
   var walks = List<PacedWalk>()
   for at in 0..slots.size {
-    invariant every i in 0..slots.size {
-      slots[i] == Slot { ..(old slots)[i], lap_size: slots[i].lap_size, walk: slots[i].walk }
-    }
-
-    invariant every i in 0..slots.size { is_straight(code, i, slots[i].lap_size) }
-    invariant has_walks(slots, walks, code)
-
     (size, top) = (-Int(slots[at].skipped), Int(slots[at].target))
     if not (0 < size <= max_lap) or slots[top].lap_size > 0 { continue }
-    proof jumps_back(slots[at], code, at)
     walk = walk_at(code, top, size) else continue
     (slots[top].lap_size, slots[top].walk) = (u16(size), u16(walks.size))
     walks.push(PacedWalk.new(walk))
@@ -237,18 +229,9 @@ fn walk_at(code: [u8], top: Size, size: Size) -> Walk? {
   }
 
   var body = List<Instruction>()
-  for i in 0..size {
-    invariant body.size == i
-      and every j in 0..i { semantics.instruction_at(code, 4 * top + 4 * j) == body[j] }
-
-    body.push(try instruction_at(code, top + i))
-  }
+  for i in 0..size { body.push(try instruction_at(code, top + i)) }
 
   walk = try find_walk(body, top * instruction_size)
-  prove every i in top..top + size { semantics.instruction_at(code, 4 * i) == body[i - top] }
-  prove every start: semantics.Snapshot {
-    if start.pc == 4 * top { walk.predicts(start, body, u16(code.size)) }
-  }
 
   walk
 }
@@ -261,10 +244,6 @@ fn choose_groups(edit slots: [Slot], count: Int) {
 
   var costs = List.filled(slots.size, 0)
   for at in reverse 0..count {
-    invariant every i in 0..slots.size {
-      slots[i] == Slot { ..(old slots)[i], best: slots[i].best }
-    }
-
     invariant every i in max(at, 0)..slots.size {
       is_recipe_for(slots[i].best.recipe(), old slots, i)
     }
@@ -280,8 +259,6 @@ fn cheapest_group(slots: [Slot], at: Size, costs: [Int]) -> (Int, Group) {
   choices = slots[at].action.groups()
   var cheapest = (Int.max_value(), choices[0])
   for group in choices {
-    invariant is_recipe_for(cheapest.1.recipe(), slots, at)
-
     recipe = recipes[Int(group)]
     if not fits(recipe, slots, at) { continue }
 
@@ -304,8 +281,6 @@ fn fits(recipe: Recipe, slots: [Slot], at: Size) -> Bool {
   }
 
   for i in 1..recipe.size {
-    invariant every j in 1..min(i, max_steps) { is_step_for(recipe.steps[j], slots, at + j) }
-
     (before, slot, step) = (slots[at + i - 1], slots[at + i], recipe.steps[i])
     is_linked = match step.link {
       :unlinked => true

@@ -212,8 +212,6 @@ pub fn Expression.evaluate(self, state: State, code: PatchedCode) -> u16 fails P
       for i, (operator, right) in rest {
         invariant chain_value(first.value(view), rest, i, view) == :word(value)
 
-        prove chain_value(first.value(view), rest, i + 1, view)
-          == operator.value(:word(value), right.value(view))
         proof stays_failed(first.value(view), rest, i + 1, rest.size, view)
         value = operator.short_circuit(value) else operator.apply(value, right.operand(state, code))
       }

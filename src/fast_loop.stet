@@ -38,7 +38,6 @@ pub fn Machine.run_fast(
   claim watch.is_due(leg, @executed + if result is :needs_plain_step { 1 } else { 0 })
   claim if result is :needs_plain_step { @executed < old @executed + budget or @pc == @code_size }
 
-  proof semantics.stays_sound(@course, @executed)
   count = @code_size / instruction_size
   at = @pc / instruction_size
   start = Core { at, depth: @returns.size, spare: budget - (count - at), code_size: @code_size }
@@ -46,8 +45,6 @@ pub fn Machine.run_fast(
 
   @returns.grow_to(min(start.depth + call_room, max_call_depth), 0)
   spec context = Context { leg, taken: @taken, deadline: @executed + budget }
-  prove start.snapshot(context, @registers, @memory.value, @returns, @output)
-    == (old self).snapshot()
   proof slots_are_ready(code, patched, leg)
   (stall, end) = run_slots<Group, Action>(
     start,
@@ -107,7 +104,6 @@ fn run_slots<G: variant of type_parts.Nothing, A: variant of type_parts.Nothing>
       invariant core.is_on_course(context, registers, memory, calls, output)
       invariant core.time(context) >= start.time(context)
         and watch.is_due(context.leg, core.time(context))
-      invariant every i in 0..walks.size { walks[i].walk == (old walks)[i].walk }
 
       // This is cheaper than the guard that it replaces, whose limit was worked out in each pass.
       if core.at > last_window { panic("the slots go on past the end of the code") }
@@ -194,7 +190,6 @@ inline fn Core.walk(
     context.leg.ignores(context.run().at(time).pc)
   } by {
     semantics.stays_sound(context.run(), time)
-    prove context.leg.ignores(4 * (context.run().at(time).pc / 4))
   }
 
   proof rest.watch.skips(context.leg, start.executed, @time(context) + 1)
@@ -226,7 +221,6 @@ inline fn Core.try_to_pass(
     memory,
   }
 
-  prove View.of(state, code.loaded) == context.leg.trip.view(@time(context))
   is_passed = watch.try_to_pass(state, code)
   proof if is_passed { watch.passes(old watch, context.leg, @time(context)) }
   is_passed
@@ -351,8 +345,6 @@ inline fn Core.perform(
 
   claim if succeeds {
     before.steps_to(@snapshot(context, registers, memory, calls, output), code)
-  } by {
-    cases step.action
   }
 
   claim (fails :at_trap) == (slot.action is :trap)

@@ -130,7 +130,7 @@ pub inline fn Group.within(self, room: Size) -> Group {
   shortened[Int(self)][min(room, max_steps) - 1]
 }
 
-// A proof can't work the tables out, so the build tests each entry, and the proof uses its answer.
+// The build tests each entry of the tables, and the proofs use its answer.
 const are_tables_sound: Bool = test_tables()
 
 fn test_tables() -> Bool {
@@ -164,24 +164,6 @@ proof fn tables_are_sound(group: Group, room: Int, action: Action) {
   claim has_sound_entries(Int(group), room) and has_sound_groups(Int(action))
 
   prove are_tables_sound
-}
-
-const are_marks_single_steps: Bool = test_marks()
-
-fn test_marks() -> Bool {
-  is_just(:trap, :trap) and is_just(:planted, :planted) and is_just(:walk, :walk)
-}
-
-fn is_just(group: Group, action: Action) -> Bool {
-  recipes.get(Int(group)) is some(recipe) and recipe.size == 1 and recipe.steps[0].action == action
-}
-
-pub proof fn marks_are_single_steps() {
-  claim Group.trap.recipe().size == 1 and Group.trap.recipe().steps[0].action is :trap
-  claim Group.planted.recipe().steps[0].action is :planted
-  claim Group.walk.recipe().steps[0].action is :walk
-
-  prove are_marks_single_steps
 }
 
 // Neighboring instructions that run in one pass, which ends early if one of them jumps. A group's

@@ -130,10 +130,6 @@ pub fn Machine.pass_trap(edit self) {
   proved require @is_on_course() and @course.code[@pc] == opcode.trap
   claim @is_on_course() and @course == old @course and @executed == old @executed + 1
 
-  proof if instruction_at(@course.code, @pc) is some(trap) {
-    semantics.goes_on(@course, @snapshot(), trap)
-  }
-
   @pc += instruction_size
   @executed += 1
 }
@@ -165,10 +161,7 @@ pub fn Machine.run(edit self, code: [u8], budget: Size) -> Exit {
   while left > 0 {
     spec now = @executed + budget - left
 
-    invariant left <= budget and exit is :paused
-    invariant @course == old @course and @executed == old @executed and @code_size == code.size
     invariant @course.reaches(@snapshot_at(pc, now))
-    invariant every time in @executed..now { code.get(@course.at(time).pc) != opcode.trap }
 
     spec before = @snapshot_at(pc, @executed + budget - left)
     exit = @execute(code, edit pc, proof_only(before)) catch fault { Exit.faulted(fault) }

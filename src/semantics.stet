@@ -232,7 +232,6 @@ pub proof fn stays_sound(run: Run, time: Int) {
   decreases max(time, 0)
   claim run.at(time).is_sound(run.code.size)
 
-  unfold run.at(time)
   if time > 0 {
     stays_sound(run, time - 1)
     next_is_sound(run, run.at(time - 1))
@@ -242,8 +241,6 @@ pub proof fn stays_sound(run: Run, time: Int) {
 proof fn next_is_sound(run: Run, now: Snapshot) {
   require now.is_sound(run.code.size)
   claim now.next(run.code).is_sound(run.code.size)
-
-  unfold now.next(run.code)
 }
 
 pub spec fn Snapshot.steps_to(self, next: Snapshot, code: [u8]) -> Bool {
@@ -267,15 +264,10 @@ pub proof fn reaches_next(run: Run, now: Snapshot) {
   }
 
   stays_sound(run, now.executed)
-  unfold run.at(now.executed + 1)
-  unfold now.next(run.code)
 }
 
 pub proof fn goes_on(run: Run, now: Snapshot, instruction: Instruction) {
   require run.reaches(now), instruction_at(run.code, now.pc) == instruction
   require instruction.op is not :halt, now.fault(instruction, run.code.size) is none
   claim run.reaches(now.after(instruction)), now.after(instruction).executed == now.executed + 1
-
-  unfold run.at(now.executed + 1)
-  unfold now.next(run.code)
 }

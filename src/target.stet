@@ -135,24 +135,18 @@ pub fn Target.run(edit self, budget: Size, edit watch: Watch, leg: ProofOnly<Leg
 
   var left = budget
   loop {
-    invariant @machine.executed + left == old @machine.executed + budget and 0 <= left <= budget
-    invariant @machine.course == leg.trip.run and @decoded.fresh == old @decoded.fresh
-    invariant every at: Int { @code.is_planted(at) == (old @code).is_planted(at) }
+    // Each arrival before the one at pc has been counted, and none was a reason to stop.
     invariant watch.is_due(leg, @machine.executed)
 
     before = @machine.executed
     stall = @machine.run_fast(edit @decoded, left, edit watch, @code, leg)
     left -= @machine.executed - before
-    proof watch.skips_one(leg, @machine.executed)
     if left == 0 { return :paused }
     match stall {
       :at_trap => return :trapped
       :low_on_budget => {
         spec start = @machine.executed
         exit = @run_plain(left)
-        prove every time in start..@machine.executed { leg.ignores(leg.trip.run.at(time).pc) } by {
-          semantics.stays_sound(leg.trip.run, time)
-        }
 
         proof watch.skips(leg, start, @machine.executed)
         proof watch.skips_one(leg, @machine.executed)

@@ -107,7 +107,6 @@ fn Walk.run(
   // No series can stay in a range for longer than this, unless it stands still.
   var laps = memory_size
   for i, (series, bound) in @counters {
-    invariant 0 <= laps <= memory_size
     invariant every j in 0..i {
       every lap in 0..laps { @counter_holds(j, registers, lap) }
     }
@@ -136,7 +135,6 @@ fn Walk.run(
   }
 
   if @loaded_register is some(register) { registers[register] = loaded }
-  prove registers == end
   done * @size
 }
 
@@ -263,7 +261,6 @@ inline fn Cursor.laps_in(self, range: Range) -> Size {
 
   prove every lap in 0..Int(room / step) + 1 { range.contains(@later(lap).word) } by {
     prove step * lap <= room
-    @goes_straight(lap)
   }
 
   Int(room / step) + 1

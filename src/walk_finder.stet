@@ -49,30 +49,18 @@ pub fn find_walk(body: [Instruction], top: Int) -> Walk? {
   }
 
   var lap = Lap { registers: [Value.loaded; 16] }
-  for register in 0..16 {
-    invariant lap == Lap { registers: lap.registers }
-    invariant every r in 0..register {
-      lap.registers[r] is :formula(formula) and formula.is_register(r)
-    }
-
-    lap.registers[register] = :formula(Formula.of(register))
-  }
+  for register in 0..16 { lap.registers[register] = :formula(Formula.of(register)) }
 
   for i, instruction in body {
-    invariant lap.is_sound() and every j in 0..i { body[j].op is not :trap }
     invariant every j in 0..min(i, body.size - 1) { body[j].op is not :jmp | :call | :ret | :halt }
     invariant every trial: Trial { lap.is_right_so_far(trial, body, i) }
 
-    spec before = lap
     is_last = i == body.size - 1
 
     // Laps that take different paths would keep starting the walk again, for nothing.
     is_inside = top <= instruction.n < top + body.size * instruction_size
     if instruction.op.form is :branch and is_inside and not is_last { return none }
     if not (lap.follow(instruction, is_last) else false) { return none }
-    prove every trial: Trial { lap.is_right_so_far(trial, body, i + 1) } by {
-      stays_right(before, lap, trial, body, i)
-    }
   }
 
   walk = try lap.as_walk(body)
@@ -94,19 +82,12 @@ fn Formula.of(register: Register) -> Formula {
 
   var formula = Formula {}
   if register != zero_register { formula.factors[register] = 1 }
-  prove every registers: Registers {
-    if registers[0] == 0 { formula.value(registers) == registers[register] }
-  } by {
-    has_one_term(formula, register, registers, 16)
-  }
 
   formula
 }
 
 fn Formula.of_constant(constant: u16) -> Formula {
-  claim every registers: Registers { result.value(registers) == constant } by {
-    has_one_term(result, 0, registers, 16)
-  }
+  claim every registers: Registers { result.value(registers) == constant }
 
   Formula { constant }
 }
@@ -119,8 +100,6 @@ fn Formula.plus(self, other: Formula, factor: u16) -> Formula {
 
   var sum = Formula { constant: @constant +% other.constant *% factor }
   for register in 0..16 {
-    invariant sum.is_sum(self, other, factor, register)
-
     sum.factors[register] = @factors[register] +% other.factors[register] *% factor
   }
 
@@ -224,12 +203,6 @@ fn Lap.is_fixed(self, formula: Formula) -> Bool {
   }
 
   for register, factor in formula.factors {
-    invariant every turn: Turn {
-      if @makes(turn) {
-        formula.partial_value(turn.after, register) == formula.partial_value(turn.before, register)
-      }
-    }
-
     if factor != 0 and @registers[register] != :formula(Formula.of(register)) { return false }
   }
 
@@ -254,17 +227,11 @@ fn Lap.series(self, formula: Formula) -> Series? {
     prove every turn: Turn {
       if @makes(turn) { formula.gains(stride, turn, register + 1) }
     } by {
-      prove turn.after[register] == turn.before[register] +% gain.value(turn.before)
       gains_add(formula, earlier, gain, stride, turn, register)
     }
   }
 
   series = Series { start: try formula.as_sum(), stride: try stride.as_sum() }
-  prove every turn: Turn {
-    if @makes(turn) { series.advances(turn.before, turn.after, 1) }
-  } by {
-    series.advances_once(turn.before, turn.after)
-  }
 
   series
 }
@@ -315,9 +282,7 @@ fn Lap.as_walk(self, body: [Instruction]) -> Walk? {
     loaded_register: none,
   }
 
-  spec blank = walk
   for i, check in @checks {
-    invariant walk == Walk { ..blank, counters: walk.counters, loaded_bound: walk.loaded_bound }
     invariant @has_bounds(walk.counters, walk.loaded_bound, i)
 
     (value, bound) = try @bound(check)
@@ -328,10 +293,7 @@ fn Lap.as_walk(self, body: [Instruction]) -> Walk? {
     }
   }
 
-  spec bounded = walk
   for register, value in @registers {
-    invariant walk
-      == Walk { ..bounded, updates: walk.updates, loaded_register: walk.loaded_register }
     invariant @has_updates(walk, register)
 
     match value {

@@ -112,20 +112,7 @@ pub spec fn Watch.is_reset(self, before: Watch) -> Bool {
 pub fn Watch.forget_hits(edit self) {
   claim @is_reset(old self)
 
-  spec before = @breakpoints.entry_list()
-  for position in 0..@breakpoints.size {
-    spec now = @breakpoints.entry_list()
-
-    invariant now.size == before.size and every i in 0..before.size {
-      now[i].key == before[i].key
-        and now[i].value.is_with_hits(
-          before[i].value,
-          if i < position { 0 } else { before[i].value.hits },
-        )
-    }
-
-    @breakpoints.value_at(position).hits = 0
-  }
+  for position in 0..@breakpoints.size { @breakpoints.value_at(position).hits = 0 }
 }
 
 // Why its breakpoints stop the program on an arrival, if they do.

@@ -48,10 +48,7 @@ pub proof fn Watch.skips(self, leg: Leg, from: Int, to: Int) {
   decreases to - from
   claim @is_due(leg, to)
 
-  if from < to {
-    @skips(leg, from, to - 1)
-    @skips_one(leg, to - 1)
-  }
+  if from < to { @skips(leg, from, to - 1) }
 }
 
 pub proof fn Watch.skips_one(self, leg: Leg, time: Int) {
@@ -60,9 +57,6 @@ pub proof fn Watch.skips_one(self, leg: Leg, time: Int) {
 
   unfold @is_due(leg, time)
   unfold @is_due(leg, time + 1)
-  unfold leg.trip.stop(time)
-  unfold leg.trip.is_counted(@breakpoints, time - 1)
-  unfold leg.trip.is_counted(@breakpoints, time)
 }
 
 pub proof fn Watch.counts(self, before: Watch, trip: Trip, time: Int) {
@@ -77,10 +71,6 @@ pub proof fn Watch.counts(self, before: Watch, trip: Trip, time: Int) {
   } else {
     trip.stop(time) == before.stop(trip.view(time))
   }
-
-  unfold trip.stop(time)
-  unfold trip.is_counted(before.breakpoints, time - 1)
-  unfold trip.is_counted(@breakpoints, time)
 }
 
 pub proof fn Watch.passes(self, before: Watch, leg: Leg, time: Int) {
@@ -90,8 +80,4 @@ pub proof fn Watch.passes(self, before: Watch, leg: Leg, time: Int) {
   require not leg.is_in_frame(time), view.code.get(view.pc) != 0xcc
 
   claim @is_due(leg, time + 1)
-
-  unfold before.is_due(leg, time)
-  unfold @is_due(leg, time + 1)
-  @counts(before, leg.trip, time)
 }

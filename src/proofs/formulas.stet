@@ -23,20 +23,6 @@ spec fn Formula.is_same_as(self, sum: Sum) -> Bool {
   every registers: Registers { sum.value(registers) == @value(registers) }
 }
 
-proof fn has_one_term(formula: Formula, register: Register, registers: Registers, count: Int) {
-  require 0 <= count <= 16,
-    every r in 0..16 {
-      formula.factors[r] == if r == register and r != 0 { 1 } else { 0 }
-    }
-
-  decreases count
-  claim formula.partial_value(registers, count)
-    == if 0 < register < count { formula.constant +% registers[register] } else { formula.constant }
-
-  unfold formula.partial_value(registers, count)
-  if count > 0 { has_one_term(formula, register, registers, count - 1) }
-}
-
 spec fn Formula.is_sum(self, one: Formula, other: Formula, factor: u16, count: Int) -> Bool {
   @constant == one.constant +% other.constant *% factor
     and every r in 0..min(count, 16) { @factors[r] == one.factors[r] +% other.factors[r] *% factor }
@@ -55,9 +41,6 @@ proof fn values_add(
   claim sum.partial_value(registers, count)
     == one.partial_value(registers, count) +% other.partial_value(registers, count) *% factor
 
-  unfold sum.partial_value(registers, count)
-  unfold one.partial_value(registers, count)
-  unfold other.partial_value(registers, count)
   if count > 0 {
     last = count - 1
     values_add(sum, one, other, factor, registers, last)
@@ -123,8 +106,6 @@ proof fn gains_add(
 
   claim formula.gains(stride, turn, register + 1)
 
-  unfold formula.partial_value(turn.before, register + 1)
-  unfold formula.partial_value(turn.after, register + 1)
   term_gains(
     formula.partial_value(turn.before, register),
     earlier.value(turn.before),
@@ -270,17 +251,6 @@ spec fn Lap.is_right_so_far(self, trial: Trial, body: [Instruction], count: Int)
     and now.pc == if count == body.size { start.pc } else { start.pc + 4 * count }
 }
 
-proof fn stays_right(before: Lap, lap: Lap, trial: Trial, body: [Instruction], i: Int) {
-  require 0 <= i < body.size,
-    before.is_right_so_far(trial, body, i),
-    lap.is_after(before, body[i], i == body.size - 1)
-  claim lap.is_right_so_far(trial, body, i + 1)
-
-  unfold before.is_right_so_far(trial, body, i)
-  unfold lap.is_right_so_far(trial, body, i + 1)
-  prove lap.takes_step(before, body[i], i == body.size - 1, trial, partway(trial.start, body, i))
-}
-
 spec fn Lap.has_series(self, formula: Formula, series: Series) -> Bool {
   formula.is_same_as(series.start) and @is_steady(series)
 }
@@ -374,7 +344,6 @@ proof fn walk_predicts(lap: Lap, walk: Walk, start: Snapshot, body: [Instruction
   require jumps_to(body[body.size - 1], start.pc, code_size)
   claim walk.predicts(start, body, code_size)
 
-  unfold walk.predicts(start, body, code_size)
   if walk.allows_lap(start, code_size) {
     trial = Trial { start, word: walk.loads(start.registers, start.memory, 0), code_size }
     prove every j in 0..lap.checks.size { lap.checks[j].holds(start.registers, trial.word) } by {
@@ -382,7 +351,6 @@ proof fn walk_predicts(lap: Lap, walk: Walk, start: Snapshot, body: [Instruction
     }
 
     prove lap.allows(trial) and lap.is_right_so_far(trial, body, body.size)
-    unfold lap.is_right_so_far(trial, body, body.size)
     lap_is_the_walks(lap, walk, trial, partway(start, body, body.size))
   }
 }

@@ -54,7 +54,6 @@ proof fn leaves_by_returning(run: Run, time: Int, address: Int, depth: Int) {
   claim is_in_call(run, time + 1, address, depth)
     or (run.at(time + 1).pc == address and run.at(time + 1).returns.size == depth)
 
-  unfold run.at(time + 1)
   unfold run.at(time).next(run.code)
 }
 
@@ -63,11 +62,7 @@ proof fn counts_no_faster(run: Run, from: Int, to: Int) {
   decreases to - from
   claim run.at(to).executed <= run.at(from).executed + to - from
 
-  if from < to {
-    counts_no_faster(run, from, to - 1)
-    unfold run.at(to)
-    unfold run.at(to - 1).next(run.code)
-  }
+  if from < to { counts_no_faster(run, from, to - 1) }
 }
 
 proof fn only_a_call_goes_deeper(run: Run, time: Int) {
@@ -82,7 +77,6 @@ proof fn only_a_call_goes_deeper(run: Run, time: Int) {
   }
 
   unfold run.at(time + 1)
-  unfold now.next(run.code)
 }
 
 proof fn stays_in_call(run: Run, address: Int, depth: Int, from: Int, to: Int) {
@@ -133,7 +127,6 @@ proof fn goal_ends_motion(trip: Trip, motion: Motion, goal: Goal, since: Int, no
   claim keeps_to_frame(trip, motion, since, now, goal.is_met(run, since, now))
 
   if since == now { return }
-  counts_no_faster(run, since + 1, now)
   only_a_call_goes_deeper(run, since)
   if goal is :frame(address, depth) {
     stays_in_call(run, address, depth, if motion is :step_over { since + 1 } else { since }, now)
@@ -154,17 +147,13 @@ proof fn missed_nothing(watch: Watch, leg: Leg, goal: Goal, due: Int, now: Int) 
         or (time == now and run.at(time).pc == run.code.size))
   }
 
-  unfold watch.is_due(leg, due)
   prove every time in leg.since + 1..due { 0 <= run.at(time).pc <= run.code.size } by {
     semantics.stays_sound(run, time)
   }
 
   prove every time in leg.since + 1..now { run.at(time).pc != run.code.size } by {
-    unfold run.at(0)
     counts_no_faster(run, 0, time)
     counts_no_faster(run, time + 1, now)
-    unfold run.at(time + 1)
-    unfold run.at(time).next(run.code)
   }
 }
 

@@ -43,23 +43,6 @@ spec fn Cursor.later(self, laps: Int) -> Cursor {
 
 proof fn Cursor.moves_on(self, lap: Int) {
   claim @later(lap + 1).word == @later(lap).word +% @stride
-
-  unfold @later(lap)
-  unfold @later(lap + 1)
-  n = u16(lap.floor_mod(0x10000))
-  prove u16((lap + 1).floor_mod(0x10000)) == n +% 1
-  prove @stride *% (n +% 1) == @stride *% n +% @stride
-}
-
-proof fn Cursor.goes_straight(self, lap: Int) {
-  require 0 <= lap < 0x10000
-
-  spec up = @stride * lap
-  spec down = (0x10000 - @stride) * lap
-  claim if 0 <= up < 0x10000 { @later(lap).word == @word +% u16(up) }
-  claim if 0 <= down < 0x10000 { @later(lap).word == @word -% u16(down) }
-
-  unfold @later(lap)
 }
 
 pub spec fn Walk.item_size(self) -> Int {
@@ -150,14 +133,6 @@ spec fn Walk.has_worked(
 // Whether going from one set of registers to the other moves the series on by so many laps.
 pub spec fn Series.advances(self, before: Registers, after: Registers, laps: Int) -> Bool {
   @cursor(after) == @cursor(before).later(laps)
-}
-
-pub proof fn Series.advances_once(self, before: Registers, after: Registers) {
-  require @start.value(after) == @start.value(before) +% @stride.value(before)
-  require @stride.value(after) == @stride.value(before)
-  claim @advances(before, after, 1)
-
-  @cursor(before).moves_on(0)
 }
 
 pub spec fn Work.advances(self, before: Registers, after: Registers, laps: Int) -> Bool {
@@ -274,10 +249,7 @@ proof fn follows_body(run: Run, start: Snapshot, body: [Instruction], count: Int
     partway(start, body, count).executed == start.executed + count
   claim stays_in(run, start, count, body.size)
 
-  if count > 0 {
-    follows_body(run, start, body, count - 1)
-    semantics.goes_on(run, partway(start, body, count - 1), body[count - 1])
-  }
+  if count > 0 { follows_body(run, start, body, count - 1) }
 }
 
 proof fn makes_one_lap(walk: Walk, run: Run, start: Snapshot) {
@@ -287,9 +259,6 @@ proof fn makes_one_lap(walk: Walk, run: Run, start: Snapshot) {
   claim walk.is_lap(start, run.at(start.executed + walk.size)),
     stays_in(run, start, walk.size, walk.size)
 
-  unfold walk.is_loop_at(run.code, start.pc)
-  prove walk.predicts(start, walk.body, run.code.size)
-  unfold walk.predicts(start, walk.body, run.code.size)
   follows_body(run, start, walk.body, walk.size)
 }
 
@@ -342,19 +311,6 @@ proof fn next_lap_is_allowed(
 proof fn laps_add_up(walk: Walk, start: Snapshot, laps: Int, now: Snapshot, next: Snapshot) {
   require laps >= 0, walk.has_made(start, laps, now), walk.is_lap(now, next)
   claim walk.has_made(start, laps + 1, next)
-
-  prove every series: Series {
-    if series.advances(start.registers, now.registers, laps)
-        and series.advances(now.registers, next.registers, 1) {
-      series.advances(start.registers, next.registers, laps + 1)
-    }
-  } by {
-    series.advances_again(start.registers, now.registers, next.registers, laps)
-  }
-
-  prove walk.advances(start.registers, next.registers, laps + 1)
-  prove walk.loads(now.registers, now.memory, 0) == walk.loads(start.registers, now.memory, laps)
-  prove walk.stores(now.registers, now.memory, 0) == walk.stores(start.registers, now.memory, laps)
 }
 
 proof fn makes_laps(walk: Walk, run: Run, start: Snapshot, laps: Int) {
@@ -368,7 +324,6 @@ proof fn makes_laps(walk: Walk, run: Run, start: Snapshot, laps: Int) {
 
   if laps > 0 {
     time = start.executed + (laps - 1) * walk.size
-    prove time >= 0 and time + walk.size == end
     makes_laps(walk, run, start, laps - 1)
     semantics.stays_sound(run, time)
     next_lap_is_allowed(walk, start, laps - 1, run.at(time), run.code.size)

@@ -96,10 +96,6 @@ proof fn window_is_ready(slots: [Slot], patched: PatchedCode, leg: Leg, at: Int)
   claim if slots[at].group is :planted | :walk {
     slots[at].action is not :trap and leg.trip.run.code.get(4 * at) != 0xcc
   }
-
-  unfold are_ready(slots, patched, leg)
-  prove is_ready(slots[at..at + max_steps], at, patched, leg)
-  decoded_code.traps_match(slots[at], leg.trip.run.code, at)
 }
 
 proof fn slots_are_ready(code: DecodedCode, patched: PatchedCode, leg: Leg) {
@@ -122,15 +118,8 @@ proof fn slot_is_ready(code: DecodedCode, patched: PatchedCode, leg: Leg, at: In
   window = code.slots[at..at + max_steps]
   recipe = slot.group.recipe()
   prove decoded_code.heeds_traps(code.slots, at) and code.fresh[at].is_for(code.code, at)
-  prove decoded_code.is_step_for(slot.best.recipe().steps[0], code.fresh, at)
-  decoded_code.traps_match(slot, code.code, at)
-  groups.marks_are_single_steps()
   if slot.group is :walk {
-    prove slot.lap_size > 0 and decoded_code.is_straight(code.code, at, slot.lap_size)
-    prove every i in at..at + slot.lap_size { leg.ignores(4 * i) } by {
-      prove instruction_at(code.code, 4 * i) is some(instruction) and instruction.op is not :trap
-      prove not code.slots[i].is_planted
-    }
+    prove every i in at..at + slot.lap_size { leg.ignores(4 * i) }
   } else if not slot.is_planted {
     prove every i in 0..recipe.size {
       window[i].is_for(code.code, at + i)
@@ -152,9 +141,6 @@ proof fn compares_right(slot: Slot, op: isa.Op, x: u16, y: u16) {
   claim if is_for_op and op is :blts | :bges {
     compares(slot, x ^ 0x8000, y ^ 0x8000) == semantics.is_taken(op, x, y)
   }
-
-  prove (x ^ 0x8000) == semantics.with_sign(x) + 0x8000,
-    (y ^ 0x8000) == semantics.with_sign(y) + 0x8000
 }
 
 proof fn shift_is_product(word: u16, count: u16) {

@@ -93,26 +93,6 @@ spec fn stops_at_jumps(slots: [Slot], at: Int) -> Bool {
     }
 }
 
-proof fn passes_stop_at_jumps(decoded: DecodedCode, at: Int) {
-  require 0 <= at < decoded.slots.size
-  claim stops_at_jumps(decoded.slots, at)
-
-  fresh = decoded.fresh
-  recipe = fresh[at].best.recipe()
-  prove is_step_for(recipe.steps[0], fresh, at) and fresh[at].is_for(decoded.code, at)
-  prove every i in at..min(at + recipe.size - 1, fresh.size) {
-    not fresh[i].action.always_jumps()
-  } by {
-    prove is_step_for(recipe.steps[i - at], fresh, i)
-  }
-
-  prove every i in at..min(at + fresh[at].lap_size - 1, fresh.size) {
-    not fresh[i].action.always_jumps()
-  } by {
-    prove fresh[i].is_for(decoded.code, i)
-  }
-}
-
 // Whether each slot that starts a walk names one that's right for the loop there.
 pub spec fn has_walks(slots: [Slot], walks: [PacedWalk], code: [u8]) -> Bool {
   every at in 0..slots.size {
@@ -128,11 +108,6 @@ pub spec fn has_walks(slots: [Slot], walks: [PacedWalk], code: [u8]) -> Bool {
 spec fn is_loop(code: [u8], top: Int, size: Int) -> Bool {
   semantics.instruction_at(code, 4 * (top + size - 1)) is some(last)
     and walk_finder.jumps_to(last, 4 * top, code.size)
-}
-
-proof fn jumps_back(slot: Slot, code: [u8], at: Int) {
-  require slot.is_for(code, at), slot.skipped < 0
-  claim is_loop(code, slot.target, -slot.skipped)
 }
 
 pub proof fn traps_match(slot: Slot, code: [u8], at: Int) {
