@@ -168,7 +168,13 @@ pub spec fn Target.has_ended(self, exit: Exit) -> Bool {
 
 // The same as `run` with no debugger, so only the program's own traps end it.
 pub fn Target.run_alone(edit self, budget: Size) -> Exit {
-  claim if result is :halted | :faulted(_) { @has_ended(result) }
+  // Only the program's end cuts it short, so a caller's work between runs is done once a budget.
+  claim if result is :halted | :faulted(_) {
+    @has_ended(result)
+      and old @machine.executed <= @machine.executed < old @machine.executed + budget
+  } else {
+    result is :paused and @machine.executed == old @machine.executed + budget
+  }
 
   var watch = Watch.new(@machine.code_size)
   spec trip = Trip {

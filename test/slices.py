@@ -1,12 +1,18 @@
 #!/usr/bin/env python3
-# Checks that a loop in the built program, $PROGRAM, neither holds back the output before it, nor
-# is slowed by code that it never reaches.
+# Checks that no instruction, when it's in a loop, makes the built $PROGRAM hold back the output
+# before it, or take longer because of code that it never reaches.
 import os
 import resource
 import select
 import subprocess
 
-PROGRAM = os.environ["PROGRAM"]
+# Between them they have every instruction but `halt`.
+BODIES = [
+    *[f"{op} r3, 3" for op in "mov add sub mul div mod and or xor shl shr".split()],
+    *[f"{op} r3, [0xfff0]" for op in "load loadb store storeb".split()],
+    *[f"{op} r1, r2, on" for op in "beq bne blt bge blts bges".split()],
+    "push 1\npop r3", "jmp on", "call leaf", "putc 32", "putn 1", "trap",
+]
 
 
 def write_loop(body, ending, padding=0):
@@ -14,33 +20,43 @@ def write_loop(body, ending, padding=0):
     with open("loop.s", "w") as source:
         source.write("\n".join(["putc '!'", "putc 10", "mov r2, 60", f"top: {body}",
                                 "on: add r1, 1", "bne r1, r0, top", "sub r2, 1", "bne r2, r0, top",
-                                ending, *["halt"] * padding]))
+                                ending, "leaf: ret", *["halt"] * padding]))
 
 
-def shows_output(body):
+def start(mode, stdout):
+    with open("script") as script:
+        return subprocess.Popen([os.environ["PROGRAM"], mode, "loop.s"], stdin=script, stdout=stdout)
+
+
+def shows_output(mode, body):
     write_loop(body, "jmp top")
-    with subprocess.Popen([PROGRAM, "run", "loop.s"], stdout=subprocess.PIPE) as child:
+    with start(mode, subprocess.PIPE) as child:
         try:
             return select.select([child.stdout], [], [], 30)[0] and child.stdout.readline() == b"!\n"
         finally:
             child.kill()
 
 
-def seconds(body, padding):
+def seconds(mode, body, padding):
     write_loop(body, "halt", padding)
     before = resource.getrusage(resource.RUSAGE_CHILDREN).ru_utime
-    subprocess.run([PROGRAM, "run", "loop.s"], stdout=subprocess.DEVNULL, check=True)
+    assert start(mode, subprocess.DEVNULL).wait() == 0
     return resource.getrusage(resource.RUSAGE_CHILDREN).ru_utime - before
 
 
-def ignores_padding(body):
+def ignores_padding(mode, body):
     # The padding takes a moment to assemble, and a busy machine can slow either run of a pair.
-    return any(seconds(body, 16000) < 2 * seconds(body, 0) + 0.1 for _ in range(5))
+    return any(seconds(mode, body, 16000) < 2 * seconds(mode, body, 0) + 0.1 for _ in range(5))
 
+
+with open("script", "w") as script:
+    script.write("continue\n")
 
 problems = []
-if not shows_output("trap"):
-    problems.append("`trap` holds back the output")
-if not ignores_padding("trap"):
-    problems.append("`trap` is slower in a large program")
+for mode in ["run", "debug"]:
+    for body in BODIES:
+        if not shows_output(mode, body):
+            problems.append(f"{mode}: `{body}` holds back the output")
+        if not ignores_padding(mode, body):
+            problems.append(f"{mode}: `{body}` is slower in a large program")
 assert not problems, problems
