@@ -44,19 +44,22 @@ test "a load or a division into r0 faults just where any other would" {
 }
 
 fn expect_agreement(image: Image) {
-  expect_agreement_of(image, (edit target, budget) => target.run_plain(budget))
-  expect_agreement_of(image, (edit target, budget) => target.run_alone(budget))
+  expect_agreement_of(image, :plain)
+  expect_agreement_of(image, :alone)
 }
 
+// The plain loop stops at a trap, and a run with no debugger passes it.
+type Runner = plain | alone
+
 // Runs both in slices of several sizes. Only the larger ones reach the fast loop.
-fn expect_agreement_of(image: Image, run: fn(edit Target, Size) -> Exit) {
+fn expect_agreement_of(image: Image, runner: Runner) {
   var target = Target.new(image), model = Model.new(image)
   for budget in [30, 1, 0, 2, 7, 50, 50, 50] {
-    exit = run(edit target, budget)
+    exit = if runner is :plain { target.run_plain(budget) } else { target.run_alone(budget) }
     var expected = Exit.paused
     for _ in 0..budget {
       is_trap = model.pc < model.code_size and model.memory[model.pc] == 0xcc
-      expected = if is_trap {
+      expected = if is_trap and runner is :plain {
         :trapped
       } else {
         match model.step() {
@@ -90,7 +93,7 @@ test "the machine agrees with the plain one on every group" {
   for _ in 0..12 {
     image = image_with_group(edit rng, group)
     is_tried = is_tried or DecodedCode.new(image.code()).slots[group_start].group == group
-    expect_agreement_of(image, (edit target, budget) => target.run_alone(budget))
+    expect_agreement_of(image, :alone)
   }
 
   expect is_tried
@@ -108,10 +111,5 @@ test "every comparison is right at the edges of both ranges" {
 
 test "the machine agrees with the plain one on small loops" (seed: u32) {
   var rng = random.new(seed)
-  for _ in 0..10 {
-    expect_agreement_of(
-      image_with_loop(edit rng),
-      (edit target, budget) => target.run_alone(budget),
-    )
-  }
+  for _ in 0..10 { expect_agreement_of(image_with_loop(edit rng), :alone) }
 }

@@ -109,14 +109,11 @@ fn run(program: Program) fails Failure {
   loop {
     exit = target.run_alone(time_slice)
     Stdout.write(target.take_output())
-    match exit {
-      :paused => _ = Stdout.flush()
-      :trapped => _ = target.step()
-      :halted => return
-      :faulted(fault) => {
-        place = program.labels.describe(target.machine.pc)
-        fail Failure { exit_code: 1, message: "fault at {place}: {fault.message()}" }
-      }
+    _ = Stdout.flush()  // The runtime reports lost output when the program exits.
+    if exit is :halted { return }
+    if exit is :faulted(fault) {
+      place = program.labels.describe(target.machine.pc)
+      fail Failure { exit_code: 1, message: "fault at {place}: {fault.message()}" }
     }
   }
 }

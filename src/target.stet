@@ -7,7 +7,7 @@ import ./opcode
 import ./patched_code { PatchedCode }
 import ./semantics
 import ./trip { Trip }
-import ./watch { Leg, Watch }
+import ./watch { Leg, Watch, no_frame }
 
 pub type Target {
   pub readonly machine: Machine,
@@ -166,7 +166,7 @@ pub spec fn Target.has_ended(self, exit: Exit) -> Bool {
   @machine.snapshot().end(@code.loaded) == exit
 }
 
-// The same as `run` with no debugger, so only the program's own traps end it.
+// Runs `budget` instructions with no debugger, where a trap does nothing.
 pub fn Target.run_alone(edit self, budget: Size) -> Exit {
   // Only the program's end cuts it short, so a caller's work between runs is done once a budget.
   claim if result is :halted | :faulted(_) {
@@ -176,14 +176,29 @@ pub fn Target.run_alone(edit self, budget: Size) -> Exit {
     result is :paused and @machine.executed == old @machine.executed + budget
   }
 
-  var watch = Watch.new(@machine.code_size)
-  spec trip = Trip {
-    run: @machine.course,
-    start: @machine.executed - 1,
-    breakpoints: watch.breakpoints,
+  end = @machine.executed + budget
+  var watch = Watch.new(@machine.code_size), exit = Exit.paused
+  while @machine.executed < end {
+    invariant old @machine.executed <= @machine.executed <= end
+    invariant watch.frame == no_frame and every at: Int { not watch.breakpoints.has(at) }
+
+    spec trip = Trip {
+      run: @machine.course,
+      start: @machine.executed - 1,
+      breakpoints: watch.breakpoints,
+    }
+
+    spec leg = Leg { trip, since: trip.start, frame: no_frame }
+    exit = if exit is :trapped {
+      @step()
+    } else {
+      @run(end - @machine.executed, edit watch, proof_only(leg))
+    }
+
+    if exit is :halted | :faulted(_) { return exit }
   }
 
-  @run(budget, edit watch, proof_only(Leg { trip, since: trip.start, frame: watch.frame }))
+  :paused
 }
 
 // Runs the bytes in the plain loop, where every trap ends the run.
