@@ -160,6 +160,7 @@ inline fn regroup(edit slots: [Slot], at: Size) {
   var room =
     slots[at + 1..].first_items(max_reach).find_where(slot => slot.is_planted) else max_reach
   for start in reverse max(at - max_reach + 1, 0)..at + 1 {
+    // Nothing changes but the groups.
     invariant every i in 0..slots.size { slots[i] == Slot { ..before[i], group: slots[i].group } }
 
     // The only slots left to mend are earlier ones that reach as far as the trap.

@@ -101,6 +101,7 @@ fn run_slots<G: variant of type_parts.Nothing, A: variant of type_parts.Nothing>
   last_window = slots.size - max_steps
   {
     loop {
+      // Between passes, the program is just as it would be with no debugger.
       invariant core.is_on_course(context, registers, memory, calls, output)
       invariant core.time(context) >= start.time(context)
         and watch.is_due(context.leg, core.time(context))
@@ -352,7 +353,6 @@ inline fn Core.perform(
   claim if succeeds and result { @at == old @at + 1 and @holds_result(slot, registers) }
 
   proof if instruction_at(code, before.pc) is some(instruction) {
-    unfold slot.bare().stands_for(instruction, @at, code.size / 4)
     unfold before.after(instruction)
     compares_right(slot, instruction.op, registers[slot.a], registers[slot.b])
     shift_is_product(registers[slot.a], instruction.n)

@@ -180,7 +180,6 @@ pub fn Target.run_alone(edit self, budget: Size) -> Exit {
   var watch = Watch.new(@machine.code_size), exit = Exit.paused
   while @machine.executed < end {
     invariant old @machine.executed <= @machine.executed <= end
-    invariant watch.frame == no_frame and every at: Int { not watch.breakpoints.has(at) }
 
     spec trip = Trip {
       run: @machine.course,

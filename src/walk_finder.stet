@@ -53,6 +53,8 @@ pub fn find_walk(body: [Instruction], top: Int) -> Walk? {
 
   for i, instruction in body {
     invariant every j in 0..min(i, body.size - 1) { body[j].op is not :jmp | :call | :ret | :halt }
+
+    // The formulas give what the first i instructions would, whatever the lap starts with.
     invariant every trial: Trial { lap.is_right_so_far(trial, body, i) }
 
     is_last = i == body.size - 1

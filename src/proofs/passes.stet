@@ -119,6 +119,7 @@ proof fn slot_is_ready(code: DecodedCode, patched: PatchedCode, leg: Leg, at: In
   recipe = slot.group.recipe()
   prove decoded_code.heeds_traps(code.slots, at) and code.fresh[at].is_for(code.code, at)
   if slot.group is :walk {
+    // No instruction in its lap could stop the program.
     prove every i in at..at + slot.lap_size { leg.ignores(4 * i) }
   } else if not slot.is_planted {
     prove every i in 0..recipe.size {
