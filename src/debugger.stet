@@ -35,6 +35,7 @@ pub type Debugger { pub readonly target: Target, pub readonly watch: Watch }
 pub fn Debugger.new(image: Image) -> Debugger {
   claim result.target.code.loaded == image.code() and result.target.machine.course.is_of(image)
   claim result.target.decoded.slots == result.target.decoded.fresh
+  claim result.target.machine.executed == 0 and result.watch.breakpoints.is_empty()
 
   Debugger { target: Target.new(image), watch: Watch.new(image.code_size) }
 }
