@@ -11,6 +11,17 @@
 - **Must a trap be lifted to pass it?** SPEC.md says that to resume, the debugger runs the displaced
   instruction and replants the trap. We do that when resuming from a stop. A trap whose condition or
   hit count doesn't stop the program isn't a stop, so it may stay planted while its instruction runs.
+- **Is starting the program an arrival at its first instruction?** We take it not to be, since the
+  program is already stopped there. So `break main` and `continue` run to the end, and a `trap` at
+  address 0 is passed. If a loop starts at `main`, `break main hit 3` stops on its fourth lap, and
+  never if it has three. The alternative is to count the start, and have the first `continue` stop
+  without running anything.
+- **Must `next N` run at full speed?** We take it as N stops, of which only the last is shown. Each
+  costs 20 to 40 ns, so a hundred million of them take 2 s where `step N` takes 0.2 s. The calls that
+  it steps over do run at full speed. Making the rest do so would need a trap on every call.
+- **Should an image that's cut short in its data be refused?** The header only has the size of the
+  code, so such an image loads with no warning, and the missing bytes read as 0. `assemble` never
+  leaves one, but a broken copy could. Refusing it would need a new format, with the data's size.
 
 ## What must always hold
 1. Debugging never changes what my program does.
@@ -20,7 +31,8 @@
    other time.
 5. Stepping over a call stops in the frame where I began, even if the call is recursive, and
    stepping out stops in its caller, unless a breakpoint comes first.
-6. Between stops my program runs as fast as it does with no debugger.
+6. Between stops my program runs as fast as it does with no debugger. Each step of a `next N` counts
+   as a stop.
 
 ## Other rules
 - Resuming never counts a hit for the instruction that the program is stopped at. That includes the
@@ -38,6 +50,7 @@
   instruction starts, division by zero, too many calls, a return without one, and running off the
   end of the code.
 - A shift by 16 or more gives 0.
+- If the program stops partway through a line of its output, the debugger ends that line.
 - `mem` stops at the end of memory, and `list` at the end of the code.
 - A piped script carries on after a refused command. Ctrl-C ends the debugger then, but never at a
   terminal.

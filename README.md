@@ -57,7 +57,7 @@ memory, and `byte[ADDR]`. From the tightest to the loosest, the operators are un
 
 Commands can be piped in too, where a line that starts with `;` is a comment. The exit code is 1 if
 a piped command was refused or `run` met a fault, 2 if the arguments or the program couldn't be
-read, and 3 if an image couldn't be saved.
+read, 3 if an image couldn't be saved, and otherwise 101 if standard output couldn't be written.
 
 ## The machine
 It has 64 KiB of memory, and sixteen 16-bit registers that start at 0. `r0` is always 0, and `r15`
@@ -91,7 +91,8 @@ the size of the code as a word, and then the code and the data.
 On one Xeon core it runs the billion instructions of bench/rounds.s in 1 to 1.5 s, with no debugger,
 with breakpoints that aren't reached, or in a long `step`. Passing a breakpoint takes about 10 ns if
 its condition compares registers, memory or the depth with constants, and somewhat more for other
-short ones. A stop with `regs`, `list`, `mem` and `calls` takes 1 to 2 µs. It needs about 2.5 MB, most
+short ones. Each step of a `next N` takes 20 to 40 ns, and so does a program's own `trap` with no
+debugger. A stop with `regs`, `list`, `mem` and `calls` takes 1 to 2 µs. It needs about 2.5 MB, most
 of which is the executable. `bench/sessions.py OLD NEW` times two builds, and compares what they print.
 
 The machine runs from a decoded copy of the code, which is updated whenever a trap is planted or
@@ -129,15 +130,17 @@ Indexes, overflow and `require` lines are checked at run time. The proofs start 
 methods and end at their results.
 
 Only tested:
-- Reading a command, calling the right method for it, and printing the reply and the program's
-  output. That includes turning bytes into listings, and keeping their text. The replies to random
-  scripts are compared with those of a plain debugger, on short random programs and on ones of hundreds
-  of instructions, with deep recursions and at high addresses.
+- That the program's output gets from the machine to you, whole and in order. The proofs only follow
+  it until it's taken from the machine.
+- Reading a command, calling the right method for it, and printing the reply. That includes turning
+  bytes into listings, and keeping their text. The replies to random scripts are compared with those
+  of a plain debugger, on short random programs and on ones of hundreds of instructions, with deep
+  recursions and at high addresses.
 - That the two descriptions say what this page does. The machine and the debugger are also compared
   with plain ones that share no code with those descriptions, on random programs, every group and
   random small loops.
 - Speed. Scripts time `continue`, `step N`, `next` and `finish` against a run with no debugger, on
   arithmetic, a walk and calls, beside breakpoints that aren't reached, and `continue` after deleting
   some. Tests show that the usual loops are walks and run all the laps that they can, and that the
-  usual conditions get quick tests.
-- The assembler, parsing expressions, Ctrl-C, and that replies aren't held back.
+  usual conditions get quick tests. No instruction is slower for being in a large program.
+- The assembler, parsing expressions, Ctrl-C, and that replies and output aren't held back.
