@@ -55,6 +55,9 @@ memory, and `byte[ADDR]`. From the tightest to the loosest, the operators are un
 `* / %`, `+ -`, `<< >>`, `&`, `^`, `|`, the comparisons, `&&` and `||`. The comparisons
 `== != < <= > >=` are unsigned, and `s< s<= s> s>=` are signed, as in `r1 s< 0`.
 
+Starting is an arrival at address 0, so `break main` and `continue` stop before anything has run.
+It happens once in each run, at the first `continue`, `step` or `next`, and isn't one of its N steps.
+
 Commands can be piped in too, where a line that starts with `;` is a comment. The exit code is 1 if
 a piped command was refused or `run` met a fault, 2 if the arguments or the program couldn't be
 read, 3 if an image couldn't be saved, and otherwise 101 if standard output couldn't be written.
@@ -112,15 +115,17 @@ Proved, for every program:
   that it would have after as many instructions with no debugger, and it halts or faults in the same
   way. That covers the decoder, the plain loop, every group, and finding and running the walks.
 - `continue`, `step N`, `next N` and `finish` never run past a breakpoint that should stop the
-  program, past its own trap, or past the end of their last step. Each hit is counted once. They stop
-  only for the reason that they give, though that an interruption comes from Ctrl-C is only tested.
+  program, past its own trap, or past the end of their last step. Each hit is counted once. That
+  includes the arrival at address 0, which only the first of them in each run makes. They stop only
+  for the reason that they give, though that an interruption comes from Ctrl-C is only tested.
 - However it ends, a step over a call or out of one never gets further out than the frame that the
   call returns to. If it finishes, that's on the first return to that frame, at the return address.
 - Whenever the program is stopped, a trap is planted at each breakpoint, and every other byte of the
   code is as it was loaded. The decoded copy has the same traps. No group or walk runs over one, and
   none is cut short unless it would. With no breakpoints left, both are restored exactly.
 - Setting or deleting a breakpoint leaves the program alone, and the other breakpoints' conditions,
-  hit numbers and hits. `restart` puts the program back as it was loaded, and only zeroes the hits.
+  hit numbers and hits. `restart` puts the program back as it was loaded, zeroes the hits, and
+  changes nothing else about the breakpoints.
 - An expression has the value that `Expression.value` gives it, and a condition's quick tests agree
   whenever they answer.
 - The bytes that listings and expressions read from the code are the ones that were loaded.

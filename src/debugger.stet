@@ -25,17 +25,28 @@ pub type Stop =
   | halted
   | faulted(Fault)
 
-pub type Debugger { pub readonly target: Target, pub readonly watch: Watch }
+pub type Debugger {
+  pub readonly target: Target,
+  pub readonly watch: Watch,
+  // Whether this run has had its first arrival, at address 0. That may stop it before anything
+  // runs.
+  pub readonly has_started: Bool = false,
+}
   // While the program is stopped, the traps are exactly the breakpoints.
   claim every at: Int { @target.code.is_planted(at) == @watch.breakpoints.has(at) }
   claim every method { @target.code.loaded == old @target.code.loaded }
   claim every method { @target.decoded.fresh == old @target.decoded.fresh }
   claim every method except [restart] { @target.machine.course == old @target.machine.course }
 
+  // Nothing runs before the first arrival, and only resuming uses it up.
+  claim @has_started or @target.machine.executed == 0
+  claim every method except [restart, repeat] { @has_started == old @has_started }
+
 pub fn Debugger.new(image: Image) -> Debugger {
   claim result.target.code.loaded == image.code() and result.target.machine.course.is_of(image)
   claim result.target.decoded.slots == result.target.decoded.fresh
   claim result.target.machine.executed == 0 and result.watch.breakpoints.is_empty()
+  claim not result.has_started
 
   Debugger { target: Target.new(image), watch: Watch.new(image.code_size) }
 }
@@ -82,10 +93,11 @@ pub fn Debugger.restart(edit self, image: Image) {
   require image.code_size == @target.machine.code_size
   proved require image.code() == @target.code.loaded
   claim @watch.is_reset(old @watch)
-  claim @target.machine.course.is_of(image) and @target.machine.executed == 0
+  claim @target.machine.course.is_of(image) and @target.machine.executed == 0 and not @has_started
 
   @target.restart(image)
   @watch.forget_hits()
+  @has_started = false
 }
 
 pub fn Debugger.take_output(edit self) -> List<u8> {
@@ -98,6 +110,8 @@ pub fn Debugger.take_output(edit self) -> List<u8> {
 // Makes the motion so many times, unless something else stops the program first. After about every
 // `time_slice` instructions it passes what the program has printed to `on_pause`, which returns
 // false to interrupt it.
+//
+// The first call in each run begins with an arrival at address 0, which isn't one of the motions.
 pub fn Debugger.repeat(
   edit self,
   motion: Motion,
@@ -107,7 +121,21 @@ pub fn Debugger.repeat(
 ) -> Stop {
   require motion is not :step_out or @target.machine.depth() >= times
   spec start = old @target.machine.executed
-  spec trip = Trip { run: old @target.machine.course, start, breakpoints: old @watch.breakpoints }
+  spec trip = Trip {
+    run: old @target.machine.course,
+    start,
+    is_first: not old @has_started,
+    breakpoints: old @watch.breakpoints,
+  }
+
+  claim @has_started
+
+  // A plain breakpoint on the first instruction stops the program before anything has run.
+  spec is_due_at_once = trip.is_first
+    and trip.breakpoints.get(0) is some(Breakpoint { condition: none, from_hit: 1, hits: 0 })
+  claim if is_due_at_once {
+    result is :breakpoint and @target.machine.executed == 0 and @watch.breakpoints[0].hits == 1
+  }
 
   // Each hit is counted once, and nothing else about the breakpoints changes.
   claim @target.machine.executed >= start
@@ -147,6 +175,15 @@ pub fn Debugger.repeat(
     (old @target.machine.returns).last() == @target.machine.pc
   }
 
+  prove trip.is_counted(@watch.breakpoints, trip.last_counted())
+  if not @has_started {
+    @has_started = true
+    prove trip.run.at(0).pc == 0
+    prove if is_due_at_once { trip.stop(0) == Stop.breakpoint and trip.hits(0, 0) == 1 }
+    if arrive(@target, edit @watch, proof_only(trip)) is some(stop) { return stop }
+  }
+
+  prove not is_due_at_once
   prove trip.is_counted(@watch.breakpoints, start) and trip.stop(start) is none
 
   // Single steps need no traps of their own, so any number of them make one run at full speed.
@@ -193,7 +230,7 @@ fn Debugger.resume(
   on_pause: fn([u8]) -> Bool,
 ) -> Stop {
   require motion is not :step_out or @target.machine.depth() > 0
-  proved require can_go_on(trip, @target, @watch)
+  proved require @has_started and can_go_on(trip, @target, @watch)
   spec since = old @target.machine.executed
   claim @target.machine.executed >= since
     and trip.is_counted(@watch.breakpoints, @target.machine.executed)
@@ -357,7 +394,7 @@ fn run_to(
 // Counts the program's arrival at pc, and returns any reason to stop there.
 fn arrive(target: Target, edit watch: Watch, trip: ProofOnly<Trip>) -> Stop? {
   spec now = target.machine.executed
-  proved require trip.run == target.machine.course and now > trip.start
+  proved require trip.run == target.machine.course and now > trip.last_counted()
   proved require trip.is_counted(watch.breakpoints, now - 1)
     and not trip.breakpoints.has(trip.run.code.size)
   claim trip.is_counted(watch.breakpoints, now) and watch.frame == old watch.frame

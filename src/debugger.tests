@@ -57,7 +57,25 @@ test "a condition that can't be worked out stops the program, and isn't a hit" {
 test "an instruction that jumps to itself hits its breakpoint each time" {
   var debugger = debug("spin: jmp spin")
   debugger.set_breakpoint(0, Breakpoint { from_hit: 5 })
-  expect debugger.go(:proceed) == :breakpoint and debugger.target.machine.executed == 5
+  expect debugger.go(:proceed) == :breakpoint and debugger.target.machine.executed == 4
+}
+
+test "starting counts one hit, even if the first instruction never runs" {
+  var debugger = debug(each("halt", "div r1, 0"))
+  debugger.set_breakpoint(0, Breakpoint { from_hit: 2 })
+  for _ in 0..3 {
+    expect debugger.go(each(:proceed, :step, :step_over)) is :halted | :faulted(_)
+    expect debugger.watch.breakpoints[0].hits == 1
+  }
+}
+
+test "starting meets no breakpoint that was deleted before it, or set after it" {
+  var debugger = debug("trap\nhalt")
+  debugger.set_breakpoint(0, Breakpoint {})
+  debugger.remove_breakpoint(0)
+  expect debugger.go(:proceed) == :own_trap and debugger.target.machine.executed == 0
+  debugger.set_breakpoint(0, Breakpoint {})
+  expect debugger.go(:proceed) == :halted and debugger.watch.breakpoints[0].hits == 0
 }
 
 test "a breakpoint that's passed counts one hit, whatever its instruction then does" {
@@ -77,6 +95,7 @@ test "a program's own trap stops it, and is passed on resuming" {
 test "a displaced instruction that faults leaves its trap planted" {
   var debugger = debug("div r1, 0")
   debugger.set_breakpoint(0, Breakpoint {})
+  expect debugger.go(:proceed) == :breakpoint
   expect debugger.go(:proceed) == :faulted(:division_by_zero)
   expect debugger.target.code.bytes[0] == 0xcc and debugger.target.byte_at(0) == 0x14
 }

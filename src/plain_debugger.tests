@@ -3,7 +3,12 @@ import ./debugger { Motion, Stop }
 import ./image { Image }
 import ./model { Model }
 
-pub data PlainDebugger { model: Model, breakpoints: Map<Int, PlainBreakpoint> = Map() }
+pub data PlainDebugger {
+  model: Model,
+  breakpoints: Map<Int, PlainBreakpoint> = Map(),
+  has_started: Bool = false,
+}
+
 pub data PlainBreakpoint { condition: PlainCondition, from_hit: Int, hits: Int = 0 }
 
 pub table PlainCondition | source: Str {
@@ -29,8 +34,20 @@ fn PlainCondition.holds(self, model: Model) -> Bool? {
   }
 }
 
+fn PlainDebugger.arrive(edit self) -> Stop? {
+  if edit @breakpoints.get(@model.pc) is some(breakpoint) {
+    is_hit = breakpoint.condition.holds(@model) else return :bad_condition(:division_by_zero)
+    if is_hit { breakpoint.hits += 1 }
+    if is_hit and breakpoint.hits >= breakpoint.from_hit { return :breakpoint }
+  }
+
+  if @model.memory[@model.pc] == 0xcc { :own_trap } else { none }
+}
+
 // Is interrupted after `limit` instructions.
 pub fn PlainDebugger.resume(edit self, motion: Motion, limit: Int) -> Stop {
+  was_started = replace(edit @has_started, true)
+  if not was_started and @arrive() is some(stop) { return stop }
   depth = @model.returns.size
   for _ in 0..limit {
     match @model.step() {
@@ -40,13 +57,7 @@ pub fn PlainDebugger.resume(edit self, motion: Motion, limit: Int) -> Stop {
     }
 
     if @model.pc == @model.code_size { return :faulted(:end_of_code) }
-    if edit @breakpoints.get(@model.pc) is some(breakpoint) {
-      is_hit = breakpoint.condition.holds(@model) else return :bad_condition(:division_by_zero)
-      if is_hit { breakpoint.hits += 1 }
-      if is_hit and breakpoint.hits >= breakpoint.from_hit { return :breakpoint }
-    }
-
-    if @model.memory[@model.pc] == 0xcc { return :own_trap }
+    if @arrive() is some(stop) { return stop }
     is_done = match motion {
       :step => true
       :step_over => @model.returns.size <= depth
@@ -73,5 +84,6 @@ pub fn PlainDebugger.repeat(edit self, motion: Motion, times: Int, limit: Int) -
 
 pub fn PlainDebugger.restart(edit self, image: Image) {
   @model = Model.new(image)
+  @has_started = false
   for _, edit breakpoint in @breakpoints { breakpoint.hits = 0 }
 }

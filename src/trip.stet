@@ -6,8 +6,20 @@ import ./machine { Exit }
 import ./semantics { Run }
 import ./watch { Breakpoint }
 
-// A program that's resumed at the time `start`, with these breakpoints.
-pub spec data Trip { run: Run, start: Int, breakpoints: Map<Int, Breakpoint> }
+// A program that's resumed at the time `start`, with these breakpoints. `is_first` says that it
+// hasn't been resumed before in this run.
+pub spec data Trip {
+  run: Run,
+  start: Int,
+  is_first: Bool = false,
+  breakpoints: Map<Int, Breakpoint>,
+}
+
+// The time up to which arrivals have been counted already. Starting is an arrival, but resuming
+// from a stop isn't.
+pub spec fn Trip.last_counted(self) -> Int {
+  if @is_first { @start - 1 } else { @start }
+}
 
 pub spec fn Trip.view(self, time: Int) -> View {
   now = @run.at(time)
@@ -20,12 +32,12 @@ pub spec fn Trip.view(self, time: Int) -> View {
   }
 }
 
-// A breakpoint's hits, once the arrival at `time` has been counted. Resuming isn't an arrival.
+// A breakpoint's hits, once the arrival at `time` has been counted.
 pub spec fn Trip.hits(self, address: Int, time: Int) -> Int {
-  decreases max(time - @start, 0)
+  decreases max(time - @last_counted(), 0)
 
   breakpoint = @breakpoints.get(address) else return 0
-  if time <= @start { return breakpoint.hits }
+  if time <= @last_counted() { return breakpoint.hits }
   is_hit = @run.at(time).pc == address and breakpoint.is_hit(@view(time))
   @hits(address, time - 1) + if is_hit { 1 } else { 0 }
 }
@@ -54,7 +66,7 @@ pub proof fn Trip.keeps_addresses(self, breakpoints: Map<Int, Breakpoint>, time:
 pub spec fn Trip.stop(self, time: Int) -> Stop? {
   opaque
 
-  if time <= @start { return none }
+  if time <= @last_counted() { return none }
   pc = @run.at(time).pc
   if @breakpoints.get(pc) is some(breakpoint)
       and breakpoint.stop(@view(time), @hits(pc, time - 1)) is some(stop) {

@@ -60,7 +60,7 @@ pub proof fn Watch.skips_one(self, leg: Leg, time: Int) {
 }
 
 pub proof fn Watch.counts(self, before: Watch, trip: Trip, time: Int) {
-  require time > trip.start,
+  require time > trip.last_counted(),
     trip.is_counted(before.breakpoints, time - 1),
     @is_after(before, trip.view(time))
 
