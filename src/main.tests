@@ -298,6 +298,42 @@ test "starting meets the program's own trap" with scenarios {
   })
 }
 
+// These take more than two time slices.
+const long_wait = "mov r3, 20\nwait: add r4, 1\nbne r4, r0, wait\nsub r3, 1\nbne r3, r0, wait"
+
+test "output from before a pause arrives whole, with or without the debugger" with scenarios {
+  with_tool(() => {
+    counting = "main: putn r1\nputc 32\nadd r1, 1\nmov r2, 0x04b0\nblt r1, r2, main"
+    write_file("p.s", "{counting}\n{long_wait}\nputc 46\nputc 10\nhalt\n")
+    numbers = List.filled_by(1200, number => "{number} ").join("")
+    expect run_command("run p.s") == CommandResult { stdout: "{numbers}.\n" }
+    expect_session(
+      "p.s",
+      """
+        > continue
+        {numbers}.
+        Halted after 2,627,483 instructions.
+        =>  0x0030 <wait+24>  01 00 00 00  halt
+        """,
+    )
+  })
+}
+
+test "a line that the program left unfinished long ago is ended" with scenarios {
+  with_tool(() => {
+    write_file("p.s", "main: putc 104\nputc 105\n{long_wait}\nhalt\n")
+    expect_session(
+      "p.s",
+      """
+        > continue
+        hi
+        Halted after 2,621,483 instructions.
+        =>  0x001c <wait+16>  01 00 00 00  halt
+        """,
+    )
+  })
+}
+
 test "a script carries on past a refused command, and then fails" with scenarios {
   with_tool(() => {
     result =
