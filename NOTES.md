@@ -1,7 +1,11 @@
 # Notes
 
 ## Open questions
-None.
+- **Should Ctrl-C at the prompt still erase a half-typed command?** A terminal has one switch for
+  whether Ctrl-C throws away both what's typed and what it hasn't shown yet. We turn that off while a
+  command runs, and leave it on at the prompt. So on a terminal that's behind, a further Ctrl-C after
+  the program has stopped can still drop the last few kilobytes. Leaving it off would close that gap,
+  but then `restart`, Ctrl-C and Enter would restart the program.
 
 ## What must always hold
 1. Debugging never changes what my program does.
@@ -48,6 +52,8 @@ None.
 - `mem` stops at the end of memory, and `list` at the end of the code.
 - A piped script carries on after a refused command. Ctrl-C ends the debugger then, but never at a
   terminal.
+- While a command runs, the terminal is set to `noflsh`, so Ctrl-C throws away no output, and nothing
+  that's typed ahead. The setting is put back before the prompt, but not if the debugger is killed.
 - A piped script's replies may be gathered, but they're written before the debugger waits for input
   or prints an error, and whenever the program has run for a million or two instructions. So a
   debugger that's killed may lose the last few milliseconds of them.

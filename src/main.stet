@@ -1,5 +1,6 @@
 // The command line: it loads a program, and passes it to the subcommand.
 import cli
+import exec
 import io
 import sockets
 import system
@@ -48,6 +49,7 @@ fn debug(take program: Program) fails Failure {
 // Ctrl-C stops the program that's being debugged, and never the debugger.
 fn converse(edit session: Session) fails Failure {
   var input = io.stdin()
+  terminal = Exec.standard_stream(:input)
   Stdout.write("Type help for the commands.\n")
   session.show_position()
   session.flush()
@@ -59,13 +61,28 @@ fn converse(edit session: Session) fails Failure {
 
       // A Ctrl-C at the prompt mustn't interrupt the next command.
       while signals.next(wait: 0s) is not none {}
-      session.obey(line, () => signals.next(wait: 0s) is not none) catch refusal {
-        io.print_error("error: {refusal.message}")
-      }
+      keeping_output(terminal, () => {
+        session.obey(line, () => signals.next(wait: 0s) is not none) catch refusal {
+          io.print_error("error: {refusal.message}")
+        }
 
-      session.flush()
+        session.flush()
+      })
     },
   )
+}
+
+// At Ctrl-C, a terminal throws away what has been written to it and isn't shown yet. This turns
+// that off while `work` runs, if the terminal lets it. It's left on at the prompt, where it's also
+// what erases a half-typed command.
+fn keeping_output(terminal: Exec.standard_stream, work: fn()) {
+  :ok(stream) = terminal else return work()
+  :ok(usual) = Exec.modes(stream) else return work()
+  var keeping = copy usual
+  keeping.set([:noflsh], true)
+  _ = Exec.set_modes(stream, keeping)
+  work()
+  _ = Exec.set_modes(stream, usual)
 }
 
 fn follow_script(edit session: Session) fails Failure {
