@@ -11,11 +11,32 @@ pub type Replies {
   is_mid_line: Bool = false,
   // How many instructions have run since the last write.
   delay: Size = 0,
+  // All that has been written. Only proofs have this.
+  written: ProofOnly<List<u8>> = proof_only([]),
+}
+  claim @is_mid_line == is_unfinished(@written)
+
+// All that has been added, whether it has been written or is still waiting.
+pub spec fn Replies.text(self) -> [u8] { @written + @waiting }
+
+pub spec fn is_unfinished(text: [u8]) -> Bool { text.size > 0 and text[text.size - 1] != '\n' }
+
+// The same text, with any unfinished line ended.
+pub spec fn ended(text: [u8]) -> [u8] {
+  if is_unfinished(text) { text + ['\n'] } else { text }
 }
 
-pub fn Replies.new() -> Replies { Replies {} }
+pub fn Replies.new() -> Replies {
+  claim result.text().size == 0
 
-pub fn Replies.add(edit self, bytes: [u8]) { @add_with((edit out) => out.extend(bytes)) }
+  Replies {}
+}
+
+pub fn Replies.add(edit self, bytes: [u8]) {
+  claim @text() == (old self).text() + bytes
+
+  @add_with((edit out) => out.extend(bytes))
+}
 
 // `write` appends to the list that it's given.
 pub inline fn Replies.add_with(edit self, write: fn(edit List<u8>)) {
@@ -25,6 +46,8 @@ pub inline fn Replies.add_with(edit self, write: fn(edit List<u8>)) {
 
 // Ends a line that the program has left unfinished.
 pub fn Replies.end_line(edit self) {
+  claim @text() == ended((old self).text())
+
   if @ends_mid_line() { @waiting.push('\n') }
 }
 
@@ -34,15 +57,24 @@ fn Replies.ends_mid_line(self) -> Bool {
 
 // Many short runs mustn't hold a reply back for much longer than one long run does.
 pub fn Replies.count_run(edit self, instructions: Size) {
+  claim @text() == (old self).text()
+
   @delay += instructions
   if @delay >= time_slice { @flush() }
 }
 
 pub fn Replies.flush(edit self) {
+  claim @text() == (old self).text() and @waiting.is_empty()
+
+  // It writes just what was waiting, once.
+  claim Stdout.write.calls.size == if (old @waiting).is_empty() { 0 } else { 1 }
+  claim before Stdout.write(bytes) { bytes == old @waiting }
+
   @delay = 0
   if @waiting.is_empty() { return }
   @is_mid_line = @ends_mid_line()
   Stdout.write(@waiting)
   _ = Stdout.flush()  // The runtime reports lost output when the program exits.
+  @written = proof_only(@written + @waiting)
   @waiting.clear()
 }
