@@ -129,15 +129,20 @@ Proved, for every program:
 - An expression has the value that `Expression.value` gives it, and a condition's quick tests agree
   whenever they answer.
 - The bytes that listings and expressions read from the code are the ones that were loaded.
+- When `run` ends with a halt or a fault, it has written just what the program printed, whole and in
+  order.
+- In the debugger, however a program stops, none of its output is left in the machine, and its last
+  line is ended, however long ago it was printed. A flush writes what was waiting, once and in order.
 - No file can crash the reader of images.
 
 Apart from the last, these are about calls that return, so they don't rule out a crash or a hang.
-Indexes, overflow and `require` lines are checked at run time. The proofs start at `Debugger`'s
-methods and end at their results.
+Indexes, overflow and `require` lines are checked at run time. Apart from those about output,
+the proofs start at `Debugger`'s methods and end at their results.
 
 Only tested:
-- That the program's output gets from the machine to you, whole and in order. The proofs only follow
-  it until it's taken from the machine.
+- That the debugger adds each piece of output that it takes from the machine to its replies, whole
+  and once, and that a pipe or a terminal delivers what's written. Tests try each way to resume on
+  floods of megabytes, long runs and a slow reader, and press Ctrl-C on a terminal that's behind.
 - Reading a command, calling the right method for it, and printing the reply. That includes turning
   bytes into listings, and keeping their text. The replies to random scripts are compared with those
   of a plain debugger, on short random programs and on ones of hundreds of instructions, with deep

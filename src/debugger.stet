@@ -103,6 +103,7 @@ pub fn Debugger.restart(edit self, image: Image) {
 pub fn Debugger.take_output(edit self) -> List<u8> {
   claim @target.machine.snapshot() == (old @target.machine).snapshot()
     and identical(@watch, old @watch)
+  claim @target.machine.taken == old @target.machine.taken + result and @target.machine.is_drained()
 
   @target.take_output()
 }

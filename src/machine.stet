@@ -63,8 +63,11 @@ pub type Machine {
   output: List<u8> = [],
   // What the program should do, and the output that has been taken. Only proofs have these.
   pub readonly course: ProofOnly<Run>,
-  taken: ProofOnly<List<u8>> = proof_only([]),
+  pub readonly taken: ProofOnly<List<u8>> = proof_only([]),
 }
+
+// Whether all that the program has printed has been taken.
+pub spec fn Machine.is_drained(self) -> Bool { @output.is_empty() }
 
 pub spec fn Machine.snapshot(self) -> Snapshot { @snapshot_at(@pc, @executed) }
 

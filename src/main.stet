@@ -8,6 +8,7 @@ import ./assembler { Program }
 import ./image
 import ./labels { Labels }
 import ./machine { time_slice }
+import ./semantics
 import ./session { Session }
 import ./target { Target }
 
@@ -121,12 +122,25 @@ fn read_line(edit input: io.Reader) -> List<u8>? fails Failure {
   input.read_line() catch e { fail Failure { exit_code: 2, message: e.unquoted() } }
 }
 
+spec fn written(calls: [CallOf<Stdout.write>]) -> [u8] { calls.flat_map(call => call.args.data) }
+
 fn run(program: Program) fails Failure {
+  // Whether it halts or faults, it has written all that the program prints, and nothing else.
+  claim any run: semantics.Run, time: Int {
+    run.is_of(program.image)
+      and run.at(time).end(run.code) is not none
+      and written(Stdout.write.calls) == run.at(time).printed
+  }
+
   var target = Target.new(program.image)
   loop {
+    invariant written(Stdout.write.calls) == target.machine.taken
+    invariant target.machine.course.is_of(program.image)
+
     exit = target.run_alone(time_slice)
     Stdout.write(target.take_output())
     _ = Stdout.flush()  // The runtime reports lost output when the program exits.
+    prove written(Stdout.write.calls) == target.machine.course.at(target.machine.executed).printed
     if exit is :halted { return }
     if exit is :faulted(fault) {
       place = program.labels.describe(target.machine.pc)

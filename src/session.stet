@@ -113,6 +113,11 @@ fn Session.instruction_address(self, place: Expression) -> Int fails Refusal {
 
 fn Session.resume(edit self, motion: Motion, times: Count, is_interrupted: fn() -> Bool) -> Stop
     fails Refusal {
+  // However it stops, no output is left in the machine, and no line is left unfinished.
+  claim if succeeds {
+    @debugger.target.machine.is_drained() and not replies.is_unfinished(@replies.text())
+  }
+
   if motion is :step_out and @debugger.target.machine.depth() == 0 {
     fail Refusal { message: "there's no call to step out of" }
   }

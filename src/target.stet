@@ -24,6 +24,7 @@ pub type Target {
     @code.loaded == old @code.loaded and @decoded.fresh == old @decoded.fresh
   }
   claim every method except [restart] { @machine.course == old @machine.course }
+  claim every method except [restart, take_output] { @machine.taken == old @machine.taken }
   claim every method except [plant, lift] {
     every at: Int { @code.is_planted(at) == (old @code).is_planted(at) }
   }
@@ -50,6 +51,7 @@ pub fn Target.restart(edit self, image: Image) {
 
 pub fn Target.take_output(edit self) -> List<u8> {
   claim @machine.snapshot() == (old @machine).snapshot()
+  claim @machine.taken == old @machine.taken + result and @machine.is_drained()
 
   @machine.take_output()
 }
