@@ -184,9 +184,6 @@ pub fn Debugger.repeat(
     if arrive(@target, edit @watch, proof_only(trip)) is some(stop) { return stop }
   }
 
-  prove not is_due_at_once
-  prove trip.is_counted(@watch.breakpoints, start) and trip.stop(start) is none
-
   // Single steps need no traps of their own, so any number of them make one run at full speed.
   if motion is :step {
     goal = Goal.steps(@target.machine.executed, times)
@@ -204,6 +201,8 @@ pub fn Debugger.repeat(
     invariant trip.progress(motion, now) == Progress { count: made, depth: trip.depth(now) }
     invariant if made == 0 { now == start } else { trip.run.at(now).pc != trip.run.code.size }
     invariant made != 1 or keeps_to_frame(trip, motion, start, now, true)
+
+    // The motions so far have passed no reason to stop.
     invariant every time in start..now {
       trip.stop(time) is none and trip.progress(motion, time).count < times
     }

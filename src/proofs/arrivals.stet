@@ -54,9 +54,6 @@ pub proof fn Watch.skips(self, leg: Leg, from: Int, to: Int) {
 pub proof fn Watch.skips_one(self, leg: Leg, time: Int) {
   require leg.since < time
   claim if leg.ignores(leg.trip.run.at(time).pc) { @is_due(leg, time + 1) == @is_due(leg, time) }
-
-  unfold @is_due(leg, time)
-  unfold @is_due(leg, time + 1)
 }
 
 pub proof fn Watch.counts(self, before: Watch, trip: Trip, time: Int) {
