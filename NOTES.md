@@ -1,11 +1,9 @@
 # Notes
 
 ## Open questions
-- **Should Ctrl-C at the prompt still erase a half-typed command?** A terminal has one switch for
-  whether Ctrl-C throws away both what's typed and what it hasn't shown yet. We turn that off while a
-  command runs, and leave it on at the prompt. So on a terminal that's behind, a further Ctrl-C after
-  the program has stopped can still drop the last few kilobytes. Leaving it off would close that gap,
-  but then `restart`, Ctrl-C and Enter would restart the program.
+- **May a write cost more when it changes several watchpoints that have conditions?** The ticket
+  gives a write about the time of passing a breakpoint, however many watchpoints there are. But each
+  one that it changes has its own condition to work out, so we take that time to be for each of those.
 
 ## What must always hold
 1. Debugging never changes what my program does.
@@ -18,6 +16,12 @@
 6. Between stops my program runs as fast as it does with no debugger. Each step of a `next N` counts
    as a stop.
 7. Everything that my program prints reaches me once, in order, however it's stopped and resumed.
+8. A watchpoint stops my program just after every change that its condition and its hit count say,
+   and at no other time, and it names the instruction that made the change.
+9. Watching never changes what my program does, or any breakpoint's hits.
+10. With no watchpoint set, also after I've removed the last, my program runs at full speed. While
+    any is set, each store or push may cost about as much as passing a breakpoint, however many and
+    however large they are, and rule 6 still holds for code that writes no memory.
 
 ## Other rules
 - Starting is an arrival at address 0. It happens once in each run, at the first `continue`, `step`
@@ -31,6 +35,16 @@
 - An address has one breakpoint. Setting another there replaces it, and its hits start from 0.
 - A breakpoint or a `list` is refused where no instruction starts.
 - A condition that can't be worked out, as when it divides by zero, stops the program and isn't a hit.
+- A change is a `store`, `storeb` or `push` that leaves a watched byte different from just before it.
+  Writing the same value isn't one, nor is a fault, nor `restart` putting memory back.
+- A watchpoint's condition is worked out after the instruction, so `pc` is the next one. An
+  instruction is one hit at most for each watchpoint, and each one that it changes counts its own.
+- A watchpoint stops any way of resuming, even inside a call that's stepped over or at the
+  instruction that's resumed from. The arrival at the next instruction is counted in that command.
+- An address starts one watchpoint. Setting another there replaces it, and its hits start from 0.
+- A watchpoint is refused unless all its bytes lie between the end of the code and the end of memory.
+  Its address is worked out once, and its size is a plain number of 1 or more, as for `mem`.
+- A watched or written address that's outside what was loaded has no label.
 - A `next` or a `finish` that something else stops is forgotten.
 - `finish` is refused outside any call.
 - A program's own `trap` stops it on arrival, and resuming passes over it.
@@ -54,6 +68,8 @@
   terminal.
 - While a command runs, the terminal is set to `noflsh`, so Ctrl-C throws away no output, and nothing
   that's typed ahead. The setting is put back before the prompt, but not if the debugger is killed.
+- Ctrl-C at the prompt erases a half-typed command. So on a terminal that's behind, it can also drop
+  output that hasn't been shown yet.
 - A piped script's replies may be gathered, but they're written before the debugger waits for input
   or prints an error, and whenever the program has run for a million or two instructions. So a
   debugger that's killed may lose the last few milliseconds of them.
