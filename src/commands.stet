@@ -6,11 +6,14 @@ import ./expression { Expression }
 import ./labels { Labels }
 import ./syntax { name_chars }
 import ./watch { Breakpoint }
+import ./watchpoints { Watchpoint }
 
 pub type Command =
   | set_breakpoint(address: Expression, Breakpoint)
   | remove_breakpoint(address: Expression)
-  | remove_all_breakpoints
+  | set_watchpoint(address: Expression, Watchpoint)
+  | remove_watchpoint(address: Expression)
+  | remove_all
   | show_breakpoints
   | resume(Motion, times: Count)
   | restart
@@ -22,29 +25,31 @@ pub type Command =
   | help
   | quit
 
-table Verb | word: Str  | short: Str | operands: Str            | summary: Str {
-  set      | "break"    | "b"        | "ADDR [hit N] [if COND]" | "stop at ADDR when COND holds, from the Nth time on"
-  delete   | "delete"   | "d"        | "ADDR"                   | "remove a breakpoint"
-  clear    | "clear"    | ""         | ""                       | "remove all breakpoints"
-  breaks   | "breaks"   | ""         | ""                       | "list the breakpoints and their hits"
-  proceed  | "continue" | "c"        | ""                       | "run until something stops the program"
-  step     | "step"     | "s"        | "[N]"                    | "run one instruction, or N"
-  next     | "next"     | "n"        | "[N]"                    | "the same, but step over calls"
-  finish   | "finish"   | "f"        | ""                       | "step out of the current call"
-  restart  | "restart"  | ""         | ""                       | "start again, with the same breakpoints"
-  regs     | "regs"     | "r"        | ""                       | "show the registers"
-  mem      | "mem"      | "x"        | "ADDR [N]"               | "show N bytes of memory"
-  list     | "list"     | "l"        | "[ADDR [N]]"             | "decode N instructions"
-  calls    | "calls"    | "bt"       | "[N]"                    | "show the innermost N calls"
-  print    | "print"    | "p"        | "EXPR"                   | "show a value"
-  help     | "help"     | "h"        | ""                       | "show this"
-  quit     | "quit"     | "q"        | ""                       | "leave the debugger"
+table Verb | word: Str  | short: Str | operands: Str                | summary: Str {
+  set      | "break"    | "b"        | "ADDR [hit N] [if COND]"     | "stop at ADDR when COND holds, from the Nth time on"
+  delete   | "delete"   | "d"        | "ADDR"                       | "remove a breakpoint"
+  watch    | "watch"    | "w"        | "ADDR [N] [hit K] [if COND]" | "stop when any of N bytes at ADDR changes"
+  unwatch  | "unwatch"  | ""         | "ADDR"                       | "remove a watchpoint"
+  clear    | "clear"    | ""         | ""                           | "remove all breakpoints and watchpoints"
+  breaks   | "breaks"   | ""         | ""                           | "list them, with their hits"
+  proceed  | "continue" | "c"        | ""                           | "run until something stops the program"
+  step     | "step"     | "s"        | "[N]"                        | "run one instruction, or N"
+  next     | "next"     | "n"        | "[N]"                        | "the same, but step over calls"
+  finish   | "finish"   | "f"        | ""                           | "step out of the current call"
+  restart  | "restart"  | ""         | ""                           | "start again, with the same breakpoints"
+  regs     | "regs"     | "r"        | ""                           | "show the registers"
+  mem      | "mem"      | "x"        | "ADDR [N]"                   | "show N bytes of memory"
+  list     | "list"     | "l"        | "[ADDR [N]]"                 | "decode N instructions"
+  calls    | "calls"    | "bt"       | "[N]"                        | "show the innermost N calls"
+  print    | "print"    | "p"        | "EXPR"                       | "show a value"
+  help     | "help"     | "h"        | ""                           | "show this"
+  quit     | "quit"     | "q"        | ""                           | "leave the debugger"
 }
 
 pub fn help() -> Text {
   var out = ""
   for verb in Verb.all {
-    out.add("{verb.short.pad_end(3)}{"{verb.word} {verb.operands}".pad_end(30)}{verb.summary}\n")
+    out.add("{verb.short.pad_end(3)}{"{verb.word} {verb.operands}".pad_end(34)}{verb.summary}\n")
   }
 
   out + """
@@ -68,7 +73,10 @@ pub fn parse(line: Str, labels: Labels) -> Command? {
     :set =>
       :set_breakpoint(expression.read(edit input, labels), read_breakpoint(edit input, labels))
     :delete => :remove_breakpoint(expression.read(edit input, labels))
-    :clear => :remove_all_breakpoints
+    :watch =>
+      :set_watchpoint(expression.read(edit input, labels), read_watchpoint(edit input, labels))
+    :unwatch => :remove_watchpoint(expression.read(edit input, labels))
+    :clear => :remove_all
     :breaks => :show_breakpoints
     :proceed => :resume(:proceed, 1)
     :step => :resume(:step, count_or(1, edit input))
@@ -99,6 +107,11 @@ fn read_breakpoint(edit input: Scanner, labels: Labels) -> Breakpoint {
   }
 
   breakpoint
+}
+
+fn read_watchpoint(edit input: Scanner, labels: Labels) -> Watchpoint {
+  size = if input.skip_to_token() is some('0'..='9') { read_count(edit input) } else { 2 }
+  Watchpoint { size, trigger: read_breakpoint(edit input, labels) }
 }
 
 fn count_or(usual: Count, edit input: Scanner) -> Count {

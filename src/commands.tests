@@ -22,6 +22,22 @@ test "a breakpoint takes a hit count and a condition" {
     == :set_breakpoint(:constant(8), Breakpoint { condition, from_hit: 3 })
 }
 
+test "a watchpoint takes a size as well, which is usually a word" {
+  expect parsed("w sp") == :set_watchpoint(:register(15), Watchpoint { size: 2 })
+  expect parsed("w 8 hit 3")
+    == :set_watchpoint(:constant(8), Watchpoint { size: 2, trigger: Breakpoint { from_hit: 3 } })
+  trigger = Breakpoint { condition: Condition.new("r1", :register(1)), from_hit: 3 }
+  expect parsed("watch 8 0x10 hit 3 if r1")
+    == :set_watchpoint(:constant(8), Watchpoint { size: 16, trigger })
+  expect problem(each("w 8 0", "w 8 2x", "w 8 hit 0")) == "expected a count of 1 or more"
+  expect problem("unwatch 8 2") == "unexpected `2`"
+}
+
+test "help shows the commands for watchpoints" {
+  expect help().contains("\nw  watch ADDR [N] [hit K] [if COND]  stop")
+  expect help().contains("\n   unwatch ADDR  ")
+}
+
 test "a mistake is explained" {
   expect problem("jump") == "jump isn't a command; try help"
   expect problem("?") == "expected a command; try help"

@@ -1,4 +1,4 @@
-// Breakpoints, and the ways to resume a program. This module uses no ports.
+// Breakpoints, watchpoints, and the ways to resume a program. This module uses no ports.
 part proofs/goals
 
 import ./decoded_code
@@ -11,6 +11,7 @@ import ./semantics { Run }
 import ./target { Target }
 import ./trip { Progress, Trip, is_over }
 import ./watch { Breakpoint, Frame, Leg, Watch, no_frame }
+import ./watchpoints { Watchpoint, Watchpoints }
 
 pub type Count = Int where it >= 1
 
@@ -79,6 +80,21 @@ pub fn Debugger.remove_all_breakpoints(edit self) {
   while not @watch.breakpoints.is_empty() { @remove_breakpoint(@watch.breakpoints.key_at(0)) }
 }
 
+// Replaces any watchpoint that starts there.
+pub fn Debugger.set_watchpoint(edit self, start: Size, take watchpoint: Watchpoint) {
+  require @target.machine.is_data(start, watchpoint.size)
+
+  @watch.watchpoints.set(start, watchpoint)
+}
+
+pub fn Debugger.remove_watchpoint(edit self, start: Int) {
+  require @watch.watchpoints.has(start)
+
+  @watch.watchpoints.remove(start)
+}
+
+pub fn Debugger.remove_all_watchpoints(edit self) { @watch.watchpoints = Watchpoints.new() }
+
 // However the breakpoints were removed, the bytes and the slots that the machine runs are as they
 // were at first.
 pub proof fn code_is_restored(debugger: Debugger) {
@@ -97,6 +113,7 @@ pub fn Debugger.restart(edit self, image: Image) {
 
   @target.restart(image)
   @watch.forget_hits()
+  @watch.watchpoints.forget_hits()
   @has_started = false
 }
 

@@ -108,6 +108,11 @@ pub fn Machine.new(image: Image) -> Machine {
 // Returns how many calls haven't returned yet.
 pub fn Machine.depth(self) -> Size { @returns.size }
 
+// Returns whether all those bytes lie between the end of the code and the end of memory.
+pub fn Machine.is_data(self, start: Size, size: Int) -> Bool {
+  @code_size <= start and size <= memory_size - start
+}
+
 pub fn Machine.state(self) -> State {
   State {
     code_size: @code_size,

@@ -298,6 +298,74 @@ test "starting meets the program's own trap" with scenarios {
   })
 }
 
+const counter = """
+  main: mov r2, 6
+  loop: add r1, 1
+  save: store r1, [count]
+  test: blt r1, r2, loop
+  halt
+  .data
+  count: .word 0
+  """
+
+test "watchpoints are set, replaced, listed and removed" with scenarios {
+  with_tool(() => {
+    write_file("p.s", counter)
+    expect_session(
+      "p.s",
+      """
+        > watch count+2 1 hit 1000 if r1
+        Set the watchpoint at 0x0016 (1 byte) from hit 1000 if r1.
+        > w count+1
+        Set the watchpoint at 0x0015 <count+1> (2 bytes).
+        > w count+1 2000
+        Replaced the watchpoint at 0x0015 <count+1> (2,000 bytes).
+        > break test
+        Set the breakpoint at 0x000c <test>.
+        > breaks
+        0x000c <test>: 0 hits
+        watch 0x0015 <count+1> (2,000 bytes): 0 hits
+        watch 0x0016 (1 byte) from hit 1000 if r1: 0 hits
+        > unwatch count+2
+        Removed the watchpoint at 0x0016.
+        > clear
+        Removed 1 breakpoint and 1 watchpoint.
+        > clear
+        Removed 0 breakpoints.
+        > breaks
+        No breakpoints.
+        """,
+    )
+  })
+}
+
+test "only the data can be watched, and only a watchpoint's start removes it" with scenarios {
+  with_tool(() => {
+    write_file("p.s", counter)
+    outside = each("w count-1", "w 0xffff", "w count 65517", "w count 0x7fffffffffffffff")
+    result = debug_with("p.s", [
+      outside,
+      "w count 65516",
+      "unwatch count+1",
+      "delete count",
+      "unwatch count",
+      "unwatch count",
+    ])
+    expect result.exit_code == 1
+      and result.stdout.lines() == [
+        "Set the watchpoint at 0x0014 <count> (65,516 bytes).",
+        "Removed the watchpoint at 0x0014 <count>.",
+      ]
+    expect result.stderr.lines() == [
+      "error: only the data can be watched, from 0x0014 to 0xffff",
+      "error: no watchpoint starts at 0x0015 <count+1>",
+      "error: there's no breakpoint at 0x0014 <count>",
+      "error: no watchpoint starts at 0x0014 <count>",
+      "pipdb: refused 4 commands",
+    ]
+  })
+}
+
 // These take more than two time slices.
 const long_wait = "mov r3, 20\nwait: add r4, 1\nbne r4, r0, wait\nsub r3, 1\nbne r3, r0, wait"
 

@@ -60,12 +60,44 @@ fn Session.perform(edit self, command: Command, is_interrupted: fn() -> Bool) fa
       @debugger.remove_breakpoint(address)
       @replies.add("Removed the breakpoint at {name}.\n")
     }
-    :remove_all_breakpoints => {
-      count = @debugger.watch.breakpoints.size
-      @debugger.remove_all_breakpoints()
-      @replies.add("Removed {count.with_noun("breakpoint", "breakpoints")}.\n")
+    :set_watchpoint(place, watchpoint) => {
+      start = @evaluate(place)
+      if not @debugger.target.machine.is_data(start, watchpoint.size) {
+        fail Refusal {
+          message: "only the data can be watched, from 0x{@image.code_size.hex(4)} to 0xffff",
+        }
+      }
+
+      verb = if @debugger.watch.watchpoints.has(start) { "Replaced" } else { "Set" }
+      @debugger.set_watchpoint(start, watchpoint)
+      @replies.add(
+        "{verb} the watchpoint at {views.watchpoint(start, watchpoint, @rows.labels, @image)}.\n"
+      )
     }
-    :show_breakpoints => @replies.add(views.breakpoints(@debugger, @rows.labels))
+    :remove_watchpoint(place) => {
+      start = @evaluate(place)
+      name = views.data_place(start, @rows.labels, @image)
+      if not @debugger.watch.watchpoints.has(start) {
+        fail Refusal { message: "no watchpoint starts at {name}" }
+      }
+
+      @debugger.remove_watchpoint(start)
+      @replies.add("Removed the watchpoint at {name}.\n")
+    }
+    :remove_all => {
+      breakpoints = @debugger.watch.breakpoints.size.with_noun("breakpoint", "breakpoints")
+      count = @debugger.watch.watchpoints.count()
+      watchpoints = if count == 0 {
+        ""
+      } else {
+        " and {count.with_noun("watchpoint", "watchpoints")}"
+      }
+
+      @debugger.remove_all_breakpoints()
+      @debugger.remove_all_watchpoints()
+      @replies.add("Removed {breakpoints}{watchpoints}.\n")
+    }
+    :show_breakpoints => @replies.add(views.breakpoints(@debugger, @rows.labels, @image))
     :resume(motion, times) => {
       stop = @resume(motion, times, is_interrupted)
       @explain(stop)

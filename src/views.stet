@@ -1,10 +1,12 @@
 // The text that shows a stopped program. The views that a script may ask for at every stop add
 // their bytes to `out`, and allocate nothing.
 import ./debugger { Count, Debugger }
+import ./image { Image }
 import ./isa { Instruction, Register, instruction_size, memory_size, register_name, zero_register }
 import ./labels { Labels }
 import ./target { Target }
 import ./watch { Breakpoint }
+import ./watchpoints { Watchpoint }
 
 const bytes_per_row = 16
 const register_width = 19
@@ -201,19 +203,39 @@ pub fn calls(edit out: List<u8>, target: Target, edit rows: Rows, count: Count) 
 }
 
 pub fn breakpoint(address: Int, breakpoint: Breakpoint, labels: Labels) -> Text {
-  var out = labels.describe(address)
+  labels.describe(address) + clauses(breakpoint)
+}
+
+pub fn watchpoint(start: Int, watchpoint: Watchpoint, labels: Labels, image: Image) -> Text {
+  size = watchpoint.size.with_noun("byte", "bytes")
+  "{data_place(start, labels, image)} ({size}){clauses(watchpoint.trigger)}"
+}
+
+fn clauses(breakpoint: Breakpoint) -> Text {
+  var out = ""
   if breakpoint.from_hit > 1 { out.add(" from hit {breakpoint.from_hit}") }
   if breakpoint.condition is some(condition) { out.add(" if {condition.source}") }
   out
 }
 
-pub fn breakpoints(debugger: Debugger, labels: Labels) -> Text {
-  if debugger.watch.breakpoints.is_empty() { return "No breakpoints.\n" }
+// The last label says nothing about an address that's beyond what was loaded, as on the stack.
+pub fn data_place(address: Int, labels: Labels, image: Image) -> Text {
+  if address < image.bytes.size { labels.describe(address) } else { "0x{address.hex(4)}" }
+}
+
+// Lists the breakpoints, and then the watchpoints.
+pub fn breakpoints(debugger: Debugger, labels: Labels, image: Image) -> Text {
   var out = ""
   for address in debugger.watch.breakpoints.keys().sorted() {
     found = debugger.watch.breakpoints[address]
     out.add("{breakpoint(address, found, labels)}: {found.hits.with_noun("hit", "hits")}\n")
   }
 
-  out
+  for start in debugger.watch.watchpoints.starts() {
+    found = debugger.watch.watchpoints.at(start)
+    hits = found.trigger.hits.with_noun("hit", "hits")
+    out.add("watch {watchpoint(start, found, labels, image)}: {hits}\n")
+  }
+
+  if out.is_empty() { "No breakpoints.\n" } else { out }
 }

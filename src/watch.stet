@@ -1,4 +1,5 @@
-// What the debugger is watching for: its breakpoints, and the frame where a step ends.
+// What the debugger is watching for: its breakpoints and watchpoints, and the frame where a step
+// ends.
 part proofs/arrivals
 
 import ./condition { Condition }
@@ -8,6 +9,7 @@ import ./isa { instruction_size }
 import ./machine { State }
 import ./patched_code { PatchedCode }
 import ./trip { Trip }
+import ./watchpoints { Watchpoints }
 
 // A hit is an arrival at the breakpoint's address while its condition holds. The program stops at
 // hit number `from_hit`, and at each later one.
@@ -46,6 +48,7 @@ const no_position: u16 = 0xffff
 
 pub type Watch {
   pub readonly breakpoints: Map<Int, Breakpoint> = Map(),
+  pub watchpoints: Watchpoints = Watchpoints.new(),
   pub frame: Frame = no_frame,
   // For each instruction, its breakpoint's position in that map, which is quicker than its key.
   positions: List<u16>,
