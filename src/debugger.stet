@@ -22,6 +22,7 @@ pub type Stop =
   | breakpoint
   | bad_condition(expression.Problem)
   | own_trap
+  | watchpoint  // This is only given if there's no other reason. The watchpoints have their alarms.
   | interrupted
   | halted
   | faulted(Fault)
@@ -85,15 +86,20 @@ pub fn Debugger.set_watchpoint(edit self, start: Size, take watchpoint: Watchpoi
   require @target.machine.is_data(start, watchpoint.size)
 
   @watch.watchpoints.set(start, watchpoint)
+  @target.trap_writes(true)
 }
 
 pub fn Debugger.remove_watchpoint(edit self, start: Int) {
   require @watch.watchpoints.has(start)
 
   @watch.watchpoints.remove(start)
+  @target.trap_writes(not @watch.watchpoints.is_empty())
 }
 
-pub fn Debugger.remove_all_watchpoints(edit self) { @watch.watchpoints = Watchpoints.new() }
+pub fn Debugger.remove_all_watchpoints(edit self) {
+  @watch.watchpoints = Watchpoints.new()
+  @target.trap_writes(false)
+}
 
 // However the breakpoints were removed, the bytes and the slots that the machine runs are as they
 // were at first.
@@ -193,6 +199,7 @@ pub fn Debugger.repeat(
     (old @target.machine.returns).last() == @target.machine.pc
   }
 
+  @watch.watchpoints.forget_alarms()
   prove trip.is_counted(@watch.breakpoints, trip.last_counted())
   if not @has_started {
     @has_started = true
@@ -382,9 +389,9 @@ fn run_to(
     prove watch.is_due(leg, target.machine.executed + 1)
 
     // The arrival at pc has been dealt with, so this must get past any trap there.
-    var exit = target.step()
+    var exit = target.step_watched(edit watch.watchpoints)
     budget = goal.budget(target.machine, pause_at - target.machine.executed)
-    if exit is :paused and budget > 0 {
+    if exit is :paused and budget > 0 and not watch.watchpoints.is_alarmed() {
       // A trap that won't stop the program is dealt with here, without ending the run. Any other is
       // left untouched for `arrive`.
       exit = target.run(budget, edit watch, proof_only(leg))
@@ -426,5 +433,6 @@ fn arrive(target: Target, edit watch: Watch, trip: ProofOnly<Trip>) -> Stop? {
   proof watch.counts(old watch, trip, now)
   if stop is not none { return stop }
   if target.machine.pc == target.machine.code_size { return :faulted(:end_of_code) }
-  if target.is_at(opcode.trap) { :own_trap } else { none }
+  if target.is_at(opcode.trap) { return :own_trap }
+  if watch.watchpoints.is_alarmed() { :watchpoint } else { none }
 }

@@ -5,7 +5,7 @@ import ./condition { Condition }
 import ./labels { Labels }
 import ./long_samples { long_source }
 import ./model { Model }
-import ./plain_debugger { PlainBreakpoint, PlainCondition, PlainDebugger }
+import ./plain_debugger { PlainBreakpoint, PlainCondition, PlainDebugger, PlainWatchpoint }
 import ./samples { image_with_group, image_with_loop, pick, random_image }
 
 fn debug(source: Str) -> Debugger { Debugger.new(assembler.assemble(source).image) }
@@ -162,6 +162,62 @@ test "a repeated motion can be interrupted, even if each one is short" {
   expect debugger.target.machine.executed == 30
 }
 
+test "watching leaves the code's bytes alone, and the last watchpoint takes its traps with it" {
+  var debugger = debug("top: store r1, [r2+100]\nadd r2, 2\nbne r2, r0, top\npush 1\nhalt")
+  fresh = copy debugger.target
+  debugger.set_watchpoint(50, Watchpoint { size: 2 })
+  debugger.set_watchpoint(60, Watchpoint { size: 2 })
+  expect debugger.target.code.bytes == fresh.code.bytes
+  debugger.remove_watchpoint(50)
+  expect debugger.target.decoded.slots != fresh.decoded.slots
+  if each(true, false) { debugger.remove_watchpoint(60) } else { debugger.remove_all_watchpoints() }
+  expect debugger.target.decoded.slots == fresh.decoded.slots
+}
+
+test "a write keeps the trap of a breakpoint or of the watchpoints when the other goes" {
+  var debugger = debug("mov r1, 1\nmov r2, 2\npush 7\nhalt")
+  debugger.set_breakpoint(8, Breakpoint {})
+  debugger.set_watchpoint(0xfffe, Watchpoint { size: 2 })
+  expected: Stop = each(:breakpoint, :watchpoint)
+  if expected is :breakpoint {
+    debugger.remove_watchpoint(0xfffe)
+  } else {
+    debugger.remove_breakpoint(8)
+  }
+
+  expect debugger.go(:proceed) == expected
+}
+
+// Returns the same hit number and condition for both debuggers.
+fn random_trigger(edit rng: random.Rng) -> (Breakpoint, PlainBreakpoint) {
+  from_hit = pick(edit rng, [1, 1, 2, 5, 1000])
+  kind = pick(edit rng, PlainCondition.all)
+  parsed: Condition? = if kind is :absent { none } else { condition(kind.source) }
+  (Breakpoint { condition: parsed, from_hit }, PlainBreakpoint { condition: kind, from_hit })
+}
+
+// Sets a watchpoint, or removes one.
+fn watch_both(edit debugger: Debugger, edit plain: PlainDebugger, edit rng: random.Rng) {
+  if rng.below(3) == 0 and not plain.watchpoints.is_empty() {
+    start = pick(edit rng, plain.watchpoints.keys())
+    plain.watchpoints.swap_remove(start)
+    return debugger.remove_watchpoint(start)
+  }
+
+  start = max(plain.some_data_address(edit rng), plain.model.code_size)
+  size = min(pick(edit rng, [1, 2, 2, 3, 40, 600, 0x10000]), 0x10000 - start)
+  (trigger, plain_trigger) = random_trigger(edit rng)
+  debugger.set_watchpoint(start, Watchpoint { size, trigger })
+  plain.watchpoints[start] = PlainWatchpoint { size, trigger: plain_trigger }
+}
+
+fn expect_same_alarms(debugger: Debugger, plain: PlainDebugger) {
+  watchpoints = debugger.watch.watchpoints
+  expect watchpoints.alarms == plain.alarms
+  expect watchpoints.cause?.by
+    == if plain.alarms.is_empty() { none } else { plain.model.written?.by }
+}
+
 fn resume_both(edit debugger: Debugger, edit plain: PlainDebugger, edit rng: random.Rng) {
   motion = pick(edit rng, Motion.all)
   if motion is :step_out and plain.model.returns.is_empty() { return }
@@ -175,6 +231,7 @@ fn resume_both(edit debugger: Debugger, edit plain: PlainDebugger, edit rng: ran
   })
 
   expect stop == plain.resume(motion, slices * time_slice)
+  expect_same_alarms(debugger, plain)
   expect output + debugger.take_output() == replace(edit plain.model.output, [])
 }
 
@@ -195,21 +252,26 @@ fn repeat_both(edit debugger: Debugger, edit plain: PlainDebugger, edit rng: ran
   ran = debugger.target.machine.executed - plain.model.executed
   expect (stop is :interrupted) == (pauses * time_slice >= 1000)
   expect stop == plain.repeat(motion, times, if stop is :interrupted { ran } else { ran + 1 })
+  expect_same_alarms(debugger, plain)
   expect output + debugger.take_output() == replace(edit plain.model.output, [])
 }
 
 // Gives both debuggers the same random commands, and compares them after each.
 fn expect_agreement(image: Image, edit rng: random.Rng) {
+  // Watchpoints break up the groups and walks that write, so it's also tried with none.
+  for is_watching in [false, true] { compare_commands(image, is_watching, edit rng) }
+}
+
+fn compare_commands(image: Image, is_watching: Bool, edit rng: random.Rng) {
   var debugger = Debugger.new(image), plain = PlainDebugger { model: Model.new(image) }
   for _ in 0..48 {
+    if is_watching and rng.below(4) == 0 { watch_both(edit debugger, edit plain, edit rng) }
     address = 4 * rng.below(image.code_size / 4)
     match rng.below(12) {
       0 | 1 => {
-        from_hit = pick(edit rng, [1, 1, 2, 5, 1000])
-        kind = pick(edit rng, PlainCondition.all)
-        parsed: Condition? = if kind is :absent { none } else { condition(kind.source) }
-        debugger.set_breakpoint(address, Breakpoint { condition: parsed, from_hit })
-        plain.breakpoints[address] = PlainBreakpoint { condition: kind, from_hit }
+        (breakpoint, plain_breakpoint) = random_trigger(edit rng)
+        debugger.set_breakpoint(address, breakpoint)
+        plain.breakpoints[address] = plain_breakpoint
       }
       2 => if plain.breakpoints.swap_remove(address) is not none {
         debugger.remove_breakpoint(address)
@@ -228,6 +290,11 @@ fn expect_agreement(image: Image, edit rng: random.Rng) {
       expect debugger.watch.breakpoints[at].hits == breakpoint.hits
     }
 
+    expect debugger.watch.watchpoints.count() == plain.watchpoints.size
+    for start, watchpoint in plain.watchpoints {
+      expect debugger.watch.watchpoints.at(start).trigger.hits == watchpoint.trigger.hits
+    }
+
     for at, byte in image.code() {
       expect debugger.target.byte_at(at) == byte
       expect debugger.target.code.bytes[at] == if plain.breakpoints.has(at) { 0xcc } else { byte }
@@ -236,6 +303,7 @@ fn expect_agreement(image: Image, edit rng: random.Rng) {
 
   debugger.remove_all_breakpoints()
   expect debugger.target.code.bytes == image.code()
+  debugger.remove_all_watchpoints()
   expect debugger.target.decoded.slots == Target.new(image).decoded.slots
 }
 

@@ -31,6 +31,9 @@ pub type DecodedCode {
   // After the instructions come `max_steps` slots for the end of the code.
   pub readonly slots: List<Slot>,
   pub walks: List<PacedWalk>,
+  // Whether each store and push has a trap, for the watchpoints. Those are only in the slots, and
+  // never in the code's bytes.
+  pub readonly traps_writes: Bool = false,
   // The code, and its slots before there were any traps. Only proofs have these.
   pub readonly code: ProofOnly<List<u8>>,
   pub readonly fresh: ProofOnly<List<Slot>>,
@@ -143,6 +146,21 @@ pub fn DecodedCode.set_trap(edit self, address: Int, is_planted: Bool) {
   prove every i in 0..before.size { stops_at_jumps(before, i) }
   @slots[at].is_planted = is_planted
   regroup(edit @slots, at)
+}
+
+// Returns whether the instruction has a trap for the watchpoints.
+pub fn DecodedCode.traps_write_at(self, address: Size) -> Bool {
+  @traps_writes and @slots[address / instruction_size].action.writes()
+}
+
+// Plants a trap on each store and push, or lifts the ones that the patched code doesn't have.
+pub fn DecodedCode.trap_writes(edit self, is_wanted: Bool, patched: PatchedCode) {
+  if is_wanted == @traps_writes { return }
+  @traps_writes = is_wanted
+  for at in 0..@slots.size {
+    address = at * instruction_size
+    if @slots[at].action.writes() { @set_trap(address, is_wanted or patched.is_planted(address)) }
+  }
 }
 
 // Sets the group of each slot that can reach the one at `at`.

@@ -120,6 +120,8 @@ fn run_slots<G: variant of type_parts.Nothing, A: variant of type_parts.Nothing>
             core.walk(edit walks[window[0].walk], edit registers, edit memory, proof_only(rest))
           } else if not core.try_to_pass(edit watch, patched, registers, memory, proof_only(rest)) {
             fail Stall.at_trap
+          } else if window[0].action.writes() and not watch.watchpoints.is_empty() {
+            fail Stall.needs_plain_step
           }
 
           proof semantics.reaches_next(

@@ -42,6 +42,8 @@ pub inline fn Action.sets_a(self) -> Bool {
     | :loadb | :pop
 }
 
+pub inline fn Action.writes(self) -> Bool { self is :store | :storeb | :push }
+
 // Nothing runs on past one of these in the same pass.
 pub inline fn Action.always_jumps(self) -> Bool { self is :jmp | :call | :ret }
 

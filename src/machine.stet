@@ -151,8 +151,9 @@ pub spec fn is_patched(code: [u8], run: Run) -> Bool {
 
 // The plain loop, which reads the code's bytes.
 //
-// Runs until an instruction stops the machine, or it has executed `budget` of them.
-pub fn Machine.run(edit self, code: [u8], budget: Size) -> Exit {
+// Runs until an instruction stops the machine, or it has executed `budget` of them. With
+// `traps_writes`, a store or a push stops it as a trap does.
+pub fn Machine.run(edit self, code: [u8], budget: Size, traps_writes: Bool = false) -> Exit {
   require code.size == @code_size
   proved require @is_on_course() and is_patched(code, @course)
   claim @is_on_course() and @course == old @course
@@ -172,7 +173,10 @@ pub fn Machine.run(edit self, code: [u8], budget: Size) -> Exit {
     invariant @course.reaches(@snapshot_at(pc, now))
 
     spec before = @snapshot_at(pc, @executed + budget - left)
-    exit = @execute(code, edit pc, proof_only(before)) catch fault { Exit.faulted(fault) }
+    exit = @execute(code, traps_writes, edit pc, proof_only(before)) catch fault {
+      Exit.faulted(fault)
+    }
+
     if exit is not :paused { break }
     proof if instruction_at(@course.code, before.pc) is some(instruction) {
       semantics.goes_on(@course, before, instruction)
@@ -190,6 +194,7 @@ pub fn Machine.run(edit self, code: [u8], budget: Size) -> Exit {
 inline fn Machine.execute(
   edit self,
   code: [u8],
+  traps_writes: Bool,
   edit pc: CodeAddress,
   before: ProofOnly<Snapshot>,
 ) -> Exit fails Fault {
@@ -221,6 +226,7 @@ inline fn Machine.execute(
   match bytes[0] {
     opcode.halt => return :halted
     opcode.trap => return :trapped
+    opcode.store | opcode.storeb | opcode.push if traps_writes => return :trapped
     opcode.mov => @set(a, value)
     opcode.add => @set(a, x +% value)
     opcode.sub => @set(a, x -% value)

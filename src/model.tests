@@ -13,7 +13,11 @@ pub data Model {
   returns: List<Int> = [],
   executed: Int = 0,
   output: List<u8> = [],
+  written: Written? = none,  // by the last step
 }
+
+// The bytes that were at an address before the instruction at `by` wrote there.
+pub data Written { by: Int, address: Int, before: List<u8> }
 
 pub fn Model.new(image: Image) -> Model {
   var memory = copy image.bytes
@@ -31,6 +35,7 @@ pub fn Model.matches(self, machine: Machine) -> Bool {
 }
 
 pub fn Model.step(edit self) -> Outcome {
+  @written = none
   if @pc == @code_size { return :faulted(:end_of_code) }
   if @memory[@pc] == 0x01 { return :halted }
   @pc = @execute() catch fault { return :faulted(fault) }
@@ -121,6 +126,7 @@ fn Model.load(self, address: Int, size: Int) -> Int {
 
 fn Model.store(edit self, address: Int, size: Int, value: Int) {
   @check_access(address, size)
+  @written = Written { by: @pc, address, before: copy @memory[address..address + size] }
   @memory[address] = u8(value % 256)
   if size == 2 { @memory[address + 1] = u8(value / 256) }
 }

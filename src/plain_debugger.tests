@@ -1,13 +1,19 @@
-// A debugger with no traps, which looks at its breakpoints after every instruction.
+// A debugger with no traps, which looks at its breakpoints and watchpoints after every instruction.
+import random
 import ./debugger { Motion, Stop }
 import ./image { Image }
 import ./model { Model }
+import ./samples { pick }
 
 pub data PlainDebugger {
   model: Model,
   breakpoints: Map<Int, PlainBreakpoint> = Map(),
+  watchpoints: Map<Int, PlainWatchpoint> = Map(),
+  alarms: Map<Int, Stop> = Map(),
   has_started: Bool = false,
 }
+
+pub data PlainWatchpoint { size: Int, trigger: PlainBreakpoint }
 
 pub data PlainBreakpoint { condition: PlainCondition, from_hit: Int, hits: Int = 0 }
 
@@ -34,18 +40,38 @@ fn PlainCondition.holds(self, model: Model) -> Bool? {
   }
 }
 
+fn PlainBreakpoint.count(edit self, model: Model) -> Stop? {
+  is_hit = @condition.holds(model) else return :bad_condition(:division_by_zero)
+  if is_hit { @hits += 1 }
+  if is_hit and @hits >= @from_hit { :breakpoint } else { none }
+}
+
 fn PlainDebugger.arrive(edit self) -> Stop? {
   if edit @breakpoints.get(@model.pc) is some(breakpoint) {
-    is_hit = breakpoint.condition.holds(@model) else return :bad_condition(:division_by_zero)
-    if is_hit { breakpoint.hits += 1 }
-    if is_hit and breakpoint.hits >= breakpoint.from_hit { return :breakpoint }
+    if breakpoint.count(@model) is some(stop) { return stop }
   }
 
   if @model.memory[@model.pc] == 0xcc { :own_trap } else { none }
 }
 
+fn PlainDebugger.count_changes(edit self) {
+  written = @model.written else return
+  for start, edit watchpoint in @watchpoints {
+    var is_changed = false
+    for i, byte in written.before {
+      address = written.address + i
+      if start <= address < start + watchpoint.size and @model.memory[address] != byte {
+        is_changed = true
+      }
+    }
+
+    if is_changed and watchpoint.trigger.count(@model) is some(stop) { @alarms[start] = stop }
+  }
+}
+
 // Is interrupted after `limit` instructions.
 pub fn PlainDebugger.resume(edit self, motion: Motion, limit: Int) -> Stop {
+  @alarms.clear()
   was_started = replace(edit @has_started, true)
   if not was_started and @arrive() is some(stop) { return stop }
   depth = @model.returns.size
@@ -56,8 +82,10 @@ pub fn PlainDebugger.resume(edit self, motion: Motion, limit: Int) -> Stop {
       :moved => {}
     }
 
+    @count_changes()
     if @model.pc == @model.code_size { return :faulted(:end_of_code) }
     if @arrive() is some(stop) { return stop }
+    if not @alarms.is_empty() { return :watchpoint }
     is_done = match motion {
       :step => true
       :step_over => @model.returns.size <= depth
@@ -86,4 +114,16 @@ pub fn PlainDebugger.restart(edit self, image: Image) {
   @model = Model.new(image)
   @has_started = false
   for _, edit breakpoint in @breakpoints { breakpoint.hits = 0 }
+  for _, edit watchpoint in @watchpoints { watchpoint.trigger.hits = 0 }
+}
+
+// Returns an address that the program is likely to write to, or one near it.
+pub fn PlainDebugger.some_data_address(self, edit rng: random.Rng) -> Int {
+  var ahead = copy @model, places = @watchpoints.keys()
+  places.extend([@model.code_size, 0xfffe])
+  for _ in 0..100 {
+    if ahead.step() is :moved and ahead.written is some(written) { places.push(written.address) }
+  }
+
+  (pick(edit rng, places) + pick(edit rng, [0, 0, 0, 1, 2, -1, -2, -300])).clamp(0, 0xffff)
 }

@@ -127,7 +127,7 @@ fn PlainSession.resume(edit self, edit rng: random.Rng) {
 fn PlainSession.explanation(self, stop: Stop) -> Text {
   model = @debugger.model
   match stop {
-    :done => ""
+    :done | :watchpoint => ""
     :breakpoint => "Breakpoint, hit {@debugger.breakpoints[model.pc].hits}.\n"
     :bad_condition(_) => "Breakpoint, whose condition failed: division by zero.\n"
     :own_trap => "Stopped at the program's own trap.\n"

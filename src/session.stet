@@ -171,7 +171,7 @@ fn Session.resume(edit self, motion: Motion, times: Count, is_interrupted: fn() 
 fn Session.explain(edit self, stop: Stop) {
   machine = @debugger.target.machine
   match stop {
-    :done => {}
+    :done | :watchpoint => {}
     :breakpoint => @replies.add_with((edit out) => {
       out.extend("Breakpoint, hit ")
       out.extend_number(@debugger.watch.breakpoints[machine.pc].hits, 10)

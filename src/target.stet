@@ -1,13 +1,15 @@
 // The program that's being debugged: a machine, and the patched code that it runs.
 import ./decoded_code { DecodedCode }
 import ./image { Image }
-import ./isa { memory_size }
+import ./isa { instruction_size, memory_size }
 import ./machine { Exit, Machine, Memory }
 import ./opcode
 import ./patched_code { PatchedCode }
 import ./semantics
 import ./trip { Trip }
 import ./watch { Leg, Watch, no_frame }
+import ./watchpoints { Watchpoints }
+import ./writes { Write }
 
 pub type Target {
   pub readonly machine: Machine,
@@ -75,8 +77,11 @@ pub fn Target.lift(edit self, address: Int) {
   }
 
   @code.lift(address)
-  @decoded.set_trap(address, false)
+  @decoded.set_trap(address, @decoded.traps_write_at(address))
 }
+
+// Says whether each store and push should stop the machine, as a trap does.
+pub fn Target.trap_writes(edit self, is_wanted: Bool) { @decoded.trap_writes(is_wanted, @code) }
 
 // Returns a byte of memory with the traps hidden. Whatever the user sees is read through here.
 pub inline fn visible_byte(code: PatchedCode, memory: Memory, address: Int) -> u8 {
@@ -155,8 +160,8 @@ pub fn Target.run(edit self, budget: Size, edit watch: Watch, leg: ProofOnly<Leg
         return exit
       }
       :needs_plain_step => {
-        exit = @step()
-        if exit is not :paused { return exit }
+        exit = @step_watched(edit watch.watchpoints)
+        if exit is not :paused or watch.watchpoints.is_alarmed() { return exit }
         left -= 1
       }
     }
@@ -216,7 +221,18 @@ pub fn Target.run_plain(edit self, budget: Size) -> Exit {
       and @machine.executed < old @machine.executed + budget
   }
 
-  @machine.run(@code.bytes, budget)
+  @machine.run(@code.bytes, budget, @decoded.traps_writes)
+}
+
+// Does what `step` does, and shows the watchpoints any write that it makes.
+pub inline fn Target.step_watched(edit self, edit watchpoints: Watchpoints) -> Exit {
+  pc = @machine.pc
+  if not @decoded.traps_write_at(pc) { return @step() }
+  slot = @decoded.slots[pc / instruction_size]
+  write = Write.of(slot.action, slot, pc, @machine.registers, @machine.memory.value)
+  exit = @step()
+  if exit is :paused { watchpoints.notice(write, @machine.state(), @code) }
+  exit
 }
 
 // Executes the program's own instruction at pc. If a trap has displaced it, the trap is lifted for

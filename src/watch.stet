@@ -163,7 +163,7 @@ pub inline fn Watch.try_to_pass(edit self, state: State, code: PatchedCode) -> B
 }
 
 // A condition that can't be worked out stops the program, since skipping it could hide a hit.
-fn Breakpoint.visit(edit self, state: State, code: PatchedCode) -> Stop? {
+pub fn Breakpoint.visit(edit self, state: State, code: PatchedCode) -> Stop? {
   proved require is_readable(state, code)
   spec view = View.of(state, code.loaded)
   claim result == (old self).stop(view, old @hits) and @is_after(old self, view)

@@ -1,12 +1,21 @@
 // The stretches of memory that the debugger watches for changes.
-import ./debugger { Count }
+import ./debugger { Count, Stop }
 import ./isa { memory_size }
+import ./machine { State }
+import ./patched_code { PatchedCode }
 import ./watch { Breakpoint }
+import ./writes { Write }
 
 // Its trigger counts the changes to `size` bytes as a breakpoint counts arrivals.
 pub data Watchpoint { size: Count, trigger: Breakpoint = Breakpoint {} }
 
-pub type Watchpoints { by_start: Map<Int, Watchpoint> = Map() }
+pub type Watchpoints {
+  by_start: Map<Int, Watchpoint> = Map(),
+  // The starts of those that have stopped the program, each with its trigger's reason,
+  pub readonly alarms: Map<Int, Stop> = Map(),
+  // and the write that they stopped it for.
+  pub readonly cause: Write? = none,
+}
 
 pub fn Watchpoints.new() -> Watchpoints { Watchpoints {} }
 
@@ -39,4 +48,23 @@ pub fn Watchpoints.remove(edit self, start: Int) {
 
 pub fn Watchpoints.forget_hits(edit self) {
   for _, edit watchpoint in @by_start { watchpoint.trigger.hits = 0 }
+}
+
+pub inline fn Watchpoints.is_alarmed(self) -> Bool { @cause is not none }
+
+pub fn Watchpoints.forget_alarms(edit self) {
+  if not @is_alarmed() { return }
+  @alarms.clear()
+  @cause = none
+}
+
+// Counts the hits of a write that has just been made, and notes any alarms.
+pub fn Watchpoints.notice(edit self, write: Write, state: State, code: PatchedCode) {
+  (first, last) = write.changed_bytes(state.memory) else return
+  for start, edit watchpoint in @by_start {
+    if start > last or start + watchpoint.size <= first { continue }
+    if watchpoint.trigger.visit(state, code) is some(stop) { @alarms[start] = stop }
+  }
+
+  if not @alarms.is_empty() { @cause = write }
 }
