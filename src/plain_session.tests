@@ -2,8 +2,10 @@
 import random
 import ./assembler { Program }
 import ./debugger { Motion, Stop }
-import ./model { Model }
-import ./plain_debugger { PlainBreakpoint, PlainCondition, PlainDebugger }
+import ./model { Model, Written }
+import ./plain_debugger { PlainBreakpoint, PlainCondition, PlainDebugger, PlainWatchpoint }
+import ./isa
+import ./views
 import ./plain_views
 import ./samples { pick }
 
@@ -17,7 +19,9 @@ data PlainSession { program: Program, debugger: PlainDebugger, transcript: Trans
 pub fn random_transcript(edit rng: random.Rng, program: Program) -> Transcript {
   debugger = PlainDebugger { model: Model.new(program.image) }
   var session = PlainSession { program, debugger, transcript: Transcript {} }
-  for _ in 0..120 {
+  for turn in 0..240 {
+    // Watchpoints break up the groups and walks that write, so the first half has none.
+    if turn >= 120 and rng.below(4) == 0 { session.watch(edit rng) }
     match rng.below(3) {
       0 => session.change_something(edit rng)
       1 => session.resume(edit rng)
@@ -63,8 +67,16 @@ fn PlainSession.change_something(edit self, edit rng: random.Rng) {
   match rng.below(16) {
     0 => {
       count = @debugger.breakpoints.size
+      watched = @debugger.watchpoints.size
+      others = if watched > 0 {
+        " and {watched.with_noun("watchpoint", "watchpoints")}"
+      } else {
+        ""
+      }
+
       @debugger.breakpoints.clear()
-      @answer("clear", "Removed {count.with_noun("breakpoint", "breakpoints")}.\n")
+      @debugger.watchpoints.clear()
+      @answer("clear", "Removed {count.with_noun("breakpoint", "breakpoints")}{others}.\n")
     }
     1 | 2 => {
       @debugger.restart(@program.image)
@@ -88,6 +100,42 @@ fn PlainSession.set_breakpoint(edit self, address: Int, breakpoint: PlainBreakpo
   if @refuse_outside_code(command, address) { return }
   verb = if @debugger.breakpoints.put(address, breakpoint) is none { "Set" } else { "Replaced" }
   @answer(command, "{verb} the breakpoint at {@describe_breakpoint(address)}.\n")
+}
+
+// Sets a watchpoint, or removes one.
+fn PlainSession.watch(edit self, edit rng: random.Rng) {
+  start = @debugger.some_data_address(edit rng)
+  if rng.below(3) == 0 {
+    if @debugger.watchpoints.swap_remove(start) is none {
+      return @refuse("unwatch {start}", "no watchpoint starts at {@data_place(start)}")
+    }
+
+    return @answer("unwatch {start}", "Removed the watchpoint at {@data_place(start)}.\n")
+  }
+
+  size = pick(edit rng, [1, 2, 2, 3, 40, 600, 0x10000 - start])
+  condition = pick(edit rng, PlainCondition.all)
+  from_hit = pick(edit rng, [1, 1, 2, 5, 30, 1000])
+  command = "watch {start} {size} hit {from_hit}{if_clause(condition)}"
+  code_size = @debugger.model.code_size
+  if start < code_size or start + size > 0x10000 {
+    return @refuse(command, "only the data can be watched, from 0x{code_size.hex(4)} to 0xffff")
+  }
+
+  watchpoint = PlainWatchpoint { size, trigger: PlainBreakpoint { condition, from_hit } }
+  verb = if @debugger.watchpoints.put(start, watchpoint) is none { "Set" } else { "Replaced" }
+  @answer(command, "{verb} the watchpoint at {@describe_watchpoint(start)}.\n")
+}
+
+fn PlainSession.data_place(self, address: Int) -> Text {
+  if address >= @program.image.bytes.size { return "0x{address.hex(4)}" }
+  @program.labels.describe(address)
+}
+
+fn PlainSession.describe_watchpoint(self, start: Int) -> Text {
+  PlainWatchpoint { size, trigger } = @debugger.watchpoints[start]
+  from = if trigger.from_hit == 1 { "" } else { " from hit {trigger.from_hit}" }
+  "{@data_place(start)} ({size.with_noun("byte", "bytes")}){from}{if_clause(trigger.condition)}"
 }
 
 fn if_clause(condition: PlainCondition) -> Text {
@@ -121,8 +169,30 @@ fn PlainSession.resume(edit self, edit rng: random.Rng) {
   var output = replace(edit tried.model.output, []).utf8_lossy()
   if not (output.is_empty() or output.ends_with("\n")) { output.add("\n") }
   @debugger = tried
-  @answer(command, "{output}{@explanation(stop)}{@position()}")
+  @answer(command, "{output}{@alarms()}{@explanation(stop)}{@position()}")
 }
+
+fn PlainSession.alarms(self) -> Text {
+  if @debugger.alarms.is_empty() { return "" }
+  lines = @debugger.alarms.keys().sorted().map(start => {
+    if @debugger.alarms[start] is :breakpoint {
+      "Watchpoint at {@data_place(start)}, hit {@debugger.watchpoints[start].trigger.hits}.\n"
+    } else {
+      "Watchpoint at {@data_place(start)}, whose condition failed: division by zero.\n"
+    }
+  })
+
+  memory = @debugger.model.memory
+  Written { by, address, before } = @debugger.model.written else panic("a write raised the alarms")
+  after = memory[address..address + before.size]
+  unit = if before.size == 2 { "word" } else { "byte" }
+  instruction = isa.decode(memory[by..by + 4]) else panic("it has just run")
+  lines.join("")
+    + "The {unit} at {@data_place(address)} went from {number(before)} to {number(after)}.\n"
+    + "Written by {@program.labels.describe(by)}: {views.assembly(instruction, @program.labels)}\n"
+}
+
+fn number(bytes: [u8]) -> Int { bytes[0] + 256 * Int(bytes.get(1) else 0) }
 
 fn PlainSession.explanation(self, stop: Stop) -> Text {
   model = @debugger.model
@@ -166,10 +236,18 @@ fn PlainSession.list(edit self, command: Str, address: Int, count: Int) {
 }
 
 fn PlainSession.breakpoint_list(self) -> Text {
-  if @debugger.breakpoints.is_empty() { return "No breakpoints.\n" }
+  if @debugger.breakpoints.is_empty() and @debugger.watchpoints.is_empty() {
+    return "No breakpoints.\n"
+  }
+
   lines = @debugger.breakpoints.keys().sorted().map(at => {
     "{@describe_breakpoint(at)}: {@debugger.breakpoints[at].hits.with_noun("hit", "hits")}\n"
   })
 
-  lines.join("")
+  others = @debugger.watchpoints.keys().sorted().map(start => {
+    hits = @debugger.watchpoints[start].trigger.hits
+    "watch {@describe_watchpoint(start)}: {hits.with_noun("hit", "hits")}\n"
+  })
+
+  lines.join("") + others.join("")
 }

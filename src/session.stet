@@ -100,6 +100,11 @@ fn Session.perform(edit self, command: Command, is_interrupted: fn() -> Bool) fa
     :show_breakpoints => @replies.add(views.breakpoints(@debugger, @rows.labels, @image))
     :resume(motion, times) => {
       stop = @resume(motion, times, is_interrupted)
+      if @debugger.watch.watchpoints.cause is some(write) {
+        @replies.add(views.alarms(@debugger.watch.watchpoints, @rows.labels, @image))
+        @replies.add(views.write(write, @debugger.target, @rows.labels, @image))
+      }
+
       @explain(stop)
       @show_position()
     }

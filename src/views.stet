@@ -6,7 +6,8 @@ import ./isa { Instruction, Register, instruction_size, memory_size, register_na
 import ./labels { Labels }
 import ./target { Target }
 import ./watch { Breakpoint }
-import ./watchpoints { Watchpoint }
+import ./watchpoints { Watchpoint, Watchpoints }
+import ./writes { Write }
 
 const bytes_per_row = 16
 const register_width = 19
@@ -39,9 +40,16 @@ inline fn Rows.at(edit self, target: Target, address: Int) -> edit Row {
 fn Row.new(target: Target, labels: Labels, address: Int) -> Row {
   bytes = target.bytes_at(address, instruction_size)
   hex = bytes.map(byte => byte.hex(2)).join(" ")
-  text = if isa.decode(bytes) is some(decoded) { assembly(decoded, labels) } else { "???" }
   place = labels.describe(address)
-  Row { meaning: "  {hex}  {text}\n", as_call: "called from {place}\n", place }
+  Row {
+    meaning: "  {hex}  {disassembly(bytes, labels)}\n",
+    as_call: "called from {place}\n",
+    place,
+  }
+}
+
+fn disassembly(bytes: [u8], labels: Labels) -> Text {
+  if isa.decode(bytes) is some(decoded) { assembly(decoded, labels) } else { "???" }
 }
 
 // Writes pc as an address, which may be the end of the code.
@@ -238,4 +246,30 @@ pub fn breakpoints(debugger: Debugger, labels: Labels, image: Image) -> Text {
   }
 
   if out.is_empty() { "No breakpoints.\n" } else { out }
+}
+
+// Has a line for each watchpoint that has stopped the program.
+pub fn alarms(watchpoints: Watchpoints, labels: Labels, image: Image) -> Text {
+  var out = ""
+  for start in watchpoints.alarms.keys().sorted() {
+    reason = if watchpoints.alarms[start] is :bad_condition(problem) {
+      "whose condition failed: {problem.message}"
+    } else {
+      "hit {watchpoints.at(start).trigger.hits}"
+    }
+
+    out.add("Watchpoint at {data_place(start, labels, image)}, {reason}.\n")
+  }
+
+  out
+}
+
+// Describes the write that the program has just made.
+pub fn write(write: Write, target: Target, labels: Labels, image: Image) -> Text {
+  unit = if write.is_word { "word" } else { "byte" }
+  place = data_place(write.address, labels, image)
+  after = write.value_in(target.machine.memory.value)
+  instruction = disassembly(target.bytes_at(write.by, instruction_size), labels)
+  "The {unit} at {place} went from {write.before} to {after}.\n"
+    + "Written by {labels.describe(write.by)}: {instruction}\n"
 }
