@@ -22,6 +22,7 @@ data Core { at: Size, depth: Size, spare: Int, code_size: CodeSize, last: u16 = 
 //
 // At a planted trap it asks the watch. If that lets it pass, it runs the instruction that the trap
 // displaced, and carries on. Or if that instruction is a rare one, it ends with `needs_plain_step`.
+// If it's a write that alarms a watchpoint, it ends just after it, with `at_trap`.
 pub fn Machine.run_fast(
   edit self,
   edit code: DecodedCode,
@@ -120,8 +121,6 @@ fn run_slots<G: variant of type_parts.Nothing, A: variant of type_parts.Nothing>
             core.walk(edit walks[window[0].walk], edit registers, edit memory, proof_only(rest))
           } else if not core.try_to_pass(edit watch, patched, registers, memory, proof_only(rest)) {
             fail Stall.at_trap
-          } else if window[0].action.writes() and not watch.watchpoints.is_empty() {
-            fail Stall.needs_plain_step
           }
 
           proof semantics.reaches_next(
@@ -131,13 +130,15 @@ fn run_slots<G: variant of type_parts.Nothing, A: variant of type_parts.Nothing>
 
           // Either way, the slot's own instruction is next.
           match Int(window[0].action) {
-            for action in A => _ = core.perform(
-              Step { action: Action.all[action.index] },
+            for action in A => core.perform_watched(
+              Action.all[action.index],
               window[0],
               edit registers,
               edit memory,
               edit calls,
               edit output,
+              edit watch.watchpoints,
+              patched,
               context,
             )
             else => panic("A is Action")
@@ -216,17 +217,34 @@ inline fn Core.try_to_pass(
   claim watch.is_due(context.leg, @time(context) + if result { 1 } else { 0 })
 
   proof semantics.stays_sound(context.run(), @time(context))
-  state = State {
-    code_size: @code_size,
-    pc: @at * instruction_size,
-    depth: @depth,
-    registers,
-    memory,
-  }
-
-  is_passed = watch.try_to_pass(state, code)
+  is_passed = watch.try_to_pass(@state(registers, memory), code)
   proof if is_passed { watch.passes(old watch, context.leg, @time(context)) }
   is_passed
+}
+
+inline fn Core.state(self, registers: Registers, memory: Memory) -> State {
+  State { code_size: @code_size, pc: @at * instruction_size, depth: @depth, registers, memory }
+}
+
+// Performs one slot, and shows the watchpoints any write that it makes.
+inline fn Core.perform_watched(
+  edit self,
+  action: Action,
+  slot: Slot,
+  edit registers: Registers,
+  edit memory: Memory,
+  edit calls: [u16],
+  edit output: List<u8>,
+  edit watchpoints: Watchpoints,
+  code: PatchedCode,
+  context: ProofOnly<Context>,
+) fails Stall {
+  write = Write.of(action, slot, @at * instruction_size, registers, memory)
+  _ = @perform(Step { action }, slot, edit registers, edit memory, edit calls, edit output, context)
+  if action.writes() and not watchpoints.is_empty() {
+    watchpoints.notice(write, @state(registers, memory), code)
+    if watchpoints.is_alarmed() { fail :at_trap }
+  }
 }
 
 inline fn Core.follow(

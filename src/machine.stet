@@ -15,6 +15,8 @@ import ./patched_code { PatchedCode }
 import ./semantics { Run, Snapshot, instruction_at }
 import ./walk { PacedWalk }
 import ./watch { Leg, Watch }
+import ./watchpoints { Watchpoints }
+import ./writes { Write }
 
 pub const max_call_depth = 0xffff
 
