@@ -89,7 +89,7 @@ pub fn Debugger.set_watchpoint(edit self, start: Size, take watchpoint: Watchpoi
   @target.trap_writes(true)
 }
 
-pub fn Debugger.remove_watchpoint(edit self, start: Int) {
+pub fn Debugger.remove_watchpoint(edit self, start: Size) {
   require @watch.watchpoints.has(start)
 
   @watch.watchpoints.remove(start)

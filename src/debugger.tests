@@ -290,7 +290,7 @@ fn compare_commands(image: Image, is_watching: Bool, edit rng: random.Rng) {
       expect debugger.watch.breakpoints[at].hits == breakpoint.hits
     }
 
-    expect debugger.watch.watchpoints.count() == plain.watchpoints.size
+    expect debugger.watch.watchpoints.count == plain.watchpoints.size
     for start, watchpoint in plain.watchpoints {
       expect debugger.watch.watchpoints.at(start).trigger.hits == watchpoint.trigger.hits
     }
