@@ -6,6 +6,7 @@ import ./labels { Labels }
 import ./long_samples { long_source }
 import ./model { Model }
 import ./plain_debugger { PlainBreakpoint, PlainCondition, PlainDebugger, PlainWatchpoint }
+import ./tally
 import ./samples { image_with_group, image_with_loop, pick, random_image }
 
 fn debug(source: Str) -> Debugger { Debugger.new(assembler.assemble(source).image) }
@@ -188,9 +189,44 @@ test "a write keeps the trap of a breakpoint or of the watchpoints when the othe
   expect debugger.go(:proceed) == expected
 }
 
+// Each lap changes one byte or both of the words at 101, 103, 105 and 107, for ever.
+const churning = """
+  top: add r1, 0x0080
+  store r1, [101]
+  store r1, [103]
+  store r1, [105]
+  store r1, [107]
+  jmp top
+  """
+
+test "a watchpoint stops at just its hit number, even after several tallies of changes" {
+  from_hit = each(1, 2) * tally.capacity + each(-1, 0, 1, 2)
+  image = assembler.assemble(churning).image
+  var debugger = Debugger.new(image), plain = PlainDebugger { model: Model.new(image) }
+  for (start, size) in [(100, 20), (102, 2), (104, 1), (107, 300), (200, 2)] {
+    debugger.set_watchpoint(start, Watchpoint { size, trigger: Breakpoint { from_hit } })
+    plain.watchpoints[start] = PlainWatchpoint {
+      size,
+      trigger: PlainBreakpoint { condition: :absent, from_hit },
+    }
+  }
+
+  // Each of the first four is removed once it has stopped the program.
+  while plain.watchpoints.size > 1 {
+    expect debugger.go(:proceed) == :watchpoint and plain.resume(:proceed, 2_000_000) == :watchpoint
+    expect_same_alarms(debugger, plain)
+    expect_same_watchpoints(debugger, plain)
+    expect plain.model.matches(debugger.target.machine)
+    for start, _ in plain.alarms {
+      debugger.remove_watchpoint(start)
+      plain.watchpoints.swap_remove(start)
+    }
+  }
+}
+
 // Returns the same hit number and condition for both debuggers.
 fn random_trigger(edit rng: random.Rng) -> (Breakpoint, PlainBreakpoint) {
-  from_hit = pick(edit rng, [1, 1, 2, 5, 1000])
+  from_hit = pick(edit rng, [1, 1, 2, 5, 1000, 1_000_000])
   kind = pick(edit rng, PlainCondition.all)
   parsed: Condition? = if kind is :absent { none } else { condition(kind.source) }
   (Breakpoint { condition: parsed, from_hit }, PlainBreakpoint { condition: kind, from_hit })
@@ -209,6 +245,13 @@ fn watch_both(edit debugger: Debugger, edit plain: PlainDebugger, edit rng: rand
   (trigger, plain_trigger) = random_trigger(edit rng)
   debugger.set_watchpoint(start, Watchpoint { size, trigger })
   plain.watchpoints[start] = PlainWatchpoint { size, trigger: plain_trigger }
+}
+
+fn expect_same_watchpoints(debugger: Debugger, plain: PlainDebugger) {
+  expect debugger.watch.watchpoints.starts() == plain.watchpoints.keys().sorted()
+  for start, watchpoint in plain.watchpoints {
+    expect debugger.watch.watchpoints.at(start).trigger.hits == watchpoint.trigger.hits
+  }
 }
 
 fn expect_same_alarms(debugger: Debugger, plain: PlainDebugger) {
@@ -290,11 +333,7 @@ fn compare_commands(image: Image, is_watching: Bool, edit rng: random.Rng) {
       expect debugger.watch.breakpoints[at].hits == breakpoint.hits
     }
 
-    expect debugger.watch.watchpoints.count == plain.watchpoints.size
-    for start, watchpoint in plain.watchpoints {
-      expect debugger.watch.watchpoints.at(start).trigger.hits == watchpoint.trigger.hits
-    }
-
+    expect_same_watchpoints(debugger, plain)
     for at, byte in image.code() {
       expect debugger.target.byte_at(at) == byte
       expect debugger.target.code.bytes[at] == if plain.breakpoints.has(at) { 0xcc } else { byte }

@@ -115,7 +115,7 @@ fn PlainSession.watch(edit self, edit rng: random.Rng) {
 
   size = pick(edit rng, [1, 2, 2, 3, 40, 600, 0x10000 - start])
   condition = pick(edit rng, PlainCondition.all)
-  from_hit = pick(edit rng, [1, 1, 2, 5, 30, 1000])
+  from_hit = pick(edit rng, [1, 1, 2, 5, 30, 1000, 1_000_000])
   command = "watch {start} {size} hit {from_hit}{if_clause(condition)}"
   code_size = @debugger.model.code_size
   if start < code_size or start + size > 0x10000 {

@@ -16,9 +16,12 @@ pub type RangeIndex {
 
 pub fn RangeIndex.new() -> RangeIndex { RangeIndex {} }
 
-pub fn RangeIndex.add(edit self, start: Size, end: Size) {
-  require start < end <= memory_size and not @ends.has(start)
+// Replaces any range that starts there.
+pub fn RangeIndex.set(edit self, start: Size, end: Size) {
+  require start < end <= memory_size
 
+  if @ends.get(start) == end { return }
+  @remove(start)
   @by_byte.grow_to(memory_size, [])
   @by_page.grow_to(memory_size / page_size, [])
   @ends[start] = end

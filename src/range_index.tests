@@ -16,11 +16,12 @@ test "each range that covers an address is found once, and no other" (seed: u32)
     expect found.sorted() == ends.filter((start, end) => start <= address < end).keys().sorted()
 
     (start, end) = (near_an_edge(edit rng), near_an_edge(edit rng) + 1)
-    index.remove(start)
-    ends.swap_remove(start)
     if start < end {
-      index.add(start, end)
+      index.set(start, end)
       ends[start] = end
+    } else {
+      index.remove(start)
+      ends.swap_remove(start)
     }
   }
 }

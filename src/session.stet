@@ -86,7 +86,7 @@ fn Session.perform(edit self, command: Command, is_interrupted: fn() -> Bool) fa
     }
     :remove_all => {
       breakpoints = @debugger.watch.breakpoints.size.with_noun("breakpoint", "breakpoints")
-      count = @debugger.watch.watchpoints.count
+      count = @debugger.watch.watchpoints.count()
       watchpoints = if count == 0 {
         ""
       } else {
