@@ -34,8 +34,10 @@ pub type Debugger {
   // runs.
   pub readonly has_started: Bool = false,
 }
-  // While the program is stopped, the traps are exactly the breakpoints.
+  // While the program is stopped, the traps in its bytes are exactly the breakpoints. The writes
+  // have traps in their slots just when there's a watchpoint.
   claim every at: Int { @target.code.is_planted(at) == @watch.breakpoints.has(at) }
+  claim @target.decoded.traps_writes != @watch.watchpoints.is_empty()
   claim every method { @target.code.loaded == old @target.code.loaded }
   claim every method { @target.decoded.fresh == old @target.decoded.fresh }
   claim every method except [restart] { @target.machine.course == old @target.machine.course }
@@ -48,7 +50,7 @@ pub fn Debugger.new(image: Image) -> Debugger {
   claim result.target.code.loaded == image.code() and result.target.machine.course.is_of(image)
   claim result.target.decoded.slots == result.target.decoded.fresh
   claim result.target.machine.executed == 0 and result.watch.breakpoints.is_empty()
-  claim not result.has_started
+  claim result.watch.watchpoints.is_empty() and not result.has_started
 
   Debugger { target: Target.new(image), watch: Watch.new(image.code_size) }
 }
@@ -77,6 +79,7 @@ pub fn Debugger.remove_breakpoint(edit self, address: Int) {
 
 pub fn Debugger.remove_all_breakpoints(edit self) {
   claim @watch.breakpoints.is_empty() and identical(@target.machine, old @target.machine)
+  claim identical(@watch.watchpoints, old @watch.watchpoints)
 
   while not @watch.breakpoints.is_empty() { @remove_breakpoint(@watch.breakpoints.key_at(0)) }
 }
@@ -84,6 +87,9 @@ pub fn Debugger.remove_all_breakpoints(edit self) {
 // Replaces any watchpoint that starts there.
 pub fn Debugger.set_watchpoint(edit self, start: Size, take watchpoint: Watchpoint) {
   require @target.machine.is_data(start, watchpoint.size)
+  claim identical(@watch.watchpoints.setting(start), watchpoint.without_hits())
+    and @watch.watchpoints.hits(start) == watchpoint.trigger.hits
+  claim @only_changed_watchpoint(old self, start)
 
   @watch.watchpoints.set(start, watchpoint)
   @target.trap_writes(true)
@@ -91,22 +97,45 @@ pub fn Debugger.set_watchpoint(edit self, start: Size, take watchpoint: Watchpoi
 
 pub fn Debugger.remove_watchpoint(edit self, start: Size) {
   require @watch.watchpoints.has(start)
+  claim not @watch.watchpoints.has(start) and @only_changed_watchpoint(old self, start)
 
   @watch.watchpoints.remove(start)
   @target.trap_writes(not @watch.watchpoints.is_empty())
 }
 
 pub fn Debugger.remove_all_watchpoints(edit self) {
+  claim @watch.watchpoints.is_empty() and identical(@watch.breakpoints, old @watch.breakpoints)
+  claim identical(@target.machine, old @target.machine)
+
   @watch.watchpoints = Watchpoints.new()
   @target.trap_writes(false)
 }
 
-// However the breakpoints were removed, the bytes and the slots that the machine runs are as they
-// were at first.
+spec fn Debugger.only_changed_watchpoint(self, before: Debugger, start: Int) -> Bool {
+  identical(@target.machine, before.target.machine)
+    and identical(@watch.breakpoints, before.watch.breakpoints)
+    and every other: Int {
+      other == start or @watch.watchpoints.has_same(before.watch.watchpoints, other)
+    }
+}
+
+// However the breakpoints were removed, the bytes are as they were at first. Once there are no
+// watchpoints either, so are the slots that the machine runs.
 pub proof fn code_is_restored(debugger: Debugger) {
   require debugger.watch.breakpoints.is_empty()
   claim debugger.target.code.bytes == debugger.target.code.loaded
-  claim debugger.target.decoded.slots == debugger.target.decoded.fresh
+  claim if debugger.watch.watchpoints.is_empty() {
+    debugger.target.decoded.slots == debugger.target.decoded.fresh
+  }
+}
+
+// Watchpoints only add traps to the stores and pushes, and take them away when the last one goes.
+pub proof fn only_writes_are_slowed(debugger: Debugger) {
+  claim every at, slot in debugger.target.decoded.slots {
+    slot.is_planted
+      == (debugger.watch.breakpoints.has(4 * at)
+        or (slot.action.writes() and not debugger.watch.watchpoints.is_empty()))
+  }
 }
 
 // Starts the program again from the image that it was loaded from, with no hits. Nothing that it
@@ -115,6 +144,11 @@ pub fn Debugger.restart(edit self, image: Image) {
   require image.code_size == @target.machine.code_size
   proved require image.code() == @target.code.loaded
   claim @watch.is_reset(old @watch)
+  claim every start: Int {
+    identical(@watch.watchpoints.setting(start), (old @watch.watchpoints).setting(start))
+      and @watch.watchpoints.hits(start) == 0
+  }
+
   claim @target.machine.course.is_of(image) and @target.machine.executed == 0 and not @has_started
 
   @target.restart(image)
@@ -150,6 +184,7 @@ pub fn Debugger.repeat(
     start,
     is_first: not old @has_started,
     breakpoints: old @watch.breakpoints,
+    watchpoints: (old @watch.watchpoints).described(),
   }
 
   claim @has_started
@@ -165,7 +200,11 @@ pub fn Debugger.repeat(
   claim @target.machine.executed >= start
     and trip.is_counted(@watch.breakpoints, @target.machine.executed)
 
-  // It never runs past a reason to stop, or past the end of the last motion.
+  // So is each watchpoint's, and it never runs past an alarm. The alarms are those of the last
+  // instruction, which is named as their cause.
+  claim trip.is_watched(@watch.watchpoints, @target.machine.executed)
+
+  // It never runs past any other reason to stop, or past the end of the last motion.
   claim every time in start..@target.machine.executed {
     trip.stop(time) is none and trip.progress(motion, time).count < times
   }
@@ -200,6 +239,8 @@ pub fn Debugger.repeat(
   }
 
   @watch.watchpoints.forget_alarms()
+  proof @watch.watchpoints.begins(trip)
+  proof @watch.watchpoints.agrees(trip, start)
   prove trip.is_counted(@watch.breakpoints, trip.last_counted())
   if not @has_started {
     @has_started = true
@@ -212,6 +253,7 @@ pub fn Debugger.repeat(
   if motion is :step {
     goal = Goal.steps(@target.machine.executed, times)
     stop = run_to(goal, edit @target, edit @watch, time_slice, proof_only(trip), on_pause)
+    proof @watch.watchpoints.agrees(trip, @target.machine.executed)
     proof steps_are_counted(trip, @target.machine.executed)
     return stop
   }
@@ -231,6 +273,7 @@ pub fn Debugger.repeat(
       trip.stop(time) is none and trip.progress(motion, time).count < times
     }
 
+    proof @watch.watchpoints.agrees(trip, now)
     if @target.machine.executed - paused_at >= time_slice {
       if not on_pause(@take_output()) { return :interrupted }
       paused_at = @target.machine.executed
@@ -238,6 +281,7 @@ pub fn Debugger.repeat(
 
     spec since = @target.machine.executed
     stop = @resume(motion, time_slice, proof_only(trip), on_pause)
+    proof @watch.watchpoints.agrees(trip, @target.machine.executed)
     proof makes_progress(trip, motion, since, @target.machine.executed)
     if stop is not :done { return stop }
   }
@@ -258,6 +302,7 @@ fn Debugger.resume(
   spec since = old @target.machine.executed
   claim @target.machine.executed >= since
     and trip.is_counted(@watch.breakpoints, @target.machine.executed)
+  claim trip.is_watched(@watch.watchpoints, @target.machine.executed)
   claim every time in since..@target.machine.executed {
     trip.stop(time) is none and not ends(trip, motion, since, time)
   }
@@ -287,6 +332,7 @@ fn Debugger.resume(
   temporary = @temporary_trap(goal)
   if temporary is some(address) { @target.plant(address) }
   stop = run_to(goal, edit @target, edit @watch, time_slice, trip, on_pause)
+  proof @watch.watchpoints.agrees(trip, @target.machine.executed)
   proof goal_ends_motion(trip, motion, goal, since, @target.machine.executed)
   if temporary is some(address) { @target.lift(address) }
   stop
@@ -347,11 +393,13 @@ fn run_to(
   spec since = old target.machine.executed
   spec leg = Leg { trip, since, frame: goal.as_frame() }
   proved require can_go_on(trip, target, watch)
-    and leg.is_trapped_in(target.code)
+    and leg.is_trapped_in(target.code, target.decoded.traps_writes)
     and goal.is_ahead(since)
   claim target.machine.course == trip.run and target.decoded.fresh == old target.decoded.fresh
   claim target.machine.executed >= since
     and trip.is_counted(watch.breakpoints, target.machine.executed)
+  claim trip.is_watched(watch.watchpoints, target.machine.executed)
+  claim target.decoded.traps_writes == old target.decoded.traps_writes
   claim every time in since..target.machine.executed {
     trip.stop(time) is none and not goal.is_met(trip.run, since, time)
   }
@@ -389,7 +437,7 @@ fn run_to(
     prove watch.is_due(leg, target.machine.executed + 1)
 
     // The arrival at pc has been dealt with, so this must get past any trap there.
-    var exit = target.step_watched(edit watch.watchpoints)
+    var exit = target.step_watched(edit watch.watchpoints, trip)
     budget = goal.budget(target.machine, pause_at - target.machine.executed)
     if exit is :paused and budget > 0 and not watch.watchpoints.is_alarmed() {
       // A trap that won't stop the program is dealt with here, without ending the run. Any other is
@@ -399,6 +447,7 @@ fn run_to(
 
     spec due = target.machine.executed + if exit is :trapped | :paused { 0 } else { 1 }
     prove watch.is_due(leg, due) and goal.is_ahead(due - 1)
+    proof watch.watchpoints.agrees(trip, target.machine.executed)
     proof missed_nothing(watch, leg, goal, due, target.machine.executed)
     match exit {
       :halted => return :halted
@@ -422,8 +471,11 @@ fn arrive(target: Target, edit watch: Watch, trip: ProofOnly<Trip>) -> Stop? {
   proved require trip.is_counted(watch.breakpoints, now - 1)
     and not trip.breakpoints.has(trip.run.code.size)
   claim trip.is_counted(watch.breakpoints, now) and watch.frame == old watch.frame
+  claim identical(watch.watchpoints, old watch.watchpoints)
   claim if target.machine.pc == trip.run.code.size {
     result == Stop.faulted(:end_of_code) and trip.stop(now) is none
+  } else if trip.stop(now) is none and watch.watchpoints.is_alarmed() {
+    result == Stop.watchpoint
   } else {
     result == trip.stop(now)
   }

@@ -80,11 +80,13 @@ pub spec fn Slot.reach(self, group: Group) -> Int {
   if group is :walk and @lap_size > 0 { @lap_size } else { group.recipe().size }
 }
 
-// Whether it was decoded from that code, and has a trap just where the code has.
+// Whether it was decoded from that code, and has a trap just where the code has, and on any write
+// that's watched.
 pub spec fn DecodedCode.follows(self, patched: PatchedCode) -> Bool {
-  @code == patched.loaded
-    and has_walks(@fresh, @walks, @code)
-    and every at in 0..@slots.size { @slots[at].is_planted == patched.is_planted(4 * at) }
+  @code == patched.loaded and has_walks(@fresh, @walks, @code) and every at in 0..@slots.size {
+    @slots[at].is_planted
+      == (patched.is_planted(4 * at) or (@traps_writes and @slots[at].action.writes()))
+  }
 }
 
 // However the traps came and went, every group and walk is back once they're all lifted.
@@ -96,7 +98,7 @@ pub proof fn slots_are_restored(decoded: DecodedCode) {
 pub fn DecodedCode.new(code: [u8]) -> DecodedCode {
   proved require code.size < isa.memory_size
   claim result.code == code and result.slots == result.fresh
-  claim has_walks(result.fresh, result.walks, code)
+  claim has_walks(result.fresh, result.walks, code) and not result.traps_writes
 
   count = code.size / instruction_size
   var slots = List.filled(count + max_steps, slow)
@@ -137,6 +139,7 @@ const max_reach = max(max_steps, max_lap)
 // trap, so this also cuts short or restores the ones before it.
 pub fn DecodedCode.set_trap(edit self, address: Int, is_planted: Bool) {
   claim @code == old @code and @fresh == old @fresh and identical(@walks, old @walks)
+  claim @traps_writes == old @traps_writes
   claim every i in 0..@slots.size {
     @slots[i].is_planted == if i == address / 4 { is_planted } else { (old @slots)[i].is_planted }
   }
@@ -155,9 +158,21 @@ pub fn DecodedCode.traps_write_at(self, address: Size) -> Bool {
 
 // Plants a trap on each store and push, or lifts the ones that the patched code doesn't have.
 pub fn DecodedCode.trap_writes(edit self, is_wanted: Bool, patched: PatchedCode) {
+  proved require @follows(patched)
+  claim @follows(patched) and @traps_writes == is_wanted and @fresh == old @fresh
+
   if is_wanted == @traps_writes { return }
   @traps_writes = is_wanted
   for at in 0..@slots.size {
+    invariant @code == old @code
+      and @fresh == old @fresh
+      and identical(@walks, old @walks)
+      and @traps_writes == is_wanted
+    invariant every i in 0..@slots.size {
+      @slots[i].is_planted
+        == (patched.is_planted(4 * i) or (is_wanted == (i < at) and @fresh[i].action.writes()))
+    }
+
     address = at * instruction_size
     if @slots[at].action.writes() { @set_trap(address, is_wanted or patched.is_planted(address)) }
   }

@@ -32,11 +32,16 @@ pub fn Machine.run_fast(
   leg: ProofOnly<Leg>,
 ) -> Stall {
   proved require @is_on_course() and leg.trip.run == @course and code.follows(patched)
-  proved require leg.is_trapped_in(patched) and watch.is_due(leg, @executed)
+  proved require leg.is_trapped_in(patched, code.traps_writes) and watch.is_due(leg, @executed)
+  proved require watch.watchpoints.is_quiet(leg.trip, @executed)
   claim @is_on_course() and @course == old @course
-  claim code.follows(patched) and code.fresh == old code.fresh
+  claim code.follows(patched)
+    and code.fresh == old code.fresh
+    and code.traps_writes == old code.traps_writes
   claim old @executed <= @executed <= old @executed + budget
   claim watch.is_due(leg, @executed + if result is :needs_plain_step { 1 } else { 0 })
+  claim leg.trip.is_watched(watch.watchpoints, @executed)
+  claim result is :at_trap or not watch.watchpoints.is_alarmed()
   claim if result is :needs_plain_step { @executed < old @executed + budget or @pc == @code_size }
 
   count = @code_size / instruction_size
@@ -81,6 +86,7 @@ fn run_slots<G: variant of type_parts.Nothing, A: variant of type_parts.Nothing>
 ) -> (Stall, Core) {
   proved require start.is_on_course(context, registers, memory, calls, output)
     and watch.is_due(context.leg, start.time(context))
+  proved require watch.watchpoints.is_quiet(context.leg.trip, start.time(context))
   proved require are_ready(slots, patched, context.leg) and patched.loaded == context.run().code
   proved require decoded_code.has_walks(slots, walks, context.run().code)
   claim result.1.is_on_course(context, registers, memory, calls, output)
@@ -89,6 +95,8 @@ fn run_slots<G: variant of type_parts.Nothing, A: variant of type_parts.Nothing>
     context.leg,
     result.1.time(context) + if result.0 is :needs_plain_step { 1 } else { 0 },
   )
+  claim context.leg.trip.is_watched(watch.watchpoints, result.1.time(context))
+  claim result.0 is :at_trap or not watch.watchpoints.is_alarmed()
   claim every i in 0..walks.size { walks[i].walk == (old walks)[i].walk }
 
   // A Core that came or went whole would be kept in memory, so it's copied a field at a time.
@@ -106,6 +114,7 @@ fn run_slots<G: variant of type_parts.Nothing, A: variant of type_parts.Nothing>
       invariant core.is_on_course(context, registers, memory, calls, output)
       invariant core.time(context) >= start.time(context)
         and watch.is_due(context.leg, core.time(context))
+      invariant watch.watchpoints.is_quiet(context.leg.trip, core.time(context))
 
       // This is cheaper than the guard that it replaces, whose limit was worked out in each pass.
       if core.at > last_window { panic("the slots go on past the end of the code") }
@@ -123,11 +132,6 @@ fn run_slots<G: variant of type_parts.Nothing, A: variant of type_parts.Nothing>
             fail Stall.at_trap
           }
 
-          proof semantics.reaches_next(
-            context.run(),
-            core.snapshot(context, registers, memory, calls, output),
-          )
-
           // Either way, the slot's own instruction is next.
           match Int(window[0].action) {
             for action in A => core.perform_watched(
@@ -137,7 +141,7 @@ fn run_slots<G: variant of type_parts.Nothing, A: variant of type_parts.Nothing>
               edit memory,
               edit calls,
               edit output,
-              edit watch.watchpoints,
+              edit watch,
               patched,
               context,
             )
@@ -173,10 +177,12 @@ inline fn Core.walk(
   spec context = rest.context
   proved require @is_on_course(context, registers, memory, rest.calls, rest.output)
   proved require rest.watch.is_due(context.leg, @time(context))
+  proved require rest.watch.watchpoints.is_quiet(context.leg.trip, @time(context))
   proved require paced.walk.size > 0 and paced.walk.is_loop_at(context.run().code, 4 * @at)
   proved require are_ignored(context.leg, @at, paced.walk.size)
   claim @is_on_course(context, registers, memory, rest.calls, rest.output)
   claim rest.watch.is_due(context.leg, @time(context) + 1)
+  claim rest.watch.watchpoints.is_quiet(context.leg.trip, @time(context))
   claim @at == old @at
     and @time(context) >= (old self).time(context)
     and paced.walk == old paced.walk
@@ -197,6 +203,7 @@ inline fn Core.walk(
   }
 
   proof rest.watch.skips(context.leg, start.executed, @time(context) + 1)
+  proof rest.watch.watchpoints.skips(context.leg.trip, start.executed, @time(context))
 }
 
 inline fn Core.try_to_pass(
@@ -209,12 +216,14 @@ inline fn Core.try_to_pass(
 ) -> Bool {
   spec context = rest.context
 
-  // The watch is only ever asked at a planted trap, so nothing is checked between them.
-  proved require code.is_planted(4 * @at)
+  // The watch is only ever asked at a planted trap, or at a write while there are watchpoints, so
+  // nothing is checked between them.
+  proved require code.is_planted(4 * @at) or context.leg.trip.watches(4 * @at)
   proved require code.loaded == context.run().code and code.loaded.get(4 * @at) != opcode.trap
   proved require @is_on_course(context, registers, memory, rest.calls, rest.output)
   proved require watch.is_due(context.leg, @time(context))
   claim watch.is_due(context.leg, @time(context) + if result { 1 } else { 0 })
+  claim identical(watch.watchpoints, old watch.watchpoints)
 
   proof semantics.stays_sound(context.run(), @time(context))
   is_passed = watch.try_to_pass(@state(registers, memory), code)
@@ -235,15 +244,36 @@ inline fn Core.perform_watched(
   edit memory: Memory,
   edit calls: [u16],
   edit output: List<u8>,
-  edit watchpoints: Watchpoints,
+  edit watch: Watch,
   code: PatchedCode,
   context: ProofOnly<Context>,
 ) fails Stall {
+  spec trip = context.leg.trip
+  spec since = (old self).time(context)
+  proved require @is_on_course(context, registers, memory, calls, output)
+    and code.loaded == trip.run.code
+  proved require slot.is_for(trip.run.code, @at) and action == slot.action and action is not :trap
+  proved require watch.is_due(context.leg, @time(context) + 1)
+    and watch.watchpoints.is_quiet(trip, @time(context))
+  claim @is_on_course(context, registers, memory, calls, output) and @time(context) >= since
+  claim watch.is_due(context.leg, @time(context) + if fails :needs_plain_step { 1 } else { 0 })
+  claim trip.is_watched(watch.watchpoints, @time(context))
+  claim watch.watchpoints.is_alarmed() == (fails :at_trap)
+
+  spec before = @snapshot(context, registers, memory, calls, output)
+  proof semantics.reaches_next(trip.run, before)
+  proof decoded_code.traps_match(slot, trip.run.code, @at)
+  proof watch.watchpoints.agrees(trip, since)
+  proof watch.watchpoints.skips_one(trip, since)
   write = Write.of(action, slot, @at * instruction_size, registers, memory)
   _ = @perform(Step { action }, slot, edit registers, edit memory, edit calls, edit output, context)
-  if action.writes() and not watchpoints.is_empty() {
-    watchpoints.notice(write, @state(registers, memory), code)
-    if watchpoints.is_alarmed() { fail :at_trap }
+  if action.writes() and not watch.watchpoints.is_empty() {
+    proof writes.is_noted(slot, before, trip.run.code, old @at)
+    proof semantics.stays_sound(trip.run, since + 1)
+    proof watchpoints.write_explains_changes(trip.run, since, write)
+    watch.watchpoints.notice(write, @state(registers, memory), code)
+    proof watch.watchpoints.counts(old watch.watchpoints, trip, since, write)
+    if watch.watchpoints.is_alarmed() { fail :at_trap }
   }
 }
 
@@ -260,10 +290,12 @@ inline fn Core.follow(
 ) fails Stall {
   proved require @is_on_course(context, registers, memory, calls, output)
   proved require watch.is_due(context.leg, @time(context))
+  proved require watch.watchpoints.is_quiet(context.leg.trip, @time(context))
   proved require can_follow(recipe, slots, @at, context.leg)
   claim @is_on_course(context, registers, memory, calls, output)
   claim @time(context) >= (old self).time(context)
   claim watch.is_due(context.leg, @time(context) + if fails :needs_plain_step { 1 } else { 0 })
+  claim watch.watchpoints.is_quiet(context.leg.trip, @time(context))
 
   // This is written out, since a loop would keep its guards.
   _ = @step(recipe, 0, slots, edit registers, edit memory, edit calls, edit output, context, watch)
@@ -328,17 +360,20 @@ inline fn Core.step(
 ) -> Bool fails Stall {
   proved require @is_on_course(context, registers, memory, calls, output)
   proved require watch.is_due(context.leg, @time(context))
+  proved require watch.watchpoints.is_quiet(context.leg.trip, @time(context))
   proved require position < max_steps and can_follow(recipe, slots, @at - position, context.leg)
   proved require position == 0 or @holds_result(slots[position - 1], registers)
   claim @is_on_course(context, registers, memory, calls, output)
   claim @time(context) >= (old self).time(context)
   claim watch.is_due(context.leg, @time(context) + if fails :needs_plain_step { 1 } else { 0 })
+  claim watch.watchpoints.is_quiet(context.leg.trip, @time(context))
   claim if succeeds and result {
     @at == old @at + 1 and @holds_result(slots[position], registers)
   }
 
   step = recipe.step(position) else return false
   proof watch.skips_one(context.leg, @time(context))
+  proof watch.watchpoints.skips_one(context.leg.trip, @time(context))
   proof semantics.reaches_next(context.run(), @snapshot(context, registers, memory, calls, output))
   proof decoded_code.traps_match(slots[position], context.run().code, @at)
   @perform(step, slots[position], edit registers, edit memory, edit calls, edit output, context)

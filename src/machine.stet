@@ -15,7 +15,7 @@ import ./patched_code { PatchedCode }
 import ./semantics { Run, Snapshot, instruction_at }
 import ./walk { PacedWalk }
 import ./watch { Leg, Watch }
-import ./watchpoints { Watchpoints }
+import ./watchpoints
 import ./writes { Write }
 
 pub const max_call_depth = 0xffff
@@ -151,6 +151,11 @@ pub spec fn is_patched(code: [u8], run: Run) -> Bool {
   }
 }
 
+// Whether the plain loop stops at the address, as it does at a trap.
+pub spec fn is_trapped(code: [u8], traps_writes: Bool, address: Int) -> Bool {
+  code.get(address) == opcode.trap or (traps_writes and semantics.is_write_at(code, address))
+}
+
 // The plain loop, which reads the code's bytes.
 //
 // Runs until an instruction stops the machine, or it has executed `budget` of them. With
@@ -164,8 +169,11 @@ pub fn Machine.run(edit self, code: [u8], budget: Size, traps_writes: Bool = fal
   claim if result is :halted | :faulted(_) { @snapshot().end(@course.code) == result }
 
   // It stops at the first trap.
-  claim every time in old @executed..@executed { code.get(@course.at(time).pc) != opcode.trap }
-  claim result is :paused or (result is :trapped) == (code.get(@pc) == opcode.trap)
+  claim every time in old @executed..@executed {
+    not is_trapped(code, traps_writes, @course.at(time).pc)
+  }
+
+  claim result is :paused or (result is :trapped) == is_trapped(code, traps_writes, @pc)
 
   // These are locals so that they stay in the host's registers.
   var pc: CodeAddress = @pc, left: Size = budget, exit = Exit.paused
@@ -204,7 +212,7 @@ inline fn Machine.execute(
   proved require is_patched(code, @course)
   proved require before == @snapshot_at(pc, before.executed) and @course.reaches(before)
   claim @course == old @course and @executed == old @executed and @code_size == code.size
-  claim (succeeds and result is :trapped) == (code.get(before.pc) == opcode.trap)
+  claim (succeeds and result is :trapped) == is_trapped(code, traps_writes, before.pc)
   claim if succeeds and result is :paused {
     before.end(@course.code) is none
       and instruction_at(@course.code, before.pc) is some(instruction)

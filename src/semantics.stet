@@ -219,6 +219,11 @@ pub spec fn stored(memory: Memory, address: u16, size: Int, word: u16) -> Memory
   changed
 }
 
+// Whether a store, a storeb or a push is at the address.
+pub spec fn is_write_at(code: [u8], address: Int) -> Bool {
+  code.get(address) is some(0x22 | 0x23 | 0x24)
+}
+
 // What's true at every point of every run.
 pub spec fn Snapshot.is_sound(self, code_size: Int) -> Bool {
   @registers[0] == 0

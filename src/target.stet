@@ -2,13 +2,13 @@
 import ./decoded_code { DecodedCode }
 import ./image { Image }
 import ./isa { instruction_size, memory_size }
-import ./machine { Exit, Machine, Memory }
+import ./machine { Exit, Machine, Memory, is_trapped }
 import ./opcode
 import ./patched_code { PatchedCode }
 import ./semantics
 import ./trip { Trip }
 import ./watch { Leg, Watch, no_frame }
-import ./watchpoints { Watchpoints }
+import ./watchpoints { Watchpoints, write_explains_changes }
 import ./writes { Write }
 
 pub type Target {
@@ -26,6 +26,7 @@ pub type Target {
     @code.loaded == old @code.loaded and @decoded.fresh == old @decoded.fresh
   }
   claim every method except [restart] { @machine.course == old @machine.course }
+  claim every method except [trap_writes] { @decoded.traps_writes == old @decoded.traps_writes }
   claim every method except [restart, take_output] { @machine.taken == old @machine.taken }
   claim every method except [plant, lift] {
     every at: Int { @code.is_planted(at) == (old @code).is_planted(at) }
@@ -33,6 +34,7 @@ pub type Target {
 
 pub fn Target.new(image: Image) -> Target {
   claim result.machine.course.is_of(image) and result.machine.executed == 0
+  claim not result.decoded.traps_writes
   claim result.decoded.slots == result.decoded.fresh
     and every at: Int { not result.code.is_planted(at) }
 
@@ -81,7 +83,11 @@ pub fn Target.lift(edit self, address: Int) {
 }
 
 // Says whether each store and push should stop the machine, as a trap does.
-pub fn Target.trap_writes(edit self, is_wanted: Bool) { @decoded.trap_writes(is_wanted, @code) }
+pub fn Target.trap_writes(edit self, is_wanted: Bool) {
+  claim @decoded.traps_writes == is_wanted and identical(@machine, old @machine)
+
+  @decoded.trap_writes(is_wanted, @code)
+}
 
 // Returns a byte of memory with the traps hidden. Whatever the user sees is read through here.
 pub inline fn visible_byte(code: PatchedCode, memory: Memory, address: Int) -> u8 {
@@ -127,14 +133,18 @@ pub fn Target.is_at(self, code: u8) -> Bool {
 // Runs at full speed, until the machine meets a trap or has executed `budget` instructions.
 //
 // Some of the planted traps that it meets are offered to the watch first. If that passes one, the
-// displaced instruction is run, and the trap doesn't end the run.
+// displaced instruction is run, and the trap doesn't end the run. A write that alarms a watchpoint
+// does, just after it.
 pub fn Target.run(edit self, budget: Size, edit watch: Watch, leg: ProofOnly<Leg>) -> Exit {
-  proved require leg.trip.run == @machine.course and leg.is_trapped_in(@code)
+  proved require leg.trip.run == @machine.course and leg.is_trapped_in(@code, @decoded.traps_writes)
   proved require watch.is_due(leg, @machine.executed)
+  proved require watch.watchpoints.is_quiet(leg.trip, @machine.executed)
+  claim leg.trip.is_watched(watch.watchpoints, @machine.executed)
   claim old @machine.executed <= @machine.executed <= old @machine.executed + budget
   claim if result is :halted | :faulted(_) {
     @has_ended(result)
       and watch.is_due(leg, @machine.executed + 1)
+      and not watch.watchpoints.is_alarmed()
       and @machine.executed < old @machine.executed + budget
   } else {
     watch.is_due(leg, @machine.executed)
@@ -144,6 +154,7 @@ pub fn Target.run(edit self, budget: Size, edit watch: Watch, leg: ProofOnly<Leg
   loop {
     // Each arrival before the one at pc has been counted, and none was a reason to stop.
     invariant watch.is_due(leg, @machine.executed)
+    invariant watch.watchpoints.is_quiet(leg.trip, @machine.executed)
 
     before = @machine.executed
     stall = @machine.run_fast(edit @decoded, left, edit watch, @code, leg)
@@ -157,10 +168,11 @@ pub fn Target.run(edit self, budget: Size, edit watch: Watch, leg: ProofOnly<Leg
 
         proof watch.skips(leg, start, @machine.executed)
         proof watch.skips_one(leg, @machine.executed)
+        proof watch.watchpoints.skips(leg.trip, start, @machine.executed)
         return exit
       }
       :needs_plain_step => {
-        exit = @step_watched(edit watch.watchpoints)
+        exit = @step_watched(edit watch.watchpoints, proof_only(leg.trip))
         if exit is not :paused or watch.watchpoints.is_alarmed() { return exit }
         left -= 1
       }
@@ -175,6 +187,8 @@ pub spec fn Target.has_ended(self, exit: Exit) -> Bool {
 
 // Runs `budget` instructions with no debugger, where a trap does nothing.
 pub fn Target.run_alone(edit self, budget: Size) -> Exit {
+  proved require not @decoded.traps_writes
+
   // Only the program's end cuts it short, so a caller's work between runs is done once a budget.
   claim if result is :halted | :faulted(_) {
     @has_ended(result)
@@ -187,18 +201,25 @@ pub fn Target.run_alone(edit self, budget: Size) -> Exit {
   var watch = Watch.new(@machine.code_size), exit = Exit.paused
   while @machine.executed < end {
     invariant old @machine.executed <= @machine.executed <= end
+    invariant watch.watchpoints.is_empty() and not watch.watchpoints.is_alarmed()
 
     spec trip = Trip {
       run: @machine.course,
       start: @machine.executed - 1,
       breakpoints: watch.breakpoints,
+      watchpoints: watch.watchpoints.described(),
     }
 
     spec leg = Leg { trip, since: trip.start, frame: no_frame }
+    proof watch.watchpoints.stays_empty(trip, @machine.executed)
     exit = if exit is :trapped {
       @step()
     } else {
       @run(end - @machine.executed, edit watch, proof_only(leg))
+    }
+
+    proof if trip.is_watched(watch.watchpoints, @machine.executed) {
+      watch.watchpoints.agrees(trip, @machine.executed)
     }
 
     if exit is :halted | :faulted(_) { return exit }
@@ -212,12 +233,12 @@ pub fn Target.run_plain(edit self, budget: Size) -> Exit {
   claim identical(@code, old @code)
     and old @machine.executed <= @machine.executed <= old @machine.executed + budget
   claim every time in old @machine.executed..@machine.executed {
-    @code.bytes.get(@machine.course.at(time).pc) != opcode.trap
+    not is_trapped(@code.bytes, @decoded.traps_writes, @machine.course.at(time).pc)
   }
 
   claim if result is :halted | :faulted(_) {
     @has_ended(result)
-      and @code.bytes.get(@machine.pc) != opcode.trap
+      and not is_trapped(@code.bytes, @decoded.traps_writes, @machine.pc)
       and @machine.executed < old @machine.executed + budget
   }
 
@@ -225,14 +246,40 @@ pub fn Target.run_plain(edit self, budget: Size) -> Exit {
 }
 
 // Does what `step` does, and shows the watchpoints any write that it makes.
-pub inline fn Target.step_watched(edit self, edit watchpoints: Watchpoints) -> Exit {
+pub inline fn Target.step_watched(
+  edit self,
+  edit watchpoints: Watchpoints,
+  trip: ProofOnly<Trip>,
+) -> Exit {
+  spec since = old @machine.executed
+  proved require trip.run == @machine.course and watchpoints.is_quiet(trip, @machine.executed)
+  proved require @decoded.traps_writes != trip.watchpoints.is_empty()
+  claim trip.is_watched(watchpoints, @machine.executed)
+  claim if result is :paused {
+    @machine.executed == since + 1
+  } else {
+    @machine.executed == since
+      and result is not :trapped
+      and @has_ended(result)
+      and not watchpoints.is_alarmed()
+  }
+
+  proof semantics.stays_sound(trip.run, since)
+  proof watchpoints.skips_one(trip, since)
   pc = @machine.pc
+  prove @decoded.fresh[pc / 4].is_for(trip.run.code, pc / 4)
+  proof decoded_code.traps_match(@decoded.slots[pc / 4], trip.run.code, pc / 4)
   if not @decoded.traps_write_at(pc) { return @step() }
   slot = @decoded.slots[pc / instruction_size]
   write = Write.of(slot.action, slot, pc, @machine.registers, @machine.memory.value)
+  proof writes.is_noted(slot, @machine.snapshot(), trip.run.code, pc / 4)
   exit = @step()
-  if exit is :paused { watchpoints.notice(write, @machine.state(), @code) }
-  exit
+  if exit is not :paused { return exit }
+  proof semantics.stays_sound(trip.run, since + 1)
+  proof write_explains_changes(trip.run, since, write)
+  watchpoints.notice(write, @machine.state(), @code)
+  proof watchpoints.counts(old watchpoints, trip, since, write)
+  :paused
 }
 
 // Executes the program's own instruction at pc. If a trap has displaced it, the trap is lifted for

@@ -3,16 +3,31 @@
 import ./debugger { Motion, Stop }
 import ./expression { View }
 import ./machine { Exit }
-import ./semantics { Run }
+import ./semantics { Run, is_write_at }
 import ./watch { Breakpoint }
+import ./watchpoints { Watchpoint, Watchpoints }
 
-// A program that's resumed at the time `start`, with these breakpoints. `is_first` says that it
-// hasn't been resumed before in this run.
+// A program that's resumed at the time `start`, with these breakpoints and watchpoints. `is_first`
+// says that it hasn't been resumed before in this run.
 pub spec data Trip {
   run: Run,
   start: Int,
   is_first: Bool = false,
   breakpoints: Map<Int, Breakpoint>,
+  watchpoints: Watched,
+}
+
+// For each address, the watchpoint that starts there, and its hits.
+pub spec data Watched { settings: List<Watchpoint?>, counts: List<Int> }
+
+pub spec fn Watched.setting(self, start: Int) -> Watchpoint? { try @settings.get(start) }
+
+pub spec fn Watched.hits(self, start: Int) -> Int { @counts.get(start) else 0 }
+
+pub spec fn Watched.is_empty(self) -> Bool {
+  opaque
+
+  every start: Int { @setting(start) is none }
 }
 
 // The time up to which arrivals have been counted already. Starting is an arrival, but resuming
@@ -76,6 +91,64 @@ pub spec fn Trip.stop(self, time: Int) -> Stop? {
   if @run.code.get(pc) == 0xcc { :own_trap } else { none }
 }
 
+// Whether the instruction that ends at `time` changes a byte of the watchpoint that starts there.
+// This only compares memory, and doesn't ask what kind of instruction it is.
+pub spec fn Trip.is_changed(self, start: Int, time: Int) -> Bool {
+  opaque
+
+  watchpoint = @watchpoints.setting(start) else return false
+  time > @start and any address in max(start, 0)..min(start + watchpoint.size, 0x10000) {
+    @run.at(time).memory[address] != @run.at(time - 1).memory[address]
+  }
+}
+
+// A watchpoint's hits, once the instruction that ends at `time` has been counted.
+pub spec fn Trip.watch_hits(self, start: Int, time: Int) -> Int {
+  decreases max(time - @start, 0)
+
+  if time <= @start { return @watchpoints.hits(start) }
+  is_hit = @is_changed(start, time)
+    and @watchpoints.setting(start) is some(watchpoint)
+    and watchpoint.trigger.is_hit(@view(time))
+  @watch_hits(start, time - 1) + Int(is_hit)
+}
+
+// Why a watchpoint stops the program at `time`, if it does.
+pub spec fn Trip.alarm(self, start: Int, time: Int) -> Stop? {
+  if not @is_changed(start, time) { return none }
+  (try @watchpoints.setting(start)).trigger.stop(@view(time), @watch_hits(start, time - 1))
+}
+
+pub spec fn Trip.is_alarmed(self, time: Int) -> Bool {
+  opaque
+
+  any start: Int { @alarm(start, time) is not none }
+}
+
+// Whether these are its watchpoints, with their hits and their alarms at that time and the write
+// that caused those, and none should have stopped the program before.
+pub spec fn Trip.is_watched(self, watchpoints: Watchpoints, time: Int) -> Bool {
+  opaque
+
+  @start <= time
+    and (every earlier in @start..time { not @is_alarmed(earlier) })
+    and (if watchpoints.cause is some(write) {
+      write.is_next(@run.at(time - 1), @run.code)
+    } else {
+      true
+    })
+    and every start: Int {
+      identical(watchpoints.setting(start), @watchpoints.setting(start))
+        and watchpoints.hits(start) == @watch_hits(start, time)
+        and watchpoints.alarms.get(start) == @alarm(start, time)
+    }
+}
+
+// Whether the watchpoints have to be shown what the instruction at the address does.
+pub spec fn Trip.watches(self, address: Int) -> Bool {
+  not @watchpoints.is_empty() and is_write_at(@run.code, address)
+}
+
 pub spec fn Trip.depth(self, time: Int) -> Int { @run.at(time).returns.size }
 
 // Whether a motion that began at one depth is over, now that an instruction has left it at another.
@@ -104,6 +177,10 @@ pub spec fn Trip.progress(self, motion: Motion, time: Int) -> Progress {
 pub spec fn Trip.explains(self, stop: Stop, time: Int, is_done: Bool) -> Bool {
   now = @run.at(time)
   if @stop(time) is some(reason) { return stop == reason }
+  if @is_alarmed(time) {
+    return stop == if now.pc == @run.code.size { Stop.faulted(:end_of_code) } else { :watchpoint }
+  }
+
   match stop {
     :done => is_done and now.pc != @run.code.size
     :interrupted => not is_done

@@ -34,7 +34,7 @@ pub spec fn Breakpoint.is_with_hits(self, other: Breakpoint, hits: Int) -> Bool 
 }
 
 // Whether it's `before` with one arrival counted.
-spec fn Breakpoint.is_after(self, before: Breakpoint, view: View) -> Bool {
+pub spec fn Breakpoint.is_after(self, before: Breakpoint, view: View) -> Bool {
   @is_with_hits(before, before.hits + if before.is_hit(view) { 1 } else { 0 })
 }
 
@@ -70,13 +70,14 @@ pub type Watch {
 
 pub fn Watch.new(code_size: Size) -> Watch {
   claim result.breakpoints.is_empty() and result.frame == no_frame
+  claim result.watchpoints.is_empty() and not result.watchpoints.is_alarmed()
 
   Watch { positions: List.filled(code_size / instruction_size, no_position) }
 }
 
-// Whether all the other breakpoints have the same conditions, hit numbers and hits as before.
+// Whether the watchpoints and all the other breakpoints are as before, with the same hits.
 pub spec fn Watch.only_changed(self, before: Watch, address: Int) -> Bool {
-  @frame == before.frame and every other: Int {
+  @frame == before.frame and identical(@watchpoints, before.watchpoints) and every other: Int {
     other == address or identical(@breakpoints.get(other), before.breakpoints.get(other))
   }
 }
@@ -113,7 +114,7 @@ pub spec fn Watch.is_reset(self, before: Watch) -> Bool {
 }
 
 pub fn Watch.forget_hits(edit self) {
-  claim @is_reset(old self)
+  claim @is_reset(old self) and identical(@watchpoints, old @watchpoints)
 
   for position in 0..@breakpoints.size { @breakpoints.value_at(position).hits = 0 }
 }

@@ -10,14 +10,16 @@ pub spec fn Leg.needs_trap(self, address: Int) -> Bool {
     or (address == @frame.address and 0 <= address < @trip.run.code.size)
 }
 
-pub spec fn Leg.is_trapped_in(self, code: PatchedCode) -> Bool {
-  @trip.run.code == code.loaded and every address: Int {
-    if @needs_trap(address) { code.is_planted(address) }
-  }
+pub spec fn Leg.is_trapped_in(self, code: PatchedCode, traps_writes: Bool) -> Bool {
+  @trip.run.code == code.loaded
+    and traps_writes != @trip.watchpoints.is_empty()
+    and every address: Int {
+      if @needs_trap(address) { code.is_planted(address) }
+    }
 }
 
 pub spec fn Leg.ignores(self, address: Int) -> Bool {
-  not @needs_trap(address) and @trip.run.code.get(address) != 0xcc
+  not @needs_trap(address) and @trip.run.code.get(address) != 0xcc and not @trip.watches(address)
 }
 
 pub spec fn Leg.is_in_frame(self, time: Int) -> Bool {

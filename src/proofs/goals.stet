@@ -8,6 +8,8 @@ spec fn can_go_on(trip: Trip, target: Target, watch: Watch) -> Bool {
     and trip.start <= now
     and trip.is_counted(watch.breakpoints, now)
     and trip.stop(now) is none
+    and watch.watchpoints.is_quiet(trip, now)
+    and target.decoded.traps_writes != trip.watchpoints.is_empty()
 }
 
 // Whether a motion that began at `since` ends at `time`, if it hasn't already.

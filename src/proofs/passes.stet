@@ -68,6 +68,7 @@ spec fn can_follow(recipe: Recipe, window: [Slot], at: Int, leg: Leg) -> Bool {
     window[i].is_for(leg.trip.run.code, at + i)
       and decoded_code.is_step_for(recipe.steps[i], window, i)
       and (window[i].action is :trap or not leg.needs_trap(4 * (at + i)))
+      and not leg.trip.watches(4 * (at + i))
   }
 }
 
@@ -83,7 +84,9 @@ spec fn are_ready(slots: [Slot], patched: PatchedCode, leg: Leg) -> Bool {
 spec fn is_ready(window: [Slot], at: Int, patched: PatchedCode, leg: Leg) -> Bool {
   slot = window.first() else return false
   slot.is_for(leg.trip.run.code, at) and match slot.group {
-    :planted => 0 <= at < 0x4000 and patched.is_planted(4 * at) and slot.action is not :trap
+    :planted => 0 <= at < 0x4000
+      and (patched.is_planted(4 * at) or leg.trip.watches(4 * at))
+      and slot.action is not :trap
     :walk => slot.lap_size > 0 and are_ignored(leg, at, slot.lap_size)
     else => can_follow(slot.group.recipe(), window, at, leg)
   }
@@ -99,7 +102,7 @@ proof fn window_is_ready(slots: [Slot], patched: PatchedCode, leg: Leg, at: Int)
 }
 
 proof fn slots_are_ready(code: DecodedCode, patched: PatchedCode, leg: Leg) {
-  require code.follows(patched), leg.is_trapped_in(patched)
+  require code.follows(patched), leg.is_trapped_in(patched, code.traps_writes)
   claim are_ready(code.slots, patched, leg),
     decoded_code.has_walks(code.slots, code.walks, code.code)
 
@@ -111,24 +114,32 @@ proof fn slots_are_ready(code: DecodedCode, patched: PatchedCode, leg: Leg) {
 }
 
 proof fn slot_is_ready(code: DecodedCode, patched: PatchedCode, leg: Leg, at: Int) {
-  require code.follows(patched), leg.is_trapped_in(patched), 0 <= at <= code.slots.size - max_steps
+  require code.follows(patched),
+    leg.is_trapped_in(patched, code.traps_writes),
+    0 <= at <= code.slots.size - max_steps
   claim is_ready(code.slots[at..at + max_steps], at, patched, leg)
 
   slot = code.slots[at]
   window = code.slots[at..at + max_steps]
   recipe = slot.group.recipe()
   prove decoded_code.heeds_traps(code.slots, at) and code.fresh[at].is_for(code.code, at)
+  decoded_code.traps_match(slot, code.code, at)
   if slot.group is :walk {
     // No instruction in its lap could stop the program.
-    prove every i in at..at + slot.lap_size { leg.ignores(4 * i) }
+    prove every i in at..at + slot.lap_size { leg.ignores(4 * i) } by {
+      prove not code.slots[i].is_planted and code.fresh[i].is_for(code.code, i)
+      decoded_code.traps_match(code.fresh[i], code.code, i)
+    }
   } else if not slot.is_planted {
     prove every i in 0..recipe.size {
       window[i].is_for(code.code, at + i)
         and decoded_code.is_step_for(recipe.steps[i], window, i)
         and not leg.needs_trap(4 * (at + i))
+        and not leg.trip.watches(4 * (at + i))
     } by {
       prove decoded_code.is_step_for(slot.best.recipe().steps[i], code.fresh, at + i)
       prove not code.slots[at + i].is_planted and code.fresh[at + i].is_for(code.code, at + i)
+      decoded_code.traps_match(code.fresh[at + i], code.code, at + i)
     }
   }
 }

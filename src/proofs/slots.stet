@@ -56,7 +56,7 @@ pub spec fn Slot.stands_for(self, instruction: Instruction, at: Int, count: Int)
     :call => op is :call and b == 0 and has_target and @next == 4 * at + 4
     :jmpreg => op is :jmp and has_value
     :callreg => op is :call and has_value and @next == 4 * at + 4
-    :slow => op is not :trap
+    :slow => op is not :trap | :store | :storeb | :push
     else => @action == action_for(op) and is_plain
   }
 }
@@ -113,4 +113,6 @@ spec fn is_loop(code: [u8], top: Int, size: Int) -> Bool {
 pub proof fn traps_match(slot: Slot, code: [u8], at: Int) {
   require slot.is_for(code, at), code.size % 4 == 0
   claim (slot.action is :trap) == (code.get(4 * at) == 0xcc), slot.action is not :planted | :walk
+  claim if slot.action.writes() { semantics.is_write_at(code, 4 * at) }
+  claim if semantics.is_write_at(code, 4 * at) { slot.action.writes() }
 }
