@@ -190,3 +190,41 @@ pub spec fn Trip.explains(self, stop: Stop, time: Int, is_done: Bool) -> Bool {
     else => false
   }
 }
+
+// Whether a watchpoint with no condition and no hit number starts there, and covers the address.
+pub spec fn Watched.guards(self, start: Int, address: Int) -> Bool {
+  @setting(start) is some(Watchpoint { size, trigger })
+    and trigger is Breakpoint { condition: none, from_hit: 1, .. }
+    and @hits(start) >= 0
+    and 0 <= start <= address < min(start + size, 0x10000)
+}
+
+// A guarded byte is never overwritten unnoticed. Up to the last instruction before the program
+// stops, it's what it was on resuming.
+pub proof fn Trip.misses_no_change(
+  self,
+  watchpoints: Watchpoints,
+  now: Int,
+  start: Int,
+  address: Int,
+) {
+  require @is_watched(watchpoints, now), @watchpoints.guards(start, address)
+  claim every time in @start..now {
+    @run.at(time).memory[address] == @run.at(@start).memory[address]
+  } by {
+    @stays_unchanged(start, address, time)
+  }
+}
+
+proof fn Trip.stays_unchanged(self, start: Int, address: Int, time: Int) {
+  require @start <= time, every earlier in @start..time + 1 { not @is_alarmed(earlier) }
+  require @watchpoints.guards(start, address)
+  decreases time - @start
+  claim @run.at(time).memory[address] == @run.at(@start).memory[address],
+    @watch_hits(start, time) >= 0
+
+  if time > @start {
+    @stays_unchanged(start, address, time - 1)
+    prove @alarm(start, time) is none
+  }
+}
