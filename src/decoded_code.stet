@@ -164,10 +164,6 @@ pub fn DecodedCode.trap_writes(edit self, is_wanted: Bool, patched: PatchedCode)
   if is_wanted == @traps_writes { return }
   @traps_writes = is_wanted
   for at in 0..@slots.size {
-    invariant @code == old @code
-      and @fresh == old @fresh
-      and identical(@walks, old @walks)
-      and @traps_writes == is_wanted
     invariant every i in 0..@slots.size {
       @slots[i].is_planted
         == (patched.is_planted(4 * i) or (is_wanted == (i < at) and @fresh[i].action.writes()))

@@ -114,6 +114,8 @@ fn run_slots<G: variant of type_parts.Nothing, A: variant of type_parts.Nothing>
       invariant core.is_on_course(context, registers, memory, calls, output)
       invariant core.time(context) >= start.time(context)
         and watch.is_due(context.leg, core.time(context))
+
+      // Every change so far has been counted, and none has alarmed a watchpoint.
       invariant watch.watchpoints.is_quiet(context.leg.trip, core.time(context))
 
       // This is cheaper than the guard that it replaces, whose limit was worked out in each pass.

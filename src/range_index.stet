@@ -127,10 +127,6 @@ fn mark(edit lists: [List<u16>], from: Size, to: Size, start: u16, is_listed: Bo
   }
 
   for at in from..to {
-    invariant every i in 0..lists.size {
-      is_marked(lists[i], (old lists)[i], start, is_listed, from <= i < at)
-    }
-
     edit list = lists[at]
     if is_listed {
       list.push(start)

@@ -51,9 +51,6 @@ pub fn Tally.take_totals(edit self) -> List<Int> {
   var totals = List.filled(memory_size + 1, 0), total = 0
   for address, count in @counts {
     invariant total == @counts[..address].sum()
-    invariant every i in 0..totals.size {
-      totals[i] == if i <= address { @counts[..i].sum() } else { 0 }
-    }
 
     total += count
     totals[address + 1] = total

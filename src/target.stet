@@ -154,7 +154,6 @@ pub fn Target.run(edit self, budget: Size, edit watch: Watch, leg: ProofOnly<Leg
   loop {
     // Each arrival before the one at pc has been counted, and none was a reason to stop.
     invariant watch.is_due(leg, @machine.executed)
-    invariant watch.watchpoints.is_quiet(leg.trip, @machine.executed)
 
     before = @machine.executed
     stall = @machine.run_fast(edit @decoded, left, edit watch, @code, leg)
@@ -201,7 +200,6 @@ pub fn Target.run_alone(edit self, budget: Size) -> Exit {
   var watch = Watch.new(@machine.code_size), exit = Exit.paused
   while @machine.executed < end {
     invariant old @machine.executed <= @machine.executed <= end
-    invariant watch.watchpoints.is_empty() and not watch.watchpoints.is_alarmed()
 
     spec trip = Trip {
       run: @machine.course,

@@ -223,8 +223,5 @@ proof fn Trip.stays_unchanged(self, start: Int, address: Int, time: Int) {
   claim @run.at(time).memory[address] == @run.at(@start).memory[address],
     @watch_hits(start, time) >= 0
 
-  if time > @start {
-    @stays_unchanged(start, address, time - 1)
-    prove @alarm(start, time) is none
-  }
+  if time > @start { @stays_unchanged(start, address, time - 1) }
 }

@@ -98,8 +98,6 @@ pub inline fn Watchpoints.count(self) -> Int { @distant.size + @index.ends.size 
 pub inline fn Watchpoints.is_empty(self) -> Bool {
   claim result == every start: Int { @setting(start) is none }
 
-  prove if @distant.size > 0 { @setting(@distant.keys()[0]) is not none }
-  prove if @index.ends.size > 0 { @setting(@index.ends.key_at(0)) is not none }
   @distant.is_empty() and @index.ends.is_empty()
 }
 
@@ -275,23 +273,6 @@ inline fn Watchpoints.count_distant(edit self, address: Size) {
   @tally.add(address)
 }
 
-// Whether the watchpoint that starts there has been visited once, or else has been left alone.
-spec fn is_visited(start: Int, is_due: Bool, now: Visits, before: Visits, view: View) -> Bool {
-  if not is_due {
-    return identical(stored(now.by_start, start), stored(before.by_start, start))
-      and now.alarms.get(start) == before.alarms.get(start)
-  }
-
-  stored(before.by_start, start) is some(was)
-    and stored(now.by_start, start) is some(watchpoint)
-    and watchpoint.size == was.size
-    and watchpoint.trigger.is_after(was.trigger, view)
-    and now.alarms.get(start)
-      == (was.trigger.stop(view, was.trigger.hits) else before.alarms.get(start))
-}
-
-spec data Visits { by_start: ByStart, alarms: Map<Int, Stop> }
-
 inline fn visit_each(
   starts: [u16],
   edit by_start: ByStart,
@@ -314,7 +295,6 @@ inline fn visit_each(
   }
 
   for i, start in starts {
-    invariant by_start.size == old by_start.size
     invariant every other: Int {
       is_visited(
         other,
@@ -325,11 +305,11 @@ inline fn visit_each(
       )
     }
 
-    prove not starts[..i].has(start)
     visit(start, edit by_start, edit alarms, state, code)
   }
 }
 
+// Counts a change for one watchpoint, which may alarm it.
 fn visit(
   start: Size,
   edit by_start: ByStart,

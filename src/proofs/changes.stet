@@ -33,8 +33,6 @@ pub proof fn Watchpoints.agrees(self, trip: Trip, time: Int) {
   require trip.is_watched(self, time)
   claim @is_alarmed() == trip.is_alarmed(time), @is_empty() == trip.watchpoints.is_empty()
   claim trip.start <= time and every earlier in trip.start..time { not trip.is_alarmed(earlier) }
-
-  prove if @is_alarmed() { trip.alarm(@alarms.key_at(0), time) is not none }
 }
 
 proof fn only_a_write_changes_memory(run: Run, time: Int) {
@@ -42,7 +40,6 @@ proof fn only_a_write_changes_memory(run: Run, time: Int) {
   claim run.at(time + 1).memory == run.at(time).memory
 
   unfold run.at(time + 1)
-  unfold run.at(time).next(run.code)
 }
 
 pub proof fn Watchpoints.skips_one(self, trip: Trip, time: Int) {
@@ -50,7 +47,6 @@ pub proof fn Watchpoints.skips_one(self, trip: Trip, time: Int) {
   claim trip.watches(trip.run.at(time).pc) or @is_quiet(trip, time + 1)
 
   if trip.watches(trip.run.at(time).pc) { return }
-  @agrees(trip, time)
   if not trip.watchpoints.is_empty() { only_a_write_changes_memory(trip.run, time) }
   prove every start: Int { not trip.is_changed(start, time + 1) }
 }
@@ -78,9 +74,6 @@ pub proof fn write_explains_changes(run: Run, time: Int, write: Write) {
   claim every address in 0..0x10000 {
     (memory[address] != run.at(time).memory[address]) == write.has_changed(address, memory)
   }
-
-  unfold run.at(time + 1)
-  unfold run.at(time).next(run.code)
 }
 
 pub proof fn Watchpoints.counts(self, before: Watchpoints, trip: Trip, time: Int, write: Write) {
@@ -91,7 +84,6 @@ pub proof fn Watchpoints.counts(self, before: Watchpoints, trip: Trip, time: Int
 
   claim trip.is_watched(self, time + 1)
 
-  before.agrees(trip, time)
   write_explains_changes(run, time, write)
   prove every start: Int {
     if trip.watchpoints.setting(start) is some(watchpoint) {
@@ -107,6 +99,21 @@ pub proof fn Watchpoints.stays_empty(self, trip: Trip, time: Int) {
   claim @is_quiet(trip, time)
 
   if trip.start < time { @stays_empty(trip, time - 1) }
-  prove every start: Int { not trip.is_changed(start, time) }
-  prove not trip.is_alarmed(time - 1)
 }
+
+// Whether the watchpoint that starts there has been visited once, or else has been left alone.
+spec fn is_visited(start: Int, is_due: Bool, now: Visits, before: Visits, view: View) -> Bool {
+  if not is_due {
+    return identical(stored(now.by_start, start), stored(before.by_start, start))
+      and now.alarms.get(start) == before.alarms.get(start)
+  }
+
+  stored(before.by_start, start) is some(was)
+    and stored(now.by_start, start) is some(watchpoint)
+    and watchpoint.size == was.size
+    and watchpoint.trigger.is_after(was.trigger, view)
+    and now.alarms.get(start)
+      == (was.trigger.stop(view, was.trigger.hits) else before.alarms.get(start))
+}
+
+spec data Visits { by_start: ByStart, alarms: Map<Int, Stop> }

@@ -126,10 +126,7 @@ proof fn slot_is_ready(code: DecodedCode, patched: PatchedCode, leg: Leg, at: In
   decoded_code.traps_match(slot, code.code, at)
   if slot.group is :walk {
     // No instruction in its lap could stop the program.
-    prove every i in at..at + slot.lap_size { leg.ignores(4 * i) } by {
-      prove not code.slots[i].is_planted and code.fresh[i].is_for(code.code, i)
-      decoded_code.traps_match(code.fresh[i], code.code, i)
-    }
+    prove every i in at..at + slot.lap_size { leg.ignores(4 * i) }
   } else if not slot.is_planted {
     prove every i in 0..recipe.size {
       window[i].is_for(code.code, at + i)
@@ -138,7 +135,6 @@ proof fn slot_is_ready(code: DecodedCode, patched: PatchedCode, leg: Leg, at: In
         and not leg.trip.watches(4 * (at + i))
     } by {
       prove decoded_code.is_step_for(slot.best.recipe().steps[i], code.fresh, at + i)
-      prove not code.slots[at + i].is_planted and code.fresh[at + i].is_for(code.code, at + i)
       decoded_code.traps_match(code.fresh[at + i], code.code, at + i)
     }
   }
