@@ -1,9 +1,10 @@
 # Notes
 
 ## Open questions
-- **May a write cost more when it changes several watchpoints that have conditions?** The ticket
-  gives a write about the time of passing a breakpoint, however many watchpoints there are. But each
-  one that it changes has its own condition to work out, so we take that time to be for each of those.
+- **May one write cost more when it changes many overlapping watchpoints?** The ticket gives a write
+  about the time of passing a breakpoint, however many there are. That holds for any number that it
+  doesn't change, and any number with no condition and over 65,536 hits to go. But each other one
+  that it changes has a condition to work out, or is close to its hit number, and adds about 5 ns.
 
 ## What must always hold
 1. Debugging never changes what my program does.
@@ -21,7 +22,8 @@
 9. Watching never changes what my program does, or any breakpoint's hits.
 10. With no watchpoint set, also after I've removed the last, my program runs at full speed. While
     any is set, each store or push may cost about as much as passing a breakpoint, however many and
-    however large they are, and rule 6 still holds for code that writes no memory.
+    however large they are (but see the open question). Rule 6 still holds for code that writes no
+    memory.
 
 ## Other rules
 - Starting is an arrival at address 0. It happens once in each run, at the first `continue`, `step`

@@ -2,7 +2,7 @@
 
 A terminal debugger for the Pip-16, a small invented computer. It sets a breakpoint by swapping an
 instruction's first byte for a trap, so a program runs at full speed between stops. To resume, it
-runs the displaced instruction and plants the trap again.
+runs the displaced instruction and plants the trap again. A watchpoint stops it when memory changes.
 
 Build it with `stet release -o out/pipdb`, and then:
 
@@ -37,12 +37,15 @@ Halted after 1,382 instructions.
 | Command | Short | What it does |
 |-|-|-|
 | `break ADDR [hit N] [if COND]` | `b` | Sets a breakpoint. A hit is an arrival at ADDR while COND holds, and the program stops at the Nth hit and each later one |
-| `delete ADDR`, `clear` | `d` | Removes one breakpoint, or all |
-| `breaks` | | Lists the breakpoints and their hits |
+| `watch ADDR [N] [hit K] [if COND]` | `w` | Watches N bytes of data, or 2. A hit is a write that changes any of them while COND holds, and the program stops just after the Kth hit and each later one |
+| `delete ADDR` | `d` | Removes a breakpoint |
+| `unwatch ADDR` | | Removes the watchpoint that starts at ADDR |
+| `clear` | | Removes all of both kinds |
+| `breaks` | | Lists the breakpoints, then the watchpoints, and their hits |
 | `continue` | `c` | Runs until something stops the program, or you press Ctrl-C |
 | `step [N]`, `next [N]` | `s`, `n` | Runs N instructions. `next` steps over calls |
 | `finish` | `f` | Steps out of the current call |
-| `restart` | | Starts again with the same breakpoints, and no hits |
+| `restart` | | Starts again with the same breakpoints and watchpoints, and no hits |
 | `regs`, `calls [N]` | `r`, `bt` | Shows the registers, or the innermost N calls |
 | `mem ADDR [N]` | `x` | Shows N bytes of memory |
 | `list [ADDR [N]]` | `l` | Decodes N instructions. `=>` marks the next one, and `*` a breakpoint |
@@ -57,6 +60,20 @@ memory, and `byte[ADDR]`. From the tightest to the loosest, the operators are un
 
 Starting is an arrival at address 0, so `break main` and `continue` stop before anything has run.
 It happens once in each run, at the first `continue`, `step` or `next`, and isn't one of its N steps.
+
+Watchpoints may overlap, and each counts its own hits. A condition is worked out after the write, so
+it sees the new memory and registers, and `pc` is the next instruction. A stop says what was
+written, and by which instruction:
+
+```
+(pipdb) watch sp-4
+Set the watchpoint at 0xfffc (2 bytes).
+(pipdb) continue
+Watchpoint at 0xfffc, hit 1.
+The word at 0xfffc went from 0 to 9.
+Written by 0x0024 <fib+8>: push r1
+=>  0x0028 <fib+12>  12 10 01 00  sub r1, 1
+```
 
 Commands can be piped in too, where a line that starts with `;` is a comment. The exit code is 1 if
 a piped command was refused or `run` met a fault, 2 if the arguments or the program couldn't be
@@ -104,6 +121,12 @@ lifted. It takes up to five instructions in one pass (src/groups.stet), and runs
 memory many laps at a time (src/walk.stet), but never over a trap. A trap that won't stop the program
 stays planted while its displaced instruction runs.
 
+While there's a watchpoint, each store and push has a trap in the decoded copy, and takes about
+15 ns. Other code runs at full speed, and the tables take a few MB. The watchpoints that a write
+doesn't change cost nothing (src/range_index.stet). Nor do those with no condition and more than
+65,536 hits to go, which share one count (src/tally.stet). Each other one that it changes takes
+about 5 ns of its own.
+
 ## What's proved, and what's tested
 The claims are in terms of two plain descriptions, which are never compiled. src/semantics.stet says
 what a program does with no debugger, an instruction at a time. src/trip.stet says where a debugger
@@ -118,14 +141,20 @@ Proved, for every program:
   program, past its own trap, or past the end of their last step. Each hit is counted once. That
   includes the arrival at address 0, which only the first of them in each run makes. They stop only
   for the reason that they give, though that an interruption comes from Ctrl-C is only tested.
+- They never run past a change that should stop the program either, and a watchpoint stops it at no
+  other time. A change is defined by comparing memory before and after each instruction. Each
+  watchpoint's hits are exact, and a stop has just the watchpoints that it should, with the
+  instruction that wrote, its address and the old value. Watching changes no breakpoint's hits.
 - However it ends, a step over a call or out of one never gets further out than the frame that the
   call returns to. If it finishes, that's on the first return to that frame, at the return address.
 - Whenever the program is stopped, a trap is planted at each breakpoint, and every other byte of the
-  code is as it was loaded. The decoded copy has the same traps. No group or walk runs over one, and
-  none is cut short unless it would. With no breakpoints left, both are restored exactly.
-- Setting or deleting a breakpoint leaves the program alone, and the other breakpoints' conditions,
-  hit numbers and hits. `restart` puts the program back as it was loaded, zeroes the hits, and
-  changes nothing else about the breakpoints.
+  code is as it was loaded. The decoded copy has the same traps, and one on each store and push just
+  while there's a watchpoint. No group or walk runs over a trap, and none is cut short unless it
+  would. With no breakpoints left, the code is restored exactly, and with no watchpoints either, so
+  is the decoded copy.
+- Setting or removing a breakpoint or a watchpoint leaves the program alone, and all the others'
+  conditions, hit numbers and hits. `restart` puts the program back as it was loaded, zeroes the
+  hits, and changes nothing else about either kind.
 - An expression has the value that `Expression.value` gives it, and a condition's quick tests agree
   whenever they answer.
 - The bytes that listings and expressions read from the code are the ones that were loaded.
@@ -144,14 +173,16 @@ Only tested:
   and once, and that a pipe or a terminal delivers what's written. Tests try each way to resume on
   floods of megabytes, long runs and a slow reader, and press Ctrl-C on a terminal that's behind.
 - Reading a command, calling the right method for it, and printing the reply. That includes turning
-  bytes into listings, and keeping their text. The replies to random scripts are compared with those
-  of a plain debugger, on short random programs and on ones of hundreds of instructions, with deep
-  recursions and at high addresses.
+  bytes into listings, keeping their text, and deciding what can be watched. The replies to
+  random scripts are compared with those of a plain debugger, on short random programs and on ones
+  of hundreds of instructions, with deep recursions and at high addresses.
 - That the two descriptions say what this page does. The machine and the debugger are also compared
   with plain ones that share no code with those descriptions, on random programs, every group and
   random small loops.
 - Speed. Scripts time `continue`, `step N`, `next` and `finish` against a run with no debugger, on
-  arithmetic, a walk and calls, beside breakpoints that aren't reached, and `continue` after deleting
-  some. Tests show that the usual loops are walks and run all the laps that they can, and that the
-  usual conditions get quick tests. No instruction is slower for being in a large program.
+  arithmetic, a walk and calls, beside breakpoints that aren't reached, and `continue` after
+  deleting some. Tests show that the usual loops are walks and run all the laps that they can, and
+  that the usual conditions get quick tests. No instruction is slower for being in a large program.
+  Another script times writes under thousands of watchpoints against passing a breakpoint, and
+  checks for full speed in code that writes nothing, and after the last watchpoint has gone.
 - The assembler, parsing expressions, Ctrl-C, and that replies and output aren't held back.
