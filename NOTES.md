@@ -1,10 +1,7 @@
 # Notes
 
 ## Open questions
-- **May one write cost more when it changes many overlapping watchpoints?** The ticket gives a write
-  about the time of passing a breakpoint, however many there are. That holds for any number that it
-  doesn't change, and any number with no condition and over 65,536 hits to go. But each other one
-  that it changes has a condition to work out, or is close to its hit number, and adds about 5 ns.
+None.
 
 ## What must always hold
 1. Debugging never changes what my program does.
@@ -22,20 +19,29 @@
 9. Watching never changes what my program does, or any breakpoint's hits.
 10. With no watchpoint set, also after I've removed the last, my program runs at full speed. While
     any is set, each store or push may cost about as much as passing a breakpoint, however many and
-    however large they are (but see the open question). Rule 6 still holds for code that writes no
-    memory.
+    however large they are. It may take a few nanoseconds more for each watchpoint that it changes,
+    if that one has a condition or is close to its hit number. Rule 6 still holds for code that
+    writes no memory.
+11. `until` stops my program the first time that it comes to ADDR, unless something else stops it
+    sooner.
+12. On the way there, my program runs as fast as it does under `continue`.
 
 ## Other rules
-- Starting is an arrival at address 0. It happens once in each run, at the first `continue`, `step`
-  or `next` after loading or `restart`, before any instruction runs. A refused command doesn't use
-  it up. It meets the breakpoint that's there then, and a `trap` of the program's own.
+- Starting is an arrival at address 0. It happens once in each run, at the first `continue`,
+  `until`, `step` or `next` after loading or `restart`, before any instruction runs. A refused
+  command doesn't use it up. It meets the breakpoint that's there then, and a `trap` of the
+  program's own.
 - If starting stops the program, the rest of the command is forgotten. Otherwise the command goes
-  on, and the arrival isn't one of its N steps.
+  on, and the arrival isn't one of its N steps, nor the one that `until 0` waits for.
 - After that, resuming never counts a hit for the instruction that the program is stopped at, even
   if nothing has run yet, or the breakpoint was set or replaced since.
-- An arrival by `step`, `next` or `finish` is a hit like any other, and can cut a repeated step short.
+- An arrival by `step`, `next`, `finish` or `until` is a hit like any other, and can cut a repeated
+  step short.
+- If something would stop `continue` just as `until` comes to its address, the reply is that of
+  `continue`. A breakpoint there that wouldn't stop it still counts its hit, and stays set.
+- An `until` at a `halt`, or at an instruction that will fault, stops before it with no message.
 - An address has one breakpoint. Setting another there replaces it, and its hits start from 0.
-- A breakpoint or a `list` is refused where no instruction starts.
+- A breakpoint, an `until` or a `list` is refused where no instruction starts, even after a halt.
 - A condition that can't be worked out, as when it divides by zero, stops the program and isn't a hit.
 - A change is a `store`, `storeb` or `push` that leaves a watched byte different from just before it.
   Writing the same value isn't one, nor is a fault, nor `restart` putting memory back.
@@ -47,7 +53,7 @@
 - A watchpoint is refused unless all its bytes lie between the end of the code and the end of memory.
   Its address is worked out once, and its size is a plain number of 1 or more, as for `mem`.
 - A watched or written address that's outside what was loaded has no label.
-- A `next` or a `finish` that something else stops is forgotten.
+- A `next`, a `finish` or an `until` that something else stops is forgotten.
 - `finish` is refused outside any call.
 - A program's own `trap` stops it on arrival, and resuming passes over it.
 - After a halt or a fault, the state can still be looked at, and resuming reports the same stop. An
