@@ -15,7 +15,7 @@ import ./watchpoints { Watchpoint, Watchpoints }
 
 pub type Count = Int where it >= 1
 
-pub type Motion = step | step_over | step_out | proceed
+pub type Motion = step | step_over | step_out | proceed | until(address: Int)
 
 pub type Stop =
   | done  // The motion has ended where it should.
@@ -178,6 +178,7 @@ pub fn Debugger.repeat(
   on_pause: fn([u8]) -> Bool,
 ) -> Stop {
   require motion is not :step_out or @target.machine.depth() >= times
+  require if motion is :until(address) { @target.code.starts_instruction(address) }
   spec start = old @target.machine.executed
   spec trip = Trip {
     run: old @target.machine.course,
@@ -339,7 +340,7 @@ fn Debugger.resume(
 }
 
 // Where a motion ends, unless something stops the program first.
-type Goal = steps(since: Int, count: Count) | frame(address: Int, depth: Int) | nowhere
+type Goal = steps(since: Int, count: Count) | frame(address: Int, depth: Int?) | nowhere
 
 fn goal_of(motion: Motion, target: Target) -> Goal {
   claim result.is_for(motion, target.machine.course, target.machine.executed)
@@ -351,6 +352,7 @@ fn goal_of(motion: Motion, target: Target) -> Goal {
     :step | :step_over => :steps(target.machine.executed, 1)
     :step_out => :frame(target.machine.returns[depth - 1], depth - 1)
     :proceed => :nowhere
+    :until(address) => :frame(address, none)
   }
 }
 
@@ -361,7 +363,7 @@ fn Goal.as_frame(self) -> Frame {
 fn Goal.is_reached(self, machine: Machine) -> Bool {
   match self {
     :steps(since, count) => machine.executed - since == count
-    :frame(address, depth) => machine.pc == address and machine.depth() == depth
+    :frame(_, _) => @as_frame().matches(machine.pc, machine.depth())
     :nowhere => false
   }
 }
@@ -416,7 +418,7 @@ fn run_to(
 
   claim every at: Int { watch.breakpoints.has(at) == (old watch.breakpoints).has(at) }
   claim if result is :done and goal is :frame(address, depth) {
-    target.machine.pc == address and target.machine.returns.size == depth
+    target.machine.pc == address and (depth is none or depth == target.machine.returns.size)
   }
 
   watch.frame = goal.as_frame()

@@ -151,6 +151,43 @@ test "a step shares the trap of a breakpoint at its return address, and leaves i
   expect debugger.go(:proceed) == :breakpoint and debugger.place() == (24, 1)
 }
 
+test "running to an address stops at the first arrival, at whatever depth" {
+  var debugger = at_recursive_call()
+  expect debugger.go(:until(24)) == :done and debugger.place() == (24, 5)
+  expect debugger.go(:until(24)) == :done and debugger.place() == (24, 4)
+  expect debugger.go(:until(8)) == :done and debugger.place() == (8, 0)
+  expect debugger.target.code.bytes == assembler.assemble(recursive).image.code()
+}
+
+test "running to where the program is goes once round, even at the start" {
+  var debugger = debug("spin: jmp spin")
+  for laps in 1..=2 {
+    expect debugger.go(:until(0)) == :done and debugger.target.machine.executed == laps
+  }
+}
+
+test "running to a breakpoint counts its hit, and leaves it planted" {
+  var debugger = debug(countdown)
+  debugger.set_breakpoint(4, Breakpoint { from_hit: 2 })
+  expect debugger.go(:until(4)) == :done and debugger.watch.breakpoints[4].hits == 1
+  expect debugger.go(:until(4)) == :breakpoint and debugger.watch.breakpoints[4].hits == 2
+  expect debugger.go(:proceed) == :breakpoint and debugger.watch.breakpoints[4].hits == 3
+}
+
+test "running to a write leaves it watched" {
+  var debugger = debug("mov r1, 1\nagain: push r1\njmp again")
+  debugger.set_watchpoint(0xfffc, Watchpoint { size: 2 })
+  expect debugger.go(:until(4)) == :done and debugger.go(:step) == :done
+  expect debugger.go(:proceed) == :watchpoint and debugger.target.machine.executed == 4
+}
+
+test "a run to an address that's interrupted is forgotten" {
+  var debugger = debug(countdown)
+  expect debugger.repeat(:until(12), 1, 2, _ => false) == :interrupted
+  expect debugger.target.decoded.slots == debug(countdown).target.decoded.slots
+  expect debugger.go(:proceed) == :halted
+}
+
 test "a call may be the last instruction" {
   var debugger = debug("jmp last\nleaf: ret\nlast: call leaf")
   expect debugger.go(:step_over) == :done and debugger.place() == (8, 0)
@@ -262,7 +299,8 @@ fn expect_same_alarms(debugger: Debugger, plain: PlainDebugger) {
 }
 
 fn resume_both(edit debugger: Debugger, edit plain: PlainDebugger, edit rng: random.Rng) {
-  motion = pick(edit rng, Motion.all)
+  destination = plain.some_destination(edit rng)
+  motion: Motion = pick(edit rng, [:step, :step_over, :step_out, :proceed, :until(destination)])
   if motion is :step_out and plain.model.returns.is_empty() { return }
   time_slice = pick(edit rng, [1, 2, 3, 50, 50])
   slices = pick(edit rng, [1, 4, 20])

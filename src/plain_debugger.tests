@@ -91,6 +91,7 @@ pub fn PlainDebugger.resume(edit self, motion: Motion, limit: Int) -> Stop {
       :step_over => @model.returns.size <= depth
       :step_out => @model.returns.size < depth
       :proceed => false
+      :until(address) => @model.pc == address
     }
 
     if is_done { return :done }
@@ -115,6 +116,13 @@ pub fn PlainDebugger.restart(edit self, image: Image) {
   @has_started = false
   for _, edit breakpoint in @breakpoints { breakpoint.hits = 0 }
   for _, edit watchpoint in @watchpoints { watchpoint.trigger.hits = 0 }
+}
+
+// Returns the address of an instruction, which the program is likely to come to soon.
+pub fn PlainDebugger.some_destination(self, edit rng: random.Rng) -> Int {
+  var ahead = copy @model
+  for _ in 0..pick(edit rng, [0, 1, 2, 5, 30, 200]) { _ = ahead.step() }
+  (ahead.pc + 4 * pick(edit rng, [0, 0, 0, 1, 2, rng.below(100)])) % @model.code_size
 }
 
 // Returns an address that the program is likely to write to, or one near it.

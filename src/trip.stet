@@ -151,13 +151,15 @@ pub spec fn Trip.watches(self, address: Int) -> Bool {
 
 pub spec fn Trip.depth(self, time: Int) -> Int { @run.at(time).returns.size }
 
-// Whether a motion that began at one depth is over, now that an instruction has left it at another.
-pub spec fn is_over(motion: Motion, first_depth: Int, depth: Int) -> Bool {
+// Whether a motion that began at one depth is over, now that an instruction has left the program
+// at pc and at another.
+pub spec fn is_over(motion: Motion, first_depth: Int, pc: Int, depth: Int) -> Bool {
   match motion {
     :step => true
     :step_over => depth <= first_depth
     :step_out => depth < first_depth
     :proceed => false
+    :until(address) => pc == address
   }
 }
 
@@ -169,7 +171,7 @@ pub spec fn Trip.progress(self, motion: Motion, time: Int) -> Progress {
 
   if time <= @start { return Progress { count: 0, depth: @depth(@start) } }
   before = @progress(motion, time - 1)
-  if not is_over(motion, before.depth, @depth(time)) { return before }
+  if not is_over(motion, before.depth, @run.at(time).pc, @depth(time)) { return before }
   Progress { count: before.count + 1, depth: @depth(time) }
 }
 

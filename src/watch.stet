@@ -1,4 +1,4 @@
-// What the debugger is watching for: its breakpoints and watchpoints, and the frame where a step
+// What the debugger is watching for: its breakpoints and watchpoints, and the frame where a motion
 // ends.
 part proofs/arrivals
 
@@ -38,10 +38,15 @@ pub spec fn Breakpoint.is_after(self, before: Breakpoint, view: View) -> Bool {
   @is_with_hits(before, before.hits + if before.is_hit(view) { 1 } else { 0 })
 }
 
-// Deeper calls of a recursive function return to the same address, so the depth has to match too.
-pub data Frame { address: Int, depth: Int }
+// Deeper calls of a recursive function return to the same address, so a step's depth has to match
+// too. With no depth, any will do.
+pub data Frame { address: Int, depth: Int? = none }
 
-pub const no_frame = Frame { address: -1, depth: 0 }
+pub const no_frame = Frame { address: -1 }
+
+pub inline fn Frame.matches(self, pc: Int, depth: Int) -> Bool {
+  pc == @address and (@depth is none or @depth == depth)
+}
 
 // No breakpoint has this position, since the code has fewer instructions.
 const no_position: u16 = 0xffff
@@ -153,12 +158,10 @@ pub inline fn Watch.visit(edit self, state: State, code: PatchedCode) -> Stop? {
 pub inline fn Watch.try_to_pass(edit self, state: State, code: PatchedCode) -> Bool {
   proved require is_readable(state, code)
   spec view = View.of(state, code.loaded)
-  claim result
-    == ((old self).stop(view) is none
-      and not (view.pc == @frame.address and view.depth == @frame.depth))
+  claim result == ((old self).stop(view) is none and not @frame.matches(view.pc, view.depth))
   claim if result { @is_after(old self, view) } else { identical(self, old self) }
 
-  if state.pc == @frame.address and state.depth == @frame.depth { return false }
+  if @frame.matches(state.pc, state.depth) { return false }
   position = @positions[state.pc / instruction_size]
   position >= @breakpoints.size or @breakpoints.value_at(position).try_to_pass(state, code)
 }

@@ -24,9 +24,7 @@ pub spec fn Leg.ignores(self, address: Int) -> Bool {
 
 pub spec fn Leg.is_in_frame(self, time: Int) -> Bool {
   now = @trip.run.at(time)
-  now.pc == @frame.address
-    and now.returns.size == @frame.depth
-    and 0 <= now.pc < @trip.run.code.size
+  @frame.matches(now.pc, now.returns.size) and 0 <= now.pc < @trip.run.code.size
 }
 
 // Whether it has counted each arrival before `time`, and the program shouldn't have stopped at any.

@@ -14,13 +14,15 @@ spec fn can_go_on(trip: Trip, target: Target, watch: Watch) -> Bool {
 
 // Whether a motion that began at `since` ends at `time`, if it hasn't already.
 spec fn ends(trip: Trip, motion: Motion, since: Int, time: Int) -> Bool {
-  time > since and is_over(motion, trip.depth(since), trip.depth(time))
+  time > since and is_over(motion, trip.depth(since), trip.run.at(time).pc, trip.depth(time))
 }
 
 spec fn Goal.is_met(self, run: Run, since: Int, time: Int) -> Bool {
   time > since and match self {
     :steps(first, count) => time == first + count
-    :frame(address, depth) => run.at(time).pc == address and run.at(time).returns.size == depth
+    :frame(address, none) => run.at(time).pc == address
+    :frame(address, some(depth)) =>
+      run.at(time).pc == address and run.at(time).returns.size == depth
     :nowhere => false
   }
 }
@@ -36,9 +38,10 @@ spec fn Goal.is_for(self, motion: Motion, run: Run, since: Int) -> Bool {
     :steps(first, count) => first == since
       and count == 1
       and (motion is :step or (motion is :step_over and not is_at_call))
-    :frame(address, depth) if motion is :step_over =>
+    :frame(address, none) => motion == Motion.until(address)
+    :frame(address, some(depth)) if motion is :step_over =>
       is_at_call and address == now.pc + 4 and depth == now.returns.size
-    :frame(address, depth) => motion is :step_out
+    :frame(address, some(depth)) => motion is :step_out
       and depth == now.returns.size - 1
       and is_in_call(run, since, address, depth)
     :nowhere => motion is :proceed
@@ -130,7 +133,7 @@ proof fn goal_ends_motion(trip: Trip, motion: Motion, goal: Goal, since: Int, no
 
   if since == now { return }
   only_a_call_goes_deeper(run, since)
-  if goal is :frame(address, depth) {
+  if goal is :frame(address, some(depth)) {
     stays_in_call(run, address, depth, if motion is :step_over { since + 1 } else { since }, now)
   }
 }
