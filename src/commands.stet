@@ -16,6 +16,7 @@ pub type Command =
   | remove_all
   | show_breakpoints
   | resume(Motion, times: Count)
+  | run_until(address: Expression)
   | restart
   | show_registers
   | show_memory(address: Expression, count: Count)
@@ -33,6 +34,7 @@ table Verb | word: Str  | short: Str | operands: Str                | summary: S
   clear    | "clear"    | ""         | ""                           | "remove all breakpoints and watchpoints"
   breaks   | "breaks"   | ""         | ""                           | "list them, with their hits"
   proceed  | "continue" | "c"        | ""                           | "run until something stops the program"
+  until    | "until"    | "u"        | "ADDR"                       | "run until the program next comes to ADDR"
   step     | "step"     | "s"        | "[N]"                        | "run one instruction, or N"
   next     | "next"     | "n"        | "[N]"                        | "the same, but step over calls"
   finish   | "finish"   | "f"        | ""                           | "step out of the current call"
@@ -79,6 +81,7 @@ pub fn parse(line: Str, labels: Labels) -> Command? {
     :clear => :remove_all
     :breaks => :show_breakpoints
     :proceed => :resume(:proceed, 1)
+    :until => :run_until(expression.read(edit input, labels))
     :step => :resume(:step, count_or(1, edit input))
     :next => :resume(:step_over, count_or(1, edit input))
     :finish => :resume(:step_out, 1)

@@ -38,6 +38,13 @@ test "help shows the commands for watchpoints" {
   expect help().contains("\n   unwatch ADDR  ")
 }
 
+test "until takes an address and nothing else, and help shows it" {
+  expect parsed(each("until pc", "u pc")) == :run_until(:pc)
+  expect problem("until") == "expected a value"
+  expect problem("until 8 2") == "unexpected `2`"
+  expect help().contains("\nu  until ADDR  ")
+}
+
 test "a mistake is explained" {
   expect problem("jump") == "jump isn't a command; try help"
   expect problem("?") == "expected a command; try help"

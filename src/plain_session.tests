@@ -150,12 +150,19 @@ fn PlainSession.describe_breakpoint(self, address: Int) -> Text {
 
 fn PlainSession.resume(edit self, edit rng: random.Rng) {
   count = pick(edit rng, [2, 3, 10, 70, 2000])
-  (command, motion, times): (Text, Motion, Int) = match rng.below(6) {
+  address = if rng.below(3) == 0 {
+    @some_address(edit rng)
+  } else {
+    @debugger.some_destination(edit rng)
+  }
+
+  (command, motion, times): (Text, Motion, Int) = match rng.below(7) {
     0 => ("continue", :proceed, 1)
     1 => ("finish", :step_out, 1)
     2 => ("step", :step, 1)
     3 => ("next", :step_over, 1)
     4 => ("step {count}", :step, count)
+    5 => ("until {address}", :until(address), 1)
     else => ("next {count}", :step_over, count)
   }
 
@@ -163,6 +170,7 @@ fn PlainSession.resume(edit self, edit rng: random.Rng) {
     return @refuse(command, "there's no call to step out of")
   }
 
+  if motion is :until(_) and @refuse_outside_code(command, address) { return }
   var tried = copy @debugger
   stop = tried.repeat(motion, times, longest_run)
   if stop is :interrupted or not tried.model.output.is_ascii() { return }

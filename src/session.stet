@@ -98,16 +98,8 @@ fn Session.perform(edit self, command: Command, is_interrupted: fn() -> Bool) fa
       @replies.add("Removed {breakpoints}{watchpoints}.\n")
     }
     :show_breakpoints => @replies.add(views.breakpoints(@debugger, @rows.labels, @image))
-    :resume(motion, times) => {
-      stop = @resume(motion, times, is_interrupted)
-      if @debugger.watch.watchpoints.cause is some(write) {
-        @replies.add(views.alarms(@debugger.watch.watchpoints, @rows.labels, @image))
-        @replies.add(views.write(write, @debugger.target, @rows.labels, @image))
-      }
-
-      @explain(stop)
-      @show_position()
-    }
+    :resume(motion, times) => @report(@resume(motion, times, is_interrupted))
+    :run_until(place) => @report(@resume(:until(@instruction_address(place)), 1, is_interrupted))
     :restart => {
       @debugger.restart(@image)
       @show_position()
@@ -171,6 +163,17 @@ fn Session.resume(edit self, motion: Motion, times: Count, is_interrupted: fn() 
   @replies.end_line()
   @replies.count_run(@debugger.target.machine.executed - before)
   stop
+}
+
+// Says why the program has stopped, and where.
+fn Session.report(edit self, stop: Stop) {
+  if @debugger.watch.watchpoints.cause is some(write) {
+    @replies.add(views.alarms(@debugger.watch.watchpoints, @rows.labels, @image))
+    @replies.add(views.write(write, @debugger.target, @rows.labels, @image))
+  }
+
+  @explain(stop)
+  @show_position()
 }
 
 fn Session.explain(edit self, stop: Stop) {
