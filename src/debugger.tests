@@ -2,6 +2,7 @@ import random
 import scan
 import ./assembler
 import ./condition { Condition }
+import ./groups { Group }
 import ./labels { Labels }
 import ./long_samples { long_source }
 import ./model { Model }
@@ -186,6 +187,19 @@ test "a run to an address that's interrupted is forgotten" {
   expect debugger.repeat(:until(12), 1, 2, _ => false) == :interrupted
   expect debugger.target.decoded.slots == debug(countdown).target.decoded.slots
   expect debugger.go(:proceed) == :halted
+}
+
+// A program can only keep running part of a group, and not come to a trap later in it, by branching
+// away first. So that trap costs nothing if the part up to the branch is a group too.
+test "a trap that isn't reached never splits the part of a group that runs" {
+  for group in Group.all {
+    recipe = groups.recipes[Int(group)]
+    for i, step in recipe.steps[..recipe.size - 1] {
+      if step.action is :branch | :signed | :stray | :strays | :jmpreg | :callreg {
+        expect groups.recipes[Int(group.within(i + 1))].size == i + 1
+      }
+    }
+  }
 }
 
 test "a call may be the last instruction" {

@@ -44,7 +44,7 @@ def interrupt(terminal, command, lag):
 
 def check(name, lag):
     with open("count.s", "w") as source:
-        source.write(PROGRAMS[name])
+        source.write(PROGRAMS[name] + "never: halt\n")
     pid, terminal = pty.fork()
     if pid == 0:
         os.execv(os.environ["PROGRAM"], ["pipdb", "debug", "count.s"])
@@ -52,7 +52,7 @@ def check(name, lag):
     try:
         read_until(terminal, is_prompt)
         modes = termios.tcgetattr(terminal)
-        commands = ["continue", "continue", f"step {MANY}", f"next {MANY}", "continue"]
+        commands = ["continue", "continue", f"step {MANY}", f"next {MANY}", "until never", "continue"]
         # If it stops between a number and its newline, the debugger adds one, so blank lines are skipped.
         numbers = [int(word) for command in commands for word in interrupt(terminal, command, lag).split()]
         for count, number in enumerate(numbers, 1):

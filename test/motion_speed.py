@@ -21,6 +21,7 @@ MOTIONS = {
     "next": (["next"], "back"),
     "next 2": (["next 2"], "end"),
     "finish": (["step", "finish"], "back"),
+    "until": (["until back"], "back"),
     "step N": ([f"step {MANY}"], "end"),
     # A trap cuts the groups and walks around it, and lifting it has to put them back.
     "delete": (["break top+4", "break top+8", "continue", "delete top+4", "delete top+8", "continue"], "end"),
@@ -42,6 +43,15 @@ def slowdown(commands, label):
     return debugged / alone
 
 
+def expect_full_speed(name, commands, label):
+    # A busy machine can slow either run of a pair, so this asks for two good pairs in twelve.
+    ratios = []
+    while sum(ratio < 1.5 for ratio in ratios) < 2:
+        assert len(ratios) < 12, f"{name}: slower by factors of {ratios}"
+        ratios.append(slowdown(commands, label))
+    print(f"{name}: {ratios[-1]:.2f} of the time alone")
+
+
 for work, (rounds, body) in WORK.items():
     with open("work.s", "w") as source:
         source.write("\n".join(["call work", "back: mov r1, 1", "end: halt", "before: halt",
@@ -49,9 +59,17 @@ for work, (rounds, body) in WORK.items():
                                 "bne r2, r0, round", "leaf: ret", "after: halt"]))
 
     for motion, (commands, label) in MOTIONS.items():
-        # A busy machine can slow either run of a pair, so this asks for two good pairs in twelve.
-        ratios = []
-        while sum(ratio < 1.5 for ratio in ratios) < 2:
-            assert len(ratios) < 12, f"{motion} slows {work} by factors of {ratios}"
-            ratios.append(slowdown(commands, label))
-        print(f"{motion}, on {work}: {ratios[-1]:.2f} of the time alone")
+        expect_full_speed(f"{motion}, on {work}", commands, label)
+
+# The trap of an `until` may be right after a hot loop, or in an arm of one that's seldom taken.
+BESIDE = {
+    "after a walk": ["mov r1, 4096", "mov r2, 3000", "top: storeb r2, [r1]", "add r1, 1", "bne r1, r0, top",
+                     "mov r1, 4096", "sub r2, 1", "bne r2, r0, top", "goal: mov r1, 1"],
+    "inside a loop": ["mov r2, 600", "top: add r1, 1", "mov r3, r2", "bne r3, r0, on", "goal: mov r4, 1",
+                      "halt", "on: bne r1, r0, top", "sub r2, 1", "jmp top"],
+}
+
+for place, body in BESIDE.items():
+    with open("work.s", "w") as source:
+        source.write("\n".join(["jmp main", "before: halt", "main:", *body, "halt", "after: halt"]))
+    expect_full_speed(f"until, {place}", ["until goal"], "goal")

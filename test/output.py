@@ -91,6 +91,7 @@ for name, pieces in PROGRAMS.items():
 
     check_session(name, [f"step {MANY}"], b"", printed, explanation + POSITION)
     check_session(name, ["next", "restart", "quit"], b"", printed, POSITION * 2)
+    check_session(name, ["until last"], b"", printed, POSITION)
     check_session(name, ["step", "finish"], POSITION, printed, POSITION)
     check_session(name, ["break last", "continue"], rb"Set [^\n]*\n", printed, rb"Breakpoint, hit 1\.\n" + POSITION)
     if name != "a long run":  # That would take 300 million stops.
