@@ -34,10 +34,10 @@ table Verb | word: Str  | short: Str | operands: Str                | summary: S
   clear    | "clear"    | ""         | ""                           | "remove all breakpoints and watchpoints"
   breaks   | "breaks"   | ""         | ""                           | "list them, with their hits"
   proceed  | "continue" | "c"        | ""                           | "run until something stops the program"
-  until    | "until"    | "u"        | "ADDR"                       | "run until the program next comes to ADDR"
   step     | "step"     | "s"        | "[N]"                        | "run one instruction, or N"
   next     | "next"     | "n"        | "[N]"                        | "the same, but step over calls"
   finish   | "finish"   | "f"        | ""                           | "step out of the current call"
+  until    | "until"    | "u"        | "ADDR"                       | "run until the program next comes to ADDR"
   restart  | "restart"  | ""         | ""                           | "start again, with the same breakpoints"
   regs     | "regs"     | "r"        | ""                           | "show the registers"
   mem      | "mem"      | "x"        | "ADDR [N]"                   | "show N bytes of memory"
@@ -81,10 +81,10 @@ pub fn parse(line: Str, labels: Labels) -> Command? {
     :clear => :remove_all
     :breaks => :show_breakpoints
     :proceed => :resume(:proceed, 1)
-    :until => :run_until(expression.read(edit input, labels))
     :step => :resume(:step, count_or(1, edit input))
     :next => :resume(:step_over, count_or(1, edit input))
     :finish => :resume(:step_out, 1)
+    :until => :run_until(expression.read(edit input, labels))
     :restart => :restart
     :regs => :show_registers
     :mem => :show_memory(expression.read(edit input, labels), count_or(64, edit input))

@@ -360,7 +360,7 @@ fn Goal.as_frame(self) -> Frame {
   if self is :frame(address, depth) { Frame { address, depth } } else { no_frame }
 }
 
-fn Goal.is_reached(self, machine: Machine) -> Bool {
+inline fn Goal.is_reached(self, machine: Machine) -> Bool {
   match self {
     :steps(since, count) => machine.executed - since == count
     :frame(_, _) => @as_frame().matches(machine.pc, machine.depth())

@@ -98,8 +98,8 @@ fn Session.perform(edit self, command: Command, is_interrupted: fn() -> Bool) fa
       @replies.add("Removed {breakpoints}{watchpoints}.\n")
     }
     :show_breakpoints => @replies.add(views.breakpoints(@debugger, @rows.labels, @image))
-    :resume(motion, times) => @report(@resume(motion, times, is_interrupted))
-    :run_until(place) => @report(@resume(:until(@instruction_address(place)), 1, is_interrupted))
+    :resume(motion, times) => @resume_and_report(motion, times, is_interrupted)
+    :run_until(place) => @resume_and_report(:until(@instruction_address(place)), 1, is_interrupted)
     :restart => {
       @debugger.restart(@image)
       @show_position()
@@ -165,8 +165,9 @@ fn Session.resume(edit self, motion: Motion, times: Count, is_interrupted: fn() 
   stop
 }
 
-// Says why the program has stopped, and where.
-fn Session.report(edit self, stop: Stop) {
+fn Session.resume_and_report(edit self, motion: Motion, times: Count, is_interrupted: fn() -> Bool)
+    fails Refusal {
+  stop = @resume(motion, times, is_interrupted)
   if @debugger.watch.watchpoints.cause is some(write) {
     @replies.add(views.alarms(@debugger.watch.watchpoints, @rows.labels, @image))
     @replies.add(views.write(write, @debugger.target, @rows.labels, @image))
