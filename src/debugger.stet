@@ -239,6 +239,17 @@ pub fn Debugger.repeat(
     (old @target.machine.returns).last() == @target.machine.pc
   }
 
+  // One `until` never runs past its address. It's done just when it has come there, unless that
+  // arrival has its own reason to stop.
+  claim if times == 1 and motion is :until(address) {
+    end = @target.machine.executed
+    has_come = end > start and @target.machine.pc == address
+    (every time in start + 1..end { trip.run.at(time).pc != address })
+      and (result is :done) == (has_come and trip.stop(end) is none and not trip.is_alarmed(end))
+  } by {
+    if motion is :until(address) { counts_arrivals(trip, address, @target.machine.executed) }
+  }
+
   @watch.watchpoints.forget_alarms()
   proof @watch.watchpoints.begins(trip)
   proof @watch.watchpoints.agrees(trip, start)
