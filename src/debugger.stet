@@ -246,14 +246,10 @@ pub fn Debugger.repeat(
     has_come = end > start and @target.machine.pc == address
     (every time in start + 1..end { trip.run.at(time).pc != address })
       and (result is :done) == (has_come and trip.stop(end) is none and not trip.is_alarmed(end))
-  } by {
-    if motion is :until(address) { counts_arrivals(trip, address, @target.machine.executed) }
   }
 
   @watch.watchpoints.forget_alarms()
   proof @watch.watchpoints.begins(trip)
-  proof @watch.watchpoints.agrees(trip, start)
-  prove trip.is_counted(@watch.breakpoints, trip.last_counted())
   if not @has_started {
     @has_started = true
     prove trip.run.at(0).pc == 0
@@ -265,7 +261,6 @@ pub fn Debugger.repeat(
   if motion is :step {
     goal = Goal.steps(@target.machine.executed, times)
     stop = run_to(goal, edit @target, edit @watch, time_slice, proof_only(trip), on_pause)
-    proof @watch.watchpoints.agrees(trip, @target.machine.executed)
     proof steps_are_counted(trip, @target.machine.executed)
     return stop
   }
@@ -274,6 +269,7 @@ pub fn Debugger.repeat(
   for made in 0..times {
     spec now = @target.machine.executed
 
+    // Each motion begins with the hits up to date, and with no reason to stop where it is.
     invariant can_go_on(trip, @target, @watch)
       and @target.decoded.fresh == old @target.decoded.fresh
     invariant trip.progress(motion, now) == Progress { count: made, depth: trip.depth(now) }
@@ -285,7 +281,6 @@ pub fn Debugger.repeat(
       trip.stop(time) is none and trip.progress(motion, time).count < times
     }
 
-    proof @watch.watchpoints.agrees(trip, now)
     if @target.machine.executed - paused_at >= time_slice {
       if not on_pause(@take_output()) { return :interrupted }
       paused_at = @target.machine.executed
@@ -459,7 +454,6 @@ fn run_to(
     }
 
     spec due = target.machine.executed + if exit is :trapped | :paused { 0 } else { 1 }
-    prove watch.is_due(leg, due) and goal.is_ahead(due - 1)
     proof watch.watchpoints.agrees(trip, target.machine.executed)
     proof missed_nothing(watch, leg, goal, due, target.machine.executed)
     match exit {

@@ -170,18 +170,6 @@ proof fn steps_are_counted(trip: Trip, now: Int) {
   if trip.start < now { steps_are_counted(trip, now - 1) }
 }
 
-proof fn counts_arrivals(trip: Trip, address: Int, now: Int) {
-  spec motion = Motion.until(address)
-
-  require trip.start <= now, every time in trip.start..now { trip.progress(motion, time).count < 1 }
-  decreases now - trip.start
-
-  claim every time in trip.start + 1..now { trip.run.at(time).pc != address }
-  claim trip.progress(motion, now).count == Int(now > trip.start and trip.run.at(now).pc == address)
-
-  if trip.start < now { counts_arrivals(trip, address, now - 1) }
-}
-
 proof fn makes_progress(trip: Trip, motion: Motion, since: Int, now: Int) {
   spec before = trip.progress(motion, since)
 
