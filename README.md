@@ -45,6 +45,7 @@ Halted after 1,382 instructions.
 | `continue` | `c` | Runs until something stops the program, or you press Ctrl-C |
 | `step [N]`, `next [N]` | `s`, `n` | Runs N instructions. `next` steps over calls |
 | `finish` | `f` | Steps out of the current call |
+| `until ADDR` | `u` | Runs until the program next comes to the instruction at ADDR, and stops before it |
 | `restart` | | Starts again with the same breakpoints and watchpoints, and no hits |
 | `regs`, `calls [N]` | `r`, `bt` | Shows the registers, or the innermost N calls |
 | `mem ADDR [N]` | `x` | Shows N bytes of memory |
@@ -59,7 +60,12 @@ memory, and `byte[ADDR]`. From the tightest to the loosest, the operators are un
 `== != < <= > >=` are unsigned, and `s< s<= s> s>=` are signed, as in `r1 s< 0`.
 
 Starting is an arrival at address 0, so `break main` and `continue` stop before anything has run.
-It happens once in each run, at the first `continue`, `step` or `next`, and isn't one of its N steps.
+It happens once in each run, at the first `continue`, `until`, `step` or `next`, and isn't one of its
+N steps.
+
+`until` stops at any depth of calls. Where the program is now doesn't count, even at the start, so
+`until pc` goes once round a loop. Whatever would stop `continue` on the way, or at ADDR itself, stops
+it with the same reply, and the `until` is then forgotten.
 
 Watchpoints may overlap, and each counts its own hits. A condition is worked out after the write, so
 it sees the new memory and registers, and `pc` is the next instruction. A stop says what was
@@ -110,9 +116,9 @@ data can't be told from a whole one, and the missing bytes read as 0.
 
 ## Speed
 On one Xeon core it runs the billion instructions of bench/rounds.s in 1 to 1.5 s, with no debugger,
-with breakpoints that aren't reached, or in a long `step`. Passing a breakpoint takes about 10 ns if
-its condition compares registers, memory or the depth with constants, and somewhat more for other
-short ones. Each step of a `next N` takes 20 to 40 ns, and so does a program's own `trap` with no
+with breakpoints that aren't reached, or in a long `step` or `until`. Passing a breakpoint takes about
+10 ns if its condition compares registers, memory or the depth with constants, and somewhat more for
+other short ones. Each step of a `next N` takes 20 to 40 ns, and so does a program's own `trap` with no
 debugger. A stop with `regs`, `list`, `mem` and `calls` takes 1 to 2 µs. It needs about 2.5 MB, most
 of which is the executable. `bench/sessions.py OLD NEW` times two builds, and compares what they print.
 
@@ -137,8 +143,8 @@ Proved, for every program:
 - Debugging never changes what a program does. Its registers, memory, calls and output are those
   that it would have after as many instructions with no debugger, and it halts or faults in the same
   way. That covers the decoder, the plain loop, every group, and finding and running the walks.
-- `continue`, `step N`, `next N` and `finish` never run past a breakpoint that should stop the
-  program, past its own trap, or past the end of their last step. Each hit is counted once. That
+- `continue`, `until`, `step N`, `next N` and `finish` never run past a breakpoint that should stop
+  the program, past its own trap, or past the end of their last step. Each hit is counted once. That
   includes the arrival at address 0, which only the first of them in each run makes. They stop only
   for the reason that they give, though that an interruption comes from Ctrl-C is only tested.
 - They never run past a change that should stop the program either, and a watchpoint stops it at no
@@ -147,6 +153,8 @@ Proved, for every program:
   instruction that wrote, its address and the old value. Watching changes no breakpoint's hits.
 - However it ends, a step over a call or out of one never gets further out than the frame that the
   call returns to. If it finishes, that's on the first return to that frame, at the return address.
+- `until` never runs past its address, at any depth, once it has run an instruction. If it comes
+  there and nothing else stops the program, it stops with no reason given, and it does so nowhere else.
 - Whenever the program is stopped, a trap is planted at each breakpoint, and every other byte of the
   code is as it was loaded. The decoded copy has the same traps, and one on each store and push just
   while there's a watchpoint. No group or walk runs over a trap, and none is cut short unless it
@@ -179,10 +187,12 @@ Only tested:
 - That the two descriptions say what this page does. The machine and the debugger are also compared
   with plain ones that share no code with those descriptions, on random programs, every group and
   random small loops.
-- Speed. Scripts time `continue`, `step N`, `next` and `finish` against a run with no debugger, on
-  arithmetic, a walk and calls, beside breakpoints that aren't reached, and `continue` after
-  deleting some. Tests show that the usual loops are walks and run all the laps that they can, and
-  that the usual conditions get quick tests. No instruction is slower for being in a large program.
+- Speed. Scripts time `continue`, `until`, `step N`, `next` and `finish` against a run with no
+  debugger, on arithmetic, a walk and calls, beside breakpoints that aren't reached, and `continue`
+  after deleting some. They also time `until` to a place in a hot loop or just after one. Tests show
+  that the usual loops are walks and run all the laps that they can, that a trap which isn't reached
+  never splits the part of a group that runs, and that the usual conditions get quick tests.
+  No instruction is slower for being in a large program.
   Another script times writes under thousands of watchpoints against passing a breakpoint, and
   checks for full speed in code that writes nothing, and after the last watchpoint has gone.
 - The assembler, parsing expressions, Ctrl-C, and that replies and output aren't held back.
