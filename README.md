@@ -134,57 +134,62 @@ doesn't change cost nothing (src/range_index.stet). Nor do those with no conditi
 about 5 ns of its own.
 
 ## What's proved, and what's tested
-The claims are in terms of two plain descriptions, which are never compiled. src/semantics.stet says
-what a program does with no debugger, an instruction at a time. src/trip.stet says where a debugger
-with no traps would stop it. The main claims are on `Target`, `DecodedCode`, `Debugger` and
-`Debugger.repeat`, and the longer lemmas are in src/proofs/.
+The proofs compare the debugger with plain descriptions, which are never compiled. src/semantics.stet
+says what a program does with no debugger, an instruction at a time. src/trip.stet says where a
+debugger with no traps would stop it. `Expression.value` says what an expression is worth. The main
+claims are on `Target`, `DecodedCode`, `Debugger` and `Debugger.repeat`, and the longer lemmas are in
+src/proofs/.
+
+The proofs are about what the debugger does with a command that it has read. Reading your commands and
+your source, and showing you the replies and the program's output, are only tested. No proof is about
+speed, and only the one about images rules out a crash. None rules out a hang.
 
 Proved, for every program:
 - Debugging never changes what a program does. Its registers, memory, calls and output are those
   that it would have after as many instructions with no debugger, and it halts or faults in the same
-  way. That covers the decoder, the plain loop, every group, and finding and running the walks.
+  way. That includes all the shortcuts under Speed.
 - `continue`, `until`, `step N`, `next N` and `finish` never run past a breakpoint that should stop
-  the program, past its own trap, or past the end of their last step. Each hit is counted once. That
-  includes the arrival at address 0, which only the first of them in each run makes. They stop only
-  for the reason that they give, though that an interruption comes from Ctrl-C is only tested.
-- They never run past a change that should stop the program either, and a watchpoint stops it at no
-  other time. A change is defined by comparing memory before and after each instruction. Each
-  watchpoint's hits are exact, and a stop has just the watchpoints that it should, with the
-  instruction that wrote, its address and the old value. Watching changes no breakpoint's hits.
-- However it ends, a step over a call or out of one never gets further out than the frame that the
-  call returns to. If it finishes, that's on the first return to that frame, at the return address.
-- `until` never runs past its address, at any depth, once it has run an instruction. If it comes
-  there and nothing else stops the program, it stops with no reason given, and it does so nowhere else.
+  the program, past its own trap, or past the end of their last step. They stop only for the reason
+  that they give.
+- Each hit of a breakpoint is counted once. That includes the arrival at address 0 when a run starts.
+- A watchpoint stops the program just after each change that its condition and hit number say, and
+  at no other time. A change is any difference in its bytes from before an instruction to after it.
+  Each watchpoint's hits are exact, and watching changes no breakpoint's hits.
+- A stop for a change names just the watchpoints that it should, the instruction that wrote, the
+  address written and the old value.
+- Stepping over a call ends when that very call returns, even if it's recursive, unless something
+  else stops the program sooner. The same goes for `finish` and the call that you're in.
+- `until` stops the first time that the program comes to ADDR, at any depth of calls, unless something
+  else stops it sooner. Where the program is now doesn't count. If nothing else would stop it there,
+  it gives no reason, and it never stops without a reason anywhere else.
 - Whenever the program is stopped, a trap is planted at each breakpoint, and every other byte of the
-  code is as it was loaded. The decoded copy has the same traps, and one on each store and push just
-  while there's a watchpoint. No group or walk runs over a trap, and none is cut short unless it
-  would. With no breakpoints left, the code is restored exactly, and with no watchpoints either, so
-  is the decoded copy.
+  code is as it was loaded. So with no breakpoints left, the code is restored exactly.
+- The decoded copy of the code has those same traps, and one on each store and push just while
+  there's a watchpoint. A shortcut is given up only where it would run over a trap, and is back once
+  the trap has gone.
 - Setting or removing a breakpoint or a watchpoint leaves the program alone, and all the others'
   conditions, hit numbers and hits. `restart` puts the program back as it was loaded, zeroes the
   hits, and changes nothing else about either kind.
-- An expression has the value that `Expression.value` gives it, and a condition's quick tests agree
-  whenever they answer.
-- The bytes that listings and expressions read from the code are the ones that were loaded.
+- Expressions and conditions are worked out correctly, and see the code's own bytes, never a planted
+  trap. So do the functions that fetch bytes for `list` and `mem`. That the listings use those
+  functions is only tested.
 - When `run` ends with a halt or a fault, it has written just what the program printed, whole and in
   order.
-- In the debugger, however a program stops, none of its output is left in the machine, and its last
-  line is ended, however long ago it was printed. A flush writes what was waiting, once and in order.
-- No file can crash the reader of images.
-
-Apart from the last, these are about calls that return, so they don't rule out a crash or a hang.
-Indexes, overflow and `require` lines are checked at run time. Apart from those about output,
-the proofs start at `Debugger`'s methods and end at their results.
+- At each stop, the debugger has collected all that the program has printed, and leaves no line
+  unfinished. The replies that it has gathered are written once and in order. That all the collected
+  output gets into those replies is only tested.
+- No file can crash the check of an image's header and size. Loading the program after that is only
+  tested.
 
 Only tested:
-- That the debugger adds each piece of output that it takes from the machine to its replies, whole
-  and once, and that a pipe or a terminal delivers what's written. Tests try each way to resume on
-  floods of megabytes, long runs and a slow reader, and press Ctrl-C on a terminal that's behind.
+- That the program's output reaches you from the debugger, whole and once, through a pipe or a
+  terminal. Tests try each way to resume on floods of megabytes, long runs and a slow reader, and
+  press Ctrl-C on a terminal that's behind.
 - Reading a command, calling the right method for it, and printing the reply. That includes turning
   bytes into listings, keeping their text, and deciding what can be watched. The replies to
   random scripts are compared with those of a plain debugger, on short random programs and on ones
   of hundreds of instructions, with deep recursions and at high addresses.
-- That the two descriptions say what this page does. The machine and the debugger are also compared
+- That the descriptions say what this page does. The machine and the debugger are also compared
   with plain ones that share no code with those descriptions, on random programs, every group and
   random small loops.
 - Speed. Scripts time `continue`, `until`, `step N`, `next` and `finish` against a run with no
@@ -192,7 +197,9 @@ Only tested:
   after deleting some. They also time `until` to a place in a hot loop or just after one. Tests show
   that the usual loops are walks and run all the laps that they can, that a trap which isn't reached
   never splits the part of a group that runs, and that the usual conditions get quick tests.
-  No instruction is slower for being in a large program.
+  No instruction is slower for being in a large program. No test times `next` or `finish` over a
+  recursive call, which can be much slower than `continue` (REVIEWS.md).
   Another script times writes under thousands of watchpoints against passing a breakpoint, and
   checks for full speed in code that writes nothing, and after the last watchpoint has gone.
-- The assembler, parsing expressions, Ctrl-C, and that replies and output aren't held back.
+- The assembler, parsing expressions, exit codes, and that replies and output aren't held back.
+- That Ctrl-C interrupts the program, and that nothing else does.
