@@ -1,9 +1,14 @@
 #!/usr/bin/env python3
 # Checks that the built $PROGRAM ends quietly once nothing reads its replies, and leaves the
 # terminal's settings as they were.
+import itertools
+import os
+import select
+import subprocess
 import time
+from pathlib import Path
 
-from slow_terminal import COUNT, PROMPT, SHELL_PROMPT, SILENT, Shell, wait_until, write_program
+from slow_terminal import COUNT, PROMPT, SHELL_PROMPT, SILENT, Shell, Terminal, wait_until, write_program
 
 
 def press_ctrl_c(shell):
@@ -31,3 +36,60 @@ def check_pipeline(source, reader, end_reader):
 
 check_pipeline(COUNT, "head -5", lambda shell: shell.type("continue\n"))
 check_pipeline(SILENT, "tee log", press_ctrl_c)
+
+
+# What's typed after the reader has gone, and what the program is. Each of these leads to a write.
+AFTERWARDS = [
+    ("print 1\n", SILENT), ("step\n", SILENT), ("mem 0 65536\n", SILENT), ("\n", SILENT), ("; hi\n", SILENT),
+    ("\x04", SILENT), ("continue\n", COUNT), ("next 1000000000000\n", COUNT), ("continue\n", "putn 1\nhalt"),
+]
+
+
+def read_reply(reader, ending):
+    seen = b""
+    while not seen.endswith(ending):
+        assert select.select([reader], [], [], 30)[0], f"nothing came after {seen[-200:]!r}"
+        seen += os.read(reader, 65536)
+
+
+def check_terminal(keys, source, had_ctrl_c, shares_pipe, had_noflsh):
+    """Without `keys`, the reader goes while the program runs. `shares_pipe` is as for 2>&1."""
+    write_program(source)
+    reader, writer = os.pipe()
+    start = "stty noflsh; " * had_noflsh + 'stty -g > before; trap : INT; "$PROGRAM" debug p.s'
+    script = f"{start} {'2>&1' if shares_pipe else '2> errors'}; echo $? > code; stty -g > after"
+    with Terminal(["dash", "-c", ": > errors; " + script], redirect={1: writer}) as terminal:
+        os.close(writer)
+        read_reply(reader, b"(pipdb) ")
+        if had_ctrl_c:
+            terminal.type("\x03")
+        if not keys:
+            terminal.type("continue\n")
+            os.read(reader, 1)
+        os.close(reader)
+
+        # It would refuse this, if it took another command.
+        terminal.type(keys + "fly\n")
+        wait_until(lambda: os.waitpid(terminal.pid, os.WNOHANG)[0], f"it has ended, after {keys!r}")
+
+    code, errors, before, after = [Path(name).read_text() for name in ["code", "errors", "before", "after"]]
+    assert (code, errors, after) == ("141\n", "", before), (keys, had_ctrl_c, shares_pipe, had_noflsh, code, errors)
+
+
+for case, *circumstances in itertools.product([*AFTERWARDS, ("", COUNT)], *[[False, True]] * 3):
+    check_terminal(*case, *circumstances)
+
+
+def check_script(commands, source):
+    write_program(source)
+    reader, writer = os.pipe()
+    os.close(reader)
+    result = subprocess.run(["dash", "-c", '"$PROGRAM" debug p.s; exit $?'], input=commands, text=True,
+                            stdout=writer, stderr=subprocess.PIPE, timeout=30)
+    os.close(writer)
+    assert (result.returncode, result.stderr) == (141, ""), (commands, result)
+
+
+for commands in ["print 1", "print 1\nfly\n", "print 1\nquit\n", "print 1\ncontinue\ncontinue\n"]:
+    for source in [SILENT, COUNT]:
+        check_script(commands, source)
