@@ -25,6 +25,7 @@ None.
 11. `until` stops my program the first time that it comes to ADDR, unless something else stops it
     sooner.
 12. On the way there, my program runs as fast as it does under `continue`.
+13. Unless it's killed, the debugger leaves my terminal's settings as it found them.
 
 ## Other rules
 - Starting is an arrival at address 0. It happens once in each run, at the first `continue`,
@@ -81,5 +82,7 @@ None.
 - A piped script's replies may be gathered, but they're written before the debugger waits for input
   or prints an error, and whenever the program has run for a million or two instructions. So a
   debugger that's killed may lose the last few milliseconds of them.
+- Only a write finds that the reader has gone. So the command after that is still taken, and a program
+  that prints nothing runs until it stops. Exit code 141 outranks the others.
 - A label can't be `pc`, `depth` or a register's name.
 - `assemble` refuses to write over its own input.

@@ -85,6 +85,10 @@ Commands can be piped in too, where a line that starts with `;` is a comment. Th
 a piped command was refused or `run` met a fault, 2 if the arguments or the program couldn't be
 read, 3 if an image couldn't be saved, and otherwise 101 if standard output couldn't be written.
 
+Once a write shows that nothing reads its output, as after `| head`, pipdb takes no more commands and
+ends quietly with exit code 141. Ctrl-C ends a plain `tee`, so to keep a log through it, use
+`pipdb debug p.s | tee -i log`.
+
 ## The machine
 It has 64 KiB of memory, and sixteen 16-bit registers that start at 0. `r0` is always 0, and `r15`
 is `sp`. The code is loaded at address 0, where it starts, and the data follows it. Code can only be
@@ -202,4 +206,5 @@ Only tested:
   Another script times writes under thousands of watchpoints against passing a breakpoint, and
   checks for full speed in code that writes nothing, and after the last watchpoint has gone.
 - The assembler, parsing expressions, exit codes, and that replies and output aren't held back.
-- That Ctrl-C interrupts the program, and that nothing else does.
+- That Ctrl-C interrupts the program, and that nothing else does while the replies have a reader.
+- That the debugger ends when its reader has gone, and puts the terminal's settings back.

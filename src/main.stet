@@ -9,7 +9,7 @@ import ./image
 import ./labels { Labels }
 import ./machine { time_slice }
 import ./semantics
-import ./session { Session }
+import ./session { ReaderGone, Refusal, Session }
 import ./target { Target }
 
 // A debugger for the Pip-16. Each FILE is an image or assembly source.
@@ -42,28 +42,31 @@ fn load(file: cli.File) -> Program fails Failure {
   }
 }
 
-fn debug(take program: Program) fails Failure {
+fn debug(take program: Program) fails Failure | ReaderGone {
+  // Any other way of printing may end the debugger on the spot, or hide that its reader has gone.
+  claim never uses Stdout except [io.write_stdout]
+
   var session = Session.new(program)
   if Terminal.is_terminal(:input) { converse(edit session) } else { follow_script(edit session) }
+  if session.write_failure() is some(e) { fail Failure { exit_code: 101, message: e.unquoted() } }
 }
 
 // Ctrl-C stops the program that's being debugged, and never the debugger.
-fn converse(edit session: Session) fails Failure {
+fn converse(edit session: Session) fails Failure | ReaderGone {
   var input = io.stdin()
   terminal = Exec.standard_stream(:input)
-  Stdout.write("Type help for the commands.\n")
+  session.prompt("Type help for the commands.\n")
   session.show_position()
-  session.flush()
   sockets.receive_signals(
     [:int],
     signals => while not session.has_quit {
-      Stdout.write("(pipdb) ")
-      line = read_line(edit input) else return Stdout.write("\n")
+      session.prompt("(pipdb) ")
+      line = read_line(edit input) else return session.prompt("\n")
 
       // A Ctrl-C at the prompt mustn't interrupt the next command.
       while signals.next(wait: 0s) is not none {}
       keeping_output(terminal, () => {
-        session.obey(line, () => signals.next(wait: 0s) is not none) catch refusal {
+        session.obey(line, () => signals.next(wait: 0s) is not none) catch Refusal(refusal) {
           io.print_error("error: {refusal.message}")
         }
 
@@ -76,17 +79,21 @@ fn converse(edit session: Session) fails Failure {
 // At Ctrl-C, a terminal throws away what has been written to it and isn't shown yet. This turns
 // that off while `work` runs, if the terminal lets it. It's left on at the prompt, where it's also
 // what erases a half-typed command.
-fn keeping_output(terminal: Exec.standard_stream, work: fn()) {
+fn keeping_output<E>(terminal: Exec.standard_stream, work: fn() fails E) {
   :ok(stream) = terminal else return work()
   :ok(usual) = Exec.modes(stream) else return work()
   var keeping = copy usual
   keeping.set([:noflsh], true)
   _ = Exec.set_modes(stream, keeping)
-  work()
+  work() catch e {
+    _ = Exec.set_modes(stream, usual)
+    fail e
+  }
+
   _ = Exec.set_modes(stream, usual)
 }
 
-fn follow_script(edit session: Session) fails Failure {
+fn follow_script(edit session: Session) fails Failure | ReaderGone {
   var input = io.stdin(), refusals = 0
   while not session.has_quit {
     if input.buffered().find('\n') is some(end) {
@@ -108,8 +115,8 @@ fn follow_script(edit session: Session) fails Failure {
 }
 
 // Returns 1 if the command was refused, and otherwise 0.
-fn obey_script(edit session: Session, line: [u8]) -> Int {
-  session.obey(line, () => false) catch refusal {
+fn obey_script(edit session: Session, line: [u8]) -> Int fails ReaderGone {
+  session.obey(line, () => false) catch Refusal(refusal) {
     session.flush()
     io.print_error("error: {refusal.message}")
     return 1
@@ -170,8 +177,12 @@ fn main() -> u8 {
       :run(file) => run(load(file))
       :assemble(file, output) => save_image(file, output.out)
     }
-  } catch failure {
-    return io.report(failure.exit_code, "pipdb: {system.unquoted_line(failure.message)}")
+  } catch e {
+    return match e {
+      Failure(failure) =>
+        io.report(failure.exit_code, "pipdb: {system.unquoted_line(failure.message)}")
+      ReaderGone(_) => 141  // A shell gives this for any tool that a closed pipe has ended.
+    }
   }
 
   0

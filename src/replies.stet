@@ -1,5 +1,6 @@
 // What a session prints. It's gathered into large writes, since a script may stop the program many
 // thousands of times a second.
+import io
 import ./machine { time_slice }
 
 // This is half of what a pipe holds, so that its reader can empty one half as we fill the other.
@@ -11,6 +12,8 @@ pub type Replies {
   is_mid_line: Bool = false,
   // How many instructions have run since the last write.
   delay: Size = 0,
+  // The latest write that failed, if any has.
+  pub readonly failure: io.Error? = none,
   // All that has been written. Only proofs have this.
   written: ProofOnly<List<u8>> = proof_only([]),
 }
@@ -67,14 +70,24 @@ pub fn Replies.flush(edit self) {
   claim @text() == (old self).text() and @waiting.is_empty()
 
   // It writes just what was waiting, once.
-  claim Stdout.write.calls.size == if (old @waiting).is_empty() { 0 } else { 1 }
-  claim before Stdout.write(bytes) { bytes == old @waiting }
+  claim io.write_stdout.calls.size == if (old @waiting).is_empty() { 0 } else { 1 }
+  claim before io.write_stdout(bytes) { bytes == old @waiting }
 
   @delay = 0
   if @waiting.is_empty() { return }
   @is_mid_line = @ends_mid_line()
-  Stdout.write(@waiting)
-  _ = Stdout.flush()  // The runtime reports lost output when the program exits.
+  io.write_stdout(@waiting) catch e { @failure = e }
   @written = proof_only(@written + @waiting)
   @waiting.clear()
 }
+
+// A prompt isn't part of the text, since it's the user who ends its line.
+pub fn Replies.prompt(edit self, prompt: Str) {
+  claim @text() == (old self).text()
+
+  @flush()
+  io.write_stdout(prompt) catch e { @failure = e }
+}
+
+// Returns false once a write has shown that nothing reads them.
+pub fn Replies.have_reader(self) -> Bool { @failure?.reason is not some(:closed) }

@@ -1,4 +1,5 @@
 // Carries out the user's commands, and prints what happens.
+import io
 import ./assembler { Program }
 import ./commands { Command }
 import ./debugger { Count, Debugger, Motion, Stop }
@@ -24,6 +25,9 @@ pub type Session {
 // A command that's refused has changed nothing.
 pub data Refusal { message: Text }
 
+// Nothing reads the replies any more, so the session can't go on.
+pub data ReaderGone {}
+
 pub fn Session.new(take program: Program) -> Session {
   Program { image, labels } = take program
   Session { debugger: Debugger.new(image), rows: Rows.new(labels, image.code_size), image }
@@ -31,14 +35,32 @@ pub fn Session.new(take program: Program) -> Session {
 
 // While the program runs, `is_interrupted` is asked now and then whether to stop it. The reply may
 // be held back until `flush`.
-pub fn Session.obey(edit self, line: [u8], is_interrupted: fn() -> Bool) fails Refusal {
+pub fn Session.obey(edit self, line: [u8], is_interrupted: fn() -> Bool)
+    fails Refusal | ReaderGone {
   text = line.utf8() else fail Refusal { message: "the line isn't UTF-8" }
   parsed = commands.parse(text, @rows.labels) catch e { fail Refusal { message: e.message } }
   if parsed is some(command) { @perform(command, is_interrupted) }
+  @expect_reader()
 }
 
 // Call this before waiting for input, printing anything else, or exiting.
-pub fn Session.flush(edit self) { @replies.flush() }
+pub fn Session.flush(edit self) fails ReaderGone {
+  @replies.flush()
+  @expect_reader()
+}
+
+// Writes the replies so far, and then the prompt.
+pub fn Session.prompt(edit self, prompt: Str) fails ReaderGone {
+  @replies.prompt(prompt)
+  @expect_reader()
+}
+
+fn Session.expect_reader(self) fails ReaderGone {
+  if not @replies.have_reader() { fail ReaderGone {} }
+}
+
+// Returns why some of the replies couldn't be written, as on a full disk.
+pub fn Session.write_failure(self) -> io.Error? { @replies.failure }
 
 fn Session.perform(edit self, command: Command, is_interrupted: fn() -> Bool) fails Refusal {
   match command {
@@ -156,7 +178,7 @@ fn Session.resume(edit self, motion: Motion, times: Count, is_interrupted: fn() 
     // This and the earlier replies should be seen even if the run never ends.
     @replies.add(output)
     @replies.flush()
-    not is_interrupted()
+    @replies.have_reader() and not is_interrupted()
   })
 
   @replies.add(@debugger.take_output())

@@ -30,6 +30,14 @@ expect_text err 'no such file or folder'
 expect_exit 0 "$PROGRAM" --help
 expect_text out usage
 
+# Replies that can't be written are reported, but only a reader that has gone ends the session.
+printf 'print 1\n' > commands
+expect_exit 101 sh -c '"$PROGRAM" debug six.s < commands > /dev/full'
+expect_text err 'standard output'
+printf 'mem 0 65536\nfly\n' > commands
+expect_exit 1 sh -c '"$PROGRAM" debug six.s < commands > /dev/full'
+expect_text err 'refused 1 command'
+
 # A script's replies are written before a run that has to be killed.
 echo 'spin: jmp spin' > spin.s
 printf 'print 7\ncontinue\n' > commands
