@@ -41,6 +41,7 @@ class Terminal:
             settings = {"PS1": SHELL_PROMPT, "TERM": "dumb", "HISTFILE": "", "ENV": ""}
             os.execvpe(command[0], command, os.environ | settings)
         self.unread = ""
+        self.everything = bytearray()
         self.groups = {self.pid}
 
     def __enter__(self):
@@ -63,16 +64,20 @@ class Terminal:
     def keeps_output(self):
         return bool(self.modes()[3] & termios.NOFLSH)
 
+    def read_some(self):
+        if select.select([self.fd], [], [], 0.01)[0]:
+            piece = os.read(self.fd, 4096)
+            self.everything += piece
+            self.unread += piece.decode("latin-1").replace("\r", "")
+            time.sleep(0.001)
+
     def read_until(self, pattern):
         """Returns what's shown up to the end of the pattern, without the CRs."""
         pattern, start, deadline = re.compile(pattern), 0, time.monotonic() + 30
         while not (found := pattern.search(self.unread, start)):
-            is_ready = select.select([self.fd], [], [], 1)[0]
             assert time.monotonic() < deadline, f"no {pattern.pattern!r} after {self.unread[-200:]!r}"
-            if is_ready:
-                start = max(len(self.unread) - 5000, 0)
-                self.unread += os.read(self.fd, 4096).decode().replace("\r", "")
-                time.sleep(0.001)
+            start = max(len(self.unread) - 5000, 0)
+            self.read_some()
         shown, self.unread = self.unread[:found.end()], self.unread[found.end():]
         return shown
 
