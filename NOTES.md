@@ -1,7 +1,9 @@
 # Notes
 
 ## Open questions
-None.
+- Ctrl-Z at the prompt drops output that a slow terminal hasn't shown yet, just as Ctrl-C there does.
+  Rule 7 forbids that, but one terminal setting covers both keys, and Ctrl-C at the prompt has to
+  stay as it is. For now it's a limit. Is that acceptable?
 
 ## What must always hold
 1. Debugging never changes what my program does.
@@ -13,7 +15,8 @@ None.
    stepping out stops in its caller, unless a breakpoint comes first.
 6. Between stops my program runs as fast as it does with no debugger. Each step of a `next N` counts
    as a stop.
-7. Everything that my program prints reaches me once, in order, however it's stopped and resumed.
+7. Everything that my program prints reaches me once, in order, however it's stopped, suspended and
+   resumed.
 8. A watchpoint stops my program just after every change that its condition and its hit count say,
    and at no other time, and it names the instruction that made the change.
 9. Watching never changes what my program does, or any breakpoint's hits.
@@ -75,10 +78,18 @@ None.
 - `mem` stops at the end of memory, and `list` at the end of the code.
 - A piped script carries on after a refused command. Ctrl-C ends the debugger then, but never at a
   terminal.
-- While a command runs, the terminal is set to `noflsh`, so Ctrl-C throws away no output, and nothing
-  that's typed ahead. The setting is put back before the prompt, but not if the debugger is killed.
-- Ctrl-C at the prompt erases a half-typed command. So on a terminal that's behind, it can also drop
-  output that hasn't been shown yet.
+- While a command runs in the foreground, the terminal is set to `noflsh`, so Ctrl-C and Ctrl-Z throw
+  away no output, and nothing that's typed ahead. The setting is put back before the prompt and at
+  Ctrl-Z, but not if the debugger is killed, or stopped by SIGSTOP. Any that I change while it's
+  suspended are kept.
+- After `bg` the program runs on. It may take a few milliseconds to notice a later `fg`.
+- If a script started the debugger, the shell may take the terminal at Ctrl-Z before `noflsh` is put
+  back. Bash then does that itself, but under dash it stays set until the command ends. Rarely, `bg`
+  stops such a job again, and it needs `fg`.
+- Ctrl-C or Ctrl-Z at the prompt erases a half-typed command. So on a terminal that's behind, it can
+  also drop output that hasn't been shown yet.
+- Ctrl-C and Ctrl-Z wait for the machine's next pause. That can take seconds when each write changes
+  thousands of conditional watchpoints.
 - A piped script's replies may be gathered, but they're written before the debugger waits for input
   or prints an error, and whenever the program has run for a million or two instructions. So a
   debugger that's killed may lose the last few milliseconds of them.

@@ -208,3 +208,5 @@ Only tested:
 - The assembler, parsing expressions, exit codes, and that replies and output aren't held back.
 - That Ctrl-C interrupts the program, and that nothing else does while the replies have a reader.
 - That the debugger ends when its reader has gone, and puts the terminal's settings back.
+- That suspending it loses no output. A script draws runs of Ctrl-Z, `bg`, `fg`, SIGSTOP and `stty`
+  in bash and dash, with and without `tee -i`, and checks the settings that the shell gets back.

@@ -1,11 +1,12 @@
 // The command line: it loads a program, and passes it to the subcommand.
 import cli
-import exec
 import io
 import sockets
 import system
+import tasks
 import ./assembler { Program }
 import ./image
+import ./job_control { Noflsh, NoflshSetting, share_terminal }
 import ./labels { Labels }
 import ./machine { time_slice }
 import ./semantics
@@ -46,55 +47,51 @@ fn debug(take program: Program) fails Failure | ReaderGone {
   // Any other way of printing may end the debugger on the spot, or hide that its reader has gone.
   claim never uses Stdout except [io.write_stdout]
 
-  var session = Session.new(program)
-  if Terminal.is_terminal(:input) { converse(edit session) } else { follow_script(edit session) }
+  if not Terminal.is_terminal(:input) { return follow_script(program) }
+
+  // Ctrl-C stops the program that's being debugged, and never the debugger.
+  with Noflsh = NoflshSetting.new() {
+    sockets.receive_signals([:int], ctrl_c => share_terminal(() => converse(program, ctrl_c)))
+  }
+}
+
+fn converse(program: Program, ctrl_c: sockets.SignalQueue) fails Failure | ReaderGone {
+  var session = Session.new(program), input = io.stdin()
+  session.prompt("Type help for the commands.\n")
+  session.show_position()
+  while not session.has_quit {
+    session.prompt("(pipdb) ")
+    line = read_line(edit input) else {
+      session.prompt("\n")
+      break
+    }
+
+    // A Ctrl-C at the prompt mustn't interrupt the next command.
+    while ctrl_c.next(wait: 0s) is not none {}
+
+    // This doesn't cover the prompt, where throwing input away is what erases a half-typed command.
+    _kept = job_control.keep_output()
+    session.obey(line, () => is_interrupted(ctrl_c)) catch Refusal(refusal) {
+      io.print_error("error: {refusal.message}")
+    }
+
+    session.flush()
+  }
+
+  expect_written(session)
+}
+
+fn is_interrupted(ctrl_c: sockets.SignalQueue) -> Bool {
+  _ = tasks.yield_now()  // Ctrl-Z is dealt with here, if the program prints nothing.
+  ctrl_c.next(wait: 0s) is not none
+}
+
+fn expect_written(session: Session) fails Failure {
   if session.write_failure() is some(e) { fail Failure { exit_code: 101, message: e.unquoted() } }
 }
 
-// Ctrl-C stops the program that's being debugged, and never the debugger.
-fn converse(edit session: Session) fails Failure | ReaderGone {
-  var input = io.stdin()
-  terminal = Exec.standard_stream(:input)
-  session.prompt("Type help for the commands.\n")
-  session.show_position()
-  sockets.receive_signals(
-    [:int],
-    signals => while not session.has_quit {
-      session.prompt("(pipdb) ")
-      line = read_line(edit input) else return session.prompt("\n")
-
-      // A Ctrl-C at the prompt mustn't interrupt the next command.
-      while signals.next(wait: 0s) is not none {}
-      keeping_output(terminal, () => {
-        session.obey(line, () => signals.next(wait: 0s) is not none) catch Refusal(refusal) {
-          io.print_error("error: {refusal.message}")
-        }
-
-        session.flush()
-      })
-    },
-  )
-}
-
-// At Ctrl-C, a terminal throws away what has been written to it and isn't shown yet. This turns
-// that off while `work` runs, if the terminal lets it. It's left on at the prompt, where it's also
-// what erases a half-typed command.
-fn keeping_output<E>(terminal: Exec.standard_stream, work: fn() fails E) {
-  :ok(stream) = terminal else return work()
-  :ok(usual) = Exec.modes(stream) else return work()
-  var keeping = copy usual
-  keeping.set([:noflsh], true)
-  _ = Exec.set_modes(stream, keeping)
-  work() catch e {
-    _ = Exec.set_modes(stream, usual)
-    fail e
-  }
-
-  _ = Exec.set_modes(stream, usual)
-}
-
-fn follow_script(edit session: Session) fails Failure | ReaderGone {
-  var input = io.stdin(), refusals = 0
+fn follow_script(take program: Program) fails Failure | ReaderGone {
+  var session = Session.new(program), input = io.stdin(), refusals = 0
   while not session.has_quit {
     if input.buffered().find('\n') is some(end) {
       // This is what `read_line` would return, without its copy.
@@ -112,6 +109,8 @@ fn follow_script(edit session: Session) fails Failure | ReaderGone {
   if refusals > 0 {
     fail Failure { exit_code: 1, message: "refused {refusals.with_noun("command", "commands")}" }
   }
+
+  expect_written(session)
 }
 
 // Returns 1 if the command was refused, and otherwise 0.
