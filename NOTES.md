@@ -95,5 +95,7 @@
   debugger that's killed may lose the last few milliseconds of them.
 - Only a write finds that the reader has gone. So the command after that is still taken, and a program
   that prints nothing runs until it stops. Exit code 141 outranks the others.
+- If the replies don't go to a terminal, the one to Ctrl-C waits 50 ms, in case that's ending their
+  reader.
 - A label can't be `pc`, `depth` or a register's name.
 - `assemble` refuses to write over its own input.

@@ -83,7 +83,12 @@ fn converse(program: Program, ctrl_c: sockets.SignalQueue) fails Failure | Reade
 
 fn is_interrupted(ctrl_c: sockets.SignalQueue) -> Bool {
   _ = tasks.yield_now()  // Ctrl-Z is dealt with here, if the program prints nothing.
-  ctrl_c.next(wait: 0s) is not none
+  if ctrl_c.next(wait: 0s) is none { return false }
+
+  // The same Ctrl-C may be ending a reader such as tee. A reply that got in first would leave the
+  // debugger waiting at a prompt that nobody sees.
+  if not Terminal.is_terminal(:output) { _ = tasks.sleep(50ms) }
+  true
 }
 
 fn expect_written(session: Session) fails Failure {

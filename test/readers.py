@@ -17,7 +17,7 @@ def press_ctrl_c(shell):
     wait_until(shell.keeps_output, "the command has begun")
     shell.type("\x03")
 
-    # The reply may be written just before tee ends, and then it's the next prompt that finds it gone.
+    # On a busy machine tee may outlast the reply, and then it's the next prompt that finds it gone.
     time.sleep(0.3)
     shell.type("\n")
 
@@ -78,6 +78,25 @@ def check_terminal(keys, source, had_ctrl_c, shares_pipe, had_noflsh):
 
 for case, *circumstances in itertools.product([*AFTERWARDS, ("", COUNT)], *[[False, True]] * 3):
     check_terminal(*case, *circumstances)
+
+
+def ends_with_a_reader_that_takes_a_moment():
+    write_program(SILENT)
+    reader, writer = os.pipe()
+    with Terminal([os.environ["PROGRAM"], "debug", "p.s"], redirect={1: writer}) as terminal:
+        os.close(writer)
+        read_reply(reader, b"(pipdb) ")
+        terminal.type("continue\n")
+        wait_until(terminal.keeps_output, "the command has begun")
+        terminal.type("\x03")
+        time.sleep(0.01)
+        os.close(reader)
+        time.sleep(0.5)
+        return os.waitpid(terminal.pid, os.WNOHANG)[1] == 141 << 8
+
+
+# One Ctrl-C should end both, with nothing more typed. A busy machine can make either of them late.
+assert any(ends_with_a_reader_that_takes_a_moment() for _ in range(10))
 
 
 def check_script(commands, source):
