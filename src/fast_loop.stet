@@ -44,6 +44,9 @@ pub fn Machine.run_fast(
   claim result is :at_trap or not watch.watchpoints.is_alarmed()
   claim if result is :needs_plain_step { @executed < old @executed + budget or @pc == @code_size }
 
+  // However large the code is, the plain loop is only left the last few instructions of a budget.
+  claim if result is :low_on_budget { old @executed + budget - @executed < max_steps }
+
   count = @code_size / instruction_size
   at = @pc / instruction_size
   start = Core { at, depth: @returns.size, spare: budget - (count - at), code_size: @code_size }
