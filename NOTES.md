@@ -13,8 +13,8 @@
    first instruction as at any other, and at no other time. Each arrival is counted once.
 5. Stepping over a call stops in the frame where I began, even if the call is recursive, and
    stepping out stops in its caller, unless a breakpoint comes first.
-6. Between stops my program runs as fast as it does with no debugger. Each step of a `next N` counts
-   as a stop.
+6. Between stops my program runs as fast as it does with no debugger, whatever its size. Each step
+   of a `next N` counts as a stop.
 7. Everything that my program prints reaches me once, in order, however it's stopped, suspended and
    resumed.
 8. A watchpoint stops my program just after every change that its condition and its hit count say,

@@ -201,7 +201,8 @@ Only tested:
   after deleting some. They also time `until` to a place in a hot loop or just after one. Tests show
   that the usual loops are walks and run all the laps that they can, that a trap which isn't reached
   never splits the part of a group that runs, and that the usual conditions get quick tests.
-  No instruction is slower for being in a large program. No test times `next` or `finish` over a
+  No instruction is slower for being in a large program, and nor is a script of `step N`.
+  No test times `next` or `finish` over a
   recursive call, which can be much slower than `continue` (REVIEWS.md).
   Another script times writes under thousands of watchpoints against passing a breakpoint, and
   checks for full speed in code that writes nothing, and after the last watchpoint has gone.

@@ -13,10 +13,13 @@ pub type Stall = at_trap | needs_plain_step | low_on_budget
 
 // What the fast loop keeps in the host's registers.
 //
-// It counts instructions only when it jumps. `spare` is how much of the budget would be left if the
-// program ran straight on to the end of the code, so no other instruction changes it, and the
-// budget can't be overrun while it isn't negative. `last` is the latest result, for a linked step.
-data Core { at: Size, depth: Size, spare: Int, code_size: CodeSize, last: u16 = 0 }
+// It counts instructions only when it jumps. `horizon` is the last slot where the budget would have
+// room for a whole pass if the program ran straight on, so no other instruction changes it. `last`
+// is the latest result, for a linked step.
+data Core { at: Size, depth: Size, horizon: Int, code_size: CodeSize, last: u16 = 0 }
+
+// How much of the budget is left.
+inline fn Core.left(self) -> Int { @horizon + max_steps - @at }
 
 // Does what `run` would with the bytes that `code` was decoded from, but may end sooner.
 //
@@ -42,16 +45,15 @@ pub fn Machine.run_fast(
   claim watch.is_due(leg, @executed + if result is :needs_plain_step { 1 } else { 0 })
   claim leg.trip.is_watched(watch.watchpoints, @executed)
   claim result is :at_trap or not watch.watchpoints.is_alarmed()
-  claim if result is :needs_plain_step { @executed < old @executed + budget or @pc == @code_size }
+  claim if result is :needs_plain_step { @executed < old @executed + budget }
 
   // However large the code is, the plain loop is only left the last few instructions of a budget.
   claim if result is :low_on_budget { old @executed + budget - @executed < max_steps }
 
-  count = @code_size / instruction_size
-  at = @pc / instruction_size
-  start = Core { at, depth: @returns.size, spare: budget - (count - at), code_size: @code_size }
-  if start.spare < 0 { return :low_on_budget }
+  if budget < max_steps { return :low_on_budget }
 
+  at = @pc / instruction_size
+  start = Core { at, depth: @returns.size, horizon: at + budget - max_steps, code_size: @code_size }
   @returns.grow_to(min(start.depth + call_room, max_call_depth), 0)
   spec context = Context { leg, taken: @taken, deadline: @executed + budget }
   proof slots_are_ready(code, patched, leg)
@@ -70,7 +72,7 @@ pub fn Machine.run_fast(
   proof semantics.stays_sound(@course, end.time(context))
   @returns.truncate(end.depth)
   @pc = end.at * instruction_size
-  @executed += budget - (end.spare + count - end.at)
+  @executed += budget - end.left()
   stall
 }
 
@@ -94,6 +96,8 @@ fn run_slots<G: variant of type_parts.Nothing, A: variant of type_parts.Nothing>
   proved require decoded_code.has_walks(slots, walks, context.run().code)
   claim result.1.is_on_course(context, registers, memory, calls, output)
   claim result.1.time(context) >= start.time(context)
+  claim if result.0 is :low_on_budget { result.1.at > result.1.horizon }
+  claim if result.0 is :needs_plain_step { result.1.time(context) < context.deadline }
   claim watch.is_due(
     context.leg,
     result.1.time(context) + if result.0 is :needs_plain_step { 1 } else { 0 },
@@ -106,7 +110,7 @@ fn run_slots<G: variant of type_parts.Nothing, A: variant of type_parts.Nothing>
   var core = Core {
     at: start.at,
     depth: start.depth,
-    spare: start.spare,
+    horizon: start.horizon,
     code_size: start.code_size,
   }
 
@@ -120,6 +124,8 @@ fn run_slots<G: variant of type_parts.Nothing, A: variant of type_parts.Nothing>
 
       // Every change so far has been counted, and none has alarmed a watchpoint.
       invariant watch.watchpoints.is_quiet(context.leg.trip, core.time(context))
+
+      if core.at > core.horizon { fail Stall.low_on_budget }
 
       // This is cheaper than the guard that it replaces, whose limit was worked out in each pass.
       if core.at > last_window { panic("the slots go on past the end of the code") }
@@ -168,7 +174,10 @@ fn run_slots<G: variant of type_parts.Nothing, A: variant of type_parts.Nothing>
       }
     }
   } catch stall {
-    (stall, Core { at: core.at, depth: core.depth, spare: core.spare, code_size: core.code_size })
+    (
+      stall,
+      Core { at: core.at, depth: core.depth, horizon: core.horizon, code_size: core.code_size },
+    )
   }
 }
 
@@ -184,20 +193,21 @@ inline fn Core.walk(
   proved require rest.watch.is_due(context.leg, @time(context))
   proved require rest.watch.watchpoints.is_quiet(context.leg.trip, @time(context))
   proved require paced.walk.size > 0 and paced.walk.is_loop_at(context.run().code, 4 * @at)
-  proved require are_ignored(context.leg, @at, paced.walk.size)
+  proved require are_ignored(context.leg, @at, paced.walk.size) and @at <= @horizon
   claim @is_on_course(context, registers, memory, rest.calls, rest.output)
   claim rest.watch.is_due(context.leg, @time(context) + 1)
   claim rest.watch.watchpoints.is_quiet(context.leg.trip, @time(context))
   claim @at == old @at
+    and @at <= @horizon
     and @time(context) >= (old self).time(context)
     and paced.walk == old paced.walk
 
   spec start = @snapshot(context, registers, memory, rest.calls, rest.output)
-  @spare -= paced.run_unless_resting(
+  @horizon -= paced.run_unless_resting(
     edit registers,
     edit memory,
     u16(@code_size),
-    @spare,
+    @horizon - @at,
     proof_only(context.run()),
     proof_only(start),
   )
@@ -258,12 +268,15 @@ inline fn Core.perform_watched(
   proved require @is_on_course(context, registers, memory, calls, output)
     and code.loaded == trip.run.code
   proved require slot.is_for(trip.run.code, @at) and action == slot.action and action is not :trap
+  proved require @at <= @horizon
   proved require watch.is_due(context.leg, @time(context) + 1)
     and watch.watchpoints.is_quiet(trip, @time(context))
   claim @is_on_course(context, registers, memory, calls, output) and @time(context) >= since
   claim watch.is_due(context.leg, @time(context) + if fails :needs_plain_step { 1 } else { 0 })
   claim trip.is_watched(watch.watchpoints, @time(context))
   claim watch.watchpoints.is_alarmed() == (fails :at_trap)
+  claim never fails :low_on_budget
+  claim if fails :needs_plain_step { @time(context) < context.deadline }
 
   spec before = @snapshot(context, registers, memory, calls, output)
   proof semantics.reaches_next(trip.run, before)
@@ -296,7 +309,9 @@ inline fn Core.follow(
   proved require @is_on_course(context, registers, memory, calls, output)
   proved require watch.is_due(context.leg, @time(context))
   proved require watch.watchpoints.is_quiet(context.leg.trip, @time(context))
-  proved require can_follow(recipe, slots, @at, context.leg)
+  proved require can_follow(recipe, slots, @at, context.leg) and @at <= @horizon
+  claim never fails :low_on_budget
+  claim if fails :needs_plain_step { @time(context) < context.deadline }
   claim @is_on_course(context, registers, memory, calls, output)
   claim @time(context) >= (old self).time(context)
   claim watch.is_due(context.leg, @time(context) + if fails :needs_plain_step { 1 } else { 0 })
@@ -368,12 +383,15 @@ inline fn Core.step(
   proved require watch.watchpoints.is_quiet(context.leg.trip, @time(context))
   proved require position < max_steps and can_follow(recipe, slots, @at - position, context.leg)
   proved require position == 0 or @holds_result(slots[position - 1], registers)
+  proved require @at - position <= @horizon
+  claim never fails :low_on_budget
+  claim if fails :needs_plain_step { @time(context) < context.deadline }
   claim @is_on_course(context, registers, memory, calls, output)
   claim @time(context) >= (old self).time(context)
   claim watch.is_due(context.leg, @time(context) + if fails :needs_plain_step { 1 } else { 0 })
   claim watch.watchpoints.is_quiet(context.leg.trip, @time(context))
   claim if succeeds and result {
-    @at == old @at + 1 and @holds_result(slots[position], registers)
+    @at == old @at + 1 and @horizon == old @horizon and @holds_result(slots[position], registers)
   }
 
   step = recipe.step(position) else return false
@@ -398,7 +416,7 @@ inline fn Core.perform(
   spec code = context.run().code
   spec before = (old self).snapshot(context, old registers, old memory, old calls, old output)
   proved require @is_in_bounds(context, calls) and before.is_sound(code.size)
-  proved require @can_perform(step, slot, registers, code)
+  proved require @can_perform(step, slot, registers, code) and @at < @horizon + max_steps
   claim @is_in_bounds(context, calls)
   claim if fails {
     @snapshot(context, registers, memory, calls, output) == before
@@ -486,10 +504,8 @@ inline fn Core.perform(
 inline fn compares(slot: Slot, x: u16, y: u16) -> Bool { u32(x) -% u32(y) +% slot.n < slot.span }
 
 // These return false, as `perform` does after a jump.
-inline fn Core.jump(edit self, target: Size, skipped: Int) -> Bool fails Stall {
-  spare = @spare + skipped
-  if spare < 0 { fail :needs_plain_step }
-  (@at, @spare) = (target, spare)
+inline fn Core.jump(edit self, target: Size, skipped: Int) -> Bool {
+  (@at, @horizon) = (target, @horizon + skipped)
   false
 }
 

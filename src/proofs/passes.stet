@@ -9,9 +9,7 @@ spec fn Context.run(self) -> Run { @leg.trip.run }
 // The state that a walk or a trap leaves alone.
 spec data Rest { context: Context, watch: Watch, calls: List<u16>, output: List<u8> }
 
-spec fn Core.time(self, context: Context) -> Int {
-  context.deadline - (@spare + @code_size / 4 - @at)
-}
+spec fn Core.time(self, context: Context) -> Int { context.deadline - (@horizon + max_steps - @at) }
 
 spec fn Core.snapshot(
   self,
@@ -32,7 +30,9 @@ spec fn Core.snapshot(
 }
 
 spec fn Core.is_in_bounds(self, context: Context, calls: [u16]) -> Bool {
-  @spare >= 0 and @depth <= calls.size <= max_call_depth and @code_size == context.run().code.size
+  @at <= @horizon + max_steps
+    and @depth <= calls.size <= max_call_depth
+    and @code_size == context.run().code.size
 }
 
 spec fn Core.is_on_course(
