@@ -334,6 +334,9 @@ fn Debugger.resume(
       and @target.machine.returns.size == old @target.machine.returns.size - 1
   }
 
+  // A trap slows the code around it, so a motion only adds one that it can never have to pass.
+  claim before Target.plant(_, address) { motion == Motion.until(address) }
+
   proof trip.keeps_addresses(@watch.breakpoints, since)
   goal = goal_of(motion, @target)
   temporary = @temporary_trap(goal)

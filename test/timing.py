@@ -4,18 +4,23 @@ import resource
 import subprocess
 
 
+def processor_time():
+    usage = resource.getrusage(resource.RUSAGE_CHILDREN)
+    return usage.ru_utime + usage.ru_stime
+
+
 def seconds(lines, commands):
     """Only the last command may be a `continue`, which has to end at a halt."""
     with open("p.s", "w") as source:
         source.write("\n".join(lines))
-    before = resource.getrusage(resource.RUSAGE_CHILDREN).ru_utime
+    before = processor_time()
     result = subprocess.run([os.environ["PROGRAM"], "debug", "p.s"], input="\n".join(commands),
                             text=True, capture_output=True, check=True)
     replies = result.stdout.splitlines()
     if commands[-1] == "continue":
         assert replies.pop(-2).startswith("Halted"), replies[-2:]
     assert all(line.startswith("=>") for line in replies), replies[-2:]
-    return resource.getrusage(resource.RUSAGE_CHILDREN).ru_utime - before
+    return processor_time() - before
 
 
 def expect_as_fast(name, slow, fast):
