@@ -13,8 +13,9 @@
    first instruction as at any other, and at no other time. Each arrival is counted once.
 5. Stepping over a call stops in the frame where I began, even if the call is recursive, and
    stepping out stops in its caller, unless a breakpoint comes first.
-6. Between stops my program runs as fast as it does with no debugger, whatever its size. Each step
-   of a `next N` counts as a stop.
+6. Between stops my program runs as fast as it does with no debugger, whatever its size, and also
+   inside the calls that I step over or out of. Each return from a deeper call may cost as much as
+   passing a breakpoint, and each step of a `next N` counts as a stop.
 7. Everything that my program prints reaches me once, in order, however it's stopped, suspended and
    resumed.
 8. A watchpoint stops my program just after every change that its condition and its hit count say,
@@ -69,8 +70,7 @@
 - The machine pauses about once in a million instructions, to pass on its output and notice Ctrl-C.
   That isn't a check between stops.
 - A trap that doesn't stop the program may stay planted while it's passed.
-- Each step of a `next N` may take 20 to 40 ns, as a stop does. The calls that it steps over run at
-  full speed.
+- Each step of a `next N` may take 20 to 40 ns, as a stop does.
 - An image's header only has the size of its code, so one that's cut short in its data isn't refused.
 - A shift by 16 or more gives 0.
 - If the program stops partway through a line of its output, the debugger ends that line, however

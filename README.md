@@ -129,7 +129,8 @@ of which is the executable. `bench/sessions.py OLD NEW` times two builds, and co
 The machine runs from a decoded copy of the code, which is updated whenever a trap is planted or
 lifted. It takes up to five instructions in one pass (src/groups.stet), and runs a small loop over
 memory many laps at a time (src/walk.stet), but never over a trap. A trap that won't stop the program
-stays planted while its displaced instruction runs.
+stays planted while its displaced instruction runs. `next` and `finish` plant no trap. They hide the
+outer calls from the fast loop, which then stops at the one return that it has no address for.
 
 While there's a watchpoint, each store and push has a trap in the decoded copy, and takes about
 15 ns. Other code runs at full speed, and the tables take a few MB. The watchpoints that a write
@@ -202,8 +203,7 @@ Only tested:
   that the usual loops are walks and run all the laps that they can, that a trap which isn't reached
   never splits the part of a group that runs, and that the usual conditions get quick tests.
   No instruction is slower for being in a large program, and nor is a script of `step N`.
-  No test times `next` or `finish` over a
-  recursive call, which can be much slower than `continue` (REVIEWS.md).
+  `next` and `finish` are timed against `continue` over recursive calls with loops straight after.
   Another script times writes under thousands of watchpoints against passing a breakpoint, and
   checks for full speed in code that writes nothing, and after the last watchpoint has gone.
 - The assembler, parsing expressions, exit codes, and that replies and output aren't held back.

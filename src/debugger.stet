@@ -4,13 +4,12 @@ part proofs/goals
 import ./decoded_code
 import ./expression
 import ./image { Image }
-import ./isa { instruction_size }
 import ./machine { Fault, Machine }
 import ./opcode
 import ./semantics { Run }
 import ./target { Target }
 import ./trip { Progress, Trip, is_over }
-import ./watch { Breakpoint, Frame, Leg, Watch, no_frame }
+import ./watch { Breakpoint, Ending, Leg, Watch, no_ending }
 import ./watchpoints { Watchpoint, Watchpoints }
 
 pub type Count = Int where it >= 1
@@ -349,30 +348,35 @@ fn Debugger.resume(
 }
 
 // Where a motion ends, unless something stops the program first.
-type Goal = steps(since: Int, count: Count) | frame(address: Int, depth: Int?) | nowhere
+type Goal = steps(since: Int, count: Count) | arrival(address: Int) | below(floor: Size) | nowhere
 
 fn goal_of(motion: Motion, target: Target) -> Goal {
+  proved require motion is not :step_out or target.machine.depth() > 0
   claim result.is_for(motion, target.machine.course, target.machine.executed)
 
   proof semantics.stays_sound(target.machine.course, target.machine.executed)
   depth = target.machine.depth()
   match motion {
-    :step_over if target.is_at(opcode.call) => :frame(target.machine.pc + instruction_size, depth)
+    :step_over if target.is_at(opcode.call) => :below(depth + 1)
     :step | :step_over => :steps(target.machine.executed, 1)
-    :step_out => :frame(target.machine.returns[depth - 1], depth - 1)
+    :step_out => :below(depth)
     :proceed => :nowhere
-    :until(address) => :frame(address, none)
+    :until(address) => :arrival(address)
   }
 }
 
-fn Goal.as_frame(self) -> Frame {
-  if self is :frame(address, depth) { Frame { address, depth } } else { no_frame }
+fn Goal.ending(self) -> Ending {
+  match self {
+    :arrival(address) => Ending { address }
+    :below(floor) => Ending { floor }
+    :steps(_, _) | :nowhere => no_ending
+  }
 }
 
 inline fn Goal.is_reached(self, machine: Machine) -> Bool {
   match self {
     :steps(since, count) => machine.executed - since == count
-    :frame(_, _) => @as_frame().matches(machine.pc, machine.depth())
+    :arrival(_) | :below(_) => @ending().matches(machine.pc, machine.depth())
     :nowhere => false
   }
 }
@@ -382,15 +386,10 @@ fn Goal.budget(self, machine: Machine, limit: Int) -> Int {
   if self is :steps(since, count) { min(count - (machine.executed - since), limit) } else { limit }
 }
 
-// Returns where the goal needs a trap of its own. It needs none if a breakpoint's is there, or at
-// the end of the code, where the machine stops anyway.
+// Returns where the goal needs a trap of its own. It needs none if a breakpoint's is there.
 fn Debugger.temporary_trap(self, goal: Goal) -> Int? {
-  :frame(address, _) = goal else return none
-  if @watch.breakpoints.has(address) or address == @target.machine.code_size {
-    none
-  } else {
-    address
-  }
+  :arrival(address) = goal else return none
+  if @watch.breakpoints.has(address) { none } else { address }
 }
 
 fn run_to(
@@ -402,7 +401,7 @@ fn run_to(
   on_pause: fn([u8]) -> Bool,
 ) -> Stop {
   spec since = old target.machine.executed
-  spec leg = Leg { trip, since, frame: goal.as_frame() }
+  spec leg = Leg { trip, since, ending: goal.ending() }
   proved require can_go_on(trip, target, watch)
     and leg.is_trapped_in(target.code, target.decoded.traps_writes)
     and goal.is_ahead(since)
@@ -426,16 +425,14 @@ fn run_to(
   }
 
   claim every at: Int { watch.breakpoints.has(at) == (old watch.breakpoints).has(at) }
-  claim if result is :done and goal is :frame(address, depth) {
-    target.machine.pc == address and (depth is none or depth == target.machine.returns.size)
-  }
+  claim if result is :done and goal is :arrival(address) { target.machine.pc == address }
 
-  watch.frame = goal.as_frame()
+  watch.ending = goal.ending()
   var pause_at = target.machine.executed + time_slice
   loop {
     spec now = target.machine.executed
 
-    invariant can_go_on(trip, target, watch) and watch.frame == leg.frame and now >= since
+    invariant can_go_on(trip, target, watch) and watch.ending == leg.ending and now >= since
     invariant goal.is_ahead(now) and target.decoded.fresh == old target.decoded.fresh
     invariant every time in since..now + 1 {
       trip.stop(time) is none and not goal.is_met(trip.run, since, time)
@@ -480,7 +477,7 @@ fn arrive(target: Target, edit watch: Watch, trip: ProofOnly<Trip>) -> Stop? {
   proved require trip.run == target.machine.course and now > trip.last_counted()
   proved require trip.is_counted(watch.breakpoints, now - 1)
     and not trip.breakpoints.has(trip.run.code.size)
-  claim trip.is_counted(watch.breakpoints, now) and watch.frame == old watch.frame
+  claim trip.is_counted(watch.breakpoints, now) and watch.ending == old watch.ending
   claim identical(watch.watchpoints, old watch.watchpoints)
   claim if target.machine.pc == trip.run.code.size {
     result == Stop.faulted(:end_of_code) and trip.stop(now) is none

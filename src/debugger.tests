@@ -144,7 +144,7 @@ test "a breakpoint that comes first ends a step, which isn't taken up again" {
   expect debugger.go(:proceed) == :halted
 }
 
-test "a step shares the trap of a breakpoint at its return address, and leaves it planted" {
+test "a step counts the hits of a breakpoint at its return address, and leaves it planted" {
   var debugger = at_recursive_call()
   debugger.set_breakpoint(24, Breakpoint { from_hit: 5 })
   expect debugger.go(:step_over) == :done and debugger.place() == (24, 2)

@@ -1,5 +1,5 @@
 // The machine's fast loop, which runs decoded code. It leaves whatever is rare to the plain loop:
-// faults, halts, and the last few instructions of a budget.
+// faults, halts, the return that ends a motion, and the last few instructions of a budget.
 //
 // Its speed depends on what the compiler keeps in the host's registers, so time any change to it
 // with bench/sessions.py.
@@ -16,6 +16,10 @@ pub type Stall = at_trap | needs_plain_step | low_on_budget
 // It counts instructions only when it jumps. `horizon` is the last slot where the budget would have
 // room for a whole pass if the program ran straight on, so no other instruction changes it. `last`
 // is the latest result, for a linked step.
+//
+// It isn't shown the calls below the watch's floor, and `depth` counts the rest. So the return that
+// ends a `next` or a `finish` is left to the plain loop as one with no call is, and needs no trap
+// or test.
 data Core { at: Size, depth: Size, horizon: Int, code_size: CodeSize, last: u16 = 0 }
 
 // How much of the budget is left.
@@ -37,6 +41,8 @@ pub fn Machine.run_fast(
   proved require @is_on_course() and leg.trip.run == @course and code.follows(patched)
   proved require leg.is_trapped_in(patched, code.traps_writes) and watch.is_due(leg, @executed)
   proved require watch.watchpoints.is_quiet(leg.trip, @executed)
+  proved require @returns.size >= leg.ending.floor
+  claim @returns.size >= leg.ending.floor
   claim @is_on_course() and @course == old @course
   claim code.follows(patched)
     and code.fresh == old code.fresh
@@ -53,9 +59,22 @@ pub fn Machine.run_fast(
   if budget < max_steps { return :low_on_budget }
 
   at = @pc / instruction_size
-  start = Core { at, depth: @returns.size, horizon: at + budget - max_steps, code_size: @code_size }
-  @returns.grow_to(min(start.depth + call_room, max_call_depth), 0)
-  spec context = Context { leg, taken: @taken, deadline: @executed + budget }
+  floor = watch.ending.floor
+  start = Core {
+    at,
+    depth: @returns.size - floor,
+    horizon: at + budget - max_steps,
+    code_size: @code_size,
+  }
+
+  spec context = Context {
+    leg,
+    outer: @returns[..floor],
+    taken: @taken,
+    deadline: @executed + budget,
+  }
+
+  @returns.grow_to(min(@returns.size + call_room, max_call_depth), 0)
   proof slots_are_ready(code, patched, leg)
   (stall, end) = run_slots<Group, Action>(
     start,
@@ -63,14 +82,14 @@ pub fn Machine.run_fast(
     edit code.walks,
     edit @registers,
     edit @memory.value,
-    edit @returns,
+    edit @returns[floor..],
     edit @output,
     edit watch,
     patched,
     proof_only(context),
   )
   proof semantics.stays_sound(@course, end.time(context))
-  @returns.truncate(end.depth)
+  @returns.truncate(floor + end.depth)
   @pc = end.at * instruction_size
   @executed += budget - end.left()
   stall
@@ -211,9 +230,7 @@ inline fn Core.walk(
     proof_only(context.run()),
     proof_only(start),
   )
-  prove every time in start.executed..@time(context) + 1 {
-    context.leg.ignores(context.run().at(time).pc)
-  } by {
+  prove every time in start.executed..@time(context) + 1 { context.leg.is_uneventful(time) } by {
     semantics.stays_sound(context.run(), time)
   }
 
@@ -241,13 +258,19 @@ inline fn Core.try_to_pass(
   claim identical(watch.watchpoints, old watch.watchpoints)
 
   proof semantics.stays_sound(context.run(), @time(context))
-  is_passed = watch.try_to_pass(@state(registers, memory), code)
+  is_passed = watch.try_to_pass(@state(watch.ending.floor, registers, memory), code)
   proof if is_passed { watch.passes(old watch, context.leg, @time(context)) }
   is_passed
 }
 
-inline fn Core.state(self, registers: Registers, memory: Memory) -> State {
-  State { code_size: @code_size, pc: @at * instruction_size, depth: @depth, registers, memory }
+inline fn Core.state(self, floor: Size, registers: Registers, memory: Memory) -> State {
+  State {
+    code_size: @code_size,
+    pc: @at * instruction_size,
+    depth: floor + @depth,
+    registers,
+    memory,
+  }
 }
 
 // Performs one slot, and shows the watchpoints any write that it makes.
@@ -289,7 +312,7 @@ inline fn Core.perform_watched(
     proof writes.is_noted(slot, before, trip.run.code, old @at)
     proof semantics.stays_sound(trip.run, since + 1)
     proof watchpoints.write_explains_changes(trip.run, since, write)
-    watch.watchpoints.notice(write, @state(registers, memory), code)
+    watch.watchpoints.notice(write, @state(watch.ending.floor, registers, memory), code)
     proof watch.watchpoints.counts(old watch.watchpoints, trip, since, write)
     if watch.watchpoints.is_alarmed() { fail :at_trap }
   }

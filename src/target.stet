@@ -7,7 +7,7 @@ import ./opcode
 import ./patched_code { PatchedCode }
 import ./semantics
 import ./trip { Trip }
-import ./watch { Leg, Watch, no_frame }
+import ./watch { Leg, Watch, no_ending }
 import ./watchpoints { Watchpoints, write_explains_changes }
 import ./writes { Write }
 
@@ -130,7 +130,8 @@ pub fn Target.is_at(self, code: u8) -> Bool {
   @code.starts_instruction(@machine.pc) and @code.own_byte(@machine.pc) == code
 }
 
-// Runs at full speed, until the machine meets a trap or has executed `budget` instructions.
+// Runs at full speed, until the machine meets a trap, has executed `budget` instructions, or has
+// returned below the watch's floor.
 //
 // Some of the planted traps that it meets are offered to the watch first. If that passes one, the
 // displaced instruction is run, and the trap doesn't end the run. A write that alarms a watchpoint
@@ -155,27 +156,26 @@ pub fn Target.run(edit self, budget: Size, edit watch: Watch, leg: ProofOnly<Leg
     // Each arrival before the one at pc has been counted, and none was a reason to stop.
     invariant watch.is_due(leg, @machine.executed)
 
+    if @machine.depth() < watch.ending.floor { return :paused }
     before = @machine.executed
     stall = @machine.run_fast(edit @decoded, left, edit watch, @code, leg)
     left -= @machine.executed - before
     if left == 0 { return :paused }
-    match stall {
+    exit = match stall {
       :at_trap => return :trapped
       :low_on_budget => {
         spec start = @machine.executed
-        exit = @run_plain(left)
+        plain = @run_plain(1)  // The plain loop knows of no floor.
 
-        proof watch.skips(leg, start, @machine.executed)
-        proof watch.skips_one(leg, @machine.executed)
+        proof watch.skips_one(leg, start)
         proof watch.watchpoints.skips(leg.trip, start, @machine.executed)
-        return exit
+        plain
       }
-      :needs_plain_step => {
-        exit = @step_watched(edit watch.watchpoints, proof_only(leg.trip))
-        if exit is not :paused or watch.watchpoints.is_alarmed() { return exit }
-        left -= 1
-      }
+      :needs_plain_step => @step_watched(edit watch.watchpoints, proof_only(leg.trip))
     }
+
+    if exit is not :paused or watch.watchpoints.is_alarmed() { return exit }
+    left -= 1
   }
 }
 
@@ -208,7 +208,7 @@ pub fn Target.run_alone(edit self, budget: Size) -> Exit {
       watchpoints: watch.watchpoints.described(),
     }
 
-    spec leg = Leg { trip, since: trip.start, frame: no_frame }
+    spec leg = Leg { trip, since: trip.start, ending: no_ending }
     proof watch.watchpoints.stays_empty(trip, @machine.executed)
     exit = if exit is :trapped {
       @step()

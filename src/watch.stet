@@ -1,5 +1,4 @@
-// What the debugger is watching for: its breakpoints and watchpoints, and the frame where a motion
-// ends.
+// What the debugger is watching for: its breakpoints and watchpoints, and where a motion ends.
 part proofs/arrivals
 
 import ./condition { Condition }
@@ -38,15 +37,12 @@ pub spec fn Breakpoint.is_after(self, before: Breakpoint, view: View) -> Bool {
   @is_with_hits(before, before.hits + if before.is_hit(view) { 1 } else { 0 })
 }
 
-// Deeper calls of a recursive function return to the same address, so a step's depth has to match
-// too. With no depth, any will do.
-pub data Frame { address: Int, depth: Int? = none }
+// A motion ends on coming to the address, or once fewer than `floor` calls are open.
+pub data Ending { address: Int = -1, floor: Size = 0 }
 
-pub const no_frame = Frame { address: -1 }
+pub const no_ending = Ending {}
 
-pub inline fn Frame.matches(self, pc: Int, depth: Int) -> Bool {
-  pc == @address and (@depth is none or @depth == depth)
-}
+pub inline fn Ending.matches(self, pc: Int, depth: Int) -> Bool { pc == @address or depth < @floor }
 
 // No breakpoint has this position, since the code has fewer instructions.
 const no_position: u16 = 0xffff
@@ -54,7 +50,7 @@ const no_position: u16 = 0xffff
 pub type Watch {
   pub readonly breakpoints: Map<Int, Breakpoint> = Map(),
   pub watchpoints: Watchpoints = Watchpoints.new(),
-  pub frame: Frame = no_frame,
+  pub ending: Ending = no_ending,
   // For each instruction, its breakpoint's position in that map, which is quicker than its key.
   positions: List<u16>,
 }
@@ -74,7 +70,7 @@ pub type Watch {
   }
 
 pub fn Watch.new(code_size: Size) -> Watch {
-  claim result.breakpoints.is_empty() and result.frame == no_frame
+  claim result.breakpoints.is_empty() and result.ending == no_ending
   claim result.watchpoints.is_empty() and not result.watchpoints.is_alarmed()
 
   Watch { positions: List.filled(code_size / instruction_size, no_position) }
@@ -82,7 +78,7 @@ pub fn Watch.new(code_size: Size) -> Watch {
 
 // Whether the watchpoints and all the other breakpoints are as before, with the same hits.
 pub spec fn Watch.only_changed(self, before: Watch, address: Int) -> Bool {
-  @frame == before.frame and identical(@watchpoints, before.watchpoints) and every other: Int {
+  @ending == before.ending and identical(@watchpoints, before.watchpoints) and every other: Int {
     other == address or identical(@breakpoints.get(other), before.breakpoints.get(other))
   }
 }
@@ -153,15 +149,15 @@ pub inline fn Watch.visit(edit self, state: State, code: PatchedCode) -> Stop? {
   @breakpoints.value_at(position).visit(state, code)
 }
 
-// Does what `visit` would if that wouldn't stop the program, and this isn't the frame. Otherwise it
+// Does what `visit` would if that wouldn't stop the program or end the motion. Otherwise it
 // changes nothing, and returns false.
 pub inline fn Watch.try_to_pass(edit self, state: State, code: PatchedCode) -> Bool {
   proved require is_readable(state, code)
   spec view = View.of(state, code.loaded)
-  claim result == ((old self).stop(view) is none and not @frame.matches(view.pc, view.depth))
+  claim result == ((old self).stop(view) is none and not @ending.matches(view.pc, view.depth))
   claim if result { @is_after(old self, view) } else { identical(self, old self) }
 
-  if @frame.matches(state.pc, state.depth) { return false }
+  if @ending.matches(state.pc, state.depth) { return false }
   position = @positions[state.pc / instruction_size]
   position >= @breakpoints.size or @breakpoints.value_at(position).try_to_pass(state, code)
 }

@@ -1,13 +1,13 @@
 // How a watch keeps up with a trip, though it's only shown the arrivals at its traps.
 part of watch
 
-// One motion of a trip, which begins at the time `since` and may end in a frame.
-pub spec data Leg { trip: Trip, since: Int, frame: Frame }
+// One motion of a trip, which begins at the time `since` and may have an ending.
+pub spec data Leg { trip: Trip, since: Int, ending: Ending }
 
 // The machine stops at the end of the code anyway.
 pub spec fn Leg.needs_trap(self, address: Int) -> Bool {
   @trip.breakpoints.has(address)
-    or (address == @frame.address and 0 <= address < @trip.run.code.size)
+    or (address == @ending.address and 0 <= address < @trip.run.code.size)
 }
 
 pub spec fn Leg.is_trapped_in(self, code: PatchedCode, traps_writes: Bool) -> Bool {
@@ -22,29 +22,33 @@ pub spec fn Leg.ignores(self, address: Int) -> Bool {
   not @needs_trap(address) and @trip.run.code.get(address) != 0xcc and not @trip.watches(address)
 }
 
-pub spec fn Leg.is_in_frame(self, time: Int) -> Bool {
+// Whether there's nothing to count or to stop for at that time.
+pub spec fn Leg.is_uneventful(self, time: Int) -> Bool {
   now = @trip.run.at(time)
-  @frame.matches(now.pc, now.returns.size) and 0 <= now.pc < @trip.run.code.size
+  @ignores(now.pc) and now.returns.size >= @ending.floor
+}
+
+pub spec fn Leg.is_at_ending(self, time: Int) -> Bool {
+  now = @trip.run.at(time)
+  @ending.matches(now.pc, now.returns.size) and 0 <= now.pc < @trip.run.code.size
 }
 
 // Whether it has counted each arrival before `time`, and the program shouldn't have stopped at any.
 pub spec fn Watch.is_due(self, leg: Leg, time: Int) -> Bool {
   opaque
 
-  claim if result { leg.since < time and @frame == leg.frame }
+  claim if result { leg.since < time and @ending == leg.ending }
 
-  @frame == leg.frame
+  @ending == leg.ending
     and leg.trip.start <= leg.since < time
     and leg.trip.is_counted(@breakpoints, time - 1)
     and every earlier in leg.since + 1..time {
-      leg.trip.stop(earlier) is none and not leg.is_in_frame(earlier)
+      leg.trip.stop(earlier) is none and not leg.is_at_ending(earlier)
     }
 }
 
 pub proof fn Watch.skips(self, leg: Leg, from: Int, to: Int) {
-  require from <= to,
-    @is_due(leg, from),
-    every time in from..to { leg.ignores(leg.trip.run.at(time).pc) }
+  require from <= to, @is_due(leg, from), every time in from..to { leg.is_uneventful(time) }
   decreases to - from
   claim @is_due(leg, to)
 
@@ -53,7 +57,7 @@ pub proof fn Watch.skips(self, leg: Leg, from: Int, to: Int) {
 
 pub proof fn Watch.skips_one(self, leg: Leg, time: Int) {
   require leg.since < time
-  claim if leg.ignores(leg.trip.run.at(time).pc) { @is_due(leg, time + 1) == @is_due(leg, time) }
+  claim if leg.is_uneventful(time) { @is_due(leg, time + 1) == @is_due(leg, time) }
 }
 
 pub proof fn Watch.counts(self, before: Watch, trip: Trip, time: Int) {
@@ -74,7 +78,7 @@ pub proof fn Watch.passes(self, before: Watch, leg: Leg, time: Int) {
   spec view = leg.trip.view(time)
 
   require before.is_due(leg, time), @is_after(before, view), before.stop(view) is none
-  require not leg.is_in_frame(time), view.code.get(view.pc) != 0xcc
+  require not leg.is_at_ending(time), view.code.get(view.pc) != 0xcc
 
   claim @is_due(leg, time + 1)
 }

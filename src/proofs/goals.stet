@@ -1,4 +1,5 @@
-// Why one trap at a return address ends a step just where watching the depth would.
+// Why a goal is met just where its motion ends, and a step over a call or out of one is then at the
+// return address.
 part of debugger
 
 // Whether the program is at a point of the trip where it needn't stop, and its hits are up to date.
@@ -20,9 +21,8 @@ spec fn ends(trip: Trip, motion: Motion, since: Int, time: Int) -> Bool {
 spec fn Goal.is_met(self, run: Run, since: Int, time: Int) -> Bool {
   time > since and match self {
     :steps(first, count) => time == first + count
-    :frame(address, none) => run.at(time).pc == address
-    :frame(address, some(depth)) =>
-      run.at(time).pc == address and run.at(time).returns.size == depth
+    :arrival(address) => run.at(time).pc == address
+    :below(floor) => run.at(time).returns.size < floor
     :nowhere => false
   }
 }
@@ -38,12 +38,9 @@ spec fn Goal.is_for(self, motion: Motion, run: Run, since: Int) -> Bool {
     :steps(first, count) => first == since
       and count == 1
       and (motion is :step or (motion is :step_over and not is_at_call))
-    :frame(address, none) => motion == Motion.until(address)
-    :frame(address, some(depth)) if motion is :step_over =>
-      is_at_call and address == now.pc + 4 and depth == now.returns.size
-    :frame(address, some(depth)) => motion is :step_out
-      and depth == now.returns.size - 1
-      and is_in_call(run, since, address, depth)
+    :arrival(address) => motion == Motion.until(address)
+    :below(floor) if motion is :step_over => is_at_call and floor == now.returns.size + 1
+    :below(floor) => motion is :step_out and floor == now.returns.size and floor > 0
     :nowhere => motion is :proceed
   }
 }
@@ -86,10 +83,7 @@ proof fn only_a_call_goes_deeper(run: Run, time: Int) {
 
 proof fn stays_in_call(run: Run, address: Int, depth: Int, from: Int, to: Int) {
   require 0 <= from <= to, is_in_call(run, from, address, depth)
-  require every time in from + 1..to {
-    run.at(time).pc != address or run.at(time).returns.size != depth
-  }
-
+  require every time in from + 1..to { run.at(time).returns.size > depth }
   decreases to - from
   claim every time in from..to + 1 {
     is_in_call(run, time, address, depth)
@@ -133,13 +127,16 @@ proof fn goal_ends_motion(trip: Trip, motion: Motion, goal: Goal, since: Int, no
 
   if since == now { return }
   only_a_call_goes_deeper(run, since)
-  if goal is :frame(address, some(depth)) {
-    stays_in_call(run, address, depth, if motion is :step_over { since + 1 } else { since }, now)
+  :below(floor) = goal else return
+  if motion is :step_over {
+    stays_in_call(run, run.at(since).pc + 4, floor - 1, since + 1, now)
+  } else {
+    stays_in_call(run, run.at(since).returns[floor - 1], floor - 1, since, now)
   }
 }
 
 proof fn missed_nothing(watch: Watch, leg: Leg, goal: Goal, due: Int, now: Int) {
-  require watch.is_due(leg, due), leg.frame == goal.as_frame(), goal.is_ahead(due - 1)
+  require watch.is_due(leg, due), leg.ending == goal.ending(), goal.is_ahead(due - 1)
 
   spec run = leg.trip.run
 

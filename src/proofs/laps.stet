@@ -224,15 +224,18 @@ pub spec fn Walk.is_loop_at(self, code: [u8], top: Int) -> Bool {
 
   @size == @body.size
     and (every i in 0..@body.size { semantics.instruction_at(code, top + 4 * i) == @body[i] })
+    and (every i in 0..@body.size - 1 { @body[i].op is not :call | :ret })
     and every start: Snapshot {
       if start.pc == top { @predicts(start, @body, code.size) }
     }
 }
 
-// Whether the program stays among the `size` instructions from `start` for the next `count`.
+// Whether the program stays among the `size` instructions from `start` for the next `count`, in the
+// same call.
 pub spec fn stays_in(run: Run, start: Snapshot, count: Int, size: Int) -> Bool {
   every time in start.executed..start.executed + count {
     start.pc <= run.at(time).pc < start.pc + 4 * size
+      and run.at(time).returns.size == start.returns.size
   }
 }
 
@@ -244,7 +247,9 @@ proof fn follows_body(run: Run, start: Snapshot, body: [Instruction], count: Int
     semantics.instruction_at(run.code, start.pc + 4 * i) == body[i]
   }
 
+  require every i in 0..body.size - 1 { body[i].op is not :call | :ret }
   decreases count
+  claim count == body.size or partway(start, body, count).returns == start.returns
   claim run.reaches(partway(start, body, count)),
     partway(start, body, count).executed == start.executed + count
   claim stays_in(run, start, count, body.size)

@@ -1,8 +1,9 @@
 // What's known at each pass of the fast loop.
 part of machine
 
-// One run of the fast loop. Its budget is used up at the time `deadline`.
-spec data Context { leg: Leg, taken: List<u8>, deadline: Int }
+// One run of the fast loop. Its budget is used up at the time `deadline`, and `outer` has the calls
+// below its floor.
+spec data Context { leg: Leg, outer: List<u16>, taken: List<u8>, deadline: Int }
 
 spec fn Context.run(self) -> Run { @leg.trip.run }
 
@@ -23,7 +24,7 @@ spec fn Core.snapshot(
     pc: 4 * @at,
     registers,
     memory,
-    returns: calls[..min(@depth, calls.size)],
+    returns: context.outer + calls[..min(@depth, calls.size)],
     executed: @time(context),
     printed: context.taken + output,
   }
@@ -31,7 +32,8 @@ spec fn Core.snapshot(
 
 spec fn Core.is_in_bounds(self, context: Context, calls: [u16]) -> Bool {
   @at <= @horizon + max_steps
-    and @depth <= calls.size <= max_call_depth
+    and context.outer.size == context.leg.ending.floor
+    and @depth <= calls.size <= max_call_depth - context.outer.size
     and @code_size == context.run().code.size
 }
 
