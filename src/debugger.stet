@@ -350,7 +350,7 @@ fn Debugger.resume(
 // Where a motion ends, unless something stops the program first.
 type Goal = steps(since: Int, count: Count) | arrival(address: Int) | below(floor: Size) | nowhere
 
-fn goal_of(motion: Motion, target: Target) -> Goal {
+inline fn goal_of(motion: Motion, target: Target) -> Goal {
   proved require motion is not :step_out or target.machine.depth() > 0
   claim result.is_for(motion, target.machine.course, target.machine.executed)
 
@@ -472,7 +472,7 @@ fn run_to(
 }
 
 // Counts the program's arrival at pc, and returns any reason to stop there.
-fn arrive(target: Target, edit watch: Watch, trip: ProofOnly<Trip>) -> Stop? {
+inline fn arrive(target: Target, edit watch: Watch, trip: ProofOnly<Trip>) -> Stop? {
   spec now = target.machine.executed
   proved require trip.run == target.machine.course and now > trip.last_counted()
   proved require trip.is_counted(watch.breakpoints, now - 1)

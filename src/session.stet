@@ -55,7 +55,7 @@ pub fn Session.prompt(edit self, prompt: Str) fails ReaderGone {
   @expect_reader()
 }
 
-fn Session.expect_reader(self) fails ReaderGone {
+inline fn Session.expect_reader(self) fails ReaderGone {
   if not @replies.have_reader() { fail ReaderGone {} }
 }
 

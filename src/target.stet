@@ -126,7 +126,7 @@ pub inline fn Target.read_into(self, address: Int, edit bytes: [u8]) {
 }
 
 // Returns whether the next instruction has this opcode in the program's own code.
-pub fn Target.is_at(self, code: u8) -> Bool {
+pub inline fn Target.is_at(self, code: u8) -> Bool {
   @code.starts_instruction(@machine.pc) and @code.own_byte(@machine.pc) == code
 }
 
