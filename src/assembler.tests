@@ -47,6 +47,10 @@ test "a mistake is reported with its line" {
   expect problem("halt\n.data\n.text \"a") == "3: the quote isn't closed"
 }
 
+test "a lone CR ends a line, and so a comment" {
+  expect bytes_of("putn 1 ; hi\rputn 2\nhalt") == bytes_of("putn 1\nputn 2\nhalt")
+}
+
 test "a program may fill the memory, but no more" {
   expect bytes_of("halt\n.data\n.zero 65532\nend:").size == 65536
   expect problem("halt\n.data\n.zero 65533") == "3: the program doesn't fit in 64 KiB"
