@@ -51,6 +51,40 @@ test "a lone CR ends a line, and so a comment" {
   expect bytes_of("putn 1 ; hi\rputn 2\nhalt") == bytes_of("putn 1\nputn 2\nhalt")
 }
 
+table LineEnding | text: Str {
+  lf             | "\n"
+  cr_lf          | "\r\n"
+  cr             | "\r"
+}
+
+table Line  | text: Str        | is_instruction: Bool {
+  empty     | ""               | false
+  blank     | " \t"            | false
+  comment   | "; halt"         | false
+  plain     | "putc ';'"       | true
+  commented | "putc 59 ; it's" | true
+}
+
+test "each line ending ends just one line, in any mix" (lines: List<(Line, LineEnding)>) {
+  var source = "", count = 0, instructions = 0
+  for (line, ending) in lines {
+    // An LF straight after a CR is the rest of the same ending.
+    is_joined = source.ends_with("\r") and line is :empty and ending is :lf
+    source.add(line.text + ending.text)
+    count += Int(not is_joined)
+    instructions += Int(line.is_instruction)
+  }
+
+  expect bytes_of("{source}halt") == bytes_of("{"putc 59\n".repeat(instructions)}halt")
+  expect problem("{source}fly") == "{count + 1}: fly isn't an instruction"
+}
+
+test "no line ending can be inside quotes" {
+  ending = each(LineEnding.all).text
+  expect problem("halt\n.data\n.text \"a{ending}b\"") == "3: the quote isn't closed"
+  expect problem("putc '{ending}'") == "1: the quote isn't closed"
+}
+
 test "a program may fill the memory, but no more" {
   expect bytes_of("halt\n.data\n.zero 65532\nend:").size == 65536
   expect problem("halt\n.data\n.zero 65533") == "3: the program doesn't fit in 64 KiB"
