@@ -114,9 +114,11 @@ number n. Words have their low byte first. Below, V is b + n, which is written a
 | `trap` | cc | Stops in the debugger, and otherwise does nothing |
 
 A line of source has any `label:`, an instruction, and a `; comment`. After `.data` come
-`.byte 1, 2`, `.word label`, `.text "hi\n"` and `.zero 16`. An image is the bytes `7f 50 49 50`,
-the size of the code as a word, and then the code and the data. An image that's cut short in its
-data can't be told from a whole one, and the missing bytes read as 0.
+`.byte 1, 2`, `.word label`, `.text "hi\n"` and `.zero 16`. A line ends at LF, CR LF or a lone CR,
+even inside quotes, which are then refused as not closed.
+
+An image is the bytes `7f 50 49 50`, the size of the code as a word, and then the code and the data.
+One that's cut short in its data can't be told from a whole one, and the missing bytes read as 0.
 
 ## Speed
 On one Xeon core it runs the billion instructions of bench/rounds.s in 1 to 1.5 s, with no debugger,

@@ -20,8 +20,10 @@ type Pass {
 data Operand { register: Register? = none, number: Int = 0 }
 
 pub fn assemble(source: Str) -> Program fails SourceError {
-  first = read_source(source, none)
-  second = read_source(source, first.found)
+  // `lines` only knows of LF and CR LF, but a lone CR ends a line too.
+  with_lf = source.replace("\r\n", "\n").replace("\r", "\n")
+  first = read_source(with_lf, none)
+  second = read_source(with_lf, first.found)
   code_size = CodeSize.of(second.data_start else second.bytes.size)
     else fail SourceError { line: 1, message: "a program needs from 1 to 16383 instructions" }
   Program { image: Image { bytes: second.bytes, code_size }, labels: second.found }
