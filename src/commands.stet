@@ -38,7 +38,7 @@ table Verb | word: Str  | short: Str | operands: Str                | summary: S
   next     | "next"     | "n"        | "[N]"                        | "the same, but step over calls"
   finish   | "finish"   | "f"        | ""                           | "step out of the current call"
   until    | "until"    | "u"        | "ADDR"                       | "run until the program next comes to ADDR"
-  restart  | "restart"  | ""         | ""                           | "start again, with the same breakpoints"
+  restart  | "restart"  | ""         | ""                           | "start again, with the same breakpoints and watchpoints"
   regs     | "regs"     | "r"        | ""                           | "show the registers"
   mem      | "mem"      | "x"        | "ADDR [N]"                   | "show N bytes of memory"
   list     | "list"     | "l"        | "[ADDR [N]]"                 | "decode N instructions"

@@ -1188,6 +1188,40 @@ test "LF, CR LF and a lone CR each end a line of source" with scenarios {
   })
 }
 
+test "help lists every command" with scenarios {
+  with_tool(
+    () => expect_session(
+      "fib.s",
+      """
+        > help
+        b  break ADDR [hit N] [if COND]      stop at ADDR when COND holds, from the Nth time on
+        d  delete ADDR                       remove a breakpoint
+        w  watch ADDR [N] [hit K] [if COND]  stop when any of N bytes at ADDR changes
+           unwatch ADDR                      remove a watchpoint
+           clear                             remove all breakpoints and watchpoints
+           breaks                            list them, with their hits
+        c  continue                          run until something stops the program
+        s  step [N]                          run one instruction, or N
+        n  next [N]                          the same, but step over calls
+        f  finish                            step out of the current call
+        u  until ADDR                        run until the program next comes to ADDR
+           restart                           start again, with the same breakpoints and watchpoints
+        r  regs                              show the registers
+        x  mem ADDR [N]                      show N bytes of memory
+        l  list [ADDR [N]]                   decode N instructions
+        bt calls [N]                         show the innermost N calls
+        p  print EXPR                        show a value
+        h  help                              show this
+        q  quit                              leave the debugger
+
+        ADDR, COND and EXPR are made of numbers, labels, r0 to r14, sp, pc, depth, [ADDR] for
+        a word and byte[ADDR], with + - * / % << >> & | ^ == != < <= > >= && || ! and brackets.
+        Comparisons are unsigned. The signed ones are s< s<= s> s>=.
+        """,
+    )
+  )
+}
+
 // These take more than two time slices.
 const long_wait = "mov r3, 20\nwait: add r4, 1\nbne r4, r0, wait\nsub r3, 1\nbne r3, r0, wait"
 
