@@ -4,6 +4,8 @@
 - Ctrl-Z at the prompt drops output that a slow terminal hasn't shown yet, just as Ctrl-C there does.
   Rule 7 forbids that, but one terminal setting covers both keys, and Ctrl-C at the prompt has to
   stay as it is. For now it's a limit. Is that acceptable?
+- So does Ctrl-Z during `run` or a piped script, as with any other tool. Ctrl-C kills those, which
+  would leave `noflsh` set, so they don't touch the terminal. Should rule 7 cover them too?
 
 ## What must always hold
 1. Debugging never changes what my program does.
@@ -80,9 +82,10 @@
   terminal.
 - While a command runs in the foreground, the terminal is set to `noflsh`, so Ctrl-C and Ctrl-Z throw
   away no output, and nothing that's typed ahead. The setting is put back before the prompt and at
-  Ctrl-Z, but not if the debugger is killed, or stopped by SIGSTOP. Any that I change while it's
+  Ctrl-Z, but not if the debugger is killed, or stopped by SIGSTOP. Settings that I change while it's
   suspended are kept.
-- After `bg` the program runs on. It may take a few milliseconds to notice a later `fg`.
+- After `bg` the program runs on, and the job stops when the command ends. It may take a few
+  milliseconds to notice an `fg` before then.
 - If a script started the debugger, the shell may take the terminal at Ctrl-Z before `noflsh` is put
   back. Bash then does that itself, but under dash it stays set until the command ends. Rarely, `bg`
   stops such a job again, and it needs `fg`.

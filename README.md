@@ -81,6 +81,9 @@ Written by 0x0024 <fib+8>: push r1
 =>  0x0028 <fib+12>  12 10 01 00  sub r1, 1
 ```
 
+At a terminal you can suspend a running program with Ctrl-Z and resume it with `fg`, and lose none of
+its output. The shell gets your usual terminal settings meanwhile. NOTES.md has the limits.
+
 Commands can be piped in too, where a line that starts with `;` is a comment. The exit code is 1 if
 a piped command was refused or `run` met a fault, 2 if the arguments or the program couldn't be
 read, 3 if an image couldn't be saved, and otherwise 101 if standard output couldn't be written.
@@ -125,7 +128,7 @@ On one Xeon core it runs the billion instructions of bench/rounds.s in 1 to 1.5 
 with breakpoints that aren't reached, or in a long `step` or `until`. Passing a breakpoint takes about
 10 ns if its condition compares registers, memory or the depth with constants, and somewhat more for
 other short ones. Each step of a `next N` takes 20 to 40 ns, and so does a program's own `trap` with no
-debugger. A stop with `regs`, `list`, `mem` and `calls` takes 1 to 2 µs. It needs about 2.5 MB, most
+debugger. A stop with `regs`, `list`, `mem` and `calls` takes 1 to 2 µs. It needs under 3 MB, most
 of which is the executable. `bench/sessions.py OLD NEW` times two builds, and compares what they print.
 
 The machine runs from a decoded copy of the code, which is updated whenever a trap is planted or
@@ -211,5 +214,5 @@ Only tested:
 - The assembler, parsing expressions, exit codes, and that replies and output aren't held back.
 - That Ctrl-C interrupts the program, and that nothing else does while the replies have a reader.
 - That the debugger ends when its reader has gone, and puts the terminal's settings back.
-- That suspending it loses no output. A script draws runs of Ctrl-Z, `bg`, `fg`, SIGSTOP and `stty`
-  in bash and dash, with and without `tee -i`, and checks the settings that the shell gets back.
+- That suspending a command loses no output. A script draws runs of Ctrl-Z, `bg`, `fg`, SIGSTOP and
+  `stty` in bash and dash, with and without `tee -i`, and checks the settings that the shell gets back.
