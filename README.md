@@ -82,7 +82,7 @@ Written by 0x0024 <fib+8>: push r1
 ```
 
 At a terminal you can suspend a running program with Ctrl-Z and resume it with `fg`, and lose none of
-its output. The shell gets your usual terminal settings meanwhile. NOTES.md has the limits.
+its output. The shell gets your usual terminal settings meanwhile.
 
 Commands can be piped in too, where a line that starts with `;` is a comment. The exit code is 1 if
 a piped command was refused or `run` met a fault, 2 if the arguments or the program couldn't be
@@ -91,6 +91,23 @@ read, 3 if an image couldn't be saved, and otherwise 101 if standard output coul
 Once a write shows that nothing reads its output, as after `| head`, pipdb takes no more commands and
 ends quietly with exit code 141. Ctrl-C ends a plain `tee`, so to keep a log through it, use
 `pipdb debug p.s | tee -i log`.
+
+## Limits
+These limits are known and accepted.
+- **A slow terminal can lose output.** If you press Ctrl-Z at the prompt, during `pipdb run` or in a
+  piped script, the terminal may drop whatever it hasn't shown yet.
+- **Ctrl-C at the prompt can lose output in the same way.** Like Ctrl-Z there, it also erases a
+  half-typed command.
+- **A kill can leave your terminal's settings changed.** While a command runs, pipdb turns on the
+  terminal's `noflsh` setting, so that Ctrl-C and Ctrl-Z throw nothing away. It can't turn that off if
+  it's killed, or stopped by SIGSTOP. You can do so yourself with `stty -noflsh`.
+- **So can Ctrl-Z, if a wrapper script started pipdb.** The shell may take the terminal back before
+  pipdb has turned `noflsh` off. Bash then does that itself, but under dash it stays on until the
+  command ends. Rarely, `bg` stops such a job again, and you have to use `fg`.
+- **Thousands of conditional watchpoints make Ctrl-C and Ctrl-Z slow.** pipdb looks for those keys
+  about once in a million instructions, which can take seconds if each write changes that many.
+- **An image that's cut short in its data isn't refused.** An image only records the size of its
+  code, so the missing bytes read as 0.
 
 ## The machine
 It has 64 KiB of memory, and sixteen 16-bit registers that start at 0. `r0` is always 0, and `r15`
@@ -121,7 +138,6 @@ A line of source has any `label:`, an instruction, and a `; comment`. After `.da
 even inside quotes, which are then refused as not closed.
 
 An image is the bytes `7f 50 49 50`, the size of the code as a word, and then the code and the data.
-One that's cut short in its data can't be told from a whole one, and the missing bytes read as 0.
 
 ## Speed
 On one Xeon core it runs the billion instructions of bench/rounds.s in 1 to 1.5 s, with no debugger,
