@@ -86,3 +86,35 @@ test "a script carries on past a refused command, and then fails" with scenarios
     "pipdb: refused 6 commands",
   ]
 }
+
+test "print works out expressions on the stopped program, and sees no trap" with scenarios {
+  result = debug_with("main: mov r1, -2\npush 0x4142\nlast: halt\n", [
+    "break last",
+    "continue",
+    "print r1 < 1",
+    "print r1 s< 1",
+    "print 1 + 2 * 3 << 1 | 1",
+    "print r1 & 3 == 2",
+    "print 1 << 16",
+    "print 0 && 1 / 0",
+    "print byte[pc]",
+    "print [sp]",
+    "print [0xffff]",
+    "mem sp",
+  ])
+  expect result.exit_code == 1
+    and result.stdout.lines() == [
+      "Set the breakpoint at 0x0008 <last>.",
+      "Breakpoint, hit 1.",
+      "=>* 0x0008 <last>  01 00 00 00  halt",
+      "0 (0x0000)",
+      "1 (0x0001)",
+      "15 (0x000f)",
+      "1 (0x0001)",
+      "0 (0x0000)",
+      "0 (0x0000)",
+      "1 (0x0001)",
+      "16706 (0x4142)",
+      "0xfffe  42 41                                            BA",
+    ]
+}

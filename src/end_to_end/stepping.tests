@@ -1,6 +1,6 @@
 // `step`, `next` and `finish`.
 import server/scenarios
-import ../main { expect_session }
+import ../main { debug_with, expect_session }
 
 const filling_loop = """
   main:   mov r2, 0xff00
@@ -101,4 +101,97 @@ test "a breakpoint at the return address counts every lap inside a next" with sc
     > breaks
     0x001c <fill> from hit 20000: 12,545 hits
     """)
+}
+
+// Adds up 3, 2 and 1 by recursion.
+pub const recursive_sum = """
+  main:   mov r1, 3
+          call sum
+  back:   putn r2
+          putc 10
+          halt
+  sum:    beq r1, r0, out
+          add r2, r1
+          sub r1, 1
+  deeper: call sum
+  out:    ret
+          .data
+  word:   .text "hi\\n"
+  """
+
+test "next N goes on past a return, and finish is refused outside any call" with scenarios {
+  result = debug_with(recursive_sum, [
+    "step 6", "print depth", "next 5", "print depth", "break back hit 2", "finish", "finish",
+    "next", "breaks", "next 9",
+  ])
+  expect result.exit_code == 1
+    and result.stdout.lines() == [
+      "=>  0x0014 <sum>  40 10 24 00  beq r1, r0, out",
+      "2 (0x0002)",
+      "=>  0x0024 <out>  32 00 00 00  ret",
+      "1 (0x0001)",
+      "Set the breakpoint at 0x0008 <back> from hit 2.",
+      "=>* 0x0008 <back>  51 02 00 00  putn r2",
+      "6",
+      "=>  0x000c <back+4>  50 00 0a 00  putc 10",
+      "0x0008 <back> from hit 2: 1 hit",
+      "",
+      "Halted after 21 instructions.",
+      "=>  0x0010 <back+8>  01 00 00 00  halt",
+    ]
+}
+
+test "the limit on calls counts those outside the one that's stepped over" with scenarios {
+  expect_session(
+    "main: call f\nhalt\nf: add r1, 1\nagain: call f\nret\n",
+    """
+      > step 2
+      =>  0x000c <again>  31 00 08 00  call f
+      > next
+      Fault: more than 65535 nested calls.
+      =>  0x000c <again>  31 00 08 00  call f
+      > print depth
+      65535 (0xffff, signed -1)
+      > print r1
+      65535 (0xffff, signed -1)
+      > calls 1
+      at 0x000c <again>
+      called from 0x000c <again>
+      and 65534 more
+      > finish
+      Fault: more than 65535 nested calls.
+      =>  0x000c <again>  31 00 08 00  call f
+      > restart
+      =>  0x0000 <main>  31 00 08 00  call f
+      > calls
+      at 0x0000 <main>
+      """,
+  )
+}
+
+test "a step over the last instruction's call, or out of it, runs off the end" with scenarios {
+  expect_session(
+    "main: jmp last\nleaf: push 7\nout: ret\nlast: call leaf\n",
+    """
+      > watch sp-2
+      Set the watchpoint at 0xfffe (2 bytes).
+      > until out
+      Watchpoint at 0xfffe, hit 1.
+      The word at 0xfffe went from 0 to 7.
+      Written by 0x0004 <leaf>: push 7
+      =>  0x0008 <out>  32 00 00 00  ret
+      > finish
+      Fault: ran off the end of the code.
+      =>  0x0010 <last+4>
+      > calls
+      at 0x0010 <last+4>
+      > restart
+      =>  0x0000 <main>  30 00 0c 00  jmp last
+      > clear
+      Removed 0 breakpoints and 1 watchpoint.
+      > next 2
+      Fault: ran off the end of the code.
+      =>  0x0010 <last+4>
+      """,
+  )
 }
