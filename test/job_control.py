@@ -9,7 +9,8 @@ import time
 from contextlib import suppress
 from pathlib import Path
 
-from slow_terminal import COUNT, PROMPT, SHELL_PROMPT, Shell, Terminal, wait_until, write_program
+from helpers.programs import COUNT, MANY, write_program
+from helpers.terminal import CTRL_C, CTRL_Z, PROMPT, SHELL_PROMPT, Debugger, Shell, wait_until
 
 DEBUG = '"$PROGRAM" debug p.s'
 
@@ -22,13 +23,13 @@ def check_counting():
         shell.read_until(PROMPT)
         shell.type("continue\n")
         shown = shell.read_until(some_numbers)
-        shell.type("\x1a")
+        shell.type(CTRL_Z)
         shown += shell.read_until(SHELL_PROMPT)
         shell.type("fg\n")
         shown += shell.read_until(some_numbers)
 
         time.sleep(0.1)  # The terminal falls behind.
-        shell.type("print 'a'\n\x03")
+        shell.type("print 'a'\n" + CTRL_C)
         shown += shell.read_until("Interrupted.")
 
         # An echo may land in the middle of a number, so this only compares the digits.
@@ -55,7 +56,6 @@ count:  add r1, 1
 printed: jmp count
 """
 ONE_ROUND = bytes(byte for n in range(1, 16385) for byte in [n >> 7 & 127 | 128, n & 127 | 128])
-MANY = 10 ** 12
 MOTIONS = ["continue", f"step {MANY}", f"next {MANY}", "finish", "until never"]
 
 
@@ -68,7 +68,7 @@ def let_run(terminal):
 
 
 def interrupt(terminal):
-    terminal.type("print 'a'\n\x03")
+    terminal.type("print 'a'\n" + CTRL_C)
     terminal.read_until(r"Interrupted\.")
     terminal.read_until(r"97 \(0x0061\)\n")
     terminal.read_until(PROMPT)
@@ -105,7 +105,7 @@ class Job:
         wait_until(lambda: is_stopped(self.shell.job), "all of the job has stopped")
 
     def suspend(self):
-        self.shell.type("\x1a")
+        self.shell.type(CTRL_Z)
         self.wait_for_shell()
         self.expect_usual_settings()
 
@@ -202,12 +202,11 @@ def check_ending_in_the_background(name):
 
 def check_with_no_shell():
     """Nothing could resume it, so Ctrl-Z mustn't stop it."""
-    with Terminal([os.environ["PROGRAM"], "debug", "p.s"]) as terminal:
-        terminal.read_until(PROMPT)
+    with Debugger() as terminal:
         usual = terminal.modes()
         terminal.type("continue\n")
         let_run(terminal)
-        terminal.type("\x1a")
+        terminal.type(CTRL_Z)
         let_run(terminal)
         interrupt(terminal)
         expect_all_marks(terminal)

@@ -1,10 +1,11 @@
 #!/usr/bin/env python3
 # Checks that the built $PROGRAM passes on all that a program prints, once and in order, and that the
 # debugger ends just the lines that are left unfinished.
-import os
 import re
 import subprocess
 import time
+
+from helpers.programs import MANY, PIPDB, write_program
 
 # Each of these is some lines of source, and what they print. `name` is a label for them to use.
 
@@ -50,25 +51,22 @@ PROGRAMS = {
 # The last instruction, the exit code of `run`, and the debugger's explanation.
 ENDINGS = [("halt", 0, rb"Halted after [\d,]+ instructions\.\n"), ("div r1, 0", 1, rb"Fault: division by zero\.\n")]
 POSITION = rb"=>[ *] 0x[^\n]*\n"
-MANY = 10 ** 12
 
 
 def pipdb(mode, commands=(), delay=0):
     """Returns the exit code and the output, of which none is read until after the delay."""
     with open("script", "w") as script:
         script.write("\n".join(commands))
-    with open("script") as script, subprocess.Popen([os.environ["PROGRAM"], mode, "p.s"], stdin=script,
+    with open("script") as script, subprocess.Popen([PIPDB, mode, "p.s"], stdin=script,
                                                     stdout=subprocess.PIPE, stderr=subprocess.DEVNULL) as child:
         time.sleep(delay)
         output = child.stdout.read()
         return child.wait(), output
 
 
-def write_program(pieces, last):
+def write_pieces(pieces, last):
     """The pieces are a function, which returns to `last`. Returns what they print."""
-    with open("p.s", "w") as source:
-        source.write("\n".join(["call work", f"last: {last}", "work:",
-                                *[line for lines, _ in pieces for line in lines], "ret"]))
+    write_program("call work", f"last: {last}", "work:", *[line for lines, _ in pieces for line in lines], "ret")
     return b"".join(printed for _, printed in pieces)
 
 
@@ -83,7 +81,7 @@ def check_session(name, commands, before, printed, after, delay=0):
 
 for name, pieces in PROGRAMS.items():
     for last, exit_code, explanation in ENDINGS:
-        printed = write_program(pieces, last)
+        printed = write_pieces(pieces, last)
         assert pipdb("run") == (exit_code, printed), f"{name}, by run: the output is wrong"
 
         # Resuming after the end mustn't print any of it again.
@@ -98,6 +96,6 @@ for name, pieces in PROGRAMS.items():
         check_session(name, ["step", f"next {MANY}"], POSITION, printed, explanation + POSITION)
 
 # A reader that's slow loses nothing.
-printed = write_program(PROGRAMS["a flood"], "halt")
+printed = write_pieces(PROGRAMS["a flood"], "halt")
 assert pipdb("run", delay=3) == (0, printed)
 check_session("a slow reader", ["next"], b"", printed, POSITION, delay=3)

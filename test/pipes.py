@@ -1,15 +1,15 @@
 #!/usr/bin/env python3
 # Checks that the built program, $PROGRAM, doesn't hold back replies that someone is waiting for.
-import os
 import select
 import subprocess
 
-with open("loop.s", "w") as source:
-    source.write("main: add r1, 1\nbne r1, r0, main\nlap: jmp main\n")
+from helpers.programs import PIPDB, write_program
+
+write_program("main: add r1, 1", "bne r1, r0, main", "lap: jmp main")
 
 
 def start():
-    return subprocess.Popen([os.environ["PROGRAM"], "debug", "loop.s"], bufsize=0,
+    return subprocess.Popen([PIPDB, "debug", "p.s"], bufsize=0,
                             stdin=subprocess.PIPE, stdout=subprocess.PIPE, stderr=subprocess.STDOUT)
 
 

@@ -8,14 +8,15 @@ import subprocess
 import time
 from pathlib import Path
 
-from slow_terminal import COUNT, PROMPT, SHELL_PROMPT, SILENT, Shell, Terminal, wait_until, write_program
+from helpers.programs import COUNT, MANY, PIPDB, SILENT, write_program
+from helpers.terminal import CTRL_C, CTRL_D, PROMPT, SHELL_PROMPT, Shell, Terminal, wait_until
 
 
 def press_ctrl_c(shell):
     shell.read_until(PROMPT)
     shell.type("continue\n")
     wait_until(shell.keeps_output, "the command has begun")
-    shell.type("\x03")
+    shell.type(CTRL_C)
 
     # On a busy machine tee may outlast the reply, and then it's the next prompt that finds it gone.
     time.sleep(0.3)
@@ -41,7 +42,7 @@ check_pipeline(SILENT, "tee log", press_ctrl_c)
 # What's typed after the reader has gone, and what the program is. Each of these leads to a write.
 AFTERWARDS = [
     ("print 1\n", SILENT), ("step\n", SILENT), ("mem 0 65536\n", SILENT), ("\n", SILENT), ("; hi\n", SILENT),
-    ("\x04", SILENT), ("continue\n", COUNT), ("next 1000000000000\n", COUNT), ("continue\n", "putn 1\nhalt"),
+    (CTRL_D, SILENT), ("continue\n", COUNT), (f"next {MANY}\n", COUNT), ("continue\n", "putn 1\nhalt"),
 ]
 
 
@@ -62,7 +63,7 @@ def check_terminal(keys, source, had_ctrl_c, shares_pipe, had_noflsh):
         os.close(writer)
         read_reply(reader, b"(pipdb) ")
         if had_ctrl_c:
-            terminal.type("\x03")
+            terminal.type(CTRL_C)
         if not keys:
             terminal.type("continue\n")
             os.read(reader, 1)
@@ -83,12 +84,12 @@ for case, *circumstances in itertools.product([*AFTERWARDS, ("", COUNT)], *[[Fal
 def ends_with_a_reader_that_takes_a_moment():
     write_program(SILENT)
     reader, writer = os.pipe()
-    with Terminal([os.environ["PROGRAM"], "debug", "p.s"], redirect={1: writer}) as terminal:
+    with Terminal([PIPDB, "debug", "p.s"], redirect={1: writer}) as terminal:
         os.close(writer)
         read_reply(reader, b"(pipdb) ")
         terminal.type("continue\n")
         wait_until(terminal.keeps_output, "the command has begun")
-        terminal.type("\x03")
+        terminal.type(CTRL_C)
         time.sleep(0.01)
         os.close(reader)
         time.sleep(0.5)

@@ -1,4 +1,4 @@
-# A real terminal for the scripts to type at, which shows output more slowly than a program prints it.
+# A real terminal for the scripts to type at, with the debugger or a shell running on it.
 import contextlib
 import os
 import pty
@@ -8,18 +8,12 @@ import signal
 import termios
 import time
 
+from .programs import PIPDB
+
+CTRL_C, CTRL_D, CTRL_Z = "\x03", "\x04", "\x1a"
 PROMPT = r"\(pipdb\) "
 SHELL_PROMPT = r"shell> "
 SHELLS = {"bash": ["bash", "--norc", "--noprofile", "-i"], "dash": ["dash", "-i"]}
-
-# This prints the numbers from 1 on, one to a line, and wraps at 65,536.
-COUNT = "main: add r1, 1\nputn r1\nputc 10\njmp main\n"
-SILENT = "main: jmp main\n"
-
-
-def write_program(source):
-    with open("p.s", "w") as file:
-        file.write(source)
 
 
 def wait_until(is_so, what):
@@ -30,9 +24,13 @@ def wait_until(is_so, what):
 
 
 class Terminal:
-    """Runs a command in a session of its own. `redirect` maps its descriptors to ones of ours."""
+    """Runs a command in a session of its own. `redirect` maps its descriptors to ones of ours.
 
-    def __init__(self, command, redirect={}):
+    A slow terminal shows 4 KB a millisecond at most, so it's always behind a program that prints a
+    lot, and has output that Ctrl-C or Ctrl-Z could throw away. Any other keeps up while it's read.
+    """
+
+    def __init__(self, command, redirect={}, is_slow=True):
         self.pid, self.fd = pty.fork()
         if self.pid == 0:
             for theirs, ours in redirect.items():
@@ -40,6 +38,7 @@ class Terminal:
             signal.signal(signal.SIGPIPE, signal.SIG_DFL)
             settings = {"PS1": SHELL_PROMPT, "TERM": "dumb", "HISTFILE": "", "ENV": ""}
             os.execvpe(command[0], command, os.environ | settings)
+        self.is_slow = is_slow
         self.unread = ""
         self.everything = bytearray()
         self.groups = {self.pid}
@@ -66,10 +65,11 @@ class Terminal:
 
     def read_some(self):
         if select.select([self.fd], [], [], 0.01)[0]:
-            piece = os.read(self.fd, 4096)
+            piece = os.read(self.fd, 4096 if self.is_slow else 65536)
             self.everything += piece
             self.unread += piece.decode("latin-1").replace("\r", "")
-            time.sleep(0.001)
+            if self.is_slow:
+                time.sleep(0.001)
 
     def read_until(self, pattern):
         """Returns what's shown up to the end of the pattern, without the CRs."""
@@ -80,6 +80,22 @@ class Terminal:
             self.read_some()
         shown, self.unread = self.unread[:found.end()], self.unread[found.end():]
         return shown
+
+
+class Debugger(Terminal):
+    """Debugs p.s with no shell, and begins at the first prompt."""
+
+    def __init__(self, is_slow=True):
+        super().__init__([PIPDB, "debug", "p.s"], is_slow=is_slow)
+        self.read_until(PROMPT)
+
+    def reply_to(self, command):
+        """Returns what's shown up to the next prompt, which begins with the command's echo."""
+        self.type(command + "\n")
+        return self.read_until(PROMPT)
+
+    def expect_clean_exit(self):
+        assert os.waitpid(self.pid, 0)[1] == 0
 
 
 class Shell(Terminal):
