@@ -1,8 +1,7 @@
 #!/usr/bin/env python3
 # Checks that each way to resume runs a program as fast as the built $PROGRAM does with no debugger.
-import os
-import resource
-import subprocess
+from helpers.programs import MANY, write_program
+from helpers.timing import expect_as_fast, timed
 
 # Each is the body of a function, and takes about a tenth of a second in all its rounds.
 WORK = {
@@ -13,7 +12,6 @@ WORK = {
 
 # These are never reached, though they're right beside the code that runs.
 UNREACHED = ["break before", "break after if r1 == 1"]
-MANY = 10 ** 12
 
 # The commands, and the label where they should leave the program.
 MOTIONS = {
@@ -28,36 +26,18 @@ MOTIONS = {
 }
 
 
-def pipdb(mode, commands=()):
-    """Returns the lines printed, and the processor time that it took."""
-    before = resource.getrusage(resource.RUSAGE_CHILDREN).ru_utime
-    result = subprocess.run([os.environ["PROGRAM"], mode, "work.s"], input="\n".join(commands),
-                            text=True, capture_output=True, check=True)
-    return result.stdout.splitlines(), resource.getrusage(resource.RUSAGE_CHILDREN).ru_utime - before
-
-
-def slowdown(commands, label):
-    alone = pipdb("run")[1]
-    lines, debugged = pipdb("debug", UNREACHED + commands)
-    assert lines[-1].startswith("=>") and f"<{label}>" in lines[-1], lines
-    return debugged / alone
-
-
 def expect_full_speed(name, commands, label):
-    # A busy machine can slow either run of a pair, so this asks for two good pairs in twelve.
-    ratios = []
-    while sum(ratio < 1.5 for ratio in ratios) < 2:
-        assert len(ratios) < 12, f"{name}: slower by factors of {ratios}"
-        ratios.append(slowdown(commands, label))
-    print(f"{name}: {ratios[-1]:.2f} of the time alone")
+    def time_debugged():
+        lines, seconds = timed("debug", UNREACHED + commands)
+        assert lines[-1].startswith("=>") and f"<{label}>" in lines[-1], lines
+        return seconds
+
+    expect_as_fast(name, time_debugged, lambda: timed("run")[1])
 
 
 for work, (rounds, body) in WORK.items():
-    with open("work.s", "w") as source:
-        source.write("\n".join(["call work", "back: mov r1, 1", "end: halt", "before: halt",
-                                f"work: mov r2, {rounds}", "round:", *body, "sub r2, 1",
-                                "bne r2, r0, round", "leaf: ret", "after: halt"]))
-
+    write_program("call work", "back: mov r1, 1", "end: halt", "before: halt", f"work: mov r2, {rounds}",
+                  "round:", *body, "sub r2, 1", "bne r2, r0, round", "leaf: ret", "after: halt")
     for motion, (commands, label) in MOTIONS.items():
         expect_full_speed(f"{motion}, on {work}", commands, label)
 
@@ -70,6 +50,5 @@ BESIDE = {
 }
 
 for place, body in BESIDE.items():
-    with open("work.s", "w") as source:
-        source.write("\n".join(["jmp main", "before: halt", "main:", *body, "halt", "after: halt"]))
+    write_program("jmp main", "before: halt", "main:", *body, "halt", "after: halt")
     expect_full_speed(f"until, {place}", ["until goal"], "goal")

@@ -1,14 +1,15 @@
 #!/usr/bin/env python3
 # Checks that the built $PROGRAM steps over a call, or out of one, as fast as it continues.
-from timing import expect_as_fast
+from helpers.programs import write_program
+from helpers.timing import expect_as_fast, time_motions
 
 
 def check(name, source):
     """Nearly all of the program's work is inside the first call from `site`."""
-    lines = source.splitlines()
+    write_program(source)
     for commands in [["next"], ["step", "finish"]]:
-        expect_as_fast(f"{commands[-1]}, with {name}", (lines, ["until site", *commands]),
-                       (lines, ["until site", "continue"]))
+        expect_as_fast(f"{commands[-1]}, with {name}", lambda: time_motions(["until site", *commands]),
+                       lambda: time_motions(["until site", "continue"]))
 
 
 check("rec.s", """

@@ -1,10 +1,20 @@
 #!/usr/bin/env python3
 # Checks that a script of `step N` takes the built $PROGRAM no longer in a large program.
-from timing import expect_as_fast
+from helpers.programs import write_program
+from helpers.timing import expect_as_fast, time_motions
+
+
+def time_steps(lines, count, times):
+    write_program(*lines)
+    return time_motions([f"step {count}"] * times)
+
+
+def compare(name, large, small, count, times):
+    expect_as_fast(name, lambda: time_steps(large, count, times), lambda: time_steps(small, count, times))
+
 
 SMALL = ["main: mov r2, 0xff00", "fill: storeb r1, [r2]", "add r2, 1", "bne r2, r0, fill", "add r1, 1", "jmp main"]
-STEPS = ["step 10000"] * 50_000
-expect_as_fast("large.s", (SMALL + ["halt"] * 16_000, STEPS), (SMALL, STEPS))
+compare("large.s", SMALL + ["halt"] * 16_000, SMALL, 10_000, 50_000)
 
 # Each loop is in two halves, and never ends. The last branch is always taken, though only a run can
 # tell, so the code after it looks as if it could be reached.
@@ -22,10 +32,10 @@ for name, (first, second) in LOOPS.items():
     for place, large in {"before": [*PADDING, *first, *second], "inside": [*first, *PADDING, *second],
                          "after": [*first, *second, *PADDING]}.items():
         for count, times in [(100, 400_000), (10_000, 20_000)]:
-            steps = [f"step {count}"] * times
-            expect_as_fast(f"step {count} on {name}, with padding {place}",
-                           (["jmp main", *large], steps), (["jmp main", *first, *second], steps))
+            compare(f"step {count} on {name}, with padding {place}",
+                    ["jmp main", *large], ["jmp main", *first, *second], count, times)
 
 # Nor may it matter that the code is reached, and has no jump for longer than a step lasts.
 STRAIGHT = ["main:", *["add r1, 1", "xor r3, r1"] * 8000, "jmp main"]
-expect_as_fast("straight code", (STRAIGHT, ["step 5000"] * 40_000), (STRAIGHT, ["step 200000000"]))
+expect_as_fast("straight code", lambda: time_steps(STRAIGHT, 5000, 40_000),
+               lambda: time_steps(STRAIGHT, 200_000_000, 1))

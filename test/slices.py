@@ -1,10 +1,11 @@
 #!/usr/bin/env python3
 # Checks that no instruction, when it's in a loop, makes the built $PROGRAM hold back the output
 # before it, or take longer because of code that it never reaches.
-import os
-import resource
 import select
 import subprocess
+
+from helpers.programs import PIPDB, write_program
+from helpers.timing import timed
 
 # Between them they have every instruction but `halt`.
 BODIES = [
@@ -17,21 +18,16 @@ BODIES = [
 
 def write_loop(body, ending, padding=0):
     """The program prints a line, runs the body about four million times, and then the ending."""
-    with open("loop.s", "w") as source:
-        source.write("\n".join(["putc '!'", "putc 10", "mov r2, 60", f"top: {body}",
-                                "on: add r1, 1", "bne r1, r0, top", "sub r2, 1", "bne r2, r0, top",
-                                ending, "leaf: ret", *["halt"] * padding]))
-
-
-def start(mode, stdout):
-    with open("script") as script:
-        return subprocess.Popen([os.environ["PROGRAM"], mode, "loop.s"], stdin=script, stdout=stdout)
+    write_program("putc '!'", "putc 10", "mov r2, 60", f"top: {body}", "on: add r1, 1", "bne r1, r0, top",
+                  "sub r2, 1", "bne r2, r0, top", ending, "leaf: ret", *["halt"] * padding)
 
 
 def shows_output(mode, body):
     write_loop(body, "jmp top")
-    with start(mode, subprocess.PIPE) as child:
+    with subprocess.Popen([PIPDB, mode, "p.s"], stdin=subprocess.PIPE, stdout=subprocess.PIPE) as child:
         try:
+            child.stdin.write(b"continue\n")
+            child.stdin.close()
             return select.select([child.stdout], [], [], 30)[0] and child.stdout.readline() == b"!\n"
         finally:
             child.kill()
@@ -39,18 +35,14 @@ def shows_output(mode, body):
 
 def seconds(mode, body, padding):
     write_loop(body, "halt", padding)
-    before = resource.getrusage(resource.RUSAGE_CHILDREN).ru_utime
-    assert start(mode, subprocess.DEVNULL).wait() == 0
-    return resource.getrusage(resource.RUSAGE_CHILDREN).ru_utime - before
+    return timed(mode, ["continue"], stdout=subprocess.DEVNULL)[1]
 
 
 def ignores_padding(mode, body):
-    # The padding takes a moment to assemble, and a busy machine can slow either run of a pair.
+    # These runs are too short for `expect_as_fast`, since assembling the padding takes about as long.
+    # A busy machine can slow either run of a pair.
     return any(seconds(mode, body, 16000) < 2 * seconds(mode, body, 0) + 0.1 for _ in range(5))
 
-
-with open("script", "w") as script:
-    script.write("continue\n")
 
 problems = []
 for mode in ["run", "debug"]:
