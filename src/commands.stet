@@ -1,9 +1,10 @@
 // The commands that the user types, and how they're read.
 import scan { Scanner }
 import ./condition { Condition }
-import ./debugger { Count, Motion }
+import ./count { Count }
 import ./expression { Expression }
 import ./labels { Labels }
+import ./motion { Motion }
 import ./syntax { name_chars }
 import ./watch { Breakpoint }
 import ./watchpoints { Watchpoint }

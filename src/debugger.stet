@@ -1,30 +1,18 @@
 // Breakpoints, watchpoints, and the ways to resume a program. This module uses no ports.
 part proofs/goals
 
+import ./count { Count }
 import ./decoded_code
-import ./expression
 import ./image { Image }
-import ./machine { Fault, Machine }
+import ./machine { Machine }
+import ./motion { Motion }
 import ./opcode
 import ./semantics { Run }
+import ./stop { Stop }
 import ./target { Target }
 import ./trip { Progress, Trip, is_over }
 import ./watch { Breakpoint, Ending, Leg, Watch, no_ending }
 import ./watchpoints { Watchpoint, Watchpoints }
-
-pub type Count = Int where it >= 1
-
-pub type Motion = step | step_over | step_out | proceed | until(address: Int)
-
-pub type Stop =
-  | done  // The motion has ended where it should.
-  | breakpoint
-  | bad_condition(expression.Problem)
-  | own_trap
-  | watchpoint  // This is only given if there's no other reason. The watchpoints have their alarms.
-  | interrupted
-  | halted
-  | faulted(Fault)
 
 pub type Debugger {
   pub readonly target: Target,

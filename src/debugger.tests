@@ -9,6 +9,7 @@ import ./model { Model }
 import ./plain_debugger { PlainBreakpoint, PlainCondition, PlainDebugger, PlainWatchpoint }
 import ./tally
 import ./samples { image_with_group, image_with_loop, pick, random_image }
+import ./expression
 
 fn debug(source: Str) -> Debugger { Debugger.new(assembler.assemble(source).image) }
 

@@ -1,9 +1,10 @@
 // A debugger with no traps, which looks at its breakpoints and watchpoints after every instruction.
 import random
-import ./debugger { Motion, Stop }
 import ./image { Image }
 import ./model { Model }
+import ./motion { Motion }
 import ./samples { pick }
+import ./stop { Stop }
 
 pub data PlainDebugger {
   model: Model,

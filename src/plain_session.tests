@@ -1,13 +1,14 @@
 // Makes up random scripts, and works out the replies to them with the plain debugger.
 import random
 import ./assembler { Program }
-import ./debugger { Motion, Stop }
-import ./model { Model, Written }
-import ./plain_debugger { PlainBreakpoint, PlainCondition, PlainDebugger, PlainWatchpoint }
 import ./isa
-import ./views
+import ./model { Model, Written }
+import ./motion { Motion }
+import ./plain_debugger { PlainBreakpoint, PlainCondition, PlainDebugger, PlainWatchpoint }
 import ./plain_views
 import ./samples { pick }
+import ./stop { Stop }
+import ./views
 
 // A command that would run more instructions than this is left out, since it may never end.
 const longest_run = 5000

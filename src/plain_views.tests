@@ -1,6 +1,6 @@
 // Slow and plain versions of the views that were tuned, for tests to compare with. They read the
 // plain machine, whose code has never had a trap in it.
-import ./debugger { Count }
+import ./count { Count }
 import ./isa { instruction_size, memory_size, register_name }
 import ./labels { Labels }
 import ./model { Model }

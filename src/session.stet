@@ -2,12 +2,15 @@
 import io
 import ./assembler { Program }
 import ./commands { Command }
-import ./debugger { Count, Debugger, Motion, Stop }
+import ./count { Count }
+import ./debugger { Debugger }
 import ./expression { Expression }
 import ./image { Image }
 import ./isa { instruction_size }
 import ./machine { time_slice }
+import ./motion { Motion }
 import ./replies { Replies }
+import ./stop { Stop }
 import ./views { Rows }
 
 // How many instructions before pc a plain `list` shows.

@@ -1,9 +1,10 @@
 // Where a debugger with no traps would stop, if it looked after every instruction. Only proofs use
 // this, and `Debugger.repeat` is proved to do the same.
-import ./debugger { Motion, Stop }
 import ./expression { View }
 import ./machine { Exit }
+import ./motion { Motion }
 import ./semantics { Run, is_write_at }
+import ./stop { Stop }
 import ./watch { Breakpoint }
 import ./watchpoints { Watchpoint, Watchpoints }
 

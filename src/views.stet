@@ -1,6 +1,7 @@
 // The text that shows a stopped program. The views that a script may ask for at every stop add
 // their bytes to `out`, and allocate nothing.
-import ./debugger { Count, Debugger }
+import ./count { Count }
+import ./debugger { Debugger }
 import ./image { Image }
 import ./isa { Instruction, Register, instruction_size, memory_size, register_name, zero_register }
 import ./labels { Labels }

@@ -2,11 +2,12 @@
 part proofs/arrivals
 
 import ./condition { Condition }
-import ./debugger { Count, Stop }
+import ./count { Count }
 import ./expression { View }
 import ./isa { instruction_size }
 import ./machine { State }
 import ./patched_code { PatchedCode }
+import ./stop { Stop }
 import ./trip { Trip }
 import ./watchpoints { Watchpoints }
 

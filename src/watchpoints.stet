@@ -5,13 +5,14 @@
 // distant, and their hits wait in a tally that they share.
 part proofs/changes
 
-import ./debugger { Count, Stop }
+import ./count { Count }
 import ./expression { View }
 import ./isa { memory_size }
 import ./machine { State }
 import ./patched_code { PatchedCode }
 import ./range_index { RangeIndex }
 import ./semantics { Run }
+import ./stop { Stop }
 import ./tally { Tally }
 import ./trip { Trip, Watched }
 import ./watch { Breakpoint, is_readable }
