@@ -6,11 +6,11 @@ import ./expression { Expression }
 import ./labels { Labels }
 import ./motion { Motion }
 import ./syntax { name_chars }
-import ./watch { Breakpoint }
+import ./trigger { Trigger }
 import ./watchpoints { Watchpoint }
 
 pub type Command =
-  | set_breakpoint(address: Expression, Breakpoint)
+  | set_breakpoint(address: Expression, Trigger)
   | remove_breakpoint(address: Expression)
   | set_watchpoint(address: Expression, Watchpoint)
   | remove_watchpoint(address: Expression)
@@ -73,8 +73,7 @@ pub fn parse(line: Str, labels: Labels) -> Command? {
     else fail input.error("{word} isn't a command; try help")
 
   command: Command = match verb {
-    :set =>
-      :set_breakpoint(expression.read(edit input, labels), read_breakpoint(edit input, labels))
+    :set => :set_breakpoint(expression.read(edit input, labels), read_trigger(edit input, labels))
     :delete => :remove_breakpoint(expression.read(edit input, labels))
     :watch =>
       :set_watchpoint(expression.read(edit input, labels), read_watchpoint(edit input, labels))
@@ -101,21 +100,21 @@ pub fn parse(line: Str, labels: Labels) -> Command? {
   command
 }
 
-fn read_breakpoint(edit input: Scanner, labels: Labels) -> Breakpoint {
-  var breakpoint = Breakpoint {}
-  if input.eat_keyword("hit", name_chars) { breakpoint.from_hit = read_count(edit input) }
+fn read_trigger(edit input: Scanner, labels: Labels) -> Trigger {
+  var trigger = Trigger {}
+  if input.eat_keyword("hit", name_chars) { trigger.from_hit = read_count(edit input) }
   if input.eat_keyword("if", name_chars) {
     start = input.offset()
     parsed = expression.read(edit input, labels)
-    breakpoint.condition = Condition.new(input.text_since(start).trim(), parsed)
+    trigger.condition = Condition.new(input.text_since(start).trim(), parsed)
   }
 
-  breakpoint
+  trigger
 }
 
 fn read_watchpoint(edit input: Scanner, labels: Labels) -> Watchpoint {
   size = if input.skip_to_token() is some('0'..='9') { read_count(edit input) } else { 2 }
-  Watchpoint { size, trigger: read_breakpoint(edit input, labels) }
+  Watchpoint { size, trigger: read_trigger(edit input, labels) }
 }
 
 fn count_or(usual: Count, edit input: Scanner) -> Count {

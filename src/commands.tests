@@ -16,17 +16,17 @@ test "commands have short names and usual counts" {
 }
 
 test "a breakpoint takes a hit count and a condition" {
-  expect parsed("b 8") == :set_breakpoint(:constant(8), Breakpoint {})
+  expect parsed("b 8") == :set_breakpoint(:constant(8), Trigger {})
   condition = Condition.new("!r1", :is_zero(:register(1)))
   expect parsed("break 8 hit 3 if !r1 ")
-    == :set_breakpoint(:constant(8), Breakpoint { condition, from_hit: 3 })
+    == :set_breakpoint(:constant(8), Trigger { condition, from_hit: 3 })
 }
 
 test "a watchpoint takes a size as well, which is usually a word" {
   expect parsed("w sp") == :set_watchpoint(:register(15), Watchpoint { size: 2 })
   expect parsed("w 8 hit 3")
-    == :set_watchpoint(:constant(8), Watchpoint { size: 2, trigger: Breakpoint { from_hit: 3 } })
-  trigger = Breakpoint { condition: Condition.new("r1", :register(1)), from_hit: 3 }
+    == :set_watchpoint(:constant(8), Watchpoint { size: 2, trigger: Trigger { from_hit: 3 } })
+  trigger = Trigger { condition: Condition.new("r1", :register(1)), from_hit: 3 }
   expect parsed("watch 8 0x10 hit 3 if r1")
     == :set_watchpoint(:constant(8), Watchpoint { size: 16, trigger })
   expect problem(each("w 8 0", "w 8 2x", "w 8 hit 0")) == "expected a count of 1 or more"

@@ -10,8 +10,9 @@ import ./opcode
 import ./semantics { Run }
 import ./stop { Stop }
 import ./target { Target }
+import ./trigger { Trigger }
 import ./trip { Progress, Trip, is_over }
-import ./watch { Breakpoint, Ending, Leg, Watch, no_ending }
+import ./watch { Ending, Leg, Watch, no_ending }
 import ./watchpoints { Watchpoint, Watchpoints }
 
 pub type Debugger {
@@ -43,13 +44,13 @@ pub fn Debugger.new(image: Image) -> Debugger {
 }
 
 // Replaces any breakpoint that's already at the address.
-pub fn Debugger.set_breakpoint(edit self, address: Int, take breakpoint: Breakpoint) {
+pub fn Debugger.set_breakpoint(edit self, address: Int, take trigger: Trigger) {
   require @target.code.starts_instruction(address)
-  claim @watch.breakpoints.has(address) and identical(@watch.breakpoints[address], breakpoint)
+  claim @watch.breakpoints.has(address) and identical(@watch.breakpoints[address], trigger)
   claim @watch.only_changed(old @watch, address) and identical(@target.machine, old @target.machine)
 
   @target.plant(address)
-  @watch.set(address, breakpoint)
+  @watch.set(address, trigger)
 }
 
 pub fn Debugger.remove_breakpoint(edit self, address: Int) {
@@ -179,9 +180,11 @@ pub fn Debugger.repeat(
 
   // A plain breakpoint on the first instruction stops the program before anything has run.
   spec is_due_at_once = trip.is_first
-    and trip.breakpoints.get(0) is some(Breakpoint { condition: none, from_hit: 1, hits: 0 })
+    and trip.breakpoints.get(0) is some(Trigger { condition: none, from_hit: 1, hits: 0 })
   claim if is_due_at_once {
-    result is :breakpoint and @target.machine.executed == 0 and @watch.breakpoints[0].hits == 1
+    result is :breakpoint(:hit)
+      and @target.machine.executed == 0
+      and @watch.breakpoints[0].hits == 1
   }
 
   // Each hit is counted once, and nothing else about the breakpoints changes.
@@ -240,7 +243,10 @@ pub fn Debugger.repeat(
   if not @has_started {
     @has_started = true
     prove trip.run.at(0).pc == 0
-    prove if is_due_at_once { trip.stop(0) == Stop.breakpoint and trip.hits(0, 0) == 1 }
+    prove if is_due_at_once {
+      trip.stop(0) == Stop.breakpoint(:hit) and trip.hits(0, 0) == 1
+    }
+
     if arrive(@target, edit @watch, proof_only(trip)) is some(stop) { return stop }
   }
 
@@ -476,9 +482,9 @@ inline fn arrive(target: Target, edit watch: Watch, trip: ProofOnly<Trip>) -> St
   }
 
   proof semantics.stays_sound(trip.run, now)
-  stop = watch.visit(target.machine.state(), target.code)
+  alarm = watch.visit(target.machine.state(), target.code)
   proof watch.counts(old watch, trip, now)
-  if stop is not none { return stop }
+  if alarm is some(raised) { return :breakpoint(raised) }
   if target.machine.pc == target.machine.code_size { return :faulted(:end_of_code) }
   if target.is_at(opcode.trap) { return :own_trap }
   if watch.watchpoints.is_alarmed() { :watchpoint } else { none }

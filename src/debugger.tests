@@ -2,14 +2,14 @@ import random
 import scan
 import ./assembler
 import ./condition { Condition }
+import ./expression
 import ./groups { Group }
 import ./labels { Labels }
 import ./long_samples { long_source }
 import ./model { Model }
-import ./plain_debugger { PlainBreakpoint, PlainCondition, PlainDebugger, PlainWatchpoint }
-import ./tally
+import ./plain_debugger { PlainCondition, PlainDebugger, PlainTrigger, PlainWatchpoint }
 import ./samples { image_with_group, image_with_loop, pick, random_image }
-import ./expression
+import ./tally
 
 fn debug(source: Str) -> Debugger { Debugger.new(assembler.assemble(source).image) }
 
@@ -24,9 +24,9 @@ const countdown = "mov r1, 3\nagain: sub r1, 1\nbne r1, r0, again\nhalt"
 
 test "resuming runs the displaced instruction and plants the trap again" {
   var debugger = debug(countdown)
-  debugger.set_breakpoint(4, Breakpoint {})
+  debugger.set_breakpoint(4, Trigger {})
   for left in [3, 2, 1] {
-    expect debugger.go(:proceed) == :breakpoint
+    expect debugger.go(:proceed) == :breakpoint(:hit)
     expect debugger.target.machine.pc == 4 and debugger.target.machine.registers[1] == left
     expect debugger.target.code.bytes[4] == 0xcc
   }
@@ -37,35 +37,35 @@ test "resuming runs the displaced instruction and plants the trap again" {
 
 test "a hit count lets the earlier hits pass" {
   var debugger = debug(countdown)
-  debugger.set_breakpoint(4, Breakpoint { from_hit: 2 })
-  expect debugger.go(:proceed) == :breakpoint and debugger.target.machine.registers[1] == 2
-  expect debugger.go(:proceed) == :breakpoint and debugger.watch.breakpoints[4].hits == 3
+  debugger.set_breakpoint(4, Trigger { from_hit: 2 })
+  expect debugger.go(:proceed) == :breakpoint(:hit) and debugger.target.machine.registers[1] == 2
+  expect debugger.go(:proceed) == :breakpoint(:hit) and debugger.watch.breakpoints[4].hits == 3
 }
 
 test "only the arrivals that meet the condition are hits" {
   var debugger = debug(countdown)
-  debugger.set_breakpoint(4, Breakpoint { condition: condition("r1 & 1"), from_hit: 2 })
-  expect debugger.go(:proceed) == :breakpoint and debugger.target.machine.registers[1] == 1
+  debugger.set_breakpoint(4, Trigger { condition: condition("r1 & 1"), from_hit: 2 })
+  expect debugger.go(:proceed) == :breakpoint(:hit) and debugger.target.machine.registers[1] == 1
   expect debugger.watch.breakpoints[4].hits == 2
 }
 
 test "a condition that can't be worked out stops the program, and isn't a hit" {
   var debugger = debug(countdown)
-  debugger.set_breakpoint(8, Breakpoint { condition: condition("6 / r1 == 1") })
-  expect debugger.go(:proceed) == :bad_condition(:division_by_zero)
+  debugger.set_breakpoint(8, Trigger { condition: condition("6 / r1 == 1") })
+  expect debugger.go(:proceed) == :breakpoint(:bad_condition(:division_by_zero))
   expect debugger.target.machine.registers[1] == 0 and debugger.watch.breakpoints[8].hits == 0
   expect debugger.go(:proceed) == :halted
 }
 
 test "an instruction that jumps to itself hits its breakpoint each time" {
   var debugger = debug("spin: jmp spin")
-  debugger.set_breakpoint(0, Breakpoint { from_hit: 5 })
-  expect debugger.go(:proceed) == :breakpoint and debugger.target.machine.executed == 4
+  debugger.set_breakpoint(0, Trigger { from_hit: 5 })
+  expect debugger.go(:proceed) == :breakpoint(:hit) and debugger.target.machine.executed == 4
 }
 
 test "starting counts one hit, even if the first instruction never runs" {
   var debugger = debug(each("halt", "div r1, 0"))
-  debugger.set_breakpoint(0, Breakpoint { from_hit: 2 })
+  debugger.set_breakpoint(0, Trigger { from_hit: 2 })
   for _ in 0..3 {
     expect debugger.go(each(:proceed, :step, :step_over)) is :halted | :faulted(_)
     expect debugger.watch.breakpoints[0].hits == 1
@@ -74,17 +74,17 @@ test "starting counts one hit, even if the first instruction never runs" {
 
 test "starting meets no breakpoint that was deleted before it, or set after it" {
   var debugger = debug("trap\nhalt")
-  debugger.set_breakpoint(0, Breakpoint {})
+  debugger.set_breakpoint(0, Trigger {})
   debugger.remove_breakpoint(0)
   expect debugger.go(:proceed) == :own_trap and debugger.target.machine.executed == 0
-  debugger.set_breakpoint(0, Breakpoint {})
+  debugger.set_breakpoint(0, Trigger {})
   expect debugger.go(:proceed) == :halted and debugger.watch.breakpoints[0].hits == 0
 }
 
 test "a breakpoint that's passed counts one hit, whatever its instruction then does" {
   last = each("halt", "trap", "div r1, 0", "load r0, [sp-2]\nhalt", "ret")
   var debugger = debug("mov r1, 1\nmov r2, 2\n{last}")
-  debugger.set_breakpoint(8, Breakpoint { from_hit: 5 })
+  debugger.set_breakpoint(8, Trigger { from_hit: 5 })
   expect debugger.go(:proceed) is :halted | :own_trap | :faulted(_)
   expect debugger.watch.breakpoints[8].hits == 1
 }
@@ -97,8 +97,8 @@ test "a program's own trap stops it, and is passed on resuming" {
 
 test "a displaced instruction that faults leaves its trap planted" {
   var debugger = debug("div r1, 0")
-  debugger.set_breakpoint(0, Breakpoint {})
-  expect debugger.go(:proceed) == :breakpoint
+  debugger.set_breakpoint(0, Trigger {})
+  expect debugger.go(:proceed) == :breakpoint(:hit)
   expect debugger.go(:proceed) == :faulted(:division_by_zero)
   expect debugger.target.code.bytes[0] == 0xcc and debugger.target.byte_at(0) == 0x14
 }
@@ -117,8 +117,8 @@ const recursive = """
 // Returns a debugger that's at the recursive call, two calls deep, with no breakpoints.
 fn at_recursive_call() -> Debugger {
   var debugger = debug(recursive)
-  debugger.set_breakpoint(20, Breakpoint { from_hit: 2 })
-  expect debugger.go(:proceed) == :breakpoint and debugger.place() == (20, 2)
+  debugger.set_breakpoint(20, Trigger { from_hit: 2 })
+  expect debugger.go(:proceed) == :breakpoint(:hit) and debugger.place() == (20, 2)
   debugger.remove_breakpoint(20)
   debugger
 }
@@ -139,18 +139,19 @@ test "stepping out of a recursive call stops in its own caller" {
 
 test "a breakpoint that comes first ends a step, which isn't taken up again" {
   var debugger = at_recursive_call()
-  debugger.set_breakpoint(12, Breakpoint {})
-  expect debugger.go(each(:step_over, :step_out)) == :breakpoint and debugger.place() == (12, 3)
+  debugger.set_breakpoint(12, Trigger {})
+  expect debugger.go(each(:step_over, :step_out)) == :breakpoint(:hit)
+    and debugger.place() == (12, 3)
   debugger.remove_breakpoint(12)
   expect debugger.go(:proceed) == :halted
 }
 
 test "a step counts the hits of a breakpoint at its return address, and leaves it planted" {
   var debugger = at_recursive_call()
-  debugger.set_breakpoint(24, Breakpoint { from_hit: 5 })
+  debugger.set_breakpoint(24, Trigger { from_hit: 5 })
   expect debugger.go(:step_over) == :done and debugger.place() == (24, 2)
   expect debugger.watch.breakpoints[24].hits == 4
-  expect debugger.go(:proceed) == :breakpoint and debugger.place() == (24, 1)
+  expect debugger.go(:proceed) == :breakpoint(:hit) and debugger.place() == (24, 1)
 }
 
 test "running to an address stops at the first arrival, at whatever depth" {
@@ -170,10 +171,10 @@ test "running to where the program is goes once round, even at the start" {
 
 test "running to a breakpoint counts its hit, and leaves it planted" {
   var debugger = debug(countdown)
-  debugger.set_breakpoint(4, Breakpoint { from_hit: 2 })
+  debugger.set_breakpoint(4, Trigger { from_hit: 2 })
   expect debugger.go(:until(4)) == :done and debugger.watch.breakpoints[4].hits == 1
-  expect debugger.go(:until(4)) == :breakpoint and debugger.watch.breakpoints[4].hits == 2
-  expect debugger.go(:proceed) == :breakpoint and debugger.watch.breakpoints[4].hits == 3
+  expect debugger.go(:until(4)) == :breakpoint(:hit) and debugger.watch.breakpoints[4].hits == 2
+  expect debugger.go(:proceed) == :breakpoint(:hit) and debugger.watch.breakpoints[4].hits == 3
 }
 
 test "running to a write leaves it watched" {
@@ -229,10 +230,10 @@ test "watching leaves the code's bytes alone, and the last watchpoint takes its 
 
 test "a write keeps the trap of a breakpoint or of the watchpoints when the other goes" {
   var debugger = debug("mov r1, 1\nmov r2, 2\npush 7\nhalt")
-  debugger.set_breakpoint(8, Breakpoint {})
+  debugger.set_breakpoint(8, Trigger {})
   debugger.set_watchpoint(0xfffe, Watchpoint { size: 2 })
-  expected: Stop = each(:breakpoint, :watchpoint)
-  if expected is :breakpoint {
+  expected: Stop = each(:breakpoint(:hit), :watchpoint)
+  if expected is :breakpoint(_) {
     debugger.remove_watchpoint(0xfffe)
   } else {
     debugger.remove_breakpoint(8)
@@ -256,10 +257,10 @@ test "a watchpoint stops at just its hit number, even after several tallies of c
   image = assembler.assemble(churning).image
   var debugger = Debugger.new(image), plain = PlainDebugger { model: Model.new(image) }
   for (start, size) in [(100, 20), (102, 2), (104, 1), (107, 300), (200, 2)] {
-    debugger.set_watchpoint(start, Watchpoint { size, trigger: Breakpoint { from_hit } })
+    debugger.set_watchpoint(start, Watchpoint { size, trigger: Trigger { from_hit } })
     plain.watchpoints[start] = PlainWatchpoint {
       size,
-      trigger: PlainBreakpoint { condition: :absent, from_hit },
+      trigger: PlainTrigger { condition: :absent, from_hit },
     }
   }
 
@@ -277,11 +278,11 @@ test "a watchpoint stops at just its hit number, even after several tallies of c
 }
 
 // Returns the same hit number and condition for both debuggers.
-fn random_trigger(edit rng: random.Rng) -> (Breakpoint, PlainBreakpoint) {
+fn random_trigger(edit rng: random.Rng) -> (Trigger, PlainTrigger) {
   from_hit = pick(edit rng, [1, 1, 2, 5, 1000, 1_000_000])
   kind = pick(edit rng, PlainCondition.all)
   parsed: Condition? = if kind is :absent { none } else { condition(kind.source) }
-  (Breakpoint { condition: parsed, from_hit }, PlainBreakpoint { condition: kind, from_hit })
+  (Trigger { condition: parsed, from_hit }, PlainTrigger { condition: kind, from_hit })
 }
 
 // Sets a watchpoint, or removes one.
@@ -365,9 +366,9 @@ fn compare_commands(image: Image, is_watching: Bool, edit rng: random.Rng) {
     address = 4 * rng.below(image.code_size / 4)
     match rng.below(12) {
       0 | 1 => {
-        (breakpoint, plain_breakpoint) = random_trigger(edit rng)
-        debugger.set_breakpoint(address, breakpoint)
-        plain.breakpoints[address] = plain_breakpoint
+        (trigger, plain_trigger) = random_trigger(edit rng)
+        debugger.set_breakpoint(address, trigger)
+        plain.breakpoints[address] = plain_trigger
       }
       2 => if plain.breakpoints.swap_remove(address) is not none {
         debugger.remove_breakpoint(address)

@@ -5,18 +5,19 @@ import ./model { Model }
 import ./motion { Motion }
 import ./samples { pick }
 import ./stop { Stop }
+import ./trigger { Alarm }
 
 pub data PlainDebugger {
   model: Model,
-  breakpoints: Map<Int, PlainBreakpoint> = Map(),
+  breakpoints: Map<Int, PlainTrigger> = Map(),
   watchpoints: Map<Int, PlainWatchpoint> = Map(),
-  alarms: Map<Int, Stop> = Map(),
+  alarms: Map<Int, Alarm> = Map(),
   has_started: Bool = false,
 }
 
-pub data PlainWatchpoint { size: Int, trigger: PlainBreakpoint }
+pub data PlainWatchpoint { size: Int, trigger: PlainTrigger }
 
-pub data PlainBreakpoint { condition: PlainCondition, from_hit: Int, hits: Int = 0 }
+pub data PlainTrigger { condition: PlainCondition, from_hit: Int, hits: Int = 0 }
 
 pub table PlainCondition | source: Str {
   absent                 | ""
@@ -41,15 +42,15 @@ fn PlainCondition.holds(self, model: Model) -> Bool? {
   }
 }
 
-fn PlainBreakpoint.count(edit self, model: Model) -> Stop? {
+fn PlainTrigger.count(edit self, model: Model) -> Alarm? {
   is_hit = @condition.holds(model) else return :bad_condition(:division_by_zero)
   if is_hit { @hits += 1 }
-  if is_hit and @hits >= @from_hit { :breakpoint } else { none }
+  if is_hit and @hits >= @from_hit { :hit } else { none }
 }
 
 fn PlainDebugger.arrive(edit self) -> Stop? {
   if edit @breakpoints.get(@model.pc) is some(breakpoint) {
-    if breakpoint.count(@model) is some(stop) { return stop }
+    if breakpoint.count(@model) is some(alarm) { return :breakpoint(alarm) }
   }
 
   if @model.memory[@model.pc] == 0xcc { :own_trap } else { none }
@@ -66,7 +67,7 @@ fn PlainDebugger.count_changes(edit self) {
       }
     }
 
-    if is_changed and watchpoint.trigger.count(@model) is some(stop) { @alarms[start] = stop }
+    if is_changed and watchpoint.trigger.count(@model) is some(alarm) { @alarms[start] = alarm }
   }
 }
 

@@ -4,7 +4,7 @@ import ./assembler { Program }
 import ./isa
 import ./model { Model, Written }
 import ./motion { Motion }
-import ./plain_debugger { PlainBreakpoint, PlainCondition, PlainDebugger, PlainWatchpoint }
+import ./plain_debugger { PlainCondition, PlainDebugger, PlainTrigger, PlainWatchpoint }
 import ./plain_views
 import ./samples { pick }
 import ./stop { Stop }
@@ -91,12 +91,12 @@ fn PlainSession.change_something(edit self, edit rng: random.Rng) {
     else => {
       condition = pick(edit rng, PlainCondition.all)
       from_hit = pick(edit rng, [1, 1, 2, 5, 30, 1000])
-      @set_breakpoint(address, PlainBreakpoint { condition, from_hit })
+      @set_breakpoint(address, PlainTrigger { condition, from_hit })
     }
   }
 }
 
-fn PlainSession.set_breakpoint(edit self, address: Int, breakpoint: PlainBreakpoint) {
+fn PlainSession.set_breakpoint(edit self, address: Int, breakpoint: PlainTrigger) {
   command = "break {address} hit {breakpoint.from_hit}{if_clause(breakpoint.condition)}"
   if @refuse_outside_code(command, address) { return }
   verb = if @debugger.breakpoints.put(address, breakpoint) is none { "Set" } else { "Replaced" }
@@ -123,7 +123,7 @@ fn PlainSession.watch(edit self, edit rng: random.Rng) {
     return @refuse(command, "only the data can be watched, from 0x{code_size.hex(4)} to 0xffff")
   }
 
-  watchpoint = PlainWatchpoint { size, trigger: PlainBreakpoint { condition, from_hit } }
+  watchpoint = PlainWatchpoint { size, trigger: PlainTrigger { condition, from_hit } }
   verb = if @debugger.watchpoints.put(start, watchpoint) is none { "Set" } else { "Replaced" }
   @answer(command, "{verb} the watchpoint at {@describe_watchpoint(start)}.\n")
 }
@@ -184,7 +184,7 @@ fn PlainSession.resume(edit self, edit rng: random.Rng) {
 fn PlainSession.alarms(self) -> Text {
   if @debugger.alarms.is_empty() { return "" }
   lines = @debugger.alarms.keys().sorted().map(start => {
-    if @debugger.alarms[start] is :breakpoint {
+    if @debugger.alarms[start] is :hit {
       "Watchpoint at {@data_place(start)}, hit {@debugger.watchpoints[start].trigger.hits}.\n"
     } else {
       "Watchpoint at {@data_place(start)}, whose condition failed: division by zero.\n"
@@ -207,8 +207,8 @@ fn PlainSession.explanation(self, stop: Stop) -> Text {
   model = @debugger.model
   match stop {
     :done | :watchpoint => ""
-    :breakpoint => "Breakpoint, hit {@debugger.breakpoints[model.pc].hits}.\n"
-    :bad_condition(_) => "Breakpoint, whose condition failed: division by zero.\n"
+    :breakpoint(:hit) => "Breakpoint, hit {@debugger.breakpoints[model.pc].hits}.\n"
+    :breakpoint(:bad_condition(_)) => "Breakpoint, whose condition failed: division by zero.\n"
     :own_trap => "Stopped at the program's own trap.\n"
     :interrupted => "Interrupted.\n"
     :halted => "Halted after {model.executed.with_noun("instruction", "instructions")}.\n"

@@ -67,13 +67,11 @@ pub fn Session.write_failure(self) -> io.Error? { @replies.failure }
 
 fn Session.perform(edit self, command: Command, is_interrupted: fn() -> Bool) fails Refusal {
   match command {
-    :set_breakpoint(place, breakpoint) => {
+    :set_breakpoint(place, trigger) => {
       address = @instruction_address(place)
       verb = if @debugger.watch.breakpoints.has(address) { "Replaced" } else { "Set" }
-      @debugger.set_breakpoint(address, breakpoint)
-      @replies.add(
-        "{verb} the breakpoint at {views.breakpoint(address, breakpoint, @rows.labels)}.\n"
-      )
+      @debugger.set_breakpoint(address, trigger)
+      @replies.add("{verb} the breakpoint at {views.breakpoint(address, trigger, @rows.labels)}.\n")
     }
     :remove_breakpoint(place) => {
       address = @evaluate(place)
@@ -122,7 +120,7 @@ fn Session.perform(edit self, command: Command, is_interrupted: fn() -> Bool) fa
       @debugger.remove_all_watchpoints()
       @replies.add("Removed {breakpoints}{watchpoints}.\n")
     }
-    :show_breakpoints => @replies.add(views.breakpoints(@debugger, @rows.labels, @image))
+    :show_breakpoints => @replies.add(views.breaks(@debugger, @rows.labels, @image))
     :resume(motion, times) => @resume_and_report(motion, times, is_interrupted)
     :run_until(place) => @resume_and_report(:until(@instruction_address(place)), 1, is_interrupted)
     :restart => {
@@ -206,12 +204,12 @@ fn Session.explain(edit self, stop: Stop) {
   machine = @debugger.target.machine
   match stop {
     :done | :watchpoint => {}
-    :breakpoint => @replies.add_with((edit out) => {
+    :breakpoint(:hit) => @replies.add_with((edit out) => {
       out.extend("Breakpoint, hit ")
       out.extend_number(@debugger.watch.breakpoints[machine.pc].hits, 10)
       out.extend(".\n")
     })
-    :bad_condition(problem) =>
+    :breakpoint(:bad_condition(problem)) =>
       @replies.add("Breakpoint, whose condition failed: {problem.message}.\n")
     :own_trap => @replies.add("Stopped at the program's own trap.\n")
     :interrupted => @replies.add("Interrupted.\n")

@@ -1,11 +1,10 @@
 // Why a program that was resumed has stopped.
-import ./expression { Problem }
 import ./machine { Fault }
+import ./trigger { Alarm }
 
 pub type Stop =
   | done  // The motion has ended where it should.
-  | breakpoint
-  | bad_condition(Problem)
+  | breakpoint(Alarm)
   | own_trap
   | watchpoint  // This is only given if there's no other reason. The watchpoints have their alarms.
   | interrupted

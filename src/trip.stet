@@ -5,7 +5,7 @@ import ./machine { Exit }
 import ./motion { Motion }
 import ./semantics { Run, is_write_at }
 import ./stop { Stop }
-import ./watch { Breakpoint }
+import ./trigger { Alarm, Trigger }
 import ./watchpoints { Watchpoint, Watchpoints }
 
 // A program that's resumed at the time `start`, with these breakpoints and watchpoints. `is_first`
@@ -14,7 +14,7 @@ pub spec data Trip {
   run: Run,
   start: Int,
   is_first: Bool = false,
-  breakpoints: Map<Int, Breakpoint>,
+  breakpoints: Map<Int, Trigger>,
   watchpoints: Watched,
 }
 
@@ -59,7 +59,7 @@ pub spec fn Trip.hits(self, address: Int, time: Int) -> Int {
 }
 
 // Whether these are its breakpoints, with their hits at that time and nothing else changed.
-pub spec fn Trip.is_counted(self, breakpoints: Map<Int, Breakpoint>, time: Int) -> Bool {
+pub spec fn Trip.is_counted(self, breakpoints: Map<Int, Trigger>, time: Int) -> Bool {
   opaque
 
   every address: Int {
@@ -71,7 +71,7 @@ pub spec fn Trip.is_counted(self, breakpoints: Map<Int, Breakpoint>, time: Int) 
   }
 }
 
-pub proof fn Trip.keeps_addresses(self, breakpoints: Map<Int, Breakpoint>, time: Int) {
+pub proof fn Trip.keeps_addresses(self, breakpoints: Map<Int, Trigger>, time: Int) {
   require @is_counted(breakpoints, time)
 
   about @is_counted(breakpoints, time)
@@ -85,8 +85,8 @@ pub spec fn Trip.stop(self, time: Int) -> Stop? {
   if time <= @last_counted() { return none }
   pc = @run.at(time).pc
   if @breakpoints.get(pc) is some(breakpoint)
-      and breakpoint.stop(@view(time), @hits(pc, time - 1)) is some(stop) {
-    return stop
+      and breakpoint.alarm(@view(time), @hits(pc, time - 1)) is some(alarm) {
+    return :breakpoint(alarm)
   }
 
   if @run.code.get(pc) == 0xcc { :own_trap } else { none }
@@ -115,9 +115,9 @@ pub spec fn Trip.watch_hits(self, start: Int, time: Int) -> Int {
 }
 
 // Why a watchpoint stops the program at `time`, if it does.
-pub spec fn Trip.alarm(self, start: Int, time: Int) -> Stop? {
+pub spec fn Trip.alarm(self, start: Int, time: Int) -> Alarm? {
   if not @is_changed(start, time) { return none }
-  (try @watchpoints.setting(start)).trigger.stop(@view(time), @watch_hits(start, time - 1))
+  (try @watchpoints.setting(start)).trigger.alarm(@view(time), @watch_hits(start, time - 1))
 }
 
 pub spec fn Trip.is_alarmed(self, time: Int) -> Bool {
@@ -197,7 +197,7 @@ pub spec fn Trip.explains(self, stop: Stop, time: Int, is_done: Bool) -> Bool {
 // Whether a watchpoint with no condition and no hit number starts there, and covers the address.
 pub spec fn Watched.guards(self, start: Int, address: Int) -> Bool {
   @setting(start) is some(Watchpoint { size, trigger })
-    and trigger is Breakpoint { condition: none, from_hit: 1, .. }
+    and trigger is Trigger { condition: none, from_hit: 1, .. }
     and @hits(start) >= 0
     and 0 <= start <= address < min(start + size, 0x10000)
 }

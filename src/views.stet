@@ -6,7 +6,7 @@ import ./image { Image }
 import ./isa { Instruction, Register, instruction_size, memory_size, register_name, zero_register }
 import ./labels { Labels }
 import ./target { Target }
-import ./watch { Breakpoint }
+import ./trigger { Trigger }
 import ./watchpoints { Watchpoint, Watchpoints }
 import ./writes { Write }
 
@@ -211,8 +211,8 @@ pub fn calls(edit out: List<u8>, target: Target, edit rows: Rows, count: Count) 
   if target.machine.depth() > count { out.extend("and {target.machine.depth() - count} more\n") }
 }
 
-pub fn breakpoint(address: Int, breakpoint: Breakpoint, labels: Labels) -> Text {
-  labels.describe(address) + clauses(breakpoint)
+pub fn breakpoint(address: Int, trigger: Trigger, labels: Labels) -> Text {
+  labels.describe(address) + clauses(trigger)
 }
 
 pub fn watchpoint(start: Int, watchpoint: Watchpoint, labels: Labels, image: Image) -> Text {
@@ -220,10 +220,10 @@ pub fn watchpoint(start: Int, watchpoint: Watchpoint, labels: Labels, image: Ima
   "{data_place(start, labels, image)} ({size}){clauses(watchpoint.trigger)}"
 }
 
-fn clauses(breakpoint: Breakpoint) -> Text {
+fn clauses(trigger: Trigger) -> Text {
   var out = ""
-  if breakpoint.from_hit > 1 { out.add(" from hit {breakpoint.from_hit}") }
-  if breakpoint.condition is some(condition) { out.add(" if {condition.source}") }
+  if trigger.from_hit > 1 { out.add(" from hit {trigger.from_hit}") }
+  if trigger.condition is some(condition) { out.add(" if {condition.source}") }
   out
 }
 
@@ -233,7 +233,7 @@ pub fn data_place(address: Int, labels: Labels, image: Image) -> Text {
 }
 
 // Lists the breakpoints, and then the watchpoints.
-pub fn breakpoints(debugger: Debugger, labels: Labels, image: Image) -> Text {
+pub fn breaks(debugger: Debugger, labels: Labels, image: Image) -> Text {
   var out = ""
   for address in debugger.watch.breakpoints.keys().sorted() {
     found = debugger.watch.breakpoints[address]

@@ -1,7 +1,7 @@
 import random
 import ./assembler
 import ./model { Model }
-import ./plain_debugger { PlainBreakpoint, PlainDebugger }
+import ./plain_debugger { PlainDebugger, PlainTrigger }
 import ./plain_views
 import ./samples { pick, random_image }
 
@@ -18,9 +18,9 @@ const source = """
 fn stopped() -> (Debugger, Labels) {
   program = assembler.assemble(source)
   var debugger = Debugger.new(program.image)
-  for address in [12, 0, 4] { debugger.set_breakpoint(address, Breakpoint { from_hit: 9 }) }
-  debugger.set_breakpoint(8, Breakpoint {})
-  expect debugger.repeat(:proceed, 1, 100, _ => true) == :breakpoint
+  for address in [12, 0, 4] { debugger.set_breakpoint(address, Trigger { from_hit: 9 }) }
+  debugger.set_breakpoint(8, Trigger {})
+  expect debugger.repeat(:proceed, 1, 100, _ => true) == :breakpoint(:hit)
   (debugger, program.labels)
 }
 
@@ -64,7 +64,7 @@ test "registers, calls and breakpoints" {
   ]
   expect shown((edit out) => calls(edit out, debugger.target, edit rows, 1))
     == "at 0x0008 <leaf>\ncalled from 0x0004 <main+4>\n"
-  expect breakpoints(debugger, labels, assembler.assemble(source).image).lines() == [
+  expect breaks(debugger, labels, assembler.assemble(source).image).lines() == [
     "0x0000 <main> from hit 9: 1 hit",
     "0x0004 <main+4> from hit 9: 1 hit",
     "0x0008 <leaf>: 1 hit",
@@ -97,8 +97,8 @@ test "the views of a random program are the plain ones" (seed: u32) {
   var plain = PlainDebugger { model: Model.new(image) }
   for _ in 0..10 {
     place = 4 * rng.below(image.code_size / 4)
-    debugger.set_breakpoint(place, Breakpoint {})
-    plain.breakpoints[place] = PlainBreakpoint { condition: :absent, from_hit: 1 }
+    debugger.set_breakpoint(place, Trigger {})
+    plain.breakpoints[place] = PlainTrigger { condition: :absent, from_hit: 1 }
     expect debugger.repeat(:step, 3, 100, _ => true) == plain.repeat(:step, 3, 3)
     target = debugger.target
     start = 4 * rng.below(image.code_size / 4)

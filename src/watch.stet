@@ -1,42 +1,14 @@
 // What the debugger is watching for: its breakpoints and watchpoints, and where a motion ends.
 part proofs/arrivals
 
-import ./condition { Condition }
-import ./count { Count }
 import ./expression { View }
 import ./isa { instruction_size }
 import ./machine { State }
 import ./patched_code { PatchedCode }
 import ./stop { Stop }
+import ./trigger { Alarm, Trigger, is_readable }
 import ./trip { Trip }
 import ./watchpoints { Watchpoints }
-
-// A hit is an arrival at the breakpoint's address while its condition holds. The program stops at
-// hit number `from_hit`, and at each later one.
-pub data Breakpoint { condition: Condition? = none, from_hit: Count = 1, hits: Int = 0 }
-
-pub spec fn Breakpoint.is_hit(self, view: View) -> Bool {
-  condition = @condition else return true
-  condition.expression.value(view) is :word(word) and word != 0
-}
-
-// Why an arrival stops the program, if it does, after `earlier` hits.
-pub spec fn Breakpoint.stop(self, view: View, earlier: Int) -> Stop? {
-  if @condition is some(condition) and condition.expression.value(view) is :failed(problem) {
-    return :bad_condition(problem)
-  }
-
-  if @is_hit(view) and earlier + 1 >= @from_hit { :breakpoint } else { none }
-}
-
-pub spec fn Breakpoint.is_with_hits(self, other: Breakpoint, hits: Int) -> Bool {
-  identical(@condition, other.condition) and @from_hit == other.from_hit and @hits == hits
-}
-
-// Whether it's `before` with one arrival counted.
-pub spec fn Breakpoint.is_after(self, before: Breakpoint, view: View) -> Bool {
-  @is_with_hits(before, before.hits + if before.is_hit(view) { 1 } else { 0 })
-}
 
 // A motion ends on coming to the address, or once fewer than `floor` calls are open.
 pub data Ending { address: Int = -1, floor: Size = 0 }
@@ -49,7 +21,7 @@ pub inline fn Ending.matches(self, pc: Int, depth: Int) -> Bool { pc == @address
 const no_position: u16 = 0xffff
 
 pub type Watch {
-  pub readonly breakpoints: Map<Int, Breakpoint> = Map(),
+  pub readonly breakpoints: Map<Int, Trigger> = Map(),
   pub watchpoints: Watchpoints = Watchpoints.new(),
   pub ending: Ending = no_ending,
   // For each instruction, its breakpoint's position in that map, which is quicker than its key.
@@ -84,12 +56,12 @@ pub spec fn Watch.only_changed(self, before: Watch, address: Int) -> Bool {
   }
 }
 
-pub fn Watch.set(edit self, address: Size, take breakpoint: Breakpoint) {
+pub fn Watch.set(edit self, address: Size, take trigger: Trigger) {
   require address % instruction_size == 0 and @breakpoints.size < no_position
-  claim @breakpoints.has(address) and identical(@breakpoints[address], breakpoint)
+  claim @breakpoints.has(address) and identical(@breakpoints[address], trigger)
   claim @only_changed(old self, address)
 
-  @breakpoints[address] = breakpoint
+  @breakpoints[address] = trigger
   @positions[address / instruction_size] =
     u16(@breakpoints.position(address) else panic("it was just added"))
 }
@@ -122,9 +94,9 @@ pub fn Watch.forget_hits(edit self) {
 }
 
 // Why its breakpoints stop the program on an arrival, if they do.
-pub spec fn Watch.stop(self, view: View) -> Stop? {
-  breakpoint = try @breakpoints.get(view.pc)
-  breakpoint.stop(view, breakpoint.hits)
+pub spec fn Watch.alarm(self, view: View) -> Alarm? {
+  trigger = try @breakpoints.get(view.pc)
+  trigger.alarm(view, trigger.hits)
 }
 
 // Whether it's `before` with one arrival counted.
@@ -135,15 +107,11 @@ pub spec fn Watch.is_after(self, before: Watch, view: View) -> Bool {
   }
 }
 
-pub spec fn is_readable(state: State, code: PatchedCode) -> Bool {
-  state.code_size == code.loaded.size and state.registers[0] == 0 and state.pc % 4 == 0
-}
-
 // Counts an arrival, and returns any reason that a breakpoint gives to stop there.
-pub inline fn Watch.visit(edit self, state: State, code: PatchedCode) -> Stop? {
+pub inline fn Watch.visit(edit self, state: State, code: PatchedCode) -> Alarm? {
   proved require is_readable(state, code)
   spec view = View.of(state, code.loaded)
-  claim result == (old self).stop(view) and @is_after(old self, view)
+  claim result == (old self).alarm(view) and @is_after(old self, view)
 
   position = try @positions.get(state.pc / instruction_size)  // The end of the code has none.
   if position >= @breakpoints.size { return none }
@@ -155,41 +123,10 @@ pub inline fn Watch.visit(edit self, state: State, code: PatchedCode) -> Stop? {
 pub inline fn Watch.try_to_pass(edit self, state: State, code: PatchedCode) -> Bool {
   proved require is_readable(state, code)
   spec view = View.of(state, code.loaded)
-  claim result == ((old self).stop(view) is none and not @ending.matches(view.pc, view.depth))
+  claim result == ((old self).alarm(view) is none and not @ending.matches(view.pc, view.depth))
   claim if result { @is_after(old self, view) } else { identical(self, old self) }
 
   if @ending.matches(state.pc, state.depth) { return false }
   position = @positions[state.pc / instruction_size]
   position >= @breakpoints.size or @breakpoints.value_at(position).try_to_pass(state, code)
-}
-
-// A condition that can't be worked out stops the program, since skipping it could hide a hit.
-pub fn Breakpoint.visit(edit self, state: State, code: PatchedCode) -> Stop? {
-  proved require is_readable(state, code)
-  spec view = View.of(state, code.loaded)
-  claim result == (old self).stop(view, old @hits) and @is_after(old self, view)
-
-  if @condition is some(condition) {
-    holds = condition.holds(state, code) catch problem { return :bad_condition(problem) }
-    if not holds { return none }
-  }
-
-  @hits += 1
-  if @hits >= @from_hit { :breakpoint } else { none }
-}
-
-inline fn Breakpoint.try_to_pass(edit self, state: State, code: PatchedCode) -> Bool {
-  proved require is_readable(state, code)
-  spec view = View.of(state, code.loaded)
-  claim result == ((old self).stop(view, old @hits) is none)
-  claim if result { @is_after(old self, view) } else { identical(self, old self) }
-
-  if @condition is some(condition) {
-    holds = condition.holds(state, code) catch _ { return false }
-    if not holds { return true }
-  }
-
-  if @hits >= @from_hit - 1 { return false }
-  @hits += 1
-  true
 }

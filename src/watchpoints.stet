@@ -12,14 +12,13 @@ import ./machine { State }
 import ./patched_code { PatchedCode }
 import ./range_index { RangeIndex }
 import ./semantics { Run }
-import ./stop { Stop }
 import ./tally { Tally }
+import ./trigger { Alarm, Trigger, is_readable }
 import ./trip { Trip, Watched }
-import ./watch { Breakpoint, is_readable }
 import ./writes { Write }
 
-// Its trigger counts the changes to `size` bytes as a breakpoint counts arrivals.
-pub data Watchpoint { size: Count, trigger: Breakpoint = Breakpoint {} }
+// Its trigger is visited at each change to any of `size` bytes.
+pub data Watchpoint { size: Count, trigger: Trigger = Trigger {} }
 
 // Returns whether every change is a hit, and a whole tally of them wouldn't stop the program.
 fn Watchpoint.is_distant(self) -> Bool {
@@ -36,8 +35,8 @@ pub type Watchpoints {
   index: RangeIndex = RangeIndex.new(),
   // Each change is counted at the first byte that it altered.
   tally: Tally = Tally.new(),
-  // The starts of those that have stopped the program, each with its trigger's reason,
-  pub readonly alarms: Map<Int, Stop> = Map(),
+  // The starts of those that have stopped the program, each with its trigger's alarm,
+  pub readonly alarms: Map<Int, Alarm> = Map(),
   // and the write that they stopped it for.
   pub readonly cause: Write? = none,
 }
@@ -75,7 +74,7 @@ pub spec fn Watchpoints.setting(self, start: Int) -> Watchpoint? {
 }
 
 pub spec fn Watchpoint.without_hits(self) -> Watchpoint {
-  Watchpoint { ..self, trigger: Breakpoint { ..@trigger, hits: 0 } }
+  Watchpoint { ..self, trigger: Trigger { ..@trigger, hits: 0 } }
 }
 
 pub spec fn Watchpoints.hits(self, start: Int) -> Int {
@@ -218,7 +217,7 @@ pub spec fn Watchpoints.is_after(self, before: Watchpoints, write: Write, view: 
       and if before.setting(start) is some(Watchpoint { size, trigger })
           and write.has_changed_any(start, start + size, view.memory) {
             @hits(start) == before.hits(start) + Int(trigger.is_hit(view))
-              and @alarms.get(start) == trigger.stop(view, before.hits(start))
+              and @alarms.get(start) == trigger.alarm(view, before.hits(start))
           } else {
             @hits(start) == before.hits(start) and not @alarms.has(start)
           }
@@ -277,7 +276,7 @@ inline fn Watchpoints.count_distant(edit self, address: Size) {
 inline fn visit_each(
   starts: [u16],
   edit by_start: ByStart,
-  edit alarms: Map<Int, Stop>,
+  edit alarms: Map<Int, Alarm>,
   state: State,
   code: PatchedCode,
 ) {
@@ -314,7 +313,7 @@ inline fn visit_each(
 fn visit(
   start: Size,
   edit by_start: ByStart,
-  edit alarms: Map<Int, Stop>,
+  edit alarms: Map<Int, Alarm>,
   state: State,
   code: PatchedCode,
 ) {
@@ -332,5 +331,5 @@ fn visit(
   }
 
   edit watchpoint = by_start[start] else panic("a watchpoint starts there")
-  if watchpoint.trigger.visit(state, code) is some(stop) { alarms[start] = stop }
+  if watchpoint.trigger.visit(state, code) is some(alarm) { alarms[start] = alarm }
 }

@@ -67,17 +67,16 @@ pub proof fn Watch.counts(self, before: Watch, trip: Trip, time: Int) {
 
   spec is_own_trap = trip.run.code.get(trip.run.at(time).pc) == 0xcc
   claim trip.is_counted(@breakpoints, time)
-  claim if before.stop(trip.view(time)) is none and is_own_trap {
-    trip.stop(time) == Stop.own_trap
-  } else {
-    trip.stop(time) == before.stop(trip.view(time))
+  claim match before.alarm(trip.view(time)) {
+    some(alarm) => trip.stop(time) == Stop.breakpoint(alarm)
+    none => trip.stop(time) == if is_own_trap { Stop.own_trap } else { none }
   }
 }
 
 pub proof fn Watch.passes(self, before: Watch, leg: Leg, time: Int) {
   spec view = leg.trip.view(time)
 
-  require before.is_due(leg, time), @is_after(before, view), before.stop(view) is none
+  require before.is_due(leg, time), @is_after(before, view), before.alarm(view) is none
   require not leg.is_at_ending(time), view.code.get(view.pc) != 0xcc
 
   claim @is_due(leg, time + 1)

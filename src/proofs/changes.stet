@@ -113,7 +113,7 @@ spec fn is_visited(start: Int, is_due: Bool, now: Visits, before: Visits, view: 
     and watchpoint.size == was.size
     and watchpoint.trigger.is_after(was.trigger, view)
     and now.alarms.get(start)
-      == (was.trigger.stop(view, was.trigger.hits) else before.alarms.get(start))
+      == (was.trigger.alarm(view, was.trigger.hits) else before.alarms.get(start))
 }
 
-spec data Visits { by_start: ByStart, alarms: Map<Int, Stop> }
+spec data Visits { by_start: ByStart, alarms: Map<Int, Alarm> }
