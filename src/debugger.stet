@@ -4,15 +4,14 @@ part proofs/goals
 import ./count { Count }
 import ./decoded_code
 import ./image { Image }
-import ./machine { Machine }
-import ./motion { Motion }
+import ./motion { Goal, Motion }
 import ./opcode
 import ./semantics { Run }
 import ./stop { Stop }
 import ./target { Target }
 import ./trigger { Trigger }
 import ./trip { Progress, Trip, is_over }
-import ./watch { Ending, Leg, Watch, no_ending }
+import ./watch { Leg, Watch }
 import ./watchpoints { Watchpoint, Watchpoints }
 
 pub type Debugger {
@@ -331,7 +330,8 @@ fn Debugger.resume(
   claim before Target.plant(_, address) { motion == Motion.until(address) }
 
   proof trip.keeps_addresses(@watch.breakpoints, since)
-  goal = goal_of(motion, @target)
+  proof semantics.stays_sound(trip.run, since)
+  goal = Goal.of(motion, @target.machine, @target.is_at(opcode.call))
   temporary = @temporary_trap(goal)
   if temporary is some(address) { @target.plant(address) }
   stop = run_to(goal, edit @target, edit @watch, time_slice, trip, on_pause)
@@ -339,45 +339,6 @@ fn Debugger.resume(
   proof goal_ends_motion(trip, motion, goal, since, @target.machine.executed)
   if temporary is some(address) { @target.lift(address) }
   stop
-}
-
-// Where a motion ends, unless something stops the program first.
-type Goal = steps(since: Int, count: Count) | arrival(address: Int) | below(floor: Size) | nowhere
-
-inline fn goal_of(motion: Motion, target: Target) -> Goal {
-  proved require motion is not :step_out or target.machine.depth() > 0
-  claim result.is_for(motion, target.machine.course, target.machine.executed)
-
-  proof semantics.stays_sound(target.machine.course, target.machine.executed)
-  depth = target.machine.depth()
-  match motion {
-    :step_over if target.is_at(opcode.call) => :below(depth + 1)
-    :step | :step_over => :steps(target.machine.executed, 1)
-    :step_out => :below(depth)
-    :proceed => :nowhere
-    :until(address) => :arrival(address)
-  }
-}
-
-fn Goal.ending(self) -> Ending {
-  match self {
-    :arrival(address) => Ending { address }
-    :below(floor) => Ending { floor }
-    :steps(_, _) | :nowhere => no_ending
-  }
-}
-
-inline fn Goal.is_reached(self, machine: Machine) -> Bool {
-  match self {
-    :steps(since, count) => machine.executed - since == count
-    :arrival(_) | :below(_) => @ending().matches(machine.pc, machine.depth())
-    :nowhere => false
-  }
-}
-
-// Returns how many of the next `limit` instructions can be run without passing the goal unnoticed.
-fn Goal.budget(self, machine: Machine, limit: Int) -> Int {
-  if self is :steps(since, count) { min(count - (machine.executed - since), limit) } else { limit }
 }
 
 // Returns where the goal needs a trap of its own. It needs none if a breakpoint's is there.
@@ -395,7 +356,7 @@ fn run_to(
   on_pause: fn([u8]) -> Bool,
 ) -> Stop {
   spec since = old target.machine.executed
-  spec leg = Leg { trip, since, ending: goal.ending() }
+  spec leg = Leg { trip, since, goal }
   proved require can_go_on(trip, target, watch)
     and leg.is_trapped_in(target.code, target.decoded.traps_writes)
     and goal.is_ahead(since)
@@ -421,12 +382,11 @@ fn run_to(
   claim every at: Int { watch.breakpoints.has(at) == (old watch.breakpoints).has(at) }
   claim if result is :done and goal is :arrival(address) { target.machine.pc == address }
 
-  watch.ending = goal.ending()
   var pause_at = target.machine.executed + time_slice
   loop {
     spec now = target.machine.executed
 
-    invariant can_go_on(trip, target, watch) and watch.ending == leg.ending and now >= since
+    invariant can_go_on(trip, target, watch) and now >= since
     invariant goal.is_ahead(now) and target.decoded.fresh == old target.decoded.fresh
     invariant every time in since..now + 1 {
       trip.stop(time) is none and not goal.is_met(trip.run, since, time)
@@ -444,12 +404,12 @@ fn run_to(
     if exit is :paused and budget > 0 and not watch.watchpoints.is_alarmed() {
       // A trap that won't stop the program is dealt with here, without ending the run. Any other is
       // left untouched for `arrive`.
-      exit = target.run(budget, edit watch, proof_only(leg))
+      exit = target.run(goal, budget, edit watch, proof_only(leg))
     }
 
     spec due = target.machine.executed + if exit is :trapped | :paused { 0 } else { 1 }
     proof watch.watchpoints.agrees(trip, target.machine.executed)
-    proof missed_nothing(watch, leg, goal, due, target.machine.executed)
+    proof missed_nothing(watch, leg, due, target.machine.executed)
     match exit {
       :halted => return :halted
       :faulted(fault) => return :faulted(fault)
@@ -471,7 +431,7 @@ inline fn arrive(target: Target, edit watch: Watch, trip: ProofOnly<Trip>) -> St
   proved require trip.run == target.machine.course and now > trip.last_counted()
   proved require trip.is_counted(watch.breakpoints, now - 1)
     and not trip.breakpoints.has(trip.run.code.size)
-  claim trip.is_counted(watch.breakpoints, now) and watch.ending == old watch.ending
+  claim trip.is_counted(watch.breakpoints, now)
   claim identical(watch.watchpoints, old watch.watchpoints)
   claim if target.machine.pc == trip.run.code.size {
     result == Stop.faulted(:end_of_code) and trip.stop(now) is none

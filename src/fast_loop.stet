@@ -17,9 +17,8 @@ pub type Stall = at_trap | needs_plain_step | low_on_budget
 // room for a whole pass if the program ran straight on, so no other instruction changes it. `last`
 // is the latest result, for a linked step.
 //
-// It isn't shown the calls below the watch's floor, and `depth` counts the rest. So the return that
-// ends a `next` or a `finish` is left to the plain loop as one with no call is, and needs no trap
-// or test.
+// `depth` leaves out the calls that the goal hides. So the return that ends a `next` or a `finish`
+// looks like one with no call, and is left to the plain loop.
 data Core { at: Size, depth: Size, horizon: Int, code_size: CodeSize, last: u16 = 0 }
 
 // How much of the budget is left.
@@ -33,6 +32,7 @@ inline fn Core.left(self) -> Int { @horizon + max_steps - @at }
 pub fn Machine.run_fast(
   edit self,
   edit code: DecodedCode,
+  goal: Goal,
   budget: Size,
   edit watch: Watch,
   patched: PatchedCode,
@@ -41,8 +41,8 @@ pub fn Machine.run_fast(
   proved require @is_on_course() and leg.trip.run == @course and code.follows(patched)
   proved require leg.is_trapped_in(patched, code.traps_writes) and watch.is_due(leg, @executed)
   proved require watch.watchpoints.is_quiet(leg.trip, @executed)
-  proved require @returns.size >= leg.ending.floor
-  claim @returns.size >= leg.ending.floor
+  proved require leg.goal == goal and @returns.size >= goal.hidden_calls()
+  claim @returns.size >= goal.hidden_calls()
   claim @is_on_course() and @course == old @course
   claim code.follows(patched)
     and code.fresh == old code.fresh
@@ -59,17 +59,17 @@ pub fn Machine.run_fast(
   if budget < max_steps { return :low_on_budget }
 
   at = @pc / instruction_size
-  floor = watch.ending.floor
+  hidden = goal.hidden_calls()
   start = Core {
     at,
-    depth: @returns.size - floor,
+    depth: @returns.size - hidden,
     horizon: at + budget - max_steps,
     code_size: @code_size,
   }
 
   spec context = Context {
     leg,
-    outer: @returns[..floor],
+    outer: @returns[..hidden],
     taken: @taken,
     deadline: @executed + budget,
   }
@@ -78,18 +78,19 @@ pub fn Machine.run_fast(
   proof slots_are_ready(code, patched, leg)
   (stall, end) = run_slots<Group, Action>(
     start,
+    goal,
     code.slots,
     edit code.walks,
     edit @registers,
     edit @memory.value,
-    edit @returns[floor..],
+    edit @returns[hidden..],
     edit @output,
     edit watch,
     patched,
     proof_only(context),
   )
   proof semantics.stays_sound(@course, end.time(context))
-  @returns.truncate(floor + end.depth)
+  @returns.truncate(hidden + end.depth)
   @pc = end.at * instruction_size
   @executed += budget - end.left()
   stall
@@ -98,6 +99,7 @@ pub fn Machine.run_fast(
 // G is always Group, and A is Action. Only a type parameter can be gone through case by case.
 fn run_slots<G: variant of type_parts.Nothing, A: variant of type_parts.Nothing>(
   start: Core,
+  goal: Goal,
   slots: [Slot],
   edit walks: [PacedWalk],
   edit registers: Registers,
@@ -108,6 +110,7 @@ fn run_slots<G: variant of type_parts.Nothing, A: variant of type_parts.Nothing>
   patched: PatchedCode,
   context: ProofOnly<Context>,
 ) -> (Stall, Core) {
+  proved require context.leg.goal == goal
   proved require start.is_on_course(context, registers, memory, calls, output)
     and watch.is_due(context.leg, start.time(context))
   proved require watch.watchpoints.is_quiet(context.leg.trip, start.time(context))
@@ -158,7 +161,14 @@ fn run_slots<G: variant of type_parts.Nothing, A: variant of type_parts.Nothing>
           spec rest = Rest { context, watch, calls, output }
           if case.index == Int(Group.walk) {
             core.walk(edit walks[window[0].walk], edit registers, edit memory, proof_only(rest))
-          } else if not core.try_to_pass(edit watch, patched, registers, memory, proof_only(rest)) {
+          } else if not core.try_to_pass(
+            goal,
+            edit watch,
+            patched,
+            registers,
+            memory,
+            proof_only(rest),
+          ) {
             fail Stall.at_trap
           }
 
@@ -167,6 +177,7 @@ fn run_slots<G: variant of type_parts.Nothing, A: variant of type_parts.Nothing>
             for action in A => core.perform_watched(
               Action.all[action.index],
               window[0],
+              goal,
               edit registers,
               edit memory,
               edit calls,
@@ -240,6 +251,7 @@ inline fn Core.walk(
 
 inline fn Core.try_to_pass(
   self,
+  goal: Goal,
   edit watch: Watch,
   code: PatchedCode,
   registers: Registers,
@@ -253,21 +265,25 @@ inline fn Core.try_to_pass(
   proved require code.is_planted(4 * @at) or context.leg.trip.watches(4 * @at)
   proved require code.loaded == context.run().code and code.loaded.get(4 * @at) != opcode.trap
   proved require @is_on_course(context, registers, memory, rest.calls, rest.output)
-  proved require watch.is_due(context.leg, @time(context))
+  proved require context.leg.goal == goal and watch.is_due(context.leg, @time(context))
+  claim result
+    == (not goal.is_at(4 * @at)
+      and (old watch).alarm(context.leg.trip.view(@time(context))) is none)
   claim watch.is_due(context.leg, @time(context) + if result { 1 } else { 0 })
   claim identical(watch.watchpoints, old watch.watchpoints)
 
   proof semantics.stays_sound(context.run(), @time(context))
-  is_passed = watch.try_to_pass(@state(watch.ending.floor, registers, memory), code)
+  if goal.is_at(@at * instruction_size) { return false }
+  is_passed = watch.try_to_pass(@state(goal, registers, memory), code)
   proof if is_passed { watch.passes(old watch, context.leg, @time(context)) }
   is_passed
 }
 
-inline fn Core.state(self, floor: Size, registers: Registers, memory: Memory) -> State {
+inline fn Core.state(self, goal: Goal, registers: Registers, memory: Memory) -> State {
   State {
     code_size: @code_size,
     pc: @at * instruction_size,
-    depth: floor + @depth,
+    depth: goal.hidden_calls() + @depth,
     registers,
     memory,
   }
@@ -278,6 +294,7 @@ inline fn Core.perform_watched(
   edit self,
   action: Action,
   slot: Slot,
+  goal: Goal,
   edit registers: Registers,
   edit memory: Memory,
   edit calls: [u16],
@@ -291,7 +308,7 @@ inline fn Core.perform_watched(
   proved require @is_on_course(context, registers, memory, calls, output)
     and code.loaded == trip.run.code
   proved require slot.is_for(trip.run.code, @at) and action == slot.action and action is not :trap
-  proved require @at <= @horizon
+  proved require @at <= @horizon and context.leg.goal == goal
   proved require watch.is_due(context.leg, @time(context) + 1)
     and watch.watchpoints.is_quiet(trip, @time(context))
   claim @is_on_course(context, registers, memory, calls, output) and @time(context) >= since
@@ -312,7 +329,7 @@ inline fn Core.perform_watched(
     proof writes.is_noted(slot, before, trip.run.code, old @at)
     proof semantics.stays_sound(trip.run, since + 1)
     proof watchpoints.write_explains_changes(trip.run, since, write)
-    watch.watchpoints.notice(write, @state(watch.ending.floor, registers, memory), code)
+    watch.watchpoints.notice(write, @state(goal, registers, memory), code)
     proof watch.watchpoints.counts(old watch.watchpoints, trip, since, write)
     if watch.watchpoints.is_alarmed() { fail :at_trap }
   }

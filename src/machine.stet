@@ -10,6 +10,7 @@ import ./expression { View }
 import ./groups { Action, Group, Recipe, Step, max_steps, recipes }
 import ./image { CodeSize, Image }
 import ./isa { instruction_size, memory_size, shift_left, shift_right, signed, stack_pointer }
+import ./motion { Goal }
 import ./opcode
 import ./patched_code { PatchedCode }
 import ./semantics { Run, Snapshot, instruction_at }

@@ -3,11 +3,12 @@ import ./decoded_code { DecodedCode }
 import ./image { Image }
 import ./isa { instruction_size, memory_size }
 import ./machine { Exit, Machine, Memory, is_trapped }
+import ./motion { Goal }
 import ./opcode
 import ./patched_code { PatchedCode }
 import ./semantics
 import ./trip { Trip }
-import ./watch { Leg, Watch, no_ending }
+import ./watch { Leg, Watch }
 import ./watchpoints { Watchpoints, write_explains_changes }
 import ./writes { Write }
 
@@ -131,12 +132,19 @@ pub inline fn Target.is_at(self, code: u8) -> Bool {
 }
 
 // Runs at full speed, until the machine meets a trap, has executed `budget` instructions, or has
-// returned below the watch's floor.
+// reached the goal.
 //
 // Some of the planted traps that it meets are offered to the watch first. If that passes one, the
 // displaced instruction is run, and the trap doesn't end the run. A write that alarms a watchpoint
 // does, just after it.
-pub fn Target.run(edit self, budget: Size, edit watch: Watch, leg: ProofOnly<Leg>) -> Exit {
+pub fn Target.run(
+  edit self,
+  goal: Goal,
+  budget: Size,
+  edit watch: Watch,
+  leg: ProofOnly<Leg>,
+) -> Exit {
+  proved require leg.goal == goal
   proved require leg.trip.run == @machine.course and leg.is_trapped_in(@code, @decoded.traps_writes)
   proved require watch.is_due(leg, @machine.executed)
   proved require watch.watchpoints.is_quiet(leg.trip, @machine.executed)
@@ -156,9 +164,9 @@ pub fn Target.run(edit self, budget: Size, edit watch: Watch, leg: ProofOnly<Leg
     // Each arrival before the one at pc has been counted, and none was a reason to stop.
     invariant watch.is_due(leg, @machine.executed)
 
-    if @machine.depth() < watch.ending.floor { return :paused }
+    if goal.is_reached(@machine) { return :paused }
     before = @machine.executed
-    stall = @machine.run_fast(edit @decoded, left, edit watch, @code, leg)
+    stall = @machine.run_fast(edit @decoded, goal, left, edit watch, @code, leg)
     left -= @machine.executed - before
     if left == 0 { return :paused }
     exit = match stall {
@@ -208,12 +216,12 @@ pub fn Target.run_alone(edit self, budget: Size) -> Exit {
       watchpoints: watch.watchpoints.described(),
     }
 
-    spec leg = Leg { trip, since: trip.start, ending: no_ending }
+    spec leg = Leg { trip, since: trip.start, goal: :nowhere }
     proof watch.watchpoints.stays_empty(trip, @machine.executed)
     exit = if exit is :trapped {
       @step()
     } else {
-      @run(end - @machine.executed, edit watch, proof_only(leg))
+      @run(:nowhere, end - @machine.executed, edit watch, proof_only(leg))
     }
 
     proof if trip.is_watched(watch.watchpoints, @machine.executed) {

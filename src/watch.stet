@@ -1,21 +1,15 @@
-// What the debugger is watching for: its breakpoints and watchpoints, and where a motion ends.
+// What the debugger is watching for: its breakpoints and watchpoints.
 part proofs/arrivals
 
 import ./expression { View }
 import ./isa { instruction_size }
 import ./machine { State }
+import ./motion { Goal }
 import ./patched_code { PatchedCode }
 import ./stop { Stop }
 import ./trigger { Alarm, Trigger, is_readable }
 import ./trip { Trip }
 import ./watchpoints { Watchpoints }
-
-// A motion ends on coming to the address, or once fewer than `floor` calls are open.
-pub data Ending { address: Int = -1, floor: Size = 0 }
-
-pub const no_ending = Ending {}
-
-pub inline fn Ending.matches(self, pc: Int, depth: Int) -> Bool { pc == @address or depth < @floor }
 
 // No breakpoint has this position, since the code has fewer instructions.
 const no_position: u16 = 0xffff
@@ -23,7 +17,6 @@ const no_position: u16 = 0xffff
 pub type Watch {
   pub readonly breakpoints: Map<Int, Trigger> = Map(),
   pub watchpoints: Watchpoints = Watchpoints.new(),
-  pub ending: Ending = no_ending,
   // For each instruction, its breakpoint's position in that map, which is quicker than its key.
   positions: List<u16>,
 }
@@ -43,7 +36,7 @@ pub type Watch {
   }
 
 pub fn Watch.new(code_size: Size) -> Watch {
-  claim result.breakpoints.is_empty() and result.ending == no_ending
+  claim result.breakpoints.is_empty()
   claim result.watchpoints.is_empty() and not result.watchpoints.is_alarmed()
 
   Watch { positions: List.filled(code_size / instruction_size, no_position) }
@@ -51,7 +44,7 @@ pub fn Watch.new(code_size: Size) -> Watch {
 
 // Whether the watchpoints and all the other breakpoints are as before, with the same hits.
 pub spec fn Watch.only_changed(self, before: Watch, address: Int) -> Bool {
-  @ending == before.ending and identical(@watchpoints, before.watchpoints) and every other: Int {
+  identical(@watchpoints, before.watchpoints) and every other: Int {
     other == address or identical(@breakpoints.get(other), before.breakpoints.get(other))
   }
 }
@@ -118,15 +111,14 @@ pub inline fn Watch.visit(edit self, state: State, code: PatchedCode) -> Alarm? 
   @breakpoints.value_at(position).visit(state, code)
 }
 
-// Does what `visit` would if that wouldn't stop the program or end the motion. Otherwise it
-// changes nothing, and returns false.
+// Does what `visit` would if that wouldn't stop the program. Otherwise it changes nothing, and
+// returns false.
 pub inline fn Watch.try_to_pass(edit self, state: State, code: PatchedCode) -> Bool {
   proved require is_readable(state, code)
   spec view = View.of(state, code.loaded)
-  claim result == ((old self).alarm(view) is none and not @ending.matches(view.pc, view.depth))
+  claim result == ((old self).alarm(view) is none)
   claim if result { @is_after(old self, view) } else { identical(self, old self) }
 
-  if @ending.matches(state.pc, state.depth) { return false }
   position = @positions[state.pc / instruction_size]
   position >= @breakpoints.size or @breakpoints.value_at(position).try_to_pass(state, code)
 }

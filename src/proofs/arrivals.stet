@@ -1,13 +1,12 @@
 // How a watch keeps up with a trip, though it's only shown the arrivals at its traps.
 part of watch
 
-// One motion of a trip, which begins at the time `since` and may have an ending.
-pub spec data Leg { trip: Trip, since: Int, ending: Ending }
+// One motion of a trip, which begins at the time `since`.
+pub spec data Leg { trip: Trip, since: Int, goal: Goal }
 
 // The machine stops at the end of the code anyway.
 pub spec fn Leg.needs_trap(self, address: Int) -> Bool {
-  @trip.breakpoints.has(address)
-    or (address == @ending.address and 0 <= address < @trip.run.code.size)
+  @trip.breakpoints.has(address) or (@goal.is_at(address) and 0 <= address < @trip.run.code.size)
 }
 
 pub spec fn Leg.is_trapped_in(self, code: PatchedCode, traps_writes: Bool) -> Bool {
@@ -25,25 +24,26 @@ pub spec fn Leg.ignores(self, address: Int) -> Bool {
 // Whether there's nothing to count or to stop for at that time.
 pub spec fn Leg.is_uneventful(self, time: Int) -> Bool {
   now = @trip.run.at(time)
-  @ignores(now.pc) and now.returns.size >= @ending.floor
+  @ignores(now.pc) and now.returns.size >= @goal.hidden_calls()
 }
 
-pub spec fn Leg.is_at_ending(self, time: Int) -> Bool {
+// A goal of so many steps is left out, since the budget sees to that.
+pub spec fn Leg.is_at_goal(self, time: Int) -> Bool {
   now = @trip.run.at(time)
-  @ending.matches(now.pc, now.returns.size) and 0 <= now.pc < @trip.run.code.size
+  (@goal.is_at(now.pc) or now.returns.size < @goal.hidden_calls())
+    and 0 <= now.pc < @trip.run.code.size
 }
 
 // Whether it has counted each arrival before `time`, and the program shouldn't have stopped at any.
 pub spec fn Watch.is_due(self, leg: Leg, time: Int) -> Bool {
   opaque
 
-  claim if result { leg.since < time and @ending == leg.ending }
+  claim if result { leg.since < time }
 
-  @ending == leg.ending
-    and leg.trip.start <= leg.since < time
+  leg.trip.start <= leg.since < time
     and leg.trip.is_counted(@breakpoints, time - 1)
     and every earlier in leg.since + 1..time {
-      leg.trip.stop(earlier) is none and not leg.is_at_ending(earlier)
+      leg.trip.stop(earlier) is none and not leg.is_at_goal(earlier)
     }
 }
 
@@ -77,7 +77,7 @@ pub proof fn Watch.passes(self, before: Watch, leg: Leg, time: Int) {
   spec view = leg.trip.view(time)
 
   require before.is_due(leg, time), @is_after(before, view), before.alarm(view) is none
-  require not leg.is_at_ending(time), view.code.get(view.pc) != 0xcc
+  require not leg.is_at_goal(time), view.code.get(view.pc) != 0xcc
 
   claim @is_due(leg, time + 1)
 }

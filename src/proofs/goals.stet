@@ -18,33 +18,6 @@ spec fn ends(trip: Trip, motion: Motion, since: Int, time: Int) -> Bool {
   time > since and is_over(motion, trip.depth(since), trip.run.at(time).pc, trip.depth(time))
 }
 
-spec fn Goal.is_met(self, run: Run, since: Int, time: Int) -> Bool {
-  time > since and match self {
-    :steps(first, count) => time == first + count
-    :arrival(address) => run.at(time).pc == address
-    :below(floor) => run.at(time).returns.size < floor
-    :nowhere => false
-  }
-}
-
-spec fn Goal.is_ahead(self, time: Int) -> Bool {
-  if self is :steps(first, count) { time < first + count } else { true }
-}
-
-spec fn Goal.is_for(self, motion: Motion, run: Run, since: Int) -> Bool {
-  now = run.at(since)
-  is_at_call = run.code.get(now.pc) == 0x31
-  match self {
-    :steps(first, count) => first == since
-      and count == 1
-      and (motion is :step or (motion is :step_over and not is_at_call))
-    :arrival(address) => motion == Motion.until(address)
-    :below(floor) if motion is :step_over => is_at_call and floor == now.returns.size + 1
-    :below(floor) => motion is :step_out and floor == now.returns.size and floor > 0
-    :nowhere => motion is :proceed
-  }
-}
-
 // Whether the call that was made at this depth is open, and will return to the address.
 spec fn is_in_call(run: Run, time: Int, address: Int, depth: Int) -> Bool {
   0 <= depth < run.at(time).returns.size and run.at(time).returns[depth] == address
@@ -135,8 +108,8 @@ proof fn goal_ends_motion(trip: Trip, motion: Motion, goal: Goal, since: Int, no
   }
 }
 
-proof fn missed_nothing(watch: Watch, leg: Leg, goal: Goal, due: Int, now: Int) {
-  require watch.is_due(leg, due), leg.ending == goal.ending(), goal.is_ahead(due - 1)
+proof fn missed_nothing(watch: Watch, leg: Leg, due: Int, now: Int) {
+  require watch.is_due(leg, due), leg.goal.is_ahead(due - 1)
 
   spec run = leg.trip.run
 
@@ -145,7 +118,7 @@ proof fn missed_nothing(watch: Watch, leg: Leg, goal: Goal, due: Int, now: Int) 
   claim leg.trip.is_counted(watch.breakpoints, due - 1)
   claim every time in leg.since + 1..due {
     leg.trip.stop(time) is none
-      and (not goal.is_met(run, leg.since, time)
+      and (not leg.goal.is_met(run, leg.since, time)
         or (time == now and run.at(time).pc == run.code.size))
   }
 

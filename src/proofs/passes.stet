@@ -2,7 +2,7 @@
 part of machine
 
 // One run of the fast loop. Its budget is used up at the time `deadline`, and `outer` has the calls
-// below its floor.
+// that are hidden from it.
 spec data Context { leg: Leg, outer: List<u16>, taken: List<u8>, deadline: Int }
 
 spec fn Context.run(self) -> Run { @leg.trip.run }
@@ -32,7 +32,7 @@ spec fn Core.snapshot(
 
 spec fn Core.is_in_bounds(self, context: Context, calls: [u16]) -> Bool {
   @at <= @horizon + max_steps
-    and context.outer.size == context.leg.ending.floor
+    and context.outer.size == context.leg.goal.hidden_calls()
     and @depth <= calls.size <= max_call_depth - context.outer.size
     and @code_size == context.run().code.size
 }
