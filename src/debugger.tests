@@ -39,21 +39,21 @@ test "a hit count lets the earlier hits pass" {
   var debugger = debug(countdown)
   debugger.set_breakpoint(4, Trigger { from_hit: 2 })
   expect debugger.go(:proceed) == :breakpoint(:hit) and debugger.target.machine.registers[1] == 2
-  expect debugger.go(:proceed) == :breakpoint(:hit) and debugger.watch.breakpoints[4].hits == 3
+  expect debugger.go(:proceed) == :breakpoint(:hit) and debugger.breakpoints.triggers[4].hits == 3
 }
 
 test "only the arrivals that meet the condition are hits" {
   var debugger = debug(countdown)
   debugger.set_breakpoint(4, Trigger { condition: condition("r1 & 1"), from_hit: 2 })
   expect debugger.go(:proceed) == :breakpoint(:hit) and debugger.target.machine.registers[1] == 1
-  expect debugger.watch.breakpoints[4].hits == 2
+  expect debugger.breakpoints.triggers[4].hits == 2
 }
 
 test "a condition that can't be worked out stops the program, and isn't a hit" {
   var debugger = debug(countdown)
   debugger.set_breakpoint(8, Trigger { condition: condition("6 / r1 == 1") })
   expect debugger.go(:proceed) == :breakpoint(:bad_condition(:division_by_zero))
-  expect debugger.target.machine.registers[1] == 0 and debugger.watch.breakpoints[8].hits == 0
+  expect debugger.target.machine.registers[1] == 0 and debugger.breakpoints.triggers[8].hits == 0
   expect debugger.go(:proceed) == :halted
 }
 
@@ -68,7 +68,7 @@ test "starting counts one hit, even if the first instruction never runs" {
   debugger.set_breakpoint(0, Trigger { from_hit: 2 })
   for _ in 0..3 {
     expect debugger.go(each(:proceed, :step, :step_over)) is :halted | :faulted(_)
-    expect debugger.watch.breakpoints[0].hits == 1
+    expect debugger.breakpoints.triggers[0].hits == 1
   }
 }
 
@@ -78,7 +78,7 @@ test "starting meets no breakpoint that was deleted before it, or set after it" 
   debugger.remove_breakpoint(0)
   expect debugger.go(:proceed) == :own_trap and debugger.target.machine.executed == 0
   debugger.set_breakpoint(0, Trigger {})
-  expect debugger.go(:proceed) == :halted and debugger.watch.breakpoints[0].hits == 0
+  expect debugger.go(:proceed) == :halted and debugger.breakpoints.triggers[0].hits == 0
 }
 
 test "a breakpoint that's passed counts one hit, whatever its instruction then does" {
@@ -86,7 +86,7 @@ test "a breakpoint that's passed counts one hit, whatever its instruction then d
   var debugger = debug("mov r1, 1\nmov r2, 2\n{last}")
   debugger.set_breakpoint(8, Trigger { from_hit: 5 })
   expect debugger.go(:proceed) is :halted | :own_trap | :faulted(_)
-  expect debugger.watch.breakpoints[8].hits == 1
+  expect debugger.breakpoints.triggers[8].hits == 1
 }
 
 test "a program's own trap stops it, and is passed on resuming" {
@@ -150,7 +150,7 @@ test "a step counts the hits of a breakpoint at its return address, and leaves i
   var debugger = at_recursive_call()
   debugger.set_breakpoint(24, Trigger { from_hit: 5 })
   expect debugger.go(:step_over) == :done and debugger.place() == (24, 2)
-  expect debugger.watch.breakpoints[24].hits == 4
+  expect debugger.breakpoints.triggers[24].hits == 4
   expect debugger.go(:proceed) == :breakpoint(:hit) and debugger.place() == (24, 1)
 }
 
@@ -172,9 +172,9 @@ test "running to where the program is goes once round, even at the start" {
 test "running to a breakpoint counts its hit, and leaves it planted" {
   var debugger = debug(countdown)
   debugger.set_breakpoint(4, Trigger { from_hit: 2 })
-  expect debugger.go(:until(4)) == :done and debugger.watch.breakpoints[4].hits == 1
-  expect debugger.go(:until(4)) == :breakpoint(:hit) and debugger.watch.breakpoints[4].hits == 2
-  expect debugger.go(:proceed) == :breakpoint(:hit) and debugger.watch.breakpoints[4].hits == 3
+  expect debugger.go(:until(4)) == :done and debugger.breakpoints.triggers[4].hits == 1
+  expect debugger.go(:until(4)) == :breakpoint(:hit) and debugger.breakpoints.triggers[4].hits == 2
+  expect debugger.go(:proceed) == :breakpoint(:hit) and debugger.breakpoints.triggers[4].hits == 3
 }
 
 test "running to a write leaves it watched" {
@@ -301,14 +301,14 @@ fn watch_both(edit debugger: Debugger, edit plain: PlainDebugger, edit rng: rand
 }
 
 fn expect_same_watchpoints(debugger: Debugger, plain: PlainDebugger) {
-  expect debugger.watch.watchpoints.starts() == plain.watchpoints.keys().sorted()
+  expect debugger.watchpoints.starts() == plain.watchpoints.keys().sorted()
   for start, watchpoint in plain.watchpoints {
-    expect debugger.watch.watchpoints.at(start).trigger.hits == watchpoint.trigger.hits
+    expect debugger.watchpoints.at(start).trigger.hits == watchpoint.trigger.hits
   }
 }
 
 fn expect_same_alarms(debugger: Debugger, plain: PlainDebugger) {
-  watchpoints = debugger.watch.watchpoints
+  watchpoints = debugger.watchpoints
   expect watchpoints.alarms == plain.alarms
   expect watchpoints.cause?.by
     == if plain.alarms.is_empty() { none } else { plain.model.written?.by }
@@ -382,9 +382,9 @@ fn compare_commands(image: Image, is_watching: Bool, edit rng: random.Rng) {
     }
 
     expect plain.model.matches(debugger.target.machine)
-    expect debugger.watch.breakpoints.size == plain.breakpoints.size
+    expect debugger.breakpoints.count() == plain.breakpoints.size
     for at, breakpoint in plain.breakpoints {
-      expect debugger.watch.breakpoints[at].hits == breakpoint.hits
+      expect debugger.breakpoints.triggers[at].hits == breakpoint.hits
     }
 
     expect_same_watchpoints(debugger, plain)

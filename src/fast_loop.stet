@@ -26,21 +26,24 @@ inline fn Core.left(self) -> Int { @horizon + max_steps - @at }
 
 // Does what `run` would with the bytes that `code` was decoded from, but may end sooner.
 //
-// At a planted trap it asks the watch. If that lets it pass, it runs the instruction that the trap
-// displaced, and carries on. Or if that instruction is a rare one, it ends with `needs_plain_step`.
-// If it's a write that alarms a watchpoint, it ends just after it, with `at_trap`.
+// At a planted trap it asks the goal and the breakpoints. If they let it pass, it runs the
+// instruction that the trap displaced, and carries on. Or if that instruction is a rare one, it
+// ends with `needs_plain_step`. If it's a write that alarms a watchpoint, it ends just after it,
+// with `at_trap`.
 pub fn Machine.run_fast(
   edit self,
   edit code: DecodedCode,
   goal: Goal,
   budget: Size,
-  edit watch: Watch,
+  edit breakpoints: Breakpoints,
+  edit watchpoints: Watchpoints,
   patched: PatchedCode,
   leg: ProofOnly<Leg>,
 ) -> Stall {
   proved require @is_on_course() and leg.trip.run == @course and code.follows(patched)
-  proved require leg.is_trapped_in(patched, code.traps_writes) and watch.is_due(leg, @executed)
-  proved require watch.watchpoints.is_quiet(leg.trip, @executed)
+  proved require leg.is_trapped_in(patched, code.traps_writes)
+    and breakpoints.is_due(leg, @executed)
+  proved require watchpoints.is_quiet(leg.trip, @executed)
   proved require leg.goal == goal and @returns.size >= goal.hidden_calls()
   claim @returns.size >= goal.hidden_calls()
   claim @is_on_course() and @course == old @course
@@ -48,9 +51,9 @@ pub fn Machine.run_fast(
     and code.fresh == old code.fresh
     and code.traps_writes == old code.traps_writes
   claim old @executed <= @executed <= old @executed + budget
-  claim watch.is_due(leg, @executed + if result is :needs_plain_step { 1 } else { 0 })
-  claim leg.trip.is_watched(watch.watchpoints, @executed)
-  claim result is :at_trap or not watch.watchpoints.is_alarmed()
+  claim breakpoints.is_due(leg, @executed + if result is :needs_plain_step { 1 } else { 0 })
+  claim leg.trip.is_watched(watchpoints, @executed)
+  claim result is :at_trap or not watchpoints.is_alarmed()
   claim if result is :needs_plain_step { @executed < old @executed + budget }
 
   // However large the code is, the plain loop is only left the last few instructions of a budget.
@@ -85,7 +88,8 @@ pub fn Machine.run_fast(
     edit @memory.value,
     edit @returns[hidden..],
     edit @output,
-    edit watch,
+    edit breakpoints,
+    edit watchpoints,
     patched,
     proof_only(context),
   )
@@ -106,26 +110,27 @@ fn run_slots<G: variant of type_parts.Nothing, A: variant of type_parts.Nothing>
   edit memory: Memory,
   edit calls: [u16],
   edit output: List<u8>,
-  edit watch: Watch,
+  edit breakpoints: Breakpoints,
+  edit watchpoints: Watchpoints,
   patched: PatchedCode,
   context: ProofOnly<Context>,
 ) -> (Stall, Core) {
   proved require context.leg.goal == goal
   proved require start.is_on_course(context, registers, memory, calls, output)
-    and watch.is_due(context.leg, start.time(context))
-  proved require watch.watchpoints.is_quiet(context.leg.trip, start.time(context))
+    and breakpoints.is_due(context.leg, start.time(context))
+  proved require watchpoints.is_quiet(context.leg.trip, start.time(context))
   proved require are_ready(slots, patched, context.leg) and patched.loaded == context.run().code
   proved require decoded_code.has_walks(slots, walks, context.run().code)
   claim result.1.is_on_course(context, registers, memory, calls, output)
   claim result.1.time(context) >= start.time(context)
   claim if result.0 is :low_on_budget { result.1.at > result.1.horizon }
   claim if result.0 is :needs_plain_step { result.1.time(context) < context.deadline }
-  claim watch.is_due(
+  claim breakpoints.is_due(
     context.leg,
     result.1.time(context) + if result.0 is :needs_plain_step { 1 } else { 0 },
   )
-  claim context.leg.trip.is_watched(watch.watchpoints, result.1.time(context))
-  claim result.0 is :at_trap or not watch.watchpoints.is_alarmed()
+  claim context.leg.trip.is_watched(watchpoints, result.1.time(context))
+  claim result.0 is :at_trap or not watchpoints.is_alarmed()
   claim every i in 0..walks.size { walks[i].walk == (old walks)[i].walk }
 
   // A Core that came or went whole would be kept in memory, so it's copied a field at a time.
@@ -142,10 +147,10 @@ fn run_slots<G: variant of type_parts.Nothing, A: variant of type_parts.Nothing>
       // Between passes, the program is just as it would be with no debugger.
       invariant core.is_on_course(context, registers, memory, calls, output)
       invariant core.time(context) >= start.time(context)
-        and watch.is_due(context.leg, core.time(context))
+        and breakpoints.is_due(context.leg, core.time(context))
 
       // Every change so far has been counted, and none has alarmed a watchpoint.
-      invariant watch.watchpoints.is_quiet(context.leg.trip, core.time(context))
+      invariant watchpoints.is_quiet(context.leg.trip, core.time(context))
 
       if core.at > core.horizon { fail Stall.low_on_budget }
 
@@ -158,12 +163,12 @@ fn run_slots<G: variant of type_parts.Nothing, A: variant of type_parts.Nothing>
       // to just the instructions that its group needs.
       match Int(window[0].group) {
         for case in G => if case.index == Int(Group.planted) or case.index == Int(Group.walk) {
-          spec rest = Rest { context, watch, calls, output }
+          spec rest = Rest { context, breakpoints, watchpoints, calls, output }
           if case.index == Int(Group.walk) {
             core.walk(edit walks[window[0].walk], edit registers, edit memory, proof_only(rest))
           } else if not core.try_to_pass(
             goal,
-            edit watch,
+            edit breakpoints,
             patched,
             registers,
             memory,
@@ -182,9 +187,10 @@ fn run_slots<G: variant of type_parts.Nothing, A: variant of type_parts.Nothing>
               edit memory,
               edit calls,
               edit output,
-              edit watch,
+              edit watchpoints,
               patched,
               context,
+              proof_only(breakpoints),
             )
             else => panic("A is Action")
           }
@@ -196,8 +202,7 @@ fn run_slots<G: variant of type_parts.Nothing, A: variant of type_parts.Nothing>
             edit memory,
             edit calls,
             edit output,
-            context,
-            proof_only(watch),
+            proof_only(Kept { context, breakpoints, watchpoints }),
           )
         }
         else => panic("G is Group")
@@ -220,13 +225,13 @@ inline fn Core.walk(
 ) {
   spec context = rest.context
   proved require @is_on_course(context, registers, memory, rest.calls, rest.output)
-  proved require rest.watch.is_due(context.leg, @time(context))
-  proved require rest.watch.watchpoints.is_quiet(context.leg.trip, @time(context))
+  proved require rest.breakpoints.is_due(context.leg, @time(context))
+  proved require rest.watchpoints.is_quiet(context.leg.trip, @time(context))
   proved require paced.walk.size > 0 and paced.walk.is_loop_at(context.run().code, 4 * @at)
   proved require are_ignored(context.leg, @at, paced.walk.size) and @at <= @horizon
   claim @is_on_course(context, registers, memory, rest.calls, rest.output)
-  claim rest.watch.is_due(context.leg, @time(context) + 1)
-  claim rest.watch.watchpoints.is_quiet(context.leg.trip, @time(context))
+  claim rest.breakpoints.is_due(context.leg, @time(context) + 1)
+  claim rest.watchpoints.is_quiet(context.leg.trip, @time(context))
   claim @at == old @at
     and @at <= @horizon
     and @time(context) >= (old self).time(context)
@@ -245,14 +250,14 @@ inline fn Core.walk(
     semantics.stays_sound(context.run(), time)
   }
 
-  proof rest.watch.skips(context.leg, start.executed, @time(context) + 1)
-  proof rest.watch.watchpoints.skips(context.leg.trip, start.executed, @time(context))
+  proof rest.breakpoints.skips(context.leg, start.executed, @time(context) + 1)
+  proof rest.watchpoints.skips(context.leg.trip, start.executed, @time(context))
 }
 
 inline fn Core.try_to_pass(
   self,
   goal: Goal,
-  edit watch: Watch,
+  edit breakpoints: Breakpoints,
   code: PatchedCode,
   registers: Registers,
   memory: Memory,
@@ -260,22 +265,24 @@ inline fn Core.try_to_pass(
 ) -> Bool {
   spec context = rest.context
 
-  // The watch is only ever asked at a planted trap, or at a write while there are watchpoints, so
-  // nothing is checked between them.
+  // The breakpoints are only ever asked at a planted trap, or at a write while there are
+  // watchpoints, so nothing is checked between them.
   proved require code.is_planted(4 * @at) or context.leg.trip.watches(4 * @at)
   proved require code.loaded == context.run().code and code.loaded.get(4 * @at) != opcode.trap
   proved require @is_on_course(context, registers, memory, rest.calls, rest.output)
-  proved require context.leg.goal == goal and watch.is_due(context.leg, @time(context))
+  proved require context.leg.goal == goal and breakpoints.is_due(context.leg, @time(context))
   claim result
     == (not goal.is_at(4 * @at)
-      and (old watch).alarm(context.leg.trip.view(@time(context))) is none)
-  claim watch.is_due(context.leg, @time(context) + if result { 1 } else { 0 })
-  claim identical(watch.watchpoints, old watch.watchpoints)
+      and (old breakpoints).alarm(context.leg.trip.view(@time(context))) is none)
+  claim breakpoints.is_due(context.leg, @time(context) + if result { 1 } else { 0 })
 
   proof semantics.stays_sound(context.run(), @time(context))
   if goal.is_at(@at * instruction_size) { return false }
-  is_passed = watch.try_to_pass(@state(goal, registers, memory), code)
-  proof if is_passed { watch.passes(old watch, context.leg, @time(context)) }
+  is_passed = breakpoints.try_to_pass(@state(goal, registers, memory), code)
+  proof if is_passed {
+    breakpoints.passes(old breakpoints, context.leg, @time(context))
+  }
+
   is_passed
 }
 
@@ -299,9 +306,10 @@ inline fn Core.perform_watched(
   edit memory: Memory,
   edit calls: [u16],
   edit output: List<u8>,
-  edit watch: Watch,
+  edit watchpoints: Watchpoints,
   code: PatchedCode,
   context: ProofOnly<Context>,
+  breakpoints: ProofOnly<Breakpoints>,
 ) fails Stall {
   spec trip = context.leg.trip
   spec since = (old self).time(context)
@@ -309,29 +317,32 @@ inline fn Core.perform_watched(
     and code.loaded == trip.run.code
   proved require slot.is_for(trip.run.code, @at) and action == slot.action and action is not :trap
   proved require @at <= @horizon and context.leg.goal == goal
-  proved require watch.is_due(context.leg, @time(context) + 1)
-    and watch.watchpoints.is_quiet(trip, @time(context))
+  proved require breakpoints.is_due(context.leg, @time(context) + 1)
+    and watchpoints.is_quiet(trip, @time(context))
   claim @is_on_course(context, registers, memory, calls, output) and @time(context) >= since
-  claim watch.is_due(context.leg, @time(context) + if fails :needs_plain_step { 1 } else { 0 })
-  claim trip.is_watched(watch.watchpoints, @time(context))
-  claim watch.watchpoints.is_alarmed() == (fails :at_trap)
+  claim breakpoints.is_due(
+    context.leg,
+    @time(context) + if fails :needs_plain_step { 1 } else { 0 },
+  )
+  claim trip.is_watched(watchpoints, @time(context))
+  claim watchpoints.is_alarmed() == (fails :at_trap)
   claim never fails :low_on_budget
   claim if fails :needs_plain_step { @time(context) < context.deadline }
 
   spec before = @snapshot(context, registers, memory, calls, output)
   proof semantics.reaches_next(trip.run, before)
   proof decoded_code.traps_match(slot, trip.run.code, @at)
-  proof watch.watchpoints.agrees(trip, since)
-  proof watch.watchpoints.skips_one(trip, since)
+  proof watchpoints.agrees(trip, since)
+  proof watchpoints.skips_one(trip, since)
   write = Write.of(action, slot, @at * instruction_size, registers, memory)
   _ = @perform(Step { action }, slot, edit registers, edit memory, edit calls, edit output, context)
-  if action.writes() and not watch.watchpoints.is_empty() {
+  if action.writes() and not watchpoints.is_empty() {
     proof writes.is_noted(slot, before, trip.run.code, old @at)
     proof semantics.stays_sound(trip.run, since + 1)
-    proof watchpoints.write_explains_changes(trip.run, since, write)
-    watch.watchpoints.notice(write, @state(goal, registers, memory), code)
-    proof watch.watchpoints.counts(old watch.watchpoints, trip, since, write)
-    if watch.watchpoints.is_alarmed() { fail :at_trap }
+    proof write_explains_changes(trip.run, since, write)
+    watchpoints.notice(write, @state(goal, registers, memory), code)
+    proof watchpoints.counts(old watchpoints, trip, since, write)
+    if watchpoints.is_alarmed() { fail :at_trap }
   }
 }
 
@@ -343,66 +354,29 @@ inline fn Core.follow(
   edit memory: Memory,
   edit calls: [u16],
   edit output: List<u8>,
-  context: ProofOnly<Context>,
-  watch: ProofOnly<Watch>,
+  kept: ProofOnly<Kept>,
 ) fails Stall {
+  spec context = kept.context
   proved require @is_on_course(context, registers, memory, calls, output)
-  proved require watch.is_due(context.leg, @time(context))
-  proved require watch.watchpoints.is_quiet(context.leg.trip, @time(context))
+  proved require kept.breakpoints.is_due(context.leg, @time(context))
+  proved require kept.watchpoints.is_quiet(context.leg.trip, @time(context))
   proved require can_follow(recipe, slots, @at, context.leg) and @at <= @horizon
   claim never fails :low_on_budget
   claim if fails :needs_plain_step { @time(context) < context.deadline }
   claim @is_on_course(context, registers, memory, calls, output)
   claim @time(context) >= (old self).time(context)
-  claim watch.is_due(context.leg, @time(context) + if fails :needs_plain_step { 1 } else { 0 })
-  claim watch.watchpoints.is_quiet(context.leg.trip, @time(context))
+  claim kept.breakpoints.is_due(
+    context.leg,
+    @time(context) + if fails :needs_plain_step { 1 } else { 0 },
+  )
+  claim kept.watchpoints.is_quiet(context.leg.trip, @time(context))
 
   // This is written out, since a loop would keep its guards.
-  _ = @step(recipe, 0, slots, edit registers, edit memory, edit calls, edit output, context, watch)
-    and @step(
-      recipe,
-      1,
-      slots,
-      edit registers,
-      edit memory,
-      edit calls,
-      edit output,
-      context,
-      watch,
-    )
-    and @step(
-      recipe,
-      2,
-      slots,
-      edit registers,
-      edit memory,
-      edit calls,
-      edit output,
-      context,
-      watch,
-    )
-    and @step(
-      recipe,
-      3,
-      slots,
-      edit registers,
-      edit memory,
-      edit calls,
-      edit output,
-      context,
-      watch,
-    )
-    and @step(
-      recipe,
-      4,
-      slots,
-      edit registers,
-      edit memory,
-      edit calls,
-      edit output,
-      context,
-      watch,
-    )
+  _ = @step(recipe, 0, slots, edit registers, edit memory, edit calls, edit output, kept)
+    and @step(recipe, 1, slots, edit registers, edit memory, edit calls, edit output, kept)
+    and @step(recipe, 2, slots, edit registers, edit memory, edit calls, edit output, kept)
+    and @step(recipe, 3, slots, edit registers, edit memory, edit calls, edit output, kept)
+    and @step(recipe, 4, slots, edit registers, edit memory, edit calls, edit output, kept)
 }
 
 // Returns whether to go on to the recipe's next step.
@@ -415,12 +389,12 @@ inline fn Core.step(
   edit memory: Memory,
   edit calls: [u16],
   edit output: List<u8>,
-  context: ProofOnly<Context>,
-  watch: ProofOnly<Watch>,
+  kept: ProofOnly<Kept>,
 ) -> Bool fails Stall {
+  spec context = kept.context
   proved require @is_on_course(context, registers, memory, calls, output)
-  proved require watch.is_due(context.leg, @time(context))
-  proved require watch.watchpoints.is_quiet(context.leg.trip, @time(context))
+  proved require kept.breakpoints.is_due(context.leg, @time(context))
+  proved require kept.watchpoints.is_quiet(context.leg.trip, @time(context))
   proved require position < max_steps and can_follow(recipe, slots, @at - position, context.leg)
   proved require position == 0 or @holds_result(slots[position - 1], registers)
   proved require @at - position <= @horizon
@@ -428,18 +402,29 @@ inline fn Core.step(
   claim if fails :needs_plain_step { @time(context) < context.deadline }
   claim @is_on_course(context, registers, memory, calls, output)
   claim @time(context) >= (old self).time(context)
-  claim watch.is_due(context.leg, @time(context) + if fails :needs_plain_step { 1 } else { 0 })
-  claim watch.watchpoints.is_quiet(context.leg.trip, @time(context))
+  claim kept.breakpoints.is_due(
+    context.leg,
+    @time(context) + if fails :needs_plain_step { 1 } else { 0 },
+  )
+  claim kept.watchpoints.is_quiet(context.leg.trip, @time(context))
   claim if succeeds and result {
     @at == old @at + 1 and @horizon == old @horizon and @holds_result(slots[position], registers)
   }
 
   step = recipe.step(position) else return false
-  proof watch.skips_one(context.leg, @time(context))
-  proof watch.watchpoints.skips_one(context.leg.trip, @time(context))
+  proof kept.breakpoints.skips_one(context.leg, @time(context))
+  proof kept.watchpoints.skips_one(context.leg.trip, @time(context))
   proof semantics.reaches_next(context.run(), @snapshot(context, registers, memory, calls, output))
   proof decoded_code.traps_match(slots[position], context.run().code, @at)
-  @perform(step, slots[position], edit registers, edit memory, edit calls, edit output, context)
+  @perform(
+    step,
+    slots[position],
+    edit registers,
+    edit memory,
+    edit calls,
+    edit output,
+    proof_only(context),
+  )
 }
 
 // Returns false if it jumped. Each action makes its checks before it changes anything.

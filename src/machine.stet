@@ -5,6 +5,7 @@
 part fast_loop, proofs/passes
 
 import type_parts
+import ./breakpoints { Breakpoints, Leg }
 import ./decoded_code { DecodedCode, Slot }
 import ./expression { View }
 import ./groups { Action, Group, Recipe, Step, max_steps, recipes }
@@ -15,8 +16,7 @@ import ./opcode
 import ./patched_code { PatchedCode }
 import ./semantics { Run, Snapshot, instruction_at }
 import ./walk { PacedWalk }
-import ./watch { Leg, Watch }
-import ./watchpoints
+import ./watchpoints { Watchpoints, write_explains_changes }
 import ./writes { Write }
 
 pub const max_call_depth = 0xffff

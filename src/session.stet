@@ -69,14 +69,14 @@ fn Session.perform(edit self, command: Command, is_interrupted: fn() -> Bool) fa
   match command {
     :set_breakpoint(place, trigger) => {
       address = @instruction_address(place)
-      verb = if @debugger.watch.breakpoints.has(address) { "Replaced" } else { "Set" }
+      verb = if @debugger.breakpoints.has(address) { "Replaced" } else { "Set" }
       @debugger.set_breakpoint(address, trigger)
       @replies.add("{verb} the breakpoint at {views.breakpoint(address, trigger, @rows.labels)}.\n")
     }
     :remove_breakpoint(place) => {
       address = @evaluate(place)
       name = @rows.labels.describe(address)
-      if not @debugger.watch.breakpoints.has(address) {
+      if not @debugger.breakpoints.has(address) {
         fail Refusal { message: "there's no breakpoint at {name}" }
       }
 
@@ -91,7 +91,7 @@ fn Session.perform(edit self, command: Command, is_interrupted: fn() -> Bool) fa
         }
       }
 
-      verb = if @debugger.watch.watchpoints.has(start) { "Replaced" } else { "Set" }
+      verb = if @debugger.watchpoints.has(start) { "Replaced" } else { "Set" }
       @debugger.set_watchpoint(start, watchpoint)
       @replies.add(
         "{verb} the watchpoint at {views.watchpoint(start, watchpoint, @rows.labels, @image)}.\n"
@@ -100,7 +100,7 @@ fn Session.perform(edit self, command: Command, is_interrupted: fn() -> Bool) fa
     :remove_watchpoint(place) => {
       start = @evaluate(place)
       name = views.data_place(start, @rows.labels, @image)
-      if not @debugger.watch.watchpoints.has(start) {
+      if not @debugger.watchpoints.has(start) {
         fail Refusal { message: "no watchpoint starts at {name}" }
       }
 
@@ -108,8 +108,8 @@ fn Session.perform(edit self, command: Command, is_interrupted: fn() -> Bool) fa
       @replies.add("Removed the watchpoint at {name}.\n")
     }
     :remove_all => {
-      breakpoints = @debugger.watch.breakpoints.size.with_noun("breakpoint", "breakpoints")
-      count = @debugger.watch.watchpoints.count()
+      breakpoints = @debugger.breakpoints.count().with_noun("breakpoint", "breakpoints")
+      count = @debugger.watchpoints.count()
       watchpoints = if count == 0 {
         ""
       } else {
@@ -191,8 +191,8 @@ fn Session.resume(edit self, motion: Motion, times: Count, is_interrupted: fn() 
 fn Session.resume_and_report(edit self, motion: Motion, times: Count, is_interrupted: fn() -> Bool)
     fails Refusal {
   stop = @resume(motion, times, is_interrupted)
-  if @debugger.watch.watchpoints.cause is some(write) {
-    @replies.add(views.alarms(@debugger.watch.watchpoints, @rows.labels, @image))
+  if @debugger.watchpoints.cause is some(write) {
+    @replies.add(views.alarms(@debugger.watchpoints, @rows.labels, @image))
     @replies.add(views.write(write, @debugger.target, @rows.labels, @image))
   }
 
@@ -206,7 +206,7 @@ fn Session.explain(edit self, stop: Stop) {
     :done | :watchpoint => {}
     :breakpoint(:hit) => @replies.add_with((edit out) => {
       out.extend("Breakpoint, hit ")
-      out.extend_number(@debugger.watch.breakpoints[machine.pc].hits, 10)
+      out.extend_number(@debugger.breakpoints.triggers[machine.pc].hits, 10)
       out.extend(".\n")
     })
     :breakpoint(:bad_condition(problem)) =>

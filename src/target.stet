@@ -1,4 +1,5 @@
 // The program that's being debugged: a machine, and the patched code that it runs.
+import ./breakpoints { Breakpoints, Leg }
 import ./decoded_code { DecodedCode }
 import ./image { Image }
 import ./isa { instruction_size, memory_size }
@@ -8,7 +9,6 @@ import ./opcode
 import ./patched_code { PatchedCode }
 import ./semantics
 import ./trip { Trip }
-import ./watch { Leg, Watch }
 import ./watchpoints { Watchpoints, write_explains_changes }
 import ./writes { Write }
 
@@ -134,39 +134,41 @@ pub inline fn Target.is_at(self, code: u8) -> Bool {
 // Runs at full speed, until the machine meets a trap, has executed `budget` instructions, or has
 // reached the goal.
 //
-// Some of the planted traps that it meets are offered to the watch first. If that passes one, the
-// displaced instruction is run, and the trap doesn't end the run. A write that alarms a watchpoint
-// does, just after it.
+// Some of the planted traps that it meets are offered to the breakpoints first. If they pass one,
+// the displaced instruction is run, and the trap doesn't end the run. A write that alarms a
+// watchpoint does, just after it.
 pub fn Target.run(
   edit self,
   goal: Goal,
   budget: Size,
-  edit watch: Watch,
+  edit breakpoints: Breakpoints,
+  edit watchpoints: Watchpoints,
   leg: ProofOnly<Leg>,
 ) -> Exit {
   proved require leg.goal == goal
   proved require leg.trip.run == @machine.course and leg.is_trapped_in(@code, @decoded.traps_writes)
-  proved require watch.is_due(leg, @machine.executed)
-  proved require watch.watchpoints.is_quiet(leg.trip, @machine.executed)
-  claim leg.trip.is_watched(watch.watchpoints, @machine.executed)
+  proved require breakpoints.is_due(leg, @machine.executed)
+  proved require watchpoints.is_quiet(leg.trip, @machine.executed)
+  claim leg.trip.is_watched(watchpoints, @machine.executed)
   claim old @machine.executed <= @machine.executed <= old @machine.executed + budget
   claim if result is :halted | :faulted(_) {
     @has_ended(result)
-      and watch.is_due(leg, @machine.executed + 1)
-      and not watch.watchpoints.is_alarmed()
+      and breakpoints.is_due(leg, @machine.executed + 1)
+      and not watchpoints.is_alarmed()
       and @machine.executed < old @machine.executed + budget
   } else {
-    watch.is_due(leg, @machine.executed)
+    breakpoints.is_due(leg, @machine.executed)
   }
 
   var left = budget
   loop {
     // Each arrival before the one at pc has been counted, and none was a reason to stop.
-    invariant watch.is_due(leg, @machine.executed)
+    invariant breakpoints.is_due(leg, @machine.executed)
 
     if goal.is_reached(@machine) { return :paused }
     before = @machine.executed
-    stall = @machine.run_fast(edit @decoded, goal, left, edit watch, @code, leg)
+    stall =
+      @machine.run_fast(edit @decoded, goal, left, edit breakpoints, edit watchpoints, @code, leg)
     left -= @machine.executed - before
     if left == 0 { return :paused }
     exit = match stall {
@@ -175,14 +177,14 @@ pub fn Target.run(
         spec start = @machine.executed
         plain = @run_plain(1)  // The plain loop knows of no floor.
 
-        proof watch.skips_one(leg, start)
-        proof watch.watchpoints.skips(leg.trip, start, @machine.executed)
+        proof breakpoints.skips_one(leg, start)
+        proof watchpoints.skips(leg.trip, start, @machine.executed)
         plain
       }
-      :needs_plain_step => @step_watched(edit watch.watchpoints, proof_only(leg.trip))
+      :needs_plain_step => @step_watched(edit watchpoints, proof_only(leg.trip))
     }
 
-    if exit is not :paused or watch.watchpoints.is_alarmed() { return exit }
+    if exit is not :paused or watchpoints.is_alarmed() { return exit }
     left -= 1
   }
 }
@@ -205,27 +207,29 @@ pub fn Target.run_alone(edit self, budget: Size) -> Exit {
   }
 
   end = @machine.executed + budget
-  var watch = Watch.new(@machine.code_size), exit = Exit.paused
+  var breakpoints = Breakpoints.new(@machine.code_size)
+  var watchpoints = Watchpoints.new()
+  var exit = Exit.paused
   while @machine.executed < end {
     invariant old @machine.executed <= @machine.executed <= end
 
     spec trip = Trip {
       run: @machine.course,
       start: @machine.executed - 1,
-      breakpoints: watch.breakpoints,
-      watchpoints: watch.watchpoints.described(),
+      breakpoints: breakpoints.triggers,
+      watchpoints: watchpoints.described(),
     }
 
     spec leg = Leg { trip, since: trip.start, goal: :nowhere }
-    proof watch.watchpoints.stays_empty(trip, @machine.executed)
+    proof watchpoints.stays_empty(trip, @machine.executed)
     exit = if exit is :trapped {
       @step()
     } else {
-      @run(:nowhere, end - @machine.executed, edit watch, proof_only(leg))
+      @run(:nowhere, end - @machine.executed, edit breakpoints, edit watchpoints, proof_only(leg))
     }
 
-    proof if trip.is_watched(watch.watchpoints, @machine.executed) {
-      watch.watchpoints.agrees(trip, @machine.executed)
+    proof if trip.is_watched(watchpoints, @machine.executed) {
+      watchpoints.agrees(trip, @machine.executed)
     }
 
     if exit is :halted | :faulted(_) { return exit }

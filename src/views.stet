@@ -235,13 +235,13 @@ pub fn data_place(address: Int, labels: Labels, image: Image) -> Text {
 // Lists the breakpoints, and then the watchpoints.
 pub fn breaks(debugger: Debugger, labels: Labels, image: Image) -> Text {
   var out = ""
-  for address in debugger.watch.breakpoints.keys().sorted() {
-    found = debugger.watch.breakpoints[address]
+  for address in debugger.breakpoints.triggers.keys().sorted() {
+    found = debugger.breakpoints.triggers[address]
     out.add("{breakpoint(address, found, labels)}: {found.hits.with_noun("hit", "hits")}\n")
   }
 
-  for start in debugger.watch.watchpoints.starts() {
-    found = debugger.watch.watchpoints.at(start)
+  for start in debugger.watchpoints.starts() {
+    found = debugger.watchpoints.at(start)
     hits = found.trigger.hits.with_noun("hit", "hits")
     out.add("watch {watchpoint(start, found, labels, image)}: {hits}\n")
   }

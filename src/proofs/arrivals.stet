@@ -1,5 +1,5 @@
-// How a watch keeps up with a trip, though it's only shown the arrivals at its traps.
-part of watch
+// How the breakpoints keep up with a trip, though they're only shown the arrivals at traps.
+part of breakpoints
 
 // One motion of a trip, which begins at the time `since`.
 pub spec data Leg { trip: Trip, since: Int, goal: Goal }
@@ -34,20 +34,21 @@ pub spec fn Leg.is_at_goal(self, time: Int) -> Bool {
     and 0 <= now.pc < @trip.run.code.size
 }
 
-// Whether it has counted each arrival before `time`, and the program shouldn't have stopped at any.
-pub spec fn Watch.is_due(self, leg: Leg, time: Int) -> Bool {
+// Whether they've counted each arrival before `time`, and the program shouldn't have stopped at
+// any.
+pub spec fn Breakpoints.is_due(self, leg: Leg, time: Int) -> Bool {
   opaque
 
   claim if result { leg.since < time }
 
   leg.trip.start <= leg.since < time
-    and leg.trip.is_counted(@breakpoints, time - 1)
+    and leg.trip.is_counted(@triggers, time - 1)
     and every earlier in leg.since + 1..time {
       leg.trip.stop(earlier) is none and not leg.is_at_goal(earlier)
     }
 }
 
-pub proof fn Watch.skips(self, leg: Leg, from: Int, to: Int) {
+pub proof fn Breakpoints.skips(self, leg: Leg, from: Int, to: Int) {
   require from <= to, @is_due(leg, from), every time in from..to { leg.is_uneventful(time) }
   decreases to - from
   claim @is_due(leg, to)
@@ -55,25 +56,25 @@ pub proof fn Watch.skips(self, leg: Leg, from: Int, to: Int) {
   if from < to { @skips(leg, from, to - 1) }
 }
 
-pub proof fn Watch.skips_one(self, leg: Leg, time: Int) {
+pub proof fn Breakpoints.skips_one(self, leg: Leg, time: Int) {
   require leg.since < time
   claim if leg.is_uneventful(time) { @is_due(leg, time + 1) == @is_due(leg, time) }
 }
 
-pub proof fn Watch.counts(self, before: Watch, trip: Trip, time: Int) {
+pub proof fn Breakpoints.counts(self, before: Breakpoints, trip: Trip, time: Int) {
   require time > trip.last_counted(),
-    trip.is_counted(before.breakpoints, time - 1),
+    trip.is_counted(before.triggers, time - 1),
     @is_after(before, trip.view(time))
 
   spec is_own_trap = trip.run.code.get(trip.run.at(time).pc) == 0xcc
-  claim trip.is_counted(@breakpoints, time)
+  claim trip.is_counted(@triggers, time)
   claim match before.alarm(trip.view(time)) {
     some(alarm) => trip.stop(time) == Stop.breakpoint(alarm)
     none => trip.stop(time) == if is_own_trap { Stop.own_trap } else { none }
   }
 }
 
-pub proof fn Watch.passes(self, before: Watch, leg: Leg, time: Int) {
+pub proof fn Breakpoints.passes(self, before: Breakpoints, leg: Leg, time: Int) {
   spec view = leg.trip.view(time)
 
   require before.is_due(leg, time), @is_after(before, view), before.alarm(view) is none

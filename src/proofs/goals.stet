@@ -3,13 +3,18 @@
 part of debugger
 
 // Whether the program is at a point of the trip where it needn't stop, and its hits are up to date.
-spec fn can_go_on(trip: Trip, target: Target, watch: Watch) -> Bool {
+spec fn can_go_on(
+  trip: Trip,
+  target: Target,
+  breakpoints: Breakpoints,
+  watchpoints: Watchpoints,
+) -> Bool {
   now = target.machine.executed
   trip.run == target.machine.course
     and trip.start <= now
-    and trip.is_counted(watch.breakpoints, now)
+    and trip.is_counted(breakpoints.triggers, now)
     and trip.stop(now) is none
-    and watch.watchpoints.is_quiet(trip, now)
+    and watchpoints.is_quiet(trip, now)
     and target.decoded.traps_writes != trip.watchpoints.is_empty()
 }
 
@@ -108,14 +113,14 @@ proof fn goal_ends_motion(trip: Trip, motion: Motion, goal: Goal, since: Int, no
   }
 }
 
-proof fn missed_nothing(watch: Watch, leg: Leg, due: Int, now: Int) {
-  require watch.is_due(leg, due), leg.goal.is_ahead(due - 1)
+proof fn missed_nothing(breakpoints: Breakpoints, leg: Leg, due: Int, now: Int) {
+  require breakpoints.is_due(leg, due), leg.goal.is_ahead(due - 1)
 
   spec run = leg.trip.run
 
   require leg.since >= 0, due <= now + 1, run.at(now).executed == now
 
-  claim leg.trip.is_counted(watch.breakpoints, due - 1)
+  claim leg.trip.is_counted(breakpoints.triggers, due - 1)
   claim every time in leg.since + 1..due {
     leg.trip.stop(time) is none
       and (not leg.goal.is_met(run, leg.since, time)

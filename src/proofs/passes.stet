@@ -7,8 +7,17 @@ spec data Context { leg: Leg, outer: List<u16>, taken: List<u8>, deadline: Int }
 
 spec fn Context.run(self) -> Run { @leg.trip.run }
 
+// The state that a group leaves alone.
+spec data Kept { context: Context, breakpoints: Breakpoints, watchpoints: Watchpoints }
+
 // The state that a walk or a trap leaves alone.
-spec data Rest { context: Context, watch: Watch, calls: List<u16>, output: List<u8> }
+spec data Rest {
+  context: Context,
+  breakpoints: Breakpoints,
+  watchpoints: Watchpoints,
+  calls: List<u16>,
+  output: List<u8>,
+}
 
 spec fn Core.time(self, context: Context) -> Int { context.deadline - (@horizon + max_steps - @at) }
 
