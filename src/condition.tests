@@ -3,7 +3,7 @@ import scan
 import ./assembler
 import ./labels { Labels }
 import ./samples { pick }
-import ./target { Target }
+import ./target { Target, step_to_trap }
 
 const words = ["0", "1", "2", "7", "16", "0x7fff", "0x8000", "0xfffe", "0xffff"]
 
@@ -40,7 +40,7 @@ fn stopped(r1: Str, r2: Str) -> Target {
   source = "mov r1, {r1}\nmov r2, {r2}\npush r1\ncall inner\ninner: halt\n.data\n.word 7, 0x8000"
   var target = Target.new(assembler.assemble(source).image)
   target.plant(16)
-  expect target.run_plain(10) == :trapped
+  expect step_to_trap(edit target, 10) == :trapped
   target
 }
 

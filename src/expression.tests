@@ -1,5 +1,5 @@
 import ./assembler
-import ./target { Target }
+import ./target { Target, step_to_trap }
 
 // Returns the value, or what's wrong. The program has stopped in `inner`, at a planted trap.
 fn value_of(text: Str) -> Text {
@@ -7,7 +7,7 @@ fn value_of(text: Str) -> Text {
     assembler.assemble("mov r1, -2\npush 7\ncall inner\ninner: halt\n.data\nlist: .word 0x1234")
   var target = Target.new(program.image)
   target.plant(12)
-  expect target.run_plain(10) == :trapped
+  expect step_to_trap(edit target, 10) == :trapped
 
   var input = scan.new(text)
   expression = read(edit input, program.labels) catch e { return e.message }

@@ -1,4 +1,4 @@
-// The machine's fast loop, which runs decoded code. It leaves whatever is rare to the plain loop:
+// The machine's fast loop, which runs decoded code. It leaves whatever is rare to the plain step:
 // faults, halts, the return that ends a motion, and the last few instructions of a budget.
 //
 // Its speed depends on what the compiler keeps in the host's registers, so time any change to it
@@ -18,13 +18,14 @@ pub type Stall = at_trap | needs_plain_step | low_on_budget
 // is the latest result, for a linked step.
 //
 // `depth` leaves out the calls that the goal hides. So the return that ends a `next` or a `finish`
-// looks like one with no call, and is left to the plain loop.
+// looks like one with no call, and is left to the plain step.
 data Core { at: Size, depth: Size, horizon: Int, code_size: CodeSize, last: u16 = 0 }
 
 // How much of the budget is left.
 inline fn Core.left(self) -> Int { @horizon + max_steps - @at }
 
-// Does what `run` would with the bytes that `code` was decoded from, but may end sooner.
+// Does what `budget` plain steps would with the bytes that `code` was decoded from, but may end
+// sooner.
 //
 // At a planted trap it asks the goal and the breakpoints. If they let it pass, it runs the
 // instruction that the trap displaced, and carries on. Or if that instruction is a rare one, it
@@ -56,7 +57,7 @@ pub fn Machine.run_fast(
   claim result is :at_trap or not watchpoints.is_alarmed()
   claim if result is :needs_plain_step { @executed < old @executed + budget }
 
-  // However large the code is, the plain loop is only left the last few instructions of a budget.
+  // However large the code is, the plain step is only left the last few instructions of a budget.
   claim if result is :low_on_budget { old @executed + budget - @executed < max_steps }
 
   if budget < max_steps { return :low_on_budget }

@@ -35,7 +35,7 @@ pub type Action =
   | trap     // The program's own.
   | planted  // A trap that has displaced the slot's instruction.
   | walk     // The top of a loop that walk.stet can run.
-  | slow     // Anything rare, which is left to the plain loop.
+  | slow     // Anything rare, which is left to the plain step.
 
 pub inline fn Action.sets_a(self) -> Bool {
   self is :mov | :add | :sub | :mul | :div | :mod | :mask | :merge | :xor | :shl | :shr | :load

@@ -72,15 +72,13 @@ pub type Machine {
 // Whether all that the program has printed has been taken.
 pub spec fn Machine.is_drained(self) -> Bool { @output.is_empty() }
 
-pub spec fn Machine.snapshot(self) -> Snapshot { @snapshot_at(@pc, @executed) }
-
-spec fn Machine.snapshot_at(self, pc: Int, executed: Int) -> Snapshot {
+pub spec fn Machine.snapshot(self) -> Snapshot {
   Snapshot {
-    pc,
+    pc: @pc,
     registers: @registers,
     memory: @memory.value,
     returns: @returns,
-    executed,
+    executed: @executed,
     printed: @taken + @output,
   }
 }
@@ -152,87 +150,57 @@ pub spec fn is_patched(code: [u8], run: Run) -> Bool {
   }
 }
 
-// Whether the plain loop stops at the address, as it does at a trap.
+// Whether the plain step stops at the address, as it does at a trap.
 pub spec fn is_trapped(code: [u8], traps_writes: Bool, address: Int) -> Bool {
   code.get(address) == opcode.trap or (traps_writes and semantics.is_write_at(code, address))
 }
 
-// The plain loop, which reads the code's bytes.
-//
-// Runs until an instruction stops the machine, or it has executed `budget` of them. With
-// `traps_writes`, a store or a push stops it as a trap does.
-pub fn Machine.run(edit self, code: [u8], budget: Size, traps_writes: Bool = false) -> Exit {
+// The plain step, which executes one instruction from the code's bytes, unless it's a trap. With
+// `traps_writes`, a store or a push counts as one.
+pub fn Machine.step(edit self, code: [u8], traps_writes: Bool = false) -> Exit {
   require code.size == @code_size
   proved require @is_on_course() and is_patched(code, @course)
   claim @is_on_course() and @course == old @course
-  claim old @executed <= @executed <= old @executed + budget
-  claim (result is :paused) == (@executed == old @executed + budget)
+  claim @executed == old @executed + Int(result is :paused)
   claim if result is :halted | :faulted(_) { @snapshot().end(@course.code) == result }
+  claim (result is :trapped) == is_trapped(code, traps_writes, old @pc)
 
-  // It stops at the first trap.
-  claim every time in old @executed..@executed {
-    not is_trapped(code, traps_writes, @course.at(time).pc)
+  spec before = @snapshot()
+  exit = @execute(code, traps_writes) catch fault { return :faulted(fault) }
+  proof if exit is :paused and instruction_at(@course.code, before.pc) is some(instruction) {
+    semantics.goes_on(@course, before, instruction)
   }
 
-  claim result is :paused or (result is :trapped) == is_trapped(code, traps_writes, @pc)
-
-  // These are locals so that they stay in the host's registers.
-  var pc: CodeAddress = @pc, left: Size = budget, exit = Exit.paused
-  while left > 0 {
-    spec now = @executed + budget - left
-
-    invariant @course.reaches(@snapshot_at(pc, now))
-
-    spec before = @snapshot_at(pc, @executed + budget - left)
-    exit = @execute(code, traps_writes, edit pc, proof_only(before)) catch fault {
-      Exit.faulted(fault)
-    }
-
-    if exit is not :paused { break }
-    proof if instruction_at(@course.code, before.pc) is some(instruction) {
-      semantics.goes_on(@course, before, instruction)
-    }
-
-    left -= 1
-  }
-
-  @pc = pc
-  @executed += budget - left
   exit
 }
 
-// Executes one instruction, which makes its checks before it changes anything.
-inline fn Machine.execute(
-  edit self,
-  code: [u8],
-  traps_writes: Bool,
-  edit pc: CodeAddress,
-  before: ProofOnly<Snapshot>,
-) -> Exit fails Fault {
+// Each instruction makes its checks before it changes anything.
+inline fn Machine.execute(edit self, code: [u8], traps_writes: Bool) -> Exit fails Fault {
+  spec before = (old self).snapshot()
   require code.size == @code_size
-  proved require is_patched(code, @course)
-  proved require before == @snapshot_at(pc, before.executed) and @course.reaches(before)
-  claim @course == old @course and @executed == old @executed and @code_size == code.size
+  proved require @is_on_course() and is_patched(code, @course)
+  claim @course == old @course and @code_size == code.size
   claim (succeeds and result is :trapped) == is_trapped(code, traps_writes, before.pc)
   claim if succeeds and result is :paused {
     before.end(@course.code) is none
       and instruction_at(@course.code, before.pc) is some(instruction)
-      and @snapshot_at(pc, before.executed + 1) == before.after(instruction)
+      and @snapshot() == before.after(instruction)
+      and @executed == before.executed + 1
   } else {
-    @snapshot_at(pc, before.executed) == before
+    @snapshot() == before
   }
 
   claim if succeeds and result is :halted { before.end(@course.code) == Exit.halted }
   claim if fails fault { before.end(@course.code) == Exit.faulted(fault) }
 
   proof semantics.stays_sound(@course, before.executed)
-  if pc + instruction_size > code.size { fail Fault.end_of_code }
-  bytes = code[pc..pc + instruction_size]
+  if @pc + instruction_size > code.size { fail Fault.end_of_code }
+  bytes = code[@pc..@pc + instruction_size]
   (a, b, n) = isa.operands(bytes)
   x = @registers[a]
   y = @registers[b]
   value = y +% n
-  var next = pc + instruction_size
+  var next = @pc + instruction_size
 
   match bytes[0] {
     opcode.halt => return :halted
@@ -282,11 +250,12 @@ inline fn Machine.execute(
     else => fail Fault.bad_opcode(bytes[0])
   }
 
-  pc = next
+  @pc = next
+  @executed += 1
   :paused
 }
 
-// Zeroing register 0 again is quicker than testing for it.
+// Register 0 stays 0, whatever is written to it.
 inline fn Machine.set(edit self, register: isa.Register, value: u16) {
   @registers[register] = value
   @registers[isa.zero_register] = 0

@@ -2,7 +2,7 @@ import random
 import ./isa { Instruction }
 import ./model { Model }
 import ./samples { group_start, image_of, image_with_group, image_with_loop, random_image }
-import ./target { Target }
+import ./target { Target, step_to_trap }
 
 fn run_all(instructions: [Instruction]) -> (Exit, Machine) {
   image = image_of(instructions)
@@ -48,14 +48,19 @@ fn expect_agreement(image: Image) {
   expect_agreement_of(image, :alone)
 }
 
-// The plain loop stops at a trap, and a run with no debugger passes it.
+// A plain step stops at a trap, and a run with no debugger passes it.
 type Runner = plain | alone
 
 // Runs both in slices of several sizes. Only the larger ones reach the fast loop.
 fn expect_agreement_of(image: Image, runner: Runner) {
   var target = Target.new(image), model = Model.new(image)
   for budget in [30, 1, 0, 2, 7, 50, 50, 50] {
-    exit = if runner is :plain { target.run_plain(budget) } else { target.run_alone(budget) }
+    exit = if runner is :plain {
+      step_to_trap(edit target, budget)
+    } else {
+      target.run_alone(budget)
+    }
+
     var expected = Exit.paused
     for _ in 0..budget {
       is_trap = model.pc < model.code_size and model.memory[model.pc] == 0xcc

@@ -1,7 +1,4 @@
-// The first byte of each instruction. These are constants so that the machine can jump on the byte
-// itself, which is a sixth faster than looking up its Op first.
-//
-// No instruction has the opcode 0, so that zeroed bytes fault.
+// The first byte of each instruction. None has the opcode 0, so that zeroed bytes fault.
 
 pub const halt: u8 = 0x01
 pub const trap: u8 = 0xcc

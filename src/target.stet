@@ -173,10 +173,12 @@ pub fn Target.run(
     if left == 0 { return :paused }
     exit = match stall {
       :at_trap => return :trapped
+      // Any of the last few instructions may be the return that ends a `next` or a `finish`. No
+      // trap marks that place, and the plain step sees all the calls, so the goal is asked after
+      // each.
       :low_on_budget => {
         spec start = @machine.executed
-        plain = @run_plain(1)  // The plain loop knows of no floor.
-
+        plain = @step_unless_trapped()
         proof breakpoints.skips_one(leg, start)
         proof watchpoints.skips(leg.trip, start, @machine.executed)
         plain
@@ -238,21 +240,14 @@ pub fn Target.run_alone(edit self, budget: Size) -> Exit {
   :paused
 }
 
-// Runs the bytes in the plain loop, where every trap ends the run.
-pub fn Target.run_plain(edit self, budget: Size) -> Exit {
+// Executes the instruction at pc, unless it has a trap of any kind.
+pub inline fn Target.step_unless_trapped(edit self) -> Exit {
   claim identical(@code, old @code)
-    and old @machine.executed <= @machine.executed <= old @machine.executed + budget
-  claim every time in old @machine.executed..@machine.executed {
-    not is_trapped(@code.bytes, @decoded.traps_writes, @machine.course.at(time).pc)
-  }
+  claim @machine.executed == old @machine.executed + Int(result is :paused)
+  claim (result is :trapped) == is_trapped(@code.bytes, @decoded.traps_writes, old @machine.pc)
+  claim if result is :halted | :faulted(_) { @has_ended(result) }
 
-  claim if result is :halted | :faulted(_) {
-    @has_ended(result)
-      and not is_trapped(@code.bytes, @decoded.traps_writes, @machine.pc)
-      and @machine.executed < old @machine.executed + budget
-  }
-
-  @machine.run(@code.bytes, budget, @decoded.traps_writes)
+  @machine.step(@code.bytes, @decoded.traps_writes)
 }
 
 // Does what `step` does, and shows the watchpoints any write that it makes.
@@ -308,11 +303,11 @@ pub fn Target.step(edit self) -> Exit {
   }
 
   address = @machine.pc
-  if not @code.is_planted(address) { return @machine.run(@code.bytes, 1) }
+  if not @code.is_planted(address) { return @machine.step(@code.bytes) }
 
-  // The decoded code can keep its trap meanwhile, since the plain loop doesn't read it.
+  // The decoded code can keep its trap meanwhile, since the plain step doesn't read it.
   @code.lift(address)
-  exit = @machine.run(@code.bytes, 1)
+  exit = @machine.step(@code.bytes)
   @code.plant(address)
   exit
 }
