@@ -12,7 +12,7 @@ import time
 SOURCE = os.path.join(os.path.dirname(os.path.abspath(__file__)), "rounds.s")
 
 SESSIONS = {
-    # The five that TICKET.md names.
+    # These are the common kinds of work, which the debugger was tuned for.
     "continue": [f"break unused+{4 * i}" for i in range(36)] + ["continue"],
     "conditions": ["break strike if r6 == 29999 && r2 > 300",
                    "break shift hit 1000000000",
@@ -21,7 +21,7 @@ SESSIONS = {
     "next": ["break recurse"] + ["continue", "next", "continue", "step 5", "next", "finish"] * 200,
     "step": ["step 100000000", "regs"],
     "stops": ["break first"] + ["continue", "regs", "list", "mem numbers", "calls"] * 200_000,
-    # These show whether anything else has paid for them.
+    # These show whether anything else has paid for that.
     "tiny": ["step", "regs"],
     "odd-conditions": ["break mix if (r1 * r2 + byte[pc]) % 1000 == 1000",
                        "break compare hit 1000000000 if [r3] s< [r3+2]",

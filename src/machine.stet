@@ -1,4 +1,10 @@
-// The Pip-16 itself. It looks for no breakpoints, and only stops when it fetches a trap.
+// The Pip-16 itself. It executes code by a plain step, which is here, or in a fast loop, which is
+// in fast_loop.stet. The top of target.stet says when each is used.
+//
+// Neither looks for a breakpoint between traps. The plain step stops at any trap. At a planted one,
+// the fast loop asks the breakpoints whether it may carry on. While there are watchpoints, both
+// treat each store and push as having a trap. The fast loop also ends just before the return that
+// ends a `next` or a `finish`, as motion.stet explains.
 //
 // Code is execute-only. The machine borrows it for each run and can't write to it, and a load or a
 // store at one of its addresses faults. So a program can't see or overwrite a planted trap.

@@ -77,7 +77,9 @@ fn expect_agreement_of(image: Image, runner: Runner) {
 
     expect exit == expected
     expect model.matches(target.machine) and target.machine.output == model.output
-    if exit is :trapped { expect target.step() == :paused and model.step() == :moved }
+    if exit is :trapped {
+      expect target.step_past_trap() == :paused and model.step() == :moved
+    }
   }
 }
 

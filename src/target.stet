@@ -1,4 +1,17 @@
 // The program that's being debugged: a machine, and the patched code that it runs.
+//
+// The machine has two ways to execute code. `Machine.run_fast` does nearly all of the work, from
+// the decoded code. `Machine.step` executes one instruction from the bytes, and is for whatever is
+// rare. The methods here are built on those two:
+// - `run` runs towards a goal. It stays in the fast loop when it can, and otherwise takes a step.
+// - `run_alone` is `run` with no debugger, so it steps past the program's own traps.
+// - `step_unless_trapped` takes a plain step. `run` uses it for the end of its budget.
+// - `step_past_trap` takes one even at a trap, so the arrival there must have been dealt with.
+// - `step_watched` does that too, and shows the watchpoints any write. `run` uses it for an
+//   instruction that the fast loop can't do.
+//
+// To resume the program, `run_to` in debugger.stet gets it moving with `step_watched`, and then
+// calls `run`. It does so again until there's a reason to stop.
 import ./breakpoints { Breakpoints, Leg }
 import ./decoded_code { DecodedCode }
 import ./image { Image }
@@ -225,7 +238,7 @@ pub fn Target.run_alone(edit self, budget: Size) -> Exit {
     spec leg = Leg { trip, since: trip.start, goal: :nowhere }
     proof watchpoints.stays_empty(trip, @machine.executed)
     exit = if exit is :trapped {
-      @step()
+      @step_past_trap()
     } else {
       @run(:nowhere, end - @machine.executed, edit breakpoints, edit watchpoints, proof_only(leg))
     }
@@ -250,7 +263,7 @@ pub inline fn Target.step_unless_trapped(edit self) -> Exit {
   @machine.step(@code.bytes, @decoded.traps_writes)
 }
 
-// Does what `step` does, and shows the watchpoints any write that it makes.
+// Does what `step_past_trap` does, and shows the watchpoints any write that it makes.
 pub inline fn Target.step_watched(
   edit self,
   edit watchpoints: Watchpoints,
@@ -274,11 +287,11 @@ pub inline fn Target.step_watched(
   pc = @machine.pc
   prove @decoded.fresh[pc / 4].is_for(trip.run.code, pc / 4)
   proof decoded_code.traps_match(@decoded.slots[pc / 4], trip.run.code, pc / 4)
-  if not @decoded.traps_write_at(pc) { return @step() }
+  if not @decoded.traps_write_at(pc) { return @step_past_trap() }
   slot = @decoded.slots[pc / instruction_size]
   write = Write.of(slot.action, slot, pc, @machine.registers, @machine.memory.value)
   proof writes.is_noted(slot, @machine.snapshot(), trip.run.code, pc / 4)
-  exit = @step()
+  exit = @step_past_trap()
   if exit is not :paused { return exit }
   proof semantics.stays_sound(trip.run, since + 1)
   proof write_explains_changes(trip.run, since, write)
@@ -289,7 +302,7 @@ pub inline fn Target.step_watched(
 
 // Executes the program's own instruction at pc. If a trap has displaced it, the trap is lifted for
 // that one instruction and then planted again.
-pub fn Target.step(edit self) -> Exit {
+pub fn Target.step_past_trap(edit self) -> Exit {
   claim if result is :paused {
     @machine.executed == old @machine.executed + 1
   } else {
