@@ -36,6 +36,7 @@ fn read_source(source: Str, take known: Labels?) -> Pass fails SourceError {
     pass.read_line(edit input) catch e { fail SourceError { line: index + 1, message: e.message } }
   }
 
+  pass.found.end_at(pass.bytes.size)
   pass
 }
 

@@ -3,7 +3,11 @@ import ./isa
 
 data Label { name: Text, address: Size }
 
-pub type Labels { addresses: Map<Text, Size> = Map(), in_order: List<Label> = [] }
+pub type Labels {
+  addresses: Map<Text, Size> = Map(),
+  in_order: List<Label> = [],
+  end: Size = 0,  // The address after the code and the data that they're in.
+}
 
 pub fn Labels.new() -> Labels { Labels {} }
 
@@ -19,6 +23,8 @@ pub fn Labels.add(edit self, name: Str, address: Size) {
   @addresses[name] = address
   @in_order.push(Label { name, address })
 }
+
+pub fn Labels.end_at(edit self, address: Size) { @end = address }
 
 pub fn Labels.address_of(self, name: Str) -> Size? { @addresses.get(name) }
 
@@ -37,6 +43,18 @@ pub fn Labels.describe(self, address: Int) -> Text {
   label = @nearest(address) else return number
   offset = address - label.address
   if offset == 0 { "{number} <{label.name}>" } else { "{number} <{label.name}+{offset}>" }
+}
+
+// The last label says nothing about an address that's beyond what was loaded, as on the stack.
+pub fn Labels.describe_data(self, address: Int) -> Text {
+  if address < @end { @describe(address) } else { "0x{address.hex(4)}" }
+}
+
+test "data has no label beyond the end of the program" {
+  var labels = Labels.new()
+  labels.add("last", 4)
+  labels.end_at(6)
+  expect labels.describe_data(5) == "0x0005 <last+1>" and labels.describe_data(6) == "0x0006"
 }
 
 test "an address is described by the nearest label before it" {

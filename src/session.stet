@@ -94,12 +94,12 @@ fn Session.perform(edit self, command: Command, is_interrupted: fn() -> Bool) fa
       verb = if @debugger.watchpoints.has(start) { "Replaced" } else { "Set" }
       @debugger.set_watchpoint(start, watchpoint)
       @replies.add(
-        "{verb} the watchpoint at {views.watchpoint(start, watchpoint, @rows.labels, @image)}.\n"
+        "{verb} the watchpoint at {views.watchpoint(start, watchpoint, @rows.labels)}.\n"
       )
     }
     :remove_watchpoint(place) => {
       start = @evaluate(place)
-      name = views.data_place(start, @rows.labels, @image)
+      name = @rows.labels.describe_data(start)
       if not @debugger.watchpoints.has(start) {
         fail Refusal { message: "no watchpoint starts at {name}" }
       }
@@ -120,7 +120,7 @@ fn Session.perform(edit self, command: Command, is_interrupted: fn() -> Bool) fa
       @debugger.remove_all_watchpoints()
       @replies.add("Removed {breakpoints}{watchpoints}.\n")
     }
-    :show_breakpoints => @replies.add(views.breaks(@debugger, @rows.labels, @image))
+    :show_breakpoints => @replies.add(views.breaks(@debugger, @rows.labels))
     :resume(motion, times) => @resume_and_report(motion, times, is_interrupted)
     :run_until(place) => @resume_and_report(:until(@instruction_address(place)), 1, is_interrupted)
     :restart => {
@@ -192,8 +192,8 @@ fn Session.resume_and_report(edit self, motion: Motion, times: Count, is_interru
     fails Refusal {
   stop = @resume(motion, times, is_interrupted)
   if @debugger.watchpoints.cause is some(write) {
-    @replies.add(views.alarms(@debugger.watchpoints, @rows.labels, @image))
-    @replies.add(views.write(write, @debugger.target, @rows.labels, @image))
+    @replies.add(views.alarms(@debugger.watchpoints, @rows.labels))
+    @replies.add(views.write(write, @debugger.target, @rows.labels))
   }
 
   @explain(stop)

@@ -2,7 +2,6 @@
 // their bytes to `out`, and allocate nothing.
 import ./count { Count }
 import ./debugger { Debugger }
-import ./image { Image }
 import ./isa { Instruction, Register, instruction_size, memory_size, register_name, zero_register }
 import ./labels { Labels }
 import ./target { Target }
@@ -215,9 +214,9 @@ pub fn breakpoint(address: Int, trigger: Trigger, labels: Labels) -> Text {
   labels.describe(address) + clauses(trigger)
 }
 
-pub fn watchpoint(start: Int, watchpoint: Watchpoint, labels: Labels, image: Image) -> Text {
+pub fn watchpoint(start: Int, watchpoint: Watchpoint, labels: Labels) -> Text {
   size = watchpoint.size.with_noun("byte", "bytes")
-  "{data_place(start, labels, image)} ({size}){clauses(watchpoint.trigger)}"
+  "{labels.describe_data(start)} ({size}){clauses(watchpoint.trigger)}"
 }
 
 fn clauses(trigger: Trigger) -> Text {
@@ -227,13 +226,8 @@ fn clauses(trigger: Trigger) -> Text {
   out
 }
 
-// The last label says nothing about an address that's beyond what was loaded, as on the stack.
-pub fn data_place(address: Int, labels: Labels, image: Image) -> Text {
-  if address < image.bytes.size { labels.describe(address) } else { "0x{address.hex(4)}" }
-}
-
 // Lists the breakpoints, and then the watchpoints.
-pub fn breaks(debugger: Debugger, labels: Labels, image: Image) -> Text {
+pub fn breaks(debugger: Debugger, labels: Labels) -> Text {
   var out = ""
   for address in debugger.breakpoints.triggers.keys().sorted() {
     found = debugger.breakpoints.triggers[address]
@@ -243,14 +237,14 @@ pub fn breaks(debugger: Debugger, labels: Labels, image: Image) -> Text {
   for start in debugger.watchpoints.starts() {
     found = debugger.watchpoints.at(start)
     hits = found.trigger.hits.with_noun("hit", "hits")
-    out.add("watch {watchpoint(start, found, labels, image)}: {hits}\n")
+    out.add("watch {watchpoint(start, found, labels)}: {hits}\n")
   }
 
   if out.is_empty() { "No breakpoints.\n" } else { out }
 }
 
 // Has a line for each watchpoint that has stopped the program.
-pub fn alarms(watchpoints: Watchpoints, labels: Labels, image: Image) -> Text {
+pub fn alarms(watchpoints: Watchpoints, labels: Labels) -> Text {
   var out = ""
   for start in watchpoints.alarms.keys().sorted() {
     reason = if watchpoints.alarms[start] is :bad_condition(problem) {
@@ -259,16 +253,16 @@ pub fn alarms(watchpoints: Watchpoints, labels: Labels, image: Image) -> Text {
       "hit {watchpoints.at(start).trigger.hits}"
     }
 
-    out.add("Watchpoint at {data_place(start, labels, image)}, {reason}.\n")
+    out.add("Watchpoint at {labels.describe_data(start)}, {reason}.\n")
   }
 
   out
 }
 
 // Describes the write that the program has just made.
-pub fn write(write: Write, target: Target, labels: Labels, image: Image) -> Text {
+pub fn write(write: Write, target: Target, labels: Labels) -> Text {
   unit = if write.is_word { "word" } else { "byte" }
-  place = data_place(write.address, labels, image)
+  place = labels.describe_data(write.address)
   after = write.value_in(target.machine.memory.value)
   instruction = disassembly(target.bytes_at(write.by, instruction_size), labels)
   "The {unit} at {place} went from {write.before} to {after}.\n"

@@ -64,7 +64,7 @@ test "registers, calls and breakpoints" {
   ]
   expect shown((edit out) => calls(edit out, debugger.target, edit rows, 1))
     == "at 0x0008 <leaf>\ncalled from 0x0004 <main+4>\n"
-  expect breaks(debugger, labels, assembler.assemble(source).image).lines() == [
+  expect breaks(debugger, labels).lines() == [
     "0x0000 <main> from hit 9: 1 hit",
     "0x0004 <main+4> from hit 9: 1 hit",
     "0x0008 <leaf>: 1 hit",
