@@ -15,7 +15,7 @@ pub type Command =
   | set_watchpoint(address: Expression, Watchpoint)
   | remove_watchpoint(address: Expression)
   | remove_all
-  | show_breakpoints
+  | show_breaks
   | resume(Motion, times: Count)
   | run_until(address: Expression)
   | restart
@@ -79,7 +79,7 @@ pub fn parse(line: Str, labels: Labels) -> Command? {
       :set_watchpoint(expression.read(edit input, labels), read_watchpoint(edit input, labels))
     :unwatch => :remove_watchpoint(expression.read(edit input, labels))
     :clear => :remove_all
-    :breaks => :show_breakpoints
+    :breaks => :show_breaks
     :proceed => :resume(:proceed, 1)
     :step => :resume(:step, count_or(1, edit input))
     :next => :resume(:step_over, count_or(1, edit input))

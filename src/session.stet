@@ -1,4 +1,5 @@
-// Carries out the user's commands, and prints what happens.
+// Checks the user's commands and carries them out. It has no wording of its own, and gets each
+// reply from messages.stet or views.stet.
 import io
 import ./assembler { Program }
 import ./commands { Command }
@@ -8,10 +9,13 @@ import ./expression { Expression }
 import ./image { Image }
 import ./isa { instruction_size }
 import ./machine { time_slice }
+import ./messages
 import ./motion { Motion }
 import ./replies { Replies }
 import ./stop { Stop }
+import ./trigger { Trigger }
 import ./views { Rows }
+import ./watchpoints { Watchpoint }
 
 // How many instructions before pc a plain `list` shows.
 const context_rows = 3
@@ -40,7 +44,7 @@ pub fn Session.new(take program: Program) -> Session {
 // be held back until `flush`.
 pub fn Session.obey(edit self, line: [u8], is_interrupted: fn() -> Bool)
     fails Refusal | ReaderGone {
-  text = line.utf8() else fail Refusal { message: "the line isn't UTF-8" }
+  text = line.utf8() else fail Refusal { message: messages.not_utf8 }
   parsed = commands.parse(text, @rows.labels) catch e { fail Refusal { message: e.message } }
   if parsed is some(command) { @perform(command, is_interrupted) }
   @expect_reader()
@@ -67,83 +71,19 @@ pub fn Session.write_failure(self) -> io.Error? { @replies.failure }
 
 fn Session.perform(edit self, command: Command, is_interrupted: fn() -> Bool) fails Refusal {
   match command {
-    :set_breakpoint(place, trigger) => {
-      address = @instruction_address(place)
-      verb = if @debugger.breakpoints.has(address) { "Replaced" } else { "Set" }
-      @debugger.set_breakpoint(address, trigger)
-      @replies.add("{verb} the breakpoint at {views.breakpoint(address, trigger, @rows.labels)}.\n")
-    }
-    :remove_breakpoint(place) => {
-      address = @evaluate(place)
-      name = @rows.labels.describe(address)
-      if not @debugger.breakpoints.has(address) {
-        fail Refusal { message: "there's no breakpoint at {name}" }
-      }
-
-      @debugger.remove_breakpoint(address)
-      @replies.add("Removed the breakpoint at {name}.\n")
-    }
-    :set_watchpoint(place, watchpoint) => {
-      start = @evaluate(place)
-      if not @debugger.target.machine.is_data(start, watchpoint.size) {
-        fail Refusal {
-          message: "only the data can be watched, from 0x{@image.code_size.hex(4)} to 0xffff",
-        }
-      }
-
-      verb = if @debugger.watchpoints.has(start) { "Replaced" } else { "Set" }
-      @debugger.set_watchpoint(start, watchpoint)
-      @replies.add(
-        "{verb} the watchpoint at {views.watchpoint(start, watchpoint, @rows.labels)}.\n"
-      )
-    }
-    :remove_watchpoint(place) => {
-      start = @evaluate(place)
-      name = @rows.labels.describe_data(start)
-      if not @debugger.watchpoints.has(start) {
-        fail Refusal { message: "no watchpoint starts at {name}" }
-      }
-
-      @debugger.remove_watchpoint(start)
-      @replies.add("Removed the watchpoint at {name}.\n")
-    }
-    :remove_all => {
-      breakpoints = @debugger.breakpoints.count().with_noun("breakpoint", "breakpoints")
-      count = @debugger.watchpoints.count()
-      watchpoints = if count == 0 {
-        ""
-      } else {
-        " and {count.with_noun("watchpoint", "watchpoints")}"
-      }
-
-      @debugger.remove_all_breakpoints()
-      @debugger.remove_all_watchpoints()
-      @replies.add("Removed {breakpoints}{watchpoints}.\n")
-    }
-    :show_breakpoints => @replies.add(views.breaks(@debugger, @rows.labels))
+    :set_breakpoint(place, trigger) => @set_breakpoint(@instruction_address(place), trigger)
+    :remove_breakpoint(place) => @remove_breakpoint(@evaluate(place))
+    :set_watchpoint(place, watchpoint) => @set_watchpoint(@evaluate(place), watchpoint)
+    :remove_watchpoint(place) => @remove_watchpoint(@evaluate(place))
+    :remove_all => @remove_all()
+    :show_breaks => @replies.add(messages.breaks(@debugger, @rows.labels))
     :resume(motion, times) => @resume_and_report(motion, times, is_interrupted)
     :run_until(place) => @resume_and_report(:until(@instruction_address(place)), 1, is_interrupted)
-    :restart => {
-      @debugger.restart(@image)
-      @show_position()
-    }
-    :show_registers =>
-      @replies.add_with((edit out) => views.registers(edit out, @debugger.target, edit @rows))
-    :show_memory(place, count) => {
-      start = @evaluate(place)
-      @replies.add_with((edit out) => views.memory(edit out, @debugger.target, start, count))
-    }
-    :show_instructions(place, count) => {
-      start = if place is some(given) {
-        @instruction_address(given)
-      } else {
-        max(@debugger.target.machine.pc - context_rows * instruction_size, 0)
-      }
-
-      @show_instructions(start, count)
-    }
-    :show_calls(count) =>
-      @replies.add_with((edit out) => views.calls(edit out, @debugger.target, edit @rows, count))
+    :restart => @restart()
+    :show_registers => @show_registers()
+    :show_memory(place, count) => @show_memory(@evaluate(place), count)
+    :show_instructions(place, count) => @show_instructions(@listing_start(place), count)
+    :show_calls(count) => @show_calls(count)
     :print(expression) => @replies.add(views.value(@evaluate(expression)))
     :help => @replies.add(commands.help())
     :quit => @has_quit = true
@@ -160,7 +100,58 @@ fn Session.evaluate(self, expression: Expression) -> u16 fails Refusal {
 fn Session.instruction_address(self, place: Expression) -> Int fails Refusal {
   address = @evaluate(place)
   if @debugger.target.code.starts_instruction(address) { return address }
-  fail Refusal { message: "no instruction starts at 0x{address.hex(4)}" }
+  fail Refusal { message: messages.no_instruction(address) }
+}
+
+fn Session.listing_start(self, place: Expression?) -> Int fails Refusal {
+  if place is some(given) { return @instruction_address(given) }
+  max(@debugger.target.machine.pc - context_rows * instruction_size, 0)
+}
+
+fn Session.set_breakpoint(edit self, address: Int, trigger: Trigger) {
+  replaces = @debugger.breakpoints.has(address)
+  @debugger.set_breakpoint(address, trigger)
+  @replies.add(messages.breakpoint_set(address, trigger, replaces, @rows.labels))
+}
+
+fn Session.remove_breakpoint(edit self, address: u16) fails Refusal {
+  if not @debugger.breakpoints.has(address) {
+    fail Refusal { message: messages.no_breakpoint(address, @rows.labels) }
+  }
+
+  @debugger.remove_breakpoint(address)
+  @replies.add(messages.breakpoint_removed(address, @rows.labels))
+}
+
+fn Session.set_watchpoint(edit self, start: u16, watchpoint: Watchpoint) fails Refusal {
+  if not @debugger.target.machine.is_data(start, watchpoint.size) {
+    fail Refusal { message: messages.not_data(@image.code_size) }
+  }
+
+  replaces = @debugger.watchpoints.has(start)
+  @debugger.set_watchpoint(start, watchpoint)
+  @replies.add(messages.watchpoint_set(start, watchpoint, replaces, @rows.labels))
+}
+
+fn Session.remove_watchpoint(edit self, start: u16) fails Refusal {
+  if not @debugger.watchpoints.has(start) {
+    fail Refusal { message: messages.no_watchpoint(start, @rows.labels) }
+  }
+
+  @debugger.remove_watchpoint(start)
+  @replies.add(messages.watchpoint_removed(start, @rows.labels))
+}
+
+fn Session.remove_all(edit self) {
+  message = messages.all_removed(@debugger.breakpoints.count(), @debugger.watchpoints.count())
+  @debugger.remove_all_breakpoints()
+  @debugger.remove_all_watchpoints()
+  @replies.add(message)
+}
+
+fn Session.restart(edit self) {
+  @debugger.restart(@image)
+  @show_position()
 }
 
 fn Session.resume(edit self, motion: Motion, times: Count, is_interrupted: fn() -> Bool) -> Stop
@@ -171,7 +162,7 @@ fn Session.resume(edit self, motion: Motion, times: Count, is_interrupted: fn() 
   }
 
   if motion is :step_out and @debugger.target.machine.depth() == 0 {
-    fail Refusal { message: "there's no call to step out of" }
+    fail Refusal { message: messages.no_call }
   }
 
   before = @debugger.target.machine.executed
@@ -191,42 +182,24 @@ fn Session.resume(edit self, motion: Motion, times: Count, is_interrupted: fn() 
 fn Session.resume_and_report(edit self, motion: Motion, times: Count, is_interrupted: fn() -> Bool)
     fails Refusal {
   stop = @resume(motion, times, is_interrupted)
-  if @debugger.watchpoints.cause is some(write) {
-    @replies.add(views.alarms(@debugger.watchpoints, @rows.labels))
-    @replies.add(views.write(write, @debugger.target, @rows.labels))
-  }
-
-  @explain(stop)
+  @replies.add_with((edit out) => messages.stop(edit out, stop, @debugger, @rows.labels))
   @show_position()
 }
 
-fn Session.explain(edit self, stop: Stop) {
-  machine = @debugger.target.machine
-  match stop {
-    :done | :watchpoint => {}
-    :breakpoint(:hit) => @replies.add_with((edit out) => {
-      out.extend("Breakpoint, hit ")
-      out.extend_number(@debugger.breakpoints.triggers[machine.pc].hits, 10)
-      out.extend(".\n")
-    })
-    :breakpoint(:bad_condition(problem)) =>
-      @replies.add("Breakpoint, whose condition failed: {problem.message}.\n")
-    :own_trap => @replies.add("Stopped at the program's own trap.\n")
-    :interrupted => @replies.add("Interrupted.\n")
-    :halted =>
-      @replies.add("Halted after {machine.executed.with_noun("instruction", "instructions")}.\n")
-    :faulted(fault) => @replies.add("Fault: {fault.message()}.\n")
-  }
+pub fn Session.show_position(edit self) {
+  @replies.add_with((edit out) => views.position(edit out, @debugger.target, edit @rows))
 }
 
-// Shows the next instruction.
-pub fn Session.show_position(edit self) {
-  pc = @debugger.target.machine.pc
-  if pc == @image.code_size {
-    @replies.add("=>  {@rows.labels.describe(pc)}\n")
-  } else {
-    @show_instructions(pc, 1)
-  }
+fn Session.show_registers(edit self) {
+  @replies.add_with((edit out) => views.registers(edit out, @debugger.target, edit @rows))
+}
+
+fn Session.show_memory(edit self, start: u16, count: Count) {
+  @replies.add_with((edit out) => views.memory(edit out, @debugger.target, start, count))
+}
+
+fn Session.show_calls(edit self, count: Count) {
+  @replies.add_with((edit out) => views.calls(edit out, @debugger.target, edit @rows, count))
 }
 
 fn Session.show_instructions(edit self, start: Size, count: Count) {

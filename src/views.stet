@@ -1,13 +1,11 @@
-// The text that shows a stopped program. The views that a script may ask for at every stop add
-// their bytes to `out`, and allocate nothing.
+// Listings of a stopped program's code, memory, registers and calls. Sentences are in
+// messages.stet.
+//
+// The views that a script may ask for at every stop add their bytes to `out`, and allocate nothing.
 import ./count { Count }
-import ./debugger { Debugger }
 import ./isa { Instruction, Register, instruction_size, memory_size, register_name, zero_register }
 import ./labels { Labels }
 import ./target { Target }
-import ./trigger { Trigger }
-import ./watchpoints { Watchpoint, Watchpoints }
-import ./writes { Write }
 
 const bytes_per_row = 16
 const register_width = 19
@@ -48,7 +46,7 @@ fn Row.new(target: Target, labels: Labels, address: Int) -> Row {
   }
 }
 
-fn disassembly(bytes: [u8], labels: Labels) -> Text {
+pub fn disassembly(bytes: [u8], labels: Labels) -> Text {
   if isa.decode(bytes) is some(decoded) { assembly(decoded, labels) } else { "???" }
 }
 
@@ -58,6 +56,15 @@ pub fn pc(edit out: List<u8>, target: Target, edit rows: Rows) {
     out.extend(rows.labels.describe(target.machine.pc))
   } else {
     out.extend(rows.at(target, target.machine.pc).place)
+  }
+}
+
+// Shows the next instruction, or just pc at the end of the code.
+pub inline fn position(edit out: List<u8>, target: Target, edit rows: Rows) {
+  if target.machine.pc == target.machine.code_size {
+    out.extend("=>  {rows.labels.describe(target.machine.pc)}\n")
+  } else {
+    instructions(edit out, target, edit rows, target.machine.pc, 1)
   }
 }
 
@@ -208,63 +215,4 @@ pub fn calls(edit out: List<u8>, target: Target, edit rows: Rows, count: Count) 
   }
 
   if target.machine.depth() > count { out.extend("and {target.machine.depth() - count} more\n") }
-}
-
-pub fn breakpoint(address: Int, trigger: Trigger, labels: Labels) -> Text {
-  labels.describe(address) + clauses(trigger)
-}
-
-pub fn watchpoint(start: Int, watchpoint: Watchpoint, labels: Labels) -> Text {
-  size = watchpoint.size.with_noun("byte", "bytes")
-  "{labels.describe_data(start)} ({size}){clauses(watchpoint.trigger)}"
-}
-
-fn clauses(trigger: Trigger) -> Text {
-  var out = ""
-  if trigger.from_hit > 1 { out.add(" from hit {trigger.from_hit}") }
-  if trigger.condition is some(condition) { out.add(" if {condition.source}") }
-  out
-}
-
-// Lists the breakpoints, and then the watchpoints.
-pub fn breaks(debugger: Debugger, labels: Labels) -> Text {
-  var out = ""
-  for address in debugger.breakpoints.triggers.keys().sorted() {
-    found = debugger.breakpoints.triggers[address]
-    out.add("{breakpoint(address, found, labels)}: {found.hits.with_noun("hit", "hits")}\n")
-  }
-
-  for start in debugger.watchpoints.starts() {
-    found = debugger.watchpoints.at(start)
-    hits = found.trigger.hits.with_noun("hit", "hits")
-    out.add("watch {watchpoint(start, found, labels)}: {hits}\n")
-  }
-
-  if out.is_empty() { "No breakpoints.\n" } else { out }
-}
-
-// Has a line for each watchpoint that has stopped the program.
-pub fn alarms(watchpoints: Watchpoints, labels: Labels) -> Text {
-  var out = ""
-  for start in watchpoints.alarms.keys().sorted() {
-    reason = if watchpoints.alarms[start] is :bad_condition(problem) {
-      "whose condition failed: {problem.message}"
-    } else {
-      "hit {watchpoints.at(start).trigger.hits}"
-    }
-
-    out.add("Watchpoint at {labels.describe_data(start)}, {reason}.\n")
-  }
-
-  out
-}
-
-// Describes the write that the program has just made.
-pub fn write(write: Write, target: Target, labels: Labels) -> Text {
-  unit = if write.is_word { "word" } else { "byte" }
-  place = labels.describe_data(write.address)
-  after = write.value_in(target.machine.memory.value)
-  instruction = disassembly(target.bytes_at(write.by, instruction_size), labels)
-  "The {unit} at {place} went from {write.before} to {after}.\n"
-    + "Written by {labels.describe(write.by)}: {instruction}\n"
 }

@@ -1,9 +1,12 @@
 import random
 import ./assembler
+import ./debugger { Debugger }
+import ./messages
 import ./model { Model }
 import ./plain_debugger { PlainDebugger, PlainTrigger }
 import ./plain_views
 import ./samples { pick, random_image }
+import ./trigger { Trigger }
 
 const source = """
   main: mov r1, -1
@@ -64,7 +67,7 @@ test "registers, calls and breakpoints" {
   ]
   expect shown((edit out) => calls(edit out, debugger.target, edit rows, 1))
     == "at 0x0008 <leaf>\ncalled from 0x0004 <main+4>\n"
-  expect breaks(debugger, labels).lines() == [
+  expect messages.breaks(debugger, labels).lines() == [
     "0x0000 <main> from hit 9: 1 hit",
     "0x0004 <main+4> from hit 9: 1 hit",
     "0x0008 <leaf>: 1 hit",
