@@ -1,16 +1,15 @@
 // The command line: it loads a program, and passes it to the subcommand.
 import cli
 import io
-import sockets
 import system
-import tasks
 import ./assembler { Program }
+import ./command_loops { converse, follow_script }
+import ./failure { Failure }
 import ./image
-import ./job_control { Noflsh, NoflshSetting, share_terminal }
 import ./labels { Labels }
 import ./machine { time_slice }
 import ./semantics
-import ./session { ReaderGone, Refusal, Session }
+import ./session { ReaderGone }
 import ./target { Target }
 
 // A debugger for the Pip-16. Each FILE is an image or assembly source.
@@ -23,8 +22,6 @@ data Output { out: cli.File }
 
 Command is cli.Cli
 Output is cli.Cli { out as "-o --out FILE" }
-
-data Failure { exit_code: u8, message: Text }
 
 fn load(file: cli.File) -> Program fails Failure {
   bytes = io.read(file.path()) catch e { fail Failure { exit_code: 2, message: e.unquoted() } }
@@ -47,90 +44,7 @@ fn debug(take program: Program) fails Failure | ReaderGone {
   // Any other way of printing may end the debugger on the spot, or hide that its reader has gone.
   claim never uses Stdout except [io.write_stdout]
 
-  if not Terminal.is_terminal(:input) { return follow_script(program) }
-
-  // Ctrl-C stops the program that's being debugged, and never the debugger.
-  with Noflsh = NoflshSetting.new() {
-    sockets.receive_signals([:int], ctrl_c => share_terminal(() => converse(program, ctrl_c)))
-  }
-}
-
-fn converse(program: Program, ctrl_c: sockets.SignalQueue) fails Failure | ReaderGone {
-  var session = Session.new(program), input = io.stdin()
-  session.prompt("Type help for the commands.\n")
-  session.show_position()
-  while not session.has_quit {
-    session.prompt("(pipdb) ")
-    line = read_line(edit input) else {
-      session.prompt("\n")
-      break
-    }
-
-    // A Ctrl-C at the prompt mustn't interrupt the next command.
-    while ctrl_c.next(wait: 0s) is not none {}
-
-    // This doesn't cover the prompt, where throwing input away is what erases a half-typed command.
-    _kept = job_control.keep_output()
-    session.obey(line, () => is_interrupted(ctrl_c)) catch Refusal(refusal) {
-      io.print_error("error: {refusal.message}")
-    }
-
-    session.flush()
-  }
-
-  expect_written(session)
-}
-
-fn is_interrupted(ctrl_c: sockets.SignalQueue) -> Bool {
-  _ = tasks.yield_now()  // Ctrl-Z is dealt with here, if the program prints nothing.
-  if ctrl_c.next(wait: 0s) is none { return false }
-
-  // The same Ctrl-C may be ending a reader such as tee. A reply that got in first would leave the
-  // debugger waiting at a prompt that nobody sees.
-  if not Terminal.is_terminal(:output) { _ = tasks.sleep(50ms) }
-  true
-}
-
-fn expect_written(session: Session) fails Failure {
-  if session.write_failure() is some(e) { fail Failure { exit_code: 101, message: e.unquoted() } }
-}
-
-fn follow_script(take program: Program) fails Failure | ReaderGone {
-  var session = Session.new(program), input = io.stdin(), refusals = 0
-  while not session.has_quit {
-    if input.buffered().find('\n') is some(end) {
-      // This is what `read_line` would return, without its copy.
-      line = input.buffered()[..end]
-      refusals += obey_script(edit session, line.strip_suffix("\r") else line)
-      input.skip(end + 1)
-    } else {
-      // Whoever writes the script may wait for a reply before sending the next command.
-      session.flush()
-      refusals += obey_script(edit session, read_line(edit input) else break)
-    }
-  }
-
-  session.flush()
-  if refusals > 0 {
-    fail Failure { exit_code: 1, message: "refused {refusals.with_noun("command", "commands")}" }
-  }
-
-  expect_written(session)
-}
-
-// Returns 1 if the command was refused, and otherwise 0.
-fn obey_script(edit session: Session, line: [u8]) -> Int fails ReaderGone {
-  session.obey(line, () => false) catch Refusal(refusal) {
-    session.flush()
-    io.print_error("error: {refusal.message}")
-    return 1
-  }
-
-  0
-}
-
-fn read_line(edit input: io.Reader) -> List<u8>? fails Failure {
-  input.read_line() catch e { fail Failure { exit_code: 2, message: e.unquoted() } }
+  if Terminal.is_terminal(:input) { converse(program) } else { follow_script(program) }
 }
 
 spec fn written(calls: [CallOf<Stdout.write>]) -> [u8] { calls.flat_map(call => call.args.data) }
