@@ -31,7 +31,7 @@ inline fn Core.left(self) -> Int { @horizon + max_steps - @at }
 // instruction that the trap displaced, and carries on. Or if that instruction is a rare one, it
 // ends with `needs_plain_step`. If it's a write that alarms a watchpoint, it ends just after it,
 // with `at_trap`.
-pub fn Machine.run_fast(
+pub inline fn Machine.run_fast(
   edit self,
   edit code: DecodedCode,
   goal: Goal,
