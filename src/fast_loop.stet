@@ -340,6 +340,8 @@ inline fn Core.perform_watched(
   if action.writes() and not watchpoints.is_empty() {
     proof writes.is_noted(slot, before, trip.run.code, old @at)
     proof semantics.stays_sound(trip.run, since + 1)
+
+    // The note that was taken before the write is enough to tell which bytes it changed.
     proof write_explains_changes(trip.run, since, write)
     watchpoints.notice(write, @state(goal, registers, memory), code)
     proof watchpoints.counts(old watchpoints, trip, since, write)

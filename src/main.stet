@@ -59,6 +59,7 @@ fn run(program: Program) fails Failure {
 
   var target = Target.new(program.image)
   loop {
+    // All that's been taken from the machine has been written, and it's still running this program.
     invariant written(Stdout.write.calls) == target.machine.taken
     invariant target.machine.course.is_of(program.image)
 
