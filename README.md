@@ -1,16 +1,40 @@
 # pipdb
 
-A terminal debugger for the Pip-16, a small invented computer. It sets a breakpoint by swapping an
-instruction's first byte for a trap, so a program runs at full speed between stops. To resume, it
-runs the displaced instruction and plants the trap again. A watchpoint stops it when memory changes.
+pipdb is a debugger for programs that are written for the Pip-16, a small invented computer. You use
+it from a terminal to stop a program, look at its registers, memory and calls, and step through it.
+You can stop at an instruction, or when some memory changes, and in either case only when a condition
+holds. Between stops, the program runs at full speed. pipdb can also assemble a program, or just run
+it.
 
-Build it with `stet release -o out/pipdb`, and then:
+Everything here is for someone who uses pipdb, except the last section, which is for someone who
+wants to change it.
 
-    out/pipdb debug examples/fib.s                 # debug a program, from its source or its image
-    out/pipdb run examples/fib.s                   # run it with no debugger
-    out/pipdb assemble examples/fib.s -o fib.pip   # save it as an image, which has no labels
+## Getting started
+Every example starts in the project's top folder. They all use examples/fib.s, which finds the tenth
+Fibonacci number by recursion. First build pipdb, with the Stet toolchain:
+
+    stet release -o out/pipdb
+
+You can then run the program with no debugger, and it prints `fib(10) = 55`:
+
+    out/pipdb run examples/fib.s
+
+You can also save it as an image. pipdb takes an image wherever it takes source, but an image has no
+labels.
+
+    out/pipdb assemble examples/fib.s -o fib.pip
+    out/pipdb run fib.pip
+
+## Debugging a program
+### Stopping at an instruction
+This session starts from the shell. You type what follows `$` and `(pipdb)`. It sets a breakpoint at
+the label `first`, with a condition, and runs until that stops the program. It then lists the calls
+that are open, steps over a recursive call, and looks at the answer.
 
 ```
+$ out/pipdb debug examples/fib.s
+Type help for the commands.
+=>  0x0000 <main>  10 10 0a 00  mov r1, 10
 (pipdb) break first if r1 == 7
 Set the breakpoint at 0x002c <first> if r1 == 7.
 (pipdb) continue
@@ -31,7 +55,60 @@ Removed 1 breakpoint.
 fib(10) = 55
 Halted after 1,382 instructions.
 =>  0x0018 <main+24>  01 00 00 00  halt
+(pipdb) quit
 ```
+
+After each stop, pipdb shows the instruction that will run next, with its address, its nearest label
+and its bytes. The arrow `=>` marks that instruction, and `*` marks one that has a breakpoint.
+
+### Finding what changes some memory
+This is a new session, which also starts from the shell. It sets a watchpoint on the second word of
+the stack. The program stops just after that word changes, and pipdb says what was written and by
+which instruction.
+
+```
+$ out/pipdb debug examples/fib.s
+Type help for the commands.
+=>  0x0000 <main>  10 10 0a 00  mov r1, 10
+(pipdb) watch sp-4
+Set the watchpoint at 0xfffc (2 bytes).
+(pipdb) continue
+Watchpoint at 0xfffc, hit 1.
+The word at 0xfffc went from 0 to 9.
+Written by 0x0024 <fib+8>: push r1
+=>  0x0028 <fib+12>  12 10 01 00  sub r1, 1
+(pipdb) quit
+```
+
+### Interrupting and suspending
+Press Ctrl-C to stop a running program and get the prompt back. You can also suspend it with Ctrl-Z
+and resume it with `fg`, and lose none of its output. The shell gets your usual terminal settings
+meanwhile. A few exceptions are listed under [Limits](#limits).
+
+### Scripts and logs
+You can pipe commands in, one to a line. A line that starts with `;` is a comment. Run from the
+shell, this stops the program before it prints its answer, and shows that answer:
+
+```
+$ printf 'until puts\nprint r1\n' | out/pipdb debug examples/fib.s
+=>  0x004c <puts>  21 32 00 00  loadb r3, [r2]
+55 (0x0037)
+```
+
+To keep a log of a session, pipe its output to `tee -i`. Without `-i`, Ctrl-C would end `tee`.
+
+    out/pipdb debug examples/fib.s | tee -i fib.log
+
+Once a write shows that nothing reads its output, as after `| head`, pipdb takes no more commands and
+ends quietly.
+
+| Exit code | What it means |
+|-|-|
+| 1 | A piped command was refused, or `run` met a fault. |
+| 2 | The arguments or the program couldn't be read. |
+| 3 | An image couldn't be saved. |
+| 101 | Standard output couldn't be written, and none of the above happened. |
+| 141 | Nothing was reading the output any more. |
 
 ## Commands
 | Command | Short | What it does |
@@ -51,7 +128,8 @@ Halted after 1,382 instructions.
 | `mem ADDR [N]` | `x` | Shows N bytes of memory |
 | `list [ADDR [N]]` | `l` | Decodes N instructions. `=>` marks the next one, and `*` a breakpoint |
 | `print EXPR` | `p` | Shows a value |
-| `help`, `quit` | `h`, `q` | |
+| `help` | `h` | Lists these commands |
+| `quit` | `q` | Leaves the debugger |
 
 ADDR, COND and EXPR are expressions on 16-bit words, which wrap. They're made of numbers (`10`,
 `0x0a`, `'\n'`), labels, registers, `pc`, `depth` (how many calls are open), `[ADDR]` for a word of
@@ -59,38 +137,16 @@ memory, and `byte[ADDR]`. From the tightest to the loosest, the operators are un
 `* / %`, `+ -`, `<< >>`, `&`, `^`, `|`, the comparisons, `&&` and `||`. The comparisons
 `== != < <= > >=` are unsigned, and `s< s<= s> s>=` are signed, as in `r1 s< 0`.
 
-Starting is an arrival at address 0, so `break main` and `continue` stop before anything has run.
-It happens once in each run, at the first `continue`, `until`, `step` or `next`, and isn't one of its
-N steps.
+Starting the program counts as an arrival at address 0, so `break main` and `continue` stop before
+anything has run. That arrival happens once in each run, at the first `continue`, `until`, `step` or
+`next`, and it isn't one of the N steps.
 
 `until` stops at any depth of calls. Where the program is now doesn't count, even at the start, so
 `until pc` goes once round a loop. Whatever would stop `continue` on the way, or at ADDR itself, stops
-it with the same reply, and the `until` is then forgotten.
+`until` with the same reply, and the `until` is then forgotten.
 
-Watchpoints may overlap, and each counts its own hits. A condition is worked out after the write, so
-it sees the new memory and registers, and `pc` is the next instruction. A stop says what was
-written, and by which instruction:
-
-```
-(pipdb) watch sp-4
-Set the watchpoint at 0xfffc (2 bytes).
-(pipdb) continue
-Watchpoint at 0xfffc, hit 1.
-The word at 0xfffc went from 0 to 9.
-Written by 0x0024 <fib+8>: push r1
-=>  0x0028 <fib+12>  12 10 01 00  sub r1, 1
-```
-
-At a terminal you can suspend a running program with Ctrl-Z and resume it with `fg`, and lose none of
-its output. The shell gets your usual terminal settings meanwhile.
-
-Commands can be piped in too, where a line that starts with `;` is a comment. The exit code is 1 if
-a piped command was refused or `run` met a fault, 2 if the arguments or the program couldn't be
-read, 3 if an image couldn't be saved, and otherwise 101 if standard output couldn't be written.
-
-Once a write shows that nothing reads its output, as after `| head`, pipdb takes no more commands and
-ends quietly with exit code 141. Ctrl-C ends a plain `tee`, so to keep a log through it, use
-`pipdb debug p.s | tee -i log`.
+Watchpoints may overlap, and each counts its own hits. A watchpoint's condition is worked out after
+the write, so it sees the new memory and registers, and `pc` is the next instruction.
 
 ## Limits
 These limits are known and accepted.
@@ -109,8 +165,8 @@ These limits are known and accepted.
 - **An image that's cut short in its data isn't refused.** An image only records the size of its
   code, so the missing bytes read as 0.
 
-## The machine
-It has 64 KiB of memory, and sixteen 16-bit registers that start at 0. `r0` is always 0, and `r15`
+## The Pip-16
+The Pip-16 has 64 KiB of memory, and sixteen 16-bit registers that start at 0. `r0` is always 0, and `r15`
 is `sp`. The code is loaded at address 0, where it starts, and the data follows it. Code can only be
 executed, and data only read and written. The stack grows down from the top of memory. Return
 addresses have a stack of their own, which holds 65,535.
@@ -140,40 +196,31 @@ even inside quotes, which are then refused as not closed.
 An image is the bytes `7f 50 49 50`, the size of the code as a word, and then the code and the data.
 
 ## Speed
-On one Xeon core it runs the billion instructions of bench/rounds.s in 1 to 1.5 s, with no debugger,
-with breakpoints that aren't reached, or in a long `step` or `until`. Passing a breakpoint takes about
-10 ns if its condition compares registers, memory or the depth with constants, and somewhat more for
-other short ones. Each step of a `next N` takes 20 to 40 ns, and so does a program's own `trap` with no
-debugger. A stop with `regs`, `list`, `mem` and `calls` takes 1 to 2 µs. It needs under 3 MB, most
-of which is the executable. `bench/sessions.py OLD NEW` times two builds, and compares what they print.
+These times were taken on one Xeon core.
+- pipdb runs the billion instructions of bench/rounds.s in 1 to 1.5 s. That's the same with no
+  debugger, with breakpoints that aren't reached, and in a long `step` or `until`.
+- Passing a breakpoint that doesn't stop the program takes about 10 ns if its condition compares
+  registers, memory or the depth with constants. Other short conditions take somewhat more.
+- Each step of a `next N` takes 20 to 40 ns, and so does a program's own `trap` with no debugger.
+- A stop with `regs`, `list`, `mem` and `calls` takes 1 to 2 µs.
+- While there's a watchpoint, each store and push takes about 15 ns, and other code runs at full speed.
+  A write takes about 5 ns more for each watchpoint that it changes, if that one has a condition or is
+  within 65,536 hits of stopping the program. The other watchpoints add nothing.
 
-The machine runs from a decoded copy of the code, which is updated whenever a trap is planted or
-lifted. It takes up to five instructions in one pass (src/groups.stet), and runs a small loop over
-memory many laps at a time (src/walk.stet), but never over a trap. A trap that won't stop the program
-stays planted while its displaced instruction runs. `next` and `finish` plant no trap. They hide the
-outer calls from the fast loop, which then stops at the one return that it has no address for.
+pipdb needs under 3 MB of memory, and a few MB more while there are watchpoints.
 
-While there's a watchpoint, each store and push has a trap in the decoded copy, and takes about
-15 ns. Other code runs at full speed, and the tables take a few MB. The watchpoints that a write
-doesn't change cost nothing (src/range_index.stet). Nor do those with no condition and more than
-65,536 hits to go, which share one count (src/tally.stet). Each other one that it changes takes
-about 5 ns of its own.
+## What's proved, and what's only tested
+Stet's compiler proves some things about pipdb for every program that you could debug. The rest has
+only been tested, on chosen and random programs.
 
-## What's proved, and what's tested
-The proofs compare the debugger with plain descriptions, which are never compiled. src/semantics.stet
-says what a program does with no debugger, an instruction at a time. src/trip.stet says where a
-debugger with no traps would stop it. `Expression.value` says what an expression is worth. The main
-claims are on `Target`, `DecodedCode`, `Debugger` and `Debugger.repeat`, and the longer lemmas are in
-src/proofs/.
+The proofs are about what the debugger does with a command once it has read it. Reading your commands
+and your source, and showing you the replies and the program's output, are only tested. No proof is
+about speed, none rules out a hang, and only the one about images rules out a crash.
 
-The proofs are about what the debugger does with a command that it has read. Reading your commands and
-your source, and showing you the replies and the program's output, are only tested. No proof is about
-speed, and only the one about images rules out a crash. None rules out a hang.
-
-Proved, for every program:
+### Proved
 - Debugging never changes what a program does. Its registers, memory, calls and output are those
   that it would have after as many instructions with no debugger, and it halts or faults in the same
-  way. That includes all the shortcuts under Speed.
+  way.
 - `continue`, `until`, `step N`, `next N` and `finish` never run past a breakpoint that should stop
   the program, past its own trap, or past the end of their last step. They stop only for the reason
   that they give.
@@ -188,17 +235,14 @@ Proved, for every program:
 - `until` stops the first time that the program comes to ADDR, at any depth of calls, unless something
   else stops it sooner. Where the program is now doesn't count. If nothing else would stop it there,
   it gives no reason, and it never stops without a reason anywhere else.
-- Whenever the program is stopped, a trap is planted at each breakpoint, and every other byte of the
-  code is as it was loaded. So with no breakpoints left, the code is restored exactly.
-- The decoded copy of the code has those same traps, and one on each store and push just while
-  there's a watchpoint. A shortcut is given up only where it would run over a trap, and is back once
-  the trap has gone.
+- Whenever the program is stopped, the debugger has changed its code only to mark the breakpoints. So
+  with no breakpoints left, the code is exactly as it was loaded.
 - Setting or removing a breakpoint or a watchpoint leaves the program alone, and all the others'
   conditions, hit numbers and hits. `restart` puts the program back as it was loaded, zeroes the
   hits, and changes nothing else about either kind.
-- Expressions and conditions are worked out correctly, and see the code's own bytes, never a planted
-  trap. So do the functions that fetch bytes for `list` and `mem`. That the listings use those
-  functions is only tested.
+- Expressions and conditions are worked out correctly. They see the code's own bytes, and never the
+  mark of a breakpoint. So do the functions that fetch bytes for `list` and `mem`. That the listings
+  use those functions is only tested.
 - When `run` ends with a halt or a fault, it has written just what the program printed, whole and in
   order.
 - At each stop, the debugger has collected all that the program has printed, and leaves no line
@@ -207,28 +251,71 @@ Proved, for every program:
 - No file can crash the check of an image's header and size. Loading the program after that is only
   tested.
 
-Only tested:
-- That the program's output reaches you from the debugger, whole and once, through a pipe or a
-  terminal. Tests try each way to resume on floods of megabytes, long runs and a slow reader, and
-  press Ctrl-C on a terminal that's behind.
-- Reading a command, calling the right method for it, and printing the reply. That includes turning
-  bytes into listings, keeping their text, and deciding what can be watched. The replies to
-  random scripts are compared with those of a plain debugger, on short random programs and on ones
-  of hundreds of instructions, with deep recursions and at high addresses.
-- That the descriptions say what this page does. The machine and the debugger are also compared
-  with plain ones that share no code with those descriptions, on random programs, every group and
-  random small loops.
-- Speed. Scripts time `continue`, `until`, `step N`, `next` and `finish` against a run with no
-  debugger, on arithmetic, a walk and calls, beside breakpoints that aren't reached, and `continue`
-  after deleting some. They also time `until` to a place in a hot loop or just after one. Tests show
-  that the usual loops are walks and run all the laps that they can, that a trap which isn't reached
-  never splits the part of a group that runs, and that the usual conditions get quick tests.
-  No instruction is slower for being in a large program, and nor is a script of `step N`.
-  `next` and `finish` are timed against `continue` over recursive calls with loops straight after.
-  Another script times writes under thousands of watchpoints against passing a breakpoint, and
-  checks for full speed in code that writes nothing, and after the last watchpoint has gone.
-- The assembler, parsing expressions, exit codes, and that replies and output aren't held back.
-- That Ctrl-C interrupts the program, and that nothing else does while the replies have a reader.
-- That the debugger ends when its reader has gone, and puts the terminal's settings back.
-- That suspending a command loses no output. A script draws runs of Ctrl-Z, `bg`, `fg`, SIGSTOP and
-  `stty` in bash and dash, with and without `tee -i`, and checks the settings that the shell gets back.
+### Only tested
+- The proofs rest on a description of the Pip-16 and of where a debugger should stop. That it says
+  what this page says is tested, by comparing pipdb with a slow, simple debugger that shares no code
+  with that description.
+- Reading a command, choosing what to do for it and wording the reply are tested in the same way, on
+  random scripts. That includes the listings, and deciding what can be watched.
+- The assembler, the reading of expressions and the exit codes are tested.
+- Tests check that the program's output reaches you from the debugger whole and once, through a pipe
+  or a terminal, and that neither it nor a reply is held back. They try each way to resume on floods
+  of megabytes, on long runs and with a slow reader.
+- Tests on a real terminal check that Ctrl-C interrupts the program and loses no output, and that
+  nothing else interrupts it while the replies have a reader.
+- Tests in bash and dash check that suspending a command loses no output, and that the shell gets its
+  settings back. They mix Ctrl-Z, `bg`, `fg`, SIGSTOP and `stty`, with and without `tee -i`.
+- Tests check that the debugger ends when its reader has gone, and puts the terminal's settings back.
+- Tests time each way to resume against a run with no debugger, and a large program against a small
+  one. They also time writes under thousands of watchpoints against passing a breakpoint.
+
+## For programmers
+NOTES.md has the rules that every change has to keep. To check a change, run `stet prove --thorough`
+and then `stet test --thorough --scripts`. `bench/sessions.py OLD NEW` times two builds, and compares
+what they print.
+
+### How it works
+The debugger sets a breakpoint by swapping an instruction's first byte for a trap, so nothing has to
+be checked between stops. To resume, it runs the displaced instruction and plants the trap again. A
+trap that won't stop the program stays planted while its displaced instruction runs. `until` plants a
+trap of its own, but `next` and `finish` need none, as src/motion.stet explains.
+
+For speed, the machine runs from a decoded copy of the code, which is updated whenever a trap is
+planted or lifted. It has two shortcuts, and neither ever runs over a trap. A *group* is up to five
+instructions that run in one pass. A *walk* is a small loop over memory that runs many laps at a
+time. The usual conditions are turned into *quick tests*, which are simple comparisons. While there's
+a watchpoint, each store and push has a trap in the decoded copy alone.
+
+| To change | Start in src/ with |
+|-|-|
+| The command line | main.stet |
+| The prompt, piped scripts, Ctrl-C or Ctrl-Z | command_loops.stet, ctrl_c.stet, job_control.stet |
+| How a command is read, checked or answered | commands.stet, session.stet, messages.stet, views.stet |
+| When a program stops | debugger.stet, motion.stet, breakpoints.stet, watchpoints.stet, trigger.stet |
+| How it runs | target.stet, whose top has a map, and then machine.stet and fast_loop.stet |
+| The shortcuts | decoded_code.stet, groups.stet, walk.stet, condition.stet |
+| How a write finds its watchpoints | range_index.stet, tally.stet |
+
+### The proofs
+The proofs compare the debugger with plain descriptions, which are never compiled. src/semantics.stet
+says what a program does with no debugger, an instruction at a time. src/trip.stet says where a
+debugger with no traps would stop it. `Expression.value` says what an expression is worth. The main
+claims are on `Target`, `DecodedCode`, `Debugger` and `Debugger.repeat`, and the longer lemmas are in
+src/proofs/.
+
+Everything that's listed as proved above covers the shortcuts too. It's also proved that the decoded
+copy of a stopped program has a trap at each breakpoint, has one on each store and push just while
+there's a watchpoint, and has no others. A shortcut is given up only where it would run over a trap,
+and is back once the trap has gone.
+
+### The tests
+- src/end_to_end/ runs the whole tool on a simulated machine, and has a file for each subject.
+- src/model.tests and the plain_ files are a slow machine and a slow debugger. The real ones are
+  compared with them on every group, on random small loops, and on random programs of up to hundreds
+  of instructions, with deep recursions and at high addresses. Never share code between a description
+  or a slow model and the code that it checks, since one slip would then change both.
+- Other tests show that the usual loops are walks and run all the laps that they can, that a trap
+  which isn't reached never splits the part of a group that runs, and that the usual conditions get
+  quick tests.
+- The scripts in test/ try the built tool for speed, on the largest inputs, and on real terminals and
+  pipes. The first lines of each say what it checks, and what they share is in test/helpers/.
