@@ -6,7 +6,8 @@ pub spec data Leg { trip: Trip, since: Int, goal: Goal }
 
 // The machine stops at the end of the code anyway.
 pub spec fn Leg.needs_trap(self, address: Int) -> Bool {
-  @trip.breakpoints.has(address) or (@goal.is_at(address) and 0 <= address < @trip.run.code.size)
+  @trip.breakpoints.has(address)
+    or (@goal is :arrival(wanted) and address == wanted and 0 <= address < @trip.run.code.size)
 }
 
 pub spec fn Leg.is_trapped_in(self, code: PatchedCode, traps_writes: Bool) -> Bool {
